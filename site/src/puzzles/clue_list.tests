@@ -1,0 +1,46 @@
+fn summary(text: Str) -> List<Text> {
+  read(text).clues.map(clue => "{clue.number} {clue.direction.label}: {clue.text}")
+}
+
+test "clues take their direction from the heading above them" {
+  expect summary("ACROSS:\n1. Pet\n4) Damp\n\n<Down>\n1\tDairy   animal\nClues across\n12: Yoke")
+    == ["1 Across: Pet", "4 Across: Damp", "1 Down: Dairy animal", "12 Across: Yoke"]
+}
+
+test "a clue can give its own direction" {
+  expect summary("1A Pet\n2d. Toddler\n3 across Yoke")
+    == ["1 Across: Pet", "2 Down: Toddler", "3 Across: Yoke"]
+}
+
+test "a clue's first words aren't taken for part of its number" {
+  expect summary("Across\n1 A pet\n2 down in the dumps\n3 1,000 kg\n4 Down")
+    == ["1 Across: A pet", "2 Across: down in the dumps", "3 Across: 1,000 kg", "4 Across: Down"]
+}
+
+test "a clue that's broken over lines is joined" {
+  expect summary("Across\n1 Dance of the\n1920s, for\n  flappers\n2\nToddler")
+    == ["1 Across: Dance of the 1920s, for flappers", "2 Across: Toddler"]
+}
+
+test "a line that belongs to no clue is kept to report" {
+  expect read("By Ada\n1 Pet\nDown\nAll are animals\n2 Yoke").stray_lines
+    == ["By Ada", "1 Pet", "All are animals"]
+}
+
+test "an answer can go on into other entries" {
+  clue = read("Across\n5, 12 down/3 Down and out").clues[0]
+  expect clue.text == "Down and out"
+  expect clue.links
+    == [Reference { number: 12, direction: :down }, Reference { number: 3, direction: none }]
+}
+
+test "only a clue that says nothing else is a pointer" {
+  expect pointer_in("See 5") == Reference { number: 5, direction: none }
+  expect pointer_in("See 17-Across.") == Reference { number: 17, direction: :across }
+  expect pointer_in("see 2 Down") == Reference { number: 2, direction: :down }
+  expect pointer_in("See 5 ships sail by") is none
+}
+
+test "any text can be read" (text: Text) {
+  expect read("Across\n{text}").clues.all(clue => clue.number >= 0)
+}

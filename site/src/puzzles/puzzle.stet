@@ -1,0 +1,161 @@
+// Matches a list of clues with a grid, so that each clue knows the squares of its answer.
+import unicode
+import ./area { Area, Square }
+import ./clue_list { Listed, Reference }
+import ./grid { Direction, Entry, Grid }
+
+pub type Clue {
+  pub readonly direction: Direction,
+  pub readonly number: Int,
+  // What's printed before the text, such as "5" or "5, 12".
+  pub readonly label: Text,
+  pub readonly text: Text,
+  // All the squares of its answer, in every entry that it runs through.
+  pub readonly squares: List<Square>,
+  pub readonly area: Area,
+}
+  claim every square in @squares { @area.has(square) }
+
+pub type Puzzle {
+  pub readonly title: Text,
+  pub readonly grid: Grid,
+  pub readonly entries: List<Entry>,
+  // The Across clues and then the Down ones, each in order.
+  pub readonly clues: List<Clue>,
+}
+
+// What the editor has to mend before a puzzle can be laid out.
+pub data Faults { messages: List<Text> }
+
+// A listed clue, with the positions of its answer's entries among the grid's. Its own comes first.
+data Matched { listed: Listed, entries: List<Int> }
+
+pub fn read(title: Str, grid_text: Str, clue_text: Str) -> Puzzle {
+  cells = grid.read(grid_text) catch problem { fail Faults { messages: [problem.message()] } }
+  entries = cells.entries()
+  if entries.is_empty() {
+    fail Faults { messages: ["The grid has no room for an answer."] }
+  }
+
+  list = clue_list.read(clue_text)
+  var faults = list.stray_lines.map(line => "“{line}” isn't a numbered clue under Across or Down.")
+  var matches = match_all(list.clues, entries, edit faults)
+  faults.append(missing_clues(matches, entries))
+  if not faults.is_empty() { fail Faults { messages: faults } }
+
+  link_pointers(edit matches, entries)
+  var clues = matches.map(matched => clue_for(matched, matches, entries))
+  clues.sort_by(clue => (Int(clue.direction), clue.number))
+  Puzzle { title: unicode.words(unicode.nfc(title)).join(" "), grid: cells, entries, clues }
+}
+
+fn match_all(clues: [Listed], entries: [Entry], edit faults: List<Text>) -> List<Matched> {
+  var matches = List<Matched>()
+  for listed in clues {
+    name = "{listed.number} {listed.direction.label}"
+    own = position_of(entries, listed.number, listed.direction) else {
+      faults.push("There's a clue for {name}, but the grid has no such answer.")
+      continue
+    }
+
+    if matches.any(other => other.entries[0] == own) { faults.push("{name} has two clues.") }
+    if listed.text.is_empty() { faults.push("The clue for {name} has no words.") }
+    var answer: List<Int> = [own]
+    for link in listed.links {
+      match resolve(entries, link, listed.direction, besides: answer) {
+        some(position) => answer.push(position)
+        none => faults.push("{name} goes on into {link.number}, but the grid has no such answer.")
+      }
+    }
+
+    matches.push(Matched { listed, entries: answer })
+  }
+
+  matches
+}
+
+fn position_of(entries: [Entry], number: Int, direction: Direction) -> Int? {
+  entries.find_where(entry => entry.number == number and entry.direction == direction)
+}
+
+// By custom, a bare number runs the same way as the clue that names it, if there's such an entry.
+fn resolve(entries: [Entry], reference: Reference, usual: Direction, besides: [Int]) -> Int? {
+  if reference.direction is some(given) { return position_of(entries, reference.number, given) }
+  Direction.all
+    .sorted_by(direction => direction != usual)
+    .filter_map(direction => position_of(entries, reference.number, direction))
+    .first_where(position => not besides.has(position))
+}
+
+fn missing_clues(matches: [Matched], entries: [Entry]) -> List<Text> {
+  clued = Set.of(matches.flat_map(matched => matched.entries))
+  var messages = List<Text>()
+  for direction in Direction.all {
+    var numbers = List<Text>()
+    for position, entry in entries {
+      if entry.direction == direction and not clued.has(position) { numbers.push("{entry.number}") }
+    }
+
+    if not numbers.is_empty() {
+      messages.push("There's no clue for {numbers.join(", ")} {direction.label}.")
+    }
+  }
+
+  messages
+}
+
+// The position of the clue that `matched` sends the solver to, if all that it says is "See 5".
+fn leader_of(matched: Matched, matches: [Matched], entries: [Entry]) -> Int? {
+  pointer = try clue_list.pointer_in(matched.listed.text)
+  own = matched.entries[0]
+  claimant = matches.find_where(other => {
+    other.listed.number == pointer.number and other.entries[1..].has(own)
+  })
+
+  if claimant is not none { return claimant }
+
+  target = try resolve(entries, pointer, matched.listed.direction, besides: [own])
+  matches.find_where(other => {
+    other.entries[0] == target and clue_list.pointer_in(other.listed.text) is none
+  })
+}
+
+// An entry whose clue is "See 5" holds part of the answer to 5, even if 5 doesn't say so.
+fn link_pointers(edit matches: List<Matched>, entries: [Entry]) {
+  for index in 0..matches.size {
+    leader = leader_of(matches[index], matches, entries) else continue
+    own = matches[index].entries[0]
+    if not matches[leader].entries.has(own) { matches[leader].entries.push(own) }
+  }
+}
+
+// A pointer is followed by the words of the clue that it points to, which may be on another spread.
+fn clue_for(matched: Matched, matches: [Matched], entries: [Entry]) -> Clue {
+  listed = matched.listed
+  var text = listed.text, answer = matched.entries
+  if leader_of(matched, matches, entries) is some(leader) {
+    text = "{text.strip_suffix(".") else text}: {matches[leader].listed.text}"
+    answer = matches[leader].entries + answer.filter(own => not matches[leader].entries.has(own))
+  }
+
+  named = matched.entries[..=listed.links.size].map(position => entries[position])
+  label = named.map(entry => name_among(entry, listed.direction)).join(", ")
+  squares = answer.flat_map(position => entries[position].squares)
+  Clue {
+    direction: listed.direction,
+    number: listed.number,
+    label,
+    text,
+    area: area.around(squares),
+    squares,
+  }
+}
+
+// What an entry is called in the list of clues that run in `direction`.
+fn name_among(entry: Entry, direction: Direction) -> Text {
+  if entry.direction == direction {
+    "{entry.number}"
+  } else {
+    "{entry.number} {entry.direction.label}"
+  }
+}

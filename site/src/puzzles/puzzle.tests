@@ -1,0 +1,57 @@
+const small_grid = "CAT#\nO#OX\nWET#"
+
+// Each clue as it's printed, with the letters in its answer's squares.
+fn answers(clue_text: Str) -> List<Text> {
+  puzzle = read("Farm", small_grid, clue_text)
+  puzzle.clues.map(clue => "{clue.label} {clue.text} = {puzzle.grid.spell(clue.squares)}")
+}
+
+fn faults_in(grid_text: Str, clue_text: Str) -> List<Text> {
+  _ = read("Farm", grid_text, clue_text) catch faults { return faults.messages }
+  []
+}
+
+test "clues are put in order, and each knows its squares" {
+  expect answers("Down\n2 Toddler\n1 Heifer\nAcross\n4 Damp\n1 Pet\n3 Steer")
+    == ["1 Pet = CAT", "3 Steer = OX", "4 Damp = WET", "1 Heifer = COW", "2 Toddler = TOT"]
+}
+
+test "a linked answer has the squares of all its entries, which need no clues of their own" {
+  expect answers("Across\n4,1 Soggy pet\n3/2 Calf\nDown\n1 Heifer")
+    == ["3, 2 Down Calf = OXTOT", "4, 1 Soggy pet = WETCAT", "1 Heifer = COW"]
+}
+
+test "a link to a clue's own number means the entry that runs the other way" {
+  expect answers("Across\n1,1 Yoga pose\n3 Steer\n4 Damp\nDown\n2 Toddler")[0]
+    == "1, 1 Down Yoga pose = CATCOW"
+}
+
+test "a pointer repeats the clue that it points to, and both have the whole answer" {
+  linked = answers("Across\n1 See 4\n3 Steer\n4,1 Soggy pet\nDown\n1 Heifer\n2 Toddler")
+  expect linked[0] == "1 See 4: Soggy pet = WETCAT" and linked[2] == "4, 1 Soggy pet = WETCAT"
+
+  unmarked = answers("Across\n1 Pet\n3 With 2-Down, calf\n4 Damp\nDown\n1 Heifer\n2 See 3-Across.")
+  expect unmarked[1] == "3 With 2-Down, calf = OXTOT"
+  expect unmarked[4] == "2 See 3-Across: With 2-Down, calf = OXTOT"
+}
+
+test "a pointer that leads nowhere is printed as it is" {
+  expect answers("Across\n1 See 9\n3 See 4\n4 See 3\nDown\n1 Heifer\n2 Toddler")[..3]
+    == ["1 See 9 = CAT", "3 See 4 = OX", "4 See 3 = WET"]
+}
+
+test "every mistake in the clues is reported at once" {
+  expect faults_in(small_grid, "Farm\nAcross\n1 Pet\n1 Tom\n2 Oops\nDown\n1,9 Heifer\n2") == [
+    "“Farm” isn't a numbered clue under Across or Down.",
+    "1 Across has two clues.",
+    "There's a clue for 2 Across, but the grid has no such answer.",
+    "1 Down goes on into 9, but the grid has no such answer.",
+    "The clue for 2 Down has no words.",
+    "There's no clue for 3, 4 Across.",
+  ]
+}
+
+test "a grid needs at least one answer" {
+  expect faults_in("", "") == ["The grid is empty."]
+  expect faults_in("A#\n#B", "") == ["The grid has no room for an answer."]
+}
