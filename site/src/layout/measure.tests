@@ -1,0 +1,43 @@
+import ./format { bold, plain }
+import ./length { point }
+
+// At 10 points a digit is 5.57 points wide, and a space is 2.78.
+const ten_point = Format { smallest_type: 10 }
+
+test "text is as wide as its letters" {
+  expect width(ten_point, plain, "Mill") == 1909  // (834 + 3 × 223) × 1.27, rounded up.
+  expect width(ten_point, bold, "Mill") == 2119   // (834 + 3 × 278) × 1.27
+  expect width(ten_point, Style { extra: 10 }, "Mill") == 3818
+}
+
+test "a line takes as many words as fit" {
+  expect wrap(ten_point, plain, "11 22 33", 26 * point) == ["11 22", "33"]
+  expect wrap(ten_point, plain, "11 22 33", 25 * point) == ["11", "22", "33"]
+  expect wrap(ten_point, plain, "", 25 * point) == [""]
+}
+
+test "a word that's longer than a line is broken" {
+  expect wrap(ten_point, plain, "1 234567890 1", 23 * point) == ["1", "2345", "6789", "0 1"]
+}
+
+test "a heading that's too long is cut short" {
+  expect abridge(ten_point, plain, "11 22 33 44 55", 26 * point, 2) == ["11 22", "33…"]
+  expect abridge(ten_point, plain, "11 22 33 44", 26 * point, 2) == ["11 22", "33 44"]
+}
+
+test "the longest wording that fits is chosen" {
+  expect first_to_fit(ten_point, plain, ["11 22 33", "44 55", "6"], 26 * point, 1) == ["44 55"]
+}
+
+test "wrapping loses no letter, and no line runs over" (
+  words: List<Text>,
+  extra: u8,
+  is_bold: Bool,
+) {
+  style = Style { is_bold }
+  text = words.join(" ")
+  room = 15 * point + Int(extra) * 100
+  lines = wrap(ten_point, style, text, room)
+  expect lines.join("").replace(" ", "") == text.words().list().join("")
+  expect lines.all(line => width(ten_point, style, line) <= room)
+}
