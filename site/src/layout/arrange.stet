@@ -1,0 +1,237 @@
+// The arranging stage, which sets some of a puzzle's clues on one spread with the squares that they
+// need. Whichever clues it's given, it takes the squares from them, so it can't leave any out.
+import ../puzzles/area { Area, Square }
+import ../puzzles/grid { Direction }
+import ../puzzles/puzzle { Puzzle }
+import ./flow { Frame }
+import ./format { Format, Style }
+import ./furniture
+import ./galley { Galley }
+import ./marks { Block, Line, Pane, Spot }
+
+// How a puzzle is shared out. It's whole on one spread, or else each of several spreads repeats the
+// whole grid or shows a section of it.
+pub type Cut = whole | repeated | sections
+
+// How much larger than the minimums a puzzle is set, in points and in millimeters.
+pub data Scale { type_extra: Size, square_extra: Size }
+
+// These are tried in order.
+pub table Shape | label: Str {
+  facing        | "Clues facing the grid"
+  wrapped       | "Clues facing the grid and under it"
+  across_fold   | "Grid across the fold, with clues under it"
+}
+
+pub data Arrangement { shape: Shape, columns: Int }
+
+// An arrangement that was tried, and how many of the clues it had room for.
+pub data Trial { arrangement: Arrangement, placed: Int }
+
+// `clue` is a position among the puzzle's clues. The first of each direction has a heading.
+pub data SetClue { clue: Int, spot: Spot, heading: Line?, block: Block }
+
+// One spread's worth of a puzzle.
+pub data Part { arrangement: Arrangement, area: Area, panes: List<Pane>, clues: List<SetClue> }
+
+// A puzzle that's been measured at one scale.
+pub type Job {
+  pub readonly puzzle: Puzzle,
+  pub readonly format: Format,
+  pub readonly scale: Scale,
+  pub readonly cut: Cut,
+  pub readonly galleys: List<Galley>,
+  // Where the left-hand page begins, below the puzzle's title.
+  top: Size,
+}
+
+pub fn Job.new(puzzle: Puzzle, format: Format, scale: Scale, cut: Cut) -> Job {
+  galleys = galley.measure_clues(puzzle, format, scale.type_extra)
+  top = furniture.below_heading(format, furniture.title_lines(format, puzzle.title).size)
+  Job { puzzle, format, scale, cut, galleys, top: Size(top) }
+}
+
+// Whether every square of each clue's answer is in one of the part's panes.
+pub spec fn is_self_contained(part: Part, puzzle: Puzzle) -> Bool {
+  every set in part.clues {
+    0 <= set.clue < puzzle.clues.size
+      and every square in puzzle.clues[set.clue].squares { shows(part.panes, square) }
+  }
+}
+
+pub spec fn shows(panes: [Pane], square: Square) -> Bool {
+  any pane in panes { pane.area.has(square) }
+}
+
+// Whether a pane, with squares of this side, is wholly within its page's margins.
+pub spec fn is_on_page(pane: Pane, side: Int, format: Format) -> Bool {
+  0 <= pane.spot.x
+    and pane.spot.x + pane.area.columns() * side <= format.body_width()
+    and 0 <= pane.spot.y
+    and pane.spot.y + pane.area.rows() * side <= format.body_height()
+}
+
+// Sets the chosen clues in the first arrangement that has room for them all. They're positions
+// among the puzzle's clues, in order.
+pub fn Job.set(self, chosen: [Int]) -> Part? {
+  claim if result is some(part) { part.clues.map(set => set.clue) == chosen }
+  claim if result is some(part) { is_self_contained(part, @puzzle) }
+  claim if result is some(part) {
+    every pane in part.panes { is_on_page(pane, @side(), @format) }
+  }
+
+  area = @area_for(chosen)
+  crosses_fold = @needs_fold(chosen)
+  panes = try @panes_for(area, crosses_fold)
+  arrangement = try @first_arrangement(chosen, area, crosses_fold)
+  spots = @pour(chosen, area, arrangement)
+  clues = List.filled_by(chosen.size, index => @set_clue(chosen, index, spots[index], arrangement))
+  Part { arrangement, area, panes, clues }
+}
+
+// The arrangement that `set` would use. This is quicker, for a search to ask.
+pub fn Job.arrangement_for(self, chosen: [Int]) -> Arrangement? {
+  area = @area_for(chosen)
+  crosses_fold = @needs_fold(chosen)
+  _ = try @panes_for(area, crosses_fold)
+  @first_arrangement(chosen, area, crosses_fold)
+}
+
+// Every arrangement of these clues, or none at all if their squares alone are too many.
+pub fn Job.trials(self, chosen: [Int]) -> List<Trial> {
+  area = @area_for(chosen)
+  crosses_fold = @needs_fold(chosen)
+  if @panes_for(area, crosses_fold) is none { return [] }
+  @arrangements(crosses_fold)
+    .map(arrangement => Trial { arrangement, placed: @pour(chosen, area, arrangement).size })
+}
+
+pub fn Job.side(self) -> Int { @format.square(@scale.square_extra) }
+
+// The most rows and columns of squares that a spread can show.
+pub fn Job.reach(self, crosses_fold: Bool) -> (Int, Int) {
+  columns = @format.body_width() / @side()
+  rows = (@grid_bottom(crosses_fold) - @grid_top(crosses_fold)) / @side()
+  (rows, if crosses_fold { 2 * columns } else { columns })
+}
+
+// A fold through a grid is a nuisance, so it's only for an answer that's wider than a page.
+pub fn Job.needs_fold(self, chosen: [Int]) -> Bool {
+  (_, columns) = @reach(false)
+  @format.may_cross_fold and chosen.any(index => @puzzle.clues[index].area.columns() > columns)
+}
+
+fn Job.area_for(self, chosen: [Int]) -> Area {
+  claim every index in chosen {
+    0 <= index < @puzzle.clues.size and result.covers(@puzzle.clues[index].area)
+  }
+
+  var area = if @cut == :sections { @puzzle.clues[chosen[0]].area } else { @puzzle.grid.area() }
+  for index in chosen { area = area.joined(@puzzle.clues[index].area) }
+
+  area
+}
+
+// A grid goes on the right-hand page, where it's easier to write in a bound book.
+fn Job.panes_for(self, area: Area, crosses_fold: Bool) -> List<Pane>? {
+  claim if result is some(panes) {
+    every square: Square { area.has(square) == shows(panes, square) }
+  }
+
+  claim if result is some(panes) {
+    every pane in panes { is_on_page(pane, @side(), @format) }
+  }
+
+  (y, width) = (@grid_top(crosses_fold), @format.body_width())
+  if y + area.rows() * @side() > @grid_bottom(crosses_fold) { return none }
+
+  if not crosses_fold {
+    spare = width - area.columns() * @side()
+    if spare < 0 { return none }
+    return [Pane { spot: Spot { side: :right, x: spare / 2, y }, area }]
+  }
+
+  fold = area.left + area.columns() / 2
+  (left, right) = (Area { ..area, right: fold }, Area { ..area, left: fold })
+  if max(left.columns() * @side(), right.columns() * @side()) > width { return none }
+  [
+    Pane { spot: Spot { side: :left, x: width - left.columns() * @side(), y }, area: left },
+    Pane { spot: Spot { side: :right, x: 0, y }, area: right },
+  ]
+}
+
+fn Job.grid_bottom(self, crosses_fold: Bool) -> Int {
+  if crosses_fold { @left_bottom() } else { @format.body_height() }
+}
+
+fn Job.grid_top(self, crosses_fold: Bool) -> Int {
+  if crosses_fold { @top } else { furniture.below_heading(@format) }
+}
+
+fn Job.left_bottom(self) -> Int {
+  if @cut == :whole { return @format.body_height() }
+  furniture.guide_top(@format) - furniture.gap(@format)
+}
+
+fn Job.arrangements(self, crosses_fold: Bool) -> List<Arrangement> {
+  Shape.all
+    .filter(shape => (shape == :across_fold) == crosses_fold)
+    .flat_map(shape => @galleys.map(galley => Arrangement { shape, columns: galley.columns }))
+}
+
+fn Job.first_arrangement(self, chosen: [Int], area: Area, crosses_fold: Bool) -> Arrangement? {
+  @arrangements(crosses_fold).first_where(it => @pour(chosen, area, it).size == chosen.size)
+}
+
+// Where each clue goes, for as many as there's room for.
+fn Job.pour(self, chosen: [Int], area: Area, arrangement: Arrangement) -> List<Spot> {
+  blocks = @galleys[arrangement.columns - 1].clues
+  heights = List.filled_by(chosen.size, index => {
+    blocks[chosen[index]].height + @heading_height(chosen, index)
+  })
+
+  frames = @frames(area, arrangement)
+  flow.pour(heights, frames, Size(@format.em(@heading_style()) / 3))
+    .map(slot => Spot { side: frames[slot.frame].side, x: frames[slot.frame].x, y: slot.y })
+}
+
+fn Job.frames(self, area: Area, arrangement: Arrangement) -> List<Frame> {
+  crosses_fold = arrangement.shape == :across_fold
+  below_grid = @grid_top(crosses_fold) + area.rows() * @side() + furniture.gap(@format)
+  top = if crosses_fold { below_grid } else { @top }
+  var pages: List<Frame> = [Frame { side: :left, x: 0, top, bottom: @left_bottom() }]
+  if arrangement.shape != :facing {
+    pages.push(Frame { side: :right, x: 0, top: below_grid, bottom: @format.body_height() })
+  }
+
+  pitch = galley.column_width(@format, arrangement.columns) + galley.column_gap(@format)
+  pages.flat_map(page => List.filled_by(arrangement.columns, at => Frame { ..page, x: at * pitch }))
+}
+
+fn Job.heading_style(self) -> Style { Style { extra: @scale.type_extra, is_bold: true } }
+
+// A heading is poured as part of the clue below it, so it's never left at the foot of a column.
+fn Job.heading_height(self, chosen: [Int], index: Int) -> Int {
+  if index > 0 and @direction(chosen[index]) == @direction(chosen[index - 1]) { return 0 }
+  @format.line_height(@heading_style()) * 3 / 2
+}
+
+fn Job.direction(self, clue: Int) -> Direction { @puzzle.clues[clue].direction }
+
+fn Job.set_clue(self, chosen: [Int], index: Int, spot: Spot, arrangement: Arrangement) -> SetClue {
+  clue = chosen[index]
+  above = @heading_height(chosen, index)
+  text = @direction(clue).label.upper_ascii()
+  heading = Line {
+    y: -@format.line_height(@heading_style()) * 6 / 5,
+    style: @heading_style(),
+    text,
+  }
+
+  SetClue {
+    clue,
+    spot: Spot { ..spot, y: spot.y + above },
+    heading: if above > 0 { heading } else { none },
+    block: @galleys[arrangement.columns - 1].clues[clue],
+  }
+}

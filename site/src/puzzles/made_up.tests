@@ -1,0 +1,43 @@
+// Makes up puzzles of any size for tests.
+import ./grid { Direction }
+import ./puzzle { Puzzle }
+
+// A grid of letters, with a black square wherever `is_block` says.
+pub fn grid_text(rows: Int, columns: Int, is_block: fn(Int, Int) -> Bool) -> Text {
+  var text = ""
+  for row in 0..rows {
+    for column in 0..columns {
+      text.add(if is_block(row, column) { "#" } else { "{Char(u8(65 + (row * 7 + column) % 26))}" })
+    }
+
+    text.add("\n")
+  }
+
+  text
+}
+
+// A clue of this many words for each of the grid's entries.
+pub fn clue_text(grid_text: Str, words: Int) -> Text {
+  entries = grid.read(grid_text).entries()
+  var text = ""
+  for direction in Direction.all {
+    text.add("{direction.label}\n")
+    for entry in entries.filter(it => it.direction == direction) {
+      text.add("{entry.number} {direction.label}{entry.number}{" word".repeat(words - 1)}\n")
+    }
+  }
+
+  text
+}
+
+pub fn clued(grid_text: Str, words: Int) -> Puzzle {
+  puzzle.read("Made up", grid_text, clue_text(grid_text, words))
+}
+
+// No black squares, so every answer runs from edge to edge.
+pub fn open_grid(rows: Int, columns: Int) -> Text { grid_text(rows, columns, (_, _) => false) }
+
+// Diagonal lines of black squares, so that no answer is longer than six letters.
+pub fn striped_grid(side: Int) -> Text {
+  grid_text(side, side, (row, column) => (row + 2 * column) % 7 == 0)
+}
