@@ -1,0 +1,94 @@
+// Runs the stages for one puzzle, and ends with a plan for its spreads or with why there's none.
+import ../puzzles/puzzle { Puzzle }
+import ./arrange { Cut, Job, Part, Scale, is_on_page, is_self_contained }
+import ./divide { divide }
+import ./format { Format }
+import ./furniture
+
+pub type Plan {
+  pub readonly job: Job,
+  pub readonly parts: List<Part>,
+  // For each of the puzzle's clues, the position of its part.
+  pub readonly part_of: List<Int>,
+}
+  // Every clue is in one part, and in no other.
+  claim @part_of.size == @job.puzzle.clues.size
+  claim every clue, home in @part_of {
+    0 <= home < @parts.size
+      and every number, part in @parts { has_clue(part, clue) == (number == home) }
+  }
+  // Each part shows all the squares of its clues' answers, within the margins.
+  claim every part in @parts { is_self_contained(part, @job.puzzle) }
+  claim every part in @parts {
+    every pane in part.panes { is_on_page(pane, @job.side(), @job.format) }
+  }
+
+pub spec fn has_clue(part: Part, clue: Int) -> Bool { part.clues.map(set => set.clue).has(clue) }
+
+// The positions of the clues that can't share a spread with their answers, even alone.
+pub data Unfit { clues: List<Int> }
+
+pub fn plan(puzzle: Puzzle, format: Format) -> Plan {
+  claim if succeeds { result.job.puzzle == puzzle and result.job.format == format }
+
+  // A puzzle is only given up for a clue that doesn't fit on a spread by itself.
+  claim if fails { not misfits(puzzle, format).is_empty() }
+
+  for cut in Cut.all {
+    if plan_as(smallest_job(puzzle, format, cut)) is some(found) { return found }
+  }
+
+  clues = misfits(puzzle, format)
+  if clues.is_empty() { panic("a puzzle can always have a spread for each clue") }
+  fail Unfit { clues }
+}
+
+// The puzzle, measured at the smallest type and squares that are allowed.
+pub fn smallest_job(puzzle: Puzzle, format: Format, cut: Cut) -> Job {
+  highest = puzzle.entries.last()?.number else 1
+  scale = Scale { type_extra: 0, square_extra: furniture.growth_for_numbers(format, highest) }
+  Job(puzzle, format, scale, cut)
+}
+
+pub fn misfits(puzzle: Puzzle, format: Format) -> List<Int> {
+  job = smallest_job(puzzle, format, :sections)
+  all_clues(puzzle).filter(clue => job.set([clue]) is none)
+}
+
+pub fn all_clues(puzzle: Puzzle) -> List<Int> { List.filled_by(puzzle.clues.size, clue => clue) }
+
+fn plan_as(job: Job) -> Plan? {
+  if job.cut == :whole { return set_parts(job, List.filled(job.puzzle.clues.size, 0)) }
+  if job.cut == :repeated and not fits_one_page(job) { return none }
+  if all_clues(job.puzzle).any(clue => job.arrangement_for([clue]) is none) { return none }
+  set_parts(job, divide(job))
+}
+
+fn fits_one_page(job: Job) -> Bool {
+  (rows, columns) = job.reach(false)
+  job.puzzle.grid.area().rows() <= rows and job.puzzle.grid.area().columns() <= columns
+}
+
+// The only place where a plan is made. Whatever was proposed, it keeps the rules or gives none.
+fn set_parts(job: Job, part_of: [Int]) -> Plan? {
+  claim if result is some(made) { made.job == job }
+
+  if part_of.size != job.puzzle.clues.size or part_of.any(home => home < 0) { return none }
+  last = try part_of.max()
+  var parts = List<Part>()
+  for number in 0..=last { parts.push(try job.set(members(part_of, number))) }
+
+  Plan { job, parts, part_of }
+}
+
+// The clues that are in one part.
+fn members(part_of: [Int], number: Int) -> List<Int> {
+  claim every clue, home in part_of { result.has(clue) == (home == number) }
+
+  var found = List<Int>()
+  for clue, home in part_of {
+    if home == number { found.push(clue) }
+  }
+
+  found
+}
