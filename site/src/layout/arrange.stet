@@ -51,6 +51,14 @@ pub fn Job.new(puzzle: Puzzle, format: Format, scale: Scale, cut: Cut) -> Job {
   Job { puzzle, format, scale, cut, galleys, top: Size(top) }
 }
 
+pub fn Job.with_larger_squares(self) -> Job {
+  Job { ..self, scale: Scale { ..@scale, square_extra: @scale.square_extra + 1 } }
+}
+
+pub fn Job.with_larger_type(self) -> Job {
+  Job(@puzzle, @format, Scale { ..@scale, type_extra: @scale.type_extra + 1 }, @cut)
+}
+
 // Whether every square of each clue's answer is in one of the part's panes.
 pub spec fn is_self_contained(part: Part, puzzle: Puzzle) -> Bool {
   every set in part.clues {

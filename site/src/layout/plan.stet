@@ -35,7 +35,8 @@ pub fn plan(puzzle: Puzzle, format: Format) -> Plan {
   claim if fails { not misfits(puzzle, format).is_empty() }
 
   for cut in Cut.all {
-    if plan_as(smallest_job(puzzle, format, cut)) is some(found) { return found }
+    found = plan_as(smallest_job(puzzle, format, cut)) else continue
+    return if format.enlarges { enlarged(found) } else { found }
   }
 
   clues = misfits(puzzle, format)
@@ -67,6 +68,36 @@ fn plan_as(job: Job) -> Plan? {
 fn fits_one_page(job: Job) -> Bool {
   (rows, columns) = job.reach(false)
   job.puzzle.grid.area().rows() <= rows and job.puzzle.grid.area().columns() <= columns
+}
+
+// Grows the squares and the type by turns, for as long as every spread keeps its arrangement.
+// Squares can double, and type can grow by half, so that the puzzles still look like one book.
+fn enlarged(smallest: Plan) -> Plan {
+  claim result.job.puzzle == smallest.job.puzzle and result.job.format == smallest.job.format
+
+  format = smallest.job.format
+  var best = smallest, squares_can_grow = true, type_can_grow = true
+  while squares_can_grow or type_can_grow {
+    squares_can_grow = squares_can_grow
+      and best.job.scale.square_extra < format.smallest_square
+      and best.try_job(best.job.with_larger_squares())
+    type_can_grow = type_can_grow
+      and best.job.scale.type_extra < format.smallest_type / 2
+      and best.try_job(best.job.with_larger_type())
+  }
+
+  best
+}
+
+// Sets the same parts again for another job. Returns false if any would have to be rearranged.
+fn Plan.try_job(edit self, job: Job) -> Bool {
+  other = set_parts(job, @part_of) else return false
+  if other.parts.map(part => part.arrangement) != @parts.map(part => part.arrangement) {
+    return false
+  }
+
+  self = other
+  true
 }
 
 // The only place where a plan is made. Whatever was proposed, it keeps the rules or gives none.

@@ -49,6 +49,18 @@ test "a puzzle is unfit if a clue is longer than a page" {
   expect plan(clued("AB", 600), exact) fails Unfit { clues: [0] }
 }
 
+test "spare room goes to larger type and squares, up to a limit, and never costs a spread" {
+  small = clued(open_grid(5, 5), 3)
+  expect plan(small, exact).job.scale == Scale { type_extra: 0, square_extra: 0 }
+  expect plan(small, Format {}).job.scale == Scale { type_extra: 9, square_extra: 12 }
+
+  // Nine squares of 20 mm are as many as 182 mm can take.
+  expect plan(clued(open_grid(2, 9), 3), Format {}).job.scale.square_extra == 8
+
+  large = clued(striped_grid(21), 1)
+  expect plan(large, Format {}).part_of == plan(large, exact).part_of
+}
+
 type Side = Int where 2 <= it <= 24
 type Words = Int where 1 <= it <= 30
 

@@ -1,0 +1,77 @@
+// Says why a puzzle is unfit, and finds changes that would make it fit.
+import ../puzzles/puzzle { Puzzle }
+import ./format { Format, MarginMillimeters, Paper, SquareMillimeters, TypePoints }
+import ./plan { misfits, smallest_job }
+
+// Why one of a puzzle's misfits can't share a spread with its answer.
+pub fn reason(puzzle: Puzzle, format: Format, index: Int) -> Text {
+  job = smallest_job(puzzle, format, :sections)
+  clue = puzzle.clues[index]
+  name = "{clue.label} {clue.direction.label}"
+  if not job.trials([index]).is_empty() {
+    return "The clue for {name} is too long for a spread with its answer."
+  }
+
+  crosses_fold = job.needs_fold([index])
+  (rows, columns) = job.reach(crosses_fold)
+  squares = "With {format.square_millimeters(job.scale.square_extra)} mm squares"
+  holder = if crosses_fold { "a spread" } else { "a page" }
+  if clue.area.columns() > columns {
+    "{name} spans {clue.area.columns()} columns. {squares}, {holder} has room for {columns}."
+  } else {
+    "{name} spans {clue.area.rows()} rows. {squares}, {holder} has room for {rows}."
+  }
+}
+
+pub data Remedy { label: Text, format: Format }
+
+// The least change of each kind that lets the puzzle fit. The editor decides whether to make one.
+pub fn remedies(puzzle: Puzzle, format: Format) -> List<Remedy> {
+  kinds = [
+    [
+      Remedy {
+        label: "Let long answers cross the fold",
+        format: Format { ..format, may_cross_fold: true },
+      },
+    ],
+    larger_papers(format),
+    narrower_margins(format),
+    smaller_squares(format),
+    smaller_type(format),
+  ]
+  kinds.filter_map(kind => kind.first_where(remedy => misfits(puzzle, remedy.format).is_empty()))
+}
+
+fn larger_papers(format: Format) -> List<Remedy> {
+  Paper.all
+    .filter(paper => paper != :custom)
+    .map(paper => Remedy { label: "Use {paper.label}", format: Format { ..format, paper } })
+    .filter(remedy => surface(remedy.format) > surface(format) and remedy.format.is_usable())
+    .sorted_by(remedy => surface(remedy.format))
+}
+
+fn surface(format: Format) -> Int { format.page().0 * format.page().1 }
+
+fn narrower_margins(format: Format) -> List<Remedy> {
+  below(format.margin).filter_map(size => {
+    margin = try MarginMillimeters.of(size)
+    Remedy { label: "Narrow the margins to {size} mm", format: Format { ..format, margin } }
+  })
+}
+
+fn smaller_squares(format: Format) -> List<Remedy> {
+  below(format.smallest_square).filter_map(size => {
+    smallest_square = try SquareMillimeters.of(size)
+    Remedy { label: "Allow {size} mm squares", format: Format { ..format, smallest_square } }
+  })
+}
+
+fn smaller_type(format: Format) -> List<Remedy> {
+  below(format.smallest_type).filter_map(size => {
+    smallest_type = try TypePoints.of(size)
+    Remedy { label: "Allow {size} pt type", format: Format { ..format, smallest_type } }
+  })
+}
+
+// The numbers below this one, counting down.
+fn below(number: Int) -> List<Int> { List.filled_by(number, step => number - 1 - step) }
