@@ -1,0 +1,47 @@
+// Many puzzles in one text, which is how they're pasted together and how they're saved to a file.
+// Each has a "Title:" line, then its grid, and then its clues.
+import json { Json }
+import unicode
+import ./clue_list
+
+// A puzzle as the editor typed it, mistakes and all.
+pub data Draft { title: Text = "", grid: Text = "", clues: Text = "" }
+
+pub Draft is Json
+
+pub fn read(text: Str) -> List<Draft> {
+  var lines = (text.strip_prefix("\u{feff}") else text).lines()
+  var drafts = List<Draft>()
+  while lines.find_last_where(line => title_in(line) is not none) is some(start) {
+    drafts.push(draft_of(title_in(lines[start]) else "", lines[start + 1..]))
+    lines.truncate(start)
+  }
+
+  if lines.any(line => not line.is_blank()) { drafts.push(draft_of("", lines)) }
+  drafts.reversed()
+}
+
+fn title_in(line: Str) -> Str? {
+  (label, some(title)) = line.cut(':') else return none
+  if label.trim().equals_no_case_ascii("title") { unicode.trim(title) } else { none }
+}
+
+// The clues begin at the first numbered line, or at the heading just above it. No earlier line is
+// taken for a heading, since a row of a grid can spell ACROSS or DOWN.
+fn draft_of(title: Str, lines: [Str]) -> Draft {
+  var start = lines.find_where(is_numbered) else lines.size
+  if lines[..start].find_last_where(line => not line.is_blank()) is some(above)
+      and clue_list.heading_of(lines[above]) is not none {
+    start = above
+  }
+
+  Draft { title, grid: lines[..start].join("\n").trim(), clues: lines[start..].join("\n").trim() }
+}
+
+fn is_numbered(line: Str) -> Bool { line.trim().bytes.first()?.is_digit() else false }
+
+pub fn write(drafts: [Draft]) -> Text {
+  drafts
+    .map(draft => "Title: {draft.title}\n\n{draft.grid.trim()}\n\n{draft.clues.trim()}\n")
+    .join("\n")
+}

@@ -1,0 +1,31 @@
+test "each title begins a puzzle, whose grid ends where its clues begin" {
+  text =
+    "\u{feff}\nTitle: One: a start\r\nAB\r\nACROSS\r\n1 First\r\n\r\ntitle:Two\n\nC\nD\n1d Second\n"
+  expect read(text) == [
+    Draft { title: "One: a start", grid: "AB", clues: "ACROSS\n1 First" },
+    Draft { title: "Two", grid: "C\nD", clues: "1d Second" },
+  ]
+}
+
+test "one puzzle needs no title, and nothing at all is no puzzle" {
+  expect read("AB\n\nAcross\n1 First") == [Draft { grid: "AB", clues: "Across\n1 First" }]
+  expect read(" \n\n") == []
+}
+
+test "a row that spells a heading stays in its grid" {
+  for grid in ["DOWN\nA##O\nM##W", "##DOWN\nACROSS\nA#####", "SEED\nDOWN", "#DOWN#\nABCDEF"] {
+    for gap in ["\n", "\n\n"] {
+      expect read("Title: Tricky\n{grid}{gap}Across\n1 Fluff\nDown\n1 Weir")
+        == [Draft { title: "Tricky", grid, clues: "Across\n1 Fluff\nDown\n1 Weir" }]
+    }
+  }
+}
+
+test "what's written is read back the same" {
+  drafts = [
+    Draft { title: "One", grid: "AB\n#C", clues: "Across\n1 First\n\nDown\n2 Title: a clue" },
+    Draft {},
+    Draft { title: "Clues to come", grid: "...\n.#." },
+  ]
+  expect read(write(drafts)) == drafts
+}
