@@ -35,7 +35,14 @@ pub fn number_inset(format: Format) -> Int { format.em(plain) / 10 }
 pub fn growth_for_numbers(format: Format, highest: Int) -> Size {
   for_number = measure.width(format, plain, "{highest}") + 2 * number_inset(format)
   for_writing = format.em(plain) * 17 / 10
-  Size(max(0, max(for_number, for_writing).ceil_div(millimeter) - format.smallest_square))
+  growth_to(format, max(for_number, for_writing))
+}
+
+// The same for a solution's squares, each of which holds a letter.
+pub fn growth_for_letters(format: Format) -> Size { growth_to(format, format.line_height(bold)) }
+
+fn growth_to(format: Format, side: Int) -> Size {
+  Size(max(0, side.ceil_div(millimeter) - format.smallest_square))
 }
 
 test "squares grow only when their numbers need it" {
