@@ -1,0 +1,46 @@
+fn words_on(page: Page) -> List<Text> { page.lines.map(line => line.text) }
+
+const listings: List<Listing> = [
+  Listing { title: "Mini", parts: 1, page: 4, solution_page: none },
+  Listing { title: "Jumbo", parts: 3, page: 6, solution_page: 14 },
+]
+
+test "the cover and the instructions come before the contents" {
+  front = pages(Format {}, "Autumn Puzzles", listings)
+  expect front.size == 3
+  expect words_on(front[0]) == ["Autumn Puzzles", "In type of 18 points or more"]
+  expect words_on(front[1])[..2] == ["2", "How to use"]
+  expect words_on(front[2]) == [
+    "3",
+    "Contents",
+    "Mini",
+    "4",
+    "No solution given",
+    "Jumbo",
+    "6",
+    "In 3 parts. Solution on page 14",
+  ]
+}
+
+test "parts are only explained in a book that has some" {
+  expect words_on(pages(Format {}, "A", listings)[1]).any(line => line.contains("shaded"))
+  expect not words_on(pages(Format {}, "A", listings[..1])[1]).any(line => line.contains("shaded"))
+}
+
+test "long contents run on, and a page of notes keeps the first puzzle on a left-hand page" {
+  front = pages(Format {}, "A", List.filled(20, listings[1]))
+  expect front[1..].map(page => page.lines[1].text)
+    == ["How to use", "Contents", "Contents", "Notes"]
+  expect front.sum(page => words_on(page).count(line => line == "Jumbo")) == 20
+}
+
+test "the number of pages doesn't depend on the page numbers" (
+  format: Format,
+  titles: List<Text>,
+  page: u16,
+) {
+  if not format.is_usable() { return }
+  blank = titles.map(title => Listing { title, parts: 2, page: 0, solution_page: none })
+  numbered = blank.map(listing => Listing { ..listing, page, solution_page: Int(page) })
+  expect pages(format, "A", blank).size == pages(format, "A", numbered).size
+}
