@@ -26,6 +26,8 @@ pub fn lay_out(
   position: Int,
   puzzle_page: Int,
 ) -> List<Piece> {
+  claim stack.page >= old stack.page and every piece in result { piece.page >= old stack.page }
+
   block = heading(format, puzzle.title, "Puzzle on page {puzzle_page}")
   side = format.square(furniture.growth_for_letters(format))
   height = block.height + puzzle.grid.area().rows() * side
@@ -67,6 +69,8 @@ fn list_answers(
   title: Block,
   position: Int,
 ) -> List<Piece> {
+  claim stack.page >= old stack.page and every piece in result { piece.page >= old stack.page }
+
   number_width = answers.map(row => measure.width(format, bold, row.number)).max() else return []
   indent = number_width + format.em(plain) / 2
   rows = answers.flat_map(row => broken(row, format, format.body_width() - indent))

@@ -1,0 +1,29 @@
+import ../layout/plan { plan }
+import ../puzzles/made_up { clued, open_grid, striped_grid }
+import ../puzzles/puzzle { Puzzle }
+
+fn book_of(puzzles: [Puzzle]) -> Book {
+  bind(Format {}, "Tests", puzzles.map(puzzle => plan(puzzle, Format {})))
+}
+
+test "puzzles follow the contents, and a divider keeps them from their solutions" {
+  book = book_of([clued(open_grid(5, 5), 2), clued("..\n..", 2), clued(striped_grid(15), 3)])
+  expect book.spreads == [
+    :front_matter, :front_matter, :part(0, 0), :part(1, 0), :part(2, 0), :part(2, 1), :divider,
+    :solutions,
+  ]
+  expect book.listings.map(listing => (listing.page, listing.solution_page))
+    == [(4, some(14)), (6, none), (8, some(15))]
+  expect book.page_count() == 15
+}
+
+test "even a lone puzzle is two turns from its solution" {
+  book = book_of([clued("AB", 1)])
+  expect book.listings.map(listing => (listing.page, listing.solution_page)) == [(4, some(8))]
+  expect book.page_count() == 8
+}
+
+test "a book with no solutions ends at its last puzzle" {
+  book = book_of([clued("..", 1)])
+  expect book.spreads.last() == Spread.part(0, 0) and book.page_count() == 5
+}
