@@ -1,0 +1,170 @@
+import ../layout/format { Format }
+import ../layout/marks { Line }
+import ../layout/plan { plan }
+import ../puzzles/area { Square }
+import ../puzzles/made_up { clue_text, clued, grid_text, striped_grid }
+import ../puzzles/puzzle { Puzzle }
+import ../puzzles/sample
+
+const exact = Format { enlarges: false }
+
+fn book_of(puzzles: [Puzzle], format: Format) -> Book {
+  plans = puzzles.filter_map(puzzle => some(plan(puzzle, format)) catch _ { none })
+  book.bind(format, "A book of tests", plans)
+}
+
+fn words_on(page: Page) -> Text { page.lines.map(line => line.text).join(" | ") }
+
+// A step, 23 columns wide, whose two long answers are joined by a short one.
+fn bridge() -> Puzzle {
+  clued("ABCDEFGHIJKL###########\n###########M###########\n###########NOPQRSTUVWXY", 2)
+}
+
+test "each section's guide says where its answers are, and which page shares its squares" {
+  made = book_of([bridge()], exact)
+  expect words_on(draw(made, 4))
+    == "4 | Made up | Answers in rows 1–3, columns 1–12 | Marked squares are also in part 2 (page 6)."
+  expect words_on(draw(made, 5)) == "5 | Part 1 of 2 · Solution on page 10"
+  expect words_on(draw(made, 6))
+    == "6 | Made up | Answers in row 3, columns 12–23 | Marked squares are also in part 1 (page 4)."
+  for number in [5, 7] {
+    expect draw(made, number).tiles.filter(tile => tile.is_shared).map(tile => tile.square)
+      == [some(Square { row: 2, column: 11 })]
+  }
+}
+
+test "a guide's map is in proportion to the grid" {
+  [whole, part] = draw(book_of([bridge()], exact), 6).patches else panic("a map has two patches")
+  unit = whole.height / 3
+  expect whole.width == 23 * unit and part.is_filled and not whole.is_filled
+  expect (part.x, part.y - whole.y, part.width, part.height)
+    == (11 * unit, 2 * unit, 12 * unit, unit)
+}
+
+test "an edge is dashed only where the grid carries on" {
+  edges = draw(book_of([bridge()], exact), 7).strokes.filter(it => it.weight != :thin)
+
+  // These are the top, the bottom, the left and the right.
+  expect edges.map(edge => edge.weight) == [:dashed, :heavy, :dashed, :heavy]
+}
+
+test "in a repeated grid, just the squares that this spread's clues don't use are shaded" {
+  puzzle = clued(striped_grid(15), 3)
+  made = book_of([puzzle], exact)
+  used =
+    Set.of((made.clues_on(4) + made.clues_on(5)).flat_map(set => puzzle.clues[set.clue].squares))
+  tiles = draw(made, 5).tiles
+  expect tiles.size == 225 and tiles.any(tile => tile.fill == :shaded)
+  for tile in tiles.filter(it => it.fill != :black) {
+    expect (tile.fill == :white) == used.has(tile.square else panic("it's a puzzle's square"))
+  }
+}
+
+// The room that something takes up on a page.
+data Ink { name: Text, left: Int, top: Int, right: Int, bottom: Int }
+
+fn ink_of(format: Format, line: Line, x: Int, y: Int) -> Ink {
+  width = measure.width(format, line.style, line.text)
+  left = x + line.x - match line.anchor {
+    :start => 0
+    :middle => width / 2
+    :end => width
+  }
+
+  top = y + line.y
+  Ink {
+    name: line.text,
+    left,
+    top,
+    right: left + width,
+    bottom: top + format.line_height(line.style),
+  }
+}
+
+fn inks_on(format: Format, page: Page) -> List<Ink> {
+  var inks = page.lines.map(line => ink_of(format, line, 0, 0))
+  for set in page.clues {
+    if set.heading is some(line) { inks.push(ink_of(format, line, set.spot.x, set.spot.y)) }
+    inks.append(set.block.lines.map(line => ink_of(format, line, set.spot.x, set.spot.y)))
+  }
+
+  for tile in page.tiles {
+    side = format.square(tile.extra)
+    inks.push(Ink {
+      name: "square",
+      left: tile.x,
+      top: tile.y,
+      right: tile.x + side,
+      bottom: tile.y + side,
+    })
+  }
+
+  for it in page.patches.filter(patch => not patch.is_filled) {
+    inks.push(Ink {
+      name: "map",
+      left: it.x,
+      top: it.y,
+      right: it.x + it.width,
+      bottom: it.y + it.height,
+    })
+  }
+
+  inks.filter(ink => ink.left < ink.right).sorted_by(ink => ink.top)
+}
+
+// Whatever runs into a margin, into something else or out of its square, on any page.
+fn blemishes(made: Book) -> List<Text> {
+  format = made.format
+  var found = List<Text>()
+  for number in 1..=made.page_count() {
+    page = draw(made, number)
+    inks = inks_on(format, page)
+    for index, ink in inks {
+      if ink.left < 0
+          or ink.top < 0
+          or ink.right > format.body_width()
+          or ink.bottom > format.body_height() {
+        found.push("page {number}: {ink.name} is in the margin")
+      }
+
+      for other in inks[index + 1..] {
+        if other.top >= ink.bottom { break }
+        if other.left < ink.right and ink.left < other.right {
+          found.push("page {number}: {ink.name} runs into {other.name}")
+        }
+      }
+    }
+
+    for tile in page.tiles {
+      ink = ink_of(format, tile.label else continue, 0, 0)
+      if ink.left < tile.x or ink.right > tile.x + format.square(tile.extra) {
+        found.push("page {number}: {ink.name} is wider than its square")
+      }
+    }
+  }
+
+  found
+}
+
+test "the samples are printed cleanly on every paper, in small type and large" {
+  format = Format { paper: each(:a5, :a4, :letter, :a3), smallest_type: each(12, 18, 28) }
+  puzzles = sample.drafts().map(draft => puzzle.read(draft.title, draft.grid, draft.clues))
+  expect blemishes(book_of(puzzles, format)) == []
+}
+
+type Length = Int where 2 <= it <= 18
+type Words = Int where 1 <= it <= 12
+
+test "any puzzle is printed cleanly in any format" (
+  rows: Length,
+  columns: Length,
+  words: Words,
+  title: Words,
+  format: Format,
+) {
+  set_time_limit(120s)
+  if not format.is_usable() { return }
+  text = grid_text(rows, columns, (row, column) => row > 0 and (row * row + 3 * column) % 5 == 0)
+  made_up = puzzle.read("Wordsworth ".repeat(title), text, clue_text(text, words))
+  expect blemishes(book_of([made_up], format)) == []
+}
