@@ -84,29 +84,29 @@ Across
 11 The state of needing each other, as bees and flowers do (15)
 12 Agatha Christie set a murder on the Orient one (7)
 14 A cup of tea would never go this way (5)
-15 Foxtrot, tango or quickstep (5)
+15 Fred Astaire and Ginger Rogers would face the music and do this (5)
 17 It holds up socks and springs back when stretched (7)
 19 Perfect timing, as of spies' watches or some swimmers' strokes (15)
-22 Fair to everyone concerned (9)
+22 Fair to everyone concerned, as the sharing of a birthday cake should be (9)
 23 Wading bird that can be seen on building sites (5)
 24 Foretaste of a film, or something towed behind a car (7)
-25 “___ lies the problem” (7)
+25 “___ lies the rub”, as Hamlet is often wrongly thought to have said (7)
 
 Down
 1 In the music-hall song, I do like to be beside it (7)
-2 Sunday dinner with all the trimmings (5)
-3 Put in a word on another's behalf (9)
+2 Sunday dinner with Yorkshire pudding and all the trimmings (5)
+3 Put in a good word on another's behalf, as a patron saint is asked to (9)
 4 Like a Möbius strip, or a wet Sunday afternoon (7)
-5 An evening at the Proms, for example (7)
-6 Full steam this way (5)
-7 Marie Curie or Rosalind Franklin (9)
-8 Own up, perhaps to a priest (7)
+5 An evening at the Proms, or the pitch that an orchestra tunes to (7)
+6 Full steam this way, as the captain might ring down to the engine room (5)
+7 Marie Curie, Rosalind Franklin or anyone else who lives by experiment (9)
+8 Own up, whether to a priest in church or to Poirot in the library (7)
 13 Iberia, Florida or Crimea: almost an island (9)
-14 Sudden fall of snow down a mountain (9)
-15 Last course, and for many the best one (7)
-16 Hit hard, or British slang for clothes (7)
-17 Plain for all to see (7)
-18 A business may be a going one (7)
+14 Sudden fall of snow down a mountain, or of letters through the door (9)
+15 Trifle, crumble or whatever else comes round on a trolley after the main course (7)
+16 To hit someone hard, or in British slang the clothes they stand up in (7)
+17 The Declaration of Independence holds some truths to be self-___ (7)
+18 A thriving business is a going one, and a worry is a cause for it (7)
 20 In Monopoly it replaces four houses (5)
 21 A child may be the spitting one of a parent (5)
 
