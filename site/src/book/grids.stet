@@ -1,5 +1,5 @@
 // Draws a puzzle's empty grid, or a solution's filled one.
-import ../layout/format { Format, plain }
+import ../layout/format { Format, Style }
 import ../layout/furniture
 import ../layout/length { millimeter }
 import ../layout/marks { Line, Pane }
@@ -26,7 +26,7 @@ pub fn add_pane(edit page: Page, plan: Plan, part: Int, pane: Pane) {
       extra: plan.job.scale.square_extra,
       fill: fill_for(puzzle.grid.at(square) is :block, users, part),
       is_shared: users.has(part) and users.size > 1,
-      label: numbers.get(square).map(number => number_line(format, x, y, number)),
+      label: numbers.get(square).map(number => number_line(format, x, y, side, number)),
       square,
     })
   }
@@ -38,12 +38,14 @@ fn fill_for(is_block: Bool, users: [Int], part: Int) -> Fill {
   if is_block { :black } else if users.is_empty() or users.has(part) { :white } else { :shaded }
 }
 
-// Digits have nothing above them in their line, so the line can begin a little above the square.
-fn number_line(format: Format, x: Int, y: Int, number: Int) -> Line {
+// A number grows with its square, once that leaves plenty of room to write. Digits have nothing
+// above them in their line, so the line can begin a little above the square.
+fn number_line(format: Format, x: Int, y: Int, side: Int, number: Int) -> Line {
+  style = Style { extra: format.extra_to_reach(side * 2 / 5) }
   Line {
     x: x + furniture.number_inset(format),
-    y: y - format.em(plain) / 8,
-    style: plain,
+    y: y - format.em(style) / 8,
+    style,
     text: "{number}",
   }
 }

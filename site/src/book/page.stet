@@ -2,7 +2,6 @@
 import ../layout/arrange { SetClue }
 import ../layout/format { Format, Side, Style, bold, plain }
 import ../layout/furniture
-import ../layout/length { point }
 import ../layout/marks { Anchor, Block, Line }
 import ../puzzles/area { Square }
 
@@ -66,8 +65,7 @@ pub fn Page.add_heading(edit self, format: Format, number: Int, heading: [Text])
 // A square with a letter in the middle of it. The letter is about half as tall as the square.
 pub fn lettered_tile(format: Format, x: Int, y: Int, extra: Size, letter: Char) -> Tile {
   side = format.square(extra)
-  points = side * 3 / 5 / point
-  style = Style { extra: Size(max(0, points - format.smallest_type)), is_bold: true }
+  style = Style { extra: format.extra_to_reach(side * 3 / 5), is_bold: true }
   top = y + (side - format.line_height(style)) / 2
   Tile {
     x,

@@ -61,7 +61,8 @@ fn answers(puzzle: Puzzle, direction: Direction) -> List<Row> {
     .map(entry => Row { number: "{entry.number}", letters: puzzle.grid.spell(entry.squares) })
 }
 
-// Runs the answers down as many columns as they leave room for, with the heading on every page.
+// Runs the answers down as many columns as they leave room for. A list is only split if it's longer
+// than a page, and then its heading is repeated.
 fn list_answers(
   edit stack: Stack,
   format: Format,
@@ -83,7 +84,7 @@ fn list_answers(
   var pieces = List<Piece>(), done = 0
   while done < rows.size {
     wanted = (rows.size - done).ceil_div(columns)
-    stack.make_room(title.height + min(wanted, 4) * leading)
+    stack.make_room(min(title.height + wanted * leading, stack.page_height()))
     depth = min(wanted, (stack.room() - title.height) / leading)
     shown = rows[done..min(rows.size, done + depth * columns)]
     var block = title

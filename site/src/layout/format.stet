@@ -68,6 +68,9 @@ pub fn Format.square(self, extra: Size) -> Int { @square_millimeters(extra) * mi
 // The size of the type, as a length.
 pub fn Format.em(self, style: Style) -> Int { @points(style) * point }
 
+// The points to add to the smallest type to bring it up to this length, if it's any smaller.
+pub fn Format.extra_to_reach(self, em: Int) -> Size { Size(max(0, em / point - @smallest_type)) }
+
 pub fn Format.line_height(self, style: Style) -> Int { @em(style) * 5 / 4 }
 
 // The width and the height of a page.

@@ -1,4 +1,3 @@
-import ../puzzles/area { Area }
 import ../puzzles/made_up { clued, grid_text, open_grid, striped_grid }
 
 const exact = Format { enlarges: false }

@@ -1,0 +1,100 @@
+// Draws one page of the book. The same drawing is shown on the screen and printed. Its unit is the
+// point, so a font's size here is its size on paper.
+import ../book/book { Book }
+import ../book/draw { draw }
+import ../book/page { Tile, side_of }
+import ../layout/format { Format }
+import ../layout/length { point }
+import ../layout/marks { Line }
+
+pub fn in_points(length: Int) -> Text { (F64(length) / F64(point)).to_fixed(3) }
+
+pub view Sheet(book: Book, number: Int) {
+  live page = draw(book, number)
+
+  format = book.format
+  (width, height) = format.page()
+
+  <svg
+    class="sheet"
+    class.gray-blocks={format.has_gray_blocks}
+    viewBox="0 0 {in_points(width)} {in_points(height)}"
+    role="group"
+    aria-label="Page {number}"
+    data-page={number}
+  >
+    <g transform={moved(format.body_left(side_of(number)), format.body_top())}>
+      for index, tile in @page.tiles key index { <Square format={format} tile={tile}/> }
+      for index, it in @page.strokes key index {
+        <line
+          class={it.weight.name}
+          x1={in_points(it.from.0)}
+          y1={in_points(it.from.1)}
+          x2={in_points(it.to.0)}
+          y2={in_points(it.to.1)}
+        />
+      }
+      for index, patch in @page.patches key index {
+        <rect
+          class="patch"
+          class.filled={patch.is_filled}
+          x={in_points(patch.x)}
+          y={in_points(patch.y)}
+          width={in_points(patch.width)}
+          height={in_points(patch.height)}
+        />
+      }
+      <g class="matter">
+        for index, line in @page.lines key index { <Type format={format} line={line}/> }
+      </g>
+      for set in @page.clues key set.clue {
+        <g transform={moved(set.spot.x, set.spot.y)}>
+          if set.heading is some(line) {
+            <g class="direction"><Type format={format} line={line}/></g>
+          }
+          <g class="clue">
+            for index, line in set.block.lines key index { <Type format={format} line={line}/> }
+          </g>
+        </g>
+      }
+    </g>
+  </svg>
+}
+
+fn moved(x: Int, y: Int) -> Text { "translate({in_points(x)} {in_points(y)})" }
+
+view Square(format: Format, tile: Tile) {
+  side = format.square(tile.extra)
+
+  <g class="tile {tile.fill.name}" class.shared={tile.is_shared}>
+    <rect
+      x={in_points(tile.x)}
+      y={in_points(tile.y)}
+      width={in_points(side)}
+      height={in_points(side)}
+    />
+    if tile.is_shared {
+      <path d={corner(tile.x + side, tile.y + side, side * 3 / 10)}/>
+    }
+    if tile.label is some(line) { <Type format={format} line={line}/> }
+  </g>
+}
+
+// A triangle that fills the bottom right corner of a square.
+fn corner(right: Int, bottom: Int, size: Int) -> Text {
+  "M{in_points(right)} {in_points(bottom)} h{in_points(-size)} l{in_points(size)} {in_points(-size)} z"
+}
+
+// Every word and number in the book is drawn here. The baseline is one em below the top of the
+// line.
+view Type(format: Format, line: Line) {
+  <text
+    x={in_points(line.x)}
+    y={in_points(line.y + format.em(line.style))}
+    font-size={format.points(line.style)}
+    font-weight={if line.style.is_bold { "bold" } else { "normal" }}
+    text-anchor={line.anchor.name}
+  >
+    {line.text}
+  </text>
+}
