@@ -1,6 +1,6 @@
 // The page's state: the saved project, and the book that follows from it.
 import storage
-import ./book/edition { publish }
+import ./book/edition { Verdict, publish }
 import ./project { with_samples }
 
 live saved = storage.slot("large-print", with_samples())
@@ -14,4 +14,11 @@ pub live edition = if @format.is_usable() {
   some(publish(@format, @title, @items.map(item => item.draft)))
 } else {
   none
+}
+
+// The ids of the puzzles that are in the book, in its order.
+pub live printed_ids = @items.map(item => item.id).filter(id => verdict_on(id) is some(:printed(_)))
+
+pub fn verdict_on(id: Int) -> Verdict? {
+  @edition?.verdicts[try @items.find_where(item => item.id == id)]
 }

@@ -25,3 +25,9 @@ line.dotted { stroke-width: 1.5; stroke-dasharray: 0 6; stroke-linecap: round }
 
 .patch { fill: none; stroke: #000; stroke-width: 1.5 }
 .patch.filled { fill: #000 }
+
+@media screen {
+  .clue { pointer-events: bounding-box }
+  .clue:hover text { fill: #9a2a12 }
+  .tile.lit rect { fill: #ffd84d }
+}

@@ -6,10 +6,12 @@ import ../book/page { Tile, side_of }
 import ../layout/format { Format }
 import ../layout/length { point }
 import ../layout/marks { Line }
+import ../puzzles/area { Square }
 
 pub fn in_points(length: Int) -> Text { (F64(length) / F64(point)).to_fixed(3) }
 
-pub view Sheet(book: Book, number: Int) {
+// `on.point` says which clue the pointer is on, and the `lit` squares are colored.
+pub view Sheet(book: Book, number: Int, lit: [Square] = [], on.point: Int?) {
   live page = draw(book, number)
 
   format = book.format
@@ -24,7 +26,13 @@ pub view Sheet(book: Book, number: Int) {
     data-page={number}
   >
     <g transform={moved(format.body_left(side_of(number)), format.body_top())}>
-      for index, tile in @page.tiles key index { <Square format={format} tile={tile}/> }
+      for index, tile in @page.tiles key index {
+        <TileShape
+          format={format}
+          tile={tile}
+          is_lit={tile.square is some(square) and lit.has(square)}
+        />
+      }
       for index, it in @page.strokes key index {
         <line
           class={it.weight.name}
@@ -52,7 +60,7 @@ pub view Sheet(book: Book, number: Int) {
           if set.heading is some(line) {
             <g class="direction"><Type format={format} line={line}/></g>
           }
-          <g class="clue">
+          <g class="clue" on.pointerenter={on.point(set.clue)} on.pointerleave={on.point(none)}>
             for index, line in set.block.lines key index { <Type format={format} line={line}/> }
           </g>
         </g>
@@ -63,10 +71,10 @@ pub view Sheet(book: Book, number: Int) {
 
 fn moved(x: Int, y: Int) -> Text { "translate({in_points(x)} {in_points(y)})" }
 
-view Square(format: Format, tile: Tile) {
+view TileShape(format: Format, tile: Tile, is_lit: Bool) {
   side = format.square(tile.extra)
 
-  <g class="tile {tile.fill.name}" class.shared={tile.is_shared}>
+  <g class="tile {tile.fill.name}" class.shared={tile.is_shared} class.lit={is_lit}>
     <rect
       x={in_points(tile.x)}
       y={in_points(tile.y)}

@@ -1,0 +1,97 @@
+// A small outline of every spread, to see the whole book at a glance and to jump about in it.
+import ../book/book { Book }
+import ../book/page { side_of }
+import ../layout/furniture
+import ../layout/galley
+import ../layout/length { millimeter }
+
+pub view Filmstrip(book: Book, current: Int, on.choose: Int) {
+  task follow_current {
+    restart on current
+
+    await next_draw()
+    Window.scroll_into_view("spread-{current}")
+  }
+
+  (width, height) = book.format.page()
+
+  <nav class="filmstrip" aria-label="Spreads">
+    for spread in 0..book.spreads.size {
+      first = max(1, 2 * spread)
+      <button
+        id="spread-{spread}"
+        class="plain"
+        aria-label="Open at page {first}"
+        aria-current={if spread == current { some("true") } else { none }}
+        on.click={on.choose(spread)}
+      >
+        <svg viewBox="0 0 {2 * width / millimeter} {height / millimeter}" aria-hidden="true">
+          for number in first..=min(2 * spread + 1, book.page_count()) {
+            <Outline book={book} number={number}/>
+          }
+        </svg>
+        <small>{caption(book, spread)}</small>
+      </button>
+    }
+  </nav>
+}
+
+view Outline(book: Book, number: Int) {
+  format = book.format
+  (width, height) = format.page()
+  left = if side_of(number) == :left { 0 } else { width }
+
+  <path class="paper" d={box(left, 0, width, height)}/>
+  <g transform="translate({(left + format.body_left(side_of(number))) / millimeter} {format.body_top() / millimeter})">
+    <path class="words" d={words_on(book, number)}/>
+    <path class="squares" d={squares_on(book, number)}/>
+  </g>
+}
+
+fn words_on(book: Book, number: Int) -> Text {
+  format = book.format
+  if book.spreads[number / 2] is :part(puzzle, part) {
+    width = galley.column_width(format, book.plans[puzzle].parts[part].arrangement.columns)
+    return book.clues_on(number)
+      .map(set => box(set.spot.x, set.spot.y, width, set.block.height * 3 / 4))
+      .join("")
+  }
+
+  pieces = book.solutions_on(number).map(piece => (piece.y, piece.block.height))
+  lines =
+    book.front_pages.get(number - 1)?.lines.map(line => (line.y, format.em(line.style) * 2 / 3))
+  (lines else pieces).map(((y, height)) => box(0, y, format.body_width(), height)).join("")
+}
+
+fn squares_on(book: Book, number: Int) -> Text {
+  if book.puzzle_on(number) is some(puzzle) {
+    side = book.plans[puzzle].job.side()
+    return book.panes_on(number)
+      .map(it => box(it.spot.x, it.spot.y, it.area.columns() * side, it.area.rows() * side))
+      .join("")
+  }
+
+  side = book.format.square(furniture.growth_for_letters(book.format))
+  book.solutions_on(number)
+    .filter(piece => piece.has_grid)
+    .map(piece => {
+      area = book.plans[piece.puzzle].job.puzzle.grid.area()
+      box(0, piece.y + piece.block.height, area.columns() * side, area.rows() * side)
+    })
+    .join("")
+}
+
+// A rectangle, as part of a path that's drawn in millimeters.
+fn box(x: Int, y: Int, width: Int, height: Int) -> Text {
+  "M{x / millimeter} {y / millimeter}h{width / millimeter}v{height / millimeter}h-{width / millimeter}z"
+}
+
+fn caption(book: Book, spread: Int) -> Text {
+  match book.spreads[spread] {
+    :front_matter => if spread == 0 { "Cover" } else { "Contents" }
+    :part(puzzle, 0) => book.listings[puzzle].title
+    :part(_, number) => "Part {number + 1}"
+    :divider => "Divider"
+    :solutions => "Solutions"
+  }
+}

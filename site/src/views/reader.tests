@@ -1,0 +1,64 @@
+import test_tabs { css, open_tab }
+
+with test_tabs
+
+test "the book opens at the jumbo, and can be leafed through from cover to end" {
+  tab = open_tab("/")
+  expect tab.texts(css(".place")) == ["Pages 12–13 Sunday Jumbo, part 1 of 2"]
+  tab.click("Open at page 1")
+  expect tab.is_disabled("Previous spread") and tab.count(css(".sheet")) == 1
+  var places = tab.texts(css(".place"))
+  while tab.is_enabled("Next spread") {
+    tab.click("Next spread")
+    places.append(tab.texts(css(".place")))
+  }
+
+  expect places == [
+    "Page 1 Cover",
+    "Pages 2–3 Instructions and contents",
+    "Pages 4–5 Warming Up",
+    "Pages 6–7 Tea Break",
+    "Pages 8–9 The Long Way Round, part 1 of 2",
+    "Pages 10–11 The Long Way Round, part 2 of 2",
+    "Pages 12–13 Sunday Jumbo, part 1 of 2",
+    "Pages 14–15 Sunday Jumbo, part 2 of 2",
+    "Pages 16–17 Before the solutions",
+    "Pages 18–19 Solutions",
+    "Page 20 Solutions",
+  ]
+}
+
+test "the contents give each puzzle's page and its solution's" {
+  tab = open_tab("/")
+  tab.click("Open at page 2")
+  expect tab.texts(css("[data-page='3'] text")).join("|")
+    == [
+      "3|Contents",
+      "Warming Up|4|Solution on page 18",
+      "Tea Break|6|Solution on page 18",
+      "The Long Way Round|8|In 2 parts. Solution on page 19",
+      "Sunday Jumbo|12|In 2 parts. Solution on page 20",
+    ].join("|")
+  tab.click("Open at page 18")
+  expect tab.texts(css("[data-page='18'] .matter text"))[2..]
+    == ["Warming Up", "Puzzle on page 4", "Tea Break", "Puzzle on page 6"]
+  expect tab.texts(css("[data-page='18'] .tile text")).join("").starts_with("OCTAGONSEROTORNADO")
+}
+
+test "a puzzle's grid has its numbers and none of its letters" {
+  tab = open_tab("/")
+  tab.click("Open at page 4")
+  expect tab.count(css(".tile")) == 49 and tab.count(css(".tile.black")) == 9
+  expect tab.texts(css(".tile text")) == ["1", "2", "3", "4", "5", "6", "7"]
+  expect tab.texts(css(".clue text"))[..2] == ["1", "Shape of a stop sign (7)"]
+}
+
+test "pointing at a linked clue lights the squares of both its entries" {
+  tab = open_tab("/")
+  expect tab.count(css(".lit")) == 0
+  tab.hover(css(".clue text", text: "33, 52"))
+  expect tab.count(css(".lit")) == 10
+  expect tab.texts(css(".lit text")) == ["33", "34", "52"]
+  tab.hover("Next spread")
+  expect tab.count(css(".lit")) == 0
+}
