@@ -15,8 +15,6 @@
   min-height: 34rem;
 }
 
-.app > main { grid-column: 2 }
-
 .masthead {
   grid-column: 1 / -1;
   display: flex;

@@ -1,6 +1,7 @@
 // The page's state: the saved project, and the book that follows from it.
 import storage
 import ./book/edition { Verdict, publish }
+import ./layout/format { Format }
 import ./project { with_samples }
 
 live saved = storage.slot("large-print", with_samples())
@@ -22,3 +23,6 @@ pub live printed_ids = @items.map(item => item.id).filter(id => verdict_on(id) i
 pub fn verdict_on(id: Int) -> Verdict? {
   @edition?.verdicts[try @items.find_where(item => item.id == id)]
 }
+
+pub fn set_title(title: Str) { @saved.change(it => it.title = title) }
+pub fn set_format(format: Format) { @saved.change(it => it.format = format) }

@@ -36,7 +36,7 @@ test "each section's guide says where its answers are, and which page shares its
 test "a guide's map is in proportion to the grid" {
   [whole, part] = draw(book_of([bridge()], exact), 6).patches else panic("a map has two patches")
   unit = whole.height / 3
-  expect whole.width == 23 * unit and part.is_filled and not whole.is_filled
+  expect whole.width == 23 * unit and part.is_this_part and not whole.is_this_part
   expect (part.x, part.y - whole.y, part.width, part.height)
     == (11 * unit, 2 * unit, 12 * unit, unit)
 }
@@ -99,7 +99,7 @@ fn inks_on(format: Format, page: Page) -> List<Ink> {
     })
   }
 
-  for it in page.patches.filter(patch => not patch.is_filled) {
+  for it in page.patches.filter(patch => not patch.is_this_part) {
     inks.push(Ink {
       name: "map",
       left: it.x,

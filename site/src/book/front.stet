@@ -55,7 +55,7 @@ fn Writer.explain(edit self, has_parts: Bool) {
     )
     @key(
       :white,
-      "A square with a marked corner is also in another part. The guide at the foot of the page says which, so that you can copy the letter.",
+      "A square marked with a dot is also in another part. The guide at the foot of the page says which, so that you can copy the letter.",
       is_shared: true,
     )
     @key(:shaded, "A shaded square is filled in on another page.")

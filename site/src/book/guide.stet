@@ -32,15 +32,15 @@ pub fn add_guide(edit page: Page, plan: Plan, part: Int, first_page: Int) {
   page.add_block(block, top, x: left)
 }
 
-// The whole grid in outline, and the part filled in.
+// The whole grid, and then the part on top of it.
 fn map_of(whole: Area, part: Area, top: Int, size: Int) -> List<Patch> {
   unit = size / max(whole.rows(), whole.columns())
-  [(whole, false), (part, true)].map(((area, is_filled)) => Patch {
+  [(whole, false), (part, true)].map(((area, is_this_part)) => Patch {
     x: area.left * unit,
     y: top + area.top * unit,
     width: area.columns() * unit,
     height: area.rows() * unit,
-    is_filled,
+    is_this_part,
   })
 }
 

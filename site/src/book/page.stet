@@ -25,7 +25,7 @@ pub type Weight = thin | heavy | dashed | dotted
 pub data Stroke { from: (Int, Int), to: (Int, Int), weight: Weight = :thin }
 
 // A rectangle on a guide's map.
-pub data Patch { x: Int, y: Int, width: Int, height: Int, is_filled: Bool }
+pub data Patch { x: Int, y: Int, width: Int, height: Int, is_this_part: Bool }
 
 pub data Page {
   lines: List<Line> = [],

@@ -11,7 +11,7 @@
   text-rendering: geometricPrecision;
 }
 
-text, .tile path { fill: #000 }
+text, .tile circle { fill: #000 }
 
 .tile rect { fill: #fff; stroke: #000; stroke-width: 1 }
 .tile.shaded rect { fill: #d9d9d9 }
@@ -23,8 +23,8 @@ line.heavy { stroke-width: 2.5; stroke-linecap: square }
 line.dashed { stroke-width: 3; stroke-dasharray: 5 5 }
 line.dotted { stroke-width: 1.5; stroke-dasharray: 0 6; stroke-linecap: round }
 
-.patch { fill: none; stroke: #000; stroke-width: 1.5 }
-.patch.filled { fill: #000 }
+.patch { fill: #bbb; stroke: #000; stroke-width: 1 }
+.patch.this-part { fill: #fff; stroke-width: 3 }
 
 @media screen {
   .clue { pointer-events: bounding-box }

@@ -45,7 +45,7 @@ pub view Sheet(book: Book, number: Int, lit: [Square] = [], on.point: Int?) {
       for index, patch in @page.patches key index {
         <rect
           class="patch"
-          class.filled={patch.is_filled}
+          class.this-part={patch.is_this_part}
           x={in_points(patch.x)}
           y={in_points(patch.y)}
           width={in_points(patch.width)}
@@ -82,15 +82,14 @@ view TileShape(format: Format, tile: Tile, is_lit: Bool) {
       height={in_points(side)}
     />
     if tile.is_shared {
-      <path d={corner(tile.x + side, tile.y + side, side * 3 / 10)}/>
+      <circle
+        cx={in_points(tile.x + side * 4 / 5)}
+        cy={in_points(tile.y + side * 4 / 5)}
+        r={in_points(side / 10)}
+      />
     }
     if tile.label is some(line) { <Type format={format} line={line}/> }
   </g>
-}
-
-// A triangle that fills the bottom right corner of a square.
-fn corner(right: Int, bottom: Int, size: Int) -> Text {
-  "M{in_points(right)} {in_points(bottom)} h{in_points(-size)} l{in_points(size)} {in_points(-size)} z"
 }
 
 // Every word and number in the book is drawn here. The baseline is one em below the top of the

@@ -1,0 +1,150 @@
+// The choices that apply to the whole book.
+import ../desk
+import ../layout/format { Format, PageMillimeters, Paper }
+import ../layout/furniture
+
+pub view Settings() {
+  format = desk.format
+
+  <aside class="settings" aria-label="Settings">
+    <label>"Book title" <input value={desk.title} on.input={desk.set_title(value)}/></label>
+    <PageSize format={format}/>
+    <Slider
+      label="Smallest type"
+      unit="pt"
+      least={10}
+      most={48}
+      amount={format.smallest_type}
+      on.slide={desk.set_format(Format { ..desk.format, smallest_type: value })}
+    />
+    <Slider
+      label="Smallest square"
+      unit="mm"
+      least={6}
+      most={30}
+      amount={format.smallest_square}
+      on.slide={desk.set_format(Format { ..desk.format, smallest_square: value })}
+    />
+    <Specimen format={format}/>
+    <Slider
+      label="Margins"
+      unit="mm"
+      least={5}
+      most={30}
+      amount={format.margin}
+      on.slide={desk.set_format(Format { ..desk.format, margin: value })}
+    />
+    <Options format={format}/>
+  </aside>
+}
+
+view PageSize(format: Format) {
+  <label>
+    "Page size"
+    <select
+      value={format.paper}
+      on.change={desk.set_format(Format { ..desk.format, paper: value })}
+    >
+      for paper in Paper.all { <option value={paper.name}>{paper.label}</option> }
+    </select>
+  </label>
+  if format.paper == :custom {
+    <div class="pair">
+      <PageLength
+        label="Width in mm"
+        amount={format.custom_width}
+        on.enter={desk.set_format(Format { ..desk.format, custom_width: value })}
+      />
+      <PageLength
+        label="Height in mm"
+        amount={format.custom_height}
+        on.enter={desk.set_format(Format { ..desk.format, custom_height: value })}
+      />
+    </div>
+  }
+}
+
+view PageLength(label: Str, amount: Int, on.enter: PageMillimeters) {
+  var is_refused = false
+
+  fn enter(text: Str) {
+    length = PageMillimeters.of(text.trim().to_int() else 0)
+    @is_refused = length is none
+    if length is some(valid) { on.enter(valid) }
+  }
+
+  <div>
+    <label>{label} <input inputmode="numeric" value="{amount}" on.change={enter(value)}/></label>
+    if @is_refused {
+      <small class="danger" role="alert">"Use a whole number from 100 to 600."</small>
+    }
+  </div>
+}
+
+view Slider(label: Str, unit: Str, least: Int, most: Int, amount: Int, on.slide: Int) {
+  <label class="slider">
+    <span>{label}</span>
+    <b>"{amount} {unit}"</b>
+    <input
+      type="range"
+      aria-label={label}
+      aria-valuetext="{amount} {unit}"
+      min={least}
+      max={most}
+      value={amount}
+      on.input={on.slide(value)}
+    />
+  </label>
+}
+
+// The minimums at their real size, as nearly as a screen knows it.
+view Specimen(format: Format) {
+  side = format.square_millimeters(furniture.growth_for_numbers(format, 99))
+
+  <figure>
+    <div class="specimen" style.font-size="{format.smallest_type}pt" aria-hidden="true">
+      <span class="square" style.width="{side}mm" style.height="{side}mm">"12"</span>
+      <span class.bold={format.has_bold_clues}>"Easy to read"</span>
+    </div>
+    <figcaption>
+      if side > format.smallest_square {
+        "Squares will be {side} mm or more, to leave room to write under a {format.smallest_type} pt number."
+      } else {
+        "Nothing in the book is smaller than this."
+      }
+    </figcaption>
+  </figure>
+}
+
+view Options(format: Format) {
+  <div class="options">
+    <Option
+      is_on={format.enlarges}
+      on.toggle={desk.set_format(Format { ..desk.format, enlarges: value })}
+    >
+      "Enlarge where there's room"
+    </Option>
+    <Option
+      is_on={format.may_cross_fold}
+      on.toggle={desk.set_format(Format { ..desk.format, may_cross_fold: value })}
+    >
+      "Long answers may cross the fold"
+    </Option>
+    <Option
+      is_on={format.has_bold_clues}
+      on.toggle={desk.set_format(Format { ..desk.format, has_bold_clues: value })}
+    >
+      "Bold clues"
+    </Option>
+    <Option
+      is_on={format.has_gray_blocks}
+      on.toggle={desk.set_format(Format { ..desk.format, has_gray_blocks: value })}
+    >
+      "Gray blocks, to save ink"
+    </Option>
+  </div>
+}
+
+view Option(is_on: Bool, on.toggle: Bool, children: view()) {
+  <label><input type="checkbox" checked={is_on} on.change={on.toggle(checked)}/>children()</label>
+}
