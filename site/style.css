@@ -1,6 +1,6 @@
 @import "stet/look";
 
-@palette { color: #9a2a12; gray: warm }
+@palette { color: #1f4f96; gray: warm }
 
 :root {
   --font-size: 15px;
@@ -24,7 +24,7 @@
   border-bottom: 1px solid var(--border);
 }
 
-.masthead hgroup { margin-right: auto }
+
 .masthead h1 { margin: 0; font-size: 1.35rem; line-height: 1.15 }
 .masthead hgroup p { margin: 0; font-size: 0.85rem }
 
@@ -40,3 +40,23 @@
 .logo i { font-style: normal }
 .logo i:nth-child(2) { background: var(--foreground) }
 .logo i:nth-child(3) { background: var(--primary) }
+
+.masthead [role="tablist"] { margin: 0 auto 0 1rem; border: 0; box-shadow: none; font-size: 1.05rem }
+.app > main, .app > main > [role="tabpanel"] { display: grid; grid-template: minmax(0, 1fr) / minmax(0, 1fr); padding: 0; margin: 0 }
+.app .empty { align-self: center; margin: 2rem; border: 0 }
+
+.verdict {
+  display: grid;
+  gap: 0.4rem;
+  margin: 0;
+  padding: 0.7rem 0.9rem;
+  border-radius: var(--radius);
+  background: var(--secondary);
+  overflow-wrap: anywhere;
+}
+
+.verdict p, .verdict ul { margin: 0 }
+.verdict.faulty { background: var(--warning-soft) }
+.verdict.unfit { background: var(--destructive-soft) }
+.verdict.printed { grid-template-columns: 1fr auto; align-items: center; background: var(--success-soft) }
+.verdict button { background: var(--card); box-shadow: 0 0 0 1px var(--input) }

@@ -1,20 +1,66 @@
+// The frame of the page: its masthead, the settings, and whichever screen is chosen.
+import widgets/tabs
+import widgets/toasts
 import ./desk
+import ./navigation { Screen }
+import ./views/editor { Editor }
 import ./views/reader { Reader }
 import ./views/settings { Settings }
 
 view Page() {
   <div class="app">
-    <header class="masthead">
-      <span class="logo" aria-hidden="true"><i>"L"</i><i></i><i></i><i>"P"</i></span>
-      <hgroup>
-        <h1>"Puzzles into Large Print"</h1>
-        <p class="wide-only">"Crossword books in which nobody turns a page to read a clue"</p>
-      </hgroup>
-    </header>
+    <Masthead/>
     <Settings/>
     <main>
-      if desk.edition is some(edition) { <Reader book={edition.book}/> } else { <PageTooSmall/> }
+      <tabs.Panel id="screens">
+        match navigation.screen {
+          :puzzles => <Editor/>
+          :book => <BookScreen/>
+        }
+      </tabs.Panel>
     </main>
+    <toasts.ToastList/>
+  </div>
+}
+
+view Masthead() {
+  <header class="masthead">
+    <span class="logo" aria-hidden="true"><i>"L"</i><i></i><i></i><i>"P"</i></span>
+    <hgroup>
+      <h1>"Puzzles into Large Print"</h1>
+      <p>"Never turn a page to read a clue"</p>
+    </hgroup>
+    <tabs.Tabs
+      id="screens"
+      aria-label="Screens"
+      items={Screen.all}
+      selected={navigation.screen}
+      on.select={navigation.show(value)}
+    >
+      view label(screen) { {screen.label} }
+    </tabs.Tabs>
+  </header>
+}
+
+view BookScreen() {
+  if desk.edition is some(edition) {
+    if edition.book.plans.is_empty() { <NothingToPrint/> } else { <Reader book={edition.book}/> }
+  } else {
+    <PageTooSmall/>
+  }
+}
+
+view NothingToPrint() {
+  <div class="empty">
+    <h2>"The book has no puzzles yet"</h2>
+    <p>
+      if desk.items.is_empty() {
+        "Paste a grid and its clues to begin."
+      } else {
+        "Each one is unfit or needs mending."
+      }
+    </p>
+    <button on.click={navigation.show(:puzzles)}>"Go to the puzzles"</button>
   </div>
 }
 

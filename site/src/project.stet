@@ -31,3 +31,38 @@ pub fn Project.add(edit self, draft: Draft) -> ignorable Int {
   @next_id += 1
   @next_id - 1
 }
+
+pub fn Project.position_of(self, id: Int) -> Int? { @items.find_where(item => item.id == id) }
+
+// Returns the puzzle with its position, so that it can be put back.
+pub fn Project.remove(edit self, id: Int) -> (Int, Item)? {
+  position = try @position_of(id)
+  (position, @items.remove(position))
+}
+
+// Ids are never used again, so no other puzzle can have taken this one's.
+pub fn Project.put_back(edit self, position: Int, item: Item) {
+  if @position_of(item.id) is none { @items.insert(min(position, @items.size), item) }
+}
+
+pub type Field = title | grid | clues
+
+// Only one field is written, so that a change to another, made in a second tab, isn't lost.
+pub fn Project.revise(edit self, id: Int, field: Field, text: Str) {
+  edit draft = @items[@position_of(id) else return].draft
+  match field {
+    :title => draft.title = text
+    :grid => draft.grid = text
+    :clues => draft.clues = text
+  }
+}
+
+test "a puzzle is put back once, as near its place as there's left" {
+  var project = with_samples()
+  (position, item) = project.remove(4) else panic("it's there")
+  _ = project.remove(1)
+  expect project.add(Draft {}) == 5 and project.remove(5) is not none
+  project.put_back(position, item)
+  project.put_back(0, item)
+  expect project.items.map(it => it.id) == [2, 3, 4]
+}

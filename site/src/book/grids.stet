@@ -15,7 +15,7 @@ const overshoot = 2 * millimeter
 pub fn add_pane(edit page: Page, plan: Plan, part: Int, pane: Pane) {
   (format, puzzle, side) = (plan.job.format, plan.job.puzzle, plan.job.side())
   sharing = Sharing(plan)
-  numbers = Map.of(puzzle.entries, entry => (entry.squares[0], entry.number))
+  numbers = puzzle.grid.numbers()
   for square in pane.area.squares() {
     x = pane.spot.x + (square.column - pane.area.left) * side
     y = pane.spot.y + (square.row - pane.area.top) * side

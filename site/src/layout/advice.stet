@@ -1,12 +1,17 @@
 // Says why a puzzle is unfit, and finds changes that would make it fit.
 import ../puzzles/puzzle { Puzzle }
+import ./arrange { Job }
 import ./format { Format, MarginMillimeters, Paper, SquareMillimeters, TypePoints }
 import ./plan { misfits, smallest_job }
 
-// Why one of a puzzle's misfits can't share a spread with its answer.
-pub fn reason(puzzle: Puzzle, format: Format, index: Int) -> Text {
+// Why each of these clues can't share a spread with its answer.
+pub fn reasons(puzzle: Puzzle, format: Format, clues: [Int]) -> List<Text> {
   job = smallest_job(puzzle, format, :sections)
-  clue = puzzle.clues[index]
+  clues.map(index => reason(job, index))
+}
+
+fn reason(job: Job, index: Int) -> Text {
+  clue = job.puzzle.clues[index]
   name = "{clue.label} {clue.direction.label}"
   if not job.trials([index]).is_empty() {
     return "The clue for {name} is too long for a spread with its answer."
@@ -14,7 +19,7 @@ pub fn reason(puzzle: Puzzle, format: Format, index: Int) -> Text {
 
   crosses_fold = job.needs_fold([index])
   (rows, columns) = job.reach(crosses_fold)
-  squares = "With {format.square_millimeters(job.scale.square_extra)} mm squares"
+  squares = "With {job.format.square_millimeters(job.scale.square_extra)} mm squares"
   holder = if crosses_fold { "a spread" } else { "a page" }
   if clue.area.columns() > columns {
     "{name} spans {clue.area.columns()} columns. {squares}, {holder} has room for {columns}."

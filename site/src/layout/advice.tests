@@ -1,12 +1,16 @@
 import ../puzzles/made_up { clued, open_grid }
 
+fn first_reason(puzzle: Puzzle, format: Format) -> Text {
+  reasons(puzzle, format, misfits(puzzle, format))[0]
+}
+
 fn labels(puzzle: Puzzle, format: Format) -> List<Text> {
   remedies(puzzle, format).map(remedy => remedy.label)
 }
 
 test "an answer that's too tall" {
   puzzle = clued(open_grid(22, 1), 1)
-  expect reason(puzzle, Format {}, 0)
+  expect first_reason(puzzle, Format {})
     == "1 Down spans 22 rows. With 12 mm squares, a page has room for 21."
 
   // 22 squares take 264 mm, and the heading takes 12.2 of the page's 297, or 8.8 at 13 points.
@@ -20,22 +24,22 @@ test "an answer that's too tall" {
 
 test "an answer that's too wide for a page, or for a spread" {
   unfolded = Format { may_cross_fold: false }
-  expect reason(clued(open_grid(1, 16), 1), unfolded, 0)
+  expect first_reason(clued(open_grid(1, 16), 1), unfolded)
     == "1 Across spans 16 columns. With 12 mm squares, a page has room for 15."
   expect labels(clued(open_grid(1, 16), 1), unfolded)[0] == "Let long answers cross the fold"
-  expect reason(clued(open_grid(1, 31), 1), Format {}, 0)
+  expect first_reason(clued(open_grid(1, 31), 1), Format {})
     == "1 Across spans 31 columns. With 12 mm squares, a spread has room for 30."
 }
 
 test "when the squares were raised for their numbers, it's the type that has to give" {
   puzzle = clued(open_grid(21, 1), 1)
   format = Format { smallest_type: 24 }
-  expect reason(puzzle, format, 0)
+  expect first_reason(puzzle, format)
     == "1 Down spans 21 rows. With 15 mm squares, a page has room for 17."
   expect labels(puzzle, format) == ["Use Tabloid (11 × 17 in)", "Allow 20 pt type"]
 }
 
 test "a clue that's too long" {
-  expect reason(clued("AB", 600), Format {}, 0)
+  expect first_reason(clued("AB", 600), Format {})
     == "The clue for 1 Across is too long for a spread with its answer."
 }

@@ -128,6 +128,11 @@ pub fn Grid.entries(self) -> List<Entry> {
   entries
 }
 
+// The squares that have a number.
+pub fn Grid.numbers(self) -> Map<Square, Int> {
+  Map.of(@entries(), entry => (entry.squares[0], entry.number))
+}
+
 fn Grid.run_from(self, start: Square, direction: Direction) -> List<Square> {
   var squares = List<Square>(), square = start
   while @at(square) is not :block {

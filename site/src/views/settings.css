@@ -12,7 +12,8 @@
 .pair { display: grid; grid-template-columns: 1fr 1fr; gap: 0.6rem }
 .pair input { min-width: 0; width: 100% }
 
-.slider { grid-template-columns: 1fr auto; gap: 0 }
+.slider { display: grid; grid-template-columns: 1fr auto; gap: 0 }
+.slider > * { grid-column: auto }
 .slider b { color: var(--primary-text); font-variant-numeric: tabular-nums }
 .slider input { grid-column: 1 / -1; width: 100% }
 

@@ -108,7 +108,7 @@ view Specimen(format: Format) {
     </div>
     <figcaption>
       if side > format.smallest_square {
-        "Squares will be {side} mm or more, to leave room to write under a {format.smallest_type} pt number."
+        "A puzzle's squares will be {side} mm or more, to leave room to write under a {format.smallest_type} pt number."
       } else {
         "Nothing in the book is smaller than this."
       }

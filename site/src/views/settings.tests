@@ -25,7 +25,7 @@ test "squares are raised for large numbers, and the page says so" {
   expect tab.is_visible("Nothing in the book is smaller than this.")
   tab.type("Smallest type", "24")
   expect tab.is_visible(
-    "Squares will be 15 mm or more, to leave room to write under a 24 pt number."
+    "A puzzle's squares will be 15 mm or more, to leave room to write under a 24 pt number."
   )
   expect tab.attribute(css(first_square), "width") == "42.520"
 }

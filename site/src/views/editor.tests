@@ -1,0 +1,117 @@
+import test_tabs { BrowserTab, css, open_tab, wait }
+
+with test_tabs
+
+const farm_grid = "CAT#\nO#OX\nWET#"
+const farm_clues = "Across\n1 Mouser\n3 Beast in a yoke\n4 Soaked\nDown\n1 Dairy animal\n2 Toddler"
+const samples: List<Text> = ["Warming Up", "Tea Break", "The Long Way Round", "Sunday Jumbo"]
+
+fn open_editor() -> BrowserTab {
+  tab = open_tab("/")
+  tab.click("Puzzles")
+  tab
+}
+
+test "the list says what became of each puzzle" {
+  tab = open_editor()
+  expect tab.texts(css(".pick b")) == samples
+  expect tab.texts(css(".pick .status"))
+    == ["One spread", "One spread", "Grid on 2 spreads", "2 sections"]
+}
+
+test "a pasted puzzle is mended, and then it's in the book" {
+  tab = open_editor()
+  tab.click("Add a puzzle")
+  expect tab.is_focused("Title") and tab.is_visible("Paste a grid and its clues below.")
+  tab.type("Grid", "CAT#\nO#O\nWET#")
+  expect tab.texts(css(".verdict li")) == ["Row 2 of the grid has 3 squares, but row 1 has 4."]
+  tab.type("Grid", farm_grid)
+  expect tab.texts(css(".grid-preview .numeral")) == ["1", "2", "3", "4"]
+  expect tab.texts(css(".verdict li"))
+    == ["There's no clue for 1, 3, 4 Across.", "There's no clue for 1, 2 Down."]
+  tab.type("Clues", farm_clues)
+  expect tab.texts(css(".verdict p")) == ["One spread, from page 16. The solution is on page 23."]
+  tab.click("See it in the book")
+  expect tab.texts(css(".place")) == ["Pages 16–17 Puzzle 5"]
+  expect tab.texts(css(".clue text")).join(" ")
+    == "1 Mouser 3 Beast in a yoke 4 Soaked 1 Dairy animal 2 Toddler"
+}
+
+test "a grid that lacks letters has no solution, and the page says why" {
+  tab = open_editor()
+  tab.type("Clues", farm_clues)
+  tab.type("Grid", "CA.#\nO#OX\nWET#")
+  expect tab.has_text(css(".verdict"), "Some squares have no letter, so no solution is printed.")
+  tab.type("Grid", "...#\n.#..\n...#")
+  expect tab.has_text(css(".verdict"), "The grid has no letters, so no solution is printed.")
+}
+
+test "an unfit puzzle says why, and a remedy brings it back" {
+  tab = open_editor()
+  tab.click("Edit The Long Way Round")
+  tab.click("Long answers may cross the fold")
+  tab.type("Smallest square", "14")
+  expect tab.texts(css(".pick .status"))[2] == "Unfit"
+  expect tab.texts(css(".verdict li")) == [11, 19].map(
+    number => "{number} Across spans 15 columns. With 14 mm squares, a page has room for 13."
+  )
+  tab.click("Allow 12 mm squares")
+  expect tab.texts(css(".pick .status"))[2] == "Grid on 2 spreads"
+  expect tab.value("Smallest square") == "12"
+}
+
+test "each puzzle keeps its own text, even after a reload" {
+  tab = open_editor()
+  tab.type("Title", "First")
+  tab.click("Edit Tea Break")
+  expect tab.value("Grid").starts_with("AISLE#CLANG")
+  tab.type("Title", "")
+  tab.reload()
+  tab.click("Puzzles")
+  expect tab.texts(css(".pick b"))[..2] == ["First", "Puzzle 2"]
+}
+
+test "a removed puzzle can be put back where it was" {
+  tab = open_editor()
+  tab.click("Edit Tea Break")
+  tab.click("Remove")
+  expect tab.texts(css(".pick b")) == ["Warming Up", "The Long Way Round", "Sunday Jumbo"]
+  tab.click("Undo")
+  expect tab.texts(css(".pick b")) == samples and tab.value("Title") == "Tea Break"
+}
+
+test "with no puzzles, each screen says what to do" {
+  tab = open_editor()
+  for _ in samples { tab.click("Remove") }
+
+  expect tab.is_visible("There are no puzzles yet")
+  wait(1m)
+  tab.click("Book")
+  expect tab.is_visible("Paste a grid and its clues to begin.")
+  tab.click("Go to the puzzles")
+  tab.click("Add a puzzle")
+  expect tab.texts(css(".pick b")) == ["Puzzle 1"]
+}
+
+test "putting the puzzles in another order changes the contents" {
+  tab = open_editor()
+  tab.press_in(css("li:first-child > button:not(.pick)"), "space")
+  tab.press("down")
+  tab.press("space")
+  tab.click("Book")
+  tab.click("Open at page 2")
+  expect tab.texts(css("[data-page='3'] text"))[2..7]
+    == ["Tea Break", "4", "Solution on page 18", "Warming Up", "6"]
+}
+
+test "two tabs can work on the same book without losing each other's changes" {
+  (first, second) = (open_editor(), open_editor())
+  first.type("Title", "Renamed")
+  second.type("Clues", farm_clues)
+  first.click("Add a puzzle")
+  second.click("Add a puzzle")
+  second.type("Title", "Second's")
+  expect first.texts(css(".pick b")) == ["Renamed"] + samples[1..] + ["Puzzle 5", "Second's"]
+  first.click("Edit Renamed")
+  expect first.value("Clues") == farm_clues
+}
