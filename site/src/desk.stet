@@ -45,6 +45,25 @@ pub action remove(id: Int) {
   }
 }
 
+// Returns the id of the first of them.
+pub fn add_all(drafts: [Draft]) -> Int? {
+  @saved.change(it => drafts.map(draft => it.add(draft)).first())
+}
+
+pub action remove_all() {
+  overlap if running
+
+  removed = @saved.change(it => replace(edit it.items, []))
+  if await toasts.show_with_button(
+    "Removed {removed.size.with_noun("puzzle", "puzzles")}",
+    "Undo",
+  ) {
+    @saved.change(it => {
+      for position, item in removed { it.put_back(position, item) }
+    })
+  }
+}
+
 pub fn name_of(id: Int) -> Text {
   position = @saved.value.position_of(id) else return ""
   title_of(@items[position].draft, position)

@@ -5,6 +5,7 @@ import ../desk
 import ../navigation
 import ../project { Item }
 import ../puzzles/collection { Draft }
+import ./transfer { CollectionButtons }
 import ./grid_preview { GridPreview }
 import ./verdicts { Faults, Status, Unfit, summary }
 
@@ -50,6 +51,7 @@ view Shelf() {
         </button>
       }
     </Sortable>
+    <CollectionButtons/>
   </section>
 }
 

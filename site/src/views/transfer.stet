@@ -1,0 +1,100 @@
+// Brings a whole collection in, from the clipboard or from files, and saves it as one text file.
+import browser
+import icons { Icon }
+import uploads
+import widgets/dialog
+import ../desk
+import ../navigation
+import ../puzzles/collection
+
+const example = """
+  Title: On the Farm
+  CAT#
+  O#OX
+  WET#
+  Across
+  1 Mouser
+  3 Beast in a yoke
+  4 Soaked
+  Down
+  1 Dairy animal
+  2 Toddler
+  """
+
+pub view CollectionButtons() {
+  var is_importing = false
+
+  fn save() {
+    text = collection.write(desk.items.map(item => item.draft))
+    Files.download(File([text], "puzzles.txt"))
+  }
+
+  <div class="collection-buttons">
+    <button class="ghost" on.click={@is_importing = true}>
+      <Icon name={icons.clipboard_paste}/>"Paste or open many"
+    </button>
+    <button class="ghost" disabled={desk.items.is_empty()} on.click={save()}>
+      <Icon name={icons.download}/>"Save as a text file"
+    </button>
+    <button class="ghost" disabled={desk.items.is_empty()} on.click={desk.remove_all()}>
+      <Icon name={icons.trash_2}/>"Remove all"
+    </button>
+  </div>
+  if @is_importing { <Import on.close={@is_importing = false}/> }
+}
+
+// A click outside doesn't close it, since that would throw away what was pasted.
+view Import(on.close) {
+  var text = ""
+  var unreadable: List<Text> = []
+  live drafts = collection.read(@text)
+
+  action open(files: List<File>) {
+    queue if running
+
+    @unreadable = []
+    for file in files {
+      match await Files.read_text(file) {
+        some(contents) =>
+          @text = collection.write(collection.read(@text) + collection.read(contents))
+        none => @unreadable.push(file.name)
+      }
+    }
+  }
+
+  fn add() {
+    navigation.choose(desk.add_all(@drafts) else return)
+    on.close()
+  }
+
+  <dialog.AlertDialog class="import" aria-label="Add a collection" on.close={on.close()}>
+    <h2>"Add a collection"</h2>
+    <form on.submit={add()}>
+      <uploads.DropZone on.files={open(value)}>
+        <label>
+          "Begin each puzzle with a Title line, then give its grid and its clues."
+          <textarea
+            aria-label="Collection"
+            wrap="off"
+            spellcheck="false"
+            autofocus
+            placeholder={example}
+            value={edit @text}
+          ></textarea>
+        </label>
+      </uploads.DropZone>
+      for index, name in @unreadable key index {
+        <p class="danger" role="alert">"{name} isn't a text file in UTF-8."</p>
+      }
+      <footer>
+        <uploads.FileButton accept=".txt,text/plain" on.files={open(value)}>
+          "Open text files"
+        </uploads.FileButton>
+        <button type="button" class="end" on.click={on.close()}>"Cancel"</button>
+        <button class="primary" disabled={@drafts.is_empty()}>
+          "Add {@drafts.size.with_noun("puzzle", "puzzles")}"
+        </button>
+      </footer>
+    </form>
+  </dialog.AlertDialog>
+}

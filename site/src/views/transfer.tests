@@ -1,0 +1,65 @@
+import test_tabs { BrowserTab, css, open_tab }
+
+with test_tabs
+
+const two_puzzles = "Title: Hi\nHI\nAcross\n1 Hello\n\nTitle: Half done\nON\nAcross\n2 Not off"
+
+fn open_editor() -> BrowserTab {
+  tab = open_tab("/")
+  tab.click("Puzzles")
+  tab
+}
+
+test "a pasted collection is added at the end, mistakes and all" {
+  tab = open_editor()
+  tab.click("Paste or open many")
+  expect tab.is_disabled("Add 0 puzzles")
+  tab.type("Collection", two_puzzles)
+  tab.click("Add 2 puzzles")
+  expect tab.texts(css(".pick b"))[4..] == ["Hi", "Half done"]
+  expect tab.texts(css(".pick .status"))[4..] == ["One spread", "Needs mending"]
+  expect tab.value("Title") == "Hi" and tab.count(css("dialog")) == 0
+}
+
+test "canceling adds nothing" {
+  tab = open_editor()
+  tab.click("Paste or open many")
+  tab.type("Collection", two_puzzles)
+  tab.click("Cancel")
+  expect tab.count(css(".pick")) == 4
+}
+
+test "a saved file brings back the same book" {
+  tab = open_editor()
+  before = tab.texts(css(".pick"))
+  tab.click("Save as a text file")
+  tab.click("Remove all")
+  expect tab.count(css(".pick")) == 0 and tab.is_disabled("Save as a text file")
+
+  saved = tab.downloads()[0]
+  tab.add_file(saved.name, "text/plain", saved.body)
+  tab.click("Paste or open many")
+  tab.drop_files(css(".drop-zone"), ["puzzles.txt"])
+  tab.click("Add 4 puzzles")
+  expect tab.texts(css(".pick")) == before
+}
+
+test "files without titles stay separate puzzles, and one that isn't text is named" {
+  tab = open_editor()
+  tab.add_file("a.txt", "text/plain", "HI\nAcross\n1 Hello".bytes)
+  tab.add_file("b.puz", "application/octet-stream", [0xff, 0xfe, 0xc0])
+  tab.add_file("c.txt", "text/plain", "ON\nAcross\n1 Not off".bytes)
+  tab.click("Paste or open many")
+  tab.drop_files(css(".drop-zone"), ["a.txt", "b.puz", "c.txt"])
+  expect tab.is_visible("b.puz isn't a text file in UTF-8.") and tab.is_enabled("Add 2 puzzles")
+}
+
+test "undoing the removal of all keeps a puzzle that was added since" {
+  tab = open_editor()
+  tab.click("Remove all")
+  tab.click("Add a puzzle")
+  tab.type("Title", "New")
+  tab.click("Undo")
+  expect tab.texts(css(".pick b"))
+    == ["Warming Up", "Tea Break", "The Long Way Round", "Sunday Jumbo", "New"]
+}
