@@ -60,3 +60,18 @@
 .verdict.unfit { background: var(--destructive-soft) }
 .verdict.printed { grid-template-columns: 1fr auto; align-items: center; background: var(--success-soft) }
 .verdict button { background: var(--card); box-shadow: 0 0 0 1px var(--input) }
+
+.checklist li + li { margin-top: 0.6rem }
+
+@media screen {
+  .printout { display: none }
+}
+
+/* Nothing but the book is printed, and nothing is wider than its pages, or the browser would shrink
+   them all to fit. */
+@media print {
+  html, body { margin: 0; padding: 0; overflow: visible; background: none }
+  .app { display: none }
+  .printed-page { overflow: hidden; break-inside: avoid }
+  .printed-page + .printed-page { break-before: page }
+}

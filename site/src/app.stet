@@ -4,6 +4,7 @@ import widgets/toasts
 import ./desk
 import ./navigation { Screen }
 import ./views/editor { Editor }
+import ./views/printing { PrintButton, Printout }
 import ./views/reader { Reader }
 import ./views/settings { Settings }
 
@@ -21,6 +22,7 @@ view Page() {
     </main>
     <toasts.ToastList/>
   </div>
+  <Printout/>
 }
 
 view Masthead() {
@@ -39,6 +41,7 @@ view Masthead() {
     >
       view label(screen) { {screen.label} }
     </tabs.Tabs>
+    <PrintButton/>
   </header>
 }
 

@@ -23,6 +23,8 @@ pub live edition = if @format.is_usable() {
 // The ids of the puzzles that are in the book, in its order.
 pub live printed_ids = @items.map(item => item.id).filter(id => verdict_on(id) is some(:printed(_)))
 
+pub live left_out = @items.map(item => item.id).filter(id => not @printed_ids.has(id))
+
 pub fn verdict_on(id: Int) -> Verdict? { @edition?.verdicts[try @saved.value.position_of(id)] }
 
 pub fn set_title(title: Str) { @saved.change(it => it.title = title) }

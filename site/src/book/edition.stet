@@ -50,5 +50,3 @@ spec fn is_accounted_for(verdict: Verdict, plans: [Plan], format: Format) -> Boo
 pub fn title_of(draft: Draft, position: Int) -> Text {
   if draft.title.is_blank() { "Puzzle {position + 1}" } else { draft.title.trim() }
 }
-
-pub fn Edition.left_out(self) -> Int { @verdicts.count(verdict => verdict is not :printed(_)) }

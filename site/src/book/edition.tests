@@ -8,7 +8,7 @@ test "puzzles that can't be printed are left out, and the others keep their name
   edition = publish(Format {}, " ", drafts)
   expect edition.verdicts[0] == :faulty(["There's no clue for 1 Across."])
   expect edition.verdicts[1] is :unfit(_, [0])
-  expect edition.verdicts[2] == :printed(0) and edition.left_out() == 2
+  expect edition.verdicts[2] == :printed(0)
   expect edition.book.listings.map(listing => listing.title) == ["Puzzle 3"]
   expect edition.book.front_pages[0].lines[0].text == "Crosswords"
 }

@@ -1,6 +1,6 @@
 .reader {
   display: grid;
-  grid-template: auto minmax(0, 1fr) auto / minmax(0, 1fr);
+  grid-template: auto auto minmax(0, 1fr) auto / minmax(0, 1fr);
   height: 100%;
   background: var(--desk);
 }
@@ -10,6 +10,8 @@
 .place { margin-left: 0.5rem; overflow: hidden; text-overflow: ellipsis; white-space: nowrap }
 .place span { margin-left: 0.4rem }
 .pager .end { flex: none; margin-left: auto }
+
+.left-out .verdict { grid-template-columns: 1fr auto; align-items: center; margin: 0.5rem 1rem 0; padding-block: 0.35rem }
 
 .table-top { container-type: size; min-height: 16rem }
 

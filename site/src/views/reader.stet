@@ -42,6 +42,7 @@ pub view Reader(book: Book) {
         <p class="muted end wide-only">"Point at a clue to see its squares"</p>
       }
     </div>
+    <LeftOut/>
     <div class="table-top">
       <Zoomable
         label="The open book"
@@ -54,6 +55,25 @@ pub view Reader(book: Book) {
       </Zoomable>
     </div>
     <Filmstrip book={book} current={@spread} on.choose={turn_to(value)}/>
+  </div>
+}
+
+view LeftOut() {
+  <div class="left-out" role="status">
+    if desk.left_out.first() is some(id) {
+      others = desk.left_out.size - 1
+      <p class="verdict unfit">
+        <span>
+          if others == 0 {
+            "“{desk.name_of(id)}” is"
+          } else {
+            "“{desk.name_of(id)}” and {others.with_noun("other", "others")} are"
+          }
+          " left out of the book."
+        </span>
+        <button class="small" on.click={navigation.open_puzzle(id)}>"See why"</button>
+      </p>
+    }
   </div>
 }
 

@@ -1,0 +1,113 @@
+#!/usr/bin/env python3
+"""Prints the built page to PDF in Chromium, and measures what would reach the paper."""
+import http.server
+import json
+import os
+import re
+import shutil
+import subprocess
+import sys
+import tempfile
+import threading
+import zlib
+
+POINTS_PER_MM = 72 / 25.4
+# Chromium rounds a page, and the place of what's on it, to a fraction of a point.
+ROUNDING = 0.005
+
+
+def chromium():
+    names = ["chromium", "chrome-headless-shell", "chromium-browser", "google-chrome"]
+    return os.environ.get("CHROME_PATH") or next(filter(None, map(shutil.which, names)), None)
+
+
+def print_to_pdf(project):
+    """Opens the site with this project saved, or as a first visit if it's None."""
+    saved = json.dumps(json.dumps(project))
+    seed = f"<script>localStorage['large-print'] = {saved}; location = '/'</script>".encode()
+
+    class Site(http.server.SimpleHTTPRequestHandler):
+        def __init__(self, *arguments):
+            super().__init__(*arguments, directory=os.environ["SITE"])
+
+        def do_GET(self):
+            if self.path != "/seed":
+                return super().do_GET()
+            self.send_response(200)
+            self.send_header("Content-Type", "text/html")
+            self.end_headers()
+            self.wfile.write(seed)
+
+        def log_message(self, *_):
+            pass
+
+    server = http.server.ThreadingHTTPServer(("127.0.0.1", 0), Site)
+    threading.Thread(target=server.serve_forever, daemon=True).start()
+    with tempfile.TemporaryDirectory(ignore_cleanup_errors=True) as folder:
+        address = f"http://127.0.0.1:{server.server_port}/{'seed' if project else ''}"
+        flags = ["--headless", "--no-sandbox", "--no-pdf-header-footer", "--virtual-time-budget=5000"]
+        paths = [f"--user-data-dir={folder}", f"--print-to-pdf={folder}/book.pdf"]
+        subprocess.run([chromium(), *flags, *paths, address], check=True, capture_output=True, timeout=180)
+        server.shutdown()
+        with open(f"{folder}/book.pdf", "rb") as pdf:
+            return pdf.read()
+
+
+def page_contents(pdf):
+    for number in re.findall(rb"/Contents (\d+) 0 R", pdf):
+        start = pdf.index(b"stream\n", pdf.index(b"\n" + number + b" 0 obj")) + len(b"stream\n")
+        yield zlib.decompressobj().decompress(pdf[start:]).decode("latin-1")
+
+
+def measure(content):
+    """The sizes on paper, in points, of a page's type and of its squares."""
+    scales, type_sizes, squares = [1.0], [], []
+    for words in map(str.split, content.splitlines()):
+        operator = words[-1] if words else ""
+        if operator == "q":
+            scales.append(scales[-1])
+        elif operator == "Q":
+            scales.pop()
+        elif operator == "cm":
+            scales[-1] *= abs(float(words[0]))
+        elif operator == "Tf":
+            type_sizes.append(float(words[1]) * scales[-1])
+        elif operator == "re" and abs(float(words[2]) - float(words[3])) < 0.01:
+            squares.append(float(words[2]) * scales[-1])
+    return type_sizes, squares
+
+
+def check(name, project, pages, paper_mm, type_points, square_mm):
+    pdf = print_to_pdf(project)
+    boxes = re.findall(rb"/MediaBox \[0 0 ([\d.]+) ([\d.]+)\]", pdf)
+    assert len(boxes) == pages, f"{name}: {len(boxes)} pages"
+    for box in boxes:
+        for printed, wanted in zip(box, paper_mm):
+            assert abs(float(printed) - wanted * POINTS_PER_MM) < 1, f"{name}: a page is {box}"
+
+    measured = [measure(content) for content in page_contents(pdf)]
+    assert all(sizes for sizes, _ in measured), f"{name}: a page is blank"
+    smallest_type = min(size for sizes, _ in measured for size in sizes)
+    # The only square shapes that aren't a grid's are the guides' maps, which are larger here.
+    smallest_square = min(side for _, sides in measured for side in sides) / POINTS_PER_MM
+    print(f"{name}: {pages} pages, {smallest_type:.4f} pt type, {smallest_square:.4f} mm squares")
+    assert abs(smallest_type - type_points) < ROUNDING and abs(smallest_square - square_mm) < ROUNDING
+
+
+def project_of(copies, **book_format):
+    """A project of one small puzzle, many times over."""
+    draft = {"title": "Farm", "grid": "CAT#\nO#OX\nWET#", "clues": "1a A\n3a B\n4a C\n1d D\n2d E"}
+    items = [{"id": number, "draft": draft} for number in range(copies)]
+    return {"title": "Farms", "format": book_format, "items": items, "next_id": copies}
+
+
+if not chromium():
+    with open(os.environ["SKIP_FILE"], "w") as reason:
+        reason.write("There's no Chromium to print with.")
+    sys.exit()
+
+check("the samples", None, 20, (210, 297), 18, 12)
+check("US Letter", project_of(1, paper="letter", smallest_type=20, smallest_square=15), 8, (215.9, 279.4), 20, 15)
+check("landscape", project_of(1, paper="custom", custom_width=333, custom_height=201), 8, (333, 201), 18, 12)
+# That's 11 pages at the front, with 12 puzzles to a page of contents. Then there are# of puzzles, 2 of divider, and 25 with four solutions each.
+check("a long book", project_of(100), 238, (210, 297), 18, 12)
