@@ -4,6 +4,7 @@ import widgets/toasts
 import ./desk
 import ./navigation { Screen }
 import ./views/editor { Editor }
+import ./views/fitting { Fitting }
 import ./views/printing { PrintButton, Printout }
 import ./views/reader { Reader }
 import ./views/settings { Settings }
@@ -16,6 +17,7 @@ view Page() {
       <tabs.Panel id="screens">
         match navigation.screen {
           :puzzles => <Editor/>
+          :fitting => <FittingScreen/>
           :book => <BookScreen/>
         }
       </tabs.Panel>
@@ -43,6 +45,14 @@ view Masthead() {
     </tabs.Tabs>
     <PrintButton/>
   </header>
+}
+
+view FittingScreen() {
+  if desk.edition is some(edition) {
+    if desk.items.is_empty() { <NothingToPrint/> } else { <Fitting edition={edition}/> }
+  } else {
+    <PageTooSmall/>
+  }
 }
 
 view BookScreen() {

@@ -4,6 +4,7 @@ import ./desk
 
 pub table Screen | label: Str {
   puzzles        | "Puzzles"
+  fitting        | "Fitting"
   book           | "Book"
 }
 
