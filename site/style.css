@@ -75,3 +75,14 @@
   .printed-page { overflow: hidden; break-inside: avoid }
   .printed-page + .printed-page { break-before: page }
 }
+
+/* On a narrow screen the page scrolls, and the settings come after the work. */
+@media screen and (max-width: 820px) {
+  .app { display: flex; flex-direction: column; height: auto }
+  .app > main { order: 1 }
+  .app > aside { order: 2 }
+  .masthead { flex-wrap: wrap; gap: 0.4rem 0.7rem }
+  .masthead hgroup { flex: 1 0 calc(100% - 4rem) }
+  .masthead [role="tablist"] { margin-left: 0; font-size: 1rem }
+  .verdict.printed { grid-template-columns: 1fr }
+}

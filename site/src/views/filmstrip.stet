@@ -4,10 +4,13 @@ import ../book/page { side_of }
 import ../layout/furniture
 import ../layout/galley
 import ../layout/length { millimeter }
+import ../navigation
 
 pub view Filmstrip(book: Book, current: Int, on.choose: Int) {
+  // A change of settings can move the current spread too, but scrolling then would pull a phone
+  // away from the slider.
   task follow_current {
-    restart on current
+    restart on navigation.bookmark
 
     await next_draw()
     Window.scroll_into_view("spread-{current}")

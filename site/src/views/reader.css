@@ -35,3 +35,7 @@
 }
 
 .leaf:first-child { --away: left }
+
+@media (max-width: 820px) {
+  .table-top { height: calc(72vw + 4rem) }
+}
