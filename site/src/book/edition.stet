@@ -8,18 +8,29 @@ import ./book { Book, bind }
 // A draft that's `printed` has this position among the book's plans.
 pub type Verdict = printed(Int) | unfit(Puzzle, clues: List<Int>) | faulty(messages: List<Text>)
 
-pub data Edition { book: Book, verdicts: List<Verdict> }
+// The drafts are kept, each with the title that it was given, to tell later which have changed.
+pub data Edition { book: Book, drafts: List<Draft>, verdicts: List<Verdict> }
 
-pub fn publish(format: Format, title: Str, drafts: [Draft]) -> Edition {
+// A draft that hasn't changed since the `earlier` edition keeps its plan, so that typing in one
+// puzzle of a hundred stays quick.
+pub fn publish(format: Format, title: Str, drafts: [Draft], earlier: Edition? = none) -> Edition {
   claim result.book.format == format
 
   // No puzzle goes missing. Each is in the book, or else there's a reason to report.
   claim result.verdicts.size == drafts.size
   claim every verdict in result.verdicts { is_accounted_for(verdict, result.book.plans, format) }
 
+  titled =
+    List.filled_by(drafts.size, at => Draft { ..drafts[at], title: title_of(drafts[at], at) })
   var plans = List<Plan>(), verdicts = List<Verdict>()
-  for position, draft in drafts {
-    read = puzzle.read(title_of(draft, position), draft.grid, draft.clues) catch faults {
+  for draft in titled {
+    if earlier is some(edition) and edition.plan_for(draft, format) is some(kept) {
+      verdicts.push(:printed(plans.size))
+      plans.push(kept)
+      continue
+    }
+
+    read = puzzle.read(draft.title, draft.grid, draft.clues) catch faults {
       verdicts.push(:faulty(faults.messages))
       continue
     }
@@ -33,10 +44,14 @@ pub fn publish(format: Format, title: Str, drafts: [Draft]) -> Edition {
     plans.push(planned)
   }
 
-  Edition {
-    book: bind(format, if title.is_blank() { "Crosswords" } else { title }, plans),
-    verdicts,
-  }
+  book = bind(format, if title.is_blank() { "Crosswords" } else { title }, plans)
+  Edition { book, drafts: titled, verdicts }
+}
+
+fn Edition.plan_for(self, draft: Draft, format: Format) -> Plan? {
+  if @book.format != format { return none }
+  :printed(position) = @verdicts[try @drafts.find(draft)] else return none
+  @book.plans[position]
 }
 
 spec fn is_accounted_for(verdict: Verdict, plans: [Plan], format: Format) -> Bool {

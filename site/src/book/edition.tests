@@ -17,3 +17,26 @@ test "on A4, the samples show each way of fitting a puzzle" {
   plans = publish(Format {}, "Samples", sample.drafts()).book.plans
   expect plans.map(it => it.job.cut) == [:whole, :whole, :repeated, :sections]
 }
+
+// These are few, so that two editions often have some in common.
+type Kind = short | tall | unclued | renamed
+
+fn draft_for(kind: Kind) -> Draft {
+  match kind {
+    :short => draft_of("AB")
+    :tall => draft_of(open_grid(21, 1))
+    :unclued => Draft { grid: "AB" }
+    :renamed => Draft { ..draft_of("AB"), title: "Renamed" }
+  }
+}
+
+test "reusing an earlier edition's plans changes nothing" (
+  before: List<Kind>,
+  after: List<Kind>,
+  grows: Bool,
+) {
+  earlier = publish(Format {}, "", before.map(draft_for))
+  format = Format { smallest_square: if grows { 13 } else { 12 } }
+  drafts = after.map(draft_for)
+  expect publish(format, "", drafts, earlier: earlier) == publish(format, "", drafts)
+}
