@@ -23,6 +23,7 @@ pub type Book {
 }
   // Every puzzle was planned for this book's page and minimums.
   claim every plan in @plans { plan.job.format == @format }
+  claim @spreads.first() == Spread.front_matter
   // Every part of every puzzle has a spread.
   claim every puzzle, plan in @plans {
     every number in 0..plan.parts.size { @spreads.has(:part(puzzle, number)) }

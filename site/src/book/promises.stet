@@ -23,10 +23,11 @@ pub proof fn clue_is_beside_its_squares(book: Book, page: Int, puzzle: Int) {
 // No clue is left out to make a puzzle fit.
 pub proof fn every_clue_is_printed(book: Book, puzzle: Int, clue: Int) {
   require 0 <= puzzle < book.plans.size and 0 <= clue < book.plans[puzzle].job.puzzle.clues.size
-  claim any page in 0..2 * book.spreads.size {
+  claim any page in 1..=book.page_count() {
     book.puzzle_on(page) == puzzle and any set in book.clues_on(page) { set.clue == clue }
   }
 
+  // The page is one of the two on the spread that has the clue's part.
   number = book.plans[puzzle].part_of[clue]
   part = book.plans[puzzle].parts[number]
   at = book.spreads.find(:part(puzzle, number)) else return
