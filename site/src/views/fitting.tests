@@ -45,6 +45,9 @@ test "a repeated grid was tried every way first, and its parts lead to their pag
 test "a grid that's too large says how much a page holds" {
   tab = open_fitting()
   tab.click("Sunday Jumbo")
+
+  // Each of its 62 clues takes one line, and the linked one has another for its numbers.
+  expect tab.texts(css("[aria-label=Measure] li"))[0] == "63 lines in 1 column of 182 mm"
   expect tab.has_text(
     css("[aria-label=Arrange]"),
     "room for a grid of 15 × 21. This one is 21 × 21",

@@ -52,3 +52,11 @@ test "what's printed is the whole book and nothing else, whatever is open on the
   tab.set_printing(false)
   expect becomes_true(5s, () => tab.count(css(".sheet")) == 0)
 }
+
+test "the checklist goes once the book is sent to print" {
+  tab = open_tab("/")
+  tab.click("Print the book")
+  expect tab.is_visible("Before you print")
+  tab.click("Print 20 pages")
+  expect not tab.is_visible("Before you print")
+}

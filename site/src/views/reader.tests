@@ -62,3 +62,10 @@ test "pointing at a linked clue lights the squares of both its entries" {
   tab.hover("Next spread")
   expect tab.count(css(".lit")) == 0
 }
+
+test "both parts of a repeated grid have a dot in the four squares that they share" {
+  tab = open_tab("/")
+  tab.click(each("Open at page 8", "Open at page 10"))
+  expect tab.count(css(".tile circle")) == 4
+  expect tab.texts(css(".tile:has(circle) text")) == ["13", "14"]
+}
