@@ -21,36 +21,61 @@ def chromium():
     return os.environ.get("CHROME_PATH") or next(filter(None, map(shutil.which, names)), None)
 
 
-def print_to_pdf(project):
-    """Opens the site with this project saved, or as a first visit if it's None."""
-    saved = json.dumps(json.dumps(project))
-    seed = f"<script>localStorage['large-print'] = {saved}; location = '/'</script>".encode()
+def run_chromium(first_page, *flags):
+    """Serves the site, opens this HTML beside it, and returns what Chromium wrote to its output."""
 
     class Site(http.server.SimpleHTTPRequestHandler):
         def __init__(self, *arguments):
             super().__init__(*arguments, directory=os.environ["SITE"])
 
         def do_GET(self):
-            if self.path != "/seed":
+            if self.path != "/first":
                 return super().do_GET()
             self.send_response(200)
             self.send_header("Content-Type", "text/html")
             self.end_headers()
-            self.wfile.write(seed)
+            self.wfile.write(first_page.encode())
 
         def log_message(self, *_):
             pass
 
     server = http.server.ThreadingHTTPServer(("127.0.0.1", 0), Site)
     threading.Thread(target=server.serve_forever, daemon=True).start()
-    with tempfile.TemporaryDirectory(ignore_cleanup_errors=True) as folder:
-        address = f"http://127.0.0.1:{server.server_port}/{'seed' if project else ''}"
-        flags = ["--headless", "--no-sandbox", "--no-pdf-header-footer", "--virtual-time-budget=5000"]
-        paths = [f"--user-data-dir={folder}", f"--print-to-pdf={folder}/book.pdf"]
-        subprocess.run([chromium(), *flags, *paths, address], check=True, capture_output=True, timeout=180)
-        server.shutdown()
-        with open(f"{folder}/book.pdf", "rb") as pdf:
+    with tempfile.TemporaryDirectory(ignore_cleanup_errors=True) as profile:
+        usual = ["--headless", "--no-sandbox", "--virtual-time-budget=10000", f"--user-data-dir={profile}"]
+        address = f"http://127.0.0.1:{server.server_port}/first"
+        ran = subprocess.run([chromium(), *usual, *flags, address], check=True, capture_output=True, timeout=180)
+    server.shutdown()
+    return ran.stdout.decode()
+
+
+def print_to_pdf(project):
+    """Prints as the browser's own menu does, with this project saved, or on a first visit if it's None."""
+    save = f"localStorage['large-print'] = {json.dumps(json.dumps(project))};" if project else ""
+    with tempfile.TemporaryDirectory() as folder:
+        path = f"{folder}/book.pdf"
+        run_chromium(f"<script>{save} location = '/'</script>", "--no-pdf-header-footer", f"--print-to-pdf={path}")
+        with open(path, "rb") as pdf:
             return pdf.read()
+
+
+# When a script calls print(), the browser takes the page as it is, before that script has returned.
+PRESS_PRINT = """<iframe src="/" width="1200" height="800"></iframe><script>
+  const pause = () => new Promise(resume => setTimeout(resume, 1000))
+  onload = async () => {
+    const site = frames[0], count = selector => site.document.querySelectorAll(selector).length
+    site.print = () => document.title = `${count(".printout .sheet")} pages, ${count("dialog")} dialogs`
+    for (const button of [".masthead .primary", "dialog .primary"]) {
+      await pause()
+      site.document.querySelector(button).click()
+    }
+  }
+</script>"""
+
+
+def check_button():
+    title = re.search("<title>(.*)</title>", run_chromium(PRESS_PRINT, "--dump-dom"))
+    assert title and title[1] == "20 pages, 0 dialogs", f"the Print button: {title}"
 
 
 def page_contents(pdf):
@@ -106,6 +131,7 @@ if not chromium():
         reason.write("There's no Chromium to print with.")
     sys.exit()
 
+check_button()
 check("the samples", None, 20, (210, 297), 18, 12)
 check("US Letter", project_of(1, paper="letter", smallest_type=20, smallest_square=15), 8, (215.9, 279.4), 20, 15)
 check("landscape", project_of(1, paper="custom", custom_width=333, custom_height=201), 8, (333, 201), 18, 12)

@@ -19,7 +19,9 @@ pub view Printout() {
     await until false
   }
 
-  if @is_printing and desk.edition is some(edition) { <Pages book={edition.book}/> }
+  if @is_printing and desk.edition is some(edition) {
+    <Pages key={edition.book.format.page()} book={edition.book}/>
+  }
 }
 
 view Pages(book: Book) {
@@ -49,7 +51,8 @@ pub view PrintButton() {
   action print() {
     skip if running
 
-    @is_asking = false
+    // The browser takes the page as it is during this call, so the book has to be drawn first.
+    (@is_asking, @is_printing) = (false, true)
     await next_draw()
     Window.print()
   }
