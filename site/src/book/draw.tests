@@ -168,3 +168,41 @@ test "any puzzle is printed cleanly in any format" (
   made_up = puzzle.read("Wordsworth ".repeat(title), text, clue_text(text, words))
   expect blemishes(book_of([made_up], format)) == []
 }
+
+// Sunday Jumbo alone in a book, with other numbers for 33 Across and another line for 52.
+fn jumbo_with(numbers: Str, pointer: Str) -> Book {
+  draft = sample.drafts()[3]
+  clues = draft.clues.replace("33,52", numbers).replace("52 See 33\n", pointer)
+  book_of([puzzle.read(draft.title, draft.grid, clues)], Format {})
+}
+
+// The clues for 33 and 52, each with the letters of NIGHT and WATCH whose squares are
+// unshaded on its spread.
+fn night_watch_in(made: Book) -> List<Text> {
+  jumbo = made.plans[0].job.puzzle
+  answer = jumbo.entries.filter(it => it.number is 33 | 52).flat_map(it => it.squares)
+  var found = List<Text>()
+  for number in 1..=made.page_count() {
+    for set in made.clues_on(number) {
+      clue = jumbo.clues[set.clue]
+      if clue.number is not 33 | 52 { continue }
+      tiles = draw(made, number / 2 * 2).tiles + draw(made, number / 2 * 2 + 1).tiles
+      open = answer.filter(square => tiles.any(it => it.square == square and it.fill == :white))
+      found.push("{clue.label} | {clue.text} | {jumbo.grid.spell(open)}")
+    }
+  }
+
+  found
+}
+
+const rembrandt = "Rembrandt's best-known painting, after “The” (5,5)"
+
+test "a linked clue and a pointer with a length are both beside the whole answer" {
+  (numbers, label) = each(("33 & 52", "33, 52"), ("33", "33"))
+  expect night_watch_in(jumbo_with(numbers, "52 See 33 (5)\n"))
+    == ["{label} | {rembrandt} | NIGHTWATCH", "52 | See 33 (5): {rembrandt} | NIGHTWATCH"]
+}
+
+test "an entry that's joined by “and” needs no clue of its own" {
+  expect night_watch_in(jumbo_with("33 and 52", "")) == ["33, 52 | {rembrandt} | NIGHTWATCH"]
+}
