@@ -36,6 +36,21 @@ Down
 black, as in Across Lite. A grid can be up to 50 squares each way. Barred grids and squares that hold
 several letters aren't supported.
 
+### Answers that run on
+
+- **A link** is several numbers at the start of a clue's first line, joined by a comma, `/`, `&` or
+  `and`, as in `33, 52`, `33 & 52` or `1, 2, and 3`. `AND` joins too, but `And` begins the clue's
+  words. The later entries need no clues of their own.
+- **A direction** can be put against any number, as `a`, `A`, `ac`, `d`, `D` or `dn`: `3, 2d`.
+- **A pointer** is a clue that says only `See 33`, perhaps with a direction, a full stop or a length
+  in round brackets, such as `(5)`, `(2,3)` or `(4-5)`. Its entry is part of 33's answer, even if 33
+  doesn't say so. It's printed as `See 33 (5):` and then the words of clue 33. Other mentions of a
+  clue are left as they are, and may point to another spread.
+- **A bare number that the grid has both ways** means the entry that runs the same way as the clue
+  that names it, unless that one is already in the answer. So under Across, `4, 1` means 1 Across,
+  and `1, 1` goes on into 1 Down. After `See`, a clue that links to the pointer's entry comes first.
+  Nothing warns of a wrong guess, so give the direction.
+
 ## The rules that it keeps
 
 - **Type and squares never shrink below the minimums.** That includes the numbers in the squares,
@@ -55,8 +70,6 @@ Where the brief is silent, it does this:
 - A grid crosses the fold only for an answer that's wider than a page. That can be turned off.
 - Squares are raised above the minimum if their numbers would leave no room to write. With room to
   spare, squares grow up to double and clues by up to half, unless that's turned off.
-- "See 3" is printed with the words of clue 3. Other mentions of a clue are left as they are, and
-  may point to another spread.
 - A solution that's too large for a page is printed as a list of answers. A grid with any empty
   square has no solution.
 - A page has to hold 12 lines that are 12 ems long, or there's no book.

@@ -11,6 +11,10 @@ pub data Listed { number: Int, direction: Direction, links: List<Reference>, tex
 pub data ClueList { clues: List<Listed>, stray_lines: List<Text> }
 
 const digits = ascii_set("0123456789")
+const length_symbols = ascii_set("0123456789,- ")
+
+// "And" is left out, since that's how a clue's own words would begin.
+const conjunctions: List<Text> = ["&", "and", "AND"]
 
 // "Down" with a capital and a space before it is left alone, since a clue may begin with that word.
 const direction_suffixes: List<(Text, Direction)> = [
@@ -69,8 +73,22 @@ fn read_clue(line: Str, heading: Direction?) -> Listed? {
 }
 
 fn read_link(text: Str) -> (Reference, Str)? {
-  rest = text.strip_prefix(",") else (try text.strip_prefix("/"))
-  read_reference(rest.trim(), allows_space: true)
+  (link, rest) = try read_reference(try after_joiner(text), allows_space: true)
+
+  // In "4 and 20th-century art", the clue's words have begun.
+  if text.starts_with(" ") and not ends_number(rest) { return none }
+  (link, rest)
+}
+
+// The text from the next number on, if what comes first joins two numbers, as "&" or ", and" does.
+fn after_joiner(text: Str) -> Str? {
+  start = text.trim()
+  var rest = (start.strip_prefix(",") else start.trim_prefix("/")).trim()
+  if conjunctions.first_where(word => rest.starts_with(word)) is some(conjunction) {
+    rest = rest[conjunction.size..].trim()
+  }
+
+  if rest.size < start.size and rest.skip(0, digits) > 0 { rest } else { none }
 }
 
 // Reads a number, and its direction if one follows. Returns them with the rest of the text.
@@ -89,12 +107,20 @@ fn read_reference(text: Str, allows_space: Bool) -> (Reference, Str)? {
 }
 
 fn ends_number(rest: Str) -> Bool {
-  rest.is_empty() or rest[0] is ' ' | '.' | ')' | ':' | ',' | '/'
+  rest.is_empty() or rest[0] is ' ' | '.' | ')' | ':' | ',' | '/' or after_joiner(rest) is not none
 }
 
-// The entry that a clue points to, if all that it says is "See 5" or "See 17-Across".
+// The entry that a clue points to, if all that it says is "See 5" or "See 17-Across (4)".
 pub fn pointer_in(text: Str) -> Reference? {
-  lower = text.lower_ascii()
+  lower = without_length(text).lower_ascii()
   (reference, rest) = try read_reference(try lower.strip_prefix("see "), allows_space: true)
   if rest is "" | "." { reference } else { none }
+}
+
+// Takes a length such as "(5)", "(2,3)" or "(4-5)" off the end of a clue.
+fn without_length(text: Str) -> Str {
+  (words, some(tail)) = text.trim_suffix(".").cut_last('(') else return text
+  length = (tail.strip_suffix(")") else return text).replace("–", "-")
+  is_length = length.skip(0, digits) > 0 and length.skip(0, length_symbols) == length.size
+  if is_length { words.trim() } else { text }
 }

@@ -34,11 +34,22 @@ test "an answer can go on into other entries" {
     == [Reference { number: 12, direction: :down }, Reference { number: 3, direction: none }]
 }
 
+test "“&” and “and” only join one whole number to another" {
+  for words in ["and out", "& Co.", "And 2 more", "and 20th-century art", "& 1920s"] {
+    expect summary("Across\n1 {words}") == ["1 Across: {words}"]
+  }
+
+  expect summary("Across\n1 Costs\n3,000s\n4&Co") == ["1 Across: Costs 3,000s 4&Co"]
+}
+
 test "only a clue that says nothing else is a pointer" {
   expect pointer_in("See 5") == Reference { number: 5, direction: none }
   expect pointer_in("See 17-Across.") == Reference { number: 17, direction: :across }
   expect pointer_in("see 2 Down") == Reference { number: 2, direction: :down }
-  expect pointer_in("See 5 ships sail by") is none
+  expect pointer_in("See 5 (4-5)") == Reference { number: 5, direction: none }
+  for rest in ["ships sail by", "ships (4)", "(or 6)", "(4) again", "(4", "()", "(4) (5)"] {
+    expect pointer_in("See 5 {rest}") is none
+  }
 }
 
 test "any text can be read" (text: Text) {
