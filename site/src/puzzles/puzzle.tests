@@ -35,6 +35,22 @@ test "a pointer repeats the clue that it points to, and both have the whole answ
   expect unmarked[4] == "2 See 3-Across: With 2-Down, calf = OXTOT"
 }
 
+test "a pointer can lead to its clue by way of another entry of the answer" {
+  middle = each("", "3 See 1\n")
+  found = answers("Across\n1,3,4 Sodden pets\n{middle}4 See 3\nDown\n1 Heifer\n2 Toddler")
+  expect found.has("4 See 3: Sodden pets = CATOXWET")
+}
+
+test "a pointer's own links are part of the answer" {
+  expect answers("Across\n1 Sodden pets\n3,4 See 1\nDown\n1 Heifer\n2 Toddler")[..2]
+    == ["1 Sodden pets = CATOXWET", "3, 4 See 1: Sodden pets = CATOXWET"]
+}
+
+test "a pointer's direction tells apart two clues that both run on into it" {
+  expect answers("Across\n1,2 Kitten\n3 Steer\n4 Damp\nDown\n1,2 Calf\n2 See 1d")[4]
+    == "2 See 1d: Calf = COWTOT"
+}
+
 test "a pointer that leads nowhere is printed as it is" {
   expect answers("Across\n1 See 9\n3 See 4\n4 See 3\nDown\n1 Heifer\n2 Toddler")[..3]
     == ["1 See 9 = CAT", "3 See 4 = OX", "4 See 3 = WET"]
