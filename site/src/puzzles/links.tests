@@ -24,8 +24,16 @@ const clue_words: List<Text> = ["Calf (2,3)", "and out", "& 1920s", "A 2 and 4",
 // How a number's direction is given.
 type Marking = bare | letter | capital | two_letters
 
-// A word of the answer after the first. If it has no `pointer` ending, it has no clue of its own.
-data Step { word: Word, joiner: u8, marking: Marking, pointer: u8?, pointer_marking: Marking }
+// "See", then one of the answer's earlier words, and then an ending.
+data Pointer { target: u8, marking: Marking, ending: u8 }
+
+// A word of the answer after the first. It's among the numbers of the clue before it, or it has a
+// pointer for its clue, or both.
+type Naming = joined | pointing | both
+data Step { word: Word, naming: Naming, joiner: u8, marking: Marking, pointer: Pointer }
+
+// A clue as she types it, and as it should be printed.
+data Entered { word: Word, numbers: Text, text: Text, label: Text, printed: Text, letters: Text }
 
 fn pick(choices: [Text], drawn: u8) -> Text { choices[Int(drawn) % choices.size] }
 
@@ -42,59 +50,74 @@ fn written(word: Word, marking: Marking, may_be_bare: Bool) -> Text {
   "{word.number}{suffix}"
 }
 
-fn label_of(word: Word, first: Word) -> Text {
-  if word.direction == first.direction {
-    "{word.number}"
-  } else {
-    "{word.number} {word.direction.label}"
-  }
+fn entered(word: Word, marking: Marking, text: Str, letters: Str) -> Entered {
+  numbers = written(word, marking, true)
+  Entered { word, numbers, text, label: "{word.number}", printed: text, letters }
 }
 
-// `named` is how many of the steps are among the first clue's numbers. The rest only point to it.
+fn Entered.join(edit self, step: Step) {
+  runs_same_way = step.word.direction == @word.direction
+  number = written(step.word, step.marking, runs_same_way or @word.number == 1)
+  @numbers.add(pick(joiners, step.joiner) + number)
+  @label.add(", {step.word.number}")
+  if not runs_same_way { @label.add(" {step.word.direction.label}") }
+}
+
+fn pointer_to(leader: Entered, step: Step, earlier: [Word], has_rivals: Bool) -> Entered {
+  target = earlier[Int(step.pointer.target) % earlier.size]
+  may_be_bare =
+    not has_rivals and (target.direction == step.word.direction or step.word.number == 1)
+  text =
+    "See {written(target, step.pointer.marking, may_be_bare)}{pick(endings, step.pointer.ending)}"
+  clue = entered(step.word, step.marking, text, leader.letters)
+  Entered { ..clue, printed: "{text.trim_suffix(".")}: {leader.text}" }
+}
+
+// The order of an answer's squares is never printed, and no two sets of words have the same
+// letters.
+fn summary(label: Str, text: Str, letters: Str) -> Text {
+  "{label} | {text} | {letters.bytes.sorted().utf8_lossy()}"
+}
+
+// With `has_rivals`, the other clues run on into the answer's last word too.
 test "however a link is written, each of its clues has its words and the whole answer" (
   first: Word,
   marking: Marking,
   drawn: List<Step>,
-  named: u8,
   stop: u8,
   wording: u8,
+  has_rivals: Bool,
 ) {
-  var steps = List<Step>()
+  var answer: List<Word> = [first], steps = List<Step>()
   for step in drawn {
-    if step.word != first and steps.all(other => other.word != step.word) { steps.push(step) }
+    if answer.has(step.word) { continue }
+    answer.push(step.word)
+    steps.push(step)
   }
 
-  linked = steps[..Int(named) % (steps.size + 1)]
-  text = pick(clue_words, wording)
-  letters = first.letters + steps.map(step => step.word.letters).join("")
-  var numbers = written(first, marking, true), label = "{first.number}"
-  for step in linked {
-    may_be_bare = first.number == 1 or first.direction == step.word.direction
-    numbers.add(pick(joiners, step.joiner) + written(step.word, step.marking, may_be_bare))
-    label.add(", {label_of(step.word, first)}")
+  letters = answer.map(word => word.letters).join("")
+  leader = entered(first, marking, pick(clue_words, wording), letters)
+  var chain: List<Entered> = [leader], clues = List<Entered>()
+  for word in Word.all.filter(it => not answer.has(it)) {
+    var other = entered(word, :bare, "Other", word.letters)
+    if has_rivals and steps.last() is some(last) {
+      other.join(last)
+      other.letters.add(last.word.letters)
+    }
+
+    clues.push(other)
   }
 
-  // The pointers are listed in the order of the answer, so that it spells the same.
-  var list = "{first.direction.label}\n{numbers}{pick(stops, stop)}{text}\n"
-  var expected = Map<Word, Text>()
-  expected[first] = "{label} | {text} | {letters}"
   for index, step in steps {
-    is_named = index < linked.size
-    if is_named and step.pointer is none { continue }
-    may_be_bare = is_named or step.word.number == 1 or first.direction == step.word.direction
-    see =
-      "See {written(first, step.pointer_marking, may_be_bare)}{pick(endings, step.pointer else 0)}"
-    list.add("{step.word.direction.label}\n{step.word.number} {see}\n")
-    expected[step.word] = "{step.word.number} | {see.trim_suffix(".")}: {text} | {letters}"
+    pointer = pointer_to(leader, step, answer[..=index], has_rivals)
+    if step.naming != :pointing { chain[chain.size - 1].join(step) }
+    if step.naming == :pointing { chain.push(pointer) }
+    if step.naming == :both { clues.push(pointer) }
   }
 
-  for word in Word.all {
-    if word == first or steps.any(step => step.word == word) { continue }
-    list.add("{word.direction.label}\n{word.number} Other\n")
-    expected[word] = "{word.number} | Other | {word.letters}"
-  }
-
-  made = puzzle.read("Farm", farm, list)
-  expect made.clues.map(clue => "{clue.label} | {clue.text} | {made.grid.spell(clue.squares)}")
-    == Word.all.filter_map(word => expected.get(word))
+  clues.append(chain)
+  list = clues.map(it => "{it.word.direction.label}\n{it.numbers}{pick(stops, stop)}{it.text}")
+  made = puzzle.read("Farm", farm, list.join("\n"))
+  expect made.clues.map(it => summary(it.label, it.text, made.grid.spell(it.squares)))
+    == clues.sorted_by(it => Int(it.word)).map(it => summary(it.label, it.printed, it.letters))
 }
