@@ -44,8 +44,10 @@ several letters aren't supported.
 - **A direction** can be put against any number, as `a`, `A`, `ac`, `d`, `D` or `dn`: `3, 2d`.
 - **A pointer** is a clue that says only `See 33`, perhaps with a direction, a full stop or a length
   in round brackets, such as `(5)`, `(2,3)` or `(4-5)`. Its entry is part of 33's answer, even if 33
-  doesn't say so. It's printed as `See 33 (5):` and then the words of clue 33. Other mentions of a
-  clue are left as they are, and may point to another spread.
+  doesn't say so. It's printed as `See 33 (5):` and then the words of clue 33. It may point to any
+  entry of the answer. If it gives a direction, the grid has to have that entry. Otherwise a pointer
+  that leads to no words is printed as it is. So are other mentions of a clue, which may point to
+  another spread.
 - **A bare number that the grid has both ways** means the entry that runs the same way as the clue
   that names it, unless that one is already in the answer. So under Across, `4, 1` means 1 Across,
   and `1, 1` goes on into 1 Down. After `See`, a clue that links to the pointer's entry comes first.

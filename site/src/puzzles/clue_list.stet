@@ -5,6 +5,10 @@ import ./grid { Direction }
 // An entry's number as a clue gives it. Only the first of a clue's is sure to have a direction.
 pub data Reference { number: Int, direction: Direction? }
 
+pub fn Reference.name(self) -> Text {
+  if @direction is some(direction) { "{@number} {direction.label}" } else { "{@number}" }
+}
+
 // A clue as it was pasted. It has `links` if its answer goes on into other entries, as in "5, 12".
 pub data Listed { number: Int, direction: Direction, links: List<Reference>, text: Text }
 

@@ -28,7 +28,8 @@ pub type Puzzle {
 pub data Faults { messages: List<Text> }
 
 // A listed clue, with the positions of its answer's entries among the grid's. Its own comes first.
-data Matched { listed: Listed, entries: List<Int> }
+// A pointer's `leader` is the position of the clue that has its words.
+data Matched { listed: Listed, entries: List<Int>, leader: Int? = none }
 
 pub fn read(title: Str, grid_text: Str, clue_text: Str) -> Puzzle {
   cells = grid.read(grid_text) catch problem { fail Faults { messages: [problem.message()] } }
@@ -68,6 +69,12 @@ fn match_all(clues: [Listed], entries: [Entry], edit faults: List<Text>) -> List
       }
     }
 
+    if clue_list.pointer_in(listed.text) is some(pointer)
+        and pointer.direction is some(direction)
+        and position_of(entries, pointer.number, direction) is none {
+      faults.push("{name} points to {pointer.name()}, but the grid has no such answer.")
+    }
+
     matches.push(Matched { listed, entries: answer })
   }
 
@@ -105,37 +112,55 @@ fn missing_clues(matches: [Matched], entries: [Entry]) -> List<Text> {
 }
 
 // The position of the clue that `matched` sends the solver to, if all that it says is "See 5".
-fn leader_of(matched: Matched, matches: [Matched], entries: [Entry]) -> Int? {
+fn target_of(matched: Matched, matches: [Matched], entries: [Entry]) -> Int? {
   pointer = try clue_list.pointer_in(matched.listed.text)
   own = matched.entries[0]
   claimant = matches.find_where(other => {
-    other.listed.number == pointer.number and other.entries[1..].has(own)
+    other.listed.number == pointer.number
+      and (pointer.direction is none or pointer.direction == other.listed.direction)
+      and other.entries[1..].has(own)
   })
 
   if claimant is not none { return claimant }
 
+  // An entry that has no clue of its own is in the middle of another clue's answer.
   target = try resolve(entries, pointer, matched.listed.direction, besides: [own])
-  matches.find_where(other => {
-    other.entries[0] == target and clue_list.pointer_in(other.listed.text) is none
-  })
+  own_clue = matches.find_where(other => other.entries[0] == target)
+  if own_clue is not none {
+    own_clue
+  } else {
+    matches.find_where(other => other.entries.has(target))
+  }
+}
+
+// Follows the pointer at `start`, and any that it leads to, as far as a clue that has words.
+fn leader_of(start: Int, targets: [Int?], matches: [Matched]) -> Int? {
+  var at = try targets[start]
+
+  // With any more steps than this, the pointers go round in a circle.
+  for _ in matches { at = targets[at] else break }
+
+  if clue_list.pointer_in(matches[at].listed.text) is none { at } else { none }
 }
 
 // An entry whose clue is "See 5" holds part of the answer to 5, even if 5 doesn't say so.
 fn link_pointers(edit matches: List<Matched>, entries: [Entry]) {
+  targets = matches.map(matched => target_of(matched, matches, entries))
   for index in 0..matches.size {
-    leader = leader_of(matches[index], matches, entries) else continue
-    own = matches[index].entries[0]
-    if not matches[leader].entries.has(own) { matches[leader].entries.push(own) }
+    leader = leader_of(index, targets, matches) else continue
+    added = matches[index].entries.filter(own => not matches[leader].entries.has(own))
+    matches[leader].entries.append(added)
+    matches[index].leader = leader
   }
 }
 
 // A pointer is followed by the words of the clue that it points to, which may be on another spread.
 fn clue_for(matched: Matched, matches: [Matched], entries: [Entry]) -> Clue {
   listed = matched.listed
-  var text = listed.text, answer = matched.entries
-  if leader_of(matched, matches, entries) is some(leader) {
+  var text = listed.text, answer: [Int] = matched.entries
+  if matched.leader is some(leader) {
     text = "{text.strip_suffix(".") else text}: {matches[leader].listed.text}"
-    answer = matches[leader].entries + answer.filter(own => not matches[leader].entries.has(own))
+    answer = matches[leader].entries
   }
 
   named = matched.entries[..=listed.links.size].map(position => entries[position])

@@ -56,6 +56,11 @@ test "a pointer that leads nowhere is printed as it is" {
     == ["1 See 9 = CAT", "3 See 4 = OX", "4 See 3 = WET"]
 }
 
+test "a pointer with a direction that the grid doesn't have is a mistake" {
+  expect faults_in(small_grid, "Across\n1 Pet\n3,2 Calf\n4 Damp\nDown\n1 Heifer\n2 See 3 Down")
+    == ["2 Down points to 3 Down, but the grid has no such answer."]
+}
+
 test "every mistake in the clues is reported at once" {
   expect faults_in(small_grid, "Farm\nAcross\n1 Pet\n1 Tom\n2 Oops\nDown\n1,9 Heifer\n2") == [
     "“Farm” isn't a numbered clue under Across or Down.",
