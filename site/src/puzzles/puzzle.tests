@@ -26,6 +26,33 @@ test "a link to a clue's own number means the entry that runs the other way" {
     == "1, 1 Down Yoga pose = CATCOW"
 }
 
+test "Down after a linked number is its direction, in any capitals" {
+  numbers = each("3, 2 Down", "3 & 2 DOWN")
+  found = answers("Across\n1 Mouser\n{numbers} Calf (2,3)\n4 Soaked\nDown\n1 Dairy animal\n2 See 3")
+  expect found[1] == "3, 2 Down Calf (2,3) = OXTOT" and found[4] == "2 See 3: Calf (2,3) = OXTOT"
+}
+
+test "a direction chooses between the two entries that have a linked number" {
+  expect answers("Across\n1 Mouser\n3 Beast\n4, 1 Down Damp beast (3,3)\nDown\n2 Toddler")[2]
+    == "4, 1 Down Damp beast (3,3) = WETCOW"
+}
+
+test "a linked clue's own words can only begin with Down after a colon or a full stop" {
+  others = "1 Mouser\nDown\n1 Dairy animal\n2 Toddler"
+  expect faults_in(small_grid, "Across\n4, 3 Down and out\n{others}") == [
+    "4 Across goes on into 3 Down, but the grid has no such answer.",
+    "There's no clue for 3 Across.",
+  ]
+  expect answers("Across\n4, 3{each(":", ".")} Down and out\n{others}")[1]
+    == "4, 3 Down and out = WETOX"
+}
+
+test "a direction that's written as a word is printed, even in the list that runs that way" {
+  found =
+    read("Farm", small_grid, "Across\n1 Mouser\n3 Beast\n4 Soaked\nDown\n1, 2 Down Young heifer")
+  expect (found.clues[3].label, found.clues[3].text) == ("1, 2 Down", "Young heifer")
+}
+
 test "a pointer repeats the clue that it points to, and both have the whole answer" {
   linked = answers("Across\n1 See 4\n3 Steer\n4,1 Soggy pet\nDown\n1 Heifer\n2 Toddler")
   expect linked[0] == "1 See 4: Soggy pet = WETCAT" and linked[2] == "4, 1 Soggy pet = WETCAT"
