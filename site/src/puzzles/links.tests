@@ -21,8 +21,11 @@ const endings: List<Text> = ["", ".", " (5)", "(5)", " (2,3)", " (2, 3)", " (4-5
 const stops: List<Text> = [" ", ". ", ": ", ") "]
 const clue_words: List<Text> = ["Calf (2,3)", "and out", "& 1920s", "A 2 and 4", "Downy"]
 
-// How a number's direction is given.
-type Marking = bare | letter | capital | two_letters
+// These are only a linked clue's words after a colon or a full stop.
+const direction_words: List<Text> = ["Down and out", "ACROSS the sea", "down"]
+
+// How a number's direction is given. Each bit of `capitals` is for one letter of the word.
+type Marking = bare | letter | capital | two_letters | spelled(gap: u8, capitals: u8)
 
 // "See", then one of the answer's earlier words, and then an ending.
 data Pointer { target: u8, marking: Marking, ending: u8 }
@@ -33,9 +36,27 @@ type Naming = joined | pointing | both
 data Step { word: Word, naming: Naming, joiner: u8, marking: Marking, pointer: Pointer }
 
 // A clue as she types it, and as it should be printed.
-data Entered { word: Word, numbers: Text, text: Text, label: Text, printed: Text, letters: Text }
+data Entered {
+  word: Word,
+  marking: Marking,
+  links: Text,
+  text: Text,
+  label: Text,
+  printed: Text,
+  letters: Text,
+}
 
 fn pick(choices: [Text], drawn: u8) -> Text { choices[Int(drawn) % choices.size] }
+
+fn in_capitals(word: Str, bits: u8) -> Text {
+  var mixed = ""
+  for at in 0..word.size {
+    letter = word[at..=at]
+    if (Int(bits) >> at) % 2 == 1 { mixed.add(letter.upper_ascii()) } else { mixed.add(letter) }
+  }
+
+  mixed
+}
 
 // The farm has 1 both ways, so that's only left bare where README.md says that it means this word.
 fn written(word: Word, marking: Marking, may_be_bare: Bool) -> Text {
@@ -45,22 +66,32 @@ fn written(word: Word, marking: Marking, may_be_bare: Bool) -> Text {
     :bare | :letter => if is_across { "a" } else { "d" }
     :capital => if is_across { "A" } else { "D" }
     :two_letters => if is_across { "ac" } else { "dn" }
+    :spelled(gap, capitals) =>
+      pick([" ", "-", ""], gap) + in_capitals(word.direction.name, capitals)
   }
 
   "{word.number}{suffix}"
 }
 
 fn entered(word: Word, marking: Marking, text: Str, letters: Str) -> Entered {
-  numbers = written(word, marking, true)
-  Entered { word, numbers, text, label: "{word.number}", printed: text, letters }
+  Entered { word, marking, links: "", text, label: "{word.number}", printed: text, letters }
 }
 
 fn Entered.join(edit self, step: Step) {
   runs_same_way = step.word.direction == @word.direction
   number = written(step.word, step.marking, runs_same_way or @word.number == 1)
-  @numbers.add(pick(joiners, step.joiner) + number)
+  if @links.is_empty() and @marking is :spelled(_, _) { @label.add(" {@word.direction.label}") }
+  @links.add(pick(joiners, step.joiner) + number)
   @label.add(", {step.word.number}")
-  if not runs_same_way { @label.add(" {step.word.direction.label}") }
+  if step.marking is :spelled(_, _) or not runs_same_way {
+    @label.add(" {step.word.direction.label}")
+  }
+}
+
+// Only a linked number can have its direction as a word.
+fn Entered.numbers(self) -> Text {
+  marking = if @links.is_empty() and @marking is :spelled(_, _) { Marking.bare } else { @marking }
+  written(@word, marking, true) + @links
 }
 
 fn pointer_to(leader: Entered, step: Step, earlier: [Word], has_rivals: Bool) -> Entered {
@@ -96,7 +127,13 @@ test "however a link is written, each of its clues has its words and the whole a
   }
 
   letters = answer.map(word => word.letters).join("")
-  leader = entered(first, marking, pick(clue_words, wording), letters)
+  wordings = if pick(stops, stop) is ". " | ": " {
+    clue_words + direction_words
+  } else {
+    clue_words
+  }
+
+  leader = entered(first, marking, pick(wordings, wording), letters)
   var chain: List<Entered> = [leader], clues = List<Entered>()
   for word in Word.all.filter(it => not answer.has(it)) {
     var other = entered(word, :bare, "Other", word.letters)
@@ -116,7 +153,7 @@ test "however a link is written, each of its clues has its words and the whole a
   }
 
   clues.append(chain)
-  list = clues.map(it => "{it.word.direction.label}\n{it.numbers}{pick(stops, stop)}{it.text}")
+  list = clues.map(it => "{it.word.direction.label}\n{it.numbers()}{pick(stops, stop)}{it.text}")
   made = puzzle.read("Farm", farm, list.join("\n"))
   expect made.clues.map(it => summary(it.label, it.text, made.grid.spell(it.squares)))
     == clues.sorted_by(it => Int(it.word)).map(it => summary(it.label, it.printed, it.letters))
