@@ -41,7 +41,13 @@ several letters aren't supported.
 - **A link** is several numbers at the start of a clue's first line, joined by a comma, `/`, `&` or
   `and`, as in `33, 52`, `33 & 52` or `1, 2, and 3`. `AND` joins too, but `And` begins the clue's
   words. The later entries need no clues of their own.
-- **A direction** can be put against any number, as `a`, `A`, `ac`, `d`, `D` or `dn`: `3, 2d`.
+- **A direction** is the word Across or Down, in any capitals, straight after any number of a link,
+  as in `3, 2 Down` or `3 ACROSS & 2-down`. It's printed once, with its number. Any number can have
+  `a`, `A`, `ac`, `d`, `D` or `dn` against it instead, as in `3, 2d`, and that's only printed for an
+  entry that runs the other way. If the grid has no such entry, that's a mistake to mend.
+- **A colon or a full stop** ends the numbers. A linked clue needs one if its own words begin with
+  Across or Down, as in `4, 3: Down and out`. So does a clue whose words would read as a link, such
+  as `4: Down, 2 to go`. A clue with one number, such as `4 Down in the dumps`, needs none.
 - **A pointer** is a clue that says only `See 33`, perhaps with a direction, a full stop or a length
   in round brackets, such as `(5)`, `(2,3)` or `(4-5)`. Its entry is part of 33's answer, even if 33
   doesn't say so. It's printed as `See 33 (5):` and then the words of clue 33. It may point to any

@@ -3,18 +3,26 @@ import unicode
 import ./grid { Direction }
 
 // An entry's number as a clue gives it. Only the first of a clue's is sure to have a direction.
-pub data Reference { number: Int, direction: Direction? }
+// A linked number `is_spelled` if its direction was written as a word.
+pub data Reference { number: Int, direction: Direction?, is_spelled: Bool = false }
 
 pub fn Reference.name(self) -> Text {
   if @direction is some(direction) { "{@number} {direction.label}" } else { "{@number}" }
 }
 
 // A clue as it was pasted. It has `links` if its answer goes on into other entries, as in "5, 12".
-pub data Listed { number: Int, direction: Direction, links: List<Reference>, text: Text }
+pub data Listed {
+  number: Int,
+  direction: Direction,
+  is_spelled: Bool,
+  links: List<Reference>,
+  text: Text,
+}
 
 pub data ClueList { clues: List<Listed>, stray_lines: List<Text> }
 
 const digits = ascii_set("0123456789")
+const letters = ascii_set_where(symbol => symbol is 'a'..='z' | 'A'..='Z')
 const length_symbols = ascii_set("0123456789,- ")
 
 // "And" is left out, since that's how a clue's own words would begin.
@@ -60,28 +68,35 @@ pub fn heading_of(line: Str) -> Direction? {
 }
 
 fn read_clue(line: Str, heading: Direction?) -> Listed? {
-  (first, after_first) = try read_reference(line, allows_space: heading is none)
-  direction = try (if first.direction is none { heading } else { first.direction })
-  var links = List<Reference>(), rest = after_first
+  var (first, rest) = try read_linked(line)
+  var links = List<Reference>()
   while read_link(rest) is some((link, after_link)) {
     links.push(link)
     rest = after_link
   }
 
+  // A clue with one number may begin with a direction's name, as in "4 Down in the dumps".
+  if links.is_empty() {
+    (first, rest) = try read_reference(line, allows_space: heading is none)
+  }
+
+  direction = try (if first.direction is none { heading } else { first.direction })
+
+  // Otherwise it's a word such as "1920s" or "3,000s", at the start of a line that continues a
+  // clue.
+  is_clue = (links.last() else first).is_spelled
+    or rest.starts_with(" ")
+    or (ends_number(rest) and after_joiner(rest) is none)
+  if not is_clue { return none }
+
   text =
     rest.strip_prefix(".") else (rest.strip_prefix(")") else (rest.strip_prefix(":") else rest))
-
-  // Otherwise it's a word such as "1920s", at the start of a line that continues a clue.
-  if text.size == rest.size and not ends_number(rest) { return none }
-  Listed { number: first.number, direction, links, text: text.trim() }
+  Listed { number: first.number, direction, is_spelled: first.is_spelled, links, text: text.trim() }
 }
 
 fn read_link(text: Str) -> (Reference, Str)? {
-  (link, rest) = try read_reference(try after_joiner(text), allows_space: true)
-
-  // In "4 and 20th-century art", the clue's words have begun.
-  if text.starts_with(" ") and not ends_number(rest) { return none }
-  (link, rest)
+  (link, rest) = try read_linked(try after_joiner(text))
+  if link.is_spelled or ends_number(rest) { (link, rest) } else { none }
 }
 
 // The text from the next number on, if what comes first joins two numbers, as "&" or ", and" does.
@@ -93,6 +108,26 @@ fn after_joiner(text: Str) -> Str? {
   }
 
   if rest.size < start.size and rest.skip(0, digits) > 0 { rest } else { none }
+}
+
+// Reads a number of a link. The word Across or Down after it, in any capitals, is its direction.
+fn read_linked(text: Str) -> (Reference, Str)? {
+  end = text.skip(0, digits)
+  number = try text[..end].to_int()
+  rest = text[end..].strip_prefix(" ") else text[end..].trim_prefix("-")
+  word_end = rest.skip(0, letters)
+  if Direction.from_name(rest[..word_end].lower_ascii()) is some(direction)
+      and ends_word(rest[word_end..]) {
+    return (Reference { number, direction, is_spelled: true }, rest[word_end..])
+  }
+
+  read_reference(text, allows_space: false)
+}
+
+// "Down's" and "Down-to-earth" are other words than "Down".
+fn ends_word(rest: Str) -> Bool {
+  next = rest.first_chars(1).char_list().first() else return true
+  not (unicode.is_letter(next) or next.is_digit() or next is '-' | '\'' | '’')
 }
 
 // Reads a number, and its direction if one follows. Returns them with the rest of the text.
@@ -117,7 +152,7 @@ fn ends_number(rest: Str) -> Bool {
 // The entry that a clue points to, if all that it says is "See 5" or "See 17-Across (4)".
 pub fn pointer_in(text: Str) -> Reference? {
   lower = without_length(text).lower_ascii()
-  (reference, rest) = try read_reference(try lower.strip_prefix("see "), allows_space: true)
+  (reference, rest) = try read_linked(try lower.strip_prefix("see "))
   if rest is "" | "." { reference } else { none }
 }
 

@@ -28,10 +28,26 @@ test "a line that belongs to no clue is kept to report" {
 }
 
 test "an answer can go on into other entries" {
-  clue = read("Across\n5, 12 down/3 Down and out").clues[0]
+  clue = read("Across\n5, 12 down/3: Down and out").clues[0]
   expect clue.text == "Down and out"
-  expect clue.links
-    == [Reference { number: 12, direction: :down }, Reference { number: 3, direction: none }]
+  expect clue.links == [
+    Reference { number: 12, direction: :down, is_spelled: true },
+    Reference { number: 3, direction: none },
+  ]
+}
+
+test "a clue with one number keeps a direction's name among its words" {
+  for words in ["Down in the dumps", "ACROSS the sea", "Down, but not out", "Down, 2nd time"] {
+    expect summary("Across\n4 {words}") == ["4 Across: {words}"]
+  }
+}
+
+test "only the whole word is a linked number's direction" {
+  for words in ["Downton", "Down's end", "Down’s end", "Down-to-earth", "Downé"] {
+    expect summary("Across\n4, 3 {words}") == ["4 Across: {words}"]
+  }
+
+  expect summary("Across\n4, 3 Down(2,3)") == ["4 Across: (2,3)"]
 }
 
 test "“&” and “and” only join one whole number to another" {
@@ -44,8 +60,9 @@ test "“&” and “and” only join one whole number to another" {
 
 test "only a clue that says nothing else is a pointer" {
   expect pointer_in("See 5") == Reference { number: 5, direction: none }
-  expect pointer_in("See 17-Across.") == Reference { number: 17, direction: :across }
-  expect pointer_in("see 2 Down") == Reference { number: 2, direction: :down }
+  expect pointer_in("See 17-Across.")
+    == Reference { number: 17, direction: :across, is_spelled: true }
+  expect pointer_in("see 2 Down") == Reference { number: 2, direction: :down, is_spelled: true }
   expect pointer_in("See 5 (4-5)") == Reference { number: 5, direction: none }
   for rest in ["ships sail by", "ships (4)", "(or 6)", "(4) again", "(4", "()", "(4) (5)"] {
     expect pointer_in("See 5 {rest}") is none

@@ -65,7 +65,7 @@ fn match_all(clues: [Listed], entries: [Entry], edit faults: List<Text>) -> List
     for link in listed.links {
       match resolve(entries, link, listed.direction, besides: answer) {
         some(position) => answer.push(position)
-        none => faults.push("{name} goes on into {link.number}, but the grid has no such answer.")
+        none => faults.push("{name} goes on into {link.name()}, but the grid has no such answer.")
       }
     }
 
@@ -163,8 +163,13 @@ fn clue_for(matched: Matched, matches: [Matched], entries: [Entry]) -> Clue {
     answer = matches[leader].entries
   }
 
-  named = matched.entries[..=listed.links.size].map(position => entries[position])
-  label = named.map(entry => name_among(entry, listed.direction)).join(", ")
+  var label = name_among(entries[matched.entries[0]], listed.direction, listed.is_spelled)
+  for index, link in listed.links {
+    label.add(
+      ", {name_among(entries[matched.entries[index + 1]], listed.direction, link.is_spelled)}"
+    )
+  }
+
   squares = answer.flat_map(position => entries[position].squares)
   Clue {
     direction: listed.direction,
@@ -176,9 +181,10 @@ fn clue_for(matched: Matched, matches: [Matched], entries: [Entry]) -> Clue {
   }
 }
 
-// What an entry is called in the list of clues that run in `direction`.
-fn name_among(entry: Entry, direction: Direction) -> Text {
-  if entry.direction == direction {
+// What an entry is called in the list of clues that run in `direction`. A direction that was
+// spelled out is always kept.
+fn name_among(entry: Entry, direction: Direction, is_spelled: Bool) -> Text {
+  if entry.direction == direction and not is_spelled {
     "{entry.number}"
   } else {
     "{entry.number} {entry.direction.label}"
