@@ -1,4 +1,5 @@
 import ../puzzles/made_up { clued, open_grid }
+import ../puzzles/puzzle
 
 fn first_reason(puzzle: Puzzle, format: Format) -> Text {
   reasons(puzzle, format, misfits(puzzle, format))[0]
@@ -37,6 +38,25 @@ test "when the squares were raised for their numbers, it's the type that has to 
   expect first_reason(puzzle, format)
     == "1 Down spans 21 rows. With 15 mm squares, a page has room for 17."
   expect labels(puzzle, format) == ["Use Tabloid (11 × 17 in)", "Allow 20 pt type"]
+}
+
+// Why this clue is unfit, in a grid whose entries are 1 and 3 Across, and 1 and 2 Down.
+fn reason_for(clue: Str) -> Text {
+  grid = "ABC\nD#E\nFGH"
+  others = ["1a", "3a", "1d", "2d"].filter(it => it[0] != clue[0]).map(it => "{it} Other")
+  read = puzzle.read("", grid, "Down\n{clue}{" word".repeat(600)}\n{others.join("\n")}")
+  first_reason(read, Format {})
+}
+
+test "a link's directions are each named once" {
+  (numbers, name) = each(
+    ("2, 1", "2, 1 Down"),
+    ("2, 1 Down", "2, 1 Down"),
+    ("2 Down, 1", "2, 1 Down"),
+    ("2, 3", "2 Down, 3 Across"),
+    ("3 Across, 1 Across, 2 Down", "3 Across, 1 Across, 2 Down"),
+  )
+  expect reason_for(numbers) == "The clue for {name} is too long for a spread with its answer."
 }
 
 test "a clue that's too long" {
