@@ -59,6 +59,16 @@ test "a link's directions are each named once" {
   expect reason_for(numbers) == "The clue for {name} is too long for a spread with its answer."
 }
 
+test "any unfit link is named so that each number is followed by its own direction" {
+  names = ["1 Across", "3 Across", "1 Down", "2 Down"]
+  (first, second) = (each("3 Across", "2 Down"), names[each(0..4)])
+  if first == second { return }
+  spelled = "{first}, {second}"
+  written = each(spelled, spelled.replace(" Across", "a").replace(" Down", "d"))
+  name = reason_for(written).trim_prefix("The clue for ").cut_text(" is too long").0
+  expect name == if first[2..] == second[2..] { "{first[..1]}, {second}" } else { spelled }
+}
+
 test "a clue that's too long" {
   expect first_reason(clued("AB", 600), Format {})
     == "The clue for 1 Across is too long for a spread with its answer."
