@@ -12,7 +12,7 @@ pub fn reasons(puzzle: Puzzle, format: Format, clues: [Int]) -> List<Text> {
 
 fn reason(job: Job, index: Int) -> Text {
   clue = job.puzzle.clues[index]
-  name = "{clue.label} {clue.direction.label}"
+  name = clue.name
   if not job.trials([index]).is_empty() {
     return "The clue for {name} is too long for a spread with its answer."
   }

@@ -9,6 +9,8 @@ pub type Clue {
   pub readonly number: Int,
   // What's printed before the text, such as "5" or "5, 12".
   pub readonly label: Text,
+  // What it's called away from its list, such as "5, 12 Across" or "5 Across, 12 Down".
+  pub readonly name: Text,
   pub readonly text: Text,
   // All the squares of its answer, in every entry that it runs through.
   pub readonly squares: List<Square>,
@@ -163,11 +165,10 @@ fn clue_for(matched: Matched, matches: [Matched], entries: [Entry]) -> Clue {
     answer = matches[leader].entries
   }
 
-  var label = name_among(entries[matched.entries[0]], listed.direction, listed.is_spelled)
+  named = matched.entries[..=listed.links.size].map(position => entries[position])
+  var label = name_among(named[0], listed.direction, listed.is_spelled)
   for index, link in listed.links {
-    label.add(
-      ", {name_among(entries[matched.entries[index + 1]], listed.direction, link.is_spelled)}"
-    )
+    label.add(", {name_among(named[index + 1], listed.direction, link.is_spelled)}")
   }
 
   squares = answer.flat_map(position => entries[position].squares)
@@ -175,6 +176,7 @@ fn clue_for(matched: Matched, matches: [Matched], entries: [Entry]) -> Clue {
     direction: listed.direction,
     number: listed.number,
     label,
+    name: full_name(named, listed.direction),
     text,
     area: area.around(squares),
     squares,
@@ -188,5 +190,13 @@ fn name_among(entry: Entry, direction: Direction, is_spelled: Bool) -> Text {
     "{entry.number}"
   } else {
     "{entry.number} {entry.direction.label}"
+  }
+}
+
+fn full_name(named: [Entry], direction: Direction) -> Text {
+  if named.all(entry => entry.direction == direction) {
+    "{named.map(entry => "{entry.number}").join(", ")} {direction.label}"
+  } else {
+    named.map(entry => "{entry.number} {entry.direction.label}").join(", ")
   }
 }
