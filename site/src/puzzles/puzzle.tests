@@ -88,6 +88,11 @@ test "a pointer with a direction that the grid doesn't have is a mistake" {
     == ["2 Down points to 3 Down, but the grid has no such answer."]
 }
 
+test "blank lines can part the clues, and a wrapped one is still joined" {
+  clues = "Across\n\n1 Mouser\n\n3 Beast\n\n4 Soaked\n\nDown\n\n1 Dairy animal\n\n2 Toddler, or a\nsmall drink"
+  expect answers(clues)[4] == "2 Toddler, or a small drink = TOT"
+}
+
 test "every mistake in the clues is reported at once" {
   expect faults_in(small_grid, "Farm\nAcross\n1 Pet\n1 Tom\n2 Oops\nDown\n1,9 Heifer\n2") == [
     "“Farm” isn't a numbered clue under Across or Down.",

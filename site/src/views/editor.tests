@@ -37,6 +37,29 @@ test "a pasted puzzle is mended, and then it's in the book" {
     == "1 Mouser 3 Beast in a yoke 4 Soaked 1 Dairy animal 2 Toddler"
 }
 
+test "a solution below the clues is a mistake, whether it's typed or in a collection" {
+  tab = open_editor()
+  (empty_grid, clues) = ("...#\n.#..\n...#", "{farm_clues}\n\nSolution\n{farm_grid}")
+  if each(true, false) {
+    tab.click("Add a puzzle")
+    tab.type("Grid", empty_grid)
+    tab.type("Clues", clues)
+  } else {
+    tab.click("Paste or open many")
+    tab.type("Collection", "Title:\n{empty_grid}\n{clues}")
+    tab.click("Add 1 puzzle")
+  }
+
+  expect tab.texts(css(".pick .status"))[4] == "Needs mending"
+  expect tab.texts(css(".verdict li")) == ["Solution", "CAT#", "O#OX", "WET#"].map(
+    line => "“{line}” isn't a numbered clue under Across or Down."
+  )
+  tab.click("Book")
+  tab.click("Open at page 2")
+  expect tab.has_text(css("[data-page='3']"), "Sunday Jumbo")
+  expect not tab.has_text(css("[data-page='3']"), "Puzzle 5")
+}
+
 test "a grid that lacks letters has no solution, and the page says why" {
   tab = open_editor()
   tab.type("Clues", farm_clues)
