@@ -27,6 +27,41 @@ test "a line that belongs to no clue is kept to report" {
     == ["By Ada", "1 Pet", "All are animals"]
 }
 
+// Lines with no blank one among them. `more` follow the first, and `gap` is the blank line below.
+type Opening = heading | clue | prose
+data Paragraph { opening: Opening, more: List<u8>, gap: u8 }
+
+const prose: List<Text> = [
+  "Solution", "CAT#", "...#", "Set by Ada", "© 2027", "1920s", "(5)", "See 3",
+]
+
+const gaps: List<Text> = ["", "\n", "\r", " \t", "\u{a0}", "\u{200b}", " \u{feff} "]
+
+test "a clue has just the lines of its own paragraph, and all other text is reported" (
+  paragraphs: List<Paragraph>,
+) {
+  var text = "Down\n", clues = List<Text>(), strays = List<Text>()
+  for number, paragraph in paragraphs {
+    more = paragraph.more.map(drawn => prose[Int(drawn) % prose.size])
+    lines = match paragraph.opening {
+      :heading => ["Down"] + more
+      :clue => ["{number} Words"] + more
+      :prose => ["Notes"] + more
+    }
+
+    text.add("{lines.join("\n")}\n{gaps[Int(paragraph.gap) % gaps.size]}\n")
+    match paragraph.opening {
+      :heading => strays.append(more)
+      :clue => clues.push(lines.join(" "))
+      :prose => strays.append(lines)
+    }
+  }
+
+  list = read(text)
+  expect list.clues.map(clue => "{clue.number} {clue.text}") == clues
+  expect list.stray_lines == strays
+}
+
 test "an answer can go on into other entries" {
   clue = read("Across\n5, 12 down/3: Down and out").clues[0]
   expect clue.text == "Down and out"
