@@ -36,6 +36,10 @@ Down
 black, as in Across Lite. A grid can be up to 50 squares each way. Barred grids and squares that hold
 several letters aren't supported.
 
+A blank line ends a clue. After one, a line that's neither a heading nor a numbered clue is a mistake
+to mend. **Text directly under a clue joins it,** since that's how a long clue is wrapped. So a
+setter's name or a solution with no blank line above it is printed as part of the clue.
+
 ### Answers that run on
 
 - **A link** is several numbers at the start of a clue's first line, joined by a comma, `/`, `&` or

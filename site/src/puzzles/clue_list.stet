@@ -41,9 +41,9 @@ pub fn read(text: Str) -> ClueList {
   var can_continue = false
   for raw_line in unicode.nfc(text).lines() {
     line = unicode.words(raw_line).join(" ")
-    if line.is_empty() { continue }
-
-    if heading_of(line) is some(direction) {
+    if looks_blank(line) {
+      can_continue = false
+    } else if heading_of(line) is some(direction) {
       (heading, can_continue) = (direction, false)
     } else if read_clue(line, heading) is some(clue) {
       list.clues.push(clue)
@@ -51,13 +51,21 @@ pub fn read(text: Str) -> ClueList {
     } else if can_continue {
       // A long clue often arrives broken over several lines.
       edit last = list.clues[list.clues.size - 1]
-      last.text = "{last.text} {line}".trim()
+      if not last.text.is_empty() { last.text.add(" ") }
+      last.text.add(line)
     } else {
       list.stray_lines.push(line)
     }
   }
 
   list
+}
+
+// A blank line that's copied from a web page may hold a zero-width space.
+fn looks_blank(line: Str) -> Bool {
+  unicode
+    .trim_where(line, symbol => symbol == ' ' or unicode.is_default_ignorable(symbol))
+    .is_empty()
 }
 
 // Reads "Across", "DOWN:", "<ACROSS>", "Clues down" and the like.
