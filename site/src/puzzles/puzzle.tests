@@ -53,6 +53,12 @@ test "a direction that's written as a word is printed, even in the list that run
   expect (found.clues[3].label, found.clues[3].text) == ("1, 2 Down", "Young heifer")
 }
 
+test "a link can be wrapped among its numbers" {
+  numbers = each("3\n& 2 Down", "3,\n2 Down", "3, 2\nDown")
+  expect answers("Across\n1 Mouser\n{numbers} Calf\n4 Soaked\nDown\n1 Dairy animal")[1]
+    == "3, 2 Down Calf = OXTOT"
+}
+
 test "a pointer repeats the clue that it points to, and both have the whole answer" {
   linked = answers("Across\n1 See 4\n3 Steer\n4,1 Soggy pet\nDown\n1 Heifer\n2 Toddler")
   expect linked[0] == "1 See 4: Soggy pet = WETCAT" and linked[2] == "4, 1 Soggy pet = WETCAT"
