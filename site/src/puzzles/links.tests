@@ -88,10 +88,16 @@ fn Entered.join(edit self, step: Step) {
   }
 }
 
-// Only a linked number can have its direction as a word.
-fn Entered.numbers(self) -> Text {
+// Only a linked number can have its direction as a word. The line may `wrap` at one of the spaces.
+fn Entered.numbers(self, wrap: u8) -> Text {
   marking = if @links.is_empty() and @marking is :spelled(_, _) { Marking.bare } else { @marking }
-  written(@word, marking, true) + @links
+  numbers = written(@word, marking, true) + @links
+  at = Int(wrap) % numbers.size
+
+  // A line such as "4 &" is a whole clue, whose answer might be AMPERSAND.
+  is_whole_clue = numbers[..at].cut(' ').1 is some("," | "/" | "&" | "and" | "AND")
+  if numbers[at] != ' ' or is_whole_clue { return numbers }
+  "{numbers[..at]}\n{numbers[at + 1..]}"
 }
 
 fn pointer_to(leader: Entered, step: Step, earlier: [Word], has_rivals: Bool) -> Entered {
@@ -115,6 +121,7 @@ test "however a link is written, each of its clues has its words and the whole a
   first: Word,
   marking: Marking,
   drawn: List<Step>,
+  wrap: u8,
   stop: u8,
   wording: u8,
   has_rivals: Bool,
@@ -153,7 +160,8 @@ test "however a link is written, each of its clues has its words and the whole a
   }
 
   clues.append(chain)
-  list = clues.map(it => "{it.word.direction.label}\n{it.numbers()}{pick(stops, stop)}{it.text}")
+  list =
+    clues.map(it => "{it.word.direction.label}\n{it.numbers(wrap)}{pick(stops, stop)}{it.text}")
   made = puzzle.read("Farm", farm, list.join("\n"))
   expect made.clues.map(it => summary(it.label, it.text, made.grid.spell(it.squares)))
     == clues.sorted_by(it => Int(it.word)).map(it => summary(it.label, it.printed, it.letters))
