@@ -42,9 +42,10 @@ setter's name or a solution with no blank line above it is printed as part of th
 
 ### Answers that run on
 
-- **A link** is several numbers at the start of a clue's first line, joined by a comma, `/`, `&` or
+- **A link** is several numbers at the start of a clue, joined by a comma, `/`, `&` or
   `and`, as in `33, 52`, `33 & 52` or `1, 2, and 3`. `AND` joins too, but `And` begins the clue's
-  words. The later entries need no clues of their own.
+  words. The later entries need no clues of their own. The numbers can be wrapped, though a line such
+  as `4 &` is a whole clue.
 - **A direction** is the word Across or Down, in any capitals, straight after any number of a link,
   as in `3, 2 Down` or `3 ACROSS & 2-down`. It's printed once, with its number. Any number can have
   `a`, `A`, `ac`, `d`, `D` or `dn` against it instead, as in `3, 2d`, and that's only printed for an

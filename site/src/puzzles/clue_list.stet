@@ -28,7 +28,8 @@ const length_symbols = ascii_set("0123456789,- ")
 // "And" is left out, since that's how a clue's own words would begin.
 const conjunctions: List<Text> = ["&", "and", "AND"]
 
-// "Down" with a capital and a space before it is left alone, since a clue may begin with that word.
+// These can follow any number. " Down" can't, since a clue with one number may begin with that
+// word.
 const direction_suffixes: List<(Text, Direction)> = [
   ("-Across", :across), ("-across", :across), (" across", :across), ("ac", :across), ("a", :across),
   ("A", :across), ("-Down", :down), ("-down", :down), (" down", :down), ("dn", :down), ("d", :down),
@@ -39,8 +40,7 @@ pub fn read(text: Str) -> ClueList {
   var list = ClueList { clues: [], stray_lines: [] }
   var heading: Direction? = none
   var can_continue = false
-  for raw_line in unicode.nfc(text).lines() {
-    line = unicode.words(raw_line).join(" ")
+  for line in lines_of(text) {
     if looks_blank(line) {
       can_continue = false
     } else if heading_of(line) is some(direction) {
@@ -61,6 +61,35 @@ pub fn read(text: Str) -> ClueList {
   list
 }
 
+// The lines with their spaces tidied, and with all the numbers of each link on one of them.
+fn lines_of(text: Str) -> List<Text> {
+  var lines = List<Text>()
+  for raw_line in unicode.nfc(text).lines() {
+    line = unicode.words(raw_line).join(" ")
+    if lines.last() is some(above) and continues_link(above, line) {
+      lines[lines.size - 1].add(" {line}")
+    } else {
+      lines.push(line)
+    }
+  }
+
+  lines
+}
+
+fn continues_link(above: Str, line: Str) -> Bool {
+  // A line such as "4 &" is a whole clue, whose answer might be AMPERSAND.
+  if above.cut(' ').1 is some(words) and (words is "," | "/" or conjunctions.has(words)) {
+    return false
+  }
+
+  links_in("{above} {line}") != links_in(above) and heading_of(line) is none
+}
+
+fn links_in(line: Str) -> List<Reference> {
+  (_, rest) = read_linked(line) else return []
+  read_links(rest).0
+}
+
 // A blank line that's copied from a web page may hold a zero-width space.
 fn looks_blank(line: Str) -> Bool {
   unicode
@@ -76,12 +105,8 @@ pub fn heading_of(line: Str) -> Direction? {
 }
 
 fn read_clue(line: Str, heading: Direction?) -> Listed? {
-  var (first, rest) = try read_linked(line)
-  var links = List<Reference>()
-  while read_link(rest) is some((link, after_link)) {
-    links.push(link)
-    rest = after_link
-  }
+  var (first, after_first) = try read_linked(line)
+  var (links, rest) = read_links(after_first)
 
   // A clue with one number may begin with a direction's name, as in "4 Down in the dumps".
   if links.is_empty() {
@@ -90,8 +115,7 @@ fn read_clue(line: Str, heading: Direction?) -> Listed? {
 
   direction = try (if first.direction is none { heading } else { first.direction })
 
-  // Otherwise it's a word such as "1920s" or "3,000s", at the start of a line that continues a
-  // clue.
+  // A line that continues a clue may begin with a word such as "1920s" or "3,000s".
   is_clue = (links.last() else first).is_spelled
     or rest.starts_with(" ")
     or (ends_number(rest) and after_joiner(rest) is none)
@@ -102,9 +126,16 @@ fn read_clue(line: Str, heading: Direction?) -> Listed? {
   Listed { number: first.number, direction, is_spelled: first.is_spelled, links, text: text.trim() }
 }
 
-fn read_link(text: Str) -> (Reference, Str)? {
-  (link, rest) = try read_linked(try after_joiner(text))
-  if link.is_spelled or ends_number(rest) { (link, rest) } else { none }
+// Reads the numbers that follow a clue's first. Returns them with the rest of the text.
+fn read_links(text: Str) -> (List<Reference>, Str) {
+  var links = List<Reference>(), rest = text
+  while after_joiner(rest) is some(next) and read_linked(next) is some((link, after_link)) {
+    if not link.is_spelled and not ends_number(after_link) { break }
+    links.push(link)
+    rest = after_link
+  }
+
+  (links, rest)
 }
 
 // The text from the next number on, if what comes first joins two numbers, as "&" or ", and" does.

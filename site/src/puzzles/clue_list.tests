@@ -85,6 +85,16 @@ test "only the whole word is a linked number's direction" {
   expect summary("Across\n4, 3 Down(2,3)") == ["4 Across: (2,3)"]
 }
 
+test "a clue that's only a joiner doesn't run on into the next" {
+  words = each("&", "and", "/", ",")
+  expect summary("Across\n1 {words}\n3 Steer") == ["1 Across: {words}", "3 Across: Steer"]
+}
+
+test "a link's numbers don't run on past a heading or a blank line" {
+  expect summary("Across\n3, 2\nDown\n1 Heifer") == ["3 Across: ", "1 Down: Heifer"]
+  expect read("Across\n3, 2\n\nDown Calf").stray_lines == ["Down Calf"]
+}
+
 test "“&” and “and” only join one whole number to another" {
   for words in ["and out", "& Co.", "And 2 more", "and 20th-century art", "& 1920s"] {
     expect summary("Across\n1 {words}") == ["1 Across: {words}"]
