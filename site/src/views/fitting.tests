@@ -18,6 +18,15 @@ test "the table has each puzzle's sizes and pages" {
   expect row_of(tab, 4) == "Sunday Jumbo | 2 sections | 21 × 21 | 18 pt | 12 mm | 12–15 | 20"
 }
 
+test "all of the table shows in a window that's 1280 pixels wide" {
+  tab = open_fitting()
+  tab.resize(1280, 800)
+  (table, last) = (tab.bounding_box(css(".results")), tab.bounding_box(css("th:last-child")))
+  expect tab.texts(css("th:last-child")) == ["Solution"]
+  expect last.x + last.width <= table.x + table.width
+  expect not tab.overflows_horizontally(css(".results"))
+}
+
 test "a puzzle that fits whole stops at the first arrangement with room" {
   tab = open_fitting()
   expect tab.is_visible("At 18 pt, the 8 clues take:")
