@@ -90,6 +90,15 @@ test "every screen fits a phone" {
   expect not tab.overflows_horizontally(css("html"))
 }
 
+test "on a laptop, no screen's work is cut off or has to be scrolled sideways" {
+  tab = open_tab("/")
+  tab.resize(each(1280, 1440), 720)
+  tab.click(each("Puzzles", "Fitting", "Book"))
+  expect not tab.overflows_horizontally(
+    css("html, main, [role=tabpanel] > *, div:has(> table), th, td")
+  )
+}
+
 test "nothing that a person does breaks the page" {
   set_time_limit(120s)
   tab = open_tab("/")
