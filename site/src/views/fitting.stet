@@ -36,8 +36,9 @@ fn row_for(edition: Edition, id: Int) -> Row {
   }
 }
 
-// The rows stay in the book's order.
-fn column(field: Str, label: Str, width: data_table.Width? = none) -> data_table.Column {
+// The rows stay in the book's order. The widths come to 900 pixels, which leaves room for the
+// settings and two scroll bars in a window of 1280.
+fn column(field: Str, label: Str, width: data_table.Width = 96) -> data_table.Column {
   data_table.column(field, label, sortable: false, width: width, has_data: field != "result")
 }
 
