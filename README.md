@@ -42,10 +42,10 @@ setter's name or a solution with no blank line above it is printed as part of th
 
 ### Answers that run on
 
-- **A link** is several numbers at the start of a clue, joined by a comma, `/`, `&` or
-  `and`, as in `33, 52`, `33 & 52` or `1, 2, and 3`. `AND` joins too, but `And` begins the clue's
-  words. The later entries need no clues of their own. The numbers can be wrapped, though a line such
-  as `4 &` is a whole clue.
+- **A link** is several numbers at the start of a clue, joined by a comma, `/`, `&` or `and`, as in
+  `33, 52`, `33 & 52` or `1, 2, and 3`. `AND` joins too, but `And` begins the clue's words. The later
+  entries need no clues of their own. The numbers can be wrapped, though a line such as `4 &` is a
+  whole clue, and a line that says only Across or Down is a heading.
 - **A direction** is the word Across or Down, in any capitals, straight after any number of a link,
   as in `3, 2 Down` or `3 ACROSS & 2-down`. It's printed once, with its number. Any number can have
   `a`, `A`, `ac`, `d`, `D` or `dn` against it instead, as in `3, 2d`, and that's only printed for an
@@ -62,7 +62,7 @@ setter's name or a solution with no blank line above it is printed as part of th
 - **A bare number that the grid has both ways** means the entry that runs the same way as the clue
   that names it, unless that one is already in the answer. So under Across, `4, 1` means 1 Across,
   and `1, 1` goes on into 1 Down. After `See`, a clue that links to the pointer's entry comes first.
-  Nothing warns of a wrong guess, so give the direction.
+  A wrong guess may go unreported, so give the direction.
 
 ## The rules that it keeps
 
@@ -104,11 +104,15 @@ that are about pages.
 
 ## What's only tested
 
-- Reading grids, clues and collections, and reusing the layout of a puzzle that hasn't changed.
+- Reading grids, clues and collections. Links are made up and written in the forms above, and each
+  clue has to come back with its words and its whole answer. Made-up lists check that a blank
+  line ends a clue.
+- Reusing the layout of a puzzle that hasn't changed.
 - Measuring text. It goes by Arial's widths, which Helvetica and Liberation Sans share, and gives
   other alphabets generous room. On a device with none of those fonts, lines may run long.
 - That nothing overlaps or runs into a margin, on generated puzzles and page sizes.
 - The contents, the guides and the solutions, which page tests read back.
+- That each screen fits a phone, and a window that's 1280 pixels wide.
 - Printing. `test/print.py` prints four books to PDF in Chromium, one of 238 pages, and measures
   their type and squares. They're right to within Chromium's rounding, under 0.005 pt or mm. The page
   can't stop a printer that's told to scale, so the book has a square to check with a ruler.

@@ -84,6 +84,12 @@ test "a pointer's direction tells apart two clues that both run on into it" {
     == "2 See 1d: Calf = COWTOT"
 }
 
+test "a bare pointer means the clue that links to it, or else the one that runs its own way" {
+  rest = "\n3 Steer\n4 Damp\nDown\n1 Heifer\n2 See 1"
+  expect answers("Across\n1,2 Kitten{rest}")[4] == "2 See 1: Kitten = CATTOT"
+  expect answers("Across\n1 Pet{rest}")[4] == "2 See 1: Heifer = COWTOT"
+}
+
 test "a pointer that leads nowhere is printed as it is" {
   expect answers("Across\n1 See 9\n3 See 4\n4 See 3\nDown\n1 Heifer\n2 Toddler")[..3]
     == ["1 See 9 = CAT", "3 See 4 = OX", "4 See 3 = WET"]

@@ -37,6 +37,18 @@ test "a pasted puzzle is mended, and then it's in the book" {
     == "1 Mouser 3 Beast in a yoke 4 Soaked 1 Dairy animal 2 Toddler"
 }
 
+test "links that are written as newspapers print them are shown in the book" {
+  tab = open_editor()
+  tab.type("Grid", farm_grid)
+  tab.type(
+    "Clues",
+    "Across\n1 Mouser\n3 & 2 DOWN Calf (2,3)\n4, 1 Down Damp beast\nDown\n2 See 3 (3)",
+  )
+  tab.click("See it in the book")
+  expect tab.texts(css(".clue text")).join("|")
+    == "1|Mouser|3, 2 Down|Calf (2,3)|4, 1 Down|Damp beast|2|See 3 (3): Calf (2,3)"
+}
+
 test "a solution below the clues is a mistake, whether it's typed or in a collection" {
   tab = open_editor()
   (empty_grid, clues) = ("...#\n.#..\n...#", "{farm_clues}\n\nSolution\n{farm_grid}")
