@@ -28,6 +28,8 @@ pub fn Area.joined(self, other: Area) -> Area {
 
 // Its squares, in reading order.
 pub fn Area.squares(self) -> List<Square> {
+  claim every square: Square { result.has(square) == @has(square) }
+
   var squares = List<Square>()
   for row in @top..@bottom {
     for column in @left..@right { squares.push(Square { row, column }) }
@@ -44,11 +46,19 @@ fn Square.area(self) -> Area {
 pub fn around(squares: [Square]) -> Area {
   require not squares.is_empty()
   claim every square in squares { result.has(square) }
+  claim touches_each_side(squares, result)
 
   var area = squares[0].area()
   for square in squares { area = area.joined(square.area()) }
 
   area
+}
+
+pub spec fn touches_each_side(squares: [Square], area: Area) -> Bool {
+  (any square in squares { square.row == area.top })
+    and (any square in squares { square.row == area.bottom - 1 })
+    and (any square in squares { square.column == area.left })
+    and (any square in squares { square.column == area.right - 1 })
 }
 
 expect around([Square { row: 4, column: 1 }, Square { row: 2, column: 3 }])

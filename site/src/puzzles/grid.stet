@@ -16,6 +16,52 @@ pub table Direction | label: Str {
 pub data Entry { number: Int, direction: Direction, squares: List<Square> }
 
 pub type Grid { cells: List<List<Cell>> }
+  claim every row in @cells { row.size == @cells[0].size }
+
+pub spec fn Grid.is_white(self, row: Int, column: Int) -> Bool {
+  0 <= row < @cells.size and 0 <= column < @cells[row].size and @cells[row][column] is not :block
+}
+
+spec fn Grid.is_white_after(self, start: Square, direction: Direction, distance: Int) -> Bool {
+  match direction {
+    :across => @is_white(start.row, start.column + distance)
+    :down => @is_white(start.row + distance, start.column)
+  }
+}
+
+// Whether two or more white squares run this way from here, with none just before them.
+pub spec fn Grid.starts_run(self, start: Square, direction: Direction) -> Bool {
+  not @is_white_after(start, direction, -1)
+    and @is_white_after(start, direction, 0)
+    and @is_white_after(start, direction, 1)
+}
+
+// Whether these are the white squares from `start` on, up to a black one or the edge.
+spec fn Grid.is_run(self, squares: [Square], start: Square, direction: Direction) -> Bool {
+  not @is_white_after(start, direction, squares.size) and every distance, square in squares {
+    @is_white(square.row, square.column)
+      and square.row == start.row + (if direction == :down { distance } else { 0 })
+      and square.column == start.column + (if direction == :across { distance } else { 0 })
+  }
+}
+
+pub spec fn Grid.is_entry(self, entry: Entry) -> Bool {
+  entry.squares.size >= 2
+    and @starts_run(entry.squares[0], entry.direction)
+    and @is_run(entry.squares, entry.squares[0], entry.direction)
+}
+
+// Whether each run that starts at this square is among the entries.
+pub spec fn Grid.has_runs_from(self, entries: [Entry], start: Square) -> Bool {
+  (if @starts_run(start, :across) { has_entry_at(entries, start, :across) })
+    and (if @starts_run(start, :down) { has_entry_at(entries, start, :down) })
+}
+
+spec fn has_entry_at(entries: [Entry], start: Square, direction: Direction) -> Bool {
+  any entry in entries {
+    entry.direction == direction and entry.squares.first() == start
+  }
+}
 
 pub type GridProblem =
   | empty
@@ -93,6 +139,8 @@ pub fn Grid.area(self) -> Area {
 
 // Whatever lies outside the grid counts as black.
 pub fn Grid.at(self, square: Square) -> Cell {
+  claim (result is not :block) == @is_white(square.row, square.column)
+
   row = @cells.get(square.row) else return :block
   row.get(square.column) else :block
 }
@@ -113,19 +161,36 @@ pub fn Grid.spell(self, squares: [Square]) -> Text {
 
 // The entries in order of their numbers.
 pub fn Grid.entries(self) -> List<Entry> {
-  var entries = List<Entry>(), number = 1
-  for square in @area().squares() {
-    found = entries.size
-    for direction in Direction.all {
-      if @at(step(square, direction, -1)) is not :block { continue }
-      squares = @run_from(square, direction)
-      if squares.size > 1 { entries.push(Entry { number, direction, squares }) }
-    }
+  // Each entry is a whole run of white squares, and each such run is an entry.
+  claim every entry in result { @is_entry(entry) }
+  claim every start: Square { @has_runs_from(result, start) }
 
+  var entries = List<Entry>(), number = 1
+  squares = @area().squares()
+  for index, square in squares {
+    invariant every entry in entries { @is_entry(entry) }
+    invariant every start in squares[..index] { @has_runs_from(entries, start) }
+
+    found = entries.size
+    if @entry_from(square, :across, number) is some(entry) { entries.push(entry) }
+    if @entry_from(square, :down, number) is some(entry) { entries.push(entry) }
     if entries.size > found { number += 1 }
   }
 
   entries
+}
+
+fn Grid.entry_from(self, start: Square, direction: Direction, number: Int) -> Entry? {
+  claim (result is not none) == @starts_run(start, direction)
+  claim if result is some(entry) {
+    @is_entry(entry) and entry.direction == direction and entry.squares.first() == start
+  }
+
+  if @at(step(start, direction, -1)) is not :block { return none }
+  squares = @run_from(start, direction)
+  prove if squares.size > 1 { @is_white(squares[1].row, squares[1].column) }
+  prove if squares.size > 0 { @is_white(squares[0].row, squares[0].column) }
+  if squares.size > 1 { Entry { number, direction, squares } } else { none }
 }
 
 // The squares that have a number.
@@ -134,6 +199,8 @@ pub fn Grid.numbers(self) -> Map<Square, Int> {
 }
 
 fn Grid.run_from(self, start: Square, direction: Direction) -> List<Square> {
+  claim @is_run(result, start, direction)
+
   var squares = List<Square>(), square = start
   while @at(square) is not :block {
     squares.push(square)

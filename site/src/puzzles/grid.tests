@@ -1,3 +1,5 @@
+import random
+
 fn listed(text: Str) -> List<Text> {
   grid = read(text)
   grid.entries().map(entry => "{entry.number} {entry.direction.label} {grid.spell(entry.squares)}")
@@ -35,4 +37,33 @@ test "a grid that can't be read says where it went wrong" {
   expect read("A".repeat(51)) fails GridProblem.too_large
   expect read("A\n".repeat(51)) fails GridProblem.too_large
   expect read("{"A".repeat(50)}\n".repeat(50)).entries().size == 100
+}
+
+type Side = Int where 1 <= it <= 7
+
+test "any grid's numbers count the squares where an answer starts, in reading order" (
+  rows: Side,
+  columns: Side,
+  seed: u32,
+) {
+  var chance = random.new(seed)
+  lines = List.filled_by(
+    rows,
+    _ => List.filled_by(columns, _ => if chance.below(4) == 0 { "#" } else { "A" }).join(""),
+  )
+  framed = (["#".repeat(columns)] + lines + ["#".repeat(columns)]).map(line => "#{line}#")
+  var expected = List<(Square, Int)>()
+  for row in 0..rows {
+    for column in 0..columns {
+      across = framed[row + 1][column..column + 3]
+      down = framed[row..row + 3].map(line => "{Char(line[column + 1])}").join("")
+      if across == "#AA" or down == "#AA" {
+        expected.push((Square { row, column }, expected.size + 1))
+      }
+    }
+  }
+
+  grid = read(lines.join("\n"))
+  expect grid.numbers().map((square, number) => (square, number)) == expected
+  expect grid.entries().all(entry => expected.has((entry.squares[0], entry.number)))
 }

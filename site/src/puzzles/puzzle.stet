@@ -1,6 +1,6 @@
 // Matches a list of clues with a grid, so that each clue knows the squares of its answer.
 import unicode
-import ./area { Area, Square }
+import ./area { Area, Square, touches_each_side }
 import ./clue_list { Listed, Reference }
 import ./grid { Direction, Entry, Grid }
 
@@ -17,6 +17,7 @@ pub type Clue {
   pub readonly area: Area,
 }
   claim every square in @squares { @area.has(square) }
+  claim touches_each_side(@squares, @area)
 
 pub type Puzzle {
   pub readonly title: Text,
