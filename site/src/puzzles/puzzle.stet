@@ -12,6 +12,8 @@ pub type Clue {
   // What it's called away from its list, such as "5, 12 Across" or "5 Across, 12 Down".
   pub readonly name: Text,
   pub readonly text: Text,
+  // The entries of its answer, as positions among the puzzle's.
+  pub readonly entries: List<Int>,
   // All the squares of its answer, in every entry that it runs through.
   pub readonly squares: List<Square>,
   pub readonly area: Area,
@@ -26,6 +28,51 @@ pub type Puzzle {
   // The Across clues and then the Down ones, each in order.
   pub readonly clues: List<Clue>,
 }
+  // The entries are the grid's runs of white squares: all of them, and each of them whole.
+  claim not @entries.is_empty()
+  claim every entry in @entries { @grid.is_entry(entry) }
+  claim every start: Square { @grid.has_runs_from(@entries, start) }
+  // Every entry is in the answer to some clue.
+  claim every position in 0..@entries.size {
+    any clue in @clues { clue.entries.has(position) }
+  }
+  claim every clue in @clues { has_whole_answer(clue, @entries) }
+
+// Whether a clue's answer has the entry that it's numbered for, and its squares are those of its
+// entries and no others.
+pub spec fn has_whole_answer(clue: Clue, entries: [Entry]) -> Bool {
+  are_positions(clue.entries, entries)
+    and includes(clue.entries, entries, clue.number, clue.direction)
+    and clue.squares == clue.entries.flat_map(position => entries[position].squares)
+}
+
+spec fn are_positions(answer: [Int], entries: [Entry]) -> Bool {
+  every position in answer { 0 <= position < entries.size }
+}
+
+// Whether an answer has an entry with this number, and with this direction if there is one.
+spec fn includes(answer: [Int], entries: [Entry], number: Int, direction: Direction?) -> Bool {
+  any position in answer { is_named(position, entries, number, direction) }
+}
+
+spec fn is_named(position: Int, entries: [Entry], number: Int, direction: Direction?) -> Bool {
+  entries.get(position) is some(entry)
+    and entry.number == number
+    and (direction is none or direction == entry.direction)
+}
+
+// Whether an answer has every entry that a pasted clue names.
+spec fn answers_to(answer: [Int], entries: [Entry], listed: Listed) -> Bool {
+  are_positions(answer, entries)
+    and includes(answer, entries, listed.number, listed.direction)
+    and every link in listed.links { includes(answer, entries, link.number, link.direction) }
+}
+
+spec fn stands_for(clue: Clue, entries: [Entry], listed: Listed) -> Bool {
+  clue.number == listed.number
+    and clue.direction == listed.direction
+    and answers_to(clue.entries, entries, listed)
+}
 
 // What the editor has to mend before a puzzle can be laid out.
 pub data Faults { messages: List<Text> }
@@ -35,6 +82,13 @@ pub data Faults { messages: List<Text> }
 data Matched { listed: Listed, entries: List<Int>, leader: Int? = none }
 
 pub fn read(title: Str, grid_text: Str, clue_text: Str) -> Puzzle {
+  // Every clue that was read from the text is kept, with each entry that it names.
+  claim if succeeds {
+    every listed in clue_list.read(clue_text).clues {
+      any clue in result.clues { stands_for(clue, result.entries, listed) }
+    }
+  }
+
   cells = grid.read(grid_text) catch problem { fail Faults { messages: [problem.message()] } }
   entries = cells.entries()
   if entries.is_empty() {
@@ -43,19 +97,31 @@ pub fn read(title: Str, grid_text: Str, clue_text: Str) -> Puzzle {
 
   list = clue_list.read(clue_text)
   var faults = list.stray_lines.map(line => "“{line}” isn't a numbered clue under Across or Down.")
-  var matches = match_all(list.clues, entries, edit faults)
+  matches = match_all(list.clues, entries, edit faults)
   faults.append(missing_clues(matches, entries))
   if not faults.is_empty() { fail Faults { messages: faults } }
 
-  link_pointers(edit matches, entries)
-  var clues = matches.map(matched => clue_for(matched, matches, entries))
-  clues.sort_by(clue => (Int(clue.direction), clue.number))
+  clues = clues_for(matches, entries)
   Puzzle { title: unicode.words(unicode.nfc(title)).join(" "), grid: cells, entries, clues }
 }
 
+spec fn is_matched(matched: Matched, entries: [Entry]) -> Bool {
+  matched.leader is none and answers_to(matched.entries, entries, matched.listed)
+}
+
+spec fn are_matches_of(matches: [Matched], clues: [Listed], entries: [Entry]) -> Bool {
+  matches.size == clues.size and every index, matched in matches {
+    matched.listed == clues[index] and is_matched(matched, entries)
+  }
+}
+
 fn match_all(clues: [Listed], entries: [Entry], edit faults: List<Text>) -> List<Matched> {
+  claim if faults.is_empty() { are_matches_of(result, clues, entries) }
+
   var matches = List<Matched>()
-  for listed in clues {
+  for index, listed in clues {
+    invariant if faults.is_empty() { are_matches_of(matches, clues[..index], entries) }
+
     name = "{listed.number} {listed.direction.label}"
     own = position_of(entries, listed.number, listed.direction) else {
       faults.push("There's a clue for {name}, but the grid has no such answer.")
@@ -65,7 +131,13 @@ fn match_all(clues: [Listed], entries: [Entry], edit faults: List<Text>) -> List
     if matches.any(other => other.entries[0] == own) { faults.push("{name} has two clues.") }
     if listed.text.is_empty() { faults.push("The clue for {name} has no words.") }
     var answer: List<Int> = [own]
-    for link in listed.links {
+    for at, link in listed.links {
+      invariant are_positions(answer, entries) and answer.has(own)
+      invariant if faults.is_empty() { are_matches_of(matches, clues[..index], entries) }
+      invariant if faults.is_empty() {
+        every done in listed.links[..at] { includes(answer, entries, done.number, done.direction) }
+      }
+
       match resolve(entries, link, listed.direction, besides: answer) {
         some(position) => answer.push(position)
         none => faults.push("{name} goes on into {link.name()}, but the grid has no such answer.")
@@ -90,6 +162,10 @@ fn position_of(entries: [Entry], number: Int, direction: Direction) -> Int? {
 
 // By custom, a bare number runs the same way as the clue that names it, if there's such an entry.
 fn resolve(entries: [Entry], reference: Reference, usual: Direction, besides: [Int]) -> Int? {
+  claim if result is some(position) {
+    is_named(position, entries, reference.number, reference.direction)
+  }
+
   if reference.direction is some(given) { return position_of(entries, reference.number, given) }
   Direction.all
     .sorted_by(direction => direction != usual)
@@ -97,21 +173,31 @@ fn resolve(entries: [Entry], reference: Reference, usual: Direction, besides: [I
     .first_where(position => not besides.has(position))
 }
 
-fn missing_clues(matches: [Matched], entries: [Entry]) -> List<Text> {
-  clued = Set.of(matches.flat_map(matched => matched.entries))
-  var messages = List<Text>()
-  for direction in Direction.all {
-    var numbers = List<Text>()
-    for position, entry in entries {
-      if entry.direction == direction and not clued.has(position) { numbers.push("{entry.number}") }
-    }
+spec fn covers_all(matches: [Matched], entries: [Entry]) -> Bool {
+  every position in 0..entries.size {
+    any matched in matches { matched.entries.has(position) }
+  }
+}
 
-    if not numbers.is_empty() {
-      messages.push("There's no clue for {numbers.join(", ")} {direction.label}.")
-    }
+fn missing_clues(matches: [Matched], entries: [Entry]) -> List<Text> {
+  claim if result.is_empty() { covers_all(matches, entries) }
+
+  clued = Set.of(matches.flat_map(matched => matched.entries))
+  missing_in(:across, clued, entries) + missing_in(:down, clued, entries)
+}
+
+fn missing_in(direction: Direction, clued: Set<Int>, entries: [Entry]) -> List<Text> {
+  claim if result.is_empty() {
+    every position, entry in entries { entry.direction != direction or clued.has(position) }
   }
 
-  messages
+  var numbers = List<Text>()
+  for position, entry in entries {
+    if entry.direction == direction and not clued.has(position) { numbers.push("{entry.number}") }
+  }
+
+  if numbers.is_empty() { return [] }
+  ["There's no clue for {numbers.join(", ")} {direction.label}."]
 }
 
 // The position of the clue that `matched` sends the solver to, if all that it says is "See 5".
@@ -138,27 +224,112 @@ fn target_of(matched: Matched, matches: [Matched], entries: [Entry]) -> Int? {
 
 // Follows the pointer at `start`, and any that it leads to, as far as a clue that has words.
 fn leader_of(start: Int, targets: [Int?], matches: [Matched]) -> Int? {
+  claim if result is some(leader) {
+    0 <= leader < matches.size
+      and targets.get(leader) is some(none)
+      and targets.get(start) is some(some(_))
+  }
+
   var at = try targets[start]
 
   // With any more steps than this, the pointers go round in a circle.
   for _ in matches { at = targets[at] else break }
 
-  if clue_list.pointer_in(matches[at].listed.text) is none { at } else { none }
+  if targets[at] is none and clue_list.pointer_in(matches[at].listed.text) is none {
+    at
+  } else {
+    none
+  }
+}
+
+fn clues_for(matches: [Matched], entries: [Entry]) -> List<Clue> {
+  proved require covers_all(matches, entries)
+  proved require every matched in matches { is_matched(matched, entries) }
+  claim every clue in result { has_whole_answer(clue, entries) }
+  claim every position in 0..entries.size {
+    any clue in result { clue.entries.has(position) }
+  }
+
+  claim every matched in matches {
+    any clue in result { stands_for(clue, entries, matched.listed) }
+  }
+
+  linked = link_pointers(matches, entries)
+  clues = linked.map(matched => clue_for(matched, linked, entries))
+  prove every index, matched in matches {
+    stands_for(clues[index], entries, matched.listed)
+      and has_all(clues[index].entries, matched.entries)
+  }
+
+  clues.sorted_by(clue => (Int(clue.direction), clue.number))
+}
+
+spec fn has_all(answer: [Int], positions: [Int]) -> Bool {
+  every position in positions { answer.has(position) }
+}
+
+// Whether a clue has the entries that it names, and so does any clue that it points to.
+spec fn is_linked(matched: Matched, matches: [Matched], entries: [Entry]) -> Bool {
+  answers_to(matched.entries, entries, matched.listed)
+    and if matched.leader is some(leader) {
+      0 <= leader < matches.size
+        and are_positions(matches[leader].entries, entries)
+        and has_all(matches[leader].entries, matched.entries)
+    }
 }
 
 // An entry whose clue is "See 5" holds part of the answer to 5, even if 5 doesn't say so.
-fn link_pointers(edit matches: List<Matched>, entries: [Entry]) {
+fn link_pointers(matches: [Matched], entries: [Entry]) -> List<Matched> {
+  proved require every matched in matches { is_matched(matched, entries) }
+  claim keeps_entries(result, matches)
+  claim every matched in result { is_linked(matched, result, entries) }
+
   targets = matches.map(matched => target_of(matched, matches, entries))
+  var linked: List<Matched> = matches
   for index in 0..matches.size {
+    invariant keeps_entries(linked, matches)
+    invariant every matched in linked { are_positions(matched.entries, entries) }
+    invariant every at, matched in linked {
+      if matched.leader is some(leader) {
+        targets[at] is not none
+          and 0 <= leader < linked.size
+          and has_all(linked[leader].entries, matched.entries)
+      }
+    }
+
     leader = leader_of(index, targets, matches) else continue
-    added = matches[index].entries.filter(own => not matches[leader].entries.has(own))
-    matches[leader].entries.append(added)
-    matches[index].leader = leader
+    linked[leader].entries = joined(linked[leader].entries, linked[index].entries)
+    linked[index].leader = leader
   }
+
+  linked
+}
+
+spec fn keeps_entries(linked: [Matched], matches: [Matched]) -> Bool {
+  linked.size == matches.size and every index, matched in matches {
+    linked[index].listed == matched.listed and has_all(linked[index].entries, matched.entries)
+  }
+}
+
+fn joined(answer: [Int], more: [Int]) -> List<Int> {
+  claim has_all(result, answer) and has_all(result, more)
+  claim every position in result { answer.has(position) or more.has(position) }
+
+  answer + more.filter(position => not answer.has(position))
 }
 
 // A pointer is followed by the words of the clue that it points to, which may be on another spread.
 fn clue_for(matched: Matched, matches: [Matched], entries: [Entry]) -> Clue {
+  proved require is_linked(matched, matches, entries)
+  claim has_whole_answer(result, entries) and stands_for(result, entries, matched.listed)
+  claim has_all(result.entries, matched.entries)
+
+  // A clue that repeats another's words has that one's answer. Any other keeps its own words.
+  claim match matched.leader {
+    some(leader) => result.entries == matches[leader].entries
+    none => result.entries == matched.entries and result.text == matched.listed.text
+  }
+
   listed = matched.listed
   var text = listed.text, answer: [Int] = matched.entries
   if matched.leader is some(leader) {
@@ -179,6 +350,7 @@ fn clue_for(matched: Matched, matches: [Matched], entries: [Entry]) -> Clue {
     label,
     name: full_name(named, listed.direction),
     text,
+    entries: answer,
     area: area.around(squares),
     squares,
   }
