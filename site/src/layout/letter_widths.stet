@@ -2,8 +2,13 @@
 // Widths are in thousandths of the type's size, rounded up.
 import unicode
 
+// No character is given more room than this.
+pub const widest = 1400
+
+type Width = Int where 1 <= it <= widest
+
 // Each row has a regular width, a bold one, and the characters that have them.
-const rows: List<(Int, Int, Text)> = [
+const rows: List<(Width, Width, Text)> = [
   (191, 238, "'"),
   (223, 278, "ijlįĵĺļłſ‘’‚"),
   (260, 280, "|¦"),
@@ -53,8 +58,8 @@ const rows: List<(Int, Int, Text)> = [
 
 const widths = by_character()
 
-fn by_character() -> Map<Char, (Int, Int)> {
-  var found = Map<Char, (Int, Int)>()
+fn by_character() -> Map<Char, (Width, Width)> {
+  var found = Map<Char, (Width, Width)>()
   for (regular, bold, symbols) in rows {
     for symbol in symbols.chars { found[symbol] = (regular, bold) }
   }
@@ -65,7 +70,9 @@ fn by_character() -> Map<Char, (Int, Int)> {
 // Any other character gets as much room as a very wide letter or an emoji, so that its line ends
 // early rather than running over.
 pub fn width_of(symbol: Char, is_bold: Bool) -> Int {
+  claim 1 <= result <= widest
+
   (regular, bold) = widths.get(symbol)
-    else return if unicode.is_letter(symbol) { 1100 } else { 1400 }
+    else return if unicode.is_letter(symbol) { 1100 } else { widest }
   if is_bold { bold } else { regular }
 }

@@ -41,3 +41,20 @@ test "wrapping loses no letter, and no line runs over" (
   expect lines.join("").replace(" ", "") == text.words().list().join("")
   expect lines.all(line => width(ten_point, style, line) <= room)
 }
+
+type Word = i | am | mill | window | illimitable
+
+// The claims leave out white space, and would let a line end early.
+test "words stay whole and apart, and a line only ends when the next word won't fit" (
+  words: List<Word>,
+  extra: u8,
+  is_bold: Bool,
+) {
+  (style, room) = (Style { is_bold }, (50 + Int(extra)) * point)
+  text = words.map(word => word.name).join(" ")
+  lines = wrap(ten_point, style, text, room)
+  expect lines.join(" ") == text
+  for index in 1..lines.size {
+    expect width(ten_point, style, "{lines[index - 1]} {lines[index].cut(' ').0}") > room
+  }
+}
