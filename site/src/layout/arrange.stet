@@ -6,7 +6,7 @@ import ../puzzles/puzzle { Puzzle }
 import ./flow { Frame }
 import ./format { Format, Style }
 import ./furniture
-import ./galley { Galley }
+import ./galley { Galley, reads_as }
 import ./marks { Block, Line, Pane, Spot }
 
 // How a puzzle is shared out. It's whole on one spread, or else each of several spreads repeats the
@@ -44,8 +44,16 @@ pub type Job {
   // Where the left-hand page begins, below the puzzle's title.
   top: Size,
 }
+  // Clues grow by half at most.
+  claim 2 * @scale.type_extra <= @format.smallest_type
+  claim not @galleys.is_empty()
+  claim every index, galley in @galleys {
+    galley.columns == index + 1 and galley.is_of(@puzzle, @format)
+  }
 
 pub fn Job.new(puzzle: Puzzle, format: Format, scale: Scale, cut: Cut) -> Job {
+  proved require 2 * scale.type_extra <= format.smallest_type
+
   galleys = galley.measure_clues(puzzle, format, scale.type_extra)
   top = furniture.below_heading(format, furniture.title_lines(format, puzzle.title).size)
   Job { puzzle, format, scale, cut, galleys, top: Size(top) }
@@ -56,6 +64,8 @@ pub fn Job.with_larger_squares(self) -> Job {
 }
 
 pub fn Job.with_larger_type(self) -> Job {
+  proved require @scale.type_extra < @format.smallest_type / 2
+
   Job(@puzzle, @format, Scale { ..@scale, type_extra: @scale.type_extra + 1 }, @cut)
 }
 
@@ -79,11 +89,28 @@ pub spec fn is_on_page(pane: Pane, side: Int, format: Format) -> Bool {
     and pane.spot.y + pane.area.rows() * side <= format.body_height()
 }
 
+// Whether a clue is set in full, with every line inside the margins of any page that can make a
+// book.
+pub spec fn is_legible(set: SetClue, puzzle: Puzzle, format: Format) -> Bool {
+  (x, y) = (set.spot.x, set.spot.y)
+  puzzle.clues.get(set.clue) is some(clue)
+    and reads_as(set.block, clue)
+    and if format.is_usable() {
+      every line in set.block.lines {
+        line.is_within(format, -x, -y, format.body_width() - x, format.body_height() - y)
+      }
+    }
+}
+
 // Sets the chosen clues in the first arrangement that has room for them all. They're positions
 // among the puzzle's clues, in order.
 pub fn Job.set(self, chosen: [Int]) -> Part? {
   claim if result is some(part) { part.clues.map(set => set.clue) == chosen }
   claim if result is some(part) { is_self_contained(part, @puzzle) }
+  claim if result is some(part) {
+    every set in part.clues { is_legible(set, @puzzle, @format) }
+  }
+
   claim if result is some(part) {
     every pane in part.panes { is_on_page(pane, @side(), @format) }
   }
@@ -191,8 +218,28 @@ fn Job.first_arrangement(self, chosen: [Int], area: Area, crosses_fold: Bool) ->
   @arrangements(crosses_fold).first_where(it => @pour(chosen, area, it).size == chosen.size)
 }
 
+// Whether one of the chosen clues, and any heading over it, would be inside the margins here.
+spec fn Job.has_room_at(
+  self,
+  spot: Spot,
+  chosen: [Int],
+  index: Int,
+  arrangement: Arrangement,
+) -> Bool {
+  @galleys.get(arrangement.columns - 1) is some(measured)
+    and chosen.get(index) is some(clue)
+    and measured.clues.get(clue) is some(block)
+    and 0 <= spot.y
+    and spot.y + @heading_height(chosen, index) + block.height <= @format.body_height()
+    and if @format.is_usable() { 0 <= spot.x <= @format.body_width() - measured.width }
+}
+
 // Where each clue goes, for as many as there's room for.
 fn Job.pour(self, chosen: [Int], area: Area, arrangement: Arrangement) -> List<Spot> {
+  claim if area.rows() >= 0 {
+    every index, spot in result { @has_room_at(spot, chosen, index, arrangement) }
+  }
+
   blocks = @galleys[arrangement.columns - 1].clues
   heights = List.filled_by(chosen.size, index => {
     blocks[chosen[index]].height + @heading_height(chosen, index)
@@ -204,6 +251,17 @@ fn Job.pour(self, chosen: [Int], area: Area, arrangement: Arrangement) -> List<S
 }
 
 fn Job.frames(self, area: Area, arrangement: Arrangement) -> List<Frame> {
+  proved require 1 <= arrangement.columns <= 3
+  claim every frame in result {
+    frame.bottom <= @format.body_height() and if area.rows() >= 0 { frame.top >= 0 }
+  }
+
+  claim if @format.is_usable() {
+    every frame in result {
+      0 <= frame.x <= @format.body_width() - galley.column_width(@format, arrangement.columns)
+    }
+  }
+
   crosses_fold = arrangement.shape == :across_fold
   below_grid = @grid_top(crosses_fold) + area.rows() * @side() + furniture.gap(@format)
   top = if crosses_fold { below_grid } else { @top }
@@ -227,6 +285,9 @@ fn Job.heading_height(self, chosen: [Int], index: Int) -> Int {
 fn Job.direction(self, clue: Int) -> Direction { @puzzle.clues[clue].direction }
 
 fn Job.set_clue(self, chosen: [Int], index: Int, spot: Spot, arrangement: Arrangement) -> SetClue {
+  claim result.clue == chosen.get(index)
+  claim if @has_room_at(spot, chosen, index, arrangement) { is_legible(result, @puzzle, @format) }
+
   clue = chosen[index]
   above = @heading_height(chosen, index)
   text = @direction(clue).label.upper_ascii()

@@ -2,7 +2,7 @@
 import ../puzzles/puzzle { Clue, Puzzle }
 import ./format { Format, Style, plain }
 import ./marks { Block, Line }
-import ./measure
+import ./measure { fits, fits_any_letter, spell }
 
 // Narrower columns than this, in ems, break almost every clue after each word or two.
 const narrowest_column = 13
@@ -16,16 +16,43 @@ pub fn column_width(format: Format, columns: Int) -> Int {
   (format.body_width() - (columns - 1) * column_gap(format)) / columns
 }
 
+// Whether a block has a clue's numbers and then all of its words.
+pub spec fn reads_as(block: Block, clue: Clue) -> Bool {
+  spell(block.texts(), clue.label.bytes + clue.text.bytes)
+}
+
+// Whether each clue is set in full, and inside the column on any page that can make a book.
+pub spec fn Galley.is_of(self, puzzle: Puzzle, format: Format) -> Bool {
+  1 <= @columns <= most_columns
+    and @width == column_width(format, @columns)
+    and @clues.size == puzzle.clues.size
+    and every index, block in @clues {
+      reads_as(block, puzzle.clues[index])
+        and if format.is_usable() { block.is_within(format, @width) }
+    }
+}
+
 // A galley for each number of columns that the page has room for, from one up. `extra` is how many
 // points larger than the smallest the clues are.
 pub fn measure_clues(puzzle: Puzzle, format: Format, extra: Size) -> List<Galley> {
+  proved require 2 * extra <= format.smallest_type
+  claim not result.is_empty()
+  claim every index, galley in result {
+    galley.columns == index + 1 and galley.is_of(puzzle, format)
+  }
+
   number_style = Style { extra, is_bold: true }
-  widest =
-    puzzle.clues.map(clue => measure.width(format, number_style, "{clue.number}")).max() else 0
+  widest = widest_number(puzzle.clues, format, number_style)
   var galleys = List<Galley>()
   for columns in 1..=most_columns {
+    invariant galleys.size == columns - 1
+    invariant every index, galley in galleys {
+      galley.columns == index + 1 and galley.is_of(puzzle, format)
+    }
+
     width = column_width(format, columns)
     if columns > 1 and width < narrowest_column * format.em(number_style) { break }
+    prove if format.is_usable() { has_room_for_words(format, extra, widest, width) }
     clues = puzzle.clues.map(clue => set_clue(clue, format, extra, widest, width))
     galleys.push(Galley { columns, width, clues })
   }
@@ -33,8 +60,34 @@ pub fn measure_clues(puzzle: Puzzle, format: Format, extra: Size) -> List<Galley
   galleys
 }
 
+fn widest_number(clues: [Clue], format: Format, style: Style) -> Int {
+  claim every clue in clues { fits(format, style, "{clue.number}", result) }
+  claim 0 <= result <= format.em(style) * 23 / 4
+
+  var widest = 0
+  for clue in clues {
+    invariant 0 <= widest <= format.em(style) * 23 / 4
+
+    digits = "{clue.number}"
+    prove digits.size <= 4
+    widest = max(widest, measure.width(format, style, digits))
+  }
+
+  widest
+}
+
+spec fn has_room_for_words(format: Format, extra: Size, number_width: Int, width: Int) -> Bool {
+  0 <= number_width <= width - 2 * format.em(Style { extra })
+}
+
 // The number hangs to the left of the words, so that the eye can run down a column of numbers.
 fn set_clue(clue: Clue, format: Format, extra: Size, number_width: Int, width: Int) -> Block {
+  proved require fits(format, Style { extra, is_bold: true }, "{clue.number}", number_width)
+  claim reads_as(result, clue)
+  claim if has_room_for_words(format, extra, number_width, width) {
+    result.is_within(format, width)
+  }
+
   number_style = Style { extra, is_bold: true }
   style = Style { extra, is_bold: format.has_bold_clues }
   var block = Block {}

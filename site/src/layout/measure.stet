@@ -50,6 +50,11 @@ fn thousandths(text: Str, is_bold: Bool) -> Int {
 }
 
 pub fn width(format: Format, style: Style, text: Str) -> Int {
+  claim result >= 0 and fits(format, style, text, result)
+  claim 1000 * (result - 1) < widest * text.size * format.em(style)
+
+  proof utf8_chars_size(text)
+  prove breadth(text, style.is_bold) <= widest * text.size
   (thousandths(text, style.is_bold) * format.em(style)).ceil_div(1000)
 }
 

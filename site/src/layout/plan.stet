@@ -1,6 +1,6 @@
 // Runs the stages for one puzzle, and ends with a plan for its spreads or with why there's none.
 import ../puzzles/puzzle { Puzzle }
-import ./arrange { Cut, Job, Part, Scale, is_on_page, is_self_contained }
+import ./arrange { Cut, Job, Part, Scale, is_legible, is_on_page, is_self_contained }
 import ./divide { divide }
 import ./format { Format }
 import ./furniture
@@ -21,6 +21,10 @@ pub type Plan {
   claim every part in @parts { is_self_contained(part, @job.puzzle) }
   claim every part in @parts {
     every pane in part.panes { is_on_page(pane, @job.side(), @job.format) }
+  }
+  // Each clue has all of its words, within the margins.
+  claim every part in @parts {
+    every set in part.clues { is_legible(set, @job.puzzle, @job.format) }
   }
 
 pub spec fn has_clue(part: Part, clue: Int) -> Bool { part.clues.map(set => set.clue).has(clue) }

@@ -2,11 +2,14 @@
 import unicode
 import ./area { Area, Square, touches_each_side }
 import ./clue_list { Listed, Reference }
-import ./grid { Direction, Entry, Grid }
+import ./grid { Direction, Entry, Grid, longest_side }
+
+// A square has at most one number.
+pub type ClueNumber = Int where 1 <= it <= longest_side * longest_side
 
 pub type Clue {
   pub readonly direction: Direction,
-  pub readonly number: Int,
+  pub readonly number: ClueNumber,
   // What's printed before the text, such as "5" or "5, 12".
   pub readonly label: Text,
   // What it's called away from its list, such as "5, 12 Across" or "5 Across, 12 Down".
@@ -346,7 +349,7 @@ fn clue_for(matched: Matched, matches: [Matched], entries: [Entry]) -> Clue {
   squares = answer.flat_map(position => entries[position].squares)
   Clue {
     direction: listed.direction,
-    number: listed.number,
+    number: ClueNumber(listed.number),
     label,
     name: full_name(named, listed.direction),
     text,
