@@ -1,6 +1,6 @@
 // Takes the editor's drafts through every stage, to a book and a verdict on each draft.
 import ../layout/format { Format }
-import ../layout/plan { Plan, misfits, plan }
+import ../layout/plan { Plan, have_no_room, misfits, plan }
 import ../puzzles/collection { Draft }
 import ../puzzles/puzzle { Puzzle }
 import ./book { Book, bind }
@@ -57,7 +57,9 @@ fn Edition.plan_for(self, draft: Draft, format: Format) -> Plan? {
 spec fn is_accounted_for(verdict: Verdict, plans: [Plan], format: Format) -> Bool {
   match verdict {
     :printed(position) => 0 <= position < plans.size
-    :unfit(puzzle, _) => not misfits(puzzle, format).is_empty()
+    :unfit(puzzle, clues) => not misfits(puzzle, format).is_empty()
+      and not clues.is_empty()
+      and have_no_room(puzzle, format, clues)
     :faulty(_) => true
   }
 }

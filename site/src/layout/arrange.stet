@@ -8,6 +8,7 @@ import ./format { Format, Style }
 import ./furniture
 import ./galley { Galley, reads_as }
 import ./marks { Block, Line, Pane, Spot }
+import ./room
 
 // How a puzzle is shared out. It's whole on one spread, or else each of several spreads repeats the
 // whole grid or shows a section of it.
@@ -41,12 +42,11 @@ pub type Job {
   pub readonly scale: Scale,
   pub readonly cut: Cut,
   pub readonly galleys: List<Galley>,
-  // Where the left-hand page begins, below the puzzle's title.
-  top: Size,
+  title_lines: Size,
 }
   // Clues grow by half at most.
   claim 2 * @scale.type_extra <= @format.smallest_type
-  claim not @galleys.is_empty()
+  claim @title_lines <= 2 and not @galleys.is_empty()
   claim every index, galley in @galleys {
     galley.columns == index + 1 and galley.is_of(@puzzle, @format)
   }
@@ -55,8 +55,8 @@ pub fn Job.new(puzzle: Puzzle, format: Format, scale: Scale, cut: Cut) -> Job {
   proved require 2 * scale.type_extra <= format.smallest_type
 
   galleys = galley.measure_clues(puzzle, format, scale.type_extra)
-  top = furniture.below_heading(format, furniture.title_lines(format, puzzle.title).size)
-  Job { puzzle, format, scale, cut, galleys, top: Size(top) }
+  title_lines = furniture.title_lines(format, puzzle.title).size
+  Job { puzzle, format, scale, cut, galleys, title_lines }
 }
 
 pub fn Job.with_larger_squares(self) -> Job {
@@ -102,6 +102,16 @@ pub spec fn is_legible(set: SetClue, puzzle: Puzzle, format: Format) -> Bool {
     }
 }
 
+// Whether a spread has room for this clue by itself, if it was measured in the smallest type.
+pub spec fn Job.has_room_for(self, index: Int) -> Bool {
+  @puzzle.clues.get(index) is some(clue)
+    and room.has_room(@format, @title_lines, clue.area, @side(), @galleys[0].clues[index].height)
+}
+
+spec fn Job.must_set(self, chosen: [Int]) -> Bool {
+  @cut == :sections and @scale.type_extra == 0 and chosen.size == 1 and @has_room_for(chosen[0])
+}
+
 // Sets the chosen clues in the first arrangement that has room for them all. They're positions
 // among the puzzle's clues, in order.
 pub fn Job.set(self, chosen: [Int]) -> Part? {
@@ -114,6 +124,9 @@ pub fn Job.set(self, chosen: [Int]) -> Part? {
   claim if result is some(part) {
     every pane in part.panes { is_on_page(pane, @side(), @format) }
   }
+
+  // It doesn't give up on a lone clue that there's room for.
+  claim if @must_set(chosen) { result is not none }
 
   area = @area_for(chosen)
   crosses_fold = @needs_fold(chosen)
@@ -150,8 +163,16 @@ pub fn Job.reach(self, crosses_fold: Bool) -> (Int, Int) {
   (rows, if crosses_fold { 2 * columns } else { columns })
 }
 
+spec fn Job.is_too_wide(self, area: Area) -> Bool {
+  (area.right - area.left) * @side() > @format.body_width()
+}
+
 // A fold through a grid is a nuisance, so it's only for an answer that's wider than a page.
 pub fn Job.needs_fold(self, chosen: [Int]) -> Bool {
+  claim if chosen is [index] and @puzzle.clues.get(index) is some(clue) {
+    result == (@format.may_cross_fold and @is_too_wide(clue.area))
+  }
+
   (_, columns) = @reach(false)
   @format.may_cross_fold and chosen.any(index => @puzzle.clues[index].area.columns() > columns)
 }
@@ -160,6 +181,8 @@ fn Job.area_for(self, chosen: [Int]) -> Area {
   claim every index in chosen {
     0 <= index < @puzzle.clues.size and result.covers(@puzzle.clues[index].area)
   }
+
+  claim if @cut == :sections and chosen is [index] { result == @puzzle.clues[index].area }
 
   var area = if @cut == :sections { @puzzle.clues[chosen[0]].area } else { @puzzle.grid.area() }
   for index in chosen { area = area.joined(@puzzle.clues[index].area) }
@@ -175,6 +198,12 @@ fn Job.panes_for(self, area: Area, crosses_fold: Bool) -> List<Pane>? {
 
   claim if result is some(panes) {
     every pane in panes { is_on_page(pane, @side(), @format) }
+  }
+
+  claim if area.columns() >= 0
+      and @grid_top(crosses_fold) + area.rows() * @side() <= @grid_bottom(crosses_fold) {
+    widest = if crosses_fold { (area.columns() + 1) / 2 } else { area.columns() }
+    (result is not none) == (widest * @side() <= @format.body_width())
   }
 
   (y, width) = (@grid_top(crosses_fold), @format.body_width())
@@ -200,21 +229,36 @@ fn Job.grid_bottom(self, crosses_fold: Bool) -> Int {
 }
 
 fn Job.grid_top(self, crosses_fold: Bool) -> Int {
-  if crosses_fold { @top } else { furniture.below_heading(@format) }
+  if crosses_fold { @left_top() } else { furniture.below_heading(@format) }
 }
+
+fn Job.left_top(self) -> Int { furniture.below_heading(@format, @title_lines) }
 
 fn Job.left_bottom(self) -> Int {
   if @cut == :whole { return @format.body_height() }
   furniture.guide_top(@format) - furniture.gap(@format)
 }
 
+// The arrangement that has the most room for a single clue.
+spec fn roomiest(crosses_fold: Bool) -> Arrangement {
+  Arrangement { shape: if crosses_fold { :across_fold } else { :wrapped }, columns: 1 }
+}
+
 fn Job.arrangements(self, crosses_fold: Bool) -> List<Arrangement> {
+  claim result.has(roomiest(crosses_fold))
+
   Shape.all
     .filter(shape => (shape == :across_fold) == crosses_fold)
     .flat_map(shape => @galleys.map(galley => Arrangement { shape, columns: galley.columns }))
 }
 
 fn Job.first_arrangement(self, chosen: [Int], area: Area, crosses_fold: Bool) -> Arrangement? {
+  claim if @must_set(chosen)
+      and area == @puzzle.clues[chosen[0]].area
+      and crosses_fold == @is_too_wide(area) {
+    result is not none
+  }
+
   @arrangements(crosses_fold).first_where(it => @pour(chosen, area, it).size == chosen.size)
 }
 
@@ -238,6 +282,12 @@ spec fn Job.has_room_at(
 fn Job.pour(self, chosen: [Int], area: Area, arrangement: Arrangement) -> List<Spot> {
   claim if area.rows() >= 0 {
     every index, spot in result { @has_room_at(spot, chosen, index, arrangement) }
+  }
+
+  claim if @must_set(chosen)
+      and area == @puzzle.clues[chosen[0]].area
+      and arrangement == roomiest(@is_too_wide(area)) {
+    result.size == 1
   }
 
   blocks = @galleys[arrangement.columns - 1].clues
@@ -264,7 +314,7 @@ fn Job.frames(self, area: Area, arrangement: Arrangement) -> List<Frame> {
 
   crosses_fold = arrangement.shape == :across_fold
   below_grid = @grid_top(crosses_fold) + area.rows() * @side() + furniture.gap(@format)
-  top = if crosses_fold { below_grid } else { @top }
+  top = if crosses_fold { below_grid } else { @left_top() }
   var pages: List<Frame> = [Frame { side: :left, x: 0, top, bottom: @left_bottom() }]
   if arrangement.shape != :facing {
     pages.push(Frame { side: :right, x: 0, top: below_grid, bottom: @format.body_height() })

@@ -19,10 +19,18 @@ pub fn pour(heights: [Int], frames: [Frame], gap: Size) -> List<Slot> {
     follows(result[index], result[index - 1], heights[index - 1])
   }
 
+  // It only stops at a block that's too tall for each of the frames that are still empty.
+  claim every index, frame in frames { is_no_use(frame, index, result, heights) }
+
   var slots = List<Slot>()
   for index, frame in frames {
+    invariant every done in 0..index { is_no_use(frames[done], done, slots, heights) }
+
     var y = frame.top
     while slots.size < heights.size and frame.top <= y and y + heights[slots.size] <= frame.bottom {
+      invariant every done in 0..index { is_no_use(frames[done], done, slots, heights) }
+      invariant y == frame.top or slots.last()?.frame == index
+
       height = heights[slots.size]
       slots.push(Slot { frame: index, y })
       y += height + gap
@@ -36,6 +44,12 @@ spec fn is_inside(slot: Slot, height: Int, frames: [Frame]) -> Bool {
   slot.frame < frames.size
     and frames[slot.frame].top <= slot.y
     and slot.y + height <= frames[slot.frame].bottom
+}
+
+spec fn is_no_use(frame: Frame, index: Int, slots: [Slot], heights: [Int]) -> Bool {
+  slots.size >= heights.size
+    or (slots.last() is some(last) and index <= last.frame)
+    or frame.top + heights[slots.size] > frame.bottom
 }
 
 spec fn follows(slot: Slot, earlier: Slot, earlier_height: Int) -> Bool {

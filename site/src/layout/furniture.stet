@@ -42,6 +42,10 @@ pub fn growth_for_numbers(format: Format, highest: Int) -> Size {
 pub fn growth_for_letters(format: Format) -> Size { growth_to(format, format.line_height(bold)) }
 
 fn growth_to(format: Format, side: Int) -> Size {
+  // The squares grow to this side, and not a millimeter more.
+  claim (format.smallest_square + result) * millimeter >= side
+  claim result == 0 or (format.smallest_square + result - 1) * millimeter < side
+
   Size(max(0, side.ceil_div(millimeter) - format.smallest_square))
 }
 

@@ -84,6 +84,7 @@ spec fn has_room_for_words(format: Format, extra: Size, number_width: Int, width
 fn set_clue(clue: Clue, format: Format, extra: Size, number_width: Int, width: Int) -> Block {
   proved require fits(format, Style { extra, is_bold: true }, "{clue.number}", number_width)
   claim reads_as(result, clue)
+  claim result.height <= result.lines.size * format.line_height(Style { extra })
   claim if has_room_for_words(format, extra, number_width, width) {
     result.is_within(format, width)
   }

@@ -32,11 +32,20 @@ pub spec fn has_clue(part: Part, clue: Int) -> Bool { part.clues.map(set => set.
 // The positions of the clues that can't share a spread with their answers, even alone.
 pub data Unfit { clues: List<Int> }
 
+// Whether these are all clues of the puzzle that a spread has no room for, by room.stet's sums.
+pub spec fn have_no_room(puzzle: Puzzle, format: Format, clues: [Int]) -> Bool {
+  job = smallest_job(puzzle, format, :sections)
+  every clue in clues { 0 <= clue < puzzle.clues.size and not job.has_room_for(clue) }
+}
+
 pub fn plan(puzzle: Puzzle, format: Format) -> Plan {
   claim if succeeds { result.job.puzzle == puzzle and result.job.format == format }
 
   // A puzzle is only given up for a clue that doesn't fit on a spread by itself.
   claim if fails { not misfits(puzzle, format).is_empty() }
+  claim if fails unfit {
+    not unfit.clues.is_empty() and have_no_room(puzzle, format, unfit.clues)
+  }
 
   for cut in Cut.all {
     found = plan_as(smallest_job(puzzle, format, cut)) else continue
@@ -50,12 +59,17 @@ pub fn plan(puzzle: Puzzle, format: Format) -> Plan {
 
 // The puzzle, measured at the smallest type and squares that are allowed.
 pub fn smallest_job(puzzle: Puzzle, format: Format, cut: Cut) -> Job {
+  claim result.puzzle == puzzle and result.format == format and result.cut == cut
+  claim result.scale.type_extra == 0
+
   highest = puzzle.entries.last()?.number else 1
   scale = Scale { type_extra: 0, square_extra: furniture.growth_for_numbers(format, highest) }
   Job(puzzle, format, scale, cut)
 }
 
 pub fn misfits(puzzle: Puzzle, format: Format) -> List<Int> {
+  claim have_no_room(puzzle, format, result)
+
   job = smallest_job(puzzle, format, :sections)
   all_clues(puzzle).filter(clue => job.set([clue]) is none)
 }
