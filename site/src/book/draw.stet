@@ -47,10 +47,12 @@ fn solutions_page(book: Book, number: Int) -> Page {
   var page = Page {}
   page.add_heading(book.format, number, ["Solutions"])
   for piece in book.solutions_on(number) {
-    page.add_block(piece.block, piece.y)
+    top = piece.y + piece.heading.height
+    page.add_block(piece.heading, piece.y)
+    page.add_block(piece.answers, top)
     if piece.has_grid {
       grid = book.plans[piece.puzzle].job.puzzle.grid
-      grids.add_solution(edit page, book.format, grid, piece.y + piece.block.height)
+      grids.add_solution(edit page, book.format, grid, top)
     }
   }
 

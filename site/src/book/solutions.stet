@@ -4,19 +4,64 @@ import ../layout/format { Format, bold, plain }
 import ../layout/furniture
 import ../layout/galley
 import ../layout/marks { Block, Line }
-import ../layout/measure
-import ../puzzles/grid { Direction }
+import ../layout/measure { unspaced }
+import ../puzzles/grid { Direction, Entry }
 import ../puzzles/puzzle { Puzzle }
 import ./stack { Stack }
 
 // A solution, or as much of one as goes under one heading. `puzzle` is a position among the book's.
-// With `has_grid`, the filled grid goes just below the block.
-pub data Piece { puzzle: Int, page: Int, y: Int, block: Block, has_grid: Bool }
+// Just below the heading goes the filled grid if it `has_grid`, and otherwise the answers.
+pub data Piece {
+  puzzle: Int,
+  page: Int,
+  y: Int,
+  heading: Block,
+  answers: Block = Block {},
+  has_grid: Bool,
+}
 
 // One line of a list of answers. A line that carries on a long answer has no number.
 data Row { number: Text, letters: Text }
 
 const most_columns = 4
+
+// Whether these pieces have the filled grid, or else every entry's number and letters, in order.
+pub spec fn give_solution(pieces: [Piece], puzzle: Puzzle) -> Bool {
+  not pieces.is_empty()
+    and (pieces[0].has_grid
+      or answers_in(pieces) == answer_list(puzzle, :across) + answer_list(puzzle, :down))
+}
+
+spec fn answer_list(puzzle: Puzzle, direction: Direction) -> [u8] {
+  puzzle.entries
+    .filter(entry => entry.direction == direction)
+    .flat_map(entry => answer_text(puzzle, entry))
+}
+
+spec fn answer_text(puzzle: Puzzle, entry: Entry) -> [u8] {
+  unspaced("{entry.number}") + unspaced(puzzle.grid.letters_in(entry.squares))
+}
+
+spec fn letters_of(block: Block) -> [u8] { block.texts().flat_map(line => unspaced(line)) }
+spec fn answers_in(pieces: [Piece]) -> [u8] { pieces.flat_map(piece => letters_of(piece.answers)) }
+
+spec fn letters_in(rows: [Row]) -> [u8] {
+  rows.flat_map(row => unspaced(row.number) + unspaced(row.letters))
+}
+
+pub spec fn names_page(heading: Block, page: Int) -> Bool {
+  opaque
+
+  letters_of(heading).ends_with(unspaced("page {page}"))
+}
+
+// Whether the pieces are all on pages `first` to `last`, with the earliest first and the latest
+// last.
+pub spec fn run_between(pieces: [Piece], first: Int, last: Int) -> Bool {
+  first <= last and every piece in pieces {
+    first <= pieces[0].page <= piece.page <= pieces[pieces.size - 1].page <= last
+  }
+}
 
 // `puzzle_page` is where the puzzle itself begins, which its heading mentions.
 pub fn lay_out(
@@ -27,38 +72,54 @@ pub fn lay_out(
   puzzle_page: Int,
 ) -> List<Piece> {
   claim stack.page >= old stack.page and every piece in result { piece.page >= old stack.page }
+  claim run_between(result, old stack.page, stack.page) and give_solution(result, puzzle)
+  claim every piece in result {
+    piece.puzzle == position and names_page(piece.heading, puzzle_page)
+  }
 
-  block = heading(format, puzzle.title, "Puzzle on page {puzzle_page}")
+  block = heading_for(format, puzzle.title, "Puzzle on ", puzzle_page)
   side = format.square(furniture.growth_for_letters(format))
   height = block.height + puzzle.grid.area().rows() * side
   if height > stack.page_height() or puzzle.grid.area().columns() * side > format.body_width() {
-    var pieces = List<Piece>()
-    for direction in Direction.all {
-      title = heading(format, puzzle.title, "{direction.label}, from page {puzzle_page}")
-      pieces.append(list_answers(edit stack, format, answers(puzzle, direction), title, position))
-    }
-
-    return pieces
+    across = heading_for(format, puzzle.title, "Across, from ", puzzle_page)
+    down = heading_for(format, puzzle.title, "Down, from ", puzzle_page)
+    first = list_answers(edit stack, format, answers_of(puzzle, :across), across, position)
+    return first + list_answers(edit stack, format, answers_of(puzzle, :down), down, position)
   }
 
   stack.make_room(height)
-  piece = Piece { puzzle: position, page: stack.page, y: stack.y, block, has_grid: true }
+  piece = Piece { puzzle: position, page: stack.page, y: stack.y, heading: block, has_grid: true }
   stack.advance(height + format.line_height(plain))
   [piece]
 }
 
-fn heading(format: Format, title: Str, detail: Str) -> Block {
+fn heading_for(format: Format, title: Str, lead: Str, page: Int) -> Block {
+  claim names_page(result, page)
+
+  reference = "page {page}"
+  detail = measure.wrap(format, plain, lead + reference, format.body_width())
   var block = Block {}
   block.add(format, bold, measure.abridge(format, bold, title, format.body_width(), 2))
-  block.add(format, plain, measure.wrap(format, plain, detail, format.body_width()))
+  spec above = letters_of(block)
+  block.add(format, plain, detail)
+  prove letters_of(block) == above + unspaced(lead) + unspaced(reference)
   block.height += furniture.gap(format) / 2
   block
 }
 
-fn answers(puzzle: Puzzle, direction: Direction) -> List<Row> {
-  puzzle.entries
-    .filter(entry => entry.direction == direction)
-    .map(entry => Row { number: "{entry.number}", letters: puzzle.grid.spell(entry.squares) })
+fn answers_of(puzzle: Puzzle, direction: Direction) -> List<Row> {
+  claim letters_in(result) == answer_list(puzzle, direction)
+  claim if puzzle.entries[0].direction == direction { not result.is_empty() }
+
+  entries = puzzle.entries.filter(entry => entry.direction == direction)
+  var rows = List<Row>()
+  for index, entry in entries {
+    invariant letters_in(rows) == entries[..index].flat_map(it => answer_text(puzzle, it))
+
+    rows.push(Row { number: "{entry.number}", letters: puzzle.grid.spell(entry.squares) })
+  }
+
+  rows
 }
 
 // Runs the answers down as many columns as they leave room for. A list is only split if it's longer
@@ -71,10 +132,13 @@ fn list_answers(
   position: Int,
 ) -> List<Piece> {
   claim stack.page >= old stack.page and every piece in result { piece.page >= old stack.page }
+  claim run_between(result, old stack.page, stack.page)
+  claim answers_in(result) == letters_in(answers) and result.is_empty() == answers.is_empty()
+  claim every piece in result { piece.puzzle == position and piece.heading == title }
 
   number_width = answers.map(row => measure.width(format, bold, row.number)).max() else return []
   indent = number_width + format.em(plain) / 2
-  rows = answers.flat_map(row => broken(row, format, format.body_width() - indent))
+  rows = broken(answers, format, format.body_width() - indent)
   widest = rows.map(row => measure.width(format, plain, row.letters)).max() else 0
   gap = galley.column_gap(format)
   columns = ((format.body_width() + gap) / (indent + widest + gap)).clamp(1, most_columns)
@@ -83,29 +147,60 @@ fn list_answers(
 
   var pieces = List<Piece>(), done = 0
   while done < rows.size {
+    invariant 0 <= done <= rows.size and answers_in(pieces) == letters_in(rows[..done])
+    invariant run_between(pieces, old stack.page, stack.page)
+      and (done == 0 or not pieces.is_empty())
+    invariant every piece in pieces { piece.puzzle == position and piece.heading == title }
+
     wanted = (rows.size - done).ceil_div(columns)
     stack.make_room(min(title.height + wanted * leading, stack.page_height()))
     depth = min(wanted, (stack.room() - title.height) / leading)
     shown = rows[done..min(rows.size, done + depth * columns)]
-    var block = title
+    var block = Block { height: depth * leading }
     for index, row in shown {
-      (x, y) = (index / depth * pitch, title.height + index % depth * leading)
+      invariant letters_of(block) == letters_in(shown[..index])
+
+      (x, y) = (index / depth * pitch, index % depth * leading)
       block.lines.push(Line { x: x + number_width, y, style: bold, text: row.number, anchor: :end })
       block.lines.push(Line { x: x + indent, y, style: plain, text: row.letters })
     }
 
-    block.height += depth * leading
-    pieces.push(Piece { puzzle: position, page: stack.page, y: stack.y, block, has_grid: false })
-    stack.advance(block.height + leading)
+    prove rows[..done + shown.size] == rows[..done] + shown
+    pieces.push(Piece {
+      puzzle: position,
+      page: stack.page,
+      y: stack.y,
+      heading: title,
+      answers: block,
+      has_grid: false,
+    })
+
+    stack.advance(title.height + block.height + leading)
     done += shown.size
   }
 
   pieces
 }
 
-fn broken(row: Row, format: Format, room: Int) -> List<Row> {
-  var rows =
-    measure.wrap(format, plain, row.letters, room).map(letters => Row { number: "", letters })
-  rows[0].number = row.number
+fn broken(answers: [Row], format: Format, room: Int) -> List<Row> {
+  claim letters_in(result) == letters_in(answers) and result.size >= answers.size
+
+  var rows = List<Row>()
+  for index, answer in answers {
+    invariant letters_in(rows) == letters_in(answers[..index]) and rows.size >= index
+
+    rows.append(rows_for(answer, format, room))
+  }
+
   rows
+}
+
+fn rows_for(answer: Row, format: Format, room: Int) -> List<Row> {
+  claim letters_in(result) == letters_in([answer]) and not result.is_empty()
+
+  lines = measure.wrap(format, plain, answer.letters, room)
+  rest = lines[1..].map(letters => Row { number: "", letters })
+  prove letters_in(rest) == lines[1..].flat_map(line => unspaced(line))
+  prove lines == [lines[0]] + lines[1..]
+  [Row { ..answer, letters: lines[0] }] + rest
 }

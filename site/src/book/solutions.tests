@@ -19,8 +19,8 @@ test "a grid that's too large for a page has every answer listed, once and in or
   puzzle = clued(striped_grid(21), 1)
   pieces = pieces_for([puzzle], format: Format { paper: :a5 })
   expect pieces.size > 2 and pieces.all(piece => not piece.has_grid)
-  expect pieces[0].block.lines[1].text == "Across, from page 4"
-  printed = pieces.flat_map(piece => piece.block.lines[2..].map(line => line.text))
+  expect pieces[0].heading.lines[1].text == "Across, from page 4"
+  printed = pieces.flat_map(piece => piece.answers.lines.map(line => line.text))
   expect printed == puzzle.clues.flat_map(clue => [clue.label, puzzle.grid.spell(clue.squares)])
 }
 
@@ -28,6 +28,6 @@ test "an answer that's longer than a line goes on to the next" {
   pieces =
     pieces_for([clued(open_grid(1, 26), 1)], format: Format { paper: :a5, smallest_type: 24 })
   expect pieces.size == 1
-  expect pieces[0].block.lines[2..].map(line => line.text).join("") == "1ABCDEFGHIJKLMNOPQRSTUVWXYZ"
-  expect pieces[0].block.lines.size > 4
+  expect pieces[0].answers.lines.map(line => line.text).join("") == "1ABCDEFGHIJKLMNOPQRSTUVWXYZ"
+  expect pieces[0].answers.lines.size > 2
 }

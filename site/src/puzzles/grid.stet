@@ -146,11 +146,23 @@ pub fn Grid.at(self, square: Square) -> Cell {
 }
 
 // Whether every white square has its letter, so that there's a solution to print.
-pub fn Grid.is_solved(self) -> Bool { @cells.all(row => not row.has(:blank)) }
+pub fn Grid.is_solved(self) -> Bool {
+  claim result == every row in @cells {
+    every cell in row { cell is :block | :letter(_) }
+  }
+
+  @cells.all(row => not row.has(:blank))
+}
 
 pub fn Grid.has_letters(self) -> Bool { @cells.any(row => row.any(cell => cell is :letter(_))) }
 
+pub spec fn Grid.letters_in(self, squares: [Square]) -> [u8] {
+  squares.flat_map(square => if @at(square) is :letter(letter) { "{letter}".bytes } else { [] })
+}
+
 pub fn Grid.spell(self, squares: [Square]) -> Text {
+  claim result == @letters_in(squares)
+
   var word = ""
   for square in squares {
     if @at(square) is :letter(letter) { word.push_char(letter) }

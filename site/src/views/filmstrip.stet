@@ -60,7 +60,8 @@ fn words_on(book: Book, number: Int) -> Text {
       .join("")
   }
 
-  pieces = book.solutions_on(number).map(piece => (piece.y, piece.block.height))
+  pieces =
+    book.solutions_on(number).map(piece => (piece.y, piece.heading.height + piece.answers.height))
   lines =
     book.front_pages.get(number - 1)?.lines.map(line => (line.y, format.em(line.style) * 2 / 3))
   (lines else pieces).map(((y, height)) => box(0, y, format.body_width(), height)).join("")
@@ -79,7 +80,7 @@ fn squares_on(book: Book, number: Int) -> Text {
     .filter(piece => piece.has_grid)
     .map(piece => {
       area = book.plans[piece.puzzle].job.puzzle.grid.area()
-      box(0, piece.y + piece.block.height, area.columns() * side, area.rows() * side)
+      box(0, piece.y + piece.heading.height, area.columns() * side, area.rows() * side)
     })
     .join("")
 }
