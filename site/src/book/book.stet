@@ -4,9 +4,9 @@ import ../layout/arrange { SetClue }
 import ../layout/format { Format }
 import ../layout/marks { Pane }
 import ../layout/plan { Plan }
-import ./front { Listing }
+import ./front { Front, Listing, is_in_contents }
 import ./page { Page, side_of }
-import ./solutions { Piece }
+import ./solutions { Piece, give_solution, names_page, run_between }
 import ./stack { Stack }
 
 // What's on two facing pages. `puzzle` is a position among the book's plans.
@@ -39,6 +39,48 @@ pub type Book {
       every piece in @pieces { piece.page >= 2 * (at + 2) }
     }
   }
+  // The contents list every puzzle, and all of their pages come before the first one.
+  claim @listings.size == @plans.size
+  claim every listing in @listings { is_in_contents(@front_pages, listing) }
+  claim every page in 1..=@front_pages.size { @spreads.get(page / 2) == Spread.front_matter }
+  // A listing has the page where its puzzle begins, and the parts follow on from there.
+  claim every puzzle, listing in @listings {
+    describes(listing, @plans[puzzle]) and leads_to(listing, puzzle, @spreads)
+  }
+  // Each puzzle that has a solution has all of it, from the page that's listed.
+  claim every puzzle, listing in @listings {
+    is_solution(pieces_of(@pieces, puzzle), @plans[puzzle], listing)
+  }
+  claim every piece in @pieces {
+    1 <= piece.page <= @pieces[@pieces.size - 1].page
+      and @spreads.get(piece.page / 2) == Spread.solutions
+  }
+
+spec fn describes(listing: Listing, plan: Plan) -> Bool {
+  listing.title == plan.job.puzzle.title and listing.parts == plan.parts.size
+}
+
+spec fn leads_to(listing: Listing, puzzle: Int, spreads: [Spread]) -> Bool {
+  listing.page >= 2 and listing.page % 2 == 0 and every number in 0..listing.parts {
+    spreads.get(listing.page / 2 + number) is some(:part(shown, part))
+      and shown == puzzle
+      and part == number
+  }
+}
+
+pub spec fn pieces_of(pieces: [Piece], puzzle: Int) -> [Piece] {
+  pieces.filter(piece => piece.puzzle == puzzle)
+}
+
+spec fn is_solution(pieces: [Piece], plan: Plan, listing: Listing) -> Bool {
+  listing.solution_page == pieces.first()?.page
+    and (every piece in pieces { names_page(piece.heading, listing.page) })
+    and if plan.job.puzzle.grid.is_solved() {
+      give_solution(pieces, plan.job.puzzle)
+    } else {
+      pieces.is_empty()
+    }
+}
 
 pub fn bind(format: Format, title: Str, plans: [Plan]) -> Book {
   proved require every plan in plans { plan.job.format == format }
@@ -48,26 +90,53 @@ pub fn bind(format: Format, title: Str, plans: [Plan]) -> Book {
     Listing { title: plan.job.puzzle.title, parts: plan.parts.size, page: 0, solution_page: none }
   })
 
-  var spreads = List.filled(front.pages(format, title, listings).size / 2 + 1, Spread.front_matter)
-  for puzzle, plan in plans {
-    listings[puzzle].page = 2 * spreads.size
-    for number in 0..plan.parts.size { spreads.push(:part(puzzle, number)) }
-  }
-
+  opening = Front(format, title, listings)
+  var spreads = List.filled(opening.pages.size / 2 + 1, Spread.front_matter)
+  add_puzzles(edit spreads, edit listings)
   pieces = lay_out_solutions(format, plans, edit listings, 2 * (spreads.size + 1))
-  if pieces.last() is some(last) {
-    spreads.push(:divider)
-    while spreads.size <= last.page / 2 { spreads.push(:solutions) }
+  if pieces.last() is some(last) { add_solutions(edit spreads, last.page) }
+
+  Book { format, plans, spreads, front_pages: opening.with_contents(listings), pieces, listings }
+}
+
+fn add_puzzles(edit spreads: List<Spread>, edit listings: List<Listing>) {
+  proved require not spreads.is_empty() and every spread in spreads { spread == :front_matter }
+  claim (old spreads).is_prefix_of(spreads) and listings.size == old listings.size
+  claim every puzzle, listing in listings {
+    listing == Listing { ..(old listings)[puzzle], page: listing.page }
+      and leads_to(listing, puzzle, spreads)
   }
 
-  Book {
-    format,
-    plans,
-    spreads,
-    front_pages: front.pages(format, title, listings),
-    pieces,
-    listings,
+  claim every spread in spreads { is_listed(spread, old listings) }
+
+  for puzzle in 0..listings.size {
+    invariant (old spreads).is_prefix_of(spreads) and listings.size == old listings.size
+    invariant every at, listing in listings {
+      listing == Listing { ..(old listings)[at], page: listing.page }
+    }
+
+    invariant every done in 0..puzzle { leads_to(listings[done], done, spreads) }
+    invariant every spread in spreads { is_listed(spread, old listings) }
+
+    listings[puzzle].page = 2 * spreads.size
+    spreads.append(List.filled_by(listings[puzzle].parts, number => Spread.part(puzzle, number)))
   }
+}
+
+spec fn is_listed(spread: Spread, listings: [Listing]) -> Bool {
+  if spread is :part(puzzle, number) {
+    0 <= puzzle < listings.size and 0 <= number < listings[puzzle].parts
+  }
+}
+
+fn add_solutions(edit spreads: List<Spread>, last_page: Int) {
+  claim (old spreads).is_prefix_of(spreads) and spreads.size > last_page / 2
+  claim every at in old spreads.size..spreads.size {
+    spreads[at] == if at == old spreads.size { :divider } else { :solutions }
+  }
+
+  spreads.push(:divider)
+  while spreads.size <= last_page / 2 { spreads.push(:solutions) }
 }
 
 fn lay_out_solutions(
@@ -76,18 +145,47 @@ fn lay_out_solutions(
   edit listings: List<Listing>,
   first_page: Int,
 ) -> List<Piece> {
+  proved require listings.size == plans.size
   claim every piece in result { piece.page >= first_page }
+  claim every piece in result { piece.page <= result[result.size - 1].page }
+  claim listings.size == old listings.size
+  claim every puzzle, listing in listings {
+    listing == Listing { ..(old listings)[puzzle], solution_page: listing.solution_page }
+      and is_solution(pieces_of(result, puzzle), plans[puzzle], listing)
+  }
 
   var stack = Stack(format, first_page), pieces = List<Piece>()
   for position, plan in plans {
-    if not plan.job.puzzle.grid.is_solved() { continue }
-    added =
+    invariant run_between(pieces, first_page, stack.page) and listings.size == plans.size
+    invariant every piece in pieces { piece.puzzle < position }
+    invariant every at, listing in listings {
+      listing == Listing { ..(old listings)[at], solution_page: listing.solution_page }
+    }
+
+    invariant every done in 0..position {
+      is_solution(pieces_of(pieces, done), plans[done], listings[done])
+    }
+
+    added = if plan.job.puzzle.grid.is_solved() {
       solutions.lay_out(edit stack, format, plan.job.puzzle, position, listings[position].page)
+    } else {
+      []
+    }
+
     listings[position].solution_page = added.first()?.page
+    prove is_solution(added, plan, listings[position])
+    proof pieces_stay_apart(pieces, added, position)
     pieces.append(added)
   }
 
   pieces
+}
+
+proof fn pieces_stay_apart(earlier: [Piece], added: [Piece], position: Int) {
+  require every piece in earlier { piece.puzzle < position }
+  require every piece in added { piece.puzzle == position }
+  claim pieces_of(earlier + added, position) == added
+  claim every done in 0..position { pieces_of(earlier + added, done) == pieces_of(earlier, done) }
 }
 
 pub fn Book.page_count(self) -> Int { @pieces.last()?.page else (2 * @spreads.size - 1) }

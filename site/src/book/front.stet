@@ -2,7 +2,7 @@
 import ../layout/format { Format, bold, plain }
 import ../layout/furniture
 import ../layout/marks { Block, Line }
-import ../layout/measure
+import ../layout/measure { is_cut_short, unspaced }
 import ./page { Fill, Page, Stroke, Tile }
 import ./stack { Stack }
 import ./title_pages
@@ -10,18 +10,69 @@ import ./title_pages
 // What the contents say about one puzzle.
 pub data Listing { title: Text, parts: Int, page: Int, solution_page: Int? }
 
-// How many pages these are never depends on the listings' page numbers, so they can be counted
-// first.
-pub fn pages(format: Format, title: Str, listings: [Listing]) -> List<Page> {
+// Where room was left for one listing. `page` is a position among the pages.
+data Place { page: Int, y: Int }
+
+// The pages with their contents still blank, since the page numbers depend on how many these are.
+pub type Front { format: Format, pub readonly pages: List<Page>, places: List<Place> }
+  // The first puzzle has to begin on a left-hand page.
+  claim @pages.size % 2 == 1
+
+// The listings don't need their page numbers yet.
+pub fn Front.new(format: Format, title: Str, listings: [Listing]) -> Front {
   var writer = Writer { format, stack: Stack(format, 1), pages: [title_pages.cover(format, title)] }
   writer.begin("How to use")
   writer.explain(listings.any(listing => listing.parts > 1))
   writer.begin("Contents")
-  for listing in listings { writer.list(listing) }
-
-  // The first puzzle has to begin on a left-hand page.
+  places = listings.map(listing => writer.leave_room(entry_for(format, listing).height))
   if writer.pages.size % 2 == 0 { writer.pages.push(page.notes(format, writer.pages.size + 1)) }
-  writer.pages
+  Front { format, pages: writer.pages, places }
+}
+
+pub fn Front.with_contents(self, listings: [Listing]) -> List<Page> {
+  claim result.size == @pages.size
+  claim every listing in listings { is_in_contents(result, listing) }
+
+  var pages = @pages
+  for index, listing in listings {
+    invariant pages.size == @pages.size
+    invariant every done in listings[..index] { is_in_contents(pages, done) }
+
+    add_to(edit pages, @places[index], @format, listing)
+  }
+
+  pages
+}
+
+pub spec fn is_in_contents(pages: [Page], listing: Listing) -> Bool {
+  any page in pages { lists(page.lines, listing) }
+}
+
+spec fn lists(lines: [Line], listing: Listing) -> Bool {
+  any at in 0..lines.size { is_entry_at(lines, at, listing) }
+}
+
+// Whether the end of a puzzle's title is followed by its page, and then by its solution's.
+spec fn is_entry_at(lines: [Line], at: Int, listing: Listing) -> Bool {
+  0 <= at < lines.size - 2
+    and ends_title(lines[at].text, listing.title)
+    and lines[at + 1].text == "{listing.page}"
+    and names_solution(lines[at + 2].text, listing.solution_page)
+}
+
+spec fn ends_title(line: Text, title: Text) -> Bool {
+  opaque
+
+  is_cut_short([line]) or unspaced(title).ends_with(unspaced(line))
+}
+
+spec fn names_solution(line: Text, solution_page: Int?) -> Bool {
+  opaque
+
+  is_cut_short([line]) or match solution_page {
+    some(page) => unspaced(line).ends_with(unspaced("Solution on page {page}"))
+    none => unspaced(line).ends_with(unspaced("No solution given"))
+  }
 }
 
 // Writes down the last of its pages, and adds another with the same heading when that's full.
@@ -93,41 +144,83 @@ fn Writer.key(edit self, fill: Fill, meaning: Str, is_shared: Bool = false) {
   }
 }
 
-fn Writer.list(edit self, listing: Listing) {
-  (format, width) = (@format, @format.body_width())
-  title = measure.abridge(format, bold, listing.title, furniture.heading_width(format), 4)
+fn Writer.leave_room(edit self, height: Int) -> Place {
+  @make_room(height)
+  place = Place { page: @pages.size - 1, y: @stack.y }
+  @stack.advance(height)
+  place
+}
+
+fn entry_for(format: Format, listing: Listing) -> Block {
+  claim is_entry_at(result.lines, result.lines.size - 3, listing)
+
   var block = Block { height: furniture.gap(format) }
+  title = title_lines(format, listing.title)
   block.add(format, bold, title)
-  last_line = block.height - format.line_height(bold)
   block.lines.push(Line {
-    x: width,
-    y: last_line,
+    x: format.body_width(),
+    y: block.height - format.line_height(bold),
     style: bold,
     text: "{listing.page}",
     anchor: :end,
   })
 
-  block.add(format, plain, measure.first_to_fit(format, plain, details(listing), width, 1))
-  @make_room(block.height)
-  @page().add_block(block, @stack.y)
-
-  // Dots lead the eye from the title to its page.
-  from = measure.width(format, bold, "{title[title.size - 1]} ")
-  to = width - measure.width(format, bold, " {listing.page}")
-  y = @stack.y + last_line + format.em(bold)
-  if from < to {
-    @page().strokes.push(Stroke { from: (from, y), to: (to, y), weight: :dotted })
-  }
-
-  @stack.advance(block.height)
+  below = [details(format, listing)]
+  block.add(format, plain, below)
+  prove block.texts() == title + ["{listing.page}"] + below
+  block
 }
 
-fn details(listing: Listing) -> List<Text> {
+fn title_lines(format: Format, title: Text) -> List<Text> {
+  claim result.last() is some(line) and ends_title(line, title)
+
+  lines = measure.abridge(format, bold, title, furniture.heading_width(format), 4)
+  prove lines == lines[..lines.size - 1] + [lines[lines.size - 1]]
+  lines
+}
+
+fn add_to(edit pages: List<Page>, place: Place, format: Format, listing: Listing) {
+  claim pages.size == old pages.size and is_in_contents(pages, listing)
+  claim every other: Listing {
+    if is_in_contents(old pages, other) { is_in_contents(pages, other) }
+  }
+
+  add_entry(edit pages[place.page], format, listing, place.y)
+}
+
+fn add_entry(edit page: Page, format: Format, listing: Listing, top: Int) {
+  claim lists(page.lines, listing)
+  claim every other: Listing {
+    if lists(old page.lines, other) { lists(page.lines, other) }
+  }
+
+  block = entry_for(format, listing)
+  page.add_block(block, top)
+  prove is_entry_at(page.lines, page.lines.size - 3, listing)
+
+  // Dots lead the eye from the title to its page.
+  title = block.lines[block.lines.size - 3]
+  from = measure.width(format, bold, "{title.text} ")
+  to = format.body_width() - measure.width(format, bold, " {listing.page}")
+  y = top + title.y + format.em(bold)
+  if from < to {
+    page.strokes.push(Stroke { from: (from, y), to: (to, y), weight: :dotted })
+  }
+}
+
+fn details(format: Format, listing: Listing) -> Text {
+  claim names_solution(result, listing.solution_page)
+
   solution = if listing.solution_page is some(page) {
     "Solution on page {page}"
   } else {
     "No solution given"
   }
 
-  if listing.parts > 1 { ["In {listing.parts} parts. {solution}", solution] } else { [solution] }
+  parts = if listing.parts > 1 { "In {listing.parts} parts. " } else { "" }
+  spec ending = unspaced(solution)
+  lines = measure.first_to_fit(format, plain, [parts + solution, solution], format.body_width(), 1)
+  prove lines == [lines[0]]
+  prove is_cut_short(lines) or unspaced(lines[0]).ends_with(ending)
+  lines[0]
 }

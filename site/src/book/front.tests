@@ -1,5 +1,9 @@
 fn words_on(page: Page) -> List<Text> { page.lines.map(line => line.text) }
 
+fn pages(format: Format, title: Str, entries: [Listing]) -> List<Page> {
+  Front(format, title, entries).with_contents(entries)
+}
+
 const listings: List<Listing> = [
   Listing { title: "Mini", parts: 1, page: 4, solution_page: none },
   Listing { title: "Jumbo", parts: 3, page: 6, solution_page: 14 },

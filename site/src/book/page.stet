@@ -41,7 +41,14 @@ pub fn side_of(number: Int) -> Side {
 }
 
 pub fn Page.add_block(edit self, block: Block, y: Int, x: Int = 0) {
-  for line in block.lines { @lines.push(Line { ..line, x: line.x + x, y: line.y + y }) }
+  claim identical(self, Page { ..old self, lines: @lines })
+  claim (old @lines).is_prefix_of(@lines) and @lines.size == old @lines.size + block.lines.size
+  claim every index, line in block.lines {
+    added = @lines[old @lines.size + index]
+    added.text == line.text and added.y == line.y + y
+  }
+
+  @lines.append(block.lines.map(line => Line { ..line, x: line.x + x, y: line.y + y }))
 }
 
 pub fn Page.add_rule(edit self, format: Format, y: Int, weight: Weight = :thin) {
