@@ -23,7 +23,7 @@ fn puzzle_page(book: Book, number: Int, puzzle: Int, part: Int) -> Page {
   var page = Page { clues: book.clues_on(number) }
   if side_of(number) == :left {
     page.add_heading(format, number, furniture.title_lines(format, listing.title))
-    if listing.parts > 1 { guide.add_guide(edit page, plan, part, listing.page) }
+    if listing.parts > 1 { guide.add_guide(edit page, book, puzzle, part) }
   } else {
     wordings = right_headings(part, listing.parts, listing.solution_page)
     room = furniture.heading_width(format)

@@ -5,13 +5,41 @@ import ../layout/furniture
 import ../layout/marks { Block }
 import ../layout/measure
 import ../layout/plan { Plan }
-import ../puzzles/area { Area }
+import ../puzzles/area { Area, Square }
+import ./book { Book, Spread }
 import ./page { Page, Patch }
-import ./sharing { Sharing, answers_area }
+import ./sharing { Sharing, answers_area, uses }
 
-// `first_page` is where the puzzle's first part begins.
-pub fn add_guide(edit page: Page, plan: Plan, part: Int, first_page: Int) {
-  format = plan.job.format
+// Another part of the same puzzle, and the page where it begins.
+data Neighbor { part: Int, page: Int }
+
+spec fn share_a_square(plan: Plan, part: Int, other: Int) -> Bool {
+  other != part and any square: Square { uses(plan, part, square) and uses(plan, other, square) }
+}
+
+fn neighbors_of(book: Book, puzzle: Int, part: Int) -> List<Neighbor> {
+  require 0 <= puzzle < book.plans.size
+
+  // A guide names the parts that share a square with its own, and no others.
+  claim every it in result { share_a_square(book.plans[puzzle], part, it.part) }
+  claim every other: Int {
+    if share_a_square(book.plans[puzzle], part, other) {
+      any it in result { it.part == other }
+    }
+  }
+
+  // Each of those parts is on the page that it gives.
+  claim every it in result {
+    it.page % 2 == 0 and book.spreads.get(it.page / 2) == Spread.part(puzzle, it.part)
+  }
+
+  others = Sharing(book.plans[puzzle]).neighbors(part)
+  prove every other in others { 0 <= other < book.listings[puzzle].parts }
+  others.map(other => Neighbor { part: other, page: book.listings[puzzle].page + 2 * other })
+}
+
+pub fn add_guide(edit page: Page, book: Book, puzzle: Int, part: Int) {
+  (format, plan) = (book.format, book.plans[puzzle])
   top = furniture.guide_top(format)
   page.add_rule(format, top - furniture.gap(format) / 2)
 
@@ -21,7 +49,7 @@ pub fn add_guide(edit page: Page, plan: Plan, part: Int, first_page: Int) {
 
   left = map[0].width + furniture.gap(format)
   room = format.body_width() - left
-  neighbors = sharing_wordings(Sharing(plan).neighbors(part), first_page)
+  neighbors = sharing_wordings(neighbors_of(book, puzzle, part))
   var block = Block {}
   block.add(format, bold, measure.first_to_fit(format, bold, place_wordings(area), room, 1))
   block.add(
@@ -53,13 +81,13 @@ fn span(noun: Str, from: Int, to: Int) -> Text {
   if to == from + 1 { "{noun} {to}" } else { "{noun}s {from + 1}–{to}" }
 }
 
-fn sharing_wordings(neighbors: [Int], first_page: Int) -> List<Text> {
+fn sharing_wordings(neighbors: [Neighbor]) -> List<Text> {
   if neighbors.is_empty() {
     return ["No squares are shared with other parts.", "Nothing to copy."]
   }
 
-  pages = neighbors.map(part => "{first_page + 2 * part}")
-  parts = neighbors.map(part => "part {part + 1} (page {first_page + 2 * part})")
+  pages = neighbors.map(it => "{it.page}")
+  parts = neighbors.map(it => "part {it.part + 1} (page {it.page})")
   noun = if pages.size == 1 { "page" } else { "pages" }
   [
     "Marked squares are also in {in_words(parts)}.",
