@@ -3,12 +3,41 @@ import ../layout/format { bold }
 import ../layout/furniture
 import ../layout/measure
 import ./book { Book }
-import ./grids
+import ./grids { has_pane, has_solution }
 import ./guide
-import ./page { Page, notes, side_of }
+import ./page { Page, lettered_tile, notes, side_of }
+import ./solutions { Piece }
 import ./title_pages
 
+// Whether a page has the clues and the squares that the book places on it.
+pub spec fn has_part(page: Page, book: Book, number: Int, puzzle: Int, part: Int) -> Bool {
+  0 <= number < 2 * book.spreads.size
+    and book.plans.get(puzzle) is some(plan)
+    and page.is_numbered(number)
+    and page.clues == book.clues_on(number)
+    and every pane in book.panes_on(number) { has_pane(page.tiles, plan, part, pane) }
+}
+
+pub spec fn has_piece(page: Page, book: Book, piece: Piece) -> Bool {
+  top = piece.y + piece.heading.height
+  page.has_block(piece.heading, piece.y)
+    and page.has_block(piece.answers, top)
+    and if piece.has_grid {
+      book.plans.get(piece.puzzle) is some(plan)
+        and has_solution(page.tiles, book.format, plan.job.puzzle.grid, top)
+    }
+}
+
 pub fn draw(book: Book, number: Int) -> Page {
+  require 1 <= number < 2 * book.spreads.size
+  claim match book.spreads[number / 2] {
+    :front_matter => book.front_pages.get(number - 1) == result
+    :part(puzzle, part) => has_part(result, book, number, puzzle, part)
+    :divider => true
+    :solutions => result.is_numbered(number)
+      and every piece in book.solutions_on(number) { has_piece(result, book, piece) }
+  }
+
   match book.spreads[number / 2] {
     :front_matter => book.front_pages[number - 1]
     :part(puzzle, part) => puzzle_page(book, number, puzzle, part)
@@ -19,6 +48,12 @@ pub fn draw(book: Book, number: Int) -> Page {
 }
 
 fn puzzle_page(book: Book, number: Int, puzzle: Int, part: Int) -> Page {
+  proved require 1 <= number < 2 * book.spreads.size
+  claim has_part(result, book, number, puzzle, part)
+
+  // Nothing on a puzzle's page comes from the code that draws a solution.
+  claim grids.add_solution never called and lettered_tile never called
+
   (format, plan, listing) = (book.format, book.plans[puzzle], book.listings[puzzle])
   var page = Page { clues: book.clues_on(number) }
   if side_of(number) == :left {
@@ -30,7 +65,13 @@ fn puzzle_page(book: Book, number: Int, puzzle: Int, part: Int) -> Page {
     page.add_heading(format, number, measure.first_to_fit(format, bold, wordings, room, 1))
   }
 
-  for pane in book.panes_on(number) { grids.add_pane(edit page, plan, part, pane) }
+  panes = book.panes_on(number)
+  for index, pane in panes {
+    invariant page.is_numbered(number) and page.clues == book.clues_on(number)
+    invariant every done in panes[..index] { has_pane(page.tiles, plan, part, done) }
+
+    grids.add_pane(edit page, plan, part, pane)
+  }
 
   page
 }
@@ -44,17 +85,29 @@ fn right_headings(part: Int, parts: Int, solution_page: Int?) -> List<Text> {
 }
 
 fn solutions_page(book: Book, number: Int) -> Page {
+  claim result.is_numbered(number)
+  claim every piece in book.solutions_on(number) { has_piece(result, book, piece) }
+
   var page = Page {}
   page.add_heading(book.format, number, ["Solutions"])
-  for piece in book.solutions_on(number) {
-    top = piece.y + piece.heading.height
-    page.add_block(piece.heading, piece.y)
-    page.add_block(piece.answers, top)
-    if piece.has_grid {
-      grid = book.plans[piece.puzzle].job.puzzle.grid
-      grids.add_solution(edit page, book.format, grid, top)
-    }
+  pieces = book.solutions_on(number)
+  for index, piece in pieces {
+    invariant page.is_numbered(number)
+    invariant every done in pieces[..index] { has_piece(page, book, done) }
+
+    add_piece(edit page, book, piece)
   }
 
   page
+}
+
+fn add_piece(edit page: Page, book: Book, piece: Piece) {
+  claim page.keeps(old page) and has_piece(page, book, piece)
+
+  top = piece.y + piece.heading.height
+  page.add_block(piece.heading, piece.y)
+  page.add_block(piece.answers, top)
+  if piece.has_grid {
+    grids.add_solution(edit page, book.format, book.plans[piece.puzzle].job.puzzle.grid, top)
+  }
 }

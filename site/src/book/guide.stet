@@ -39,6 +39,8 @@ fn neighbors_of(book: Book, puzzle: Int, part: Int) -> List<Neighbor> {
 }
 
 pub fn add_guide(edit page: Page, book: Book, puzzle: Int, part: Int) {
+  claim page.keeps(old page)
+
   (format, plan) = (book.format, book.plans[puzzle])
   top = furniture.guide_top(format)
   page.add_rule(format, top - furniture.gap(format) / 2)

@@ -35,13 +35,31 @@ pub data Page {
   patches: List<Patch> = [],
 }
 
+// Whether this page still has the type, the clues and the squares that it had.
+pub spec fn Page.keeps(self, earlier: Page) -> Bool {
+  earlier.lines.is_prefix_of(@lines)
+    and earlier.tiles.is_prefix_of(@tiles)
+    and @clues == earlier.clues
+}
+
+pub spec fn Page.is_numbered(self, number: Int) -> Bool {
+  @lines.first() is some(line) and line.text == "{number}"
+}
+
+// Whether each of a block's lines is on the page, with the block's top at `y`.
+pub spec fn Page.has_block(self, block: Block, y: Int) -> Bool {
+  every line in block.lines {
+    any it in @lines { it.text == line.text and it.y == line.y + y }
+  }
+}
+
 // Page 1 is a right-hand page, as in any book.
 pub fn side_of(number: Int) -> Side {
   if number % 2 == 0 { :left } else { :right }
 }
 
 pub fn Page.add_block(edit self, block: Block, y: Int, x: Int = 0) {
-  claim identical(self, Page { ..old self, lines: @lines })
+  claim identical(self, Page { ..old self, lines: @lines }) and @has_block(block, y)
   claim (old @lines).is_prefix_of(@lines) and @lines.size == old @lines.size + block.lines.size
   claim every index, line in block.lines {
     added = @lines[old @lines.size + index]
@@ -57,6 +75,8 @@ pub fn Page.add_rule(edit self, format: Format, y: Int, weight: Weight = :thin) 
 
 // The page's number goes in the outer corner, where a thumb finds it, and the heading is opposite.
 pub fn Page.add_heading(edit self, format: Format, number: Int, heading: [Text]) {
+  claim @keeps(old self) and if old @lines.is_empty() { @is_numbered(number) }
+
   (folio, words) = match side_of(number) {
     :left => ((0, Anchor.start), (format.body_width(), Anchor.end))
     :right => ((format.body_width(), Anchor.end), (0, Anchor.start))

@@ -1,6 +1,15 @@
 // The brief's rules as a solver meets them, page by page. They're proved of every book.
-import ../layout/arrange { shows }
-import ./book { Book }
+import ../layout/arrange { SetClue, is_legible, is_on_page, shows }
+import ../layout/format { Format }
+import ../layout/length { millimeter }
+import ../puzzles/area { Square }
+import ./book { Book, Spread, pieces_of }
+import ./draw { draw, has_part, has_piece }
+import ./front { is_in_contents }
+import ./grids { has_pane, is_tile_for }
+import ./page { Page, Tile }
+import ./sharing { uses }
+import ./solutions { give_solution, names_page }
 
 // The page that's in view beside this one, when the book lies open.
 spec fn facing(page: Int) -> Int {
@@ -34,6 +43,108 @@ pub proof fn every_clue_is_printed(book: Book, puzzle: Int, clue: Int) {
   index = part.clues.map(set => set.clue).find(clue) else return
   home = if part.clues[index].spot.side == :left { 2 * at } else { 2 * at + 1 }
   prove book.puzzle_on(home) == puzzle and book.clues_on(home).has(part.clues[index])
+}
+
+// Whether a tile is this square, left white to write in, and wholly inside the margins.
+spec fn is_open(tile: Tile, square: Square, format: Format) -> Bool {
+  side = (format.smallest_square + tile.extra) * millimeter
+  tile.square == square
+    and tile.fill == :white
+    and 0 <= tile.x <= format.body_width() - side
+    and 0 <= tile.y <= format.body_height() - side
+}
+
+spec fn has_open(drawn: Page, square: Square, format: Format) -> Bool {
+  any tile in drawn.tiles { is_open(tile, square, format) }
+}
+
+// A clue that's drawn can be read in full, and each square of each of its entries is drawn in view.
+pub proof fn drawn_clue_can_be_answered(
+  book: Book,
+  page: Int,
+  puzzle: Int,
+  set: SetClue,
+  entry: Int,
+  square: Square,
+) {
+  require has_page(book, page) and page >= 2 and book.puzzle_on(page) == puzzle
+  require draw(book, page).clues.has(set) and draw(book, facing(page)) returns _
+
+  spec whole = book.plans[puzzle].job.puzzle
+  claim is_legible(set, whole, book.format)
+  claim if whole.clues[set.clue].entries.has(entry) and whole.entries[entry].squares.has(square) {
+    has_open(draw(book, page), square, book.format)
+      or has_open(draw(book, facing(page)), square, book.format)
+  }
+
+  :part(_, part) = book.spreads[page / 2] else return
+  plan = book.plans[puzzle]
+  prove plan.parts[part].clues.has(set)
+  clue = whole.clues[set.clue]
+  if not (clue.entries.has(entry) and whole.entries[entry].squares.has(square)) { return }
+  prove clue.squares.has(square) and plan.part_of[set.clue] == part
+  clue_is_beside_its_squares(book, page, puzzle)
+  used_square_is_open(draw(book, page), book, page, puzzle, part, square)
+  used_square_is_open(draw(book, facing(page)), book, facing(page), puzzle, part, square)
+}
+
+proof fn used_square_is_open(
+  drawn: Page,
+  book: Book,
+  page: Int,
+  puzzle: Int,
+  part: Int,
+  square: Square,
+) {
+  require has_page(book, page) and book.spreads[page / 2] == Spread.part(puzzle, part)
+  require has_part(drawn, book, page, puzzle, part) and uses(book.plans[puzzle], part, square)
+  require book.plans[puzzle].job.puzzle.grid.is_white(square.row, square.column)
+  claim if shows(book.panes_on(page), square) { has_open(drawn, square, book.format) }
+
+  plan = book.plans[puzzle]
+  pane = book.panes_on(page).first_where(it => it.area.has(square)) else return
+  prove is_on_page(pane, plan.job.side(), book.format) and has_pane(drawn.tiles, plan, part, pane)
+  prove any tile in drawn.tiles { is_tile_for(tile, square, plan, part, pane) }
+  stays_in_span(square.row - pane.area.top, pane.area.rows(), plan.job.side())
+  stays_in_span(square.column - pane.area.left, pane.area.columns(), plan.job.side())
+  prove every tile in drawn.tiles {
+    if is_tile_for(tile, square, plan, part, pane) { is_open(tile, square, book.format) }
+  }
+}
+
+proof fn stays_in_span(index: Int, count: Int, side: Int) {
+  require 0 <= index < count and side >= 0
+  claim 0 <= index * side <= count * side - side
+}
+
+// The contents have every puzzle, and the page that they give is where its first part is drawn.
+pub proof fn contents_lead_to_the_puzzle(book: Book, puzzle: Int) {
+  require 0 <= puzzle < book.plans.size
+
+  spec listing = book.listings[puzzle]
+  claim listing.title == book.plans[puzzle].job.puzzle.title
+  claim is_in_contents(book.front_pages, listing)
+  claim every index, front in book.front_pages { draw(book, index + 1) == front }
+  claim book.spreads.get(listing.page / 2) == Spread.part(puzzle, 0)
+  claim if draw(book, listing.page) returns drawn { drawn.is_numbered(listing.page) }
+
+  plan = book.plans[puzzle]
+  prove any clue in plan.job.puzzle.clues { clue.entries.has(0) }
+  prove 0 <= plan.part_of[0] < plan.parts.size
+}
+
+// A puzzle whose grid is filled in has all of its solution drawn, from the page that's listed.
+pub proof fn every_solution_is_printed(book: Book, puzzle: Int) {
+  require 0 <= puzzle < book.plans.size and book.plans[puzzle].job.puzzle.grid.is_solved()
+
+  spec pieces = pieces_of(book.pieces, puzzle)
+  claim give_solution(pieces, book.plans[puzzle].job.puzzle)
+  claim book.listings[puzzle].solution_page == pieces[0].page
+  claim every piece in pieces {
+    1 <= piece.page <= book.page_count()
+      and names_page(piece.heading, book.listings[puzzle].page)
+      and if draw(book, piece.page) returns drawn { has_piece(drawn, book, piece) }
+  }
 }
 
 // A solution can't be seen from any puzzle, nor through its paper, nor by turning one page.
