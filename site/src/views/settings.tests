@@ -9,12 +9,12 @@ test "without enlarging, the book has exactly the sizes that were chosen" {
   tab.click("Open at page 4")
   clue = css(".clue text", text: "Shape of a stop sign (7)")
   expect tab.attribute(clue, "font-size") == "27"
-  expect tab.attribute(css(first_square), "width") == "68.031"  // That's 24 mm.
+  expect tab.attribute(css(first_square), "width") == "68.032"  // That's 24 mm.
   tab.click("Enlarge where there's room")
   tab.type("Smallest type", "20")
   tab.type("Smallest square", "14")
   expect tab.attribute(clue, "font-size") == "20"
-  expect tab.attribute(css(first_square), "width") == "39.685"
+  expect tab.attribute(css(first_square), "width") == "39.686"
   expect tab.texts(css(".slider b")) == ["20 pt", "14 mm", "12 mm"]
 }
 
@@ -51,7 +51,7 @@ test "a page size that's out of range is turned down" {
   tab.type("Width in mm", "21")
   tab.press("enter")
   tab.focus("Book title")
-  expect tab.attribute(css(".sheet"), "viewBox") == "0 0 595.276 841.890"
+  expect tab.attribute(css(".sheet"), "viewBox") == "0 0 595.275 841.889"
   expect tab.is_visible("Use a whole number from 100 to 600.") and tab.value("Width in mm") == "210"
 }
 

@@ -2,66 +2,60 @@
 // point, so a font's size here is its size on paper.
 import ../book/book { Book }
 import ../book/draw { draw }
-import ../book/page { Tile, side_of }
-import ../layout/format { Format }
-import ../layout/length { point }
-import ../layout/marks { Line }
+import ../book/drawing { Drawing, DrawnTile, Lettering, Points, in_points }
+import ../book/page { side_of }
 import ../puzzles/area { Square }
-
-pub fn in_points(length: Int) -> Text { (F64(length) / F64(point)).to_fixed(3) }
 
 // `on.point` says which clue the pointer is on, and the `lit` squares are colored.
 pub view Sheet(book: Book, number: Int, lit: [Square] = [], on.point: Int?) {
   live page = draw(book, number)
+  live drawn = Drawing(book.format, @page)
 
   format = book.format
-  (width, height) = format.page()
 
   <svg
     class="sheet"
     class.gray-blocks={format.has_gray_blocks}
-    viewBox="0 0 {in_points(width)} {in_points(height)}"
+    viewBox="0 0 {@drawn.width} {@drawn.height}"
     role="group"
     aria-label="Page {number}"
     data-page={number}
   >
-    <g transform={moved(format.body_left(side_of(number)), format.body_top())}>
-      for index, tile in @page.tiles key index {
-        <TileShape
-          format={format}
-          tile={tile}
-          is_lit={tile.square is some(square) and lit.has(square)}
-        />
+    <g
+      transform={moved(in_points(format.body_left(side_of(number))), in_points(format.body_top()))}
+    >
+      for index, it in @drawn.tiles key index {
+        <TileShape drawn={it} is_lit={it.tile.square is some(square) and lit.has(square)}/>
       }
       for index, it in @page.strokes key index {
         <line
           class={it.weight.name}
-          x1={in_points(it.from.0)}
-          y1={in_points(it.from.1)}
-          x2={in_points(it.to.0)}
-          y2={in_points(it.to.1)}
+          x1="{in_points(it.from.0)}"
+          y1="{in_points(it.from.1)}"
+          x2="{in_points(it.to.0)}"
+          y2="{in_points(it.to.1)}"
         />
       }
       for index, patch in @page.patches key index {
         <rect
           class="patch"
           class.this-part={patch.is_this_part}
-          x={in_points(patch.x)}
-          y={in_points(patch.y)}
-          width={in_points(patch.width)}
-          height={in_points(patch.height)}
+          x="{in_points(patch.x)}"
+          y="{in_points(patch.y)}"
+          width="{in_points(patch.width)}"
+          height="{in_points(patch.height)}"
         />
       }
       <g class="matter">
-        for index, line in @page.lines key index { <Type format={format} line={line}/> }
+        for index, line in @drawn.lines key index { <Type line={line}/> }
       </g>
-      for set in @page.clues key set.clue {
-        <g transform={moved(set.spot.x, set.spot.y)}>
+      for set in @drawn.clues key set.clue {
+        <g transform={moved(set.x, set.y)}>
           if set.heading is some(line) {
-            <g class="direction"><Type format={format} line={line}/></g>
+            <g class="direction"><Type line={line}/></g>
           }
           <g class="clue" on.pointerenter={on.point(set.clue)} on.pointerleave={on.point(none)}>
-            for index, line in set.block.lines key index { <Type format={format} line={line}/> }
+            for index, line in set.lines key index { <Type line={line}/> }
           </g>
         </g>
       }
@@ -69,37 +63,23 @@ pub view Sheet(book: Book, number: Int, lit: [Square] = [], on.point: Int?) {
   </svg>
 }
 
-fn moved(x: Int, y: Int) -> Text { "translate({in_points(x)} {in_points(y)})" }
+fn moved(x: Points, y: Points) -> Text { "translate({x} {y})" }
 
-view TileShape(format: Format, tile: Tile, is_lit: Bool) {
-  side = format.square(tile.extra)
-
-  <g class="tile {tile.fill.name}" class.shared={tile.is_shared} class.lit={is_lit}>
-    <rect
-      x={in_points(tile.x)}
-      y={in_points(tile.y)}
-      width={in_points(side)}
-      height={in_points(side)}
-    />
-    if tile.is_shared {
-      <circle
-        cx={in_points(tile.x + side * 4 / 5)}
-        cy={in_points(tile.y + side * 4 / 5)}
-        r={in_points(side / 10)}
-      />
-    }
-    if tile.label is some(line) { <Type format={format} line={line}/> }
+view TileShape(drawn: DrawnTile, is_lit: Bool) {
+  <g class="tile {drawn.tile.fill.name}" class.shared={drawn.tile.is_shared} class.lit={is_lit}>
+    <rect x="{drawn.x}" y="{drawn.y}" width="{drawn.side}" height="{drawn.side}"/>
+    if drawn.dot is some(dot) { <circle cx="{dot.x}" cy="{dot.y}" r="{dot.radius}"/> }
+    if drawn.label is some(line) { <Type line={line}/> }
   </g>
 }
 
-// Every word and number in the book is drawn here. The baseline is one em below the top of the
-// line.
-view Type(format: Format, line: Line) {
+// Every word and number in the book is drawn here.
+view Type(line: Lettering) {
   <text
-    x={in_points(line.x)}
-    y={in_points(line.y + format.em(line.style))}
-    font-size={format.points(line.style)}
-    font-weight={if line.style.is_bold { "bold" } else { "normal" }}
+    x="{line.x}"
+    y="{line.y}"
+    font-size={line.font_size}
+    font-weight={if line.is_bold { "bold" } else { "normal" }}
     text-anchor={line.anchor.name}
   >
     {line.text}

@@ -1,0 +1,125 @@
+// Turns a page's type and squares into the very figures that go in its SVG, whose unit is the
+// point. No claim can say what a view draws, so the view only copies these.
+import ../layout/arrange { SetClue }
+import ../layout/format { Format }
+import ../layout/length { point }
+import ../layout/marks { Anchor, Line }
+import ./page { Page, Tile }
+
+pub type Points = Decimal(3)
+
+// `y` is the baseline.
+pub data Lettering {
+  x: Points,
+  y: Points,
+  font_size: Int,
+  is_bold: Bool,
+  anchor: Anchor,
+  text: Text,
+}
+
+pub data Dot { x: Points, y: Points, radius: Points }
+pub data DrawnTile { tile: Tile, x: Points, y: Points, side: Points, dot: Dot?, label: Lettering? }
+pub data DrawnClue { clue: Int, x: Points, y: Points, heading: Lettering?, lines: List<Lettering> }
+
+// It's stretched to fill the paper, so a `width` or a `height` that was too large would shrink it
+// all.
+pub data Drawing {
+  width: Points,
+  height: Points,
+  tiles: List<DrawnTile>,
+  lines: List<Lettering>,
+  clues: List<DrawnClue>,
+}
+
+spec fn is_large_type(lettering: Lettering?, format: Format) -> Bool {
+  if lettering is some(it) { it.font_size >= format.smallest_type }
+}
+
+// An inch is 72 points, and 25.4 millimeters.
+spec fn is_large_square(drawn: DrawnTile, format: Format) -> Bool {
+  drawn.side.units * 254 >= format.smallest_square * 720_000 and is_large_type(drawn.label, format)
+}
+
+spec fn is_large_clue(drawn: DrawnClue, format: Format) -> Bool {
+  is_large_type(drawn.heading, format) and every line in drawn.lines { is_large_type(line, format) }
+}
+
+spec fn has_words_of(letterings: [Lettering], lines: [Line]) -> Bool {
+  letterings.size == lines.size
+    and every index, line in lines { letterings[index].text == line.text }
+}
+
+pub fn Drawing.new(format: Format, page: Page) -> Drawing {
+  // No type or square is drawn below the minimum, even by rounding.
+  claim every line in result.lines { is_large_type(line, format) }
+  claim every clue in result.clues { is_large_clue(clue, format) }
+  claim every tile in result.tiles { is_large_square(tile, format) }
+  claim 0 <= 1000 * format.page().0 - result.width.units * point < point
+  claim 0 <= 1000 * format.page().1 - result.height.units * point < point
+
+  // None is left out.
+  claim result.tiles.map(drawn => drawn.tile) == page.tiles
+  claim has_words_of(result.lines, page.lines) and result.clues.size == page.clues.size
+  claim every index, set in page.clues { has_words_of(result.clues[index].lines, set.block.lines) }
+
+  Drawing {
+    width: Points.units(1000 * format.page().0 / point),
+    height: Points.units(1000 * format.page().1 / point),
+    tiles: page.tiles.map(tile => draw_tile(format, tile)),
+    lines: page.lines.map(line => letter(format, line)),
+    clues: page.clues.map(set => draw_clue(format, set)),
+  }
+}
+
+// To the nearest thousandth, which will do for a position.
+pub fn in_points(length: Int) -> Points {
+  Points.units((2000 * length + point).floor_div(2 * point))
+}
+
+// The baseline is one em below the top of the line.
+fn letter(format: Format, line: Line) -> Lettering {
+  Lettering {
+    x: in_points(line.x),
+    y: in_points(line.y + format.em(line.style)),
+    font_size: format.points(line.style),
+    is_bold: line.style.is_bold,
+    anchor: line.anchor,
+    text: line.text,
+  }
+}
+
+fn draw_tile(format: Format, tile: Tile) -> DrawnTile {
+  side = format.square(tile.extra)
+  dot = Dot {
+    x: in_points(tile.x + side * 4 / 5),
+    y: in_points(tile.y + side * 4 / 5),
+    radius: in_points(side / 10),
+  }
+
+  DrawnTile {
+    tile,
+    x: in_points(tile.x),
+    y: in_points(tile.y),
+    side: Points.units((1000 * side).ceil_div(point)),
+    dot: if tile.is_shared { dot } else { none },
+    label: tile.label.map(line => letter(format, line)),
+  }
+}
+
+fn draw_clue(format: Format, set: SetClue) -> DrawnClue {
+  DrawnClue {
+    clue: set.clue,
+    x: in_points(set.spot.x),
+    y: in_points(set.spot.y),
+    heading: set.heading.map(line => letter(format, line)),
+    lines: set.block.lines.map(line => letter(format, line)),
+  }
+}
+
+test "a square is rounded up, and the page down" {
+  // 14 mm is 39.68504 points, and 210 mm is 595.27559.
+  drawing =
+    Drawing(Format { smallest_square: 14 }, Page { tiles: [Tile { x: -1, y: 0, extra: 0 }] })
+  expect "{drawing.tiles[0].side} {drawing.width} {drawing.tiles[0].x}" == "39.686 595.275 -0.008"
+}
