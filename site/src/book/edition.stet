@@ -9,7 +9,26 @@ import ./book { Book, bind }
 pub type Verdict = printed(Int) | unfit(Puzzle, clues: List<Int>) | faulty(messages: List<Text>)
 
 // The drafts are kept, each with the title that it was given, to tell later which have changed.
-pub data Edition { book: Book, drafts: List<Draft>, verdicts: List<Verdict> }
+pub type Edition {
+  pub readonly book: Book,
+  drafts: List<Draft>,
+  pub readonly verdicts: List<Verdict>,
+}
+  // Each verdict is about its own draft, even if its plan was reused.
+  claim @verdicts.size == @drafts.size
+  claim every at, verdict in @verdicts { is_about(verdict, @drafts[at], @book.plans) }
+
+spec fn is_about(verdict: Verdict, draft: Draft, plans: [Plan]) -> Bool {
+  match verdict {
+    :printed(position) => plans.get(position) is some(it) and reads_as(draft, it.job.puzzle)
+    :unfit(read, _) => reads_as(draft, read)
+    :faulty(_) => puzzle.read(draft.title, draft.grid, draft.clues) fails _
+  }
+}
+
+spec fn reads_as(draft: Draft, expected: Puzzle) -> Bool {
+  puzzle.read(draft.title, draft.grid, draft.clues) returns read and read == expected
+}
 
 // A draft that hasn't changed since the `earlier` edition keeps its plan, so that typing in one
 // puzzle of a hundred stays quick.
@@ -18,12 +37,19 @@ pub fn publish(format: Format, title: Str, drafts: [Draft], earlier: Edition? = 
 
   // No puzzle goes missing. Each is in the book, or else there's a reason to report.
   claim result.verdicts.size == drafts.size
+  claim every at, draft in drafts {
+    result.drafts.get(at) is some(it) and it.grid == draft.grid and it.clues == draft.clues
+  }
+
   claim every verdict in result.verdicts { is_accounted_for(verdict, result.book.plans, format) }
 
   titled =
     List.filled_by(drafts.size, at => Draft { ..drafts[at], title: title_of(drafts[at], at) })
   var plans = List<Plan>(), verdicts = List<Verdict>()
-  for draft in titled {
+  for index, draft in titled {
+    invariant verdicts.size == index
+    invariant every at, verdict in verdicts { is_about(verdict, titled[at], plans) }
+
     if earlier is some(edition) and edition.plan_for(draft, format) is some(kept) {
       verdicts.push(:printed(plans.size))
       plans.push(kept)
@@ -49,6 +75,10 @@ pub fn publish(format: Format, title: Str, drafts: [Draft], earlier: Edition? = 
 }
 
 fn Edition.plan_for(self, draft: Draft, format: Format) -> Plan? {
+  claim if result is some(kept) {
+    kept.job.format == format and reads_as(draft, kept.job.puzzle)
+  }
+
   if @book.format != format { return none }
   :printed(position) = @verdicts[try @drafts.find(draft)] else return none
   @book.plans[position]
