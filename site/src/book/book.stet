@@ -110,14 +110,6 @@ fn add_puzzles(edit spreads: List<Spread>, edit listings: List<Listing>) {
   claim every spread in spreads { is_listed(spread, old listings) }
 
   for puzzle in 0..listings.size {
-    invariant (old spreads).is_prefix_of(spreads) and listings.size == old listings.size
-    invariant every at, listing in listings {
-      listing == Listing { ..(old listings)[at], page: listing.page }
-    }
-
-    invariant every done in 0..puzzle { leads_to(listings[done], done, spreads) }
-    invariant every spread in spreads { is_listed(spread, old listings) }
-
     listings[puzzle].page = 2 * spreads.size
     spreads.append(List.filled_by(listings[puzzle].parts, number => Spread.part(puzzle, number)))
   }
@@ -157,14 +149,6 @@ fn lay_out_solutions(
   var stack = Stack(format, first_page), pieces = List<Piece>()
   for position, plan in plans {
     invariant run_between(pieces, first_page, stack.page) and listings.size == plans.size
-    invariant every piece in pieces { piece.puzzle < position }
-    invariant every at, listing in listings {
-      listing == Listing { ..(old listings)[at], solution_page: listing.solution_page }
-    }
-
-    invariant every done in 0..position {
-      is_solution(pieces_of(pieces, done), plans[done], listings[done])
-    }
 
     added = if plan.job.puzzle.grid.is_solved() {
       solutions.lay_out(edit stack, format, plan.job.puzzle, position, listings[position].page)
@@ -173,7 +157,6 @@ fn lay_out_solutions(
     }
 
     listings[position].solution_page = added.first()?.page
-    prove is_solution(added, plan, listings[position])
     proof pieces_stay_apart(pieces, added, position)
     pieces.append(added)
   }

@@ -65,10 +65,8 @@ fn puzzle_page(book: Book, number: Int, puzzle: Int, part: Int) -> Page {
     page.add_heading(format, number, measure.first_to_fit(format, bold, wordings, room, 1))
   }
 
-  panes = book.panes_on(number)
-  for index, pane in panes {
+  for pane in book.panes_on(number) {
     invariant page.is_numbered(number) and page.clues == book.clues_on(number)
-    invariant every done in panes[..index] { has_pane(page.tiles, plan, part, done) }
 
     grids.add_pane(edit page, plan, part, pane)
   }
@@ -90,13 +88,7 @@ fn solutions_page(book: Book, number: Int) -> Page {
 
   var page = Page {}
   page.add_heading(book.format, number, ["Solutions"])
-  pieces = book.solutions_on(number)
-  for index, piece in pieces {
-    invariant page.is_numbered(number)
-    invariant every done in pieces[..index] { has_piece(page, book, done) }
-
-    add_piece(edit page, book, piece)
-  }
+  for piece in book.solutions_on(number) { add_piece(edit page, book, piece) }
 
   page
 }

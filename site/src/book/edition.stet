@@ -50,6 +50,9 @@ pub fn publish(format: Format, title: Str, drafts: [Draft], earlier: Edition? = 
     invariant verdicts.size == index
     invariant every at, verdict in verdicts { is_about(verdict, titled[at], plans) }
 
+    // Plans are only ever added, so an earlier verdict's position stays good.
+    invariant every verdict in verdicts { is_accounted_for(verdict, plans, format) }
+
     if earlier is some(edition) and edition.plan_for(draft, format) is some(kept) {
       verdicts.push(:printed(plans.size))
       plans.push(kept)

@@ -34,12 +34,7 @@ pub fn Front.with_contents(self, listings: [Listing]) -> List<Page> {
   claim every listing in listings { is_in_contents(result, listing) }
 
   var pages = @pages
-  for index, listing in listings {
-    invariant pages.size == @pages.size
-    invariant every done in listings[..index] { is_in_contents(pages, done) }
-
-    add_to(edit pages, @places[index], @format, listing)
-  }
+  for index, listing in listings { add_to(edit pages, @places[index], @format, listing) }
 
   pages
 }
@@ -167,7 +162,6 @@ fn entry_for(format: Format, listing: Listing) -> Block {
 
   below = [details(format, listing)]
   block.add(format, plain, below)
-  prove block.texts() == title + ["{listing.page}"] + below
   block
 }
 
@@ -196,7 +190,6 @@ fn add_entry(edit page: Page, format: Format, listing: Listing, top: Int) {
 
   block = entry_for(format, listing)
   page.add_block(block, top)
-  prove is_entry_at(page.lines, page.lines.size - 3, listing)
 
   // Dots lead the eye from the title to its page.
   title = block.lines[block.lines.size - 3]

@@ -41,7 +41,6 @@ pub fn add_pane(edit page: Page, plan: Plan, part: Int, pane: Pane) {
     tile_for(square, plan, part, pane, sharing.users_of(square), numbers.get(square))
   })
 
-  prove has_pane(tiles, plan, part, pane)
   page.tiles.append(tiles)
   add_edges(edit page.strokes, pane.area, grid.area(), pane.spot.x, pane.spot.y, plan.job.side())
 }
@@ -104,7 +103,6 @@ pub fn add_solution(edit page: Page, format: Format, grid: Grid, top: Int) {
 
   extra = furniture.growth_for_letters(format)
   tiles = grid.area().squares().map(square => solved_tile(square, format, grid, top, extra))
-  prove has_solution(tiles, format, grid, top)
   page.tiles.append(tiles)
   add_edges(edit page.strokes, grid.area(), grid.area(), 0, top, format.square(extra))
 }

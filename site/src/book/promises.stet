@@ -77,6 +77,7 @@ pub proof fn drawn_clue_can_be_answered(
       or has_open(draw(book, facing(page)), square, book.format)
   }
 
+  // The clue is in this spread's part, so its squares are shown there, and aren't shaded.
   :part(_, part) = book.spreads[page / 2] else return
   plan = book.plans[puzzle]
   prove plan.parts[part].clues.has(set)
@@ -104,7 +105,6 @@ proof fn used_square_is_open(
   plan = book.plans[puzzle]
   pane = book.panes_on(page).first_where(it => it.area.has(square)) else return
   prove is_on_page(pane, plan.job.side(), book.format) and has_pane(drawn.tiles, plan, part, pane)
-  prove any tile in drawn.tiles { is_tile_for(tile, square, plan, part, pane) }
   stays_in_span(square.row - pane.area.top, pane.area.rows(), plan.job.side())
   stays_in_span(square.column - pane.area.left, pane.area.columns(), plan.job.side())
   prove every tile in drawn.tiles {
@@ -128,8 +128,8 @@ pub proof fn contents_lead_to_the_puzzle(book: Book, puzzle: Int) {
   claim book.spreads.get(listing.page / 2) == Spread.part(puzzle, 0)
   claim if draw(book, listing.page) returns drawn { drawn.is_numbered(listing.page) }
 
+  // Every puzzle has a clue, and so it has a first part.
   plan = book.plans[puzzle]
-  prove any clue in plan.job.puzzle.clues { clue.entries.has(0) }
   prove 0 <= plan.part_of[0] < plan.parts.size
 }
 

@@ -24,13 +24,8 @@ pub fn pour(heights: [Int], frames: [Frame], gap: Size) -> List<Slot> {
 
   var slots = List<Slot>()
   for index, frame in frames {
-    invariant every done in 0..index { is_no_use(frames[done], done, slots, heights) }
-
     var y = frame.top
     while slots.size < heights.size and frame.top <= y and y + heights[slots.size] <= frame.bottom {
-      invariant every done in 0..index { is_no_use(frames[done], done, slots, heights) }
-      invariant y == frame.top or slots.last()?.frame == index
-
       height = heights[slots.size]
       slots.push(Slot { frame: index, y })
       y += height + gap

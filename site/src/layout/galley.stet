@@ -66,8 +66,6 @@ fn widest_number(clues: [Clue], format: Format, style: Style) -> Int {
 
   var widest = 0
   for clue in clues {
-    invariant 0 <= widest <= format.em(style) * 23 / 4
-
     digits = "{clue.number}"
     prove digits.size <= 4
     widest = max(widest, measure.width(format, style, digits))

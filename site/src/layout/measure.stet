@@ -69,7 +69,6 @@ pub fn wrap(format: Format, style: Style, text: Str, room: Int) -> List<Text> {
   words = text.words().list()
   var setter = Setter { is_bold: style.is_bold, limit }
   for index, word in words {
-    invariant setter.is_bold == style.is_bold and setter.limit == limit
     invariant setter.letters() == words[..index].flat_map(it => unspaced(it))
 
     setter.add_word(word)
@@ -97,7 +96,6 @@ fn Setter.add_word(edit self, word: Str) {
 
   pieces = pieces_of(word, @is_bold, @limit)
   for index, piece in pieces {
-    invariant @is_bold == old @is_bold and @limit == old @limit
     invariant @letters() == (old self).letters() + pieces[..index].flat_map(it => unspaced(it))
 
     @add_piece(piece, if index == 0 and not @line.is_empty() { " " } else { "" })
@@ -118,7 +116,6 @@ fn Setter.add(edit self, piece: Str, needed: Int) {
   proved require needed == breadth(piece, @is_bold) and @used + needed <= max(@limit, widest)
   claim @has_added(old self, piece) and @used == old @used + needed
 
-  proof utf8_chars_join(@line, piece)
   @line.add(piece)
   @used += needed
 }
@@ -147,7 +144,6 @@ fn pieces_of(word: Str, is_bold: Bool, limit: Int) -> List<Text> {
 
   var setter = Setter { is_bold, limit }
   for symbol in word.chars {
-    invariant setter.is_bold == is_bold and setter.limit == limit
     invariant setter.letters() + unspaced(_rest) == unspaced(word)
 
     setter.add_piece("{symbol}", "")
@@ -165,7 +161,6 @@ proof fn words_keep_letters(text: [u8]) {
   if start == text.size { return }
   end = text.word_end(start + 1)
   words_keep_letters(text[end..])
-  prove text == text[..start] + text[start..end] + text[end..]
   prove unspaced(text)
     == unspaced(text[..start]) + unspaced(text[start..end]) + unspaced(text[end..])
 }

@@ -180,7 +180,6 @@ pub fn Grid.entries(self) -> List<Entry> {
   var entries = List<Entry>(), number = 1
   squares = @area().squares()
   for index, square in squares {
-    invariant every entry in entries { @is_entry(entry) }
     invariant every start in squares[..index] { @has_runs_from(entries, start) }
 
     found = entries.size
@@ -201,7 +200,6 @@ fn Grid.entry_from(self, start: Square, direction: Direction, number: Int) -> En
   if @at(step(start, direction, -1)) is not :block { return none }
   squares = @run_from(start, direction)
   prove if squares.size > 1 { @is_white(squares[1].row, squares[1].column) }
-  prove if squares.size > 0 { @is_white(squares[0].row, squares[0].column) }
   if squares.size > 1 { Entry { number, direction, squares } } else { none }
 }
 

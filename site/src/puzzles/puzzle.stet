@@ -122,9 +122,7 @@ fn match_all(clues: [Listed], entries: [Entry], edit faults: List<Text>) -> List
   claim if faults.is_empty() { are_matches_of(result, clues, entries) }
 
   var matches = List<Matched>()
-  for index, listed in clues {
-    invariant if faults.is_empty() { are_matches_of(matches, clues[..index], entries) }
-
+  for listed in clues {
     name = "{listed.number} {listed.direction.label}"
     own = position_of(entries, listed.number, listed.direction) else {
       faults.push("There's a clue for {name}, but the grid has no such answer.")
@@ -136,7 +134,6 @@ fn match_all(clues: [Listed], entries: [Entry], edit faults: List<Text>) -> List
     var answer: List<Int> = [own]
     for at, link in listed.links {
       invariant are_positions(answer, entries) and answer.has(own)
-      invariant if faults.is_empty() { are_matches_of(matches, clues[..index], entries) }
       invariant if faults.is_empty() {
         every done in listed.links[..at] { includes(answer, entries, done.number, done.direction) }
       }
@@ -290,8 +287,9 @@ fn link_pointers(matches: [Matched], entries: [Entry]) -> List<Matched> {
   targets = matches.map(matched => target_of(matched, matches, entries))
   var linked: List<Matched> = matches
   for index in 0..matches.size {
-    invariant keeps_entries(linked, matches)
     invariant every matched in linked { are_positions(matched.entries, entries) }
+
+    // A leader is never a pointer, so a pointer's entries don't grow once it has been linked.
     invariant every at, matched in linked {
       if matched.leader is some(leader) {
         targets[at] is not none
