@@ -79,7 +79,11 @@ Where the brief is silent, it does this:
   time, and failing that it's cut into overlapping sections. The search looks for few spreads and few
   letters to copy, but may not find the fewest.
 - Each part has a map and names the pages that share its squares. Shared squares have a dot, and
-  those that only another part uses are shaded.
+  those that only another part uses are shaded. If the pages are too many to name, the guide gives
+  the first and the last, as in "See pages 6 to 40".
+- A clue is never split between columns or pages, and an answer that runs on is shown as one
+  rectangle of the grid. A puzzle is unfit if a clue and its rectangle don't fit on a spread beside
+  the headings and a guide.
 - A grid crosses the fold only for an answer that's wider than a page. That can be turned off.
 - Squares are raised above the minimum if their numbers would leave no room to write. With room to
   spare, squares grow up to double and clues by up to half, unless that's turned off.
@@ -89,29 +93,65 @@ Where the brief is silent, it does this:
 
 ## What's proved
 
-These hold for every input, whenever the layout finishes. `site/src/book/promises.stet` has those
-that are about pages.
+These hold for every input, whenever the layout and the drawing finish. Each says where its proof
+stops. `site/src/book/promises.stet` joins them up, page by page.
 
-- Any size of type or square that a book can describe is at least the chosen minimum. That the
-  drawing and the printout use those sizes is only tested.
-- Every clue of a puzzle that's in the book is placed on one of its pages. All of that clue's squares
-  are placed on that page or the one facing it, inside the margins. Working out a clue's squares
-  from the pasted text is only tested.
-- A puzzle is only called unfit if the arranging stage can't set one of its clues on a spread by
-  itself. That this stage finds room where there is some is only tested.
-- No solution is placed on a puzzle's spread, or on the next one.
-- Blocks that are poured into a column stay inside it, each below the one before.
+**Clues and their squares**
+
+- A puzzle's entries are the grid's runs of two or more white squares: all of them, and each whole.
+  Every entry is in the answer to some clue. Numbering the entries is only tested.
+- Every clue that's read from the text is kept, with all the squares of its own entry and of an entry
+  for each number that it links to. A pointer that's followed has the same entries as the clue that
+  it leads to. Reading the text, and choosing what a bare number or a pointer means, are only tested.
+- Every clue of a puzzle that's in the book is drawn on one of its pages. Each square of its entries
+  is drawn on that page or the one facing it, white and inside the margins.
+- A drawn clue has every character of its numbers and words, in order, and each of its lines is
+  inside the margins. That goes by the table of letters' widths, which is only tested, as are the
+  spaces between words.
+
+**Sizes**
+
+- Every font size and square that's handed to the page's SVG is at least the chosen minimum, after
+  rounding, and the SVG's box is no larger than the paper. That the view copies those figures, and
+  that the styles and the printout don't scale them, is only tested.
+
+**Page numbers and solutions**
+
+- The contents list every puzzle. After its title comes the number that's printed on its first page,
+  and then the page where its solution begins. The proof allows a title or that last line to end in
+  an ellipsis, and that the last line never does is only tested.
+- A guide is given just the parts that share a square with its own, each with the page that it's on.
+  Putting those into words is only tested, as is the heading that says "Solution on page 18".
+- Every puzzle in the book whose grid is filled in has its solution drawn, under a heading that gives
+  the puzzle's page. That's each letter in its square, or else each entry's number and letters.
+- No solution is placed on a puzzle's spread, or on the next one, and the code that draws a solution's
+  grid never runs for a puzzle's page.
+
+**Puzzles that are left out**
+
+- Each pasted puzzle is in the book, or is unfit, or couldn't be read. A layout that's reused is
+  always one of that same puzzle, for the same settings. That a sound puzzle can be read is only
+  tested.
+- A puzzle is only called unfit for clues that a spread has no room for, even alone. "Room" is a few
+  sums in `site/src/layout/room.stet` that don't call the arranging stage. They do take the size of
+  the page's body, the lines that the title and the clue were wrapped to, and how far the squares
+  were raised for their numbers. That those are right, and no more than is needed, is only tested.
 
 ## What's only tested
+
+Besides what's named above:
 
 - Reading grids, clues and collections. Links are made up and written in the forms above, and each
   clue has to come back with its words and its whole answer. Made-up lists check that a blank
   line ends a clue.
-- Reusing the layout of a puzzle that hasn't changed.
+- That the layout finishes. Whatever the dividing stage proposes is checked on every call, and if it
+  found no division for a puzzle that has room, the layout would stop with a panic.
 - Measuring text. It goes by Arial's widths, which Helvetica and Liberation Sans share, and gives
   other alphabets generous room. On a device with none of those fonts, lines may run long.
-- That nothing overlaps or runs into a margin, on generated puzzles and page sizes.
-- The contents, the guides and the solutions, which page tests read back.
+- That nothing overlaps, and that headings, guides, contents and solutions stay out of the margins,
+  on generated puzzles and page sizes.
+- The page numbers as they're worded, and the dots in shared squares. Tests follow them through
+  generated books, and through one of over a thousand of the narrowest pages.
 - That each screen fits a phone, and a window that's 1280 pixels wide.
 - Printing. `test/print.py` prints four books to PDF in Chromium, one of 238 pages, and measures
   their type and squares. They're right to within Chromium's rounding, under 0.005 pt or mm. The page
