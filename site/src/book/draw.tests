@@ -206,3 +206,9 @@ test "a linked clue and a pointer with a length are both beside the whole answer
 test "an entry that's joined by “and” needs no clue of its own" {
   expect night_watch_in(jumbo_with("33 and 52", "")) == ["33, 52 | {rembrandt} | NIGHTWATCH"]
 }
+
+test "a pointer is beside the whole answer, however its length and its direction are written" {
+  pointer = each("See 33 (2 words)", "See 33 [5]", "(See 33)", "See 33–Across", "See 33 ac.")
+  found = night_watch_in(jumbo_with("33", "52 {pointer}\n"))
+  expect found.size == 2 and found.all(clue => clue.ends_with("{rembrandt} | NIGHTWATCH"))
+}

@@ -37,6 +37,12 @@ test "a direction chooses between the two entries that have a linked number" {
     == "4, 1 Down Damp beast (3,3) = WETCOW"
 }
 
+test "a direction can be cut short after a space, but capitals there begin the clue's words" {
+  others = "Across\n1 Mouser\n3 Beast\nDown\n1 Heifer\n2 Toddler\nAcross\n"
+  expect answers("{others}4, 1 dn Damp beast")[2] == "4, 1 Down Damp beast = WETCOW"
+  expect answers("{others}4, 2 AC/DC hit")[2] == "4, 2 Down AC/DC hit = WETTOT"
+}
+
 test "a linked clue's own words can only begin with Down after a colon or a full stop" {
   others = "1 Mouser\nDown\n1 Dairy animal\n2 Toddler"
   expect faults_in(small_grid, "Across\n4, 3 Down and out\n{others}") == [
