@@ -17,7 +17,26 @@ const joiners: List<Text> = [
   ",", ", ", " , ", "/", " / ", "&", " & ", " and ", " AND ", ", and ", ", & ",
 ]
 
-const endings: List<Text> = ["", ".", " (5)", "(5)", " (2,3)", " (2, 3)", " (4-5).", ". (4–5)"]
+// Word processors and web pages use all of these for a hyphen.
+const gaps: List<Text> = [" ", "", "-", "‐", "‑", "–"]
+
+// Each has a % where the number goes.
+const pointings: List<Text> = [
+  "See %",
+  "see %",
+  "SEE %",
+  "See clue %",
+  "(See %)",
+  "[See %.]",
+  "See %\u{200b}",
+  "See \u{200e}%",
+]
+
+const endings: List<Text> = [
+  "", ".", " (5)", "(5)", " (2,3)", " (2, 3)", " (4-5).", ". (4–5)", " [5]", " (2 words)",
+  " (two words)", " (5, hyphenated)", " (1'4)", " (1.1.1.)", " (2 wds.)",
+]
+
 const stops: List<Text> = [" ", ". ", ": ", ") "]
 const clue_words: List<Text> = ["Calf (2,3)", "and out", "& 1920s", "A 2 and 4", "Downy"]
 
@@ -25,10 +44,10 @@ const clue_words: List<Text> = ["Calf (2,3)", "and out", "& 1920s", "A 2 and 4",
 const direction_words: List<Text> = ["Down and out", "ACROSS the sea", "down"]
 
 // How a number's direction is given. Each bit of `capitals` is for one letter of the word.
-type Marking = bare | letter | capital | two_letters | spelled(gap: u8, capitals: u8)
+type Marking = bare | letter | capital | two_letters | apart | spelled(gap: u8, capitals: u8)
 
 // "See", then one of the answer's earlier words, and then an ending.
-data Pointer { target: u8, marking: Marking, ending: u8 }
+data Pointer { pointing: u8, target: u8, marking: Marking, ending: u8 }
 
 // A word of the answer after the first. It's among the numbers of the clue before it, or it has a
 // pointer for its clue, or both.
@@ -66,8 +85,8 @@ fn written(word: Word, marking: Marking, may_be_bare: Bool) -> Text {
     :bare | :letter => if is_across { "a" } else { "d" }
     :capital => if is_across { "A" } else { "D" }
     :two_letters => if is_across { "ac" } else { "dn" }
-    :spelled(gap, capitals) =>
-      pick([" ", "-", ""], gap) + in_capitals(word.direction.name, capitals)
+    :apart => if is_across { " ac" } else { " dn" }
+    :spelled(gap, capitals) => pick(gaps, gap) + in_capitals(word.direction.name, capitals)
   }
 
   "{word.number}{suffix}"
@@ -88,9 +107,15 @@ fn Entered.join(edit self, step: Step) {
   }
 }
 
-// Only a linked number can have its direction as a word. The line may `wrap` at one of the spaces.
+// Only a linked number can have its direction as a word, or set apart. The line may `wrap` at one
+// of the spaces.
 fn Entered.numbers(self, wrap: u8) -> Text {
-  marking = if @links.is_empty() and @marking is :spelled(_, _) { Marking.bare } else { @marking }
+  marking = if @links.is_empty() and @marking is :spelled(_, _) | :apart {
+    Marking.bare
+  } else {
+    @marking
+  }
+
   numbers = written(@word, marking, true) + @links
   at = Int(wrap) % numbers.size
 
@@ -104,8 +129,9 @@ fn pointer_to(leader: Entered, step: Step, earlier: [Word], has_rivals: Bool) ->
   target = earlier[Int(step.pointer.target) % earlier.size]
   may_be_bare =
     not has_rivals and (target.direction == step.word.direction or step.word.number == 1)
+  number = written(target, step.pointer.marking, may_be_bare)
   text =
-    "See {written(target, step.pointer.marking, may_be_bare)}{pick(endings, step.pointer.ending)}"
+    pick(pointings, step.pointer.pointing).replace("%", number) + pick(endings, step.pointer.ending)
   clue = entered(step.word, step.marking, text, leader.letters)
   Entered { ..clue, printed: "{text.trim_suffix(".")}: {leader.text}" }
 }
