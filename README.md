@@ -48,17 +48,19 @@ setter's name or a solution with no blank line above it is printed as part of th
   whole clue, and a line that says only Across or Down is a heading.
 - **A direction** is the word Across or Down, in any capitals, straight after any number of a link,
   as in `3, 2 Down` or `3 ACROSS & 2-down`. It's printed once, with its number. Any number can have
-  `a`, `A`, `ac`, `d`, `D` or `dn` against it instead, as in `3, 2d`, and that's only printed for an
-  entry that runs the other way. If the grid has no such entry, that's a mistake to mend.
+  `a`, `A`, `ac`, `d`, `D` or `dn` against it instead, as in `3, 2d`, and in a link `ac` or `dn` can
+  follow a space. Those are only printed for an entry that runs the other way. If the grid has no
+  such entry, that's a mistake to mend.
 - **A colon or a full stop** ends the numbers. A linked clue needs one if its own words begin with
   Across or Down, as in `4, 3: Down and out`. So does a clue whose words would read as a link, such
   as `4: Down, 2 to go`. A clue with one number, such as `4 Down in the dumps`, needs none.
-- **A pointer** is a clue that says only `See 33`, perhaps with a direction, a full stop or a length
-  in round brackets, such as `(5)`, `(2,3)` or `(4-5)`. Its entry is part of 33's answer, even if 33
-  doesn't say so. It's printed as `See 33 (5):` and then the words of clue 33. It may point to any
-  entry of the answer. If it gives a direction, the grid has to have that entry. Otherwise a pointer
-  that leads to no words is printed as it is. So are other mentions of a clue, which may point to
-  another spread.
+- **A pointer** is a clue that says only `See 33`, `See clue 33` or `(See 33)`, perhaps with a
+  direction, a full stop or a length. A length is in round or square brackets, and begins with a
+  figure or counts words, as in `(2,3)`, `[5]` or `(two words)`. A pointer's entry is part of 33's
+  answer, even if 33 doesn't say so. It's printed as `See 33 (5):` and then the words of clue 33. It
+  may point to any entry of the answer. If it gives a direction, the grid has to have that entry.
+  Otherwise a pointer that leads to no words is printed as it is. So are other mentions of a clue,
+  such as `See 33, 52`, which may point to another spread.
 - **A bare number that the grid has both ways** means the entry that runs the same way as the clue
   that names it, unless that one is already in the answer. So under Across, `4, 1` means 1 Across,
   and `1, 1` goes on into 1 Down. After `See`, a clue that links to the pointer's entry comes first.

@@ -23,7 +23,6 @@ pub data ClueList { clues: List<Listed>, stray_lines: List<Text> }
 
 const digits = ascii_set("0123456789")
 const letters = ascii_set_where(symbol => symbol is 'a'..='z' | 'A'..='Z')
-const length_symbols = ascii_set("0123456789,- ")
 
 // "And" is left out, since that's how a clue's own words would begin.
 const conjunctions: List<Text> = ["&", "and", "AND"]
@@ -153,11 +152,17 @@ fn after_joiner(text: Str) -> Str? {
 fn read_linked(text: Str) -> (Reference, Str)? {
   end = text.skip(0, digits)
   number = try text[..end].to_int()
-  rest = text[end..].strip_prefix(" ") else text[end..].trim_prefix("-")
+  gap = text[end..].first_chars(1)
+  rest = if gap is " " | "-" | "‐" | "‑" | "–" { text[end + gap.size..] } else { text[end..] }
   word_end = rest.skip(0, letters)
-  if Direction.from_name(rest[..word_end].lower_ascii()) is some(direction)
-      and ends_word(rest[word_end..]) {
-    return (Reference { number, direction, is_spelled: true }, rest[word_end..])
+  (word, after) = (rest[..word_end], rest[word_end..])
+  if Direction.from_name(word.lower_ascii()) is some(direction) and ends_word(after) {
+    return (Reference { number, direction, is_spelled: true }, after)
+  }
+
+  // In capitals, these may begin the clue's words, as in "AC/DC hit".
+  if word is "ac" | "dn" and ends_number(after) {
+    return (Reference { number, direction: if word == "ac" { :across } else { :down } }, after)
   }
 
   read_reference(text, allows_space: false)
@@ -188,17 +193,23 @@ fn ends_number(rest: Str) -> Bool {
   rest.is_empty() or rest[0] is ' ' | '.' | ')' | ':' | ',' | '/' or after_joiner(rest) is not none
 }
 
-// The entry that a clue points to, if all that it says is "See 5" or "See 17-Across (4)".
+// The entry that a clue points to, if all that it says is "See 5" or "(See 17-Across) (4)".
 pub fn pointer_in(text: Str) -> Reference? {
-  lower = without_length(text).lower_ascii()
-  (reference, rest) = try read_linked(try lower.strip_prefix("see "))
-  if rest is "" | "." { reference } else { none }
+  visible = unicode.split_where(text, unicode.is_default_ignorable).join("").lower_ascii()
+  words = try without_length(visible).trim_prefix("(").trim_prefix("[").strip_prefix("see ")
+  (reference, rest) = try read_linked(words.trim_prefix("clue "))
+  if rest.bytes.all(symbol => symbol is '.' | ')' | ']') { reference } else { none }
 }
 
-// Takes a length such as "(5)", "(2,3)" or "(4-5)" off the end of a clue.
+// Takes a length such as "(2,3)", "[5]" or "(two words)" off the end of a clue.
 fn without_length(text: Str) -> Str {
-  (words, some(tail)) = text.trim_suffix(".").cut_last('(') else return text
-  length = (tail.strip_suffix(")") else return text).replace("–", "-")
-  is_length = length.skip(0, digits) > 0 and length.skip(0, length_symbols) == length.size
-  if is_length { words.trim() } else { text }
+  bare = text.trim_suffix(".")
+  (words, some(length)) =
+    bare.cut_last(if bare.ends_with("]") { '[' } else { '(' }) else return text
+  is_closed = length.ends_with(")") or length.ends_with("]")
+  if is_closed and (length.skip(0, digits) > 0 or length.contains(" words")) {
+    words.trim()
+  } else {
+    text
+  }
 }

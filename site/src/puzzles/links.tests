@@ -118,10 +118,11 @@ fn Entered.numbers(self, wrap: u8) -> Text {
 
   numbers = written(@word, marking, true) + @links
   at = Int(wrap) % numbers.size
+  if numbers[at] != ' ' { return numbers }
 
   // A line such as "4 &" is a whole clue, whose answer might be AMPERSAND.
   is_whole_clue = numbers[..at].cut(' ').1 is some("," | "/" | "&" | "and" | "AND")
-  if numbers[at] != ' ' or is_whole_clue { return numbers }
+  if is_whole_clue { return numbers }
   "{numbers[..at]}\n{numbers[at + 1..]}"
 }
 
