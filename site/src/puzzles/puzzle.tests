@@ -111,6 +111,12 @@ test "blank lines can part the clues, and a wrapped one is still joined" {
   expect answers(clues)[4] == "2 Toddler, or a small drink = TOT"
 }
 
+test "a solution straight under the last clue is a mistake, and isn't printed as its words" {
+  clues = "Across\n1 Mouser\n3 Beast\n4 Soaked\nDown\n1 Heifer\n2 Toddler\nSolution\n{small_grid}"
+  expect faults_in("...#\n.#..\n...#", clues)
+    == ["The clues have a grid among them, from “CAT#” on. A solution goes in the Grid box."]
+}
+
 test "every mistake in the clues is reported at once" {
   expect faults_in(small_grid, "Farm\nAcross\n1 Pet\n1 Tom\n2 Oops\nDown\n1,9 Heifer\n2") == [
     "“Farm” isn't a numbered clue under Across or Down.",
