@@ -1,13 +1,15 @@
+import ./made_up { clue_text, grid_text }
+
 const small_grid = "CAT#\nO#OX\nWET#"
 
 // Each clue as it's printed, with the letters in its answer's squares.
-fn answers(clue_text: Str) -> List<Text> {
-  puzzle = read("Farm", small_grid, clue_text)
+fn answers(clues: Str) -> List<Text> {
+  puzzle = read("Farm", small_grid, clues)
   puzzle.clues.map(clue => "{clue.label} {clue.text} = {puzzle.grid.spell(clue.squares)}")
 }
 
-fn faults_in(grid_text: Str, clue_text: Str) -> List<Text> {
-  _ = read("Farm", grid_text, clue_text) catch faults { return faults.messages }
+fn faults_in(squares: Str, clues: Str) -> List<Text> {
+  _ = read("Farm", squares, clues) catch faults { return faults.messages }
   []
 }
 
@@ -115,6 +117,40 @@ test "a solution straight under the last clue is a mistake, and isn't printed as
   clues = "Across\n1 Mouser\n3 Beast\n4 Soaked\nDown\n1 Heifer\n2 Toddler\nSolution\n{small_grid}"
   expect faults_in("...#\n.#..\n...#", clues)
     == ["The clues have a grid among them, from “CAT#” on. A solution goes in the Grid box."]
+}
+
+type Side = Int where 2 <= it <= 9
+data Paste { line: u8, is_spaced: Bool, is_small: Bool, block: u8, above: u8, below: u8 }
+
+test "a puzzle is never accepted with its solution among the clues, wherever that's pasted" (
+  rows: Side,
+  columns: Side,
+  is_filled: Bool,
+  paste: Paste,
+) {
+  solution = grid_text(rows, columns, (row, column) => (row + 2 * column) % 5 == 4)
+  given = if is_filled {
+    solution
+  } else {
+    solution.char_list().map(it => if it is 'A'..='Z' { "_" } else { "{it}" }).join("")
+  }
+
+  var lines = clue_text(given, 2).lines().map(line => "{line}")
+  expect faults_in(given, lines.join("\n")) == []
+
+  var pasted = solution.replace("#", ["#", ".", "■", "x"][Int(paste.block) % 4])
+  if paste.is_small { pasted = pasted.lower_ascii() }
+  if paste.is_spaced { pasted = pasted.char_list().map(it => "{it}").join(" ") }
+  around: List<Text> = ["", "\n", "Solution\n", "Set by Ada\n"]
+  pasted = around[Int(paste.above) % 4] + pasted + around[Int(paste.below) % 4]
+  lines.insert(Int(paste.line) % (lines.size + 1), pasted.trim_suffix("\n"))
+  expect faults_in(given, lines.join("\n")) != []
+}
+
+test "wrapped lines are only taken for a grid if they have its size" {
+  clues = "Across\n1 Mouser\n3 Beast\n4 Soaked\nDown\n1 Heifer\n2 One\nthat\nwill\n"
+  expect answers("{clues}crawl")[4] == "2 One that will crawl = TOT"
+  expect answers(clues)[4] == "2 One that will = TOT"
 }
 
 test "every mistake in the clues is reported at once" {
