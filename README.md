@@ -38,7 +38,8 @@ several letters aren't supported.
 
 A blank line ends a clue. After one, a line that's neither a heading nor a numbered clue is a mistake
 to mend. **Text directly under a clue joins it,** since that's how a long clue is wrapped. So a
-setter's name or a solution with no blank line above it is printed as part of the clue.
+setter's name or a list of answers with no blank line above it is printed as part of the clue. Lines
+that would make a grid of the puzzle's size are a mistake, since they may be its solution.
 
 ### Answers that run on
 

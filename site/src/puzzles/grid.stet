@@ -133,6 +133,24 @@ fn cell_for(symbol: Char, dot: Cell) -> Cell? {
   none
 }
 
+// The first of any lines of the text that would make a grid of this one's size. One line alone may
+// be just a word.
+pub fn Grid.find_lookalike(self, text: Str) -> Text? {
+  if @cells.size < 2 { return none }
+  lines = unicode.nfc(text).lines().map(symbols_of)
+  var rows = 0
+  for index, line in lines {
+    is_row =
+      line.size == @cells[0].size and line.all(symbol => cell_for(symbol, :blank) is not none)
+    rows = if is_row { rows + 1 } else { 0 }
+    if rows == @cells.size {
+      return lines[index + 1 - rows].map(symbol => "{symbol}").join("")
+    }
+  }
+
+  none
+}
+
 pub fn Grid.area(self) -> Area {
   Area { top: 0, left: 0, bottom: @cells.size, right: @cells.first()?.size else 0 }
 }

@@ -100,6 +100,14 @@ pub fn read(title: Str, grid_text: Str, clue_text: Str) -> Puzzle {
 
   list = clue_list.read(clue_text)
   var faults = list.stray_lines.map(line => "“{line}” isn't a numbered clue under Across or Down.")
+
+  // Straight under a clue, a solution would be printed as its words, facing the puzzle.
+  if faults.is_empty() and cells.find_lookalike(clue_text) is some(row) {
+    faults.push(
+      "The clues have a grid among them, from “{row}” on. A solution goes in the Grid box."
+    )
+  }
+
   matches = match_all(list.clues, entries, edit faults)
   faults.append(missing_clues(matches, entries))
   if not faults.is_empty() { fail Faults { messages: faults } }
