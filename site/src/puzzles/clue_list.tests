@@ -22,6 +22,12 @@ test "a clue that's broken over lines is joined" {
     == ["1 Across: Dance of the 1920s, for flappers", "2 Across: Toddler"]
 }
 
+test "a clue's last word can be “down” or “across”, on a line by itself" {
+  expect summary("Across\n1 Sit\ndown\nDown\n1 It lows as it lies\ndown.\n2 Get\nacross")
+    == ["1 Across: Sit down", "1 Down: It lows as it lies down.", "2 Down: Get across"]
+  expect summary("across\n1 Pet\ndown\n\n1 Heifer") == ["1 Across: Pet", "1 Down: Heifer"]
+}
+
 test "a line that belongs to no clue is kept to report" {
   expect read("By Ada\n1 Pet\nDown\nAll are animals\n2 Yoke").stray_lines
     == ["By Ada", "1 Pet", "All are animals"]
