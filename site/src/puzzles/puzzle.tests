@@ -153,6 +153,29 @@ test "wrapped lines are only taken for a grid if they have its size" {
   expect answers(clues)[4] == "2 One that will = TOT"
 }
 
+const wrapped_words: List<Text> = ["it", "down", "across", "down.", "across?", "(down)", "clues"]
+data Wrapped { word: u8, starts_line: Bool }
+
+// A heading in small letters would look the same, so some of these are left to the editor to mend.
+test "however its clues are wrapped, a puzzle that's accepted has all of their words" (
+  drawn: List<Wrapped>,
+  clue: u8,
+) {
+  var clues: List<Text> = ["1 Pet", "3 Steer", "4 Damp", "1 Heifer", "2 Toddler"]
+  for it in drawn {
+    space = if it.starts_line { "\n" } else { " " }
+    clues[Int(clue) % 5].add(space + wrapped_words[Int(it.word) % wrapped_words.size])
+  }
+
+  text = "Across\n{clues[..3].join("\n")}\nDown\n{clues[3..].join("\n")}"
+  made = read("Farm", small_grid, text) catch _ {
+    expect Int(clue) % 5 is 0 | 1 | 3
+    return
+  }
+
+  expect made.clues.map(it => "{it.label} {it.text}") == clues.map(it => it.replace("\n", " "))
+}
+
 test "every mistake in the clues is reported at once" {
   expect faults_in(small_grid, "Farm\nAcross\n1 Pet\n1 Tom\n2 Oops\nDown\n1,9 Heifer\n2") == [
     "“Farm” isn't a numbered clue under Across or Down.",
