@@ -41,12 +41,15 @@ to mend. **Text directly under a clue joins it,** since that's how a long clue i
 setter's name or a list of answers with no blank line above it is printed as part of the clue. Lines
 that would make a grid of the puzzle's size are a mistake, since they may be its solution.
 
+A line that says only Across or Down is a heading. In small letters and straight under a clue, it's one
+of the clue's words instead, unless it changes the direction and a numbered clue comes next.
+
 ### Answers that run on
 
 - **A link** is several numbers at the start of a clue, joined by a comma, `/`, `&` or `and`, as in
   `33, 52`, `33 & 52` or `1, 2, and 3`. `AND` joins too, but `And` begins the clue's words. The later
   entries need no clues of their own. The numbers can be wrapped, though a line such as `4 &` is a
-  whole clue, and a line that says only Across or Down is a heading.
+  whole clue, and a heading is never one of them.
 - **A direction** is the word Across or Down, in any capitals, straight after any number of a link,
   as in `3, 2 Down` or `3 ACROSS & 2-down`. It's printed once, with its number. Any number can have
   `a`, `A`, `ac`, `d`, `D` or `dn` against it instead, as in `3, 2d`, and in a link `ac` or `dn` can

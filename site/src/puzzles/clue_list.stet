@@ -39,10 +39,12 @@ pub fn read(text: Str) -> ClueList {
   var list = ClueList { clues: [], stray_lines: [] }
   var heading: Direction? = none
   var can_continue = false
-  for line in lines_of(text) {
+  lines = lines_of(text)
+  for index, line in lines {
     if looks_blank(line) {
       can_continue = false
-    } else if heading_of(line) is some(direction) {
+    } else if heading_of(line) is some(direction)
+        and not (can_continue and is_wrapped_word(line, heading, lines[index + 1..])) {
       (heading, can_continue) = (direction, false)
     } else if read_clue(line, heading) is some(clue) {
       list.clues.push(clue)
@@ -58,6 +60,13 @@ pub fn read(text: Str) -> ClueList {
   }
 
   list
+}
+
+// Under a clue, "down" in small letters is one of its words, unless it begins the other list.
+fn is_wrapped_word(line: Str, heading: Direction?, below: [Text]) -> Bool {
+  if line != line.lower_ascii() { return false }
+  next = below.first_where(it => not looks_blank(it)) else return true
+  heading_of(line) == heading or read_clue(next, heading_of(line)) is none
 }
 
 // The lines with their spaces tidied, and with all the numbers of each link on one of them.

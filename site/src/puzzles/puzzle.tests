@@ -156,20 +156,20 @@ test "wrapped lines are only taken for a grid if they have its size" {
 const wrapped_words: List<Text> = ["it", "down", "across", "down.", "across?", "(down)", "clues"]
 data Wrapped { word: u8, starts_line: Bool }
 
-// A heading in small letters would look the same, so some of these are left to the editor to mend.
+// In the middle of a list, the other direction reads as a heading, which leaves mistakes to mend.
 test "however its clues are wrapped, a puzzle that's accepted has all of their words" (
   drawn: List<Wrapped>,
   clue: u8,
 ) {
-  var clues: List<Text> = ["1 Pet", "3 Steer", "4 Damp", "1 Heifer", "2 Toddler"]
+  var clues: List<Text> = ["1 Pet", "3 Damp", "1 Heifer", "2 Toddler"]
   for it in drawn {
     space = if it.starts_line { "\n" } else { " " }
-    clues[Int(clue) % 5].add(space + wrapped_words[Int(it.word) % wrapped_words.size])
+    clues[Int(clue) % 4].add(space + wrapped_words[Int(it.word) % wrapped_words.size])
   }
 
-  text = "Across\n{clues[..3].join("\n")}\nDown\n{clues[3..].join("\n")}"
-  made = read("Farm", small_grid, text) catch _ {
-    expect Int(clue) % 5 is 0 | 1 | 3
+  text = "Across\n{clues[..2].join("\n")}\nDown\n{clues[2..].join("\n")}"
+  made = read("Farm", "CAT\nO#O\nWET", text) catch _ {
+    expect Int(clue) % 4 is 0 | 2
     return
   }
 
