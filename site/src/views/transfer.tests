@@ -63,3 +63,22 @@ test "undoing the removal of all keeps a puzzle that was added since" {
   expect tab.texts(css(".pick b"))
     == ["Warming Up", "Tea Break", "The Long Way Round", "Sunday Jumbo", "New"]
 }
+
+test "a saved file brings back a puzzle whose own lines look like a title or a heading" {
+  (grid, clues) = each(
+    ("EMMA", "Across\n1 Novel with a name for its\ntitle: by Austen"),
+    ("SEED\n####\nDOWN", "1a Pip\n2a Fluff"),
+  )
+  tab = open_editor()
+  tab.type("Grid", grid)
+  tab.type("Clues", clues)
+  tab.click("Save as a text file")
+  tab.click("Remove all")
+
+  saved = tab.downloads()[0]
+  tab.add_file(saved.name, "text/plain", saved.body)
+  tab.click("Paste or open many")
+  tab.drop_files(css(".drop-zone"), ["puzzles.txt"])
+  tab.click("Add 4 puzzles")
+  expect (tab.value("Grid"), tab.value("Clues")) == (grid, clues)
+}
