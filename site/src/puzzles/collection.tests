@@ -29,3 +29,24 @@ test "what's written is read back the same" {
   ]
   expect read(write(drafts)) == drafts
 }
+
+const typed_lines: List<Text> = [
+  "CAT#", "DOWN", "1AB", "Across", "1 Pet", "2d Tot", "By Ada", "", "  set in", "Title: Emma",
+  "title:", "Grid: AB", "Clues: 1 Pet",
+]
+
+fn typed(drawn: [u8]) -> Text {
+  drawn.map(it => typed_lines[Int(it) % typed_lines.size]).join("\n").trim()
+}
+
+test "whatever is typed in each box is read back in that box" (
+  drawn: List<(u8, List<u8>, List<u8>)>,
+) {
+  drafts = drawn.map(((title, grid, clues)) => Draft {
+    title: typed([title]),
+    grid: typed(grid),
+    clues: typed(clues),
+  })
+
+  expect read(write(drafts)) == drafts
+}
