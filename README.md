@@ -11,7 +11,8 @@ written in Stet, whose pages are experimental, and it has only been tried in Chr
 It opens on four sample puzzles.
 
 1. **Puzzles.** Paste each grid and its clues, or a whole collection at once. Mistakes are listed as
-   you type. "Save as a text file" keeps the puzzles, but not the settings.
+   you type. "Save as a text file" keeps the puzzles, but not the settings. If a puzzle's lines
+   would be misread in the file, each is written after `Grid:` or `Clues:`.
 2. **Settings.** Choose the page size, the smallest type and the smallest square.
 3. **Fitting** shows what each stage found: how many lines the clues take, which arrangements were
    tried, and how the puzzle was divided. An unfit puzzle says why, and offers changes that would

@@ -9,6 +9,9 @@ pub data Draft { title: Text = "", grid: Text = "", clues: Text = "" }
 
 pub Draft is Json
 
+const grid_label = "Grid:"
+const clues_label = "Clues:"
+
 pub fn read(text: Str) -> List<Draft> {
   var lines = (text.strip_prefix("\u{feff}") else text).lines()
   var drafts = List<Draft>()
@@ -29,6 +32,8 @@ fn title_in(line: Str) -> Str? {
 // The clues begin at the first numbered line, or at the heading just above it. No earlier line is
 // taken for a heading, since a row of a grid can spell ACROSS or DOWN.
 fn draft_of(title: Str, lines: [Str]) -> Draft {
+  if labeled_draft(title, lines) is some(draft) { return draft }
+
   var start = lines.find_where(is_numbered) else lines.size
   if lines[..start].find_last_where(line => not line.is_blank()) is some(above)
       and clue_list.heading_of(lines[above]) is not none {
@@ -40,8 +45,22 @@ fn draft_of(title: Str, lines: [Str]) -> Draft {
 
 fn is_numbered(line: Str) -> Bool { line.trim().bytes.first()?.is_digit() else false }
 
-pub fn write(drafts: [Draft]) -> Text {
-  drafts
-    .map(draft => "Title: {draft.title}\n\n{draft.grid.trim()}\n\n{draft.clues.trim()}\n")
-    .join("\n")
+// A puzzle whose every line says which box it's from.
+fn labeled_draft(title: Str, lines: [Str]) -> Draft? {
+  grid = lines.filter_map(line => line.strip_prefix(grid_label)?.trim_prefix(" "))
+  clues = lines.filter_map(line => line.strip_prefix(clues_label)?.trim_prefix(" "))
+  if grid.size + clues.size < lines.count(line => not line.is_blank()) { return none }
+  Draft { title, grid: grid.join("\n"), clues: clues.join("\n") }
 }
+
+pub fn write(drafts: [Draft]) -> Text { drafts.map(text_of).join("\n") }
+
+// The lines only get labels if they would be misread, as a clue's "title: Emma" would.
+fn text_of(draft: Draft) -> Text {
+  (grid, clues) = (draft.grid.trim(), draft.clues.trim())
+  plain = "Title: {draft.title}\n\n{grid}\n\n{clues}\n"
+  if read(plain) is [back] and back.grid == grid and back.clues == clues { return plain }
+  "Title: {draft.title}\n\n{labeled(grid_label, grid)}\n{labeled(clues_label, clues)}"
+}
+
+fn labeled(label: Str, text: Str) -> Text { text.lines().map(line => "{label} {line}\n").join("") }
