@@ -82,3 +82,16 @@ test "a saved file brings back a puzzle whose own lines look like a title or a h
   tab.click("Add 4 puzzles")
   expect (tab.value("Grid"), tab.value("Clues")) == (grid, clues)
 }
+
+test "a collection can be indented with no-break spaces, and a title of them is no title" {
+  tab = open_editor()
+  tab.click("Paste or open many")
+  tab.type(
+    "Collection",
+    "Title: Hi\nHI\nAcross\n\u{a0}1 Hello\n\n\u{feff}Title: On\nON\n1a Not off",
+  )
+  tab.click("Add 2 puzzles")
+  expect tab.texts(css(".pick .status"))[4..] == ["One spread", "One spread"]
+  tab.type("Title", "\u{a0}")
+  expect tab.texts(css(".pick b"))[4..] == ["Puzzle 5", "On"]
+}
