@@ -40,3 +40,30 @@ test "reusing an earlier edition's plans changes nothing" (
   drafts = after.map(draft_for)
   expect publish(format, "", drafts, earlier: earlier) == publish(format, "", drafts)
 }
+
+const unseen: List<Text> = [
+  "",
+  " ",
+  "\t",
+  "\u{a0}",
+  "\u{2003}",
+  "\u{200b}",
+  "\u{200e} ",
+  "\u{feff}",
+]
+
+test "what can't be seen at the start of a line makes no difference to the book" (drawn: List<u8>) {
+  farm =
+    "CAT#\nO#OX\nWET#\n\nAcross\n\n1 Mouser\n3\n& 2 Calf\n4 Soaked\nDown\n1 Dairy\nanimal\n2 See 3"
+  clean = "\nTitle: Farm\n{farm}\n\nTitle:\n{farm}"
+  var lines = clean.lines().map(line => "{line}")
+  for at, choice in drawn {
+    lines[at % lines.size] = unseen[Int(choice) % unseen.size] + lines[at % lines.size]
+  }
+
+  blank = unseen[drawn.size % unseen.size]
+  pasted = collection.read(lines.join("\n").replace("Title:\n", "Title:{blank}\n"))
+  made = publish(Format {}, blank, pasted)
+  expect made.verdicts == [:printed(0), :printed(1)]
+  expect made.book == publish(Format {}, "", collection.read(clean)).book
+}
