@@ -3,6 +3,7 @@ import ../layout/format { Format }
 import ../layout/plan { Plan, have_no_room, misfits, plan }
 import ../puzzles/collection { Draft }
 import ../puzzles/puzzle { Puzzle }
+import ../puzzles/unseen { looks_blank }
 import ./book { Book, bind }
 
 // A draft that's `printed` has this position among the book's plans.
@@ -73,7 +74,7 @@ pub fn publish(format: Format, title: Str, drafts: [Draft], earlier: Edition? = 
     plans.push(planned)
   }
 
-  book = bind(format, if title.is_blank() { "Crosswords" } else { title }, plans)
+  book = bind(format, if looks_blank(title) { "Crosswords" } else { title }, plans)
   Edition { book, drafts: titled, verdicts }
 }
 
@@ -98,5 +99,5 @@ spec fn is_accounted_for(verdict: Verdict, plans: [Plan], format: Format) -> Boo
 }
 
 pub fn title_of(draft: Draft, position: Int) -> Text {
-  if draft.title.is_blank() { "Puzzle {position + 1}" } else { draft.title.trim() }
+  if looks_blank(draft.title) { "Puzzle {position + 1}" } else { draft.title.trim() }
 }

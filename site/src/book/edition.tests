@@ -41,7 +41,7 @@ test "reusing an earlier edition's plans changes nothing" (
   expect publish(format, "", drafts, earlier: earlier) == publish(format, "", drafts)
 }
 
-const unseen: List<Text> = [
+const spaces: List<Text> = [
   "",
   " ",
   "\t",
@@ -58,10 +58,10 @@ test "what can't be seen at the start of a line makes no difference to the book"
   clean = "\nTitle: Farm\n{farm}\n\nTitle:\n{farm}"
   var lines = clean.lines().map(line => "{line}")
   for at, choice in drawn {
-    lines[at % lines.size] = unseen[Int(choice) % unseen.size] + lines[at % lines.size]
+    lines[at % lines.size] = spaces[Int(choice) % spaces.size] + lines[at % lines.size]
   }
 
-  blank = unseen[drawn.size % unseen.size]
+  blank = spaces[drawn.size % spaces.size]
   pasted = collection.read(lines.join("\n").replace("Title:\n", "Title:{blank}\n"))
   made = publish(Format {}, blank, pasted)
   expect made.verdicts == [:printed(0), :printed(1)]

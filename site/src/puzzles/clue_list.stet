@@ -1,6 +1,7 @@
 // Reads a pasted list of clues, before it's matched with a grid.
 import unicode
 import ./grid { Direction }
+import ./unseen
 
 // An entry's number as a clue gives it. Only the first of a clue's is sure to have a direction.
 // A linked number `is_spelled` if its direction was written as a word.
@@ -41,7 +42,7 @@ pub fn read(text: Str) -> ClueList {
   var can_continue = false
   lines = lines_of(text)
   for index, line in lines {
-    if looks_blank(line) {
+    if line.is_empty() {
       can_continue = false
     } else if heading_of(line) is some(direction)
         and not (can_continue and is_wrapped_word(line, heading, lines[index + 1..])) {
@@ -65,7 +66,7 @@ pub fn read(text: Str) -> ClueList {
 // Under a clue, "down" in small letters is one of its words, unless it begins the other list.
 fn is_wrapped_word(line: Str, heading: Direction?, below: [Text]) -> Bool {
   if line != line.lower_ascii() { return false }
-  next = below.first_where(it => not looks_blank(it)) else return true
+  next = below.first_where(it => not it.is_empty()) else return true
   heading_of(line) == heading or read_clue(next, heading_of(line)) is none
 }
 
@@ -73,7 +74,7 @@ fn is_wrapped_word(line: Str, heading: Direction?, below: [Text]) -> Bool {
 fn lines_of(text: Str) -> List<Text> {
   var lines = List<Text>()
   for raw_line in unicode.nfc(text).lines() {
-    line = unicode.words(raw_line).join(" ")
+    line = unicode.words(unseen.skip(raw_line)).join(" ")
     if lines.last() is some(above) and continues_link(above, line) {
       lines[lines.size - 1].add(" {line}")
     } else {
@@ -96,13 +97,6 @@ fn continues_link(above: Str, line: Str) -> Bool {
 fn links_in(line: Str) -> List<Reference> {
   (_, rest) = read_linked(line) else return []
   read_links(rest).0
-}
-
-// A blank line that's copied from a web page may hold a zero-width space.
-fn looks_blank(line: Str) -> Bool {
-  unicode
-    .trim_where(line, symbol => symbol == ' ' or unicode.is_default_ignorable(symbol))
-    .is_empty()
 }
 
 // Reads "Across", "DOWN:", "<ACROSS>", "Clues down" and the like.

@@ -3,6 +3,7 @@
 import json { Json }
 import unicode
 import ./clue_list
+import ./unseen { looks_blank }
 
 // A puzzle as the editor typed it, mistakes and all.
 pub data Draft { title: Text = "", grid: Text = "", clues: Text = "" }
@@ -13,19 +14,19 @@ const grid_label = "Grid:"
 const clues_label = "Clues:"
 
 pub fn read(text: Str) -> List<Draft> {
-  var lines = (text.strip_prefix("\u{feff}") else text).lines()
+  var lines = text.trim_prefix("\u{feff}").lines()
   var drafts = List<Draft>()
   while lines.find_last_where(line => title_in(line) is not none) is some(start) {
     drafts.push(draft_of(title_in(lines[start]) else "", lines[start + 1..]))
     lines.truncate(start)
   }
 
-  if lines.any(line => not line.is_blank()) { drafts.push(draft_of("", lines)) }
+  if lines.any(line => not looks_blank(line)) { drafts.push(draft_of("", lines)) }
   drafts.reversed()
 }
 
 fn title_in(line: Str) -> Str? {
-  (label, some(title)) = line.cut(':') else return none
+  (label, some(title)) = unseen.skip(line).cut(':') else return none
   if label.trim().equals_no_case_ascii("title") { unicode.trim(title) } else { none }
 }
 
@@ -35,7 +36,7 @@ fn draft_of(title: Str, lines: [Str]) -> Draft {
   if labeled_draft(title, lines) is some(draft) { return draft }
 
   var start = lines.find_where(is_numbered) else lines.size
-  if lines[..start].find_last_where(line => not line.is_blank()) is some(above)
+  if lines[..start].find_last_where(line => not looks_blank(line)) is some(above)
       and clue_list.heading_of(lines[above]) is not none {
     start = above
   }
@@ -43,13 +44,13 @@ fn draft_of(title: Str, lines: [Str]) -> Draft {
   Draft { title, grid: lines[..start].join("\n").trim(), clues: lines[start..].join("\n").trim() }
 }
 
-fn is_numbered(line: Str) -> Bool { line.trim().bytes.first()?.is_digit() else false }
+fn is_numbered(line: Str) -> Bool { unseen.skip(line).bytes.first()?.is_digit() else false }
 
 // A puzzle whose every line says which box it's from.
 fn labeled_draft(title: Str, lines: [Str]) -> Draft? {
   grid = lines.filter_map(line => line.strip_prefix(grid_label)?.trim_prefix(" "))
   clues = lines.filter_map(line => line.strip_prefix(clues_label)?.trim_prefix(" "))
-  if grid.size + clues.size < lines.count(line => not line.is_blank()) { return none }
+  if grid.size + clues.size < lines.count(line => not looks_blank(line)) { return none }
   Draft { title, grid: grid.join("\n"), clues: clues.join("\n") }
 }
 
