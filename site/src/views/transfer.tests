@@ -29,6 +29,16 @@ test "canceling adds nothing" {
   expect tab.count(css(".pick")) == 4
 }
 
+test "Escape doesn't throw away what was pasted" {
+  tab = open_editor()
+  tab.click("Paste or open many")
+  tab.type("Collection", two_puzzles)
+  tab.press("escape")
+  expect tab.count(css("dialog")) == 0
+  tab.click("Paste or open many")
+  expect tab.value("Collection") == two_puzzles
+}
+
 test "a saved file brings back the same book" {
   tab = open_editor()
   before = tab.texts(css(".pick"))
