@@ -39,6 +39,29 @@ test "Escape doesn't throw away what was pasted" {
   expect tab.value("Collection") == two_puzzles
 }
 
+type Leaving = escape | other_screen | reload | cancel | add
+
+test "what was pasted is kept until it's added or canceled, however the dialog is left" {
+  tab = open_editor()
+  tab.click("Paste or open many")
+  tab.type("Collection", two_puzzles)
+  leaving = Leaving.all[each(0..5)]
+  match leaving {
+    :escape => tab.press("escape")
+    :other_screen => {
+      tab.press("escape")
+      tab.click("Book")
+    }
+    :reload => tab.reload()
+    :cancel => tab.click("Cancel")
+    :add => tab.click("Add 2 puzzles")
+  }
+
+  tab.click("Puzzles")
+  tab.click("Paste or open many")
+  expect tab.value("Collection") == if leaving is :cancel | :add { "" } else { two_puzzles }
+}
+
 test "a saved file brings back the same book" {
   tab = open_editor()
   before = tab.texts(css(".pick"))
