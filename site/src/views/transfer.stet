@@ -1,6 +1,7 @@
 // Brings a whole collection in, from the clipboard or from files, and saves it as one text file.
 import browser
 import icons { Icon }
+import storage
 import uploads
 import widgets/dialog
 import ../desk
@@ -20,6 +21,9 @@ const example = """
   1 Dairy animal
   2 Toddler
   """
+
+// What's in the dialog stays with this tab until it's added or canceled.
+live pasted = storage.slot("pasted-collection", "", area: :session)
 
 pub view CollectionButtons() {
   var is_importing = false
@@ -43,11 +47,9 @@ pub view CollectionButtons() {
   if @is_importing { <Import on.close={@is_importing = false}/> }
 }
 
-// A click outside doesn't close it, since that would throw away what was pasted.
 view Import(on.close) {
-  var text = ""
   var unreadable: List<Text> = []
-  live drafts = collection.read(@text)
+  live drafts = collection.read(@pasted.value)
 
   action open(files: List<File>) {
     queue if running
@@ -55,8 +57,7 @@ view Import(on.close) {
     @unreadable = []
     for file in files {
       match await Files.read_text(file) {
-        some(contents) =>
-          @text = collection.write(collection.read(@text) + collection.read(contents))
+        some(contents) => @pasted.set(collection.write(@drafts + collection.read(contents)))
         none => @unreadable.push(file.name)
       }
     }
@@ -64,6 +65,11 @@ view Import(on.close) {
 
   fn add() {
     navigation.choose(desk.add_all(@drafts) else return)
+    finish()
+  }
+
+  fn finish() {
+    @pasted.set("")
     on.close()
   }
 
@@ -79,7 +85,8 @@ view Import(on.close) {
             spellcheck="false"
             autofocus
             placeholder={example}
-            value={edit @text}
+            value={@pasted.value}
+            on.input={@pasted.set(value)}
           ></textarea>
         </label>
       </uploads.DropZone>
@@ -90,7 +97,7 @@ view Import(on.close) {
         <uploads.FileButton accept=".txt,text/plain" on.files={open(value)}>
           "Open text files"
         </uploads.FileButton>
-        <button type="button" class="end" on.click={on.close()}>"Cancel"</button>
+        <button type="button" class="end" on.click={finish()}>"Cancel"</button>
         <button class="primary" disabled={@drafts.is_empty()}>
           "Add {@drafts.size.with_noun("puzzle", "puzzles")}"
         </button>
