@@ -116,3 +116,18 @@ test "a saved project that can't be read gives way to the samples" {
   tab.reload()
   expect tab.value("Smallest type") == "18" and tab.is_visible("Sunday Jumbo, part 1 of 2")
 }
+
+test "work is saved where it outlasts a crash, and carries on from what was saved elsewhere" {
+  tab = open_tab("/")
+  tab.store(
+    :local,
+    "large-print",
+    `{"title": "Mine", "format": {}, "items": [{"id": 1, "draft": {"title": "Old"}}], "next_id": 2}`,
+  )
+  tab.reload()
+  tab.type("Book title", "Still mine")
+  expect tab.stored(:unsent, "large-print")?.contains("Still mine") else false
+  tab.reload()
+  tab.click("Puzzles")
+  expect tab.value("Book title") == "Still mine" and tab.texts(css(".pick b")) == ["Old"]
+}
