@@ -7,7 +7,10 @@ import ./layout/format { Format }
 import ./project { Field, Project, with_samples }
 import ./puzzles/collection { Draft }
 
-live saved = storage.slot("large-print", with_samples())
+// Only the :unsent area outlasts a crash. Until there's a project there, one that an older version of
+// the page left in :local stands in.
+live older = storage.slot("large-print", with_samples())
+live saved = storage.slot("large-print", @older.value, area: :unsent)
 
 pub live title = @saved.value.title
 pub live format = @saved.value.format
