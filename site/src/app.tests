@@ -131,3 +131,16 @@ test "work is saved where it outlasts a crash, and carries on from what was save
   tab.click("Puzzles")
   expect tab.value("Book title") == "Still mine" and tab.texts(css(".pick b")) == ["Old"]
 }
+
+test "the editor is told if her saved work couldn't be read, in either place, and only then" {
+  tab = open_tab("/")
+  notice = "The work that's saved in this browser couldn't be read, so this isn't it."
+  expect not tab.is_visible(notice)
+  is_older = each(true, false)
+  tab.store(if is_older { :local } else { :unsent }, "large-print", `{"title": "Mi`)
+  tab.reload()
+  expect tab.is_visible(notice)
+  tab.type("Book title", "Afresh")
+  tab.reload()
+  expect not tab.is_visible(notice)
+}
