@@ -12,6 +12,12 @@ import ./puzzles/collection { Draft }
 live older = storage.slot("large-print", with_samples())
 live saved = storage.slot("large-print", @older.value, area: :unsent)
 
+task report_unreadable {
+  run while @saved.is_unreadable or (@saved.found is none and @older.is_unreadable)
+
+  toasts.show("The work that's saved in this browser couldn't be read, so this isn't it.", kind: :error, duration: 0s)
+}
+
 pub live title = @saved.value.title
 pub live format = @saved.value.format
 pub live items = @saved.value.items
