@@ -69,3 +69,20 @@ test "both parts of a repeated grid have a dot in the four squares that they sha
   expect tab.count(css(".tile circle")) == 4
   expect tab.texts(css(".tile:has(circle) text")) == ["13", "14"]
 }
+
+test "the keyboard can light a clue's squares too" {
+  tab = open_tab("/")
+  tab.click("Open at page 4")
+  tab.focus("Next spread")
+  var presses = 0
+  while tab.count(css(".lit")) == 0 and presses < 5 {
+    tab.press("tab")
+    presses += 1
+  }
+
+  expect tab.count(css(".lit")) == 7 and tab.texts(css(".lit text")) == ["1", "2", "3", "4"]
+  tab.press("tab")
+  expect tab.texts(css(".lit text")) == ["5"]
+  tab.focus("Next spread")
+  expect tab.count(css(".lit")) == 0
+}
