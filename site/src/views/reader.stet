@@ -39,7 +39,7 @@ pub view Reader(book: Book) {
         <span>{describe(book, @spread)}</span>
       </p>
       if book.spreads[@spread] is :part(_, _) {
-        <p class="muted end wide-only">"Point at a clue to see its squares"</p>
+        <p class="muted end wide-only">"Point or Tab to a clue to see its squares"</p>
       }
     </div>
     <LeftOut/>

@@ -28,6 +28,7 @@ line.dotted { stroke-width: 1.5; stroke-dasharray: 0 6; stroke-linecap: round }
 
 @media screen {
   .clue { pointer-events: bounding-box }
-  .clue:hover text { fill: #1550b4 }
+  .clue:focus:not(:focus-visible) { outline: none }
+  .clue:is(:hover, :focus-visible) text { fill: #1550b4 }
   .tile.lit rect { fill: #ffd84d }
 }

@@ -6,7 +6,7 @@ import ../book/drawing { Drawing, DrawnTile, Lettering, Points, in_points }
 import ../book/page { side_of }
 import ../puzzles/area { Square }
 
-// `on.point` says which clue the pointer is on, and the `lit` squares are colored.
+// `on.point` says which clue has the pointer or the focus, and the `lit` squares are colored.
 pub view Sheet(book: Book, number: Int, lit: [Square] = [], on.point: Int?) {
   live page = draw(book, number)
   live drawn = Drawing(book.format, @page)
@@ -54,7 +54,7 @@ pub view Sheet(book: Book, number: Int, lit: [Square] = [], on.point: Int?) {
           if set.heading is some(line) {
             <g class="direction"><Type line={line}/></g>
           }
-          <g class="clue" on.pointerenter={on.point(set.clue)} on.pointerleave={on.point(none)}>
+          <g class="clue" tabindex="0" on.pointerenter={on.point(set.clue)} on.pointerleave={on.point(none)} on.focus={on.point(set.clue)} on.blur={on.point(none)}>
             for index, line in set.lines key index { <Type line={line}/> }
           </g>
         </g>
