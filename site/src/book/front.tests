@@ -48,3 +48,15 @@ test "the number of pages doesn't depend on the page numbers" (
   numbered = blank.map(listing => Listing { ..listing, page, solution_page: Int(page) })
   expect pages(format, "A", blank).size == pages(format, "A", numbered).size
 }
+
+// Whether a space would fit between two bold lines that are set from opposite margins.
+fn are_apart(format: Format, first: Line, second: Line) -> Bool {
+  measure.width(format, bold, "{first.text} {second.text}") <= format.body_width()
+}
+
+test "in the contents, a title doesn't run into a page number of four figures or five" {
+  (format, title) = (Format {}, "The Great Big Bumper New Year Crossword Number 12")
+  listing = Listing { title, parts: 1, page: each(1004, 10_004), solution_page: none }
+  [.., words, number, _] = pages(format, "A", [listing])[2].lines else panic("it's listed")
+  expect are_apart(format, words, number)
+}
