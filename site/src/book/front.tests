@@ -60,3 +60,20 @@ test "in the contents, a title doesn't run into a page number of four figures or
   [.., words, number, _] = pages(format, "A", [listing])[2].lines else panic("it's listed")
   expect are_apart(format, words, number)
 }
+
+type Figures = Int where 1 <= it <= 5
+
+test "any title stays apart from its page's number, in the contents and in a heading" (
+  format: Format,
+  letters: u8,
+  figures: Figures,
+) {
+  if not format.is_usable() { return }
+  (title, number) = ("i".repeat(Int(letters) + 1), 10.pow(figures - 1))
+  entry = entry_for(format, Listing { title, parts: 1, page: number, solution_page: none }).lines
+  expect are_apart(format, entry[entry.size - 3], entry[entry.size - 2])
+
+  var headed = Page {}
+  headed.add_heading(format, number, furniture.title_lines(format, title))
+  expect are_apart(format, headed.lines[0], headed.lines[1])
+}
