@@ -8,9 +8,9 @@ pub const guide_lines = 3
 // The usual space between one thing and the next.
 pub fn gap(format: Format) -> Int { format.em(plain) * 2 / 3 }
 
-// A heading shares its line with the page's number.
+// A heading shares its line with a space and the page's number, of up to five figures.
 pub fn heading_width(format: Format) -> Int {
-  format.body_width() - measure.width(format, bold, "0000")
+  format.body_width() - measure.width(format, bold, " 00000")
 }
 
 pub fn title_lines(format: Format, title: Str) -> List<Text> {
