@@ -7,15 +7,19 @@ import ./layout/format { Format }
 import ./project { Field, Project, with_samples }
 import ./puzzles/collection { Draft }
 
-// Only the :unsent area outlasts a crash. Until there's a project there, one that an older version of
-// the page left in :local stands in.
+// Only the :unsent area outlasts a crash. Until there's a project there, one that an older version
+// of the page left in :local stands in.
 live older = storage.slot("large-print", with_samples())
 live saved = storage.slot("large-print", @older.value, area: :unsent)
 
 task report_unreadable {
   run while @saved.is_unreadable or (@saved.found is none and @older.is_unreadable)
 
-  toasts.show("The work that's saved in this browser couldn't be read, so this isn't it.", kind: :error, duration: 0s)
+  toasts.show(
+    "The work that's saved in this browser couldn't be read, so this isn't it.",
+    kind: :error,
+    duration: 0s,
+  )
 }
 
 pub live title = @saved.value.title

@@ -95,6 +95,19 @@ test "an unfit puzzle says why, and a remedy brings it back" {
   expect tab.value("Smallest square") == "12"
 }
 
+test "with no remedy to offer, the page doesn't say that there's none" {
+  tab = open_editor()
+  tab.type("Grid", "A\n".repeat(50))
+  tab.type("Clues", "Down\n1 Long scream")
+  tab.type("Smallest square", "11")
+  tab.type("Page size", "Another size")
+  expect tab.texts(css(".verdict p"))
+    == ["No quick remedy was found. Try another page size, or two changes together."]
+  tab.type("Height in mm", "600")
+  tab.press("enter")
+  expect tab.texts(css(".pick .status"))[0] == "One spread"
+}
+
 test "each puzzle keeps its own text, even after a reload" {
   tab = open_editor()
   tab.type("Title", "First")

@@ -54,7 +54,14 @@ pub view Sheet(book: Book, number: Int, lit: [Square] = [], on.point: Int?) {
           if set.heading is some(line) {
             <g class="direction"><Type line={line}/></g>
           }
-          <g class="clue" tabindex="0" on.pointerenter={on.point(set.clue)} on.pointerleave={on.point(none)} on.focus={on.point(set.clue)} on.blur={on.point(none)}>
+          <g
+            class="clue"
+            tabindex="0"
+            on.pointerenter={on.point(set.clue)}
+            on.pointerleave={on.point(none)}
+            on.focus={on.point(set.clue)}
+            on.blur={on.point(none)}
+          >
             for index, line in set.lines key index { <Type line={line}/> }
           </g>
         </g>
