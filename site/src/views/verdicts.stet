@@ -50,7 +50,7 @@ pub view Unfit(puzzle: Puzzle, clues: [Int]) {
     <strong>"This puzzle is unfit, and is left out of the book."</strong>
     <Messages messages={@reasons}/>
     if @remedies.is_empty() {
-      <p>"No one change to the settings makes it fit."</p>
+      <p>"No quick remedy was found. Try another page size, or two changes together."</p>
     } else {
       <div class="row" role="group" aria-label="Changes that would make it fit">
         for remedy in @remedies key remedy.label {
