@@ -108,6 +108,13 @@ test "with no remedy to offer, the page doesn't say that there's none" {
   expect tab.texts(css(".pick .status"))[0] == "One spread"
 }
 
+test "every screen says why there's no book when the page is too small" {
+  tab = open_tab("/")
+  tab.click(each("Puzzles", "Fitting", "Book"))
+  tab.type("Smallest type", "48")
+  expect tab.has_text(css("main"), "This page is too small for 48 pt type")
+}
+
 test "each puzzle keeps its own text, even after a reload" {
   tab = open_editor()
   tab.type("Title", "First")
