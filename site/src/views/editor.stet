@@ -115,6 +115,13 @@ view Outcome(item: Item) {
     return
   }
 
+  if desk.edition is none {
+    <p class="verdict unfit">
+      "This page is too small for {desk.format.smallest_type} pt type, so puzzles can't be checked."
+    </p>
+    return
+  }
+
   verdict = desk.verdict_on(item.id) else return
 
   match verdict {
