@@ -3,7 +3,7 @@ import ../layout/format { bold }
 import ../layout/furniture
 import ../layout/measure
 import ./book { Book }
-import ./grids { has_pane, has_solution }
+import ./grids { has_just_its_number, has_pane, has_solution }
 import ./guide
 import ./page { Page, lettered_tile, notes, side_of }
 import ./solutions { Piece }
@@ -16,6 +16,12 @@ pub spec fn has_part(page: Page, book: Book, number: Int, puzzle: Int, part: Int
     and page.is_numbered(number)
     and page.clues == book.clues_on(number)
     and every pane in book.panes_on(number) { has_pane(page.tiles, plan, part, pane) }
+}
+
+// Whether the squares on a page have their numbers, and give away no letter.
+spec fn is_unsolved(page: Page, book: Book, puzzle: Int) -> Bool {
+  book.plans.get(puzzle) is some(plan)
+    and every tile in page.tiles { has_just_its_number(tile, plan.job.puzzle.grid) }
 }
 
 pub spec fn has_piece(page: Page, book: Book, piece: Piece) -> Bool {
@@ -32,7 +38,8 @@ pub fn draw(book: Book, number: Int) -> Page {
   require 1 <= number < 2 * book.spreads.size
   claim match book.spreads[number / 2] {
     :front_matter => book.front_pages.get(number - 1) == result
-    :part(puzzle, part) => has_part(result, book, number, puzzle, part)
+    :part(puzzle, part) =>
+      has_part(result, book, number, puzzle, part) and is_unsolved(result, book, puzzle)
     :divider => true
     :solutions => result.is_numbered(number)
       and every piece in book.solutions_on(number) { has_piece(result, book, piece) }
@@ -49,7 +56,7 @@ pub fn draw(book: Book, number: Int) -> Page {
 
 fn puzzle_page(book: Book, number: Int, puzzle: Int, part: Int) -> Page {
   proved require 1 <= number < 2 * book.spreads.size
-  claim has_part(result, book, number, puzzle, part)
+  claim has_part(result, book, number, puzzle, part) and is_unsolved(result, book, puzzle)
 
   // Nothing on a puzzle's page comes from the code that draws a solution.
   claim grids.add_solution never called and lettered_tile never called
@@ -67,6 +74,7 @@ fn puzzle_page(book: Book, number: Int, puzzle: Int, part: Int) -> Page {
 
   for pane in book.panes_on(number) {
     invariant page.is_numbered(number) and page.clues == book.clues_on(number)
+    invariant is_unsolved(page, book, puzzle)
 
     grids.add_pane(edit page, plan, part, pane)
   }

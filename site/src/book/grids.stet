@@ -32,8 +32,23 @@ pub spec fn has_pane(tiles: [Tile], plan: Plan, part: Int, pane: Pane) -> Bool {
   }
 }
 
+// Whether a tile has its square's number, if there is one, and nothing else in it.
+pub spec fn has_just_its_number(tile: Tile, grid: Grid) -> Bool {
+  tile.square is some(square) and is_labeled(tile, grid.numbers().get(square))
+}
+
+spec fn is_labeled(tile: Tile, number: Int?) -> Bool {
+  match number {
+    some(it) => tile.label?.text == "{it}"
+    none => tile.label is none
+  }
+}
+
 pub fn add_pane(edit page: Page, plan: Plan, part: Int, pane: Pane) {
   claim page.keeps(old page) and has_pane(page.tiles, plan, part, pane)
+  claim every tile in page.tiles {
+    (old page.tiles).has(tile) or has_just_its_number(tile, plan.job.puzzle.grid)
+  }
 
   grid = plan.job.puzzle.grid
   (sharing, numbers) = (Sharing(plan), grid.numbers())
@@ -46,6 +61,7 @@ pub fn add_pane(edit page: Page, plan: Plan, part: Int, pane: Pane) {
 }
 
 fn tile_for(square: Square, plan: Plan, part: Int, pane: Pane, users: [Int], number: Int?) -> Tile {
+  claim result.square == square and is_labeled(result, number)
   claim if users.has(part) == uses(plan, part, square) {
     is_tile_for(result, square, plan, part, pane)
   }

@@ -39,7 +39,7 @@ fn neighbors_of(book: Book, puzzle: Int, part: Int) -> List<Neighbor> {
 }
 
 pub fn add_guide(edit page: Page, book: Book, puzzle: Int, part: Int) {
-  claim page.keeps(old page)
+  claim page.keeps(old page) and page.tiles == old page.tiles
 
   (format, plan) = (book.format, book.plans[puzzle])
   top = furniture.guide_top(format)

@@ -75,6 +75,7 @@ pub fn Page.add_rule(edit self, format: Format, y: Int, weight: Weight = :thin) 
 
 // The page's number goes in the outer corner, where a thumb finds it, and the heading is opposite.
 pub fn Page.add_heading(edit self, format: Format, number: Int, heading: [Text]) {
+  claim @tiles == old @tiles
   claim @keeps(old self) and if old @lines.is_empty() { @is_numbered(number) }
 
   (folio, words) = match side_of(number) {
