@@ -2,7 +2,7 @@
 // point. No claim can say what a view draws, so the view only copies these.
 import ../layout/arrange { SetClue }
 import ../layout/format { Format }
-import ../layout/length { point }
+import ../layout/length { millimeter, point }
 import ../layout/marks { Anchor, Line }
 import ./page { Page, Tile }
 
@@ -45,9 +45,41 @@ spec fn is_large_clue(drawn: DrawnClue, format: Format) -> Bool {
   is_large_type(drawn.heading, format) and every line in drawn.lines { is_large_type(line, format) }
 }
 
-spec fn has_words_of(letterings: [Lettering], lines: [Line]) -> Bool {
+// Whether a figure is this length, to within a thousandth of a point.
+spec fn is_near(figure: Points, length: Int) -> Bool {
+  -point < figure.units * point - 1000 * length < point
+}
+
+// Whether a lettering has a line's words, where the line is and in the type that it was measured
+// in.
+spec fn is_lettering_of(lettering: Lettering, line: Line, format: Format) -> Bool {
+  lettering.text == line.text
+    and lettering.font_size == format.smallest_type + line.style.extra
+    and lettering.is_bold == line.style.is_bold
+    and lettering.anchor == line.anchor
+    and is_near(lettering.x, line.x)
+    and is_near(lettering.y, line.y + lettering.font_size * point)
+}
+
+spec fn are_letterings_of(letterings: [Lettering], lines: [Line], format: Format) -> Bool {
   letterings.size == lines.size
-    and every index, line in lines { letterings[index].text == line.text }
+    and every index, line in lines { is_lettering_of(letterings[index], line, format) }
+}
+
+spec fn is_in_place(drawn: DrawnTile, format: Format) -> Bool {
+  is_near(drawn.x, drawn.tile.x)
+    and is_near(drawn.y, drawn.tile.y)
+    and is_near(drawn.side, (format.smallest_square + drawn.tile.extra) * millimeter)
+    and match drawn.tile.label {
+      some(line) => drawn.label is some(lettering) and is_lettering_of(lettering, line, format)
+      none => drawn.label is none
+    }
+}
+
+spec fn is_drawing_of(drawn: DrawnClue, set: SetClue, format: Format) -> Bool {
+  is_near(drawn.x, set.spot.x)
+    and is_near(drawn.y, set.spot.y)
+    and are_letterings_of(drawn.lines, set.block.lines, format)
 }
 
 pub fn Drawing.new(format: Format, page: Page) -> Drawing {
@@ -58,10 +90,11 @@ pub fn Drawing.new(format: Format, page: Page) -> Drawing {
   claim 0 <= 1000 * format.page().0 - result.width.units * point < point
   claim 0 <= 1000 * format.page().1 - result.height.units * point < point
 
-  // None is left out.
+  // None is left out, moved or resized.
   claim result.tiles.map(drawn => drawn.tile) == page.tiles
-  claim has_words_of(result.lines, page.lines) and result.clues.size == page.clues.size
-  claim every index, set in page.clues { has_words_of(result.clues[index].lines, set.block.lines) }
+  claim every tile in result.tiles { is_in_place(tile, format) }
+  claim are_letterings_of(result.lines, page.lines, format) and result.clues.size == page.clues.size
+  claim every index, set in page.clues { is_drawing_of(result.clues[index], set, format) }
 
   Drawing {
     width: Points.units(1000 * format.page().0 / point),
