@@ -6,6 +6,29 @@ written in Stet, whose pages are experimental, and it has only been tried in Chr
 
     stet run    # serves it at http://127.0.0.1:8080
 
+## Questions for the owner
+
+The first two can still break a rule of the brief, with no warning.
+
+1. **Should other text beside a clue be refused?** A line such as `Answers: 1 CAT, 3 OX` straight under
+   a clue, or an answer written after it, is printed as its words, facing the grid. Only a pasted
+   grid is caught. Asking for one line to each clue would stop the first, but refuse wrapped lists.
+   It would also settle two wrapped lines that cut a clue short: `Down` with a capital, as in
+   "Watership Down", and one such as `4 legs`, if 4 is linked to and has no clue of its own.
+2. **Should a mention of another clue be reported?** `See 33, 52`, `With 17-Across, …`, a bare
+   `See 9` that leads nowhere, and two pointers to each other are printed as they are, so the solver
+   may have to turn a page. They could be listed as warnings, or keep their clues on one spread.
+3. **Should a pointer stay with its clue?** They can be on different spreads. Each has all the squares
+   and words, but only the clue lists the answer's entries, and it doesn't name one that only points
+   to it. Both could list them all.
+4. **May a linked answer be shown in pieces?** It's one rectangle now, so joining the first and last
+   Across entries of Sunday Jumbo makes it unfit on A4, though each would fit.
+5. **May a guide take more room?** On A5 at 24 pt it can say only "See pages 36 to 74". A longer guide
+   could name each page, and would leave less room for clues.
+6. **Should the page bring its own font?** In DejaVu Sans, a common fallback, clues run 15% longer than
+   they were measured. A font would add to the download, and wouldn't cover every rare character.
+7. **Should "Remove all" ask first?** Its Undo lasts for ten seconds, and not past a reload.
+
 ## Using it
 
 It opens on four sample puzzles.
@@ -17,7 +40,11 @@ It opens on four sample puzzles.
 3. **Fitting** shows what each stage found: how many lines the clues take, which arrangements were
    tried, and how the puzzle was divided. An unfit puzzle says why, and offers changes that would
    make it fit.
-4. **Book** shows the spreads. Print it at 100% on both sides of the paper, or save it as a PDF.
+4. **Book** shows the spreads. Point at a clue, or Tab to it, to see its squares. Print it at 100% on
+   both sides of the paper, or save it as a PDF.
+
+Your work outlasts a reload or a crash of the browser, and the page says if it can't be saved or read.
+A collection that's pasted but not yet added stays with its tab until you add it or cancel.
 
 ```
 Title: On the Farm
@@ -112,6 +139,7 @@ stops. `site/src/book/promises.stet` joins them up, page by page.
   it leads to. Reading the text, and choosing what a bare number or a pointer means, are only tested.
 - Every clue of a puzzle that's in the book is drawn on one of its pages. Each square of its entries
   is drawn on that page or the one facing it, white and inside the margins.
+- Each square on a puzzle's page has the number that the grid gives it, if any, and never a letter.
 - A drawn clue has every character of its numbers and words, in order, and each of its lines is
   inside the margins. That goes by the table of letters' widths, which is only tested, as are the
   spaces between words.
@@ -119,8 +147,10 @@ stops. `site/src/book/promises.stet` joins them up, page by page.
 **Sizes**
 
 - Every font size and square that's handed to the page's SVG is at least the chosen minimum, after
-  rounding, and the SVG's box is no larger than the paper. That the view copies those figures, and
-  that the styles and the printout don't scale them, is only tested.
+  rounding, and the SVG's box is no larger than the paper. Each square and line is handed over where
+  the layout put it, to a thousandth of a point, though that's only tested of ACROSS and DOWN. So is
+  that the view copies those figures and sets them inside the margins, and that the styles and the
+  printout don't scale them.
 
 **Page numbers and solutions**
 
@@ -132,7 +162,8 @@ stops. `site/src/book/promises.stet` joins them up, page by page.
 - Every puzzle in the book whose grid is filled in has its solution drawn, under a heading that gives
   the puzzle's page. That's each letter in its square, or else each entry's number and letters.
 - No solution is placed on a puzzle's spread, or on the next one, and the code that draws a solution's
-  grid never runs for a puzzle's page.
+  grid never runs for a puzzle's page. That a solution's grid which was pasted among the clues is
+  refused is only tested.
 
 **Puzzles that are left out**
 
@@ -150,16 +181,21 @@ Besides what's named above:
 
 - Reading grids, clues and collections. Links are made up and written in the forms above, and each
   clue has to come back with its words and its whole answer. Made-up lists check that a blank
-  line ends a clue.
+  line ends a clue, and that wrapping loses no word. Made-up collections have to come back from a
+  saved file as they were typed.
 - That the layout finishes. Whatever the dividing stage proposes is checked on every call, and if it
   found no division for a puzzle that has room, the layout would stop with a panic.
 - Measuring text. It goes by Arial's widths, which Helvetica and Liberation Sans share, and gives
-  other alphabets generous room. On a device with none of those fonts, lines may run long.
+  other alphabets generous room. A few rare characters, such as Ǆ and ‱, are wider still, and on a
+  device with none of those fonts, lines may run long.
 - That nothing overlaps, and that headings, guides, contents and solutions stay out of the margins,
   on generated puzzles and page sizes.
 - The page numbers as they're worded, and the dots in shared squares. Tests follow them through
-  generated books, and through one of over a thousand of the narrowest pages.
-- That each screen fits a phone, and a window that's 1280 pixels wide.
+  generated books, and through one of over a thousand of the narrowest pages. A heading leaves room
+  for a number of five figures.
+- That each screen fits a phone, and a window that's 1280 pixels wide. In narrower ones, the table on
+  Fitting scrolls sideways.
+- Saving. The tests ask for the storage that outlasts a crash, and killing Chromium was tried by hand.
 - Printing. `test/print.py` prints four books to PDF in Chromium, one of 238 pages, and measures
   their type and squares. They're right to within Chromium's rounding, under 0.005 pt or mm. The page
   can't stop a printer that's told to scale, so the book has a square to check with a ruler.
