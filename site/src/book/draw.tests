@@ -176,16 +176,20 @@ fn jumbo_with(numbers: Str, pointer: Str) -> Book {
   book_of([puzzle.read(draft.title, draft.grid, clues)], Format {})
 }
 
-// The clues for 33 and 52, each with the letters of NIGHT and WATCH whose squares are
-// unshaded on its spread.
-fn night_watch_in(made: Book) -> List<Text> {
+fn night_watch_in(made: Book) -> List<Text> { beside(made, [33, 52], [33, 52]) }
+
+// These Across clues, each with the letters of the Across `entries` whose squares are unshaded on
+// its spread.
+fn beside(made: Book, clues: [Int], entries: [Int]) -> List<Text> {
   jumbo = made.plans[0].job.puzzle
-  answer = jumbo.entries.filter(it => it.number is 33 | 52).flat_map(it => it.squares)
+  answer = jumbo.entries
+    .filter(it => it.direction == :across and entries.has(it.number))
+    .flat_map(it => it.squares)
   var found = List<Text>()
   for number in 1..=made.page_count() {
     for set in made.clues_on(number) {
       clue = jumbo.clues[set.clue]
-      if clue.number is not 33 | 52 { continue }
+      if clue.direction != :across or not clues.has(clue.number) { continue }
       tiles = draw(made, number / 2 * 2).tiles + draw(made, number / 2 * 2 + 1).tiles
       open = answer.filter(square => tiles.any(it => it.square == square and it.fill == :white))
       found.push("{clue.label} | {clue.text} | {jumbo.grid.spell(open)}")
@@ -211,4 +215,14 @@ test "a pointer is beside the whole answer, however its length and its direction
   pointer = each("See 33 (2 words)", "See 33 [5]", "(See 33)", "See 33–Across", "See 33 ac.")
   found = night_watch_in(jumbo_with("33", "52 {pointer}\n"))
   expect found.size == 2 and found.all(clue => clue.ends_with("{rembrandt} | NIGHTWATCH"))
+}
+
+test "a With clue is beside every entry that it names, and they keep their own clues" {
+  draft = sample.drafts()[3]
+  clues = draft.clues.replace("Fine china (9)", "With 29- and 37-Across, a motto")
+  made = book_of([puzzle.read(draft.title, draft.grid, clues)], Format {})
+  expect beside(made, [49], [29, 37, 49])
+    == ["49 | With 29- and 37-Across, a motto | SWALLOWSCARLETPORCELAIN"]
+  expect beside(made, [29], [29]) == ["29 | One doesn't make a summer (7) | SWALLOW"]
+  expect beside(made, [37], [37]) == ["37 | Miss in a game of Cluedo (7) | SCARLET"]
 }

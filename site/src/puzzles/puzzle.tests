@@ -1,6 +1,7 @@
 import ./made_up { clue_text, grid_text }
 
 const small_grid = "CAT#\nO#OX\nWET#"
+const farm_clues = "Across\n1 Mouser\n3 Beast\n4 Soaked\nDown\n1 Dairy animal\n2 Toddler"
 
 // Each clue as it's printed, with the letters in its answer's squares.
 fn answers(clues: Str) -> List<Text> {
@@ -65,6 +66,34 @@ test "a link can be wrapped among its numbers" {
   numbers = each("3\n& 2 Down", "3,\n2 Down", "3, 2\nDown")
   expect answers("Across\n1 Mouser\n{numbers} Calf\n4 Soaked\nDown\n1 Dairy animal")[1]
     == "3, 2 Down Calf = OXTOT"
+}
+
+test "a With clue is a link, and is printed as it was written" {
+  clues = farm_clues.replace("Dairy animal", "With 4-Across, damp beast").replace("Soaked", "See 1")
+  expect answers(clues)[2..4]
+    == ["4 See 1: With 4-Across, damp beast = COWWET", "1 With 4-Across, damp beast = COWWET"]
+
+  calf = farm_clues.replace("Beast", "With 2-Down, a calf").replace("\n2 Toddler", "")
+  expect answers(calf)[1] == "3 With 2-Down, a calf = OXTOT"
+}
+
+test "a With clue that names an entry that the grid doesn't have is a mistake" {
+  expect faults_in(small_grid, farm_clues.replace("Beast", "With 4-Down, a calf"))
+    == ["3 Across goes on into 4 Down, but the grid has no such answer."]
+}
+
+test "any other mention of an entry isn't part of the answer" {
+  words = each(
+    "With 4 legs, a beast",
+    "With 4, a beast",
+    "With 2-Down's help, a beast",
+    "With 2-Down a beast",
+    "With 1-, 2-Down is a beast",
+    "Without 2-Down, a beast",
+    "Mate of 1-Down",
+    "Seen with 1-Down, a beast",
+  )
+  expect answers(farm_clues.replace("Beast", words))[1] == "3 {words} = OX"
 }
 
 test "a pointer repeats the clue that it points to, and both have the whole answer" {

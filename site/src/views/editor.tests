@@ -95,6 +95,18 @@ test "an unfit puzzle says why, and a remedy brings it back" {
   expect tab.value("Smallest square") == "12"
 }
 
+test "an answer that runs on too far is unfit, however its link is written" {
+  tab = open_editor()
+  tab.click("Edit Sunday Jumbo")
+  clue = each("1, 53 a motto", "1 With 53-Across, a motto", "1, 53 With 53-Across, a motto")
+  clues = tab.value("Clues").replace("1 Fastest land animal (7)", clue)
+  tab.type("Clues", "")
+  tab.paste("Clues", clues)
+  expect tab.texts(css(".pick .status"))[3] == "Unfit"
+  expect tab.texts(css(".verdict li"))
+    == ["1, 53 Across spans 21 rows. With 12 mm squares, a spread has room for 19."]
+}
+
 test "with no remedy to offer, the page doesn't say that there's none" {
   tab = open_editor()
   tab.type("Grid", "A\n".repeat(50))
