@@ -1,5 +1,6 @@
 // Makes up an answer that runs on, writes it in any of the forms that README.md gives, and expects
 // to read back the answer that was meant.
+import ./clue_list
 import ./grid { Direction }
 import ./puzzle
 
@@ -192,4 +193,112 @@ test "however a link is written, each of its clues has its words and the whole a
   made = puzzle.read("Farm", farm, list.join("\n"))
   expect made.clues.map(it => summary(it.label, it.text, made.grid.spell(it.squares)))
     == clues.sorted_by(it => Int(it.word)).map(it => summary(it.label, it.printed, it.letters))
+}
+
+// A word of the answer that's named after "With". If it has a `hyphen`, it leaves its direction to
+// a later number where it can.
+data Partner { word: Word, joiner: u8, marking: Marking, hyphen: u8?, is_pointer: Bool }
+
+// The numbers of these words, in a clue for `first`. The last always has a direction.
+fn series_of(partners: [Partner], first: Word) -> Text {
+  var series = "", shared: Direction? = none
+  for partner in reverse partners {
+    word = partner.word
+    marking = if series.is_empty() and partner.marking == :bare {
+      Marking.letter
+    } else {
+      partner.marking
+    }
+
+    var number = written(word, marking, word.direction == first.direction or first.number == 1)
+    if partner.hyphen is some(hyphen) and shared == word.direction {
+      number = "{word.number}{pick(gaps[2..], hyphen)}"
+    } else if number != "{word.number}" {
+      shared = word.direction
+    }
+
+    series = if series.is_empty() {
+      number
+    } else {
+      number + pick(joiners, partner.joiner) + series
+    }
+  }
+
+  series
+}
+
+// Begins a new line at some of the spaces, but never so that a line is a heading.
+fn wrapped(numbers: Str, rest: Str, wraps: [u8]) -> Text {
+  var text = numbers + rest
+  for drawn in wraps {
+    spaces = List.filled_by(numbers.size, at => at).filter(at => text[at] == ' ')
+    if spaces.is_empty() { break }
+    at = spaces[Int(drawn) % spaces.size]
+    broken = "{text[..at]}\n{text[at + 1..]}"
+    if broken.lines().all(line => clue_list.heading_of(line) is none) { text = broken }
+  }
+
+  text
+}
+
+fn listing(clues: [(Word, Text)]) -> Text {
+  var text = ""
+  for direction in Direction.all {
+    text.add("\n{direction.label}\n")
+    for (word, clue) in clues {
+      if word.direction == direction { text.add("{clue}\n") }
+    }
+  }
+
+  text
+}
+
+const with_openings: List<Text> = ["With ", "with ", "WITH ", "With \u{200e}"]
+const with_stops: List<Text> = [", ", ": ", ",", " : ", "\u{200b}, "]
+
+const with_words: List<Text> = [
+  "a calf (2,3)",
+  "Down and out",
+  "4 legs, good",
+  "1,000 kg",
+  "3D film",
+  "and 2-Down's mate, say",
+]
+
+test "however a With clue is written and wrapped, it has its words and the whole answer" (
+  first: Word,
+  drawn: List<Partner>,
+  opening: u8,
+  stop: u8,
+  wording: u8,
+  wraps: List<u8>,
+) {
+  var answer: List<Word> = [first], partners = List<Partner>()
+  for partner in drawn {
+    if answer.has(partner.word) { continue }
+    answer.push(partner.word)
+    partners.push(partner)
+  }
+
+  if partners.is_empty() { return }
+  letters = answer.map(word => word.letters).join("")
+  numbers = pick(with_openings, opening) + series_of(partners, first)
+  rest = pick(with_stops, stop) + pick(with_words, wording)
+  var clues = List<(Word, Text)>(), expected = List<Text>()
+  for word in Word.all {
+    label = "{word.number}"
+    if word == first {
+      clues.push((word, "{label} {wrapped(numbers, rest, wraps)}"))
+      expected.push(summary(label, numbers + rest, letters))
+    } else if not answer.has(word) {
+      clues.push((word, "{label} Other"))
+      expected.push(summary(label, "Other", word.letters))
+    } else if partners.any(it => it.word == word and it.is_pointer) {
+      clues.push((word, "{label} See {first.number}"))
+      expected.push(summary(label, "See {first.number}: {numbers}{rest}", letters))
+    }
+  }
+
+  made = puzzle.read("Farm", farm, listing(clues))
+  expect made.clues.map(it => summary(it.label, it.text, made.grid.spell(it.squares))) == expected
 }
