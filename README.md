@@ -15,7 +15,7 @@ The first two can still break a rule of the brief, with no warning.
    grid is caught. Asking for one line to each clue would stop the first, but refuse wrapped lists.
    It would also settle two wrapped lines that cut a clue short: `Down` with a capital, as in
    "Watership Down", and one such as `4 legs`, if 4 is linked to and has no clue of its own.
-2. **Should a mention of another clue be reported?** `See 33, 52`, `With 17-Across, …`, a bare
+2. **Should a mention of another clue be reported?** `See 33, 52`, a bare
    `See 9` that leads nowhere, and two pointers to each other are printed as they are, so the solver
    may have to turn a page. They could be listed as warnings, or keep their clues on one spread.
 3. **Should a pointer stay with its clue?** They can be on different spreads. Each has all the squares
@@ -86,6 +86,11 @@ of the clue's words instead, unless it changes the direction and a numbered clue
 - **A colon or a full stop** ends the numbers. A linked clue needs one if its own words begin with
   Across or Down, as in `4, 3: Down and out`. So does a clue whose words would read as a link, such
   as `4: Down, 2 to go`. A clue with one number, such as `4 Down in the dumps`, needs none.
+- **A With clue** is a link too. Its words begin with `With`, in any capitals, then entries that are
+  joined as a link's are, and then a comma or a colon, as in `49 With 29- and 37-Across, a motto`. The
+  last entry needs a direction. A number that ends in a hyphen shares the next direction after it, so
+  in `With 1- and 3-Across and 2-Down,` it's 1 Across. The clue is printed as it was written. Its
+  entries can be wrapped, though `3a: With` is a whole clue above a line such as `4a: Soaked`.
 - **A pointer** is a clue that says only `See 33`, `See clue 33` or `(See 33)`, perhaps with a
   direction, a full stop or a length. A length is in round or square brackets, and begins with a
   figure or counts words, as in `(2,3)`, `[5]` or `(two words)`. A pointer's entry is part of 33's

@@ -4,19 +4,27 @@ import ./grid { Direction }
 import ./unseen
 
 // An entry's number as a clue gives it. Only the first of a clue's is sure to have a direction.
-// A linked number `is_spelled` if its direction was written as a word.
-pub data Reference { number: Int, direction: Direction?, is_spelled: Bool = false }
+// A linked number `is_spelled` if its direction was written as a word, and `is_in_words` if it
+// comes after "With".
+pub data Reference {
+  number: Int,
+  direction: Direction?,
+  is_spelled: Bool = false,
+  is_in_words: Bool = false,
+}
 
 pub fn Reference.name(self) -> Text {
   if @direction is some(direction) { "{@number} {direction.label}" } else { "{@number}" }
 }
 
-// A clue as it was pasted. It has `links` if its answer goes on into other entries, as in "5, 12".
+// A clue as it was pasted. It has `links` if its answer goes on into other entries, as in "5, 12"
+// or "5 With 12-Across, a motto".
 pub data Listed {
   number: Int,
   direction: Direction,
   is_spelled: Bool,
   links: List<Reference>,
+  has_colon: Bool,
   text: Text,
 }
 
@@ -27,6 +35,9 @@ const letters = ascii_set_where(symbol => symbol is 'a'..='z' | 'A'..='Z')
 
 // "And" is left out, since that's how a clue's own words would begin.
 const conjunctions: List<Text> = ["&", "and", "AND"]
+
+// Word processors and web pages use all of these for a hyphen.
+const hyphens: List<Text> = ["-", "‐", "‑", "–"]
 
 // These can follow any number. " Down" can't, since a clue with one number may begin with that
 // word.
@@ -47,7 +58,9 @@ pub fn read(text: Str) -> ClueList {
     } else if heading_of(line) is some(direction)
         and not (can_continue and is_wrapped_word(line, heading, lines[index + 1..])) {
       (heading, can_continue) = (direction, false)
-    } else if read_clue(line, heading) is some(clue) {
+    } else if read_clue(line, heading) is some(clue)
+        and not (can_continue
+          and continues_words(list.clues[list.clues.size - 1], lines[index..])) {
       list.clues.push(clue)
       can_continue = true
     } else if can_continue {
@@ -60,6 +73,8 @@ pub fn read(text: Str) -> ClueList {
     }
   }
 
+  for edit clue in list.clues { clue.links.append(links_after_with(clue.text)) }
+
   list
 }
 
@@ -68,6 +83,19 @@ fn is_wrapped_word(line: Str, heading: Direction?, below: [Text]) -> Bool {
   if line != line.lower_ascii() { return false }
   next = below.first_where(it => not it.is_empty()) else return true
   heading_of(line) == heading or read_clue(next, heading_of(line)) is none
+}
+
+// Whether these lines begin with more of the entries that a clue's words name, as "37-Across, a
+// motto" does under "With 29- and".
+fn continues_words(clue: Listed, lines: [Text]) -> Bool {
+  // "3a: With" is a whole clue above "4a: Soaked".
+  if clue.has_colon and clue.text.equals_no_case_ascii("with") and lines[0].has(':') {
+    return false
+  }
+
+  linked = links_after_with(clue.text).size
+  awaits_entry = links_after_with("{clue.text} 1a,").size > linked
+  awaits_entry and links_after_with("{clue.text} {lines.join(" ")}").size > linked
 }
 
 // The lines with their spaces tidied, and with all the numbers of each link on one of them.
@@ -125,7 +153,14 @@ fn read_clue(line: Str, heading: Direction?) -> Listed? {
 
   text =
     rest.strip_prefix(".") else (rest.strip_prefix(")") else (rest.strip_prefix(":") else rest))
-  Listed { number: first.number, direction, is_spelled: first.is_spelled, links, text: text.trim() }
+  Listed {
+    number: first.number,
+    direction,
+    is_spelled: first.is_spelled,
+    links,
+    has_colon: rest.starts_with(":"),
+    text: text.trim(),
+  }
 }
 
 // Reads the numbers that follow a clue's first. Returns them with the rest of the text.
@@ -155,8 +190,9 @@ fn after_joiner(text: Str) -> Str? {
 fn read_linked(text: Str) -> (Reference, Str)? {
   end = text.skip(0, digits)
   number = try text[..end].to_int()
-  gap = text[end..].first_chars(1)
-  rest = if gap is " " | "-" | "‐" | "‑" | "–" { text[end + gap.size..] } else { text[end..] }
+
+  // A line that's wrapped after a hyphen leaves a space there.
+  rest = (after_hyphen(text[end..]) else text[end..]).trim_prefix(" ")
   word_end = rest.skip(0, letters)
   (word, after) = (rest[..word_end], rest[word_end..])
   if Direction.from_name(word.lower_ascii()) is some(direction) and ends_word(after) {
@@ -169,6 +205,11 @@ fn read_linked(text: Str) -> (Reference, Str)? {
   }
 
   read_reference(text, allows_space: false)
+}
+
+fn after_hyphen(text: Str) -> Str? {
+  first = text.first_chars(1)
+  if hyphens.has(first) { text[first.size..] } else { none }
 }
 
 // "Down's" and "Down-to-earth" are other words than "Down".
@@ -196,9 +237,39 @@ fn ends_number(rest: Str) -> Bool {
   rest.is_empty() or rest[0] is ' ' | '.' | ')' | ':' | ',' | '/' or after_joiner(rest) is not none
 }
 
+// Reads numbers among a clue's words, up to the last that `can_end` them, given the text after it.
+// One that ends in a hyphen shares the next direction, as in "29- and 37-Across".
+fn read_series(text: Str, can_end: fn(Reference, Str) -> Bool) -> List<Reference> {
+  var series = List<Reference>(), sharers = List<Int>(), size = 0, next = text
+  while read_linked(next) is some((reference, rest)) {
+    if reference.direction is not none {
+      while sharers.pop() is some(at) { series[at].direction = reference.direction }
+    } else if after_hyphen(rest) is not none {
+      sharers.push(series.size)
+    }
+
+    series.push(reference)
+    if can_end(reference, rest) { size = series.size }
+    next = after_joiner(after_hyphen(rest) else rest) else break
+  }
+
+  series[..size]
+}
+
+// The entries that a clue links to by words such as "With 29- and 37-Across, a motto".
+fn links_after_with(words: Str) -> List<Reference> {
+  (first, some(rest)) = words.cut(' ') else return []
+  if not unseen.strip(first).equals_no_case_ascii("with") { return [] }
+  series = read_series(unseen.strip(rest).trim(), (last, after) => {
+    last.direction is not none and after.trim().first_chars(1) is "," | ":"
+  })
+
+  series.map(reference => Reference { ..reference, is_in_words: true })
+}
+
 // The entry that a clue points to, if all that it says is "See 5" or "(See 17-Across) (4)".
 pub fn pointer_in(text: Str) -> Reference? {
-  visible = unicode.split_where(text, unicode.is_default_ignorable).join("").lower_ascii()
+  visible = unseen.strip(text).lower_ascii()
   words = try without_length(visible).trim_prefix("(").trim_prefix("[").strip_prefix("see ")
   (reference, rest) = try read_linked(words.trim_prefix("clue "))
   if rest.bytes.all(symbol => symbol is '.' | ')' | ']') { reference } else { none }

@@ -109,6 +109,27 @@ test "“&” and “and” only join one whole number to another" {
   expect summary("Across\n1 Costs\n3,000s\n4&Co") == ["1 Across: Costs 3,000s 4&Co"]
 }
 
+fn links_of(words: Str) -> List<Text> {
+  read("Across\n49 {words}").clues[0].links.map(it => it.name())
+}
+
+test "after “With”, a number that ends in a hyphen shares the next direction, and a bare one doesn't" {
+  expect links_of("With 1-, 2- and 3-Down, a motto") == ["1 Down", "2 Down", "3 Down"]
+  expect links_of("With 1- & 2-Across and 3-Down: a motto") == ["1 Across", "2 Across", "3 Down"]
+  expect links_of("With 1 and 2-Down, a motto") == ["1", "2 Down"]
+}
+
+test "a With clue can be wrapped after a hyphen, or straight after “With”" {
+  expect links_of("With\n29ac: a motto") == ["29 Across"]
+  expect links_of("With 29-\nand 37-\nAcross, a motto") == ["29 Across", "37 Across"]
+}
+
+test "a clue that's only “With”, or only its entries, doesn't run on into the next" {
+  (above, below) = each(("1 With", "3 Steer"), ("1a: With", "3a: Steer"), ("1\nWith", "3\nSteer"))
+  expect summary("Across\n{above}\n{below}") == ["1 Across: With", "3 Across: Steer"]
+  expect summary("Across\n1 With 2-Down,\n3 Steer") == ["1 Across: With 2-Down,", "3 Across: Steer"]
+}
+
 test "only a clue that says nothing else is a pointer" {
   expect pointer_in("See 5") == Reference { number: 5, direction: none }
   expect pointer_in("See 17-Across.")

@@ -3,6 +3,7 @@
 import ./clue_list
 import ./grid { Direction }
 import ./puzzle
+import ./unseen
 
 const farm = "CAT#\nO#OX\nWET#"
 
@@ -227,7 +228,8 @@ fn series_of(partners: [Partner], first: Word) -> Text {
   series
 }
 
-// Begins a new line at some of the spaces, but never so that a line is a heading.
+// Begins a new line at some of the spaces, but never so that a line is a heading, or begins with
+// something invisible, which would be dropped.
 fn wrapped(numbers: Str, rest: Str, wraps: [u8]) -> Text {
   var text = numbers + rest
   for drawn in wraps {
@@ -235,7 +237,10 @@ fn wrapped(numbers: Str, rest: Str, wraps: [u8]) -> Text {
     if spaces.is_empty() { break }
     at = spaces[Int(drawn) % spaces.size]
     broken = "{text[..at]}\n{text[at + 1..]}"
-    if broken.lines().all(line => clue_list.heading_of(line) is none) { text = broken }
+    if broken.lines()
+        .all(line => clue_list.heading_of(line) is none and unseen.skip(line) == line) {
+      text = broken
+    }
   }
 
   text

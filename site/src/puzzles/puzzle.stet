@@ -349,6 +349,7 @@ fn clue_for(matched: Matched, matches: [Matched], entries: [Entry]) -> Clue {
   named = matched.entries[..=listed.links.size].map(position => entries[position])
   var label = name_among(named[0], listed.direction, listed.is_spelled)
   for index, link in listed.links {
+    if link.is_in_words { continue }
     label.add(", {name_among(named[index + 1], listed.direction, link.is_spelled)}")
   }
 
@@ -375,7 +376,9 @@ fn name_among(entry: Entry, direction: Direction, is_spelled: Bool) -> Text {
   }
 }
 
-fn full_name(named: [Entry], direction: Direction) -> Text {
+// An entry can be named twice, as in "1, 53 With 53-Across, a motto".
+fn full_name(with_repeats: [Entry], direction: Direction) -> Text {
+  named = Set.of(with_repeats).keys()
   if named.all(entry => entry.direction == direction) {
     "{named.map(entry => "{entry.number}").join(", ")} {direction.label}"
   } else {

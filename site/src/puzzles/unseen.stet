@@ -11,3 +11,8 @@ pub fn skip(line: Str) -> Str {
 }
 
 pub fn looks_blank(line: Str) -> Bool { skip(line).is_empty() }
+
+// The text without its characters of no width.
+pub fn strip(text: Str) -> Text {
+  unicode.split_where(text, unicode.is_default_ignorable).join("")
+}
