@@ -217,6 +217,15 @@ test "a pointer is beside the whole answer, however its length and its direction
   expect found.size == 2 and found.all(clue => clue.ends_with("{rembrandt} | NIGHTWATCH"))
 }
 
+test "a pointer with several numbers has the words and the whole answer of the first" {
+  pointer = each("See 33, 52", "See 33 & 52 (5)")
+  expect night_watch_in(jumbo_with("33,52", "52 {pointer}\n"))
+    == ["33, 52 | {rembrandt} | NIGHTWATCH", "52 | {pointer}: {rembrandt} | NIGHTWATCH"]
+  expect jumbo_with("33,52", "52 See 33, 53\n") fails puzzle.Faults {
+    messages: ["52 Across points to 53, which isn't part of the answer to 33 Across."],
+  }
+}
+
 test "a With clue is beside every entry that it names, and they keep their own clues" {
   draft = sample.drafts()[3]
   clues = draft.clues.replace("Fine china (9)", "With 29- and 37-Across, a motto")

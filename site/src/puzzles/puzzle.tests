@@ -127,9 +127,39 @@ test "a bare pointer means the clue that links to it, or else the one that runs 
   expect answers("Across\n1 Pet{rest}")[4] == "2 See 1: Heifer = COWTOT"
 }
 
-test "a pointer that leads nowhere is printed as it is" {
-  expect answers("Across\n1 See 9\n3 See 4\n4 See 3\nDown\n1 Heifer\n2 Toddler")[..3]
-    == ["1 See 9 = CAT", "3 See 4 = OX", "4 See 3 = WET"]
+test "a pointer that leads to no words is a mistake" {
+  expect faults_in(small_grid, farm_clues.replace("Beast", "See 9"))
+    == ["3 Across points to 9, but the grid has no such answer."]
+  expect faults_in(small_grid, farm_clues.replace("Beast", "See 3"))
+    == ["3 Across points to 3, which leads to no words."]
+  expect faults_in(small_grid, farm_clues.replace("Beast", "See 2").replace("Toddler", "See 3"))
+    == [
+      "3 Across points to 2, which leads to no words.",
+      "2 Down points to 3, which leads to no words.",
+    ]
+}
+
+test "each number that a pointer gives has to be in the answer" {
+  expect faults_in(small_grid, farm_clues.replace("Toddler", "See 3, 4"))
+    == ["2 Down points to 4, which isn't part of the answer to 3 Across."]
+  expect faults_in(small_grid, farm_clues.replace("Toddler", "See 3 & 2 Across"))
+    == ["2 Down points to 2 Across, which isn't part of the answer to 3 Across."]
+  expect faults_in(small_grid, farm_clues.replace("Beast", "See 1, 1"))
+    == ["3 Across points to 1, which isn't part of the answer to 1 Across."]
+
+  both = farm_clues.replace("1 Mouser", "1, 1 Yoga pose").replace("Beast", "See 1, 1, 3")
+  expect answers(both)[1] == "3 See 1, 1, 3: Yoga pose = CATCOWOX"
+}
+
+test "a pointer's numbers can be written as a With clue's are, and wrapped" {
+  pointer = each("See 1- and 3-Across", "See clues 1 and 3", "See 1,\n3 (3,2)", "[See 1a/3a]")
+  expect answers(farm_clues.replace("Beast", pointer))[1]
+    == "3 {pointer.replace("\n", " ")}: Mouser = CATOX"
+}
+
+test "“See” can be a whole clue, above a number on a line by itself" {
+  expect answers(farm_clues.replace("Beast\n4 ", "See\n4\n"))[1..3]
+    == ["3 See = OX", "4 Soaked = WET"]
 }
 
 test "a pointer with a direction that the grid doesn't have is a mistake" {
