@@ -307,3 +307,57 @@ test "however a With clue is written and wrapped, it has its words and the whole
   made = puzzle.read("Farm", farm, listing(clues))
   expect made.clues.map(it => summary(it.label, it.text, made.grid.spell(it.squares))) == expected
 }
+
+// A pointer in place of a word's clue. With no `target`, it gives a number that the farm lacks.
+data Detour {
+  word: Word,
+  target: Word?,
+  others: List<Word>,
+  pointing: u8,
+  marking: Marking,
+  joiner: u8,
+  ending: u8,
+}
+
+fn Detour.text(self) -> Text {
+  first = @target.map(it => written(it, @marking, false)) else "9"
+  numbers = [first] + @others.map(it => written(it, @marking, false))
+  pick(pointings, @pointing).replace("%", numbers.join(pick(joiners, @joiner)))
+    + pick(endings, @ending)
+}
+
+// The word whose clue a solver would come to in the end, if there is one.
+fn destination(word: Word, detours: Map<Word, Detour>, passed: [Word] = []) -> Word? {
+  detour = detours.get(word) else return word
+  if passed.has(word) { return none }
+  destination(try detour.target, detours, passed: passed + [word])
+}
+
+test "wherever pointers lead, each is printed with its words and whole answer, or is a mistake" (
+  drawn: List<Detour>,
+  kept: u8,
+) {
+  detours = Map.of(drawn[..min(drawn.size, 1 + Int(kept) % 5)], it => (it.word, it))
+  var clues = List<(Word, Text)>(), expected = List<Text>(), to_mend = Set<Text>()
+  for word in Word.all {
+    text = detours.get(word)?.text() else "Clue to {word.name}"
+    clues.push((word, "{word.number} {text}"))
+    leader = destination(word, detours)
+    answer = Word.all.filter(it => destination(it, detours) == leader)
+    others = detours.get(word)?.others else []
+    if leader is some(found) and others.all(it => answer.has(it)) {
+      printed = if found == word { text } else { "{text.trim_suffix(".")}: Clue to {found.name}" }
+      expected.push(summary("{word.number}", printed, answer.map(it => it.letters).join("")))
+    } else {
+      to_mend.add("{word.number} {word.direction.label}")
+    }
+  }
+
+  made = puzzle.read("Farm", farm, listing(clues)) catch faults {
+    expect Set.of(faults.messages.map(it => "{it.cut_text(" points to ").0}")) == to_mend
+    return
+  }
+
+  expect to_mend.is_empty()
+  expect made.clues.map(it => summary(it.label, it.text, made.grid.spell(it.squares))) == expected
+}
