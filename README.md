@@ -8,16 +8,13 @@ written in Stet, whose pages are experimental, and it has only been tried in Chr
 
 ## Questions for the owner
 
-The first two can still break a rule of the brief, with no warning.
+The first can still break a rule of the brief, with no warning.
 
 1. **Should other text beside a clue be refused?** A line such as `Answers: 1 CAT, 3 OX` straight under
    a clue, or an answer written after it, is printed as its words, facing the grid. Only a pasted
    grid is caught. Asking for one line to each clue would stop the first, but refuse wrapped lists.
    It would also settle two wrapped lines that cut a clue short: `Down` with a capital, as in
    "Watership Down", and one such as `4 legs`, if 4 is linked to and has no clue of its own.
-2. **Should a mention of another clue be reported?** `See 33, 52`, a bare
-   `See 9` that leads nowhere, and two pointers to each other are printed as they are, so the solver
-   may have to turn a page. They could be listed as warnings, or keep their clues on one spread.
 3. **Should a pointer stay with its clue?** They can be on different spreads. Each has all the squares
    and words, but only the clue lists the answer's entries, and it doesn't name one that only points
    to it. Both could list them all.
@@ -96,8 +93,9 @@ of the clue's words instead, unless it changes the direction and a numbered clue
   figure or counts words, as in `(2,3)`, `[5]` or `(two words)`. A pointer's entry is part of 33's
   answer, even if 33 doesn't say so. It's printed as `See 33 (5):` and then the words of clue 33. It
   may point to any entry of the answer. If it gives a direction, the grid has to have that entry.
-  Otherwise a pointer that leads to no words is printed as it is. So are other mentions of a clue,
-  such as `See 33, 52`, which may point to another spread.
+  It may give several numbers, written as a With clue's are, as in `See 33, 52`. It's then followed by
+  the first, and it's a mistake if another isn't in that answer. So is a pointer that leads to no
+  words, whether its entry is missing or it goes round in a circle. That goes for `See 1984` too.
 - **A bare number that the grid has both ways** means the entry that runs the same way as the clue
   that names it, unless that one is already in the answer. So under Across, `4, 1` means 1 Across,
   and `1, 1` goes on into 1 Down. After `See`, a clue that links to the pointer's entry comes first.

@@ -28,6 +28,8 @@ pub data Listed {
   text: Text,
 }
 
+pub fn Listed.name(self) -> Text { "{@number} {@direction.label}" }
+
 pub data ClueList { clues: List<Listed>, stray_lines: List<Text> }
 
 const digits = ascii_set("0123456789")
@@ -86,8 +88,10 @@ fn is_wrapped_word(line: Str, heading: Direction?, below: [Text]) -> Bool {
 }
 
 // Whether these lines begin with more of the entries that a clue's words name, as "37-Across, a
-// motto" does under "With 29- and".
+// motto" does under "With 29- and", or "52" under "See 33,".
 fn continues_words(clue: Listed, lines: [Text]) -> Bool {
+  if pointer_numbers("{clue.text} 1").size > 1 { return true }
+
   // "3a: With" is a whole clue above "4a: Soaked".
   if clue.has_colon and clue.text.equals_no_case_ascii("with") and lines[0].has(':') {
     return false
@@ -268,11 +272,15 @@ fn links_after_with(words: Str) -> List<Reference> {
 }
 
 // The entry that a clue points to, if all that it says is "See 5" or "(See 17-Across) (4)".
-pub fn pointer_in(text: Str) -> Reference? {
+pub fn pointer_in(text: Str) -> Reference? { pointer_numbers(text).first() }
+
+// All the numbers that a pointer gives, as in "See 33, 52". Any other clue has none.
+pub fn pointer_numbers(text: Str) -> List<Reference> {
   visible = unseen.strip(text).lower_ascii()
-  words = try without_length(visible).trim_prefix("(").trim_prefix("[").strip_prefix("see ")
-  (reference, rest) = try read_linked(words.trim_prefix("clue "))
-  if rest.bytes.all(symbol => symbol is '.' | ')' | ']') { reference } else { none }
+  words =
+    without_length(visible).trim_prefix("(").trim_prefix("[").strip_prefix("see ") else return []
+  (numbers, _) = unicode.split_suffix_where(words, symbol => symbol is '.' | ')' | ']')
+  read_series(numbers.trim_prefix("clue ").trim_prefix("clues "), (_, after) => after.is_empty())
 }
 
 // Takes a length such as "(2,3)", "[5]" or "(two words)" off the end of a clue.

@@ -108,7 +108,8 @@ pub fn read(title: Str, grid_text: Str, clue_text: Str) -> Puzzle {
     )
   }
 
-  matches = match_all(list.clues, entries, edit faults)
+  matches = link_pointers(match_all(list.clues, entries, edit faults), entries)
+  faults.append(matches.filter_map(matched => pointer_fault(matched, matches, entries)))
   faults.append(missing_clues(matches, entries))
   if not faults.is_empty() { fail Faults { messages: faults } }
 
@@ -116,22 +117,25 @@ pub fn read(title: Str, grid_text: Str, clue_text: Str) -> Puzzle {
   Puzzle { title: unicode.words(unicode.nfc(title)).join(" "), grid: cells, entries, clues }
 }
 
-spec fn is_matched(matched: Matched, entries: [Entry]) -> Bool {
-  matched.leader is none and answers_to(matched.entries, entries, matched.listed)
+spec fn are_unlinked(matches: [Matched], entries: [Entry]) -> Bool {
+  every matched in matches {
+    matched.leader is none and are_positions(matched.entries, entries)
+  }
 }
 
 spec fn are_matches_of(matches: [Matched], clues: [Listed], entries: [Entry]) -> Bool {
   matches.size == clues.size and every index, matched in matches {
-    matched.listed == clues[index] and is_matched(matched, entries)
+    matched.listed == clues[index] and answers_to(matched.entries, entries, matched.listed)
   }
 }
 
 fn match_all(clues: [Listed], entries: [Entry], edit faults: List<Text>) -> List<Matched> {
+  claim are_unlinked(result, entries)
   claim if faults.is_empty() { are_matches_of(result, clues, entries) }
 
   var matches = List<Matched>()
   for listed in clues {
-    name = "{listed.number} {listed.direction.label}"
+    name = listed.name()
     own = position_of(entries, listed.number, listed.direction) else {
       faults.push("There's a clue for {name}, but the grid has no such answer.")
       continue
@@ -150,12 +154,6 @@ fn match_all(clues: [Listed], entries: [Entry], edit faults: List<Text>) -> List
         some(position) => answer.push(position)
         none => faults.push("{name} goes on into {link.name()}, but the grid has no such answer.")
       }
-    }
-
-    if clue_list.pointer_in(listed.text) is some(pointer)
-        and pointer.direction is some(direction)
-        and position_of(entries, pointer.number, direction) is none {
-      faults.push("{name} points to {pointer.name()}, but the grid has no such answer.")
     }
 
     matches.push(Matched { listed, entries: answer })
@@ -250,9 +248,41 @@ fn leader_of(start: Int, targets: [Int?], matches: [Matched]) -> Int? {
   }
 }
 
+// What's wrong with a clue, if it's a pointer with no words to repeat, or a number from elsewhere.
+fn pointer_fault(matched: Matched, matches: [Matched], entries: [Entry]) -> Text? {
+  numbers = clue_list.pointer_numbers(matched.listed.text)
+  first = try numbers.first()
+  opening = "{matched.listed.name()} points to"
+  if meanings(first, entries).is_empty() {
+    return "{opening} {first.name()}, but the grid has no such answer."
+  }
+
+  leader = matches[matched.leader else return "{opening} {first.name()}, which leads to no words."]
+  for at in 1..numbers.size {
+    possible = meanings(numbers[at], entries)
+    found = possible.count(position => leader.entries.has(position))
+
+    // As in a link, "1, 1" means both of the entries that have that number.
+    is_repeat = numbers[..at].any(earlier => earlier.number == numbers[at].number)
+    if found == 0 or (is_repeat and found < possible.size) {
+      return "{opening} {numbers[at].name()}, which isn't part of the answer to {leader.listed.name()}."
+    }
+  }
+
+  none
+}
+
+// The positions of the entries that a reference could mean.
+fn meanings(reference: Reference, entries: [Entry]) -> List<Int> {
+  Direction.all
+    .filter(direction => reference.direction is none or reference.direction == direction)
+    .filter_map(direction => position_of(entries, reference.number, direction))
+}
+
 fn clues_for(matches: [Matched], entries: [Entry]) -> List<Clue> {
   proved require covers_all(matches, entries)
-  proved require every matched in matches { is_matched(matched, entries) }
+  proved require every matched in matches { answers_to(matched.entries, entries, matched.listed) }
+  proved require every matched in matches { is_linked(matched, matches, entries) }
   claim every clue in result { has_whole_answer(clue, entries) }
   claim every position in 0..entries.size {
     any clue in result { clue.entries.has(position) }
@@ -262,8 +292,7 @@ fn clues_for(matches: [Matched], entries: [Entry]) -> List<Clue> {
     any clue in result { stands_for(clue, entries, matched.listed) }
   }
 
-  linked = link_pointers(matches, entries)
-  clues = linked.map(matched => clue_for(matched, linked, entries))
+  clues = matches.map(matched => clue_for(matched, matches, entries))
   prove every index, matched in matches {
     stands_for(clues[index], entries, matched.listed)
       and has_all(clues[index].entries, matched.entries)
@@ -276,20 +305,20 @@ spec fn has_all(answer: [Int], positions: [Int]) -> Bool {
   every position in positions { answer.has(position) }
 }
 
-// Whether a clue has the entries that it names, and so does any clue that it points to.
+// Whether any clue that this one points to has all of its entries.
 spec fn is_linked(matched: Matched, matches: [Matched], entries: [Entry]) -> Bool {
-  answers_to(matched.entries, entries, matched.listed)
-    and if matched.leader is some(leader) {
-      0 <= leader < matches.size
-        and are_positions(matches[leader].entries, entries)
-        and has_all(matches[leader].entries, matched.entries)
-    }
+  if matched.leader is some(leader) {
+    0 <= leader < matches.size
+      and are_positions(matches[leader].entries, entries)
+      and has_all(matches[leader].entries, matched.entries)
+  }
 }
 
 // An entry whose clue is "See 5" holds part of the answer to 5, even if 5 doesn't say so.
 fn link_pointers(matches: [Matched], entries: [Entry]) -> List<Matched> {
-  proved require every matched in matches { is_matched(matched, entries) }
+  proved require are_unlinked(matches, entries)
   claim keeps_entries(result, matches)
+  claim every matched in result { are_positions(matched.entries, entries) }
   claim every matched in result { is_linked(matched, result, entries) }
 
   targets = matches.map(matched => target_of(matched, matches, entries))
@@ -329,6 +358,7 @@ fn joined(answer: [Int], more: [Int]) -> List<Int> {
 
 // A pointer is followed by the words of the clue that it points to, which may be on another spread.
 fn clue_for(matched: Matched, matches: [Matched], entries: [Entry]) -> Clue {
+  proved require answers_to(matched.entries, entries, matched.listed)
   proved require is_linked(matched, matches, entries)
   claim has_whole_answer(result, entries) and stands_for(result, entries, matched.listed)
   claim has_all(result.entries, matched.entries)
