@@ -138,8 +138,11 @@ stops. `site/src/book/promises.stet` joins them up, page by page.
 - A puzzle's entries are the grid's runs of two or more white squares: all of them, and each whole.
   Every entry is in the answer to some clue. Numbering the entries is only tested.
 - Every clue that's read from the text is kept, with all the squares of its own entry and of an entry
-  for each number that it links to. A pointer that's followed has every entry of the clue that
-  it leads to. Reading the text, and choosing what a bare number or a pointer means, are only tested.
+  for each number that it links to, before its words or after `With`.
+- Every pointer in a puzzle ends with the words of a clue that has some and is no pointer. It has all
+  the entries that this clue names, and an entry for each of its own numbers after the first. Reading
+  the text, and choosing which entry a bare number means or which clue a pointer leads to, are only
+  tested.
 - Every clue of a puzzle that's in the book is drawn on one of its pages. Each square of its entries
   is drawn on that page or the one facing it, white and inside the margins.
 - Each square on a puzzle's page has the number that the grid gives it, if any, and never a letter.

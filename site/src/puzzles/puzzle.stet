@@ -77,6 +77,26 @@ spec fn stands_for(clue: Clue, entries: [Entry], listed: Listed) -> Bool {
     and answers_to(clue.entries, entries, listed)
 }
 
+// Whether a pointer's clue ends with the words of a pasted clue that's no pointer. It has that
+// one's entries, and an entry for each of its own numbers after the first.
+spec fn is_followed(clue: Clue, entries: [Entry], pointer: Listed, clues: [Listed]) -> Bool {
+  has_later_numbers(clue.entries, entries, pointer) and any other in clues {
+    has_own_words(other)
+      and clue.text.ends_with(other.text)
+      and answers_to(clue.entries, entries, other)
+  }
+}
+
+spec fn has_own_words(listed: Listed) -> Bool {
+  not listed.text.is_empty() and clue_list.pointer_in(listed.text) is none
+}
+
+spec fn has_later_numbers(answer: [Int], entries: [Entry], pointer: Listed) -> Bool {
+  every at, given in clue_list.pointer_numbers(pointer.text) {
+    at == 0 or includes(answer, entries, given.number, given.direction)
+  }
+}
+
 // What the editor has to mend before a puzzle can be laid out.
 pub data Faults { messages: List<Text> }
 
@@ -89,6 +109,16 @@ pub fn read(title: Str, grid_text: Str, clue_text: Str) -> Puzzle {
   claim if succeeds {
     every listed in clue_list.read(clue_text).clues {
       any clue in result.clues { stands_for(clue, result.entries, listed) }
+    }
+  }
+
+  // No pointer is left without words to solve.
+  claim if succeeds {
+    every listed in clue_list.read(clue_text).clues {
+      has_own_words(listed) or any clue in result.clues {
+        stands_for(clue, result.entries, listed)
+          and is_followed(clue, result.entries, listed, clue_list.read(clue_text).clues)
+      }
     }
   }
 
@@ -125,7 +155,9 @@ spec fn are_unlinked(matches: [Matched], entries: [Entry]) -> Bool {
 
 spec fn are_matches_of(matches: [Matched], clues: [Listed], entries: [Entry]) -> Bool {
   matches.size == clues.size and every index, matched in matches {
-    matched.listed == clues[index] and answers_to(matched.entries, entries, matched.listed)
+    matched.listed == clues[index]
+      and not matched.listed.text.is_empty()
+      and answers_to(matched.entries, entries, matched.listed)
   }
 }
 
@@ -234,6 +266,7 @@ fn leader_of(start: Int, targets: [Int?], matches: [Matched]) -> Int? {
     0 <= leader < matches.size
       and targets.get(leader) is some(none)
       and targets.get(start) is some(some(_))
+      and clue_list.pointer_in(matches[leader].listed.text) is none
   }
 
   var at = try targets[start]
@@ -250,6 +283,11 @@ fn leader_of(start: Int, targets: [Int?], matches: [Matched]) -> Int? {
 
 // What's wrong with a clue, if it's a pointer with no words to repeat, or a number from elsewhere.
 fn pointer_fault(matched: Matched, matches: [Matched], entries: [Entry]) -> Text? {
+  claim if result is none and clue_list.pointer_in(matched.listed.text) is not none {
+    matched.leader is some(leader)
+      and has_later_numbers(matches[leader].entries, entries, matched.listed)
+  }
+
   numbers = clue_list.pointer_numbers(matched.listed.text)
   first = try numbers.first()
   opening = "{matched.listed.name()} points to"
@@ -274,6 +312,10 @@ fn pointer_fault(matched: Matched, matches: [Matched], entries: [Entry]) -> Text
 
 // The positions of the entries that a reference could mean.
 fn meanings(reference: Reference, entries: [Entry]) -> List<Int> {
+  claim every position in result {
+    is_named(position, entries, reference.number, reference.direction)
+  }
+
   Direction.all
     .filter(direction => reference.direction is none or reference.direction == direction)
     .filter_map(direction => position_of(entries, reference.number, direction))
@@ -289,26 +331,36 @@ fn clues_for(matches: [Matched], entries: [Entry]) -> List<Clue> {
   }
 
   claim every matched in matches {
-    any clue in result { stands_for(clue, entries, matched.listed) }
+    any clue in result {
+      stands_for(clue, entries, matched.listed) and repeats_leader(clue, matched, matches)
+    }
   }
 
   clues = matches.map(matched => clue_for(matched, matches, entries))
   prove every index, matched in matches {
     stands_for(clues[index], entries, matched.listed)
       and has_all(clues[index].entries, matched.entries)
+      and repeats_leader(clues[index], matched, matches)
   }
 
   clues.sorted_by(clue => (Int(clue.direction), clue.number))
+}
+
+spec fn repeats_leader(clue: Clue, matched: Matched, matches: [Matched]) -> Bool {
+  if matched.leader is some(leader) {
+    clue.entries == matches[leader].entries and clue.text.ends_with(matches[leader].listed.text)
+  }
 }
 
 spec fn has_all(answer: [Int], positions: [Int]) -> Bool {
   every position in positions { answer.has(position) }
 }
 
-// Whether any clue that this one points to has all of its entries.
+// Whether any clue that this one points to is no pointer, and has all of this one's entries.
 spec fn is_linked(matched: Matched, matches: [Matched], entries: [Entry]) -> Bool {
   if matched.leader is some(leader) {
     0 <= leader < matches.size
+      and clue_list.pointer_in(matches[leader].listed.text) is none
       and are_positions(matches[leader].entries, entries)
       and has_all(matches[leader].entries, matched.entries)
   }
@@ -331,6 +383,7 @@ fn link_pointers(matches: [Matched], entries: [Entry]) -> List<Matched> {
       if matched.leader is some(leader) {
         targets[at] is not none
           and 0 <= leader < linked.size
+          and clue_list.pointer_in(matches[leader].listed.text) is none
           and has_all(linked[leader].entries, matched.entries)
       }
     }
@@ -364,9 +417,9 @@ fn clue_for(matched: Matched, matches: [Matched], entries: [Entry]) -> Clue {
   claim has_all(result.entries, matched.entries)
 
   // A clue that repeats another's words has that one's answer. Any other keeps its own words.
-  claim match matched.leader {
-    some(leader) => result.entries == matches[leader].entries
-    none => result.entries == matched.entries and result.text == matched.listed.text
+  claim repeats_leader(result, matched, matches)
+  claim if matched.leader is none {
+    result.entries == matched.entries and result.text == matched.listed.text
   }
 
   listed = matched.listed
