@@ -1,6 +1,7 @@
 import ./made_up { clue_text, grid_text }
 
 const small_grid = "CAT#\nO#OX\nWET#"
+const empty_grid = "...#\n.#..\n...#"
 const farm_clues = "Across\n1 Mouser\n3 Beast\n4 Soaked\nDown\n1 Dairy animal\n2 Toddler"
 
 // Each clue as it's printed, with the letters in its answer's squares.
@@ -174,8 +175,48 @@ test "blank lines can part the clues, and a wrapped one is still joined" {
 
 test "a solution straight under the last clue is a mistake, and isn't printed as its words" {
   clues = "Across\n1 Mouser\n3 Beast\n4 Soaked\nDown\n1 Heifer\n2 Toddler\nSolution\n{small_grid}"
-  expect faults_in("...#\n.#..\n...#", clues)
-    == ["The clues have a grid among them, from “CAT#” on. A solution goes in the Grid box."]
+  expect faults_in(empty_grid, clues) == [
+    "The clues have a grid among them, from “CAT#” on. A solution goes in the Grid box.",
+    "“Solution” would be printed as part of the clue for 2 Down. Answers go in the Grid box.",
+  ]
+}
+
+test "a line of answers straight under a clue is a mistake, even if the grid has no letters" {
+  line = each("Answers: 1 CAT, 3 OX", "SOLUTION")
+  expect faults_in(each(small_grid, empty_grid), "{farm_clues}\n{line}")
+    == ["“{line}” would be printed as part of the clue for 2 Down. Answers go in the Grid box."]
+}
+
+test "a clue that has its own answer in capitals is a mistake" {
+  expect faults_in(small_grid, farm_clues.replace("Mouser", "Mouser : CAT"))
+    == ["The clue for 1 Across would be printed with its answer, CAT."]
+}
+
+test "a pointer can't be given its own answer among the words that it repeats" {
+  expect faults_in(
+    small_grid,
+    farm_clues.replace("Beast", "Calf : TOT").replace("Toddler", "See 3"),
+  ) == ["The clue for 2 Down would be printed with its answer, TOT."]
+}
+
+test "words that only look like answers are printed whole" {
+  (clue, words) = each(
+    ("Beast", "Answer: a beast"),
+    ("Beast", "BOXER's beast"),
+    ("Soaked", "Like a CAT in the rain"),
+    ("Mouser", "Mouser that won't\nanswer"),
+    ("Mouser", "Mouser that never\nAnswers to its name"),
+    ("Mouser", "Cat, or a cat"),
+  )
+  made = read("Farm", small_grid, farm_clues.replace(clue, words))
+  expect made.clues.any(it => it.text == words.replace("\n", " "))
+}
+
+test "an entry that lacks a letter has no answer to give away" {
+  clues = farm_clues.replace("Mouser", "CA mouser")
+  expect faults_in("CA.#\nO#OX\nWET#", clues) == []
+  expect faults_in("CA.#\nO#OX\nWET#", clues.replace("Beast", "Beast (OX)"))
+    == ["The clue for 3 Across would be printed with its answer, OX."]
 }
 
 type Side = Int where 2 <= it <= 9
