@@ -253,6 +253,111 @@ test "wrapped lines are only taken for a grid if they have its size" {
   expect answers(clues)[4] == "2 One that will = TOT"
 }
 
+// Each of the farm's clues, with its name and its answer.
+const farm_answers: List<(Text, Text, Text)> = [
+  ("Mouser", "1 Across", "CAT"),
+  ("Beast", "3 Across", "OX"),
+  ("Soaked", "4 Across", "WET"),
+  ("Dairy animal", "1 Down", "COW"),
+  ("Toddler", "2 Down", "TOT"),
+]
+
+// Text to put beside a word, and whether it leaves the word whole.
+const neighbors: List<(Text, Bool)> = [
+  (" ", true),
+  (" : ", true),
+  ("=", true),
+  ("(", true),
+  (")", true),
+  ("”", true),
+  ("-", true),
+  ("’", true),
+  ("_", true),
+  ("\u{a0}", true),
+  ("\u{200b} ", true),
+  (" x\n", true),
+  ("S", false),
+  ("s", false),
+  ("É", false),
+  ("2", false),
+  ("\u{ad}S\u{ad}", false),
+]
+
+data Mention { entry: u8, before: u8, after: u8, is_small: Bool }
+
+test "a clue is refused just if its own answer is among its words, in capitals" (
+  clue: u8,
+  mentions: List<Mention>,
+  is_filled: Bool,
+) {
+  (words, name, own) = farm_answers[Int(clue) % 5]
+  var text = words, is_given = false
+  for it in mentions {
+    answer = farm_answers[Int(it.entry) % 5].2
+    (before, starts_word) = neighbors[Int(it.before) % neighbors.size]
+    (after, ends_word) = neighbors[Int(it.after) % neighbors.size]
+    text.add(" or {before}{if it.is_small { answer.lower_ascii() } else { answer }}{after}")
+    text.add(if ends_word { "and so on" } else { "" })
+    if answer == own and starts_word and ends_word and not it.is_small { is_given = true }
+  }
+
+  faults =
+    faults_in(if is_filled { small_grid } else { empty_grid }, farm_clues.replace(words, text))
+  expect faults
+    == if is_given and is_filled {
+      ["The clue for {name} would be printed with its answer, {own}."]
+    } else {
+      []
+    }
+}
+
+// What follows the word on its line, and whether that makes it a list of answers.
+const sequels: List<(Text, Bool)> = [
+  ("", true),
+  (":", true),
+  (": 1 cat, 3 ox", true),
+  (" : see: below", true),
+  (":cat", true),
+  ("\u{200b}", true),
+  (" to a riddle", false),
+  (" me: why?", false),
+  ("able", false),
+  ("?", false),
+]
+
+type Capitals = small | first | throughout
+
+test "a line under any clue is refused just if it announces answers" (
+  clue: u8,
+  word: u8,
+  capitals: Capitals,
+  sequel: u8,
+  is_wrapped: Bool,
+  is_filled: Bool,
+) {
+  (words, name, _) = farm_answers[Int(clue) % 5]
+  spelling = ["Answer", "Answers", "Solution", "Solutions"][Int(word) % 4]
+  (rest, announces) = sequels[Int(sequel) % sequels.size]
+  opening = match capitals {
+    :small => spelling.lower_ascii()
+    :first => spelling
+    :throughout => spelling.upper_ascii()
+  }
+
+  line = opening + rest
+  above = if is_wrapped { "{words}, and\nso on" } else { words }
+  faults = faults_in(
+    if is_filled { small_grid } else { empty_grid },
+    farm_clues.replace(words, "{above}\n{line}"),
+  )
+  expect faults
+    == if announces and capitals != :small {
+      ["“{line}” would be printed as part of the clue for {name}. Answers go in the Grid box."]
+    } else {
+      []
+    }
+}
+
 const wrapped_words: List<Text> = ["it", "down", "across", "down.", "across?", "(down)", "clues"]
 data Wrapped { word: u8, starts_line: Bool }
 
