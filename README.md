@@ -62,9 +62,18 @@ black, as in Across Lite. A grid can be up to 50 squares each way. Barred grids 
 several letters aren't supported.
 
 A blank line ends a clue. After one, a line that's neither a heading nor a numbered clue is a mistake
-to mend. **Text directly under a clue joins it,** since that's how a long clue is wrapped. So a
-setter's name or a list of answers with no blank line above it is printed as part of the clue. Lines
-that would make a grid of the puzzle's size are a mistake, since they may be its solution.
+to mend. **Text directly under a clue joins it,** since that's how a long clue is wrapped. These are
+mistakes too, since they may put the solution in front of the solver:
+
+- Lines that would make a grid of the puzzle's size.
+- A line that would join a clue, and is the word Answer, Answers, Solution or Solutions, alone or
+  before a colon. The word has a capital, or is all capitals.
+- A clue that has the letters of its own entry as a whole word in capitals, if the grid gives them
+  all. `CAT's` has the word CAT. For a pointer, that includes the words that it repeats.
+
+**No other text can be told from a clue's words,** so it's printed facing the grid. That goes for a
+setter's name, `Key: 1 CAT` under another clue, `1 Mouser : cat`, the later entries of a linked answer,
+and `1 Mouser : CAT` in a grid that has no letters.
 
 A line that says only Across or Down is a heading. In small letters and straight under a clue, it's one
 of the clue's words instead, unless it changes the direction and a numbered clue comes next.
@@ -168,8 +177,8 @@ stops. `site/src/book/promises.stet` joins them up, page by page.
 - Every puzzle in the book whose grid is filled in has its solution drawn, under a heading that gives
   the puzzle's page. That's each letter in its square, or else each entry's number and letters.
 - No solution is placed on a puzzle's spread, or on the next one, and the code that draws a solution's
-  grid never runs for a puzzle's page. That a solution's grid which was pasted among the clues is
-  refused is only tested.
+  grid never runs for a puzzle's page. Refusing a grid or answers that were pasted among the clues is
+  only tested.
 
 **Puzzles that are left out**
 

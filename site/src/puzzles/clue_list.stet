@@ -26,6 +26,8 @@ pub data Listed {
   links: List<Reference>,
   has_colon: Bool,
   text: Text,
+  // Those of its wrapped lines that look like the start of a solution.
+  answer_lines: List<Text> = [],
 }
 
 pub fn Listed.name(self) -> Text { "{@number} {@direction.label}" }
@@ -70,6 +72,7 @@ pub fn read(text: Str) -> ClueList {
       edit last = list.clues[list.clues.size - 1]
       if not last.text.is_empty() { last.text.add(" ") }
       last.text.add(line)
+      if announces_answers(line) { last.answer_lines.push(line) }
     } else {
       list.stray_lines.push(line)
     }
@@ -85,6 +88,12 @@ fn is_wrapped_word(line: Str, heading: Direction?, below: [Text]) -> Bool {
   if line != line.lower_ascii() { return false }
   next = below.first_where(it => not it.is_empty()) else return true
   heading_of(line) == heading or read_clue(next, heading_of(line)) is none
+}
+
+// Whether a line is such as "SOLUTION" or "Answers: 1 CAT". In small letters, it's a clue's words.
+fn announces_answers(line: Str) -> Bool {
+  word = unseen.strip(line.cut(':').0).trim()
+  word.lower_ascii() is "answer" | "answers" | "solution" | "solutions" and word[0] is 'A' | 'S'
 }
 
 // Whether these lines begin with more of the entries that a clue's words name, as "37-Across, a

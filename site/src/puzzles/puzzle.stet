@@ -3,6 +3,7 @@ import unicode
 import ./area { Area, Square, touches_each_side }
 import ./clue_list { Listed, Reference }
 import ./grid { Direction, Entry, Grid, longest_side }
+import ./unseen
 
 // A square has at most one number.
 pub type ClueNumber = Int where 1 <= it <= longest_side * longest_side
@@ -140,6 +141,7 @@ pub fn read(title: Str, grid_text: Str, clue_text: Str) -> Puzzle {
 
   matches = link_pointers(match_all(list.clues, entries, edit faults), entries)
   faults.append(matches.filter_map(matched => pointer_fault(matched, matches, entries)))
+  faults.append(matches.flat_map(matched => spoilers(matched, matches, cells, entries)))
   faults.append(missing_clues(matches, entries))
   if not faults.is_empty() { fail Faults { messages: faults } }
 
@@ -321,6 +323,33 @@ fn meanings(reference: Reference, entries: [Entry]) -> List<Int> {
     .filter_map(direction => position_of(entries, reference.number, direction))
 }
 
+// The signs that a clue would be printed with some of the solution, facing the grid.
+fn spoilers(matched: Matched, matches: [Matched], cells: Grid, entries: [Entry]) -> List<Text> {
+  name = matched.listed.name()
+  var faults = matched.listed.answer_lines.map(
+    line => "“{line}” would be printed as part of the clue for {name}. Answers go in the Grid box."
+  )
+
+  squares = entries[matched.entries[0]].squares
+  letters = cells.spell(squares)
+  if letters.char_count() == squares.size and has_word(printed_words(matched, matches), letters) {
+    faults.push("The clue for {name} would be printed with its answer, {letters}.")
+  }
+
+  faults
+}
+
+fn has_word(text: Str, word: Str) -> Bool {
+  unicode.split_where(unseen.strip(text), it => not unicode.is_word_char(it)).has(word)
+}
+
+// A pointer is followed by the words of the clue that it points to, which may be on another spread.
+fn printed_words(matched: Matched, matches: [Matched]) -> Text {
+  own = matched.listed.text
+  leader = matched.leader else return own
+  "{own.strip_suffix(".") else own}: {matches[leader].listed.text}"
+}
+
 fn clues_for(matches: [Matched], entries: [Entry]) -> List<Clue> {
   proved require covers_all(matches, entries)
   proved require every matched in matches { answers_to(matched.entries, entries, matched.listed) }
@@ -409,7 +438,6 @@ fn joined(answer: [Int], more: [Int]) -> List<Int> {
   answer + more.filter(position => not answer.has(position))
 }
 
-// A pointer is followed by the words of the clue that it points to, which may be on another spread.
 fn clue_for(matched: Matched, matches: [Matched], entries: [Entry]) -> Clue {
   proved require answers_to(matched.entries, entries, matched.listed)
   proved require is_linked(matched, matches, entries)
@@ -423,12 +451,7 @@ fn clue_for(matched: Matched, matches: [Matched], entries: [Entry]) -> Clue {
   }
 
   listed = matched.listed
-  var text = listed.text, answer: [Int] = matched.entries
-  if matched.leader is some(leader) {
-    text = "{text.strip_suffix(".") else text}: {matches[leader].listed.text}"
-    answer = matches[leader].entries
-  }
-
+  answer = if matched.leader is some(leader) { matches[leader].entries } else { matched.entries }
   named = matched.entries[..=listed.links.size].map(position => entries[position])
   var label = name_among(named[0], listed.direction, listed.is_spelled)
   for index, link in listed.links {
@@ -442,7 +465,7 @@ fn clue_for(matched: Matched, matches: [Matched], entries: [Entry]) -> Clue {
     number: ClueNumber(listed.number),
     label,
     name: full_name(named, listed.direction),
-    text,
+    text: printed_words(matched, matches),
     entries: answer,
     area: area.around(squares),
     squares,
