@@ -358,6 +358,30 @@ test "a line under any clue is refused just if it announces answers" (
     }
 }
 
+test "a heading that comes twice is a mistake" {
+  (clue, words) = each(
+    ("Toddler", "Young reader of Watership\nDown"),
+    ("Soaked", "Like the weather on Watership\nDown"),
+  )
+  expect faults_in(small_grid, farm_clues.replace(clue, words))
+    == ["The heading Down comes twice. One of them may belong to the clue above it."]
+  expect answers(farm_clues.replace("Toddler", "Young reader of Watership Down"))[4]
+    == "2 Young reader of Watership Down = TOT"
+}
+
+test "a heading that no clue needs is a mistake straight under a clue, even if it comes once" {
+  expect faults_in("OX", "Across\n1 Beast of Watership\nDown") == [
+    "“Down” may belong to the clue for 1 Across. Put it on that clue's line, or leave a blank line above it.",
+  ]
+  expect faults_in("OX", "Across\n1 Beast\n\nDown") == []
+}
+
+test "headings are accepted if they begin their lists, whichever clues give their own directions" {
+  across = each("Across\n1 Pet\n3 Steer\n4 Damp", "Across\n1a Pet\n3a Steer\n4a Damp")
+  expect faults_in(small_grid, "{across}\nDown\n1d Heifer\n2d Toddler") == []
+  expect faults_in(small_grid, "1a Pet\n3a Steer\n4a Damp\nDown\n1 Heifer\n2 Toddler") == []
+}
+
 const wrapped_words: List<Text> = ["it", "down", "across", "down.", "across?", "(down)", "clues"]
 data Wrapped { word: u8, starts_line: Bool }
 
