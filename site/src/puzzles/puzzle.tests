@@ -405,6 +405,43 @@ test "however its clues are wrapped, a puzzle that's accepted has all of their w
   expect made.clues.map(it => "{it.label} {it.text}") == clues.map(it => it.replace("\n", " "))
 }
 
+const last_words: List<Text> = [
+  "Down", "Across", "DOWN", "Across?", "(Down)", "Down.", "down", "across",
+]
+
+// How a list says which way its clues run. With `suffixes`, they can come in any order.
+type Manner = headings | suffixes | both
+
+test "however a list gives its directions, no heading takes a word from an accepted clue" (
+  manner: Manner,
+  order: List<u8>,
+  wraps: List<(u8, u8)>,
+  is_spaced: Bool,
+) {
+  var clues: List<Text> = ["1a Pet", "3a Damp", "1d Heifer", "2d Toddler"]
+  for (clue, word) in wraps[..min(wraps.size, 1 + order.size % 3)] {
+    clues[Int(clue) % 4].add("\n{last_words[Int(word) % last_words.size]}")
+  }
+
+  expected = clues.map(it => it[3..].replace("\n", " "))
+  gap = if is_spaced { "\n\n" } else { "\n" }
+  if manner == :headings { clues = clues.map(it => "{it[..1]}{it[2..]}") }
+  if manner == :suffixes {
+    for at, other in order { clues.swap(at % 4, Int(other) % 4) }
+  } else {
+    clues[0] = "Across{gap}{clues[0]}"
+    clues[2] = "Down{gap}{clues[2]}"
+    if order.size % 2 == 1 { clues = clues[2..] + clues[..2] }
+  }
+
+  made = read("Farm", "CAT\nO#O\nWET", clues.join(gap)) catch _ {
+    expect not wraps.is_empty()
+    return
+  }
+
+  expect made.clues.map(it => it.text) == expected
+}
+
 test "every mistake in the clues is reported at once" {
   expect faults_in(small_grid, "Farm\nAcross\n1 Pet\n1 Tom\n2 Oops\nDown\n1,9 Heifer\n2") == [
     "“Farm” isn't a numbered clue under Across or Down.",
