@@ -76,7 +76,11 @@ setter's name, `Key: 1 CAT` under another clue, `1 Mouser : cat`, the later entr
 and `1 Mouser : CAT` in a grid that has no letters.
 
 A line that says only Across or Down is a heading. In small letters and straight under a clue, it's one
-of the clue's words instead, unless it changes the direction and a numbered clue comes next.
+of the clue's words instead, unless it changes the direction and a numbered clue comes next. A heading
+may be the last word of the clue above it, as in "Watership Down", so it's a mistake if it comes twice.
+One that comes once is a mistake straight under a clue if it doesn't begin a list of its direction, or
+if it's the first heading and the next clue gives its own direction. A blank line above it mends that.
+A word that stands just where a missing heading would be can't be told from that heading.
 
 ### Answers that run on
 

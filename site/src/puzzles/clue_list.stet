@@ -28,11 +28,13 @@ pub data Listed {
   text: Text,
   // Those of its wrapped lines that look like the start of a solution.
   answer_lines: List<Text> = [],
+  // The line straight under it, if that was read as a heading but doesn't seem to begin a list.
+  doubtful_heading: Text? = none,
 }
 
 pub fn Listed.name(self) -> Text { "{@number} {@direction.label}" }
 
-pub data ClueList { clues: List<Listed>, stray_lines: List<Text> }
+pub data ClueList { clues: List<Listed>, headings: List<Direction>, stray_lines: List<Text> }
 
 const digits = ascii_set("0123456789")
 const letters = ascii_set_where(symbol => symbol is 'a'..='z' | 'A'..='Z')
@@ -52,7 +54,7 @@ const direction_suffixes: List<(Text, Direction)> = [
 ]
 
 pub fn read(text: Str) -> ClueList {
-  var list = ClueList { clues: [], stray_lines: [] }
+  var list = ClueList { clues: [], headings: [], stray_lines: [] }
   var heading: Direction? = none
   var can_continue = false
   lines = lines_of(text)
@@ -61,6 +63,14 @@ pub fn read(text: Str) -> ClueList {
       can_continue = false
     } else if heading_of(line) is some(direction)
         and not (can_continue and is_wrapped_word(line, heading, lines[index + 1..])) {
+      if can_continue {
+        edit last = list.clues[list.clues.size - 1]
+        if not begins_list(direction, heading, last, lines[index + 1..]) {
+          last.doubtful_heading = line
+        }
+      }
+
+      list.headings.push(direction)
       (heading, can_continue) = (direction, false)
     } else if read_clue(line, heading) is some(clue)
         and not (can_continue
@@ -88,6 +98,15 @@ fn is_wrapped_word(line: Str, heading: Direction?, below: [Text]) -> Bool {
   if line != line.lower_ascii() { return false }
   next = below.first_where(it => not it.is_empty()) else return true
   heading_of(line) == heading or read_clue(next, heading_of(line)) is none
+}
+
+// Whether a heading is needed by the next clue, or else parts an earlier heading's clues from its
+// own.
+fn begins_list(direction: Direction, earlier: Direction?, above: Listed, below: [Text]) -> Bool {
+  next = below.first_where(it => not it.is_empty()) else return false
+  if read_clue(next, direction)?.direction != direction { return false }
+  read_clue(next, earlier)?.direction != direction
+    or (earlier is not none and above.direction != direction)
 }
 
 // Whether a line is such as "SOLUTION" or "Answers: 1 CAT". In small letters, it's a clue's words.

@@ -145,6 +145,17 @@ fn summary(label: Str, text: Str, letters: Str) -> Text {
   "{label} | {text} | {letters.bytes.sorted().utf8_lossy()}"
 }
 
+// The clues under their headings, with the list that runs in the `first` direction at the top.
+fn listing(clues: [(Word, Text)], first: Direction = :across) -> Text {
+  var text = ""
+  for direction in Direction.all.sorted_by(it => it != first) {
+    lines = clues.filter(it => it.0.direction == direction).map(it => it.1)
+    if not lines.is_empty() { text.add("{direction.label}\n{lines.join("\n")}\n") }
+  }
+
+  text
+}
+
 // With `has_rivals`, the other clues run on into the answer's last word too.
 test "however a link is written, each of its clues has its words and the whole answer" (
   first: Word,
@@ -154,6 +165,7 @@ test "however a link is written, each of its clues has its words and the whole a
   stop: u8,
   wording: u8,
   has_rivals: Bool,
+  top_list: Direction,
 ) {
   var answer: List<Word> = [first], steps = List<Step>()
   for step in drawn {
@@ -189,9 +201,8 @@ test "however a link is written, each of its clues has its words and the whole a
   }
 
   clues.append(chain)
-  list =
-    clues.map(it => "{it.word.direction.label}\n{it.numbers(wrap)}{pick(stops, stop)}{it.text}")
-  made = puzzle.read("Farm", farm, list.join("\n"))
+  list = clues.map(it => (it.word, "{it.numbers(wrap)}{pick(stops, stop)}{it.text}"))
+  made = puzzle.read("Farm", farm, listing(list, first: top_list))
   expect made.clues.map(it => summary(it.label, it.text, made.grid.spell(it.squares)))
     == clues.sorted_by(it => Int(it.word)).map(it => summary(it.label, it.printed, it.letters))
 }
@@ -240,18 +251,6 @@ fn wrapped(numbers: Str, rest: Str, wraps: [u8]) -> Text {
     if broken.lines()
         .all(line => clue_list.heading_of(line) is none and unseen.skip(line) == line) {
       text = broken
-    }
-  }
-
-  text
-}
-
-fn listing(clues: [(Word, Text)]) -> Text {
-  var text = ""
-  for direction in Direction.all {
-    text.add("\n{direction.label}\n")
-    for (word, clue) in clues {
-      if word.direction == direction { text.add("{clue}\n") }
     }
   }
 

@@ -139,14 +139,34 @@ pub fn read(title: Str, grid_text: Str, clue_text: Str) -> Puzzle {
     )
   }
 
+  faults.append(repeated_headings(list.headings))
   matches = link_pointers(match_all(list.clues, entries, edit faults), entries)
   faults.append(matches.filter_map(matched => pointer_fault(matched, matches, entries)))
   faults.append(matches.flat_map(matched => spoilers(matched, matches, cells, entries)))
   faults.append(missing_clues(matches, entries))
+
+  // A list that's only half typed has such headings too, so these come after all else is mended.
+  if faults.is_empty() { faults.append(list.clues.filter_map(heading_fault)) }
   if not faults.is_empty() { fail Faults { messages: faults } }
 
   clues = clues_for(matches, entries)
   Puzzle { title: unicode.words(unicode.nfc(title)).join(" "), grid: cells, entries, clues }
+}
+
+fn repeated_headings(headings: [Direction]) -> List<Text> {
+  Direction.all.filter_map(direction => {
+    count = headings.count(it => it == direction)
+    if count < 2 { return none }
+    times = if count == 2 { "twice" } else { "{count} times" }
+    some(
+      "The heading {direction.label} comes {times}. One of them may belong to the clue above it."
+    )
+  })
+}
+
+fn heading_fault(listed: Listed) -> Text? {
+  line = try listed.doubtful_heading
+  "“{line}” may belong to the clue for {listed.name()}. Put it on that clue's line, or leave a blank line above it."
 }
 
 spec fn are_unlinked(matches: [Matched], entries: [Entry]) -> Bool {

@@ -42,7 +42,7 @@ test "a direction chooses between the two entries that have a linked number" {
 }
 
 test "a direction can be cut short after a space, but capitals there begin the clue's words" {
-  others = "Across\n1 Mouser\n3 Beast\nDown\n1 Heifer\n2 Toddler\nAcross\n"
+  others = "Down\n1 Heifer\n2 Toddler\nAcross\n1 Mouser\n3 Beast\n"
   expect answers("{others}4, 1 dn Damp beast")[2] == "4, 1 Down Damp beast = WETCOW"
   expect answers("{others}4, 2 AC/DC hit")[2] == "4, 2 Down AC/DC hit = WETTOT"
 }
