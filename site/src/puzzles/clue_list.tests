@@ -17,6 +17,11 @@ test "a clue's first words aren't taken for part of its number" {
     == ["1 Across: A pet", "2 Across: down in the dumps", "3 Across: 1,000 kg", "4 Across: Down"]
 }
 
+test "exactly three dots straight after the number are the clue's own" {
+  expect summary("Across\n3...and cart\n4. Soaked\nDown\n1....and calf")
+    == ["3 Across: ...and cart", "4 Across: Soaked", "1 Down: ...and calf"]
+}
+
 test "a clue that's broken over lines is joined" {
   expect summary("Across\n1 Dance of the\n1920s, for\n  flappers\n2\nToddler")
     == ["1 Across: Dance of the 1920s, for flappers", "2 Across: Toddler"]

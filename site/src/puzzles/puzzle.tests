@@ -106,6 +106,10 @@ test "a pointer repeats the clue that it points to, and both have the whole answ
   expect unmarked[4] == "2 See 3-Across: With 2-Down, calf = OXTOT"
 }
 
+test "a pointer keeps three dots at its end" {
+  expect answers(farm_clues.replace("Toddler", "See 3..."))[4] == "2 See 3...: Beast = OXTOT"
+}
+
 test "a pointer can lead to its clue by way of another entry of the answer" {
   middle = each("", "3 See 1\n")
   found = answers("Across\n1,3,4 Sodden pets\n{middle}4 See 3\nDown\n1 Heifer\n2 Toddler")
