@@ -22,6 +22,24 @@ test "exactly three dots straight after the number are the clue's own" {
     == ["3 Across: ...and cart", "4 Across: Soaked", "1 Down: ...and calf"]
 }
 
+const numberings: List<Text> = ["3", "3a", "3-Across", "3, 2", "3 & 2 Down", "3/2d"]
+const number_stops: List<Text> = ["", " ", ".", ". ", ")", ") ", ":", ": "]
+const marks: List<Text> = ["...", "... ", "…", "“", "(", "-", "___ ", ")", ":", "."]
+
+// With no stop after the numbers, only three dots can be told from one.
+test "the marks that a clue's words begin with are all kept, however its numbers end" (
+  numbering: u8,
+  stop: u8,
+  drawn: List<u8>,
+) {
+  ending = number_stops[Int(stop) % number_stops.size]
+  words = drawn.map(it => marks[Int(it) % marks.size]).join("") + "and cart"
+  dots = words.skip(0, ascii_set("."))
+  if (ending == "" and dots != 3) or (ending == "." and dots == 2) { return }
+  expect summary("Across\n{numberings[Int(numbering) % numberings.size]}{ending}{words}")
+    == ["3 Across: {words}"]
+}
+
 test "a clue that's broken over lines is joined" {
   expect summary("Across\n1 Dance of the\n1920s, for\n  flappers\n2\nToddler")
     == ["1 Across: Dance of the 1920s, for flappers", "2 Across: Toddler"]
