@@ -96,6 +96,7 @@ A word that stands just where a missing heading would be can't be told from that
 - **A colon or a full stop** ends the numbers. A linked clue needs one if its own words begin with
   Across or Down, as in `4, 3: Down and out`. So does a clue whose words would read as a link, such
   as `4: Down, 2 to go`. A clue with one number, such as `4 Down in the dumps`, needs none.
+  Exactly three dots straight after the numbers are the clue's own, as in `3...and cart`.
 - **A With clue** is a link too. Its words begin with `With`, in any capitals, then entries that are
   joined as a link's are, and then a comma or a colon, as in `49 With 29- and 37-Across, a motto`. The
   last entry needs a direction. A number that ends in a hyphen shares the next direction after it, so

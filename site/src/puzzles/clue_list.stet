@@ -183,8 +183,9 @@ fn read_clue(line: Str, heading: Direction?) -> Listed? {
     or (ends_number(rest) and after_joiner(rest) is none)
   if not is_clue { return none }
 
-  text =
-    rest.strip_prefix(".") else (rest.strip_prefix(")") else (rest.strip_prefix(":") else rest))
+  // Exactly three dots are the clue's own, and not a full stop.
+  is_ellipsis = rest.starts_with("...") and not rest.starts_with("....")
+  text = if rest.first_chars(1) is "." | ")" | ":" and not is_ellipsis { rest[1..] } else { rest }
   Listed {
     number: first.number,
     direction,

@@ -367,7 +367,8 @@ fn has_word(text: Str, word: Str) -> Bool {
 fn printed_words(matched: Matched, matches: [Matched]) -> Text {
   own = matched.listed.text
   leader = matched.leader else return own
-  "{own.strip_suffix(".") else own}: {matches[leader].listed.text}"
+  pointing = if own.ends_with("...") { own[..] } else { own.trim_suffix(".") }
+  "{pointing}: {matches[leader].listed.text}"
 }
 
 fn clues_for(matches: [Matched], entries: [Entry]) -> List<Clue> {
