@@ -87,6 +87,37 @@ test "files without titles stay separate puzzles, and one that isn't text is nam
   expect tab.is_visible("b.puz isn't a text file in UTF-8.") and tab.is_enabled("Add 2 puzzles")
 }
 
+test "Remove all asks first, and Cancel and Escape keep every puzzle" {
+  tab = open_editor()
+  tab.click("Remove all")
+  expect tab.is_visible("Remove 4 puzzles?")
+  if each(true, false) { tab.press("escape") } else { tab.click("Cancel") }
+
+  expect tab.count(css("dialog")) == 0
+  tab.reload()
+  tab.click("Puzzles")
+  expect tab.count(css(".pick")) == 4
+}
+
+test "after agreeing there are no puzzles, and Undo brings them all back" {
+  tab = open_editor()
+  before = tab.texts(css(".pick"))
+  tab.click("Remove all")
+  tab.click("Remove 4 puzzles")
+  expect tab.count(css(".pick")) == 0
+  tab.click("Undo")
+  expect tab.texts(css(".pick")) == before
+}
+
+test "a puzzle that another tab adds while the question is open isn't removed" {
+  (first, second) = (open_editor(), open_editor())
+  first.click("Remove all")
+  second.click("Add a puzzle")
+  second.type("Title", "New")
+  first.click("Remove 4 puzzles")
+  expect first.texts(css(".pick b")) == ["New"] and second.texts(css(".pick b")) == ["New"]
+}
+
 test "undoing the removal of all keeps a puzzle that was added since" {
   tab = open_editor()
   tab.click("Remove all")
