@@ -118,6 +118,24 @@ test "a puzzle that another tab adds while the question is open isn't removed" {
   expect first.texts(css(".pick b")) == ["New"] and second.texts(css(".pick b")) == ["New"]
 }
 
+test "no one press of any button among the puzzles loses more than one of them" {
+  set_time_limit(120s)
+  labels = open_editor().texts(css(".editor button:not(.pick)")).filter(it => not it.is_blank())
+  expect labels.has("Remove all")
+  var harmful = List<Text>()
+  for label in labels {
+    tab = open_tab("/", browser: label)
+    tab.click("Puzzles")
+    tab.click(label)
+    tab.reload()
+    tab.click("Puzzles")
+    if tab.count(css(".pick")) < 3 { harmful.push(label) }
+    tab.close()
+  }
+
+  expect harmful == []
+}
+
 test "undoing the removal of all keeps a puzzle that was added since" {
   tab = open_editor()
   tab.click("Remove all")
