@@ -42,6 +42,8 @@ It opens on four sample puzzles.
 
 Your work outlasts a reload or a crash of the browser, and the page says if it can't be saved or read.
 A collection that's pasted but not yet added stays with its tab until you add it or cancel.
+"Remove all" asks first, and removes just the puzzles that it counted. A removal can be undone for ten
+seconds, but not past a reload.
 
 ```
 Title: On the Farm

@@ -1,4 +1,5 @@
 // The frame of the page: its masthead, the settings, and whichever screen is chosen.
+import widgets/dialog
 import widgets/tabs
 import widgets/toasts
 import ./desk
@@ -22,6 +23,7 @@ view Page() {
         }
       </tabs.Panel>
     </main>
+    <dialog.ConfirmDialog/>
     <toasts.ToastList/>
   </div>
   <Printout/>

@@ -1,6 +1,7 @@
 // The page's state: the saved project, and the book that follows from it.
 import storage
 import extra/sortable
+import widgets/dialog
 import widgets/toasts
 import ./book/edition { Edition, Verdict, publish, title_of }
 import ./layout/format { Format }
@@ -78,7 +79,13 @@ pub action remove(id: Int) {
 pub action remove_all() {
   overlap if running
 
-  removed = change(it => replace(edit it.items, []))
+  // Another tab may add a puzzle while she decides, and she hasn't been asked about that one.
+  ids = @items.map(item => item.id)
+  removal = "Remove {ids.size.with_noun("puzzle", "puzzles")}"
+  detail = "You can undo this for a few seconds, but not after a reload."
+  if not await dialog.confirm("{removal}?", detail: detail, accept: removal, is_destructive: true) { return }
+
+  removed = change(it => ids.filter_map(id => it.remove(id)?.1))
   notice = "Removed {removed.size.with_noun("puzzle", "puzzles")}"
   if await toasts.show_with_button(notice, "Undo") {
     change(it => {

@@ -37,13 +37,14 @@ test "there's nothing to print without a puzzle that fits" {
   expect tab.is_enabled("Print the book")
   tab.click("Puzzles")
   tab.click("Remove all")
+  tab.click("Remove 4 puzzles")
   expect tab.is_disabled("Print the book")
 }
 
 test "what's printed is the whole book and nothing else, whatever is open on the screen" {
   tab = open_tab("/")
   tab.click("Puzzles")
-  tab.click(each("Add a puzzle", "Paste or open many", "Print the book"))
+  tab.click(each("Add a puzzle", "Paste or open many", "Remove all", "Print the book"))
   tab.set_printing(true)
   expect becomes_true(5s, () => tab.count(css(".printout .sheet")) == 20)
   expect tab.screen().contains("(Page 20)")

@@ -67,6 +67,7 @@ test "a saved file brings back the same book" {
   before = tab.texts(css(".pick"))
   tab.click("Save as a text file")
   tab.click("Remove all")
+  tab.click("Remove 4 puzzles")
   expect tab.count(css(".pick")) == 0 and tab.is_disabled("Save as a text file")
 
   saved = tab.downloads()[0]
@@ -139,6 +140,7 @@ test "no one press of any button among the puzzles loses more than one of them" 
 test "undoing the removal of all keeps a puzzle that was added since" {
   tab = open_editor()
   tab.click("Remove all")
+  tab.click("Remove 4 puzzles")
   tab.click("Add a puzzle")
   tab.type("Title", "New")
   tab.click("Undo")
@@ -156,6 +158,7 @@ test "a saved file brings back a puzzle whose own lines look like a title or a h
   tab.type("Clues", clues)
   tab.click("Save as a text file")
   tab.click("Remove all")
+  tab.click("Remove 4 puzzles")
 
   saved = tab.downloads()[0]
   tab.add_file(saved.name, "text/plain", saved.body)
