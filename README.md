@@ -6,26 +6,6 @@ written in Stet, whose pages are experimental, and it has only been tried in Chr
 
     stet run    # serves it at http://127.0.0.1:8080
 
-## Questions for the owner
-
-The first can still break a rule of the brief, with no warning.
-
-1. **Should other text beside a clue be refused?** A line such as `Answers: 1 CAT, 3 OX` straight under
-   a clue, or an answer written after it, is printed as its words, facing the grid. Only a pasted
-   grid is caught. Asking for one line to each clue would stop the first, but refuse wrapped lists.
-   It would also settle two wrapped lines that cut a clue short: `Down` with a capital, as in
-   "Watership Down", and one such as `4 legs`, if 4 is linked to and has no clue of its own.
-3. **Should a pointer stay with its clue?** They can be on different spreads. Each has all the squares
-   and words, but only the clue lists the answer's entries, and it doesn't name one that only points
-   to it. Both could list them all.
-4. **May a linked answer be shown in pieces?** It's one rectangle now, so joining the first and last
-   Across entries of Sunday Jumbo makes it unfit on A4, though each would fit.
-5. **May a guide take more room?** On A5 at 24 pt it can say only "See pages 36 to 74". A longer guide
-   could name each page, and would leave less room for clues.
-6. **Should the page bring its own font?** In DejaVu Sans, a common fallback, clues run 15% longer than
-   they were measured. A font would add to the download, and wouldn't cover every rare character.
-7. **Should "Remove all" ask first?** Its Undo lasts for ten seconds, and not past a reload.
-
 ## Using it
 
 It opens on four sample puzzles.
@@ -77,12 +57,15 @@ mistakes too, since they may put the solution in front of the solver:
 setter's name, `Key: 1 CAT` under another clue, `1 Mouser : cat`, the later entries of a linked answer,
 and `1 Mouser : CAT` in a grid that has no letters.
 
+A wrapped line that begins with a number, such as `4 legs`, is read as a clue. That goes unreported if
+4 is linked to and has no clue of its own.
+
 A line that says only Across or Down is a heading. In small letters and straight under a clue, it's one
 of the clue's words instead, unless it changes the direction and a numbered clue comes next. A heading
 may be the last word of the clue above it, as in "Watership Down", so it's a mistake if it comes twice.
-One that comes once is a mistake straight under a clue if it doesn't begin a list of its direction, or
-if it's the first heading and the next clue gives its own direction. A blank line above it mends that.
-A word that stands just where a missing heading would be can't be told from that heading.
+One that comes once is a mistake straight under a clue if no clue of its direction comes next, or
+if the next gives its own direction and the heading isn't parting an earlier heading's clues from its
+own. A blank line above it mends that.
 
 ### Answers that run on
 
@@ -116,15 +99,22 @@ A word that stands just where a missing heading would be can't be told from that
   that names it, unless that one is already in the answer. So under Across, `4, 1` means 1 Across,
   and `1, 1` goes on into 1 Down. After `See`, a clue that links to the pointer's entry comes first.
   A wrong guess may go unreported, so give the direction.
+- **Any other mention,** such as `Mate of 1-Down` or `With 4 legs, a beast`, isn't part of the answer.
+  It's printed as it is, and the entry may be on another spread.
 
 ## The rules that it keeps
 
 - **Type and squares never shrink below the minimums.** That includes the numbers in the squares,
   the page numbers, the guides and the solutions.
 - **Every clue shares a spread with all the squares of its answer,** or the puzzle is reported as
-  unfit and left out. An answer that runs on, as in "3,2" or "See 3", counts as one.
+  unfit and left out. An answer that runs on, as in "3,2", "With 2-Down," or "See 3", counts as
+  one.
 - **A solution never faces its own puzzle.** There's a whole spread between any puzzle and any
-  solution, so it can't show through the paper either.
+  solution, so it can't show through the paper either. Answers that are pasted among the clues are
+  only refused in the forms above.
+- **No pointer is printed without the words of the clue that it leads to.**
+- **No heading takes a word away from a printed clue,** unless the word stands just where a missing
+  heading would be, and so can't be told from it.
 
 Where the brief is silent, it does this:
 
@@ -132,17 +122,22 @@ Where the brief is silent, it does this:
   time, and failing that it's cut into overlapping sections. The search looks for few spreads and few
   letters to copy, but may not find the fewest.
 - Each part has a map and names the pages that share its squares. Shared squares have a dot, and
-  those that only another part uses are shaded. If the pages are too many to name, the guide gives
-  the first and the last, as in "See pages 6 to 40".
+  those that only another part uses are shaded. A guide keeps its size, so if the pages are too many
+  to name, it gives the first and the last, as in "See pages 6 to 40".
 - A clue is never split between columns or pages, and an answer that runs on is shown as one
   rectangle of the grid. A puzzle is unfit if a clue and its rectangle don't fit on a spread beside
-  the headings and a guide.
+  the headings and a guide. So joining the first and last Across entries of Sunday Jumbo makes it
+  unfit on A4, though each would fit.
+- A pointer may be on another spread than its clue. Each has all the squares and words, but only the
+  clue lists the answer's entries, and it doesn't name one that only points to it.
 - A grid crosses the fold only for an answer that's wider than a page. That can be turned off.
 - Squares are raised above the minimum if their numbers would leave no room to write. With room to
   spare, squares grow up to double and clues by up to half, unless that's turned off.
 - A solution that's too large for a page is printed as a list of answers. A grid with any empty
   square has no solution.
 - A page has to hold 12 lines that are 12 ems long, or there's no book.
+- The page brings no font. On a device without Arial, Helvetica or Liberation Sans, lines may run
+  long, by 15% in DejaVu Sans.
 
 ## What's proved
 
@@ -154,11 +149,12 @@ stops. `site/src/book/promises.stet` joins them up, page by page.
 - A puzzle's entries are the grid's runs of two or more white squares: all of them, and each whole.
   Every entry is in the answer to some clue. Numbering the entries is only tested.
 - Every clue that's read from the text is kept, with all the squares of its own entry and of an entry
-  for each number that it links to, before its words or after `With`.
+  for each number that it links to, before its words or after `With`. Reading those numbers from the
+  text is only tested.
 - Every pointer in a puzzle ends with the words of a clue that has some and is no pointer. It has all
-  the entries that this clue names, and an entry for each of its own numbers after the first. Reading
-  the text, and choosing which entry a bare number means or which clue a pointer leads to, are only
-  tested.
+  the entries that this clue names, and an entry for each of its own numbers after the first. Telling
+  a pointer from other words, and choosing which entry a bare number means or which clue a pointer
+  leads to, are only tested.
 - Every clue of a puzzle that's in the book is drawn on one of its pages. Each square of its entries
   is drawn on that page or the one facing it, white and inside the margins.
 - Each square on a puzzle's page has the number that the grid gives it, if any, and never a letter.
@@ -201,15 +197,16 @@ stops. `site/src/book/promises.stet` joins them up, page by page.
 
 Besides what's named above:
 
-- Reading grids, clues and collections. Links are made up and written in the forms above, and each
-  clue has to come back with its words and its whole answer. Made-up lists check that a blank
-  line ends a clue, and that wrapping loses no word. Made-up collections have to come back from a
-  saved file as they were typed.
+- Reading grids, clues and collections. Links, With clues and pointers are made up and written in the
+  forms above, and each clue has to come back with its words and its whole answer, or be refused if it
+  leads nowhere. Made-up lists check that a blank line ends a clue, that wrapping and headings lose no
+  word, and that answers among the clues are refused just as above. Made-up collections have to come
+  back from a saved file as they were typed.
+- That "Remove all" asks first, and that no other button among the puzzles removes more than one.
 - That the layout finishes. Whatever the dividing stage proposes is checked on every call, and if it
   found no division for a puzzle that has room, the layout would stop with a panic.
 - Measuring text. It goes by Arial's widths, which Helvetica and Liberation Sans share, and gives
-  other alphabets generous room. A few rare characters, such as Ǆ and ‱, are wider still, and on a
-  device with none of those fonts, lines may run long.
+  other alphabets generous room. A few rare characters, such as Ǆ and ‱, are wider still.
 - That nothing overlaps, and that headings, guides, contents and solutions stay out of the margins,
   on generated puzzles and page sizes.
 - The page numbers as they're worded, and the dots in shared squares. Tests follow them through

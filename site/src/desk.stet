@@ -83,7 +83,9 @@ pub action remove_all() {
   ids = @items.map(item => item.id)
   removal = "Remove {ids.size.with_noun("puzzle", "puzzles")}"
   detail = "You can undo this for a few seconds, but not after a reload."
-  if not await dialog.confirm("{removal}?", detail: detail, accept: removal, is_destructive: true) { return }
+  if not await dialog.confirm("{removal}?", detail: detail, accept: removal, is_destructive: true) {
+    return
+  }
 
   removed = change(it => ids.filter_map(id => it.remove(id)?.1))
   notice = "Removed {removed.size.with_noun("puzzle", "puzzles")}"
