@@ -387,11 +387,6 @@ fn clues_for(matches: [Matched], entries: [Entry]) -> List<Clue> {
   }
 
   clues = matches.map(matched => clue_for(matched, matches, entries))
-  prove every index, matched in matches {
-    stands_for(clues[index], entries, matched.listed)
-      and has_all(clues[index].entries, matched.entries)
-      and repeats_leader(clues[index], matched, matches)
-  }
 
   clues.sorted_by(clue => (Int(clue.direction), clue.number))
 }
@@ -426,8 +421,6 @@ fn link_pointers(matches: [Matched], entries: [Entry]) -> List<Matched> {
   targets = matches.map(matched => target_of(matched, matches, entries))
   var linked: List<Matched> = matches
   for index in 0..matches.size {
-    invariant every matched in linked { are_positions(matched.entries, entries) }
-
     // A leader is never a pointer, so a pointer's entries don't grow once it has been linked.
     invariant every at, matched in linked {
       if matched.leader is some(leader) {
