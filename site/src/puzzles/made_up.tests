@@ -16,11 +16,11 @@ pub fn grid_text(rows: Int, columns: Int, is_block: fn(Int, Int) -> Bool) -> Tex
   text
 }
 
-// A clue of this many words for each of the grid's entries.
+// A clue of this many words for each of the grid's entries. A direction with none has no heading.
 pub fn clue_text(grid_text: Str, words: Int) -> Text {
   entries = grid.read(grid_text).entries()
   var text = ""
-  for direction in Direction.all {
+  for direction in Direction.all.filter(way => entries.any(it => it.direction == way)) {
     text.add("{direction.label}\n")
     for entry in entries.filter(it => it.direction == direction) {
       text.add("{entry.number} {direction.label}{entry.number}{" word".repeat(words - 1)}\n")
