@@ -8,7 +8,7 @@ written in Stet, whose pages are experimental, and it has only been tried in Chr
 
 ## Using it
 
-It opens on four sample puzzles.
+It opens on five sample puzzles. The last is themed.
 
 1. **Puzzles.** Paste each grid and its clues, or a whole collection at once. Mistakes are listed as
    you type. "Save as a text file" keeps the puzzles, but not the settings. If a puzzle's lines
@@ -47,9 +47,9 @@ A blank line ends a clue. After one, a line that's neither a heading nor a numbe
 to mend. **Text directly under a clue joins it,** since that's how a long clue is wrapped. These are
 mistakes too, since they may put the solution in front of the solver:
 
-- Lines that would make a grid of the puzzle's size.
-- A line that would join a clue, and is the word Answer, Answers, Solution or Solutions, alone or
-  before a colon. The word has a capital, or is all capitals.
+- Two or more lines that would make a grid of the puzzle's size, with or without brackets.
+- A line that would join a clue, and is the word Answer, Answers, Solution, Solutions or Explanation,
+  alone or before a colon. The word has a capital, or is all capitals.
 - A clue that has the letters of its own entry as a whole word in capitals, if the grid gives them
   all. `CAT's` has the word CAT. For a pointer, that includes the words that it repeats.
 
@@ -66,6 +66,37 @@ may be the last word of the clue above it, as in "Watership Down", so it's a mis
 One that comes once is a mistake straight under a clue if no clue of its direction comes next, or
 if the next gives its own direction and the heading isn't parting an earlier heading's clues from its
 own. A blank line above it mends that.
+
+### Themed puzzles
+
+```
+Title: On the Farm
+By: Tabby
+Note: Read the circles.
+Note: They name a river.
+Explanation: The Exe, nearly.
+CAT#
+O#O(X)
+W(E)T#
+Across
+…
+```
+
+- **By and Note** are printed whole, in the clues' type, under the title on the left-hand page of
+  each of the puzzle's spreads. They count in the fitting. If they don't fit on the page, or leave a
+  clue and its squares no room, the puzzle is unfit, and the reason says if it would fit without
+  them. The contents give the setter too, cut to one line.
+- **A note can't give the answers.** The first two mistakes in the list above are mistakes in a note
+  too, even with blank lines among the grid's rows. Any other words in it are printed.
+- **Round brackets** in a row circle the squares between them. It's a mistake if they're unmatched,
+  nested or empty, or hold a black square. A solution that's a list has each run of circled letters
+  in brackets, as in `(OAS)IS`.
+- **An explanation** is printed whole, straight after the solution, and has a heading on each page
+  that it runs on to. With no solution it isn't printed, and Puzzles says so.
+- **Line breaks** in a note or an explanation are kept. So are blank lines, except at either end.
+- **In a collection,** lines that begin `By:`, `Note:` or `Explanation:`, in any capitals, fill those
+  boxes if they come between the title and the grid. Each line has its own label, and several `By:`
+  lines are joined with commas.
 
 ### Answers that run on
 
@@ -112,6 +143,11 @@ own. A blank line above it mends that.
 - **A solution never faces its own puzzle.** There's a whole spread between any puzzle and any
   solution, so it can't show through the paper either. Answers that are pasted among the clues are
   only refused in the forms above.
+- **An explanation is kept as far from every puzzle as a solution is.**
+- **Every spread that has one of a puzzle's clues has the whole of its note.**
+- **A square is circled wherever it's drawn if the editor circled it,** and never otherwise.
+- **Every column of clues begins with ACROSS or DOWN.**
+- **A length stays with the word before it,** whenever the two fit on one line.
 - **No pointer is printed without the words of the clue that it leads to.**
 - **No heading takes a word away from a printed clue,** unless the word stands just where a missing
   heading would be, and so can't be told from it.
@@ -133,6 +169,8 @@ Where the brief is silent, it does this:
 - A grid crosses the fold only for an answer that's wider than a page. That can be turned off.
 - Squares are raised above the minimum if their numbers would leave no room to write. With room to
   spare, squares grow up to double and clues by up to half, unless that's turned off.
+- A circle breaks off around its square's number, and a shared square's dot moves inside it. A
+  solution's squares are raised if a circle would touch a letter.
 - A solution that's too large for a page is printed as a list of answers. A grid with any empty
   square has no solution.
 - A page has to hold 12 lines that are 12 ems long, or there's no book.
