@@ -112,7 +112,22 @@ fn inks_on(format: Format, page: Page) -> List<Ink> {
   inks.filter(ink => ink.left < ink.right).sorted_by(ink => ink.top)
 }
 
-// Whatever runs into a margin, into something else or out of its square, on any page.
+// The clues on a page whose nearest heading, looking up their column, isn't their direction.
+fn misheaded(puzzle: Puzzle, page: Page) -> List<Text> {
+  page.clues.filter_map(set => {
+    clue = puzzle.clues[set.clue]
+    nearest = page.clues
+      .filter(it => it.heading is not none and it.spot.x == set.spot.x and it.spot.y <= set.spot.y)
+      .max_by(it => it.spot.y)
+    if nearest?.heading?.text == clue.direction.label.upper_ascii() {
+      none
+    } else {
+      some(clue.name)
+    }
+  })
+}
+
+// Whatever runs into a margin, into something else or out of its square, or lacks its heading.
 fn blemishes(made: Book) -> List<Text> {
   format = made.format
   var found = List<Text>()
@@ -133,6 +148,11 @@ fn blemishes(made: Book) -> List<Text> {
           found.push("page {number}: {ink.name} runs into {other.name}")
         }
       }
+    }
+
+    if made.puzzle_on(number) is some(puzzle) {
+      names = misheaded(made.plans[puzzle].job.puzzle, page)
+      found.append(names.map(name => "page {number}: {name} isn't under its heading"))
     }
 
     for tile in page.tiles {

@@ -3,7 +3,7 @@
 import ../puzzles/area { Area, Square }
 import ../puzzles/grid { Direction }
 import ../puzzles/puzzle { Puzzle }
-import ./flow { Frame }
+import ./flow { Frame, Item }
 import ./format { Format, Style }
 import ./furniture
 import ./galley { Galley, reads_as }
@@ -29,8 +29,12 @@ pub data Arrangement { shape: Shape, columns: Int }
 // An arrangement that was tried, and how many of the clues it had room for.
 pub data Trial { arrangement: Arrangement, placed: Int }
 
-// `clue` is a position among the puzzle's clues. The first of each direction has a heading.
+// `clue` is a position among the puzzle's clues. The first of each direction has a heading, and so
+// has the first in each column.
 pub data SetClue { clue: Int, spot: Spot, heading: Line?, block: Block }
+
+// Where a clue goes, and whether there's a heading above it.
+data Place { spot: Spot, is_headed: Bool }
 
 // One spread's worth of a puzzle.
 pub data Part { arrangement: Arrangement, area: Area, panes: List<Pane>, clues: List<SetClue> }
@@ -102,6 +106,28 @@ pub spec fn is_legible(set: SetClue, puzzle: Puzzle, format: Format) -> Bool {
     }
 }
 
+// Whether each clue is straight under its direction's heading, or else follows a clue of the same
+// direction in the same column.
+pub spec fn are_headed(clues: [SetClue], puzzle: Puzzle) -> Bool {
+  every index, set in clues {
+    puzzle.clues.get(set.clue) is some(clue) and match set.heading {
+      some(line) => line.text == heading_for(clue.direction)
+      none => clues.get(index - 1) is some(above)
+        and share_column(above.spot, set.spot)
+        and puzzle.clues.get(above.clue)?.direction == clue.direction
+    }
+  }
+}
+
+spec fn share_column(first: Spot, second: Spot) -> Bool {
+  first.side == second.side and first.x == second.x
+}
+
+table heading_for(direction: Direction) -> Str {
+  :across => "ACROSS"
+  :down   => "DOWN"
+}
+
 // Whether a spread has room for this clue by itself, if it was measured in the smallest type.
 pub spec fn Job.has_room_for(self, index: Int) -> Bool {
   @puzzle.clues.get(index) is some(clue)
@@ -117,6 +143,7 @@ spec fn Job.must_set(self, chosen: [Int]) -> Bool {
 pub fn Job.set(self, chosen: [Int]) -> Part? {
   claim if result is some(part) { part.clues.map(set => set.clue) == chosen }
   claim if result is some(part) { is_self_contained(part, @puzzle) }
+  claim if result is some(part) { are_headed(part.clues, @puzzle) }
   claim if result is some(part) {
     every set in part.clues { is_legible(set, @puzzle, @format) }
   }
@@ -132,8 +159,8 @@ pub fn Job.set(self, chosen: [Int]) -> Part? {
   crosses_fold = @needs_fold(chosen)
   panes = try @panes_for(area, crosses_fold)
   arrangement = try @first_arrangement(chosen, area, crosses_fold)
-  spots = @pour(chosen, area, arrangement)
-  clues = List.filled_by(chosen.size, index => @set_clue(chosen, index, spots[index], arrangement))
+  places = @pour(chosen, area, arrangement)
+  clues = List.filled_by(chosen.size, index => @set_clue(chosen[index], places[index], arrangement))
   Part { arrangement, area, panes, clues }
 }
 
@@ -262,26 +289,26 @@ fn Job.first_arrangement(self, chosen: [Int], area: Area, crosses_fold: Bool) ->
   @arrangements(crosses_fold).first_where(it => @pour(chosen, area, it).size == chosen.size)
 }
 
-// Whether one of the chosen clues, and any heading over it, would be inside the margins here.
-spec fn Job.has_room_at(
-  self,
-  spot: Spot,
-  chosen: [Int],
-  index: Int,
-  arrangement: Arrangement,
-) -> Bool {
+// Whether a clue, and any heading over it, would be inside the margins here.
+spec fn Job.has_room_at(self, place: Place, clue: Int, arrangement: Arrangement) -> Bool {
+  spot = place.spot
   @galleys.get(arrangement.columns - 1) is some(measured)
-    and chosen.get(index) is some(clue)
     and measured.clues.get(clue) is some(block)
-    and 0 <= spot.y
-    and spot.y + @heading_height(chosen, index) + block.height <= @format.body_height()
+    and spot.y >= (if place.is_headed { @heading_height() } else { 0 })
+    and spot.y + block.height <= @format.body_height()
     and if @format.is_usable() { 0 <= spot.x <= @format.body_width() - measured.width }
 }
 
 // Where each clue goes, for as many as there's room for.
-fn Job.pour(self, chosen: [Int], area: Area, arrangement: Arrangement) -> List<Spot> {
+fn Job.pour(self, chosen: [Int], area: Area, arrangement: Arrangement) -> List<Place> {
+  claim result.size <= chosen.size
   claim if area.rows() >= 0 {
-    every index, spot in result { @has_room_at(spot, chosen, index, arrangement) }
+    every index, place in result { @has_room_at(place, chosen[index], arrangement) }
+  }
+
+  claim every index, place in result {
+    place.is_headed
+      or (not @opens_list(chosen, index) and share_column(result[index - 1].spot, place.spot))
   }
 
   claim if @must_set(chosen)
@@ -291,13 +318,16 @@ fn Job.pour(self, chosen: [Int], area: Area, arrangement: Arrangement) -> List<S
   }
 
   blocks = @galleys[arrangement.columns - 1].clues
-  heights = List.filled_by(chosen.size, index => {
-    blocks[chosen[index]].height + @heading_height(chosen, index)
+  items = List.filled_by(chosen.size, index => {
+    Item { height: blocks[chosen[index]].height, opens_list: @opens_list(chosen, index) }
   })
 
   frames = @frames(area, arrangement)
-  flow.pour(heights, frames, Size(@format.em(@heading_style()) / 3))
-    .map(slot => Spot { side: frames[slot.frame].side, x: frames[slot.frame].x, y: slot.y })
+  gap = Size(@format.em(@heading_style()) / 3)
+  flow.pour(items, frames, gap, Size(@heading_height())).map(slot => Place {
+    spot: Spot { side: frames[slot.frame].side, x: frames[slot.frame].x, y: slot.y },
+    is_headed: slot.is_headed,
+  })
 }
 
 fn Job.frames(self, area: Area, arrangement: Arrangement) -> List<Frame> {
@@ -326,31 +356,28 @@ fn Job.frames(self, area: Area, arrangement: Arrangement) -> List<Frame> {
 
 fn Job.heading_style(self) -> Style { Style { extra: @scale.type_extra, is_bold: true } }
 
-// A heading is poured as part of the clue below it, so it's never left at the foot of a column.
-fn Job.heading_height(self, chosen: [Int], index: Int) -> Int {
-  if index > 0 and @direction(chosen[index]) == @direction(chosen[index - 1]) { return 0 }
-  @format.line_height(@heading_style()) * 3 / 2
+fn Job.heading_height(self) -> Int { @format.line_height(@heading_style()) * 3 / 2 }
+
+fn Job.opens_list(self, chosen: [Int], index: Int) -> Bool {
+  index == 0 or @direction(chosen[index]) != @direction(chosen[index - 1])
 }
 
 fn Job.direction(self, clue: Int) -> Direction { @puzzle.clues[clue].direction }
 
-fn Job.set_clue(self, chosen: [Int], index: Int, spot: Spot, arrangement: Arrangement) -> SetClue {
-  claim result.clue == chosen.get(index)
-  claim if @has_room_at(spot, chosen, index, arrangement) { is_legible(result, @puzzle, @format) }
+fn Job.set_clue(self, clue: Int, place: Place, arrangement: Arrangement) -> SetClue {
+  claim result.clue == clue
+  claim if @has_room_at(place, clue, arrangement) { is_legible(result, @puzzle, @format) }
 
-  clue = chosen[index]
-  above = @heading_height(chosen, index)
-  text = @direction(clue).label.upper_ascii()
   heading = Line {
     y: -@format.line_height(@heading_style()) * 6 / 5,
     style: @heading_style(),
-    text,
+    text: heading_for(@direction(clue)),
   }
 
   SetClue {
     clue,
-    spot: Spot { ..spot, y: spot.y + above },
-    heading: if above > 0 { heading } else { none },
+    spot: place.spot,
+    heading: if place.is_headed { heading } else { none },
     block: @galleys[arrangement.columns - 1].clues[clue],
   }
 }

@@ -20,8 +20,18 @@ test "a few clues face their grid, which is in the middle of the right-hand page
 
 test "more clues take a second column, then the room under the grid, and then don't fit" {
   expect set_whole(15, 15, 2)?.arrangement == Arrangement { shape: :facing, columns: 2 }
-  expect set_whole(15, 15, 7)?.arrangement == Arrangement { shape: :wrapped, columns: 1 }
+  expect set_whole(14, 15, 7)?.arrangement == Arrangement { shape: :wrapped, columns: 1 }
+  expect set_whole(15, 15, 7)?.arrangement == Arrangement { shape: :wrapped, columns: 2 }
   expect set_whole(15, 15, 20) is none
+}
+
+test "clues that run on into another column, or under the grid, have their heading again" {
+  words = each(2, 7)
+  part = set_whole(14, 15, words) else panic("it fits")
+
+  // The first column has room for 23 clues, and the first 14 run across.
+  expect part.clues.filter_map(set => (set.clue, (try set.heading).text))
+    == [(0, "ACROSS"), (14, "DOWN"), (23, "DOWN")]
 }
 
 test "an answer that's wider than a page crosses the fold, if that's allowed" {
@@ -40,8 +50,8 @@ test "a section has just the rows and columns that its answers run through" {
 
 test "trials say how many clues each arrangement had room for" {
   // Each clue is one line of 7.94 mm and a gap of 2.12, and each heading is 11.91 mm. That makes 23
-  // clues in the 260.8 mm of a left-hand page, and 7 in the 76.6 mm under the grid.
+  // clues in the 260.8 mm of a left-hand page, and 6 in the 76.6 mm under the grid.
   job = job_for(clued(open_grid(15, 15), 2), :whole)
   expect job.trials(List.filled_by(30, index => index)).map(trial => trial.placed)
-    == [23, 30, 30, 30]
+    == [23, 30, 29, 30]
 }

@@ -1,6 +1,6 @@
 // Runs the stages for one puzzle, and ends with a plan for its spreads or with why there's none.
 import ../puzzles/puzzle { Puzzle }
-import ./arrange { Cut, Job, Part, Scale, is_legible, is_on_page, is_self_contained }
+import ./arrange { Cut, Job, Part, Scale, are_headed, is_legible, is_on_page, is_self_contained }
 import ./divide { divide }
 import ./format { Format }
 import ./furniture
@@ -26,6 +26,8 @@ pub type Plan {
   claim every part in @parts {
     every set in part.clues { is_legible(set, @job.puzzle, @job.format) }
   }
+  // Every column of clues begins with ACROSS or DOWN.
+  claim every part in @parts { are_headed(part.clues, @job.puzzle) }
 
 pub spec fn has_clue(part: Part, clue: Int) -> Bool { part.clues.map(set => set.clue).has(clue) }
 
