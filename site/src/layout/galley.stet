@@ -1,4 +1,5 @@
 // The measuring stage. A galley is all of a puzzle's clues, set to the width of one column.
+import ../puzzles/clue_list { lengths_in }
 import ../puzzles/puzzle { Clue, Puzzle }
 import ./format { Format, Style, plain }
 import ./marks { Block, Line }
@@ -97,6 +98,7 @@ fn set_clue(clue: Clue, format: Format, extra: Size, number_width: Int, width: I
   }
 
   indent = number_width + format.em(style) * 3 / 5
-  block.add(format, style, measure.wrap(format, style, clue.text, width - indent), x: indent)
+  lines = measure.wrap(format, style, clue.text, width - indent, ties: lengths_in(clue.text))
+  block.add(format, style, lines, x: indent)
   block
 }

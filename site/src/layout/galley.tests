@@ -1,4 +1,5 @@
 import ../puzzles/puzzle
+import ../puzzles/sample
 import ./length { millimeter }
 
 fn farm() -> Puzzle {
@@ -28,4 +29,38 @@ test "a clue takes more lines in a narrower column" {
 test "a linked clue's numbers have a line to themselves" {
   block = measure_clues(farm(), Format {}, 0)[0].clues[1]
   expect block.lines.map(line => (line.text, line.y > 0)) == [("3, 2 Down", false), ("Calf", true)]
+}
+
+test "no sample clue has its length alone on a line" {
+  puzzles = sample.drafts().map(draft => puzzle.read(draft.title, draft.grid, draft.clues))
+  extra = Size(each(0..=9))
+  for galley in puzzles.flat_map(it => measure_clues(it, Format {}, extra)) {
+    expect galley.clues.flat_map(block => block.lines).filter(it => it.text.starts_with("(")) == []
+  }
+
+  expect measure_clues(puzzles[3], Format {}, 0)[1].clues[6].lines.map(line => line.text)
+    == ["15", "One who gains from a", "will (9)"]
+}
+
+const lengths: List<Text> = ["(9)", "(2,3)", "(4, 5)", "[5]", "(two words)", "(3-4)."]
+
+type Letters = Int where 1 <= it <= 40
+
+test "a length is with the word before it whenever the two fit on a line, in a pointer too" (
+  words: List<Letters>,
+  drawn: u8,
+  format: Format,
+) {
+  if not format.is_usable() { return }
+  length = lengths[Int(drawn) % lengths.size]
+  phrase = "{"x".repeat(words.last() else 1)} {length}"
+  text = words.map(letters => "{"o".repeat(letters)} ").join("") + phrase
+  made = puzzle.read("", "AB\nC#", "Across\n1 {text}\nDown\n1 See clue 1-Across {length}")
+  for galley in measure_clues(made, format, 0) {
+    for (clue, tied) in [(0, phrase), (1, phrase), (1, "1-Across {length.trim_suffix(".")}:")] {
+      lines = galley.clues[clue].lines[1..]
+      fits_line = measure.width(format, lines[0].style, tied) <= galley.width - lines[0].x
+      expect lines.any(line => line.text.contains(tied)) == fits_line
+    }
+  }
 }

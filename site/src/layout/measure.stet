@@ -58,8 +58,15 @@ pub fn width(format: Format, style: Style, text: Str) -> Int {
   (thousandths(text, style.is_bold) * format.em(style)).ceil_div(1000)
 }
 
-// Breaks text into lines that are no wider than `room`.
-pub fn wrap(format: Format, style: Style, text: Str, room: Int) -> List<Text> {
+// Breaks text into lines that are no wider than `room`. Each of the `ties` has the positions of two
+// words, which stay on one line with those between them if they fit on one.
+pub fn wrap(
+  format: Format,
+  style: Style,
+  text: Str,
+  room: Int,
+  ties: [(Int, Int)] = [],
+) -> List<Text> {
   claim not result.is_empty() and spell(result, text)
   claim if fits_any_letter(format, style, room) {
     every line in result { fits(format, style, line, room) }
@@ -70,6 +77,10 @@ pub fn wrap(format: Format, style: Style, text: Str, room: Int) -> List<Text> {
   var setter = Setter { is_bold: style.is_bold, limit }
   for index, word in words {
     invariant setter.letters() == words[..index].flat_map(it => unspaced(it))
+
+    for (first, last) in ties {
+      if first == index { setter.make_room(words[first..=last].join(" ")) }
+    }
 
     setter.add_word(word)
   }
@@ -89,6 +100,14 @@ spec fn Setter.has_added(self, before: Setter, text: [u8]) -> Bool {
   @is_bold == before.is_bold
     and @limit == before.limit
     and @letters() == before.letters() + unspaced(text)
+}
+
+// Ends the line, if this phrase is too long for the rest of it but not for the next.
+fn Setter.make_room(edit self, phrase: Str) {
+  claim @has_added(old self, "")
+
+  needed = thousandths(phrase, @is_bold)
+  if @used > 0 and needed <= @limit < @used + thousandths(" ", @is_bold) + needed { @end_line() }
 }
 
 fn Setter.add_word(edit self, word: Str) {

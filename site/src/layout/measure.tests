@@ -20,6 +20,12 @@ test "a word that's longer than a line is broken" {
   expect wrap(ten_point, plain, "1 234567890 1", 23 * point) == ["1", "2345", "6789", "0 1"]
 }
 
+test "tied words go on to the next line together, unless they're too long for it" {
+  expect wrap(ten_point, plain, "11 22 33", 26 * point, ties: [(1, 2)]) == ["11", "22 33"]
+  expect wrap(ten_point, plain, "11 22 333", 26 * point, ties: [(1, 2)]) == ["11 22", "333"]
+  expect wrap(ten_point, plain, "11 22 33", 26 * point, ties: [(0, 1)]) == ["11 22", "33"]
+}
+
 test "a heading that's too long is cut short" {
   expect abridge(ten_point, plain, "11 22 33 44 55", 26 * point, 2) == ["11 22", "33…"]
   expect abridge(ten_point, plain, "11 22 33 44", 26 * point, 2) == ["11 22", "33 44"]

@@ -318,9 +318,32 @@ fn without_length(text: Str) -> Str {
   (words, some(length)) =
     bare.cut_last(if bare.ends_with("]") { '[' } else { '(' }) else return text
   is_closed = length.ends_with(")") or length.ends_with("]")
-  if is_closed and (length.skip(0, digits) > 0 or length.contains(" words")) {
-    words.trim()
-  } else {
-    text
+  if is_closed and is_length(length) { words.trim() } else { text }
+}
+
+// Whether the text after an opening bracket is a length.
+fn is_length(text: Str) -> Bool {
+  text.skip(0, digits) > 0 or text.lower_ascii().contains(" words")
+}
+
+// For each length among a clue's words, the positions of the word before it and of its own last.
+// Two lengths in a row both go with the word before the first.
+pub fn lengths_in(text: Str) -> List<(Int, Int)> {
+  words = text.words().list()
+  var spans = List<(Int, Int)>(), opening: Int? = none
+  for index, word in words {
+    if index > 0 and word[0] is '(' | '[' { opening = index }
+    if not word.has(')') and not word.has(']') { continue }
+    start = opening.take() else continue
+    if not is_length(words[start..=index].join(" ")[1..]) { continue }
+    before = if spans.last() is some((first, last)) and last == start - 1 {
+      first
+    } else {
+      start - 1
+    }
+
+    spans.push((before, index))
   }
+
+  spans
 }
