@@ -15,7 +15,7 @@ pub table Direction | label: Str {
 // A run of two or more white squares, where an answer is written.
 pub data Entry { number: Int, direction: Direction, squares: List<Square> }
 
-pub type Grid { cells: List<List<Cell>> }
+pub type Grid { cells: List<List<Cell>>, circles: Set<Square> }
   claim every row in @cells { row.size == @cells[0].size }
 
 pub spec fn Grid.is_white(self, row: Int, column: Int) -> Bool {
@@ -63,11 +63,19 @@ spec fn has_entry_at(entries: [Entry], start: Square, direction: Direction) -> B
   }
 }
 
+pub table BracketMistake | description: Str {
+  unmatched              | "a bracket with no partner"
+  nested                 | "brackets inside brackets"
+  empty                  | "brackets with no square between them"
+  around_block           | "a black square in brackets"
+}
+
 pub type GridProblem =
   | empty
   | too_large
   | ragged(row: Int, found: Int, expected: Int)
   | stray(row: Int, symbol: Char)
+  | brackets(row: Int, mistake: BracketMistake)
 
 pub fn GridProblem.message(self) -> Text {
   match self {
@@ -76,6 +84,7 @@ pub fn GridProblem.message(self) -> Text {
     :ragged(row, found, expected) =>
       "Row {row} of the grid has {found.with_noun("square", "squares")}, but row 1 has {expected}."
     :stray(row, symbol) => "Row {row} of the grid has “{symbol}”, which isn't a letter, # or a dot."
+    :brackets(row, mistake) => "Row {row} of the grid has {mistake.description}."
   }
 }
 
@@ -84,22 +93,52 @@ const blank_symbols = "_-?□⬜"
 
 pub fn read(text: Str) -> Grid {
   rows = unicode.nfc(text).lines().map(symbols_of).filter(row => not row.is_empty())
-  first = rows.first() else fail GridProblem.empty
-  if rows.size > longest_side or first.size > longest_side { fail GridProblem.too_large }
+  width = without_brackets(rows.first() else fail GridProblem.empty).size
+  if rows.size > longest_side or width > longest_side { fail GridProblem.too_large }
 
   dot = meaning_of_dot(text)
-  var cells = List<List<Cell>>()
+  var cells = List<List<Cell>>(), circles = Set<Square>()
   for index, row in rows {
     var line = List<Cell>()
-    for symbol in row {
+    for symbol in without_brackets(row) {
       line.push(cell_for(symbol, dot) else fail GridProblem.stray(index + 1, symbol))
     }
 
-    if row.size != first.size { fail GridProblem.ragged(index + 1, row.size, first.size) }
+    for column in circled_columns(row, line, index + 1) {
+      circles.add(Square { row: index, column })
+    }
+
+    if line.size != width { fail GridProblem.ragged(index + 1, line.size, width) }
     cells.push(line)
   }
 
-  Grid { cells }
+  Grid { cells, circles }
+}
+
+fn without_brackets(symbols: [Char]) -> List<Char> { symbols.filter(it => it is not '(' | ')') }
+
+// The columns that are between a row's brackets. A mistake gives the row's `number`.
+fn circled_columns(symbols: [Char], cells: [Cell], number: Int) -> List<Int> {
+  var columns = List<Int>(), column = 0, opening: Int? = none
+  for symbol in symbols {
+    match (symbol, opening) {
+      ('(', none) => opening = column
+      ('(', some(_)) => fail GridProblem.brackets(number, :nested)
+      (')', none) => fail GridProblem.brackets(number, :unmatched)
+      (')', some(start)) if start == column => fail GridProblem.brackets(number, :empty)
+      (')', some(_)) => opening = none
+      (_, none) => column += 1
+      (_, some(_)) => {
+        columns.push(column)
+        column += 1
+      }
+    }
+  }
+
+  if opening is not none { fail GridProblem.brackets(number, :unmatched) }
+  if columns.any(it => cells[it] is :block) { fail GridProblem.brackets(number, :around_block) }
+
+  columns
 }
 
 // A spreadsheet or a word processor may have put space between the squares.
@@ -133,15 +172,16 @@ fn cell_for(symbol: Char, dot: Cell) -> Cell? {
   none
 }
 
-// The first of any lines of the text that would make a grid of this one's size. One line alone may
-// be just a word.
+// The first of any lines of the text that would make a grid of this one's size, with or without
+// brackets. One line alone may be just a word.
 pub fn Grid.find_lookalike(self, text: Str) -> Text? {
   if @cells.size < 2 { return none }
   lines = unicode.nfc(text).lines().map(symbols_of)
   var rows = 0
   for index, line in lines {
+    squares = without_brackets(line)
     is_row =
-      line.size == @cells[0].size and line.all(symbol => cell_for(symbol, :blank) is not none)
+      squares.size == @cells[0].size and squares.all(symbol => cell_for(symbol, :blank) is not none)
     rows = if is_row { rows + 1 } else { 0 }
     if rows == @cells.size {
       return lines[index + 1 - rows].map(symbol => "{symbol}").join("")
@@ -162,6 +202,8 @@ pub fn Grid.at(self, square: Square) -> Cell {
   row = @cells.get(square.row) else return :block
   row.get(square.column) else :block
 }
+
+pub fn Grid.is_circled(self, square: Square) -> Bool { @circles.has(square) }
 
 // Whether every white square has its letter, so that there's a solution to print.
 pub fn Grid.is_solved(self) -> Bool {

@@ -67,3 +67,57 @@ test "any grid's numbers count the squares where an answer starts, in reading or
   expect grid.numbers().map((square, number) => (square, number)) == expected
   expect grid.entries().all(entry => expected.has((entry.squares[0], entry.number)))
 }
+
+// The grid, with an O for each circled square.
+fn circles_in(text: Str) -> Text {
+  grid = read(text)
+  marks = grid.area().squares().map(square => if grid.is_circled(square) { "O" } else { "-" })
+  marks.chunks(grid.area().columns()).map(row => row.join("")).join("\n")
+}
+
+test "round brackets circle the squares between them, and aren't squares themselves" {
+  expect circles_in("(CA)T#\nO#O(X)\n( W )(E)T#") == "OO--\n---O\nOO--"
+  expect listed("(CA)T#\nO#O(X)\n(W)(E)T#") == listed("CAT#\nO#OX\nWET#")
+  expect circles_in("(..).#\n.#.(.)\n...#") == "OO--\n---O\n----"
+  expect circles_in("(A)".repeat(50)) == "O".repeat(50)
+  expect read("(A)".repeat(51)) fails GridProblem.too_large
+  expect read("(A)BC\n(AB)") fails GridProblem.ragged(2, 2, 3)
+}
+
+test "brackets that are unmatched, nested or empty, or hold a black square, are a mistake" {
+  (row, mistake) = each(
+    ("(CAT#", BracketMistake.unmatched),
+    ("CA)T#", BracketMistake.unmatched),
+    ("((C)A)T#", BracketMistake.nested),
+    ("C()AT#", BracketMistake.empty),
+    ("()", BracketMistake.empty),
+    ("CA(T#)", BracketMistake.around_block),
+  )
+  expect read("{row}\nO#OX\nWET#") fails GridProblem.brackets(1, mistake)
+  expect read("WET#\n\nO#OX\n{row}") fails GridProblem.brackets(3, mistake)
+}
+
+test "a dot can't be circled where it's black, and brackets don't run on to the next row" {
+  expect read("CA(T.)") fails GridProblem.brackets(1, :around_block)
+  expect read("CA(T\nO)OX") fails GridProblem.brackets(1, :unmatched)
+}
+
+type Stretch = black | plain | circled
+type Letters = Int where 1 <= it <= 3
+
+test "in any row, just the squares in brackets are circled, and one more bracket is a mistake" (
+  stretches: List<(Stretch, Letters)>,
+  place: u8,
+) {
+  var row = "A", expected = "-"
+  for (stretch, letters) in stretches[..min(stretches.size, 16)] {
+    squares = (if stretch == :black { "#" } else { "A" }).repeat(letters)
+    row.add(if stretch == :circled { "({squares})" } else { squares })
+    expected.add((if stretch == :circled { "O" } else { "-" }).repeat(letters))
+  }
+
+  above = "A".repeat(expected.size)
+  expect circles_in("{above}\n{row}") == "{"-".repeat(expected.size)}\n{expected}"
+  at = Int(place) % (row.size + 1)
+  expect read("{above}\n{row[..at]}{each("(", ")")}{row[at..]}") fails GridProblem.brackets(2, _)
+}

@@ -185,6 +185,11 @@ test "a solution straight under the last clue is a mistake, and isn't printed as
   ]
 }
 
+test "a solution under a clue is a mistake with brackets too" {
+  expect faults_in(empty_grid, "{farm_clues}\n(CA)T#\nO#O(X)\nWET#")
+    == ["The clues have a grid among them, from “(CA)T#” on. A solution goes in the Grid box."]
+}
+
 test "a line of answers straight under a clue is a mistake, even if the grid has no letters" {
   line = each("Answers: 1 CAT, 3 OX", "SOLUTION")
   expect faults_in(each(small_grid, empty_grid), "{farm_clues}\n{line}")

@@ -87,7 +87,7 @@ view PuzzleForm(item: Item) {
             on.input={desk.revise(item.id, :grid, value)}
           ></textarea>
           <small>
-            "A line for each row, with # for a black square. Give the letters, or dots if there's no solution."
+            "A line for each row, with # for a black square. Give the letters, or dots if there's no solution. To circle squares, put round brackets around them, as in (CA)T#."
           </small>
         </label>
         <GridPreview text={item.draft.grid}/>

@@ -81,6 +81,20 @@ test "a grid that lacks letters has no solution, and the page says why" {
   expect tab.has_text(css(".verdict"), "The grid has no letters, so no solution is printed.")
 }
 
+test "the page says how to circle a square, and the preview shows the circles" {
+  tab = open_editor()
+  expect tab.has_text(css(".fields"), "To circle squares, put round brackets around them")
+  tab.type("Clues", farm_clues)
+  tab.type("Grid", "(CAT#\nO#OX\nWET#")
+  expect tab.texts(css(".verdict li")) == ["Row 1 of the grid has a bracket with no partner."]
+  tab.type("Grid", "(..).#\n.#.(.)\n...#")
+  expect tab.has_text(css(".verdict"), "The grid has no letters, so no solution is printed.")
+  expect tab.count(css(".grid-preview .ring")) == 3
+  for (x, y) in [(10, 10), (30, 10), (70, 30)] {
+    expect tab.count(css(".grid-preview .ring[cx='{x}'][cy='{y}']")) == 1
+  }
+}
+
 test "an unfit puzzle says why, and a remedy brings it back" {
   tab = open_editor()
   tab.click("Edit The Long Way Round")

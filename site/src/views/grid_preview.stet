@@ -17,8 +17,11 @@ pub view GridPreview(text: Str) {
     for square in area.squares() key (square.row, square.column) {
       (x, y) = (square.column * 20, square.row * 20)
       <rect x={x} y={y} width="20" height="20" class.block={cells.at(square) is :block}/>
+      is_circled = cells.is_circled(square)
+      if is_circled { <circle class="ring" cx={x + 10} cy={y + 10} r="9.2"/> }
       if cells.at(square) is :letter(letter) {
-        <text class="letter" x={x + 11} y={y + 17}>"{letter}"</text>
+        (right, down) = if is_circled { (10, 15) } else { (11, 17) }
+        <text class="letter" x={x + right} y={y + down}>"{letter}"</text>
       }
     }
     for square, number in cells.numbers() key number {
