@@ -3,9 +3,9 @@ import ../layout/format { bold }
 import ../layout/furniture
 import ../layout/measure
 import ./book { Book }
-import ./grids { has_just_its_number, has_pane, has_solution }
+import ./grids { has_just_its_marks, has_pane, has_solution, is_in_solution }
 import ./guide
-import ./page { Page, lettered_tile, notes, side_of }
+import ./page { Page, Tile, lettered_tile, notes, side_of }
 import ./solutions { Piece }
 import ./title_pages
 
@@ -18,10 +18,10 @@ pub spec fn has_part(page: Page, book: Book, number: Int, puzzle: Int, part: Int
     and every pane in book.panes_on(number) { has_pane(page.tiles, plan, part, pane) }
 }
 
-// Whether the squares on a page have their numbers, and give away no letter.
+// Whether the squares on a page have their numbers and circles, and give away no letter.
 spec fn is_unsolved(page: Page, book: Book, puzzle: Int) -> Bool {
   book.plans.get(puzzle) is some(plan)
-    and every tile in page.tiles { has_just_its_number(tile, plan.job.puzzle.grid) }
+    and every tile in page.tiles { has_just_its_marks(tile, plan.job.puzzle.grid) }
 }
 
 pub spec fn has_piece(page: Page, book: Book, piece: Piece) -> Bool {
@@ -34,6 +34,20 @@ pub spec fn has_piece(page: Page, book: Book, piece: Piece) -> Bool {
     }
 }
 
+spec fn is_in_piece(tile: Tile, book: Book, piece: Piece) -> Bool {
+  piece.has_grid
+    and book.plans.get(piece.puzzle) is some(plan)
+    and is_in_solution(tile, book.format, plan.job.puzzle.grid, piece.y + piece.heading.height)
+}
+
+// Whether a page has the solutions that the book places on it, and no other square or circle.
+spec fn has_pieces(page: Page, book: Book, number: Int) -> Bool {
+  (every piece in book.solutions_on(number) { has_piece(page, book, piece) })
+    and every tile in page.tiles {
+      any piece in book.solutions_on(number) { is_in_piece(tile, book, piece) }
+    }
+}
+
 pub fn draw(book: Book, number: Int) -> Page {
   require 1 <= number < 2 * book.spreads.size
   claim match book.spreads[number / 2] {
@@ -41,8 +55,7 @@ pub fn draw(book: Book, number: Int) -> Page {
     :part(puzzle, part) =>
       has_part(result, book, number, puzzle, part) and is_unsolved(result, book, puzzle)
     :divider => true
-    :solutions => result.is_numbered(number)
-      and every piece in book.solutions_on(number) { has_piece(result, book, piece) }
+    :solutions => result.is_numbered(number) and has_pieces(result, book, number)
   }
 
   match book.spreads[number / 2] {
@@ -91,8 +104,7 @@ fn right_headings(part: Int, parts: Int, solution_page: Int?) -> List<Text> {
 }
 
 fn solutions_page(book: Book, number: Int) -> Page {
-  claim result.is_numbered(number)
-  claim every piece in book.solutions_on(number) { has_piece(result, book, piece) }
+  claim result.is_numbered(number) and has_pieces(result, book, number)
 
   var page = Page {}
   page.add_heading(book.format, number, ["Solutions"])
@@ -103,6 +115,7 @@ fn solutions_page(book: Book, number: Int) -> Page {
 
 fn add_piece(edit page: Page, book: Book, piece: Piece) {
   claim page.keeps(old page) and has_piece(page, book, piece)
+  claim every tile in page.tiles { (old page.tiles).has(tile) or is_in_piece(tile, book, piece) }
 
   top = piece.y + piece.heading.height
   page.add_block(piece.heading, piece.y)

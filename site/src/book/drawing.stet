@@ -4,6 +4,7 @@ import ../layout/arrange { SetClue }
 import ../layout/format { Format }
 import ../layout/length { millimeter, point }
 import ../layout/marks { Anchor, Line }
+import ../layout/measure
 import ./page { Page, Tile }
 
 pub type Points = Decimal(3)
@@ -19,7 +20,21 @@ pub data Lettering {
 }
 
 pub data Dot { x: Points, y: Points, radius: Points }
-pub data DrawnTile { tile: Tile, x: Points, y: Points, side: Points, dot: Dot?, label: Lettering? }
+pub data Clearing { x: Points, y: Points, width: Points, height: Points }
+
+// A square's circle. The `clearing` is painted over it, so that it doesn't run through a number.
+pub data Ring { x: Points, y: Points, radius: Points, thickness: Points, clearing: Clearing? }
+
+pub data DrawnTile {
+  tile: Tile,
+  x: Points,
+  y: Points,
+  side: Points,
+  ring: Ring?,
+  dot: Dot?,
+  label: Lettering?,
+}
+
 pub data DrawnClue { clue: Int, x: Points, y: Points, heading: Lettering?, lines: List<Lettering> }
 
 // It's stretched to fill the paper, so a `width` or a `height` that was too large would shrink it
@@ -93,6 +108,7 @@ pub fn Drawing.new(format: Format, page: Page) -> Drawing {
   // None is left out, moved or resized.
   claim result.tiles.map(drawn => drawn.tile) == page.tiles
   claim every tile in result.tiles { is_in_place(tile, format) }
+  claim every drawn in result.tiles { (drawn.ring is not none) == drawn.tile.is_circled }
   claim are_letterings_of(result.lines, page.lines, format) and result.clues.size == page.clues.size
   claim every index, set in page.clues { is_drawing_of(result.clues[index], set, format) }
 
@@ -124,9 +140,12 @@ fn letter(format: Format, line: Line) -> Lettering {
 
 fn draw_tile(format: Format, tile: Tile) -> DrawnTile {
   side = format.square(tile.extra)
+
+  // In its usual place, the dot would be on a circle's line.
+  along = if tile.is_circled { side * 7 / 10 } else { side * 4 / 5 }
   dot = Dot {
-    x: in_points(tile.x + side * 4 / 5),
-    y: in_points(tile.y + side * 4 / 5),
+    x: in_points(tile.x + along),
+    y: in_points(tile.y + along),
     radius: in_points(side / 10),
   }
 
@@ -135,8 +154,36 @@ fn draw_tile(format: Format, tile: Tile) -> DrawnTile {
     x: in_points(tile.x),
     y: in_points(tile.y),
     side: Points.units((1000 * side).ceil_div(point)),
+    ring: if tile.is_circled { ring_for(format, tile) } else { none },
     dot: if tile.is_shared { dot } else { none },
     label: tile.label.map(line => letter(format, line)),
+  }
+}
+
+fn ring_for(format: Format, tile: Tile) -> Ring {
+  side = format.square(tile.extra)
+  Ring {
+    x: in_points(tile.x + side / 2),
+    y: in_points(tile.y + side / 2),
+    radius: in_points(side * 9 / 20),
+    thickness: in_points(side / 24),
+    clearing: clearing_for(format, tile),
+  }
+}
+
+// The corner that a number takes up and a little more, inside the square's own outline. A
+// solution's letter needs none, since it's in the middle.
+fn clearing_for(format: Format, tile: Tile) -> Clearing? {
+  number = try tile.label
+  if number.anchor == :middle { return none }
+  (side, em) = (format.square(tile.extra), format.em(number.style))
+  (left, top) = (tile.x + side / 40, tile.y + side / 40)
+  right = number.x + measure.width(format, number.style, number.text) + em / 12
+  Clearing {
+    x: in_points(left),
+    y: in_points(top),
+    width: in_points(min(right, tile.x + side - side / 40) - left),
+    height: in_points(number.y + em + em / 8 - top),
   }
 }
 

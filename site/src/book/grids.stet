@@ -32,9 +32,11 @@ pub spec fn has_pane(tiles: [Tile], plan: Plan, part: Int, pane: Pane) -> Bool {
   }
 }
 
-// Whether a tile has its square's number, if there is one, and nothing else in it.
-pub spec fn has_just_its_number(tile: Tile, grid: Grid) -> Bool {
-  tile.square is some(square) and is_labeled(tile, grid.numbers().get(square))
+// Whether a tile has its square's number and circle, if it has those, and nothing else in it.
+pub spec fn has_just_its_marks(tile: Tile, grid: Grid) -> Bool {
+  tile.square is some(square)
+    and is_labeled(tile, grid.numbers().get(square))
+    and tile.is_circled == grid.is_circled(square)
 }
 
 spec fn is_labeled(tile: Tile, number: Int?) -> Bool {
@@ -47,7 +49,7 @@ spec fn is_labeled(tile: Tile, number: Int?) -> Bool {
 pub fn add_pane(edit page: Page, plan: Plan, part: Int, pane: Pane) {
   claim page.keeps(old page) and has_pane(page.tiles, plan, part, pane)
   claim every tile in page.tiles {
-    (old page.tiles).has(tile) or has_just_its_number(tile, plan.job.puzzle.grid)
+    (old page.tiles).has(tile) or has_just_its_marks(tile, plan.job.puzzle.grid)
   }
 
   grid = plan.job.puzzle.grid
@@ -62,6 +64,7 @@ pub fn add_pane(edit page: Page, plan: Plan, part: Int, pane: Pane) {
 
 fn tile_for(square: Square, plan: Plan, part: Int, pane: Pane, users: [Int], number: Int?) -> Tile {
   claim result.square == square and is_labeled(result, number)
+  claim result.is_circled == plan.job.puzzle.grid.is_circled(square)
   claim if users.has(part) == uses(plan, part, square) {
     is_tile_for(result, square, plan, part, pane)
   }
@@ -75,6 +78,7 @@ fn tile_for(square: Square, plan: Plan, part: Int, pane: Pane, users: [Int], num
     extra: plan.job.scale.square_extra,
     fill: fill_for(plan.job.puzzle.grid.at(square) is :block, users, part),
     is_shared: users.has(part) and users.size > 1,
+    is_circled: plan.job.puzzle.grid.is_circled(square),
     label: number.map(it => number_line(plan.job.format, x, y, side, it)),
     square,
   }
@@ -96,11 +100,13 @@ fn number_line(format: Format, x: Int, y: Int, side: Int, number: Int) -> Line {
   }
 }
 
-// Whether a tile is in this square's place in a solution, with its letter if it has one.
+// Whether a tile is in this square's place in a solution, with its letter and its circle if it has
+// those.
 spec fn is_solved_tile(tile: Tile, square: Square, format: Format, grid: Grid, top: Int) -> Bool {
   side = (format.smallest_square + tile.extra) * millimeter
   tile.x == square.column * side
     and tile.y == top + square.row * side
+    and tile.is_circled == grid.is_circled(square)
     and if grid.at(square) is :letter(letter) {
       tile.label?.text == "{letter}" and tile.fill == :white
     }
@@ -114,10 +120,19 @@ pub spec fn has_solution(tiles: [Tile], format: Format, grid: Grid, top: Int) ->
   }
 }
 
+pub spec fn is_in_solution(tile: Tile, format: Format, grid: Grid, top: Int) -> Bool {
+  any square: Square {
+    grid.area().has(square) and is_solved_tile(tile, square, format, grid, top)
+  }
+}
+
 pub fn add_solution(edit page: Page, format: Format, grid: Grid, top: Int) {
   claim page.keeps(old page) and has_solution(page.tiles, format, grid, top)
+  claim every tile in page.tiles {
+    (old page.tiles).has(tile) or is_in_solution(tile, format, grid, top)
+  }
 
-  extra = furniture.growth_for_letters(format)
+  extra = furniture.growth_for_letters(format, grid.has_circles())
   tiles = grid.area().squares().map(square => solved_tile(square, format, grid, top, extra))
   page.tiles.append(tiles)
   add_edges(edit page.strokes, grid.area(), grid.area(), 0, top, format.square(extra))
@@ -128,10 +143,12 @@ fn solved_tile(square: Square, format: Format, grid: Grid, top: Int, extra: Size
 
   side = format.square(extra)
   (x, y) = (square.column * side, top + square.row * side)
-  match grid.at(square) {
+  tile = match grid.at(square) {
     :letter(letter) => lettered_tile(format, x, y, extra, letter)
     else => Tile { x, y, extra, fill: :black }
   }
+
+  Tile { ..tile, is_circled: grid.is_circled(square) }
 }
 
 // The grid's own edges are heavy, and those where it was cut are dashed.

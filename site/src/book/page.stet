@@ -16,6 +16,7 @@ pub data Tile {
   extra: Size,
   fill: Fill = :white,
   is_shared: Bool = false,
+  is_circled: Bool = false,
   label: Line? = none,
   square: Square? = none,
 }

@@ -39,7 +39,7 @@ spec fn answer_list(puzzle: Puzzle, direction: Direction) -> [u8] {
 }
 
 spec fn answer_text(puzzle: Puzzle, entry: Entry) -> [u8] {
-  unspaced("{entry.number}") + unspaced(puzzle.grid.letters_in(entry.squares))
+  unspaced("{entry.number}") + unspaced(puzzle.grid.bracketed_letters(entry.squares))
 }
 
 spec fn letters_of(block: Block) -> [u8] { block.texts().flat_map(line => unspaced(line)) }
@@ -78,7 +78,7 @@ pub fn lay_out(
   }
 
   block = heading_for(format, puzzle.title, "Puzzle on ", puzzle_page)
-  side = format.square(furniture.growth_for_letters(format))
+  side = format.square(furniture.growth_for_letters(format, puzzle.grid.has_circles()))
   height = block.height + puzzle.grid.area().rows() * side
   if height > stack.page_height() or puzzle.grid.area().columns() * side > format.body_width() {
     across = heading_for(format, puzzle.title, "Across, from ", puzzle_page)
@@ -114,7 +114,10 @@ fn answers_of(puzzle: Puzzle, direction: Direction) -> List<Row> {
   for index, entry in entries {
     invariant letters_in(rows) == entries[..index].flat_map(it => answer_text(puzzle, it))
 
-    rows.push(Row { number: "{entry.number}", letters: puzzle.grid.spell(entry.squares) })
+    rows.push(Row {
+      number: "{entry.number}",
+      letters: puzzle.grid.spell_with_brackets(entry.squares),
+    })
   }
 
   rows

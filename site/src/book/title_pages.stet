@@ -7,7 +7,7 @@ import ./page { Page, lettered_tile }
 
 pub fn cover(format: Format, title: Str) -> Page {
   block = title_block(format, title, "In type of {format.smallest_type} points or more")
-  extra = furniture.growth_for_letters(format)
+  extra = furniture.growth_for_letters(format, has_circles: false)
   emblem = 5 * format.square(extra)
   gap = 2 * format.line_height(plain)
   if emblem > format.body_width() or block.height + gap + emblem > format.body_height() {

@@ -38,8 +38,11 @@ pub fn growth_for_numbers(format: Format, highest: Int) -> Size {
   growth_to(format, max(for_number, for_writing))
 }
 
-// The same for a solution's squares, each of which holds a letter.
-pub fn growth_for_letters(format: Format) -> Size { growth_to(format, format.line_height(bold)) }
+// The same for a solution's squares, each of which holds a letter. A circle has to clear its
+// corners.
+pub fn growth_for_letters(format: Format, has_circles: Bool) -> Size {
+  growth_to(format, if has_circles { format.em(bold) * 5 / 3 } else { format.line_height(bold) })
+}
 
 fn growth_to(format: Format, side: Int) -> Size {
   // The squares grow to this side, and not a millimeter more.

@@ -204,6 +204,7 @@ pub fn Grid.at(self, square: Square) -> Cell {
 }
 
 pub fn Grid.is_circled(self, square: Square) -> Bool { @circles.has(square) }
+pub fn Grid.has_circles(self) -> Bool { not @circles.is_empty() }
 
 // Whether every white square has its letter, so that there's a solution to print.
 pub fn Grid.is_solved(self) -> Bool {
@@ -226,6 +227,39 @@ pub fn Grid.spell(self, squares: [Square]) -> Text {
   var word = ""
   for square in squares {
     if @at(square) is :letter(letter) { word.push_char(letter) }
+  }
+
+  word
+}
+
+// Whether there's a square at this position among these, and it's circled.
+fn Grid.is_circled_at(self, squares: [Square], index: Int) -> Bool {
+  squares.get(index) is some(square) and @is_circled(square)
+}
+
+// The letters in these squares, with each run of circled ones in round brackets.
+pub spec fn Grid.bracketed_letters(self, squares: [Square]) -> [u8] {
+  range_list(0, squares.size).flat_map(index => @bracketed_letter(squares, index))
+}
+
+spec fn Grid.bracketed_letter(self, squares: [Square], index: Int) -> [u8] {
+  square = squares.get(index) else return []
+  opens = @is_circled(square) and (index == 0 or not @is_circled(squares[index - 1]))
+  closes =
+    @is_circled(square) and (index == squares.size - 1 or not @is_circled(squares[index + 1]))
+  (if opens { "(".bytes } else { [] })
+    + @letters_in([square])
+    + (if closes { ")".bytes } else { [] })
+}
+
+pub fn Grid.spell_with_brackets(self, squares: [Square]) -> Text {
+  claim result == @bracketed_letters(squares)
+
+  var word = ""
+  for index, square in squares {
+    if @is_circled(square) and not @is_circled_at(squares, index - 1) { word.add("(") }
+    word.add(@spell([square]))
+    if @is_circled(square) and not @is_circled_at(squares, index + 1) { word.add(")") }
   }
 
   word

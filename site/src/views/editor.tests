@@ -95,6 +95,19 @@ test "the page says how to circle a square, and the preview shows the circles" {
   }
 }
 
+test "circles are drawn on the puzzle's page, in its solution and on Fitting" {
+  tab = open_editor()
+  tab.type("Clues", farm_clues)
+  tab.type("Grid", "CAT#\n(O)#O(X)\n(W)ET#")
+  tab.click("See it in the book")
+  expect tab.count(css(".tile .ring")) == 3 and tab.texts(css(".tile:has(.ring) text")) == ["4"]
+  expect tab.count(css(".tile .clearing")) == 1
+  tab.click("Open at page 18")
+  expect tab.texts(css(".tile:has(.ring) text")) == ["O", "X", "W"]
+  tab.click("Fitting")
+  expect tab.count(css(".parts circle")) == 3
+}
+
 test "an unfit puzzle says why, and a remedy brings it back" {
   tab = open_editor()
   tab.click("Edit The Long Way Round")

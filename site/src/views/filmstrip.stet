@@ -75,11 +75,12 @@ fn squares_on(book: Book, number: Int) -> Text {
       .join("")
   }
 
-  side = book.format.square(furniture.growth_for_letters(book.format))
   book.solutions_on(number)
     .filter(piece => piece.has_grid)
     .map(piece => {
-      area = book.plans[piece.puzzle].job.puzzle.grid.area()
+      grid = book.plans[piece.puzzle].job.puzzle.grid
+      side = book.format.square(furniture.growth_for_letters(book.format, grid.has_circles()))
+      area = grid.area()
       box(0, piece.y + piece.heading.height, area.columns() * side, area.rows() * side)
     })
     .join("")

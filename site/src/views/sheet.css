@@ -14,6 +14,8 @@
 text, .tile circle { fill: #000 }
 
 .tile rect { fill: #fff; stroke: #000; stroke-width: 1 }
+.tile .ring { fill: none; stroke: #000 }
+.tile .clearing { stroke: none }
 .tile.shaded rect { fill: #d9d9d9 }
 .tile.black rect { fill: #000 }
 .gray-blocks .tile.black rect { fill: #666 }

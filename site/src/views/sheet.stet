@@ -2,7 +2,7 @@
 // point, so a font's size here is its size on paper.
 import ../book/book { Book }
 import ../book/draw { draw }
-import ../book/drawing { Drawing, DrawnTile, Lettering, Points, in_points }
+import ../book/drawing { Drawing, DrawnTile, Lettering, Points, Ring, in_points }
 import ../book/page { side_of }
 import ../puzzles/area { Square }
 
@@ -75,9 +75,23 @@ fn moved(x: Points, y: Points) -> Text { "translate({x} {y})" }
 view TileShape(drawn: DrawnTile, is_lit: Bool) {
   <g class="tile {drawn.tile.fill.name}" class.shared={drawn.tile.is_shared} class.lit={is_lit}>
     <rect x="{drawn.x}" y="{drawn.y}" width="{drawn.side}" height="{drawn.side}"/>
+    if drawn.ring is some(ring) { <RingShape ring={ring}/> }
     if drawn.dot is some(dot) { <circle cx="{dot.x}" cy="{dot.y}" r="{dot.radius}"/> }
     if drawn.label is some(line) { <Type line={line}/> }
   </g>
+}
+
+view RingShape(ring: Ring) {
+  <circle
+    class="ring"
+    cx="{ring.x}"
+    cy="{ring.y}"
+    r="{ring.radius}"
+    stroke-width="{ring.thickness}"
+  />
+  if ring.clearing is some(it) {
+    <rect class="clearing" x="{it.x}" y="{it.y}" width="{it.width}" height="{it.height}"/>
+  }
 }
 
 // Every word and number in the book is drawn here.

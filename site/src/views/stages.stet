@@ -104,6 +104,9 @@ view PartMap(plan: Plan, sharing: Sharing, number: Int) {
     <path class="unused" d={outline(squares.filter(square => grid.at(square) is not :block))}/>
     <path class="used" d={outline(used)}/>
     <path class="copied" d={outline(used.filter(square => sharing.users_of(square).size > 1))}/>
+    for square in squares.filter(it => grid.is_circled(it)) key (square.row, square.column) {
+      <circle cx="{square.column}.5" cy="{square.row}.5" r="0.4"/>
+    }
     <rect x={shown.left} y={shown.top} width={shown.columns()} height={shown.rows()}/>
   </svg>
 }
