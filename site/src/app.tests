@@ -132,6 +132,21 @@ test "work is saved where it outlasts a crash, and carries on from what was save
   expect tab.value("Book title") == "Still mine" and tab.texts(css(".pick b")) == ["Old"]
 }
 
+test "work that was saved before there were themed puzzles still opens" {
+  tab = open_tab("/")
+  draft = `{"title": "Old", "grid": "OX", "clues": "1a Beast"}`
+  items = `[{"id": 1, "draft": ` + draft + "}]"
+  tab.store(
+    :unsent,
+    "large-print",
+    `{"title": "Mine", "format": {}, "next_id": 2, "items": ` + items + "}",
+  )
+  tab.reload()
+  tab.click("Puzzles")
+  expect tab.texts(css(".pick b, .pick .status")) == ["Old", "One spread"]
+  expect ["By", "Note", "Explanation"].all(label => tab.value(label) == "")
+}
+
 test "the editor is told if her saved work couldn't be read, in either place, and only then" {
   tab = open_tab("/")
   notice = "The work that's saved in this browser couldn't be read, so this isn't it."

@@ -45,7 +45,7 @@ pub fn Project.put_back(edit self, position: Int, item: Item) {
   if @position_of(item.id) is none { @items.insert(min(position, @items.size), item) }
 }
 
-pub type Field = title | grid | clues
+pub type Field = title | grid | clues | setter | note | explanation
 
 // Only one field is written, so that a change to another, made in a second tab, isn't lost.
 pub fn Project.revise(edit self, id: Int, field: Field, text: Str) {
@@ -54,6 +54,9 @@ pub fn Project.revise(edit self, id: Int, field: Field, text: Str) {
     :title => draft.title = text
     :grid => draft.grid = text
     :clues => draft.clues = text
+    :setter => draft.setter = text
+    :note => draft.note = text
+    :explanation => draft.explanation = text
   }
 }
 

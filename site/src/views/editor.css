@@ -24,14 +24,19 @@
   overflow-y: auto;
 }
 
-.title-row { display: flex; align-items: end; gap: 0.75rem }
-.title-row label { flex: 1; min-width: 0 }
+.title-row { display: flex; flex-wrap: wrap; align-items: end; gap: 0.75rem }
+.title-row label { flex: 2 1 14rem; min-width: 0 }
+.title-row .setter { flex: 1 1 8rem }
+
+.theme-fields { display: flex; flex-wrap: wrap; align-items: start; gap: 1.25rem }
+.theme-fields label { flex: 1 1 16rem; min-width: 0 }
 
 .fields { display: flex; flex-wrap: wrap; align-items: start; gap: 1.25rem }
 .fields > div { flex: 2 1 16rem; min-width: 0 }
 .fields > label { flex: 3 1 18rem; min-width: 0 }
 
 textarea { width: 100%; max-height: none }
+.theme-fields textarea { min-height: 3.5rem; max-height: 12rem }
 .grid-text { min-height: 7rem; max-height: 26rem; font-family: ui-monospace, "DejaVu Sans Mono", monospace; line-height: 1.15; letter-spacing: 0.3em }
 .clue-text { min-height: 14rem; max-height: 62dvh }
 

@@ -67,11 +67,16 @@ view PuzzleForm(item: Item) {
           on.input={desk.revise(item.id, :title, value)}
         />
       </label>
+      <label class="setter">
+        "By"
+        <input value={item.draft.setter} on.input={desk.revise(item.id, :setter, value)}/>
+      </label>
       <button class="ghost" on.click={desk.remove(item.id)}>
         <Icon name={icons.trash_2}/>"Remove"
       </button>
     </div>
     <div aria-live="polite"><Outcome item={item}/></div>
+    <ThemeFields item={item}/>
     <div class="fields">
       <div class="stack">
         <label>
@@ -107,6 +112,31 @@ view PuzzleForm(item: Item) {
       </label>
     </div>
   </section>
+}
+
+view ThemeFields(item: Item) {
+  <div class="theme-fields">
+    <label>
+      "Note"
+      <textarea
+        aria-label="Note"
+        rows="2"
+        value={item.draft.note}
+        on.input={desk.revise(item.id, :note, value)}
+      ></textarea>
+      <small>"Any instructions, to print on each of the puzzle's spreads."</small>
+    </label>
+    <label>
+      "Explanation"
+      <textarea
+        aria-label="Explanation"
+        rows="2"
+        value={item.draft.explanation}
+        on.input={desk.revise(item.id, :explanation, value)}
+      ></textarea>
+      <small>"The theme, if there is one, to print after the solution."</small>
+    </label>
+  </div>
 }
 
 view Outcome(item: Item) {

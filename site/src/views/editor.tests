@@ -165,6 +165,17 @@ test "each puzzle keeps its own text, even after a reload" {
   expect tab.texts(css(".pick b"))[..2] == ["First", "Puzzle 2"]
 }
 
+test "two tabs can fill in By, Note and Explanation, and they outlast a reload" {
+  (first, second) = (open_editor(), open_editor())
+  first.type("By", "Tabby")
+  second.type("Note", "Mind\nthe gap")
+  first.type("Explanation", "There's no gap.")
+  second.reload()
+  second.click("Puzzles")
+  expect ["By", "Note", "Explanation"].map(label => second.value(label))
+    == ["Tabby", "Mind\nthe gap", "There's no gap."]
+}
+
 test "a removed puzzle can be put back where it was" {
   tab = open_editor()
   tab.click("Edit Tea Break")

@@ -78,7 +78,7 @@ view Import(on.close) {
     <form on.submit={add()}>
       <uploads.DropZone on.files={open(value)}>
         <label>
-          "Begin each puzzle with a Title line, then give its grid and its clues."
+          "Begin each puzzle with a Title line, then any By, Note and Explanation lines, its grid and its clues."
           <textarea
             aria-label="Collection"
             wrap="off"

@@ -78,6 +78,63 @@ test "a saved file brings back the same book" {
   expect tab.texts(css(".pick")) == before
 }
 
+const themed_farm = """
+  Title: On the Farm
+  by: Tabby
+  By: Rex
+  Note: Read the circles.
+  NOTE: They name a river.
+  Explanation: The Exe, nearly.
+  CAT#
+  O#O(X)
+  W(E)T#
+  Across
+  1 Mouser
+  3 Beast
+  4 Soaked
+  Down
+  1 Dairy animal
+  2 Toddler
+  """
+
+fn open_with_themed_farm() -> BrowserTab {
+  tab = open_editor()
+  for _ in tab.texts(css(".pick")) { tab.click("Remove") }
+
+  tab.click("Paste or open many")
+  tab.type("Collection", themed_farm)
+  tab.click("Add 1 puzzle")
+  tab
+}
+
+fn boxes(tab: BrowserTab) -> List<Text> {
+  ["Title", "By", "Note", "Explanation", "Grid", "Clues"].map(label => tab.value(label))
+}
+
+test "a themed puzzle's boxes are the same after a reload, and after it's saved and opened" {
+  tab = open_with_themed_farm()
+  before = boxes(tab)
+  expect before[..5] == [
+    "On the Farm",
+    "Tabby, Rex",
+    "Read the circles.\nThey name a river.",
+    "The Exe, nearly.",
+    "CAT#\nO#O(X)\nW(E)T#",
+  ]
+  tab.reload()
+  tab.click("Puzzles")
+  expect boxes(tab) == before
+
+  tab.click("Save as a text file")
+  tab.click("Remove")
+  saved = tab.downloads()[0]
+  tab.add_file(saved.name, "text/plain", saved.body)
+  tab.click("Paste or open many")
+  tab.drop_files(css(".drop-zone"), ["puzzles.txt"])
+  tab.click("Add 1 puzzle")
+  expect boxes(tab) == before
+}
+
 test "files without titles stay separate puzzles, and one that isn't text is named" {
   tab = open_editor()
   tab.add_file("a.txt", "text/plain", "HI\nAcross\n1 Hello".bytes)
