@@ -2,6 +2,7 @@ import ../layout/format { Format }
 import ../layout/marks { Line }
 import ../layout/plan { plan }
 import ../puzzles/area { Square }
+import ../puzzles/collection { Draft }
 import ../puzzles/made_up { clue_text, clued, grid_text, striped_grid }
 import ../puzzles/puzzle { Puzzle }
 import ../puzzles/sample
@@ -168,7 +169,7 @@ fn blemishes(made: Book) -> List<Text> {
 
 test "the samples are printed cleanly on every paper, in small type and large" {
   format = Format { paper: each(:a5, :a4, :letter, :a3), smallest_type: each(12, 18, 28) }
-  puzzles = sample.drafts().map(draft => puzzle.read(draft.title, draft.grid, draft.clues))
+  puzzles = sample.drafts().map(puzzle.read)
   expect blemishes(book_of(puzzles, format)) == []
 }
 
@@ -185,7 +186,12 @@ test "any puzzle is printed cleanly in any format" (
   set_time_limit(120s)
   if not format.is_usable() { return }
   text = grid_text(rows, columns, (row, column) => row > 0 and (row * row + 3 * column) % 5 == 0)
-  made_up = puzzle.read("Wordsworth ".repeat(title), text, clue_text(text, words))
+  made_up = puzzle.read(Draft {
+    title: "Wordsworth ".repeat(title),
+    grid: text,
+    clues: clue_text(text, words),
+  })
+
   expect blemishes(book_of([made_up], format)) == []
 }
 
@@ -193,7 +199,7 @@ test "any puzzle is printed cleanly in any format" (
 fn jumbo_with(numbers: Str, pointer: Str) -> Book {
   draft = sample.drafts()[3]
   clues = draft.clues.replace("33,52", numbers).replace("52 See 33\n", pointer)
-  book_of([puzzle.read(draft.title, draft.grid, clues)], Format {})
+  book_of([puzzle.read(Draft { ..draft, clues })], Format {})
 }
 
 fn night_watch_in(made: Book) -> List<Text> { beside(made, [33, 52], [33, 52]) }
@@ -249,7 +255,7 @@ test "a pointer with several numbers has the words and the whole answer of the f
 test "a With clue is beside every entry that it names, and they keep their own clues" {
   draft = sample.drafts()[3]
   clues = draft.clues.replace("Fine china (9)", "With 29- and 37-Across, a motto")
-  made = book_of([puzzle.read(draft.title, draft.grid, clues)], Format {})
+  made = book_of([puzzle.read(Draft { ..draft, clues })], Format {})
   expect beside(made, [49], [29, 37, 49])
     == ["49 | With 29- and 37-Across, a motto | SWALLOWSCARLETPORCELAIN"]
   expect beside(made, [29], [29]) == ["29 | One doesn't make a summer (7) | SWALLOW"]

@@ -23,12 +23,12 @@ spec fn is_about(verdict: Verdict, draft: Draft, plans: [Plan]) -> Bool {
   match verdict {
     :printed(position) => plans.get(position) is some(it) and reads_as(draft, it.job.puzzle)
     :unfit(read, _) => reads_as(draft, read)
-    :faulty(_) => puzzle.read(draft.title, draft.grid, draft.clues) fails _
+    :faulty(_) => puzzle.read(draft) fails _
   }
 }
 
 spec fn reads_as(draft: Draft, expected: Puzzle) -> Bool {
-  puzzle.read(draft.title, draft.grid, draft.clues) returns read and read == expected
+  puzzle.read(draft) returns read and read == expected
 }
 
 // A draft that hasn't changed since the `earlier` edition keeps its plan, so that typing in one
@@ -60,7 +60,7 @@ pub fn publish(format: Format, title: Str, drafts: [Draft], earlier: Edition? = 
       continue
     }
 
-    read = puzzle.read(draft.title, draft.grid, draft.clues) catch faults {
+    read = puzzle.read(draft) catch faults {
       verdicts.push(:faulty(faults.messages))
       continue
     }

@@ -1,3 +1,4 @@
+import ../puzzles/collection { Draft }
 import ../puzzles/made_up { clued, open_grid }
 import ../puzzles/puzzle
 
@@ -44,7 +45,8 @@ test "when the squares were raised for their numbers, it's the type that has to 
 fn reason_for(clue: Str) -> Text {
   grid = "ABC\nD#E\nFGH"
   others = ["1a", "3a", "1d", "2d"].filter(it => it[0] != clue[0]).map(it => "{it} Other")
-  read = puzzle.read("", grid, "Down\n{clue}{" word".repeat(600)}\n{others.join("\n")}")
+  read =
+    puzzle.read(Draft { grid, clues: "Down\n{clue}{" word".repeat(600)}\n{others.join("\n")}" })
   first_reason(read, Format {})
 }
 

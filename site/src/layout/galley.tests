@@ -1,13 +1,14 @@
+import ../puzzles/collection { Draft }
 import ../puzzles/puzzle
 import ../puzzles/sample
 import ./length { millimeter }
 
 fn farm() -> Puzzle {
-  puzzle.read(
-    "Farm",
-    "CAT#\nO#OX\nWET#",
-    "Across\n1 Pet that keeps the mice out of the barn\n3,2 Calf\n4 Damp\nDown\n1 Heifer",
-  )
+  puzzle.read(Draft {
+    title: "Farm",
+    grid: "CAT#\nO#OX\nWET#",
+    clues: "Across\n1 Pet that keeps the mice out of the barn\n3,2 Calf\n4 Damp\nDown\n1 Heifer",
+  })
 }
 
 test "larger type leaves room for fewer columns" {
@@ -32,7 +33,7 @@ test "a linked clue's numbers have a line to themselves" {
 }
 
 test "no sample clue has its length alone on a line" {
-  puzzles = sample.drafts().map(draft => puzzle.read(draft.title, draft.grid, draft.clues))
+  puzzles = sample.drafts().map(puzzle.read)
   extra = Size(each(0..=9))
   for galley in puzzles.flat_map(it => measure_clues(it, Format {}, extra)) {
     expect galley.clues.flat_map(block => block.lines).filter(it => it.text.starts_with("(")) == []
@@ -55,7 +56,11 @@ test "a length is with the word before it whenever the two fit on a line, in a p
   length = lengths[Int(drawn) % lengths.size]
   phrase = "{"x".repeat(words.last() else 1)} {length}"
   text = words.map(letters => "{"o".repeat(letters)} ").join("") + phrase
-  made = puzzle.read("", "AB\nC#", "Across\n1 {text}\nDown\n1 See clue 1-Across {length}")
+  made = puzzle.read(Draft {
+    grid: "AB\nC#",
+    clues: "Across\n1 {text}\nDown\n1 See clue 1-Across {length}",
+  })
+
   for galley in measure_clues(made, format, 0) {
     for (clue, tied) in [(0, phrase), (1, phrase), (1, "1-Across {length.trim_suffix(".")}:")] {
       lines = galley.clues[clue].lines[1..]

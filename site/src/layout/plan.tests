@@ -1,3 +1,4 @@
+import ../puzzles/collection { Draft }
 import ../puzzles/made_up { clued, grid_text, open_grid, striped_grid }
 
 const exact = Format { enlarges: false }
@@ -86,7 +87,10 @@ test "a clue is unfit only from the first line that there's no room for" {
   // The left-hand page has 273 mm, less 12.2 for the title, 28 for the guide and 11.9 for ACROSS,
   // which is 27 lines of 7.94. Under a row of squares there are 29. Each word here takes a line.
   lines = each(29, 30)
-  made_up =
-    puzzle.read("", "AB\nC#", "Across\n1{" WWWWWWWWWWWWWWWWWWWW".repeat(lines)}\nDown\n1 Other")
+  made_up = puzzle.read(Draft {
+    grid: "AB\nC#",
+    clues: "Across\n1{" WWWWWWWWWWWWWWWWWWWW".repeat(lines)}\nDown\n1 Other",
+  })
+
   expect misfits(made_up, exact).size == lines - 29
 }

@@ -1,6 +1,7 @@
 // Makes up an answer that runs on, writes it in any of the forms that README.md gives, and expects
 // to read back the answer that was meant.
 import ./clue_list
+import ./collection { Draft }
 import ./grid { Direction }
 import ./puzzle
 import ./unseen
@@ -202,7 +203,7 @@ test "however a link is written, each of its clues has its words and the whole a
 
   clues.append(chain)
   list = clues.map(it => (it.word, "{it.numbers(wrap)}{pick(stops, stop)}{it.text}"))
-  made = puzzle.read("Farm", farm, listing(list, first: top_list))
+  made = puzzle.read(Draft { title: "Farm", grid: farm, clues: listing(list, first: top_list) })
   expect made.clues.map(it => summary(it.label, it.text, made.grid.spell(it.squares)))
     == clues.sorted_by(it => Int(it.word)).map(it => summary(it.label, it.printed, it.letters))
 }
@@ -303,7 +304,7 @@ test "however a With clue is written and wrapped, it has its words and the whole
     }
   }
 
-  made = puzzle.read("Farm", farm, listing(clues))
+  made = puzzle.read(Draft { title: "Farm", grid: farm, clues: listing(clues) })
   expect made.clues.map(it => summary(it.label, it.text, made.grid.spell(it.squares))) == expected
 }
 
@@ -352,7 +353,7 @@ test "wherever pointers lead, each is printed with its words and whole answer, o
     }
   }
 
-  made = puzzle.read("Farm", farm, listing(clues)) catch faults {
+  made = puzzle.read(Draft { title: "Farm", grid: farm, clues: listing(clues) }) catch faults {
     expect Set.of(faults.messages.map(it => "{it.cut_text(" points to ").0}")) == to_mend
     return
   }

@@ -1,4 +1,5 @@
 // Makes up puzzles of any size for tests.
+import ./collection { Draft }
 import ./grid { Direction }
 import ./puzzle { Puzzle }
 
@@ -31,7 +32,7 @@ pub fn clue_text(grid_text: Str, words: Int) -> Text {
 }
 
 pub fn clued(grid_text: Str, words: Int) -> Puzzle {
-  puzzle.read("Made up", grid_text, clue_text(grid_text, words))
+  puzzle.read(Draft { title: "Made up", grid: grid_text, clues: clue_text(grid_text, words) })
 }
 
 // No black squares, so every answer runs from edge to edge.

@@ -2,6 +2,7 @@
 import unicode
 import ./area { Area, Square, touches_each_side }
 import ./clue_list { Listed, Reference }
+import ./collection { Draft }
 import ./grid { Direction, Entry, Grid, longest_side }
 import ./unseen
 
@@ -105,35 +106,35 @@ pub data Faults { messages: List<Text> }
 // A pointer's `leader` is the position of the clue that has its words.
 data Matched { listed: Listed, entries: List<Int>, leader: Int? = none }
 
-pub fn read(title: Str, grid_text: Str, clue_text: Str) -> Puzzle {
+pub fn read(draft: Draft) -> Puzzle {
   // Every clue that was read from the text is kept, with each entry that it names.
   claim if succeeds {
-    every listed in clue_list.read(clue_text).clues {
+    every listed in clue_list.read(draft.clues).clues {
       any clue in result.clues { stands_for(clue, result.entries, listed) }
     }
   }
 
   // No pointer is left without words to solve.
   claim if succeeds {
-    every listed in clue_list.read(clue_text).clues {
+    every listed in clue_list.read(draft.clues).clues {
       has_own_words(listed) or any clue in result.clues {
         stands_for(clue, result.entries, listed)
-          and is_followed(clue, result.entries, listed, clue_list.read(clue_text).clues)
+          and is_followed(clue, result.entries, listed, clue_list.read(draft.clues).clues)
       }
     }
   }
 
-  cells = grid.read(grid_text) catch problem { fail Faults { messages: [problem.message()] } }
+  cells = grid.read(draft.grid) catch problem { fail Faults { messages: [problem.message()] } }
   entries = cells.entries()
   if entries.is_empty() {
     fail Faults { messages: ["The grid has no room for an answer."] }
   }
 
-  list = clue_list.read(clue_text)
+  list = clue_list.read(draft.clues)
   var faults = list.stray_lines.map(line => "“{line}” isn't a numbered clue under Across or Down.")
 
   // Straight under a clue, a solution would be printed as its words, facing the puzzle.
-  if faults.is_empty() and cells.find_lookalike(clue_text) is some(row) {
+  if faults.is_empty() and cells.find_lookalike(draft.clues) is some(row) {
     faults.push(
       "The clues have a grid among them, from “{row}” on. A solution goes in the Grid box."
     )
@@ -150,7 +151,7 @@ pub fn read(title: Str, grid_text: Str, clue_text: Str) -> Puzzle {
   if not faults.is_empty() { fail Faults { messages: faults } }
 
   clues = clues_for(matches, entries)
-  Puzzle { title: unicode.words(unicode.nfc(title)).join(" "), grid: cells, entries, clues }
+  Puzzle { title: unicode.words(unicode.nfc(draft.title)).join(" "), grid: cells, entries, clues }
 }
 
 fn repeated_headings(headings: [Direction]) -> List<Text> {

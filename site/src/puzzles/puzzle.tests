@@ -6,12 +6,12 @@ const farm_clues = "Across\n1 Mouser\n3 Beast\n4 Soaked\nDown\n1 Dairy animal\n2
 
 // Each clue as it's printed, with the letters in its answer's squares.
 fn answers(clues: Str) -> List<Text> {
-  puzzle = read("Farm", small_grid, clues)
+  puzzle = read(Draft { title: "Farm", grid: small_grid, clues })
   puzzle.clues.map(clue => "{clue.label} {clue.text} = {puzzle.grid.spell(clue.squares)}")
 }
 
 fn faults_in(squares: Str, clues: Str) -> List<Text> {
-  _ = read("Farm", squares, clues) catch faults { return faults.messages }
+  _ = read(Draft { title: "Farm", grid: squares, clues }) catch faults { return faults.messages }
   []
 }
 
@@ -58,8 +58,12 @@ test "a linked clue's own words can only begin with Down after a colon or a full
 }
 
 test "a direction that's written as a word is printed, even in the list that runs that way" {
-  found =
-    read("Farm", small_grid, "Across\n1 Mouser\n3 Beast\n4 Soaked\nDown\n1, 2 Down Young heifer")
+  found = read(Draft {
+    title: "Farm",
+    grid: small_grid,
+    clues: "Across\n1 Mouser\n3 Beast\n4 Soaked\nDown\n1, 2 Down Young heifer",
+  })
+
   expect (found.clues[3].label, found.clues[3].text) == ("1, 2 Down", "Young heifer")
 }
 
@@ -217,7 +221,7 @@ test "words that only look like answers are printed whole" {
     ("Mouser", "Mouser that never\nAnswers to its name"),
     ("Mouser", "Cat, or a cat"),
   )
-  made = read("Farm", small_grid, farm_clues.replace(clue, words))
+  made = read(Draft { title: "Farm", grid: small_grid, clues: farm_clues.replace(clue, words) })
   expect made.clues.any(it => it.text == words.replace("\n", " "))
 }
 
@@ -406,7 +410,7 @@ test "however its clues are wrapped, a puzzle that's accepted has all of their w
   }
 
   text = "Across\n{clues[..2].join("\n")}\nDown\n{clues[2..].join("\n")}"
-  made = read("Farm", "CAT\nO#O\nWET", text) catch _ {
+  made = read(Draft { title: "Farm", grid: "CAT\nO#O\nWET", clues: text }) catch _ {
     expect Int(clue) % 4 is 0 | 2
     return
   }
@@ -443,7 +447,7 @@ test "however a list gives its directions, no heading takes a word from an accep
     if order.size % 2 == 1 { clues = clues[2..] + clues[..2] }
   }
 
-  made = read("Farm", "CAT\nO#O\nWET", clues.join(gap)) catch _ {
+  made = read(Draft { title: "Farm", grid: "CAT\nO#O\nWET", clues: clues.join(gap) }) catch _ {
     expect not wraps.is_empty()
     return
   }
