@@ -39,7 +39,7 @@ pub fn publish(format: Format, title: Str, drafts: [Draft], earlier: Edition? = 
   // No puzzle goes missing. Each is in the book, or else there's a reason to report.
   claim result.verdicts.size == drafts.size
   claim every at, draft in drafts {
-    result.drafts.get(at) is some(it) and it.grid == draft.grid and it.clues == draft.clues
+    result.drafts.get(at) is some(it) and it == Draft { ..draft, title: it.title }
   }
 
   claim every verdict in result.verdicts { is_accounted_for(verdict, result.book.plans, format) }

@@ -110,10 +110,22 @@ fn begins_list(direction: Direction, earlier: Direction?, above: Listed, below: 
 }
 
 // Whether a line is such as "SOLUTION" or "Answers: 1 CAT". In small letters, it's a clue's words.
-fn announces_answers(line: Str) -> Bool {
-  word = unseen.strip(line.cut(':').0).trim()
-  word.lower_ascii() is "answer" | "answers" | "solution" | "solutions" and word[0] is 'A' | 'S'
+pub fn announces_answers(line: Str) -> Bool {
+  word = label_of(line)
+  word.lower_ascii() is "answer" | "answers" | "solution" | "solutions" | "explanation"
+    and word[0] is 'A' | 'S' | 'E'
 }
+
+// What to tell the editor about such a line.
+pub fn where_it_goes(line: Str) -> Str {
+  if label_of(line).equals_no_case_ascii("explanation") {
+    "That goes in the Explanation box."
+  } else {
+    "Answers go in the Grid box."
+  }
+}
+
+fn label_of(line: Str) -> Text { unseen.strip(line.cut(':').0).trim() }
 
 // Whether these lines begin with more of the entries that a clue's words name, as "37-Across, a
 // motto" does under "With 29- and", or "52" under "See 33,".
@@ -133,8 +145,8 @@ fn continues_words(clue: Listed, lines: [Text]) -> Bool {
 // The lines with their spaces tidied, and with all the numbers of each link on one of them.
 fn lines_of(text: Str) -> List<Text> {
   var lines = List<Text>()
-  for raw_line in unicode.nfc(text).lines() {
-    line = unicode.words(unseen.skip(raw_line)).join(" ")
+  for raw_line in text.lines() {
+    line = unseen.tidy(raw_line)
     if lines.last() is some(above) and continues_link(above, line) {
       lines[lines.size - 1].add(" {line}")
     } else {

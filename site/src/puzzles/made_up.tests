@@ -3,6 +3,12 @@ import ./collection { Draft }
 import ./grid { Direction }
 import ./puzzle { Puzzle }
 
+pub const farm = Draft {
+  title: "On the Farm",
+  grid: "CAT#\nO#OX\nWET#",
+  clues: "Across\n1 Mouser\n3 Beast\n4 Soaked\nDown\n1 Dairy animal\n2 Toddler",
+}
+
 // A grid of letters, with a black square wherever `is_block` says.
 pub fn grid_text(rows: Int, columns: Int, is_block: fn(Int, Int) -> Bool) -> Text {
   var text = ""

@@ -1,9 +1,10 @@
 // Matches a list of clues with a grid, so that each clue knows the squares of its answer.
 import unicode
 import ./area { Area, Square, touches_each_side }
-import ./clue_list { Listed, Reference }
+import ./clue_list { Listed, Reference, where_it_goes }
 import ./collection { Draft }
 import ./grid { Direction, Entry, Grid, longest_side }
+import ./theme { Theme }
 import ./unseen
 
 // A square has at most one number.
@@ -28,6 +29,7 @@ pub type Clue {
 
 pub type Puzzle {
   pub readonly title: Text,
+  pub readonly theme: Theme,
   pub readonly grid: Grid,
   pub readonly entries: List<Entry>,
   // The Across clues and then the Down ones, each in order.
@@ -124,6 +126,8 @@ pub fn read(draft: Draft) -> Puzzle {
     }
   }
 
+  claim if succeeds { result.theme == theme.read(draft) }
+
   cells = grid.read(draft.grid) catch problem { fail Faults { messages: [problem.message()] } }
   entries = cells.entries()
   if entries.is_empty() {
@@ -145,13 +149,16 @@ pub fn read(draft: Draft) -> Puzzle {
   faults.append(matches.filter_map(matched => pointer_fault(matched, matches, entries)))
   faults.append(matches.flat_map(matched => spoilers(matched, matches, cells, entries)))
   faults.append(missing_clues(matches, entries))
+  themed = theme.read(draft)
+  faults.append(themed.spoilers(cells))
 
   // A list that's only half typed has such headings too, so these come after all else is mended.
   if faults.is_empty() { faults.append(list.clues.filter_map(heading_fault)) }
   if not faults.is_empty() { fail Faults { messages: faults } }
 
   clues = clues_for(matches, entries)
-  Puzzle { title: unicode.words(unicode.nfc(draft.title)).join(" "), grid: cells, entries, clues }
+  title = unicode.words(unicode.nfc(draft.title)).join(" ")
+  Puzzle { title, theme: themed, grid: cells, entries, clues }
 }
 
 fn repeated_headings(headings: [Direction]) -> List<Text> {
@@ -348,7 +355,7 @@ fn meanings(reference: Reference, entries: [Entry]) -> List<Int> {
 fn spoilers(matched: Matched, matches: [Matched], cells: Grid, entries: [Entry]) -> List<Text> {
   name = matched.listed.name()
   var faults = matched.listed.answer_lines.map(
-    line => "“{line}” would be printed as part of the clue for {name}. Answers go in the Grid box."
+    line => "“{line}” would be printed as part of the clue for {name}. {where_it_goes(line)}"
   )
 
   squares = entries[matched.entries[0]].squares

@@ -349,7 +349,13 @@ test "a line under any clue is refused just if it announces answers" (
   is_filled: Bool,
 ) {
   (words, name, _) = farm_answers[Int(clue) % 5]
-  spelling = ["Answer", "Answers", "Solution", "Solutions"][Int(word) % 4]
+  spelling = ["Answer", "Answers", "Solution", "Solutions", "Explanation"][Int(word) % 5]
+  advice = if spelling == "Explanation" {
+    "That goes in the Explanation box."
+  } else {
+    "Answers go in the Grid box."
+  }
+
   (rest, announces) = sequels[Int(sequel) % sequels.size]
   opening = match capitals {
     :small => spelling.lower_ascii()
@@ -365,7 +371,7 @@ test "a line under any clue is refused just if it announces answers" (
   )
   expect faults
     == if announces and capitals != :small {
-      ["“{line}” would be printed as part of the clue for {name}. Answers go in the Grid box."]
+      ["“{line}” would be printed as part of the clue for {name}. {advice}"]
     } else {
       []
     }

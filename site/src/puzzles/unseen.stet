@@ -16,3 +16,6 @@ pub fn looks_blank(line: Str) -> Bool { skip(line).is_empty() }
 pub fn strip(text: Str) -> Text {
   unicode.split_where(text, unicode.is_default_ignorable).join("")
 }
+
+// The text as it's printed: on one line, with a single space between its words.
+pub fn tidy(text: Str) -> Text { unicode.words(skip(unicode.nfc(text))).join(" ") }

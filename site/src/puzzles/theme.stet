@@ -1,0 +1,38 @@
+// Reads the By, Note and Explanation boxes.
+import ./clue_list { announces_answers, where_it_goes }
+import ./collection { Draft }
+import ./grid { Grid }
+import ./unseen { tidy }
+
+// The note and the explanation are lines, and have none if their boxes look empty.
+pub data Theme { setter: Text, note: List<Text>, explanation: List<Text> }
+
+pub fn read(draft: Draft) -> Theme {
+  Theme {
+    setter: tidy(draft.setter),
+    note: lines_of(draft.note),
+    explanation: lines_of(draft.explanation),
+  }
+}
+
+// Blank lines are kept, except at either end.
+fn lines_of(text: Str) -> List<Text> {
+  lines = text.lines().map(line => tidy(line))
+  first = lines.find_where(line => not line.is_empty()) else return []
+  last = lines.find_last_where(line => not line.is_empty()) else return []
+  lines[first..=last]
+}
+
+// The signs that the note would put some of the solution in front of the solver.
+pub fn Theme.spoilers(self, cells: Grid) -> List<Text> {
+  var faults = @note
+    .filter(line => announces_answers(line))
+    .map(line => "“{line}” would be printed as part of the note. {where_it_goes(line)}")
+
+  // A blank line doesn't end a note, so it wouldn't keep a grid's rows from being printed.
+  if cells.find_lookalike(@note.filter(line => not line.is_empty()).join("\n")) is some(row) {
+    faults.push("The note has a grid in it, from “{row}” on. A solution goes in the Grid box.")
+  }
+
+  faults
+}
