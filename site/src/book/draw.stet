@@ -2,6 +2,7 @@
 import ../layout/format { bold }
 import ../layout/furniture
 import ../layout/measure
+import ../layout/plan { Plan }
 import ./book { Book }
 import ./grids { has_just_its_marks, has_pane, has_solution, is_in_solution }
 import ./guide
@@ -15,7 +16,12 @@ pub spec fn has_part(page: Page, book: Book, number: Int, puzzle: Int, part: Int
     and book.plans.get(puzzle) is some(plan)
     and page.is_numbered(number)
     and page.clues == book.clues_on(number)
+    and has_preamble(page, plan, number)
     and every pane in book.panes_on(number) { has_pane(page.tiles, plan, part, pane) }
+}
+
+spec fn has_preamble(page: Page, plan: Plan, number: Int) -> Bool {
+  if side_of(number) == :left { page.has_block(plan.job.preamble, plan.job.preamble_top()) }
 }
 
 // Whether the squares on a page have their numbers and circles, and give away no letter.
@@ -78,6 +84,7 @@ fn puzzle_page(book: Book, number: Int, puzzle: Int, part: Int) -> Page {
   var page = Page { clues: book.clues_on(number) }
   if side_of(number) == :left {
     page.add_heading(format, number, furniture.title_lines(format, listing.title))
+    page.add_block(plan.job.preamble, plan.job.preamble_top())
     if listing.parts > 1 { guide.add_guide(edit page, book, puzzle, part) }
   } else {
     wordings = right_headings(part, listing.parts, listing.solution_page)
@@ -87,7 +94,7 @@ fn puzzle_page(book: Book, number: Int, puzzle: Int, part: Int) -> Page {
 
   for pane in book.panes_on(number) {
     invariant page.is_numbered(number) and page.clues == book.clues_on(number)
-    invariant is_unsolved(page, book, puzzle)
+    invariant is_unsolved(page, book, puzzle) and has_preamble(page, plan, number)
 
     grids.add_pane(edit page, plan, part, pane)
   }

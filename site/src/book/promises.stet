@@ -2,6 +2,7 @@
 import ../layout/arrange { SetClue, is_legible, is_on_page, shows }
 import ../layout/format { Format }
 import ../layout/length { millimeter }
+import ../layout/measure { spell_all }
 import ../puzzles/area { Square }
 import ./book { Book, Spread, pieces_of }
 import ./draw { draw, has_part, has_piece }
@@ -115,6 +116,28 @@ proof fn used_square_is_open(
 proof fn stays_in_span(index: Int, count: Int, side: Int) {
   require 0 <= index < count and side >= 0
   claim 0 <= index * side <= count * side - side
+}
+
+// Wherever a clue is drawn, the left-hand page in view has all of its puzzle's By line and note,
+// inside the margins.
+pub proof fn note_is_beside_every_clue(book: Book, page: Int, puzzle: Int) {
+  require has_page(book, page) and page >= 2 and book.puzzle_on(page) == puzzle
+
+  spec job = book.plans[puzzle].job
+  spec top = job.preamble_top()
+  claim if draw(book, min(page, facing(page))) returns left { left.has_block(job.preamble, top) }
+  claim spell_all(job.preamble.texts(), job.puzzle.theme.preamble())
+  claim if book.format.is_usable() {
+    every line in job.preamble.lines {
+      line.is_within(
+        book.format,
+        0,
+        -top,
+        book.format.body_width(),
+        book.format.body_height() - top,
+      )
+    }
+  }
 }
 
 // The contents have every puzzle, and the page that they give is where its first part is drawn.

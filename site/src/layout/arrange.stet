@@ -6,7 +6,7 @@ import ../puzzles/puzzle { Puzzle }
 import ./flow { Frame, Item }
 import ./format { Format, Style }
 import ./furniture
-import ./galley { Galley, reads_as }
+import ./galley { Galley, is_preamble_of, reads_as }
 import ./marks { Block, Line, Pane, Spot }
 import ./room
 
@@ -46,6 +46,8 @@ pub type Job {
   pub readonly scale: Scale,
   pub readonly cut: Cut,
   pub readonly galleys: List<Galley>,
+  // The By line and the note, which go under the title on every spread.
+  pub readonly preamble: Block,
   title_lines: Size,
 }
   // Clues grow by half at most.
@@ -54,13 +56,15 @@ pub type Job {
   claim every index, galley in @galleys {
     galley.columns == index + 1 and galley.is_of(@puzzle, @format)
   }
+  claim is_preamble_of(@preamble, @puzzle, @format)
 
 pub fn Job.new(puzzle: Puzzle, format: Format, scale: Scale, cut: Cut) -> Job {
   proved require 2 * scale.type_extra <= format.smallest_type
 
   galleys = galley.measure_clues(puzzle, format, scale.type_extra)
+  preamble = galley.measure_preamble(puzzle, format, scale.type_extra)
   title_lines = furniture.title_lines(format, puzzle.title).size
-  Job { puzzle, format, scale, cut, galleys, title_lines }
+  Job { puzzle, format, scale, cut, galleys, preamble, title_lines }
 }
 
 pub fn Job.with_larger_squares(self) -> Job {
@@ -131,7 +135,14 @@ table heading_for(direction: Direction) -> Str {
 // Whether a spread has room for this clue by itself, if it was measured in the smallest type.
 pub spec fn Job.has_room_for(self, index: Int) -> Bool {
   @puzzle.clues.get(index) is some(clue)
-    and room.has_room(@format, @title_lines, clue.area, @side(), @galleys[0].clues[index].height)
+    and room.has_room(
+      @format,
+      @title_lines,
+      @preamble.height,
+      clue.area,
+      @side(),
+      @galleys[0].clues[index].height,
+    )
 }
 
 spec fn Job.must_set(self, chosen: [Int]) -> Bool {
@@ -144,6 +155,7 @@ pub fn Job.set(self, chosen: [Int]) -> Part? {
   claim if result is some(part) { part.clues.map(set => set.clue) == chosen }
   claim if result is some(part) { is_self_contained(part, @puzzle) }
   claim if result is some(part) { are_headed(part.clues, @puzzle) }
+  claim if result is not none { @has_room_for_preamble() }
   claim if result is some(part) {
     every set in part.clues { is_legible(set, @puzzle, @format) }
   }
@@ -259,7 +271,17 @@ fn Job.grid_top(self, crosses_fold: Bool) -> Int {
   if crosses_fold { @left_top() } else { furniture.below_heading(@format) }
 }
 
-fn Job.left_top(self) -> Int { furniture.below_heading(@format, @title_lines) }
+pub fn Job.preamble_top(self) -> Int { furniture.below_heading(@format, @title_lines) }
+
+// Whether the left-hand page has room for the By line and the note, above any guide.
+pub fn Job.has_room_for_preamble(self) -> Bool {
+  @preamble.height == 0 or @preamble_top() + @preamble.height <= @left_bottom()
+}
+
+fn Job.left_top(self) -> Int {
+  @preamble_top()
+    + if @preamble.height == 0 { 0 } else { @preamble.height + furniture.gap(@format) }
+}
 
 fn Job.left_bottom(self) -> Int {
   if @cut == :whole { return @format.body_height() }
@@ -286,6 +308,7 @@ fn Job.first_arrangement(self, chosen: [Int], area: Area, crosses_fold: Bool) ->
     result is not none
   }
 
+  if not @has_room_for_preamble() { return none }
   @arrangements(crosses_fold).first_where(it => @pour(chosen, area, it).size == chosen.size)
 }
 

@@ -3,7 +3,7 @@ import ../puzzles/clue_list { lengths_in }
 import ../puzzles/puzzle { Clue, Puzzle }
 import ./format { Format, Style, plain }
 import ./marks { Block, Line }
-import ./measure { fits, fits_any_letter, spell }
+import ./measure { fits, fits_any_letter, spell, spell_all }
 
 // Narrower columns than this, in ems, break almost every clue after each word or two.
 const narrowest_column = 13
@@ -61,6 +61,32 @@ pub fn measure_clues(puzzle: Puzzle, format: Format, extra: Size) -> List<Galley
   galleys
 }
 
+// Whether a block has all of a puzzle's By line and note, across any page that can make a book.
+pub spec fn is_preamble_of(block: Block, puzzle: Puzzle, format: Format) -> Bool {
+  block.height >= 0
+    and spell_all(block.texts(), puzzle.theme.preamble())
+    and if format.is_usable() { block.is_within(format, format.body_width()) }
+}
+
+// The By line and the note, in the clues' type. With neither, the block has no height.
+pub fn measure_preamble(puzzle: Puzzle, format: Format, extra: Size) -> Block {
+  proved require 2 * extra <= format.smallest_type
+  claim is_preamble_of(result, puzzle, format)
+
+  style = clue_style(format, extra)
+  var block = Block {}
+  block.add(
+    format,
+    style,
+    measure.wrap_all(format, style, puzzle.theme.preamble(), format.body_width()),
+  )
+  block
+}
+
+fn clue_style(format: Format, extra: Size) -> Style {
+  Style { extra, is_bold: format.has_bold_clues }
+}
+
 fn widest_number(clues: [Clue], format: Format, style: Style) -> Int {
   claim every clue in clues { fits(format, style, "{clue.number}", result) }
   claim 0 <= result <= format.em(style) * 23 / 4
@@ -89,7 +115,7 @@ fn set_clue(clue: Clue, format: Format, extra: Size, number_width: Int, width: I
   }
 
   number_style = Style { extra, is_bold: true }
-  style = Style { extra, is_bold: format.has_bold_clues }
+  style = clue_style(format, extra)
   var block = Block {}
   if clue.label == "{clue.number}" {
     block.lines.push(Line { x: number_width, style: number_style, text: clue.label, anchor: :end })

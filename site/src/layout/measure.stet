@@ -89,6 +89,24 @@ pub fn wrap(
   setter.finish()
 }
 
+// Whether these lines have every character of the paragraphs, in order, and no others.
+pub spec fn spell_all(lines: [Text], paragraphs: [Text]) -> Bool {
+  lines.flat_map(line => unspaced(line)) == paragraphs.flat_map(it => unspaced(it))
+}
+
+// Wraps each paragraph from the start of a line. An empty one leaves a blank line.
+pub fn wrap_all(format: Format, style: Style, paragraphs: [Text], room: Int) -> List<Text> {
+  claim spell_all(result, paragraphs)
+  claim if fits_any_letter(format, style, room) {
+    every line in result { fits(format, style, line, room) }
+  }
+
+  var lines = List<Text>()
+  for paragraph in paragraphs { lines.append(wrap(format, style, paragraph, room)) }
+
+  lines
+}
+
 // Fills one line after another. `used` is how wide the unfinished one is.
 type Setter { is_bold: Bool, limit: Int, lines: List<Text> = [], line: Text = "", used: Int = 0 }
   claim @used == breadth(@line, @is_bold) and @used <= max(@limit, widest)

@@ -26,6 +26,7 @@ pub type Plan {
   claim every part in @parts {
     every set in part.clues { is_legible(set, @job.puzzle, @job.format) }
   }
+  claim @job.has_room_for_preamble()
   // Every column of clues begins with ACROSS or DOWN.
   claim every part in @parts { are_headed(part.clues, @job.puzzle) }
 

@@ -23,6 +23,11 @@ fn lines_of(text: Str) -> List<Text> {
   lines[first..=last]
 }
 
+// The lines that go under the title on every spread: the setter's, and then the note's.
+pub fn Theme.preamble(self) -> List<Text> {
+  if @setter.is_empty() { @note } else { ["By {@setter}"] + @note }
+}
+
 // The signs that the note would put some of the solution in front of the solver.
 pub fn Theme.spoilers(self, cells: Grid) -> List<Text> {
   var faults = @note

@@ -55,9 +55,12 @@ fn words_on(book: Book, number: Int) -> Text {
   format = book.format
   if book.spreads[number / 2] is :part(puzzle, part) {
     width = galley.column_width(format, book.plans[puzzle].parts[part].arrangement.columns)
-    return book.clues_on(number)
+    clues = book.clues_on(number)
       .map(set => box(set.spot.x, set.spot.y, width, set.block.height * 3 / 4))
       .join("")
+    job = book.plans[puzzle].job
+    if side_of(number) == :right { return clues }
+    return box(0, job.preamble_top(), format.body_width(), job.preamble.height) + clues
   }
 
   pieces =

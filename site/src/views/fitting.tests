@@ -63,6 +63,16 @@ test "a grid that's too large says how much a page holds" {
   )
 }
 
+test "a setter and a note are measured too" {
+  tab = open_fitting()
+  expect not tab.has_text(css("[aria-label=Measure]"), "Note")
+  tab.click("Puzzles")
+  tab.type("By", "Tabby")
+  tab.type("Note", "Mind\nthe gap")
+  tab.click("Fitting")
+  expect tab.is_visible("By and Note take 3 lines of every spread.")
+}
+
 test "an unfit puzzle has a reason in place of its stages" {
   tab = open_fitting()
   tab.click("Tea Break")

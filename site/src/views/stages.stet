@@ -33,6 +33,9 @@ view Measured(job: Job) {
       </li>
     }
   </ul>
+  if not job.preamble.lines.is_empty() {
+    <p>"By and Note take {job.preamble.lines.size.with_noun("line", "lines")} of every spread."</p>
+  }
 }
 
 fn line_count(job: Job, galley: Galley) -> Int {
