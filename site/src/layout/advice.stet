@@ -2,10 +2,41 @@
 import ../puzzles/puzzle { Puzzle }
 import ./arrange { Job }
 import ./format { Format, MarginMillimeters, Paper, SquareMillimeters, TypePoints }
-import ./plan { misfits, smallest_job }
+import ./plan { can_fit, misfits, plan, smallest_job }
 
 // Why each of these clues can't share a spread with its answer.
 pub fn reasons(puzzle: Puzzle, format: Format, clues: [Int]) -> List<Text> {
+  preamble = preamble_name(puzzle) else return plain_reasons(puzzle, format, clues)
+
+  bare = puzzle.without_preamble()
+  hopeless = if can_fit(bare, format) { [] } else { misfits(bare, format) }
+  others = plain_reasons(bare, format, hopeless)
+  verdict = if hopeless.is_empty() { ["It would fit without {preamble}."] } else { [] }
+  job = smallest_job(puzzle, format, :whole)
+  if not job.has_room_for_preamble() {
+    lines = job.preamble.lines.size.with_noun("line", "lines")
+    return ["There's no room on the page for the {lines} of {preamble}."] + verdict + others
+  }
+
+  // Only the first few reasons are shown, so these come last.
+  crowded = clues
+    .filter(index => not hopeless.has(index))
+    .map(
+      index => "With {preamble}, there's no room for {puzzle.clues[index].name} and its squares."
+    )
+  verdict + others + crowded
+}
+
+fn preamble_name(puzzle: Puzzle) -> Str? {
+  match (puzzle.theme.setter.is_empty(), puzzle.theme.note.is_empty()) {
+    (true, true) => none
+    (true, false) => "the note"
+    (false, true) => "the By line"
+    (false, false) => "the By line and the note"
+  }
+}
+
+fn plain_reasons(puzzle: Puzzle, format: Format, clues: [Int]) -> List<Text> {
   job = smallest_job(puzzle, format, :sections)
   clues.map(index => reason(job, index))
 }
@@ -32,6 +63,8 @@ pub data Remedy { label: Text, format: Format }
 
 // The least change of each kind that lets the puzzle fit. The editor decides whether to make one.
 pub fn remedies(puzzle: Puzzle, format: Format) -> List<Remedy> {
+  claim every remedy in result { (plan(puzzle, remedy.format) never fails _) }
+
   kinds = [
     [
       Remedy {
@@ -44,7 +77,7 @@ pub fn remedies(puzzle: Puzzle, format: Format) -> List<Remedy> {
     smaller_squares(format),
     smaller_type(format),
   ]
-  kinds.filter_map(kind => kind.first_where(remedy => misfits(puzzle, remedy.format).is_empty()))
+  kinds.filter_map(kind => kind.first_where(remedy => can_fit(puzzle, remedy.format)))
 }
 
 fn larger_papers(format: Format) -> List<Remedy> {

@@ -1,5 +1,5 @@
 import ../puzzles/collection { Draft }
-import ../puzzles/made_up { clued, open_grid }
+import ../puzzles/made_up { clue_text, clued, farm, grid_text, open_grid }
 import ../puzzles/puzzle
 
 fn first_reason(puzzle: Puzzle, format: Format) -> Text {
@@ -74,4 +74,77 @@ test "any unfit link is named so that each number is followed by its own directi
 test "a clue that's too long" {
   expect first_reason(clued("AB", 600), Format {})
     == "The clue for 1 Across is too long for a spread with its answer."
+}
+
+fn all_reasons(draft: Draft, format: Format = Format {}) -> List<Text> {
+  read = puzzle.read(draft)
+  _ = plan(read, format) catch unfit { return reasons(read, format, unfit.clues) }
+  []
+}
+
+fn note_of(lines: Int) -> Text { "Listen\n".repeat(lines) }
+
+test "a note that's too long for the page is named, and each change that's offered makes it fit" {
+  draft = Draft { ..farm, note: note_of(40) }
+  expect all_reasons(draft) == [
+    "There's no room on the page for the 40 lines of the note.",
+    "It would fit without the note.",
+  ]
+
+  // At 14 points, 40 lines take 247 mm and the title takes 9.5, of 273.
+  offered = remedies(puzzle.read(draft), Format {})
+  expect offered.map(remedy => remedy.label) == ["Use Tabloid (11 × 17 in)", "Allow 14 pt type"]
+  for remedy in offered { expect all_reasons(draft, format: remedy.format) == [] }
+}
+
+test "a note can fill the page of a puzzle that needs no guide, and the least change allows for that" {
+  // Under the title there's 260.8 mm, and a line takes 7.94.
+  expect all_reasons(Draft { ..farm, note: note_of(32) }) == []
+  longer = Draft { ..farm, note: note_of(32), setter: "Tabby" }
+  expect all_reasons(longer)[1] == "It would fit without the By line and the note."
+  expect labels(puzzle.read(longer), Format {}).has("Narrow the margins to 11 mm")
+}
+
+test "a note that leaves a clue no room is named with that clue" {
+  // The grid fills the right-hand page, and the note leaves under two lines of the left.
+  draft = Draft { grid: open_grid(21, 1), clues: "1d Long", note: note_of(31) }
+  expect all_reasons(draft) == [
+    "It would fit without the note.",
+    "With the note, there's no room for 1 Down and its squares.",
+  ]
+
+  folded = Draft { grid: open_grid(1, 16), clues: "1a Wide", note: note_of(28) }
+  expect all_reasons(Draft { ..folded, clues: "1a {"Wide ".repeat(40)}" }) == [
+    "It would fit without the note.",
+    "With the note, there's no room for 1 Across and its squares.",
+  ]
+}
+
+test "a puzzle that's unfit anyway doesn't blame its setter or its note" {
+  tall = Draft { grid: open_grid(22, 1), clues: "1d Long", setter: "Tabby" }
+  spans = "1 Down spans 22 rows. With 12 mm squares, a page has room for 21."
+  expect all_reasons(tall) == [spans]
+  expect all_reasons(Draft { ..tall, setter: "Tabby ".repeat(360) })
+    == ["There's no room on the page for the 41 lines of the By line.", spans]
+}
+
+type Side = Int where 2 <= it <= 10
+type Lines = Int where 1 <= it <= 45
+
+test "the reasons say that a puzzle would fit without its note just if it would" (
+  rows: Side,
+  columns: Side,
+  lines: Lines,
+  format: Format,
+) {
+  set_time_limit(120s)
+  if not format.is_usable() { return }
+  grid = grid_text(rows, columns, (row, column) => row > 0 and (row * row + 3 * column) % 7 == 0)
+  bare = Draft { grid, clues: clue_text(grid, 3) }
+  noted = Draft { ..bare, note: "Listen closely.\n".repeat(lines) }
+  found = all_reasons(noted, format: format)
+  expect can_fit(puzzle.read(noted), format) == found.is_empty()
+  if found.is_empty() { return }
+  expect found[..min(2, found.size)].has("It would fit without the note.")
+    == all_reasons(bare, format: format).is_empty()
 }

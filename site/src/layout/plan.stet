@@ -46,6 +46,7 @@ pub fn plan(puzzle: Puzzle, format: Format) -> Plan {
 
   // A puzzle is only given up for a clue that doesn't fit on a spread by itself.
   claim if fails { not misfits(puzzle, format).is_empty() }
+  claim if fails { not can_fit(puzzle, format) }
   claim if fails unfit {
     not unfit.clues.is_empty() and have_no_room(puzzle, format, unfit.clues)
   }
@@ -58,6 +59,12 @@ pub fn plan(puzzle: Puzzle, format: Format) -> Plan {
   clues = misfits(puzzle, format)
   if clues.is_empty() { panic("a puzzle can always have a spread for each clue") }
   fail Unfit { clues }
+}
+
+// Whether there's a plan, without the search for one. A puzzle that's whole needs no room for a
+// guide, so it may fit though it has misfits.
+pub fn can_fit(puzzle: Puzzle, format: Format) -> Bool {
+  misfits(puzzle, format).is_empty() or plan_as(smallest_job(puzzle, format, :whole)) is not none
 }
 
 // The puzzle, measured at the smallest type and squares that are allowed.

@@ -45,6 +45,10 @@ pub type Puzzle {
   }
   claim every clue in @clues { has_whole_answer(clue, @entries) }
 
+pub fn Puzzle.without_preamble(self) -> Puzzle {
+  Puzzle { ..self, theme: Theme { ..@theme, setter: "", note: [] } }
+}
+
 // Whether a clue's answer has the entry that it's numbered for, and its squares are those of its
 // entries and no others.
 pub spec fn has_whole_answer(clue: Clue, entries: [Entry]) -> Bool {

@@ -134,6 +134,24 @@ test "an answer that runs on too far is unfit, however its link is written" {
     == ["1, 53 Across spans 21 rows. With 12 mm squares, a spread has room for 19."]
 }
 
+test "a note of 40 lines is unfit on A4, and all on the left-hand page on A3" {
+  tab = open_editor()
+  lines = List.filled_by(40, at => "Hint{at}")
+  tab.type("Grid", farm_grid)
+  tab.type("Clues", farm_clues)
+  tab.paste("Note", lines.join("\n"))
+  expect tab.texts(css(".verdict li")) == [
+    "There's no room on the page for the 40 lines of the note.",
+    "It would fit without the note.",
+  ]
+
+  change = each("Use Tabloid (11 × 17 in)", "Allow 14 pt type", "A3 (297 × 420 mm)")
+  if change.starts_with("A3") { tab.type("Page size", change) } else { tab.click(change) }
+
+  tab.click("See it in the book")
+  expect tab.texts(css("[data-page='4'] .matter text"))[2..] == lines
+}
+
 test "with no remedy to offer, the page doesn't say that there's none" {
   tab = open_editor()
   tab.type("Grid", "A\n".repeat(50))
