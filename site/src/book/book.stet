@@ -57,7 +57,9 @@ pub type Book {
   }
 
 spec fn describes(listing: Listing, plan: Plan) -> Bool {
-  listing.title == plan.job.puzzle.title and listing.parts == plan.parts.size
+  listing.title == plan.job.puzzle.title
+    and listing.setter == plan.job.puzzle.theme.setter
+    and listing.parts == plan.parts.size
 }
 
 spec fn leads_to(listing: Listing, puzzle: Int, spreads: [Spread]) -> Bool {
@@ -87,7 +89,13 @@ pub fn bind(format: Format, title: Str, plans: [Plan]) -> Book {
   claim result.plans == plans and result.format == format
 
   var listings = plans.map(plan => {
-    Listing { title: plan.job.puzzle.title, parts: plan.parts.size, page: 0, solution_page: none }
+    Listing {
+      title: plan.job.puzzle.title,
+      setter: plan.job.puzzle.theme.setter,
+      parts: plan.parts.size,
+      page: 0,
+      solution_page: none,
+    }
   })
 
   opening = Front(format, title, listings)

@@ -8,7 +8,7 @@ import ./stack { Stack }
 import ./title_pages
 
 // What the contents say about one puzzle.
-pub data Listing { title: Text, parts: Int, page: Int, solution_page: Int? }
+pub data Listing { title: Text, setter: Text = "", parts: Int, page: Int, solution_page: Int? }
 
 // Where room was left for one listing. `page` is a position among the pages.
 data Place { page: Int, y: Int }
@@ -47,12 +47,26 @@ spec fn lists(lines: [Line], listing: Listing) -> Bool {
   any at in 0..lines.size { is_entry_at(lines, at, listing) }
 }
 
-// Whether the end of a puzzle's title is followed by its page, and then by its solution's.
+// How many lines of an entry follow its title.
+fn Listing.lines_after_title(self) -> Int {
+  if @setter.is_empty() { 2 } else { 3 }
+}
+
+// Whether the end of a puzzle's title is followed by its page, any setter and its solution's page.
 spec fn is_entry_at(lines: [Line], at: Int, listing: Listing) -> Bool {
-  0 <= at < lines.size - 2
+  last = at + listing.lines_after_title()
+  0 <= at
+    and last < lines.size
     and ends_title(lines[at].text, listing.title)
     and lines[at + 1].text == "{listing.page}"
-    and names_solution(lines[at + 2].text, listing.solution_page)
+    and (listing.setter.is_empty() or names_setter(lines[at + 2].text, listing.setter))
+    and names_solution(lines[last].text, listing.solution_page)
+}
+
+spec fn names_setter(line: Text, setter: Text) -> Bool {
+  opaque
+
+  is_cut_short([line]) or unspaced(line).ends_with(unspaced(setter))
 }
 
 spec fn ends_title(line: Text, title: Text) -> Bool {
@@ -147,7 +161,7 @@ fn Writer.leave_room(edit self, height: Int) -> Place {
 }
 
 fn entry_for(format: Format, listing: Listing) -> Block {
-  claim is_entry_at(result.lines, result.lines.size - 3, listing)
+  claim is_entry_at(result.lines, result.lines.size - 1 - listing.lines_after_title(), listing)
 
   var block = Block { height: furniture.gap(format) }
   title = title_lines(format, listing.title)
@@ -160,7 +174,8 @@ fn entry_for(format: Format, listing: Listing) -> Block {
     anchor: :end,
   })
 
-  below = [details(format, listing)]
+  var below: List<Text> = [details(format, listing)]
+  if not listing.setter.is_empty() { below.insert(0, credit(format, listing.setter)) }
   block.add(format, plain, below)
   block
 }
@@ -192,13 +207,22 @@ fn add_entry(edit page: Page, format: Format, listing: Listing, top: Int) {
   page.add_block(block, top)
 
   // Dots lead the eye from the title to its page.
-  title = block.lines[block.lines.size - 3]
+  title = block.lines[block.lines.size - 1 - listing.lines_after_title()]
   from = measure.width(format, bold, "{title.text} ")
   to = format.body_width() - measure.width(format, bold, " {listing.page}")
   y = top + title.y + format.em(bold)
   if from < to {
     page.strokes.push(Stroke { from: (from, y), to: (to, y), weight: :dotted })
   }
+}
+
+// Only the name is cut short, so that some of it is always left.
+fn credit(format: Format, setter: Text) -> Text {
+  claim names_setter(result, setter)
+
+  room = format.body_width() - measure.width(format, plain, "By ")
+  lines = measure.abridge(format, plain, setter, room, 1)
+  "By {lines[0]}"
 }
 
 fn details(format: Format, listing: Listing) -> Text {

@@ -26,6 +26,20 @@ test "the cover and the instructions come before the contents" {
   ]
 }
 
+test "the contents give a setter under the title, cut to one line" {
+  (setter, credit) = each(
+    ("Tabby, Rex", "By Tabby, Rex"),
+    ("Tabby ".repeat(20), "By {"Tabby ".repeat(7)}Tabby…"),
+    ("W".repeat(40), "By {"W".repeat(27)}…"),
+  )
+  contents = pages(Format {}, "A", [Listing { ..listings[0], setter }, listings[1]])[2]
+  expect words_on(contents)[2..7] == ["Mini", "4", credit, "No solution given", "Jumbo"]
+
+  // The dots still lead from the title.
+  leader = contents.strokes.first_where(it => it.weight == :dotted) else panic("there are dots")
+  expect leader.from.1 == contents.lines[2].y + Format {}.em(bold)
+}
+
 test "parts are only explained in a book that has some" {
   expect words_on(pages(Format {}, "A", listings)[1]).any(line => line.contains("shaded"))
   expect not words_on(pages(Format {}, "A", listings[..1])[1]).any(line => line.contains("shaded"))

@@ -146,6 +146,7 @@ pub proof fn contents_lead_to_the_puzzle(book: Book, puzzle: Int) {
 
   spec listing = book.listings[puzzle]
   claim listing.title == book.plans[puzzle].job.puzzle.title
+  claim listing.setter == book.plans[puzzle].job.puzzle.theme.setter
   claim is_in_contents(book.front_pages, listing)
   claim every index, front in book.front_pages { draw(book, index + 1) == front }
   claim book.spreads.get(listing.page / 2) == Spread.part(puzzle, 0)
