@@ -6,7 +6,7 @@ import ../layout/marks { Pane }
 import ../layout/plan { Plan }
 import ./front { Front, Listing, is_in_contents }
 import ./page { Page, side_of }
-import ./solutions { Piece, give_solution, names_page, run_between }
+import ./solutions { Piece, give_explanation, give_solution, is_headed, run_between }
 import ./stack { Stack }
 
 // What's on two facing pages. `puzzle` is a position among the book's plans.
@@ -33,7 +33,7 @@ pub type Book {
       0 <= puzzle < @plans.size and 0 <= number < @plans[puzzle].parts.size
     }
   }
-  // There's a whole spread between any puzzle and any solution.
+  // There's a whole spread between any puzzle and any solution or explanation.
   claim every at, spread in @spreads {
     if spread is :part(_, _) {
       every piece in @pieces { piece.page >= 2 * (at + 2) }
@@ -47,7 +47,7 @@ pub type Book {
   claim every puzzle, listing in @listings {
     describes(listing, @plans[puzzle]) and leads_to(listing, puzzle, @spreads)
   }
-  // Each puzzle that has a solution has all of it, from the page that's listed.
+  // Each puzzle that has a solution has all of it and its explanation, from the page that's listed.
   claim every puzzle, listing in @listings {
     is_solution(pieces_of(@pieces, puzzle), @plans[puzzle], listing)
   }
@@ -76,9 +76,9 @@ pub spec fn pieces_of(pieces: [Piece], puzzle: Int) -> [Piece] {
 
 spec fn is_solution(pieces: [Piece], plan: Plan, listing: Listing) -> Bool {
   listing.solution_page == pieces.first()?.page
-    and (every piece in pieces { names_page(piece.heading, listing.page) })
+    and (every piece in pieces { is_headed(piece, listing.page) })
     and if plan.job.puzzle.grid.is_solved() {
-      give_solution(pieces, plan.job.puzzle)
+      give_solution(pieces, plan.job.puzzle) and give_explanation(pieces, plan.job.puzzle)
     } else {
       pieces.is_empty()
     }

@@ -34,6 +34,7 @@ pub spec fn has_piece(page: Page, book: Book, piece: Piece) -> Bool {
   top = piece.y + piece.heading.height
   page.has_block(piece.heading, piece.y)
     and page.has_block(piece.answers, top)
+    and page.has_block(piece.explanation, top)
     and if piece.has_grid {
       book.plans.get(piece.puzzle) is some(plan)
         and has_solution(page.tiles, book.format, plan.job.puzzle.grid, top)
@@ -127,6 +128,7 @@ fn add_piece(edit page: Page, book: Book, piece: Piece) {
   top = piece.y + piece.heading.height
   page.add_block(piece.heading, piece.y)
   page.add_block(piece.answers, top)
+  page.add_block(piece.explanation, top)
   if piece.has_grid {
     grids.add_solution(edit page, book.format, book.plans[piece.puzzle].job.puzzle.grid, top)
   }

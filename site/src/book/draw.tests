@@ -319,3 +319,75 @@ test "any puzzle with a setter and a note is printed cleanly, with both on each 
     expect lines.count(line => line.ends_with("out!")) == paragraphs.size
   }
 }
+
+// The pages that have this line.
+fn pages_with(made: Book, text: Str) -> List<Int> {
+  List
+    .filled_by(made.page_count(), at => at + 1)
+    .filter(number => draw(made, number).lines.any(line => line.text == text))
+}
+
+test "a long explanation runs on between its own solution and the next" {
+  lines = List.filled_by(100, at => "Reason {at}")
+  drafts = [Draft { ..farm, explanation: lines.join("\n") }, sample.drafts()[0]]
+  made = book_of(drafts.map(puzzle.read), Format {})
+  expect blemishes(made) == []
+
+  // There's room for 25 lines under the farm's grid, and then for 30 under each heading.
+  runs_on = "Solutions | On the Farm | Explanation, from page 4"
+  expect [10, 11, 12, 13].map(number => words_on(draw(made, number))) == [
+    "10 | Solutions | On the Farm | Puzzle on page 4 | {lines[..25].join(" | ")}",
+    "11 | {runs_on} | {lines[25..55].join(" | ")}",
+    "12 | {runs_on} | {lines[55..85].join(" | ")}",
+    "13 | {runs_on} | {lines[85..].join(" | ")} | Warming Up | Puzzle on page 6",
+  ]
+  expect pages_with(made, "Solution on page 10") == [3, 5]
+  expect pages_with(made, "Solution on page 13") == [3, 7]
+}
+
+test "with no solution, an explanation is nowhere in the book" {
+  unsolved = Draft { ..farm, grid: "(..).#\n.#.(.)\n...#", explanation: "All are short." }
+  made = book_of([unsolved, farm].map(puzzle.read), Format {})
+  expect pages_with(made, "All are short.") == []
+    and draw(made, 5).tiles.count(it => it.is_circled) == 3
+}
+
+test "any explanation is whole and clean, straight after its solution and far from any puzzle" (
+  columns: Length,
+  paragraphs: List<Words>,
+  format: Format,
+) {
+  set_time_limit(120s)
+  if not format.is_usable() { return }
+  grid = grid_text(3, columns, (row, column) => (row + 2 * column) % 5 == 4)
+  explanation = paragraphs.map(words => "{"why ".repeat(3 * words)}why!").join("\n\n")
+  made = book_of(
+    [Draft { title: "Ash", grid, clues: clue_text(grid, 1), explanation }, farm].map(puzzle.read),
+    format,
+  )
+  if made.plans.size < 2 { return }
+  expect blemishes(made) == []
+
+  // Each line of the solutions that has words, with its page, from the top of the first down.
+  var lines = List<(Int, Text)>()
+  for number in 1..=made.page_count() {
+    inks = inks_on(format, draw(made, number))
+    if inks.any(ink => ink.name == "Solutions") {
+      lines.append(inks.map(ink => (number, ink.name)))
+    } else {
+      expect not inks.any(ink => ink.name.contains("why"))
+    }
+  }
+
+  reasons = lines.filter(((_, text)) => text.starts_with("why"))
+  expect reasons.map(it => it.1).join(" ").replace("! ", "!\n\n") == explanation
+  expect reasons.count(it => it.1.ends_with("!")) == paragraphs.size
+  expect reasons.all(it => it.0 / 2 >= made.listings[1].page / 2 + made.listings[1].parts + 1)
+
+  first = lines.find_where(it => it.1.starts_with("why")) else return
+  next = lines.find_where(it => it.1 == farm.title) else panic("the farm has a solution")
+  expect lines[first..next].all(
+    it => it.1 != "square" and it.1 != it.1.upper_ascii() or it.1 == "{it.0}"
+  )
+  expect not lines[next..].any(it => it.1.starts_with("why"))
+}

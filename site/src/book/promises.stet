@@ -10,7 +10,7 @@ import ./front { is_in_contents }
 import ./grids { has_pane, is_tile_for }
 import ./page { Page, Tile }
 import ./sharing { uses }
-import ./solutions { give_solution, names_page }
+import ./solutions { give_explanation, give_solution, is_headed }
 
 // The page that's in view beside this one, when the book lies open.
 spec fn facing(page: Int) -> Int {
@@ -157,21 +157,30 @@ pub proof fn contents_lead_to_the_puzzle(book: Book, puzzle: Int) {
   prove 0 <= plan.part_of[0] < plan.parts.size
 }
 
-// A puzzle whose grid is filled in has all of its solution drawn, from the page that's listed.
+// A puzzle whose grid is filled in has all of its solution and its explanation drawn, from the page
+// that's listed.
 pub proof fn every_solution_is_printed(book: Book, puzzle: Int) {
   require 0 <= puzzle < book.plans.size and book.plans[puzzle].job.puzzle.grid.is_solved()
 
   spec pieces = pieces_of(book.pieces, puzzle)
   claim give_solution(pieces, book.plans[puzzle].job.puzzle)
+  claim give_explanation(pieces, book.plans[puzzle].job.puzzle)
   claim book.listings[puzzle].solution_page == pieces[0].page
   claim every piece in pieces {
     1 <= piece.page <= book.page_count()
-      and names_page(piece.heading, book.listings[puzzle].page)
+      and is_headed(piece, book.listings[puzzle].page)
       and if draw(book, piece.page) returns drawn { has_piece(drawn, book, piece) }
   }
 }
 
-// A solution can't be seen from any puzzle, nor through its paper, nor by turning one page.
+// Any other puzzle has neither among the solutions.
+pub proof fn nothing_explains_an_empty_grid(book: Book, puzzle: Int) {
+  require 0 <= puzzle < book.plans.size and not book.plans[puzzle].job.puzzle.grid.is_solved()
+  claim pieces_of(book.pieces, puzzle).is_empty()
+}
+
+// A solution or an explanation can't be seen from any puzzle, nor through its paper, nor by turning
+// one page.
 pub proof fn solution_is_out_of_sight(book: Book, page: Int, other: Int) {
   require has_page(book, page) and book.puzzle_on(page) is not none
   require not book.solutions_on(other).is_empty()

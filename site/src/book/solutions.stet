@@ -10,13 +10,15 @@ import ../puzzles/puzzle { Puzzle }
 import ./stack { Stack }
 
 // A solution, or as much of one as goes under one heading. `puzzle` is a position among the book's.
-// Just below the heading goes the filled grid if it `has_grid`, and otherwise the answers.
+// Just below the heading goes the filled grid if it `has_grid`, and otherwise the answers or some
+// of the explanation.
 pub data Piece {
   puzzle: Int,
   page: Int,
   y: Int,
   heading: Block,
   answers: Block = Block {},
+  explanation: Block = Block {},
   has_grid: Bool,
 }
 
@@ -30,6 +32,15 @@ pub spec fn give_solution(pieces: [Piece], puzzle: Puzzle) -> Bool {
   not pieces.is_empty()
     and (pieces[0].has_grid
       or answers_in(pieces) == answer_list(puzzle, :across) + answer_list(puzzle, :down))
+}
+
+// Whether these pieces have all of the explanation, in order.
+pub spec fn give_explanation(pieces: [Piece], puzzle: Puzzle) -> Bool {
+  explanation_in(pieces) == puzzle.theme.explanation.flat_map(line => unspaced(line))
+}
+
+spec fn explanation_in(pieces: [Piece]) -> [u8] {
+  pieces.flat_map(piece => letters_of(piece.explanation))
 }
 
 spec fn answer_list(puzzle: Puzzle, direction: Direction) -> [u8] {
@@ -55,6 +66,11 @@ pub spec fn names_page(heading: Block, page: Int) -> Bool {
   letters_of(heading).ends_with(unspaced("page {page}"))
 }
 
+// Whether any grid or answers are under a heading that gives the puzzle's page.
+pub spec fn is_headed(piece: Piece, page: Int) -> Bool {
+  names_page(piece.heading, page) or (not piece.has_grid and piece.answers.lines.is_empty())
+}
+
 // Whether the pieces are all on pages `first` to `last`, with the earliest first and the latest
 // last.
 pub spec fn run_between(pieces: [Piece], first: Int, last: Int) -> Bool {
@@ -72,9 +88,30 @@ pub fn lay_out(
   puzzle_page: Int,
 ) -> List<Piece> {
   claim stack.page >= old stack.page and every piece in result { piece.page >= old stack.page }
+  claim run_between(result, old stack.page, stack.page)
+  claim give_solution(result, puzzle) and give_explanation(result, puzzle)
+  claim every piece in result { piece.puzzle == position and is_headed(piece, puzzle_page) }
+
+  solution = solve(edit stack, format, puzzle, position, puzzle_page)
+  lines = measure.wrap_all(format, plain, puzzle.theme.explanation, format.body_width())
+  heading = heading_for(format, puzzle.title, "Explanation, from ", puzzle_page)
+  solution + explain(edit stack, format, lines, heading, position)
+}
+
+// The filled grid, or else the lists of answers.
+fn solve(
+  edit stack: Stack,
+  format: Format,
+  puzzle: Puzzle,
+  position: Int,
+  puzzle_page: Int,
+) -> List<Piece> {
+  claim stack.page >= old stack.page and every piece in result { piece.page >= old stack.page }
   claim run_between(result, old stack.page, stack.page) and give_solution(result, puzzle)
   claim every piece in result {
-    piece.puzzle == position and names_page(piece.heading, puzzle_page)
+    piece.puzzle == position
+      and names_page(piece.heading, puzzle_page)
+      and piece.explanation.lines.is_empty()
   }
 
   block = heading_for(format, puzzle.title, "Puzzle on ", puzzle_page)
@@ -91,6 +128,45 @@ pub fn lay_out(
   piece = Piece { puzzle: position, page: stack.page, y: stack.y, heading: block, has_grid: true }
   stack.advance(height + format.line_height(plain))
   [piece]
+}
+
+// Runs an explanation on from its solution. It only needs its `title` on a page of its own.
+fn explain(
+  edit stack: Stack,
+  format: Format,
+  lines: [Text],
+  title: Block,
+  position: Int,
+) -> List<Piece> {
+  claim stack.page >= old stack.page and run_between(result, old stack.page, stack.page)
+  claim explanation_in(result) == lines.flat_map(line => unspaced(line))
+  claim every piece in result {
+    piece.puzzle == position and not piece.has_grid and piece.answers.lines.is_empty()
+  }
+
+  leading = format.line_height(plain)
+  var pieces = List<Piece>(), done = 0
+  while done < lines.size {
+    is_turned = stack.room() < leading
+    if is_turned { stack.turn_page() }
+    heading = if is_turned { title } else { Block {} }
+    shown = lines[done..min(lines.size, done + (stack.room() - heading.height) / leading)]
+    var block = Block {}
+    block.add(format, plain, shown)
+    pieces.push(Piece {
+      puzzle: position,
+      page: stack.page,
+      y: stack.y,
+      heading,
+      explanation: block,
+      has_grid: false,
+    })
+
+    stack.advance(heading.height + block.height + leading)
+    done += shown.size
+  }
+
+  pieces
 }
 
 fn heading_for(format: Format, title: Str, lead: Str, page: Int) -> Block {
@@ -123,6 +199,10 @@ fn answers_of(puzzle: Puzzle, direction: Direction) -> List<Row> {
   rows
 }
 
+spec fn is_list(piece: Piece, position: Int, title: Block) -> Bool {
+  piece.puzzle == position and piece.heading == title and piece.explanation.lines.is_empty()
+}
+
 // Runs the answers down as many columns as they leave room for. A list is only split if it's longer
 // than a page, and then its heading is repeated.
 fn list_answers(
@@ -135,7 +215,7 @@ fn list_answers(
   claim stack.page >= old stack.page and every piece in result { piece.page >= old stack.page }
   claim run_between(result, old stack.page, stack.page)
   claim answers_in(result) == letters_in(answers) and result.is_empty() == answers.is_empty()
-  claim every piece in result { piece.puzzle == position and piece.heading == title }
+  claim every piece in result { is_list(piece, position, title) }
 
   number_width = answers.map(row => measure.width(format, bold, row.number)).max() else return []
   indent = number_width + format.em(plain) / 2
@@ -151,7 +231,7 @@ fn list_answers(
     invariant 0 <= done <= rows.size and answers_in(pieces) == letters_in(rows[..done])
     invariant run_between(pieces, old stack.page, stack.page)
       and (done == 0 or not pieces.is_empty())
-    invariant every piece in pieces { piece.puzzle == position and piece.heading == title }
+    invariant every piece in pieces { is_list(piece, position, title) }
 
     wanted = (rows.size - done).ceil_div(columns)
     stack.make_room(min(title.height + wanted * leading, stack.page_height()))

@@ -159,16 +159,19 @@ view Outcome(item: Item) {
     :unfit(puzzle, clues) => <Unfit puzzle={puzzle} clues={clues}/>
     :printed(position) => {
       book = desk.edition?.book else return
-      grid = book.plans[position].job.puzzle.grid
+      printed = book.plans[position].job.puzzle
       <div class="verdict printed">
         <p>
           <strong>"{summary(verdict)}, from page {book.listings[position].page}. "</strong>
           if book.listings[position].solution_page is some(page) {
             "The solution is on page {page}."
-          } else if grid.has_letters() {
+          } else if printed.grid.has_letters() {
             "Some squares have no letter, so no solution is printed."
           } else {
             "The grid has no letters, so no solution is printed."
+          }
+          if not printed.grid.is_solved() and not printed.theme.explanation.is_empty() {
+            " The explanation isn't printed either."
           }
         </p>
         <button class="small" on.click={navigation.open_book_at(:part(item.id, 0))}>

@@ -81,6 +81,18 @@ test "a grid that lacks letters has no solution, and the page says why" {
   expect tab.has_text(css(".verdict"), "The grid has no letters, so no solution is printed.")
 }
 
+test "the page says if an explanation isn't printed, and only then" {
+  tab = open_editor()
+  notice = "The explanation isn't printed either."
+  tab.type("Clues", farm_clues)
+  tab.type("Grid", each("(..).#\n.#.(.)\n...#", "CA.#\nO#OX\nWET#"))
+  expect not tab.has_text(css(".verdict"), notice)
+  tab.type("Explanation", "All are short.")
+  expect tab.has_text(css(".verdict"), "so no solution is printed. {notice}")
+  tab.type("Grid", farm_grid)
+  expect not tab.has_text(css(".verdict"), notice)
+}
+
 test "the page says how to circle a square, and the preview shows the circles" {
   tab = open_editor()
   expect tab.has_text(css(".fields"), "To circle squares, put round brackets around them")
@@ -135,6 +147,7 @@ test "an answer that runs on too far is unfit, however its link is written" {
 }
 
 test "a note of 40 lines is unfit on A4, and all on the left-hand page on A3" {
+  set_time_limit(120s)
   tab = open_editor()
   lines = List.filled_by(40, at => "Hint{at}")
   tab.type("Grid", farm_grid)

@@ -64,7 +64,7 @@ fn words_on(book: Book, number: Int) -> Text {
   }
 
   pieces =
-    book.solutions_on(number).map(piece => (piece.y, piece.heading.height + piece.answers.height))
+    book.solutions_on(number).map(piece => (piece.y, piece.heading.height + piece.answers.height + piece.explanation.height))
   lines =
     book.front_pages.get(number - 1)?.lines.map(line => (line.y, format.em(line.style) * 2 / 3))
   (lines else pieces).map(((y, height)) => box(0, y, format.body_width(), height)).join("")

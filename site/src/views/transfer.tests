@@ -111,6 +111,26 @@ fn boxes(tab: BrowserTab) -> List<Text> {
   ["Title", "By", "Note", "Explanation", "Grid", "Clues"].map(label => tab.value(label))
 }
 
+test "a pasted puzzle's setter, note, circles and explanation each reach their place in the book" {
+  tab = open_with_themed_farm()
+  tab.click("Book")
+  tab.click("Open at page 1")
+  var pages = List<Text>(), circles = List<(Int, Text)>()
+  for number in 1..=8 {
+    if number % 2 == 0 { tab.click("Next spread") }
+    page = "[data-page='{number}']"
+    pages.push(tab.texts(css("{page} .matter text")).join("|"))
+    circled = tab.texts(css("{page} .tile:has(.ring)"))
+    circles.append(circled.map(text => (number, text)))
+  }
+
+  expect pages[2] == "3|Contents|On the Farm|4|By Tabby, Rex|Solution on page 8"
+  expect pages[3] == "4|On the Farm|By Tabby, Rex|Read the circles.|They name a river."
+  expect pages[7] == "8|Solutions|On the Farm|Puzzle on page 4|The Exe, nearly."
+  expect pages.count(page => page.contains("Exe")) == 1 and tab.is_disabled("Next spread")
+  expect circles == [(5, ""), (5, ""), (8, "X"), (8, "E")]
+}
+
 test "a themed puzzle's boxes are the same after a reload, and after it's saved and opened" {
   tab = open_with_themed_farm()
   before = boxes(tab)
