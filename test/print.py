@@ -75,7 +75,7 @@ PRESS_PRINT = """<iframe src="/" width="1200" height="800"></iframe><script>
 
 def check_button():
     title = re.search("<title>(.*)</title>", run_chromium(PRESS_PRINT, "--dump-dom"))
-    assert title and title[1] == "20 pages, 0 dialogs", f"the Print button: {title}"
+    assert title and title[1] == "23 pages, 0 dialogs", f"the Print button: {title}"
 
 
 def page_contents(pdf):
@@ -132,7 +132,7 @@ if not chromium():
     sys.exit()
 
 check_button()
-check("the samples", None, 20, (210, 297), 18, 12)
+check("the samples", None, 23, (210, 297), 18, 12)
 check("US Letter", project_of(1, paper="letter", smallest_type=20, smallest_square=15), 8, (215.9, 279.4), 20, 15)
 check("landscape", project_of(1, paper="custom", custom_width=333, custom_height=201), 8, (333, 201), 18, 12)
 # That's 11 pages at the front, with 12 puzzles to a page of contents. Then there are# of puzzles, 2 of divider, and 25 with four solutions each.

@@ -62,10 +62,10 @@ pub fn Project.revise(edit self, id: Int, field: Field, text: Str) {
 
 test "a puzzle is put back once, as near its place as there's left" {
   var project = with_samples()
-  (position, item) = project.remove(4) else panic("it's there")
+  (position, item) = project.remove(5) else panic("it's there")
   _ = project.remove(1)
-  expect project.add(Draft {}) == 5 and project.remove(5) is not none
+  expect project.add(Draft {}) == 6 and project.remove(6) is not none
   project.put_back(position, item)
   project.put_back(0, item)
-  expect project.items.map(it => it.id) == [2, 3, 4]
+  expect project.items.map(it => it.id) == [2, 3, 4, 5]
 }

@@ -15,7 +15,7 @@ test "puzzles that can't be printed are left out, and the others keep their name
 
 test "on A4, the samples show each way of fitting a puzzle" {
   plans = publish(Format {}, "Samples", sample.drafts()).book.plans
-  expect plans.map(it => it.job.cut) == [:whole, :whole, :repeated, :sections]
+  expect plans.map(it => it.job.cut) == [:whole, :whole, :repeated, :sections, :whole]
 }
 
 // These are few, so that two editions often have some in common.

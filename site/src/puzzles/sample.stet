@@ -1,4 +1,5 @@
-// The puzzles that the page opens with. On A4, each needs more help to fit than the one before.
+// The puzzles that the page opens with. On A4, the first four need more and more help to fit.
+// The fifth is themed.
 import ./collection { Draft }
 
 const text: Str = embed "sample.txt"

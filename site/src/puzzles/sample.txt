@@ -199,3 +199,30 @@ Down
 45 Robin Hood's missile (5)
 46 Place for a bucket and spade (5)
 47 Edition of a magazine (5)
+
+Title: Running Rings
+By: Cassini
+Note: Read the circled letters from top to bottom.
+Note: They name something with rings of its own.
+Explanation: The circled letters spell SATURN.
+Explanation: Its rings are made mostly of ice.
+
+(S)C(AT)TER
+H#I#A#E
+ACROBAT
+M#P#L#(U)
+PIONEE(R)
+O#R#A#(N)
+OUTPUTS
+
+Across
+1 Throw here and there, as seed (7)
+5 Tumbler in the circus ring (7)
+6 One who blazes a trail (7)
+7 Amounts that factories make (7)
+
+Down
+1 It lathers on the head (7)
+2 Heathrow or Gatwick (7)
+3 Scene posed by silent actors (7)
+4 Comes back, like a boomerang (7)

@@ -4,7 +4,10 @@ with test_tabs
 
 const farm_grid = "CAT#\nO#OX\nWET#"
 const farm_clues = "Across\n1 Mouser\n3 Beast in a yoke\n4 Soaked\nDown\n1 Dairy animal\n2 Toddler"
-const samples: List<Text> = ["Warming Up", "Tea Break", "The Long Way Round", "Sunday Jumbo"]
+
+const samples: List<Text> = [
+  "Warming Up", "Tea Break", "The Long Way Round", "Sunday Jumbo", "Running Rings",
+]
 
 fn open_editor() -> BrowserTab {
   tab = open_tab("/")
@@ -16,7 +19,7 @@ test "the list says what became of each puzzle" {
   tab = open_editor()
   expect tab.texts(css(".pick b")) == samples
   expect tab.texts(css(".pick .status"))
-    == ["One spread", "One spread", "Grid on 2 spreads", "2 sections"]
+    == ["One spread", "One spread", "Grid on 2 spreads", "2 sections", "One spread"]
 }
 
 test "a pasted puzzle is mended, and then it's in the book" {
@@ -30,9 +33,9 @@ test "a pasted puzzle is mended, and then it's in the book" {
   expect tab.texts(css(".verdict li"))
     == ["There's no clue for 1, 3, 4 Across.", "There's no clue for 1, 2 Down."]
   tab.type("Clues", farm_clues)
-  expect tab.texts(css(".verdict p")) == ["One spread, from page 16. The solution is on page 23."]
+  expect tab.texts(css(".verdict p")) == ["One spread, from page 18. The solution is on page 25."]
   tab.click("See it in the book")
-  expect tab.texts(css(".place")) == ["Pages 16–17 Puzzle 5"]
+  expect tab.texts(css(".place")) == ["Pages 18–19 Puzzle 6"]
   expect tab.texts(css(".clue text")).join(" ")
     == "1 Mouser 3 Beast in a yoke 4 Soaked 1 Dairy animal 2 Toddler"
 }
@@ -62,14 +65,14 @@ test "a solution below the clues is a mistake, whether it's typed or in a collec
     tab.click("Add 1 puzzle")
   }
 
-  expect tab.texts(css(".pick .status"))[4] == "Needs mending"
+  expect tab.texts(css(".pick .status"))[5] == "Needs mending"
   expect tab.texts(css(".verdict li")) == ["Solution", "CAT#", "O#OX", "WET#"].map(
     line => "“{line}” isn't a numbered clue under Across or Down."
   )
   tab.click("Book")
   tab.click("Open at page 2")
   expect tab.has_text(css("[data-page='3']"), "Sunday Jumbo")
-  expect not tab.has_text(css("[data-page='3']"), "Puzzle 5")
+  expect not tab.has_text(css("[data-page='3']"), "Puzzle 6")
 }
 
 test "a grid that lacks letters has no solution, and the page says why" {
@@ -114,7 +117,7 @@ test "circles are drawn on the puzzle's page, in its solution and on Fitting" {
   tab.click("See it in the book")
   expect tab.count(css(".tile .ring")) == 3 and tab.texts(css(".tile:has(.ring) text")) == ["4"]
   expect tab.count(css(".tile .clearing")) == 1
-  tab.click("Open at page 18")
+  tab.click("Open at page 20")
   expect tab.texts(css(".tile:has(.ring) text")) == ["O", "X", "W"]
   tab.click("Fitting")
   expect tab.count(css(".parts circle")) == 3
@@ -211,7 +214,8 @@ test "a removed puzzle can be put back where it was" {
   tab = open_editor()
   tab.click("Edit Tea Break")
   tab.click("Remove")
-  expect tab.texts(css(".pick b")) == ["Warming Up", "The Long Way Round", "Sunday Jumbo"]
+  expect tab.texts(css(".pick b"))
+    == ["Warming Up", "The Long Way Round", "Sunday Jumbo", "Running Rings"]
   tab.click("Undo")
   expect tab.texts(css(".pick b")) == samples and tab.value("Title") == "Tea Break"
 }
@@ -237,7 +241,7 @@ test "putting the puzzles in another order changes the contents" {
   tab.click("Book")
   tab.click("Open at page 2")
   expect tab.texts(css("[data-page='3'] text"))[2..7]
-    == ["Tea Break", "4", "Solution on page 18", "Warming Up", "6"]
+    == ["Tea Break", "4", "Solution on page 20", "Warming Up", "6"]
 }
 
 test "two tabs can work on the same book without losing each other's changes" {
@@ -247,7 +251,7 @@ test "two tabs can work on the same book without losing each other's changes" {
   first.click("Add a puzzle")
   second.click("Add a puzzle")
   second.type("Title", "Second's")
-  expect first.texts(css(".pick b")) == ["Renamed"] + samples[1..] + ["Puzzle 5", "Second's"]
+  expect first.texts(css(".pick b")) == ["Renamed"] + samples[1..] + ["Puzzle 6", "Second's"]
   first.click("Edit Renamed")
   expect first.value("Clues") == farm_clues
 }

@@ -63,8 +63,8 @@ fn words_on(book: Book, number: Int) -> Text {
     return box(0, job.preamble_top(), format.body_width(), job.preamble.height) + clues
   }
 
-  pieces =
-    book.solutions_on(number).map(piece => (piece.y, piece.heading.height + piece.answers.height + piece.explanation.height))
+  pieces = book.solutions_on(number)
+    .map(piece => (piece.y, piece.heading.height + piece.answers.height + piece.explanation.height))
   lines =
     book.front_pages.get(number - 1)?.lines.map(line => (line.y, format.em(line.style) * 2 / 3))
   (lines else pieces).map(((y, height)) => box(0, y, format.body_width(), height)).join("")

@@ -14,8 +14,8 @@ fn row_of(tab: BrowserTab, number: Int) -> Text {
 
 test "the table has each puzzle's sizes and pages" {
   tab = open_fitting()
-  expect row_of(tab, 1) == "Warming Up | One spread | 7 × 7 | 27 pt | 24 mm | 4–5 | 18"
-  expect row_of(tab, 4) == "Sunday Jumbo | 2 sections | 21 × 21 | 18 pt | 12 mm | 12–15 | 20"
+  expect row_of(tab, 1) == "Warming Up | One spread | 7 × 7 | 27 pt | 24 mm | 4–5 | 20"
+  expect row_of(tab, 4) == "Sunday Jumbo | 2 sections | 21 × 21 | 18 pt | 12 mm | 12–15 | 22"
 }
 
 test "all of the table shows in a window that's 1280 pixels wide" {

@@ -5,7 +5,7 @@ with test_tabs
 test "before printing, the page says how many pages there are and on what paper" {
   tab = open_tab("/")
   tab.click("Print the book")
-  expect tab.is_visible("Print 20 pages") and tab.count(css("dialog .verdict")) == 0
+  expect tab.is_visible("Print 23 pages") and tab.count(css("dialog .verdict")) == 0
   expect tab.has_text(css("dialog"), "on paper of 210 × 297 mm")
   tab.click("Cancel")
   tab.type("Page size", "US Letter (8½ × 11 in)")
@@ -37,7 +37,7 @@ test "there's nothing to print without a puzzle that fits" {
   expect tab.is_enabled("Print the book")
   tab.click("Puzzles")
   tab.click("Remove all")
-  tab.click("Remove 4 puzzles")
+  tab.click("Remove 5 puzzles")
   expect tab.is_disabled("Print the book")
 }
 
@@ -46,8 +46,8 @@ test "what's printed is the whole book and nothing else, whatever is open on the
   tab.click("Puzzles")
   tab.click(each("Add a puzzle", "Paste or open many", "Remove all", "Print the book"))
   tab.set_printing(true)
-  expect becomes_true(5s, () => tab.count(css(".printout .sheet")) == 20)
-  expect tab.screen().contains("(Page 20)")
+  expect becomes_true(5s, () => tab.count(css(".printout .sheet")) == 23)
+  expect tab.screen().contains("(Page 23)")
     and not tab.screen().contains("Puzzles into Large Print")
   expect tab.bounding_box(css("[data-page='1']")).y == 0.0
   tab.set_printing(false)
@@ -58,6 +58,6 @@ test "the checklist goes once the book is sent to print" {
   tab = open_tab("/")
   tab.click("Print the book")
   expect tab.is_visible("Before you print")
-  tab.click("Print 20 pages")
+  tab.click("Print 23 pages")
   expect not tab.is_visible("Before you print")
 }

@@ -22,9 +22,10 @@ test "the book opens at the jumbo, and can be leafed through from cover to end" 
     "Pages 10–11 The Long Way Round, part 2 of 2",
     "Pages 12–13 Sunday Jumbo, part 1 of 2",
     "Pages 14–15 Sunday Jumbo, part 2 of 2",
-    "Pages 16–17 Before the solutions",
-    "Pages 18–19 Solutions",
-    "Page 20 Solutions",
+    "Pages 16–17 Running Rings",
+    "Pages 18–19 Before the solutions",
+    "Pages 20–21 Solutions",
+    "Pages 22–23 Solutions",
   ]
 }
 
@@ -34,15 +35,16 @@ test "the contents give each puzzle's page and its solution's" {
   expect tab.texts(css("[data-page='3'] text")).join("|")
     == [
       "3|Contents",
-      "Warming Up|4|Solution on page 18",
-      "Tea Break|6|Solution on page 18",
-      "The Long Way Round|8|In 2 parts. Solution on page 19",
-      "Sunday Jumbo|12|In 2 parts. Solution on page 20",
+      "Warming Up|4|Solution on page 20",
+      "Tea Break|6|Solution on page 20",
+      "The Long Way Round|8|In 2 parts. Solution on page 21",
+      "Sunday Jumbo|12|In 2 parts. Solution on page 22",
+      "Running Rings|16|By Cassini|Solution on page 23",
     ].join("|")
-  tab.click("Open at page 18")
-  expect tab.texts(css("[data-page='18'] .matter text"))[2..]
+  tab.click("Open at page 20")
+  expect tab.texts(css("[data-page='20'] .matter text"))[2..]
     == ["Warming Up", "Puzzle on page 4", "Tea Break", "Puzzle on page 6"]
-  expect tab.texts(css("[data-page='18'] .tile text")).join("").starts_with("OCTAGONSEROTORNADO")
+  expect tab.texts(css("[data-page='20'] .tile text")).join("").starts_with("OCTAGONSEROTORNADO")
 }
 
 test "a puzzle's grid has its numbers and none of its letters" {

@@ -16,8 +16,8 @@ test "a pasted collection is added at the end, mistakes and all" {
   expect tab.is_disabled("Add 0 puzzles")
   tab.type("Collection", two_puzzles)
   tab.click("Add 2 puzzles")
-  expect tab.texts(css(".pick b"))[4..] == ["Hi", "Half done"]
-  expect tab.texts(css(".pick .status"))[4..] == ["One spread", "Needs mending"]
+  expect tab.texts(css(".pick b"))[5..] == ["Hi", "Half done"]
+  expect tab.texts(css(".pick .status"))[5..] == ["One spread", "Needs mending"]
   expect tab.value("Title") == "Hi" and tab.count(css("dialog")) == 0
 }
 
@@ -26,7 +26,7 @@ test "canceling adds nothing" {
   tab.click("Paste or open many")
   tab.type("Collection", two_puzzles)
   tab.click("Cancel")
-  expect tab.count(css(".pick")) == 4
+  expect tab.count(css(".pick")) == 5
 }
 
 test "Escape doesn't throw away what was pasted" {
@@ -67,14 +67,14 @@ test "a saved file brings back the same book" {
   before = tab.texts(css(".pick"))
   tab.click("Save as a text file")
   tab.click("Remove all")
-  tab.click("Remove 4 puzzles")
+  tab.click("Remove 5 puzzles")
   expect tab.count(css(".pick")) == 0 and tab.is_disabled("Save as a text file")
 
   saved = tab.downloads()[0]
   tab.add_file(saved.name, "text/plain", saved.body)
   tab.click("Paste or open many")
   tab.drop_files(css(".drop-zone"), ["puzzles.txt"])
-  tab.click("Add 4 puzzles")
+  tab.click("Add 5 puzzles")
   expect tab.texts(css(".pick")) == before
 }
 
@@ -168,20 +168,20 @@ test "files without titles stay separate puzzles, and one that isn't text is nam
 test "Remove all asks first, and Cancel and Escape keep every puzzle" {
   tab = open_editor()
   tab.click("Remove all")
-  expect tab.is_visible("Remove 4 puzzles?")
+  expect tab.is_visible("Remove 5 puzzles?")
   if each(true, false) { tab.press("escape") } else { tab.click("Cancel") }
 
   expect tab.count(css("dialog")) == 0
   tab.reload()
   tab.click("Puzzles")
-  expect tab.count(css(".pick")) == 4
+  expect tab.count(css(".pick")) == 5
 }
 
 test "after agreeing there are no puzzles, and Undo brings them all back" {
   tab = open_editor()
   before = tab.texts(css(".pick"))
   tab.click("Remove all")
-  tab.click("Remove 4 puzzles")
+  tab.click("Remove 5 puzzles")
   expect tab.count(css(".pick")) == 0
   tab.click("Undo")
   expect tab.texts(css(".pick")) == before
@@ -192,7 +192,7 @@ test "a puzzle that another tab adds while the question is open isn't removed" {
   first.click("Remove all")
   second.click("Add a puzzle")
   second.type("Title", "New")
-  first.click("Remove 4 puzzles")
+  first.click("Remove 5 puzzles")
   expect first.texts(css(".pick b")) == ["New"] and second.texts(css(".pick b")) == ["New"]
 }
 
@@ -207,7 +207,7 @@ test "no one press of any button among the puzzles loses more than one of them" 
     tab.click(label)
     tab.reload()
     tab.click("Puzzles")
-    if tab.count(css(".pick")) < 3 { harmful.push(label) }
+    if tab.count(css(".pick")) < 4 { harmful.push(label) }
     tab.close()
   }
 
@@ -217,12 +217,12 @@ test "no one press of any button among the puzzles loses more than one of them" 
 test "undoing the removal of all keeps a puzzle that was added since" {
   tab = open_editor()
   tab.click("Remove all")
-  tab.click("Remove 4 puzzles")
+  tab.click("Remove 5 puzzles")
   tab.click("Add a puzzle")
   tab.type("Title", "New")
   tab.click("Undo")
   expect tab.texts(css(".pick b"))
-    == ["Warming Up", "Tea Break", "The Long Way Round", "Sunday Jumbo", "New"]
+    == ["Warming Up", "Tea Break", "The Long Way Round", "Sunday Jumbo", "Running Rings", "New"]
 }
 
 test "a saved file brings back a puzzle whose own lines look like a title or a heading" {
@@ -235,13 +235,13 @@ test "a saved file brings back a puzzle whose own lines look like a title or a h
   tab.type("Clues", clues)
   tab.click("Save as a text file")
   tab.click("Remove all")
-  tab.click("Remove 4 puzzles")
+  tab.click("Remove 5 puzzles")
 
   saved = tab.downloads()[0]
   tab.add_file(saved.name, "text/plain", saved.body)
   tab.click("Paste or open many")
   tab.drop_files(css(".drop-zone"), ["puzzles.txt"])
-  tab.click("Add 4 puzzles")
+  tab.click("Add 5 puzzles")
   expect (tab.value("Grid"), tab.value("Clues")) == (grid, clues)
 }
 
@@ -253,7 +253,7 @@ test "a collection can be indented with no-break spaces, and a title of them is 
     "Title: Hi\nHI\nAcross\n\u{a0}1 Hello\n\n\u{feff}Title: On\nON\n1a Not off",
   )
   tab.click("Add 2 puzzles")
-  expect tab.texts(css(".pick .status"))[4..] == ["One spread", "One spread"]
+  expect tab.texts(css(".pick .status"))[5..] == ["One spread", "One spread"]
   tab.type("Title", "\u{a0}")
-  expect tab.texts(css(".pick b"))[4..] == ["Puzzle 5", "On"]
+  expect tab.texts(css(".pick b"))[5..] == ["Puzzle 6", "On"]
 }
