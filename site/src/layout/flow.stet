@@ -36,11 +36,17 @@ pub fn pour(items: [Item], frames: [Frame], gap: Size, heading: Size) -> List<Sl
   for index, frame in frames {
     var y = frame.top
     while items.get(slots.size) is some(item) and frame.top <= y {
+      invariant if slots.last() is some(last) and last.frame == index {
+        y == last.y + items[slots.size - 1].height + gap
+      } else {
+        y == frame.top
+      }
+
       is_headed = item.opens_list or slots.last()?.frame != Size(index)
-      if is_headed { y += heading }
-      if y + item.height > frame.bottom { break }
-      slots.push(Slot { frame: index, y, is_headed })
-      y += item.height + gap
+      top = if is_headed { y + heading } else { y }
+      if top + item.height > frame.bottom { break }
+      slots.push(Slot { frame: index, y: top, is_headed })
+      y = top + item.height + gap
     }
   }
 
