@@ -24,12 +24,12 @@
   overflow-y: auto;
 }
 
-.title-row { display: flex; flex-wrap: wrap; align-items: end; gap: 0.75rem }
-.title-row label { flex: 2 1 14rem; min-width: 0 }
-.title-row .setter { flex: 1 1 8rem }
+.title-row { display: flex; align-items: end; gap: 0.75rem }
+.title-row label { flex: 1; min-width: 0 }
 
 .theme-fields { display: flex; flex-wrap: wrap; align-items: start; gap: 1.25rem }
-.theme-fields label { flex: 1 1 16rem; min-width: 0 }
+.theme-fields label { flex: 3 1 14rem; min-width: 0 }
+.theme-fields .setter { flex: 1 1 8rem }
 
 .fields { display: flex; flex-wrap: wrap; align-items: start; gap: 1.25rem }
 .fields > div { flex: 2 1 16rem; min-width: 0 }

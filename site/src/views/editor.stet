@@ -67,10 +67,6 @@ view PuzzleForm(item: Item) {
           on.input={desk.revise(item.id, :title, value)}
         />
       </label>
-      <label class="setter">
-        "By"
-        <input value={item.draft.setter} on.input={desk.revise(item.id, :setter, value)}/>
-      </label>
       <button class="ghost" on.click={desk.remove(item.id)}>
         <Icon name={icons.trash_2}/>"Remove"
       </button>
@@ -116,6 +112,10 @@ view PuzzleForm(item: Item) {
 
 view ThemeFields(item: Item) {
   <div class="theme-fields">
+    <label class="setter">
+      "By"
+      <input value={item.draft.setter} on.input={desk.revise(item.id, :setter, value)}/>
+    </label>
     <label>
       "Note"
       <textarea
