@@ -120,7 +120,8 @@ test "circles are drawn on the puzzle's page, in its solution and on Fitting" {
   tab.click("Open at page 20")
   expect tab.texts(css(".tile:has(.ring) text")) == ["O", "X", "W"]
   tab.click("Fitting")
-  expect tab.count(css(".parts circle")) == 3
+  rings = tab.attribute(css(".parts .rings"), "d") else ""
+  expect rings.split('M').list()[1..].map(ring => ring[..7]) == ["0.5 1.1", "3.5 1.1", "0.5 2.1"]
 }
 
 test "an unfit puzzle says why, and a remedy brings it back" {

@@ -23,5 +23,5 @@ path { stroke: var(--card); stroke-width: 0.1 }
 .unused { fill: var(--accent) }
 .used { fill: #4a80d0 }
 .copied { fill: #f5b800 }
-circle { fill: none; stroke: var(--foreground); stroke-width: 0.1 }
+.rings { fill: none; stroke: var(--foreground) }
 rect { fill: none; stroke: var(--foreground); stroke-width: 2; vector-effect: non-scaling-stroke }

@@ -107,13 +107,16 @@ view PartMap(plan: Plan, sharing: Sharing, number: Int) {
     <path class="unused" d={outline(squares.filter(square => grid.at(square) is not :block))}/>
     <path class="used" d={outline(used)}/>
     <path class="copied" d={outline(used.filter(square => sharing.users_of(square).size > 1))}/>
-    for square in squares.filter(it => grid.is_circled(it)) key (square.row, square.column) {
-      <circle cx="{square.column}.5" cy="{square.row}.5" r="0.4"/>
-    }
+    <path class="rings" d={rings(squares.filter(square => grid.is_circled(square)))}/>
     <rect x={shown.left} y={shown.top} width={shown.columns()} height={shown.rows()}/>
   </svg>
 }
 
 fn outline(squares: [Square]) -> Text {
   squares.map(square => "M{square.column} {square.row}h1v1h-1z").join("")
+}
+
+// Each circle is two half turns, from its top.
+fn rings(squares: [Square]) -> Text {
+  squares.map(it => "M{it.column}.5 {it.row}.1a.4 .4 0 0 0 0 .8a.4 .4 0 0 0 0-.8").join("")
 }
