@@ -67,6 +67,8 @@ pub fn Job.new(puzzle: Puzzle, format: Format, scale: Scale, cut: Cut) -> Job {
   Job { puzzle, format, scale, cut, galleys, preamble, title_lines }
 }
 
+pub fn Job.with_cut(self, cut: Cut) -> Job { Job { ..self, cut } }
+
 pub fn Job.with_larger_squares(self) -> Job {
   Job { ..self, scale: Scale { ..@scale, square_extra: @scale.square_extra + 1 } }
 }

@@ -51,8 +51,9 @@ pub fn plan(puzzle: Puzzle, format: Format) -> Plan {
     not unfit.clues.is_empty() and have_no_room(puzzle, format, unfit.clues)
   }
 
+  job = smallest_job(puzzle, format, :sections)
   for cut in Cut.all {
-    found = plan_as(smallest_job(puzzle, format, cut)) else continue
+    found = plan_as(job.with_cut(cut)) else continue
     return if format.enlarges { enlarged(found) } else { found }
   }
 
@@ -64,7 +65,8 @@ pub fn plan(puzzle: Puzzle, format: Format) -> Plan {
 // Whether there's a plan, without the search for one. A puzzle that's whole needs no room for a
 // guide, so it may fit though it has misfits.
 pub fn can_fit(puzzle: Puzzle, format: Format) -> Bool {
-  misfits(puzzle, format).is_empty() or plan_as(smallest_job(puzzle, format, :whole)) is not none
+  job = smallest_job(puzzle, format, :sections)
+  misfits_in(job).is_empty() or plan_as(job.with_cut(:whole)) is not none
 }
 
 // The puzzle, measured at the smallest type and squares that are allowed.
@@ -80,8 +82,11 @@ pub fn smallest_job(puzzle: Puzzle, format: Format, cut: Cut) -> Job {
 pub fn misfits(puzzle: Puzzle, format: Format) -> List<Int> {
   claim have_no_room(puzzle, format, result)
 
-  job = smallest_job(puzzle, format, :sections)
-  all_clues(puzzle).filter(clue => job.set([clue]) is none)
+  misfits_in(smallest_job(puzzle, format, :sections))
+}
+
+fn misfits_in(job: Job) -> List<Int> {
+  all_clues(job.puzzle).filter(clue => job.set([clue]) is none)
 }
 
 pub fn all_clues(puzzle: Puzzle) -> List<Int> { List.filled_by(puzzle.clues.size, clue => clue) }

@@ -15,7 +15,8 @@ pub table Direction | label: Str {
 // A run of two or more white squares, where an answer is written.
 pub data Entry { number: Int, direction: Direction, squares: List<Square> }
 
-pub type Grid { cells: List<List<Cell>>, circles: Set<Square> }
+// For each row, `circles` has the columns that are circled.
+pub type Grid { cells: List<List<Cell>>, circles: List<List<Int>> }
   claim every row in @cells { row.size == @cells[0].size }
 
 pub spec fn Grid.is_white(self, row: Int, column: Int) -> Bool {
@@ -97,17 +98,14 @@ pub fn read(text: Str) -> Grid {
   if rows.size > longest_side or width > longest_side { fail GridProblem.too_large }
 
   dot = meaning_of_dot(text)
-  var cells = List<List<Cell>>(), circles = Set<Square>()
+  var cells = List<List<Cell>>(), circles = List<List<Int>>()
   for index, row in rows {
     var line = List<Cell>()
     for symbol in without_brackets(row) {
       line.push(cell_for(symbol, dot) else fail GridProblem.stray(index + 1, symbol))
     }
 
-    for column in circled_columns(row, line, index + 1) {
-      circles.add(Square { row: index, column })
-    }
-
+    circles.push(circled_columns(row, line, index + 1))
     if line.size != width { fail GridProblem.ragged(index + 1, line.size, width) }
     cells.push(line)
   }
@@ -203,8 +201,11 @@ pub fn Grid.at(self, square: Square) -> Cell {
   row.get(square.column) else :block
 }
 
-pub fn Grid.is_circled(self, square: Square) -> Bool { @circles.has(square) }
-pub fn Grid.has_circles(self) -> Bool { not @circles.is_empty() }
+pub fn Grid.is_circled(self, square: Square) -> Bool {
+  @circles.get(square.row) is some(columns) and columns.has(square.column)
+}
+
+pub fn Grid.has_circles(self) -> Bool { @circles.any(columns => not columns.is_empty()) }
 
 // Whether every white square has its letter, so that there's a solution to print.
 pub fn Grid.is_solved(self) -> Bool {

@@ -25,7 +25,8 @@ fn lines_of(text: Str) -> List<Text> {
 
 // The lines that go under the title on every spread: the setter's, and then the note's.
 pub fn Theme.preamble(self) -> List<Text> {
-  claim result.ends_with(@note) and result.size == @note.size + if @setter.is_empty() { 0 } else { 1 }
+  claim result.ends_with(@note)
+    and result.size == @note.size + if @setter.is_empty() { 0 } else { 1 }
   claim @setter.is_empty() or result[0].ends_with(@setter)
 
   if @setter.is_empty() { @note } else { ["By {@setter}"] + @note }

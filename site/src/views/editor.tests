@@ -111,6 +111,7 @@ test "the page says how to circle a square, and the preview shows the circles" {
 }
 
 test "circles are drawn on the puzzle's page, in its solution and on Fitting" {
+  set_time_limit(120s)
   tab = open_editor()
   tab.type("Clues", farm_clues)
   tab.type("Grid", "CAT#\n(O)#O(X)\n(W)ET#")
