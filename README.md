@@ -6,6 +6,12 @@ written in Stet, whose pages are experimental, and it has only been tried in Chr
 
     stet run    # serves it at http://127.0.0.1:8080
 
+## Open questions
+
+- Should "Explanations" be refused too, as "Solutions" is? Only the singular was asked for, so a line
+  that begins `Explanations:` is printed, in a note or under a clue.
+- Should a note be refused for an answer among its words, as in `Start with CAT`? Today it's printed.
+
 ## Using it
 
 It opens on five sample puzzles. The last is themed.
@@ -87,7 +93,8 @@ Across
   clue and its squares no room, the puzzle is unfit, and the reason says if it would fit without
   them. The contents give the setter too, cut to one line.
 - **A note can't give the answers.** The first two mistakes in the list above are mistakes in a note
-  too, even with blank lines among the grid's rows. Any other words in it are printed.
+  too, even with blank lines among the grid's rows. So three lines of one four-letter word each are
+  refused for the farm. Any other words in a note are printed.
 - **Round brackets** in a row circle the squares between them. It's a mistake if they're unmatched,
   nested or empty, or hold a black square. A solution that's a list has each run of circled letters
   in brackets, as in `(OAS)IS`.
@@ -196,9 +203,23 @@ stops. `site/src/book/promises.stet` joins them up, page by page.
 - Every clue of a puzzle that's in the book is drawn on one of its pages. Each square of its entries
   is drawn on that page or the one facing it, white and inside the margins.
 - Each square on a puzzle's page has the number that the grid gives it, if any, and never a letter.
+- Each clue is given its direction's heading, or else follows a clue of that direction in the same
+  column. That the heading is drawn just above its clue is only tested.
 - A drawn clue has every character of its numbers and words, in order, and each of its lines is
   inside the margins. That goes by the table of letters' widths, which is only tested, as are the
-  spaces between words.
+  spaces between words and keeping a length with its word.
+
+**Themed puzzles**
+
+- The left-hand page of each of a puzzle's spreads has every character of its By line and its note,
+  in order, in lines that fit inside the margins. Reading the boxes, the line breaks, the type and
+  where the lines go across the page are only tested.
+- Each square on a puzzle's page or in a solution's grid is handed to the SVG with a circle just if
+  the grid has one there. Reading the brackets, the preview, the maps on Fitting, and that a circle
+  is clear of the number, the dot and the letter, are only tested.
+- A puzzle that has a solution has every character of its explanation drawn among the solutions, in
+  order. One that has none has nothing there. That the explanation comes straight after the solution,
+  keeps its line breaks and is on no other page is only tested.
 
 **Sizes**
 
@@ -211,15 +232,16 @@ stops. `site/src/book/promises.stet` joins them up, page by page.
 **Page numbers and solutions**
 
 - The contents list every puzzle. After its title comes the number that's printed on its first page,
-  and then the page where its solution begins. The proof allows a title or that last line to end in
-  an ellipsis, and that the last line never does is only tested.
+  any setter, and then the page where its solution begins. The proof allows a title, a setter or that
+  last line to end in an ellipsis, and that the last line never does is only tested.
 - A guide is given just the parts that share a square with its own, each with the page that it's on.
   Putting those into words is only tested, as is the heading that says "Solution on page 18".
 - Every puzzle in the book whose grid is filled in has its solution drawn, under a heading that gives
-  the puzzle's page. That's each letter in its square, or else each entry's number and letters.
-- No solution is placed on a puzzle's spread, or on the next one, and the code that draws a solution's
-  grid never runs for a puzzle's page. Refusing a grid or answers that were pasted among the clues is
-  only tested.
+  the puzzle's page. That's each letter in its square, or else each entry's number and letters, with
+  each run of circled ones in brackets.
+- No solution or explanation is placed on a puzzle's spread, or on the next one, and the code that
+  draws a solution's grid never runs for a puzzle's page. Refusing a grid or answers that were pasted
+  among the clues or in a note is only tested.
 
 **Puzzles that are left out**
 
@@ -228,8 +250,11 @@ stops. `site/src/book/promises.stet` joins them up, page by page.
   tested.
 - A puzzle is only called unfit for clues that a spread has no room for, even alone. "Room" is a few
   sums in `site/src/layout/room.stet` that don't call the arranging stage. They do take the size of
-  the page's body, the lines that the title and the clue were wrapped to, and how far the squares
-  were raised for their numbers. That those are right, and no more than is needed, is only tested.
+  the page's body, the lines that the title, By, Note and the clue were wrapped to, and how far the
+  squares were raised for their numbers. That those are right, and no more than is needed, is only
+  tested.
+- With any change that's offered, the puzzle is no longer unfit. The reasons are only tested,
+  including "It would fit without the note."
 
 ## What's only tested
 
@@ -245,8 +270,8 @@ Besides what's named above:
   found no division for a puzzle that has room, the layout would stop with a panic.
 - Measuring text. It goes by Arial's widths, which Helvetica and Liberation Sans share, and gives
   other alphabets generous room. A few rare characters, such as Ǆ and ‱, are wider still.
-- That nothing overlaps, and that headings, guides, contents and solutions stay out of the margins,
-  on generated puzzles and page sizes.
+- That nothing overlaps, and that headings, guides, contents, solutions and explanations stay out of
+  the margins, on generated puzzles and page sizes.
 - The page numbers as they're worded, and the dots in shared squares. Tests follow them through
   generated books, and through one of over a thousand of the narrowest pages. A heading leaves room
   for a number of five figures.
