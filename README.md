@@ -8,9 +8,10 @@ written in Stet, whose pages are experimental, and it has only been tried in Chr
 
 ## Open questions
 
-- Should "Explanations" be refused too, as "Solutions" is? Only the singular was asked for, so a line
-  that begins `Explanations:` is printed, in a note or under a clue.
-- Should a note be refused for an answer among its words, as in `Start with CAT`? Today it's printed.
+- Is a blank page right after an odd number of pages in front? Without one more page, every puzzle
+  would begin on a right-hand page, and a solver would turn a page between its clues and its squares.
+  So ours then begin with a blank one, which also keeps the cover on the right. With 3 in front, the
+  samples are 24 pages, 4 to 27.
 
 ## Using it
 
@@ -19,7 +20,8 @@ It opens on five sample puzzles. The last is themed.
 1. **Puzzles.** Paste each grid and its clues, or a whole collection at once. Mistakes are listed as
    you type. "Save as a text file" keeps the puzzles, but not the settings. If a puzzle's lines
    would be misread in the file, each is written after `Grid:` or `Clues:`.
-2. **Settings.** Choose the page size, the smallest type and the smallest square.
+2. **Settings.** Choose the page size, the smallest type and the smallest square, and say how many
+   pages the volume has in front of ours.
 3. **Fitting** shows what each stage found: how many lines the clues take, which arrangements were
    tried, and how the puzzle was divided. An unfit puzzle says why, and offers changes that would
    make it fit.
@@ -54,8 +56,8 @@ to mend. **Text directly under a clue joins it,** since that's how a long clue i
 mistakes too, since they may put the solution in front of the solver:
 
 - Two or more lines that would make a grid of the puzzle's size, with or without brackets.
-- A line that would join a clue, and is the word Answer, Answers, Solution, Solutions or Explanation,
-  alone or before a colon. The word has a capital, or is all capitals.
+- A line that would join a clue, and is the word Answer, Answers, Solution, Solutions, Explanation or
+  Explanations, alone or before a colon. The word has a capital, or is all capitals.
 - A clue that has the letters of its own entry as a whole word in capitals, if the grid gives them
   all. `CAT's` has the word CAT. For a pointer, that includes the words that it repeats.
 
@@ -72,6 +74,19 @@ may be the last word of the clue above it, as in "Watership Down", so it's a mis
 One that comes once is a mistake straight under a clue if no clue of its direction comes next, or
 if the next gives its own direction and the heading isn't parting an earlier heading's clues from its
 own. A blank line above it mends that.
+
+### Pages in front
+
+- **Pages in front** is how many pages of its own a publisher puts before ours, from 0 to 999. They
+  aren't printed or counted, and our numbering carries on from theirs. "Before you print" says how many
+  there are, if any.
+- **It's taken on Enter, or on leaving the box.** Anything else, or an empty box, is refused, and the
+  book stays as it was.
+- **After an odd number, our first page is blank,** since it's the back of the publisher's last. It's
+  printed and counted. Leave it out if ours are printed on sheets of their own, as "Before you print"
+  says.
+- **It doesn't change which puzzles fit, or how they're divided.** Longer page numbers may give a
+  guide or a heading a shorter wording, or a solution's heading another line.
 
 ### Themed puzzles
 
@@ -94,7 +109,8 @@ Across
   them. The contents give the setter too, cut to one line.
 - **A note can't give the answers.** The first two mistakes in the list above are mistakes in a note
   too, even with blank lines among the grid's rows. So three lines of one four-letter word each are
-  refused for the farm. Any other words in a note are printed.
+  refused for the farm. Any other words in a note are printed, even `Start with CAT`, since a setter
+  may mean to give a start.
 - **Round brackets** in a row circle the squares between them. It's a mistake if they're unmatched,
   nested or empty, or hold a black square. A solution that's a list has each run of circled letters
   in brackets, as in `(OAS)IS`.
@@ -150,6 +166,8 @@ Across
 - **A solution never faces its own puzzle.** There's a whole spread between any puzzle and any
   solution, so it can't show through the paper either. Answers that are pasted among the clues are
   only refused in the forms above.
+- **Every page number in the book or on a screen is that page's number in the finished volume,** where
+  even pages are on the left. With no pages in front, the cover is page 1.
 - **An explanation is kept as far from every puzzle as a solution is.**
 - **Every spread that has one of a puzzle's clues has the whole of its note.**
 - **A square is circled wherever it's drawn if the editor circled it,** and never otherwise.
