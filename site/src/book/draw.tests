@@ -292,6 +292,12 @@ test "the note is in the clues' type and keeps its line breaks, and an empty box
   expect book_of([blank], format) == book_of([puzzle.read(farm)], format)
 }
 
+test "a note that only mentions explanations, or that gives a start, is printed" {
+  note = each("Explanations are at the back.", "Start with CAT")
+  page = draw(book_of([puzzle.read(Draft { ..farm, note })], Format {}), 4)
+  expect words_on(page) == "4 | On the Farm | {note}"
+}
+
 test "any puzzle with a setter and a note is printed cleanly, with both on each of its spreads" (
   rows: Length,
   columns: Length,

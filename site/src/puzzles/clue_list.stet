@@ -112,13 +112,14 @@ fn begins_list(direction: Direction, earlier: Direction?, above: Listed, below: 
 // Whether a line is such as "SOLUTION" or "Answers: 1 CAT". In small letters, it's a clue's words.
 pub fn announces_answers(line: Str) -> Bool {
   word = label_of(line)
-  word.lower_ascii() is "answer" | "answers" | "solution" | "solutions" | "explanation"
+  word.lower_ascii()
+    is "answer" | "answers" | "solution" | "solutions" | "explanation" | "explanations"
     and word[0] is 'A' | 'S' | 'E'
 }
 
 // What to tell the editor about such a line.
 pub fn where_it_goes(line: Str) -> Str {
-  if label_of(line).equals_no_case_ascii("explanation") {
+  if label_of(line).lower_ascii() is "explanation" | "explanations" {
     "That goes in the Explanation box."
   } else {
     "Answers go in the Grid box."

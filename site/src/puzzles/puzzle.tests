@@ -349,8 +349,9 @@ test "a line under any clue is refused just if it announces answers" (
   is_filled: Bool,
 ) {
   (words, name, _) = farm_answers[Int(clue) % 5]
-  spelling = ["Answer", "Answers", "Solution", "Solutions", "Explanation"][Int(word) % 5]
-  advice = if spelling == "Explanation" {
+  spelling =
+    ["Answer", "Answers", "Solution", "Solutions", "Explanation", "Explanations"][Int(word) % 6]
+  advice = if spelling.starts_with("Explanation") {
     "That goes in the Explanation box."
   } else {
     "Answers go in the Grid box."

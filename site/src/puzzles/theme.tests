@@ -39,6 +39,15 @@ test "an explanation is a mistake straight under a clue" {
   ]
 }
 
+test "“Explanations” is a mistake too, as the note and straight under a clue" {
+  line = "Explanations: all are short"
+  expect faults_in(Draft { ..farm, note: line })
+    == ["“{line}” would be printed as part of the note. That goes in the Explanation box."]
+  expect faults_in(Draft { ..farm, clues: "{farm.clues}\n{line}" }) == [
+    "“{line}” would be printed as part of the clue for 2 Down. That goes in the Explanation box.",
+  ]
+}
+
 test "words that only look like those are kept whole, and an explanation can say anything" {
   made = puzzle.read(Draft {
     ..farm,
@@ -53,7 +62,16 @@ test "words that only look like those are kept whole, and an explanation can say
 }
 
 test "a line is refused in a note just if it would be under a clue" {
-  word = each("Answer", "ANSWERS", "Solutions", "Explanation", "EXPLANATION", "explanation", "Key")
+  word = each(
+    "Answer",
+    "ANSWERS",
+    "Solutions",
+    "Explanation",
+    "EXPLANATION",
+    "Explanations",
+    "explanation",
+    "Key",
+  )
   line = each("", "\u{200b} ") + word + each("", ":", " : all short", " follows", "\u{ad}")
   expect faults_in(Draft { ..farm, note: line }).size
     == faults_in(Draft { ..farm, clues: "{farm.clues}\n{line}" }).size
