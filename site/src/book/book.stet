@@ -4,7 +4,7 @@ import ../layout/arrange { SetClue }
 import ../layout/format { Format }
 import ../layout/marks { Pane }
 import ../layout/plan { Plan }
-import ./front { Front, Listing, is_in_contents }
+import ./front { Front, Listing, PagesInFront, is_in_contents }
 import ./page { Page, side_of }
 import ./solutions { Piece, give_explanation, give_solution, is_headed, run_between }
 import ./stack { Stack }
@@ -12,9 +12,11 @@ import ./stack { Stack }
 // What's on two facing pages. `puzzle` is a position among the book's plans.
 pub type Spread = front_matter | part(puzzle: Int, number: Int) | divider | solutions
 
-// Spread n is pages 2n and 2n + 1, so the first has only page 1.
+// Pages and spreads are numbered as in the finished volume, where spread n is pages 2n and 2n + 1.
+// The publisher's pages count as front matter, but `front_pages` has only ours.
 pub type Book {
   pub readonly format: Format,
+  pub readonly pages_in_front: PagesInFront,
   pub readonly plans: List<Plan>,
   pub readonly spreads: List<Spread>,
   pub readonly front_pages: List<Page>,
@@ -42,7 +44,9 @@ pub type Book {
   // The contents list every puzzle, and all of their pages come before the first one.
   claim @listings.size == @plans.size
   claim every listing in @listings { is_in_contents(@front_pages, listing) }
-  claim every page in 1..=@front_pages.size { @spreads.get(page / 2) == Spread.front_matter }
+  claim every page in 1..=@pages_in_front + @front_pages.size {
+    @spreads.get(page / 2) == Spread.front_matter
+  }
   // A listing has the page where its puzzle begins, and the parts follow on from there.
   claim every puzzle, listing in @listings {
     describes(listing, @plans[puzzle]) and leads_to(listing, puzzle, @spreads)
@@ -84,9 +88,10 @@ spec fn is_solution(pieces: [Piece], plan: Plan, listing: Listing) -> Bool {
     }
 }
 
-pub fn bind(format: Format, title: Str, plans: [Plan]) -> Book {
+pub fn bind(format: Format, title: Str, plans: [Plan], pages_in_front: PagesInFront) -> Book {
   proved require every plan in plans { plan.job.format == format }
   claim result.plans == plans and result.format == format
+  claim result.pages_in_front == pages_in_front
 
   var listings = plans.map(plan => {
     Listing {
@@ -98,13 +103,21 @@ pub fn bind(format: Format, title: Str, plans: [Plan]) -> Book {
     }
   })
 
-  opening = Front(format, title, listings)
-  var spreads = List.filled(opening.pages.size / 2 + 1, Spread.front_matter)
+  opening = Front(format, title, listings, pages_in_front)
+  var spreads = List.filled((pages_in_front + opening.pages.size) / 2 + 1, Spread.front_matter)
   add_puzzles(edit spreads, edit listings)
   pieces = lay_out_solutions(format, plans, edit listings, 2 * (spreads.size + 1))
   if pieces.last() is some(last) { add_solutions(edit spreads, last.page) }
 
-  Book { format, plans, spreads, front_pages: opening.with_contents(listings), pieces, listings }
+  Book {
+    format,
+    pages_in_front,
+    plans,
+    spreads,
+    front_pages: opening.with_contents(listings),
+    pieces,
+    listings,
+  }
 }
 
 fn add_puzzles(edit spreads: List<Spread>, edit listings: List<Listing>) {
@@ -179,7 +192,11 @@ proof fn pieces_stay_apart(earlier: [Piece], added: [Piece], position: Int) {
   claim every done in 0..position { pieces_of(earlier + added, done) == pieces_of(earlier, done) }
 }
 
-pub fn Book.page_count(self) -> Int { @pieces.last()?.page else (2 * @spreads.size - 1) }
+// These leave out the publisher's pages.
+pub fn Book.first_page(self) -> Int { @pages_in_front + 1 }
+pub fn Book.last_page(self) -> Int { @pieces.last()?.page else (2 * @spreads.size - 1) }
+pub fn Book.page_count(self) -> Int { @last_page() - @pages_in_front }
+pub fn Book.first_spread(self) -> Int { @first_page() / 2 }
 
 // The puzzle that's on a page, as a position among the plans.
 pub fn Book.puzzle_on(self, page: Int) -> Int? {

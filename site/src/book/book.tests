@@ -2,8 +2,8 @@ import ../layout/plan { plan }
 import ../puzzles/made_up { clued, open_grid, striped_grid }
 import ../puzzles/puzzle { Puzzle }
 
-fn book_of(puzzles: [Puzzle]) -> Book {
-  bind(Format {}, "Tests", puzzles.map(puzzle => plan(puzzle, Format {})))
+fn book_of(puzzles: [Puzzle], pages_in_front: PagesInFront = 0) -> Book {
+  bind(Format {}, "Tests", puzzles.map(puzzle => plan(puzzle, Format {})), pages_in_front)
 }
 
 test "puzzles follow the contents, and a divider keeps them from their solutions" {
@@ -26,4 +26,13 @@ test "even a lone puzzle is two turns from its solution" {
 test "a book with no solutions ends at its last puzzle" {
   book = book_of([clued("..", 1)])
   expect book.spreads.last() == Spread.part(0, 0) and book.page_count() == 5
+}
+
+test "our pages follow the publisher's and are counted alone, and a puzzle begins on the left" {
+  (in_front, puzzle_page, count) = each((1, 6, 9), (2, 6, 8), (998, 1002, 8), (999, 1004, 9))
+  book = book_of([clued("AB", 1)], pages_in_front: in_front)
+  expect book.listings.map(listing => (listing.page, listing.solution_page))
+    == [(puzzle_page, some(puzzle_page + 4))]
+  expect (book.first_page(), book.last_page(), book.page_count())
+    == (in_front + 1, puzzle_page + 4, count)
 }

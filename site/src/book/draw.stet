@@ -56,9 +56,9 @@ spec fn has_pieces(page: Page, book: Book, number: Int) -> Bool {
 }
 
 pub fn draw(book: Book, number: Int) -> Page {
-  require 1 <= number < 2 * book.spreads.size
+  require book.first_page() <= number < 2 * book.spreads.size
   claim match book.spreads[number / 2] {
-    :front_matter => book.front_pages.get(number - 1) == result
+    :front_matter => book.front_pages.get(number - book.first_page()) == result
     :part(puzzle, part) =>
       has_part(result, book, number, puzzle, part) and is_unsolved(result, book, puzzle)
     :divider => true
@@ -66,7 +66,7 @@ pub fn draw(book: Book, number: Int) -> Page {
   }
 
   match book.spreads[number / 2] {
-    :front_matter => book.front_pages[number - 1]
+    :front_matter => book.front_pages[number - book.first_page()]
     :part(puzzle, part) => puzzle_page(book, number, puzzle, part)
     :divider if side_of(number) == :left => notes(book.format, number)
     :divider => title_pages.before_solutions(book.format)

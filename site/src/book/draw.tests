@@ -6,12 +6,13 @@ import ../puzzles/collection { Draft }
 import ../puzzles/made_up { clue_text, clued, farm, grid_text, striped_grid }
 import ../puzzles/puzzle { Puzzle }
 import ../puzzles/sample
+import ./front { PagesInFront }
 
 const exact = Format { enlarges: false }
 
-fn book_of(puzzles: [Puzzle], format: Format) -> Book {
+fn book_of(puzzles: [Puzzle], format: Format, in_front: PagesInFront = 0) -> Book {
   plans = puzzles.filter_map(puzzle => some(plan(puzzle, format)) catch _ { none })
-  book.bind(format, "A book of tests", plans)
+  book.bind(format, "A book of tests", plans, in_front)
 }
 
 fn words_on(page: Page) -> Text { page.lines.map(line => line.text).join(" | ") }
@@ -132,7 +133,7 @@ fn misheaded(puzzle: Puzzle, page: Page) -> List<Text> {
 fn blemishes(made: Book) -> List<Text> {
   format = made.format
   var found = List<Text>()
-  for number in 1..=made.page_count() {
+  for number in made.first_page()..=made.last_page() {
     page = draw(made, number)
     inks = inks_on(format, page)
     for index, ink in inks {
@@ -173,6 +174,12 @@ test "the samples are printed cleanly on every paper, in small type and large" {
   expect blemishes(book_of(puzzles, format)) == []
 }
 
+test "they're printed cleanly where page numbers run to four figures" {
+  format = each(Format {}, Format { paper: :a5, smallest_type: 28 })
+  made = book_of(sample.drafts().map(puzzle.read), format, in_front: each(998, 999))
+  expect blemishes(made) == []
+}
+
 type Length = Int where 2 <= it <= 18
 type Words = Int where 1 <= it <= 12
 
@@ -182,6 +189,7 @@ test "any puzzle is printed cleanly in any format" (
   words: Words,
   title: Words,
   format: Format,
+  in_front: PagesInFront,
 ) {
   set_time_limit(120s)
   if not format.is_usable() { return }
@@ -192,7 +200,7 @@ test "any puzzle is printed cleanly in any format" (
     clues: clue_text(text, words),
   })
 
-  expect blemishes(book_of([made_up], format)) == []
+  expect blemishes(book_of([made_up], format, in_front: in_front)) == []
 }
 
 // Sunday Jumbo alone in a book, with other numbers for 33 Across and another line for 52.
@@ -212,7 +220,7 @@ fn beside(made: Book, clues: [Int], entries: [Int]) -> List<Text> {
     .filter(it => it.direction == :across and entries.has(it.number))
     .flat_map(it => it.squares)
   var found = List<Text>()
-  for number in 1..=made.page_count() {
+  for number in made.first_page()..=made.last_page() {
     for set in made.clues_on(number) {
       clue = jumbo.clues[set.clue]
       if clue.direction != :across or not clues.has(clue.number) { continue }
@@ -318,7 +326,7 @@ test "any puzzle with a setter and a note is printed cleanly, with both on each 
   made = book_of([puzzle.read(draft)], format)
   expect blemishes(made) == []
   expected = (if setter > 1 { "By {draft.setter}\n" } else { "" }) + draft.note
-  for number in 1..=made.page_count() {
+  for number in made.first_page()..=made.last_page() {
     if made.clues_on(number).is_empty() { continue }
     lines = draw(made, number / 2 * 2).lines.map(line => line.text)
     expect lines.join(" ").contains(expected.replace("\n", " ").trim())
@@ -329,7 +337,7 @@ test "any puzzle with a setter and a note is printed cleanly, with both on each 
 // The pages that have this line.
 fn pages_with(made: Book, text: Str) -> List<Int> {
   List
-    .filled_by(made.page_count(), at => at + 1)
+    .filled_by(made.page_count(), at => made.first_page() + at)
     .filter(number => draw(made, number).lines.any(line => line.text == text))
 }
 
@@ -351,6 +359,16 @@ test "a long explanation runs on between its own solution and the next" {
   expect pages_with(made, "Solution on page 13") == [3, 7]
 }
 
+test "an explanation's headings give its puzzle's page in the volume" {
+  explanation = List.filled_by(100, at => "Reason {at}").join("\n")
+  drafts = [Draft { ..farm, explanation }, sample.drafts()[0]]
+  made = book_of(drafts.map(puzzle.read), Format {}, in_front: 4)
+  expect words_on(draw(made, 8)) == "8 | On the Farm"
+  expect pages_with(made, "Puzzle on page 8") == [14]
+  expect pages_with(made, "Solution on page 14") == [7, 9]
+  expect pages_with(made, "Explanation, from page 8") == [15, 16, 17]
+}
+
 test "with no solution, an explanation is nowhere in the book" {
   unsolved = Draft { ..farm, grid: "(..).#\n.#.(.)\n...#", explanation: "All are short." }
   made = book_of([unsolved, farm].map(puzzle.read), Format {})
@@ -362,6 +380,7 @@ test "any explanation is whole and clean, straight after its solution and far fr
   columns: Length,
   paragraphs: List<Words>,
   format: Format,
+  in_front: PagesInFront,
 ) {
   set_time_limit(120s)
   if not format.is_usable() { return }
@@ -370,13 +389,14 @@ test "any explanation is whole and clean, straight after its solution and far fr
   made = book_of(
     [Draft { title: "Ash", grid, clues: clue_text(grid, 1), explanation }, farm].map(puzzle.read),
     format,
+    in_front: in_front,
   )
   if made.plans.size < 2 { return }
   expect blemishes(made) == []
 
   // Each line of the solutions that has words, with its page, from the top of the first down.
   var lines = List<(Int, Text)>()
-  for number in 1..=made.page_count() {
+  for number in made.first_page()..=made.last_page() {
     inks = inks_on(format, draw(made, number))
     if inks.any(ink => ink.name == "Solutions") {
       lines.append(inks.map(ink => (number, ink.name)))

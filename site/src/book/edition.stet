@@ -5,6 +5,7 @@ import ../puzzles/collection { Draft }
 import ../puzzles/puzzle { Puzzle }
 import ../puzzles/unseen { looks_blank }
 import ./book { Book, bind }
+import ./front { PagesInFront }
 
 // A draft that's `printed` has this position among the book's plans.
 pub type Verdict = printed(Int) | unfit(Puzzle, clues: List<Int>) | faulty(messages: List<Text>)
@@ -33,8 +34,14 @@ spec fn reads_as(draft: Draft, expected: Puzzle) -> Bool {
 
 // A draft that hasn't changed since the `earlier` edition keeps its plan, so that typing in one
 // puzzle of a hundred stays quick.
-pub fn publish(format: Format, title: Str, drafts: [Draft], earlier: Edition? = none) -> Edition {
-  claim result.book.format == format
+pub fn publish(
+  format: Format,
+  title: Str,
+  drafts: [Draft],
+  pages_in_front: PagesInFront = 0,
+  earlier: Edition? = none,
+) -> Edition {
+  claim result.book.format == format and result.book.pages_in_front == pages_in_front
 
   // No puzzle goes missing. Each is in the book, or else there's a reason to report.
   claim result.verdicts.size == drafts.size
@@ -74,7 +81,7 @@ pub fn publish(format: Format, title: Str, drafts: [Draft], earlier: Edition? = 
     plans.push(planned)
   }
 
-  book = bind(format, if looks_blank(title) { "Crosswords" } else { title }, plans)
+  book = bind(format, if looks_blank(title) { "Crosswords" } else { title }, plans, pages_in_front)
   Edition { book, drafts: titled, verdicts }
 }
 

@@ -18,6 +18,13 @@ test "on A4, the samples show each way of fitting a puzzle" {
   expect plans.map(it => it.job.cut) == [:whole, :whole, :repeated, :sections, :whole]
 }
 
+test "pages in front don't change which puzzles fit, or how they're divided" {
+  format = Format { smallest_square: each(12, 23) }
+  alone = publish(format, "", sample.drafts())
+  behind = publish(format, "", sample.drafts(), pages_in_front: each(1, 10, 999))
+  expect behind.verdicts == alone.verdicts and behind.book.plans == alone.book.plans
+}
+
 // These are few, so that two editions often have some in common.
 type Kind = short | tall | unclued | renamed
 
@@ -34,11 +41,13 @@ test "reusing an earlier edition's plans changes nothing" (
   before: List<Kind>,
   after: List<Kind>,
   grows: Bool,
+  in_front: PagesInFront,
 ) {
   earlier = publish(Format {}, "", before.map(draft_for))
   format = Format { smallest_square: if grows { 13 } else { 12 } }
   drafts = after.map(draft_for)
-  expect publish(format, "", drafts, earlier: earlier) == publish(format, "", drafts)
+  expect publish(format, "", drafts, pages_in_front: in_front, earlier: earlier)
+    == publish(format, "", drafts, pages_in_front: in_front)
 }
 
 const spaces: List<Text> = [

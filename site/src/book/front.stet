@@ -3,9 +3,12 @@ import ../layout/format { Format, bold, plain }
 import ../layout/furniture
 import ../layout/marks { Block, Line }
 import ../layout/measure { is_cut_short, unspaced }
-import ./page { Fill, Page, Stroke, Tile }
+import ./page { Fill, Page, Stroke, Tile, side_of }
 import ./stack { Stack }
 import ./title_pages
+
+// How many pages of its own a publisher puts before ours.
+pub type PagesInFront = Int where 0 <= it <= 999, "There can be from 0 to 999 pages in front."
 
 // What the contents say about one puzzle.
 pub data Listing { title: Text, setter: Text = "", parts: Int, page: Int, solution_page: Int? }
@@ -14,19 +17,34 @@ pub data Listing { title: Text, setter: Text = "", parts: Int, page: Int, soluti
 data Place { page: Int, y: Int }
 
 // The pages with their contents still blank, since the page numbers depend on how many these are.
-pub type Front { format: Format, pub readonly pages: List<Page>, places: List<Place> }
+pub type Front {
+  format: Format,
+  pages_in_front: PagesInFront,
+  pub readonly pages: List<Page>,
+  places: List<Place>,
+}
   // The first puzzle has to begin on a left-hand page.
-  claim @pages.size % 2 == 1
+  claim (@pages_in_front + @pages.size) % 2 == 1
 
 // The listings don't need their page numbers yet.
-pub fn Front.new(format: Format, title: Str, listings: [Listing]) -> Front {
-  var writer = Writer { format, stack: Stack(format, 1), pages: [title_pages.cover(format, title)] }
+pub fn Front.new(
+  format: Format,
+  title: Str,
+  listings: [Listing],
+  pages_in_front: PagesInFront,
+) -> Front {
+  // The cover is a right-hand page, so the back of the publisher's last page may be left blank.
+  var pages: List<Page> = [title_pages.cover(format, title)]
+  if side_of(pages_in_front + 1) == :left { pages.insert(0, Page {}) }
+
+  var writer = Writer { format, pages_in_front, stack: Stack(format, pages.size), pages }
   writer.begin("How to use")
   writer.explain(listings.any(listing => listing.parts > 1))
   writer.begin("Contents")
   places = listings.map(listing => writer.leave_room(entry_for(format, listing).height))
-  if writer.pages.size % 2 == 0 { writer.pages.push(page.notes(format, writer.pages.size + 1)) }
-  Front { format, pages: writer.pages, places }
+  next = writer.next_number()
+  if side_of(next) == :right { writer.pages.push(page.notes(format, next)) }
+  Front { format, pages_in_front, pages: writer.pages, places }
 }
 
 pub fn Front.with_contents(self, listings: [Listing]) -> List<Page> {
@@ -85,7 +103,16 @@ spec fn names_solution(line: Text, solution_page: Int?) -> Bool {
 }
 
 // Writes down the last of its pages, and adds another with the same heading when that's full.
-type Writer { format: Format, stack: Stack, pages: List<Page>, heading: Text = "" }
+// The stack counts only our own pages.
+type Writer {
+  format: Format,
+  pages_in_front: PagesInFront,
+  stack: Stack,
+  pages: List<Page>,
+  heading: Text = "",
+}
+
+fn Writer.next_number(self) -> Int { @pages_in_front + @pages.size + 1 }
 
 fn Writer.begin(edit self, heading: Str) {
   @heading = heading
@@ -97,7 +124,7 @@ fn Writer.make_room(edit self, height: Int) {
   @stack.make_room(height)
   if @stack.page > @pages.size {
     var added = Page {}
-    added.add_heading(@format, @stack.page, [@heading])
+    added.add_heading(@format, @next_number(), [@heading])
     @pages.push(added)
   }
 }

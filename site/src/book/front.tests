@@ -1,7 +1,7 @@
 fn words_on(page: Page) -> List<Text> { page.lines.map(line => line.text) }
 
-fn pages(format: Format, title: Str, entries: [Listing]) -> List<Page> {
-  Front(format, title, entries).with_contents(entries)
+fn pages(format: Format, title: Str, entries: [Listing], in_front: PagesInFront = 0) -> List<Page> {
+  Front(format, title, entries, in_front).with_contents(entries)
 }
 
 const listings: List<Listing> = [
@@ -50,6 +50,19 @@ test "long contents run on, and a page of notes keeps the first puzzle on a left
   expect front[1..].map(page => page.lines[1].text)
     == ["How to use", "Contents", "Contents", "Notes"]
   expect front.sum(page => words_on(page).count(line => line == "Jumbo")) == 20
+}
+
+test "the numbers carry on from the publisher's, after a blank page if the cover needs one" {
+  (in_front, blanks) = each((10, 0), (9, 1))
+  front = pages(Format {}, "A", List.filled(20, listings[1]), in_front: in_front)
+  expect front[..blanks].all(page => page == Page {})
+  expect front[blanks..].map(page => words_on(page)[..2].join(" | ")) == [
+    "A | In type of 18 points or more",
+    "12 | How to use",
+    "13 | Contents",
+    "14 | Contents",
+    "15 | Notes",
+  ]
 }
 
 test "the number of pages doesn't depend on the page numbers" (

@@ -33,7 +33,7 @@ pub proof fn clue_is_beside_its_squares(book: Book, page: Int, puzzle: Int) {
 // No clue is left out to make a puzzle fit.
 pub proof fn every_clue_is_printed(book: Book, puzzle: Int, clue: Int) {
   require 0 <= puzzle < book.plans.size and 0 <= clue < book.plans[puzzle].job.puzzle.clues.size
-  claim any page in 1..=book.page_count() {
+  claim any page in book.first_page()..=book.last_page() {
     book.puzzle_on(page) == puzzle and any set in book.clues_on(page) { set.clue == clue }
   }
 
@@ -148,7 +148,7 @@ pub proof fn contents_lead_to_the_puzzle(book: Book, puzzle: Int) {
   claim listing.title == book.plans[puzzle].job.puzzle.title
   claim listing.setter == book.plans[puzzle].job.puzzle.theme.setter
   claim is_in_contents(book.front_pages, listing)
-  claim every index, front in book.front_pages { draw(book, index + 1) == front }
+  claim every index, front in book.front_pages { draw(book, book.first_page() + index) == front }
   claim book.spreads.get(listing.page / 2) == Spread.part(puzzle, 0)
   claim if draw(book, listing.page) returns drawn { drawn.is_numbered(listing.page) }
 
@@ -167,7 +167,7 @@ pub proof fn every_solution_is_printed(book: Book, puzzle: Int) {
   claim give_explanation(pieces, book.plans[puzzle].job.puzzle)
   claim book.listings[puzzle].solution_page == pieces[0].page
   claim every piece in pieces {
-    1 <= piece.page <= book.page_count()
+    book.first_page() <= piece.page <= book.last_page()
       and is_headed(piece, book.listings[puzzle].page)
       and if draw(book, piece.page) returns drawn { has_piece(drawn, book, piece) }
   }

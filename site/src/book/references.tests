@@ -7,6 +7,7 @@ import ../puzzles/collection { Draft }
 import ../puzzles/made_up { clue_text, grid_text }
 import ./draw { draw }
 import ./edition { publish }
+import ./front { PagesInFront }
 import ./page { Page }
 
 type Length = Int where 2 <= it <= 14
@@ -33,13 +34,18 @@ fn open_squares(pages: [Page], left: Int) -> List<Square> {
 }
 
 // Returns how many spreads of puzzles it checked.
-fn check_book(format: Format, drafts: [Draft]) -> Int {
-  edition = publish(format, "Tests", drafts)
-  pages = List.filled_by(edition.book.page_count() + 1, at => if at == 0 {
-    Page {}
-  } else {
-    draw(edition.book, at)
-  })
+fn check_book(format: Format, drafts: [Draft], in_front: PagesInFront = 0) -> Int {
+  edition = publish(format, "Tests", drafts, pages_in_front: in_front)
+  ours = List.filled_by(
+    edition.book.page_count(),
+    at => draw(edition.book, edition.book.first_page() + at),
+  )
+
+  // This is the finished volume, with a page 0 so that each page's position is its number.
+  pages = List.filled(1 + in_front, Page {}) + ours
+  for number, page in pages {
+    if texts_on(page).first()?.to_int() is some(printed) { expect printed == number }
+  }
 
   expect pages.flat_map(texts_on).filter(text => text.contains("…")) == []
   var checked = 0
@@ -49,6 +55,7 @@ fn check_book(format: Format, drafts: [Draft]) -> Int {
       .filter(number => texts_on(pages[number]).starts_with(["{number}", draft.title]))
     expect lefts.is_empty() == (edition.verdicts[at] is :unfit(_, _))
     if lefts.is_empty() { continue }
+    expect lefts.all(number => number % 2 == 0)
     check_puzzle(pages, draft, lefts)
     checked += lefts.size
   }
@@ -109,10 +116,11 @@ test "in any book, the contents, the headings and the guides lead to the right p
   first: Sketch,
   second: Sketch,
   format: Format,
+  in_front: PagesInFront,
 ) {
   set_time_limit(120s)
   if not format.is_usable() { return }
-  _ = check_book(format, [draft_for("Ash", first), draft_for("Elm", second)])
+  _ = check_book(format, [draft_for("Ash", first), draft_for("Elm", second)], in_front: in_front)
 }
 
 test "they do on the narrowest page too, where page numbers run to four figures" {
@@ -123,5 +131,5 @@ test "they do on the narrowest page too, where page numbers run to four figures"
   sketch = Sketch { rows: 14, columns: 14, words: 4, is_solved: true }
   small = Sketch { rows: 2, columns: 2, words: 1, is_solved: true }
   drafts = List.filled_by(30, at => draft_for("Oak {at}", sketch)) + [draft_for("Yew", small)]
-  expect check_book(format, drafts) > 500
+  expect check_book(format, drafts, in_front: each(0, 999)) > 500
 }
