@@ -4,6 +4,7 @@ import extra/sortable
 import widgets/dialog
 import widgets/toasts
 import ./book/edition { Edition, Verdict, publish, title_of }
+import ./book/front { PagesInFront }
 import ./layout/format { Format }
 import ./project { Field, Project, with_samples }
 import ./puzzles/collection { Draft }
@@ -25,6 +26,7 @@ task report_unreadable {
 
 pub live title = @saved.value.title
 pub live format = @saved.value.format
+pub live pages_in_front = @saved.value.pages_in_front
 pub live items = @saved.value.items
 
 // The edition as it was before the last change, whose plans the next one can reuse.
@@ -32,7 +34,8 @@ var earlier: Edition? = none
 
 // There's none while the page is too small for the type.
 pub live edition = if @format.is_usable() {
-  some(publish(@format, @title, @items.map(item => item.draft), earlier: @earlier))
+  drafts = @items.map(item => item.draft)
+  some(publish(@format, @title, drafts, pages_in_front: @pages_in_front, earlier: @earlier))
 } else {
   none
 }
@@ -55,6 +58,7 @@ fn change<R: Owned>(make_change: pure fn(edit Project) -> R) -> R {
 
 pub fn set_title(title: Str) { change(it => it.title = title) }
 pub fn set_format(format: Format) { change(it => it.format = format) }
+pub fn set_pages_in_front(count: PagesInFront) { change(it => it.pages_in_front = count) }
 pub fn revise(id: Int, field: Field, text: Str) { change(it => it.revise(id, field, text)) }
 
 pub fn reorder(move: sortable.Move<Int>) {

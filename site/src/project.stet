@@ -1,5 +1,6 @@
 // What the editor has typed and chosen. It's all that's saved, since the book follows from it.
 import json { Json }
+import ./book/front { PagesInFront }
 import ./layout/format { Format }
 import ./puzzles/collection { Draft }
 import ./puzzles/sample
@@ -8,7 +9,8 @@ pub data Item { key id: Int, draft: Draft }
 
 pub Item is Json
 
-pub data Project { title: Text, format: Format, items: List<Item>, next_id: Int }
+// The pages in front are kept out of the format, so that they can't change how a puzzle is fitted.
+pub data Project { title: Text, format: Format, pages_in_front: PagesInFront = 0, items: List<Item>, next_id: Int }
 
 pub Project is Json
 

@@ -1,12 +1,12 @@
 // A place in the book that stays with the same puzzle when the pages are laid out again.
 import ./book { Book }
 
-pub type Bookmark = front(spread: Int) | part(id: Int, number: Int) | back(offset: Int)
+pub type Bookmark = front(offset: Int) | part(id: Int, number: Int) | back(offset: Int)
 
 // `ids` has the id of each of the book's puzzles.
 pub fn at(book: Book, ids: [Int], spread: Int) -> Bookmark {
   match book.spreads[spread] {
-    :front_matter => :front(spread)
+    :front_matter => :front(spread - book.first_spread())
     :part(puzzle, number) => :part(ids[puzzle], number)
     :divider | :solutions => :back(spread - first_back_spread(book))
   }
@@ -16,7 +16,7 @@ pub fn at(book: Book, ids: [Int], spread: Int) -> Bookmark {
 pub fn Bookmark.spread_in(self, book: Book, ids: [Int]) -> Int {
   first_puzzle = book.spreads.count(spread => spread == :front_matter)
   wanted = match self {
-    :front(spread) => min(spread, first_puzzle - 1)
+    :front(offset) => min(book.first_spread() + offset, first_puzzle - 1)
     :part(id, number) => if ids.find(id) is some(puzzle) {
       book.listings[puzzle].page / 2 + min(number, book.listings[puzzle].parts - 1)
     } else {

@@ -3,8 +3,8 @@ import ../puzzles/sample
 import ./edition { publish }
 
 test "a bookmark finds the spread that it was left in" {
-  book = publish(Format {}, "", sample.drafts()).book
-  spread = each(0..book.spreads.size)
+  book = publish(Format {}, "", sample.drafts(), pages_in_front: each(0, 7, 10)).book
+  spread = each(book.first_spread()..book.spreads.size)
   expect at(book, [1, 2, 3, 4, 5], spread).spread_in(book, [1, 2, 3, 4, 5]) == spread
 }
 

@@ -19,8 +19,8 @@ pub view Filmstrip(book: Book, current: Int, on.choose: Int) {
   (width, height) = book.format.page()
 
   <nav class="filmstrip" aria-label="Spreads">
-    for spread in 0..book.spreads.size {
-      first = max(1, 2 * spread)
+    for spread in book.first_spread()..book.spreads.size {
+      first = max(book.first_page(), 2 * spread)
       <button
         id="spread-{spread}"
         class="plain"
@@ -29,7 +29,7 @@ pub view Filmstrip(book: Book, current: Int, on.choose: Int) {
         on.click={on.choose(spread)}
       >
         <svg viewBox="0 0 {2 * width / millimeter} {height / millimeter}" aria-hidden="true">
-          for number in first..=min(2 * spread + 1, book.page_count()) {
+          for number in first..=min(2 * spread + 1, book.last_page()) {
             <Outline book={book} number={number}/>
           }
         </svg>
@@ -65,8 +65,8 @@ fn words_on(book: Book, number: Int) -> Text {
 
   pieces = book.solutions_on(number)
     .map(piece => (piece.y, piece.heading.height + piece.answers.height + piece.explanation.height))
-  lines =
-    book.front_pages.get(number - 1)?.lines.map(line => (line.y, format.em(line.style) * 2 / 3))
+  front = book.front_pages.get(number - book.first_page())
+  lines = front?.lines.map(line => (line.y, format.em(line.style) * 2 / 3))
   (lines else pieces).map(((y, height)) => box(0, y, format.body_width(), height)).join("")
 }
 
@@ -96,7 +96,7 @@ fn box(x: Int, y: Int, width: Int, height: Int) -> Text {
 
 fn caption(book: Book, spread: Int) -> Text {
   match book.spreads[spread] {
-    :front_matter => if spread == 0 { "Cover" } else { "Contents" }
+    :front_matter => if spread == book.first_spread() { "Cover" } else { "Contents" }
     :part(puzzle, 0) => book.listings[puzzle].title
     :part(_, number) => "Part {number + 1}"
     :divider => "Divider"

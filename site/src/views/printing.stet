@@ -28,7 +28,7 @@ view Pages(book: Book) {
   (width, height) = (in_millimeters(book.format.page().0), in_millimeters(book.format.page().1))
 
   <div class="printout" on.mount={set_paper(width, height)}>
-    for number in 1..=book.page_count() {
+    for number in book.first_page()..=book.last_page() {
       <div class="printed-page" style.width="{width}mm" style.height="{height}mm">
         <Sheet book={book} number={number}/>
       </div>

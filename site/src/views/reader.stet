@@ -20,7 +20,7 @@ pub view Reader(book: Book) {
       <button
         class="icon"
         aria-label="Previous spread"
-        disabled={@spread == 0}
+        disabled={@spread == book.first_spread()}
         on.click={turn_to(@spread - 1)}
       >
         <Icon name={icons.chevron_left}/>
@@ -47,9 +47,9 @@ pub view Reader(book: Book) {
       <Zoomable
         label="The open book"
         fills
-        index={Size(@spread)}
-        count={book.spreads.size}
-        on.swipe={turn_to(value)}
+        index={Size(@spread - book.first_spread())}
+        count={Size(book.spreads.size - book.first_spread())}
+        on.swipe={turn_to(book.first_spread() + value)}
       >
         <OpenSpread key={@spread} book={book} spread={@spread}/>
       </Zoomable>
@@ -89,8 +89,9 @@ view OpenSpread(book: Book, spread: Int) {
 
   <div class="open-spread" style.--shape={F64(2 * width) / F64(height)}>
     for number in 2 * spread..=2 * spread + 1 {
-      <div class="leaf" class.missing={not 1 <= number <= book.page_count()}>
-        if 1 <= number <= book.page_count() {
+      is_ours = book.first_page() <= number <= book.last_page()
+      <div class="leaf" class.missing={not is_ours}>
+        if is_ours {
           <Sheet book={book} number={number} lit={@lit} on.point={@pointed = value}/>
         }
       </div>
@@ -99,13 +100,13 @@ view OpenSpread(book: Book, spread: Int) {
 }
 
 fn pages_of(book: Book, spread: Int) -> Text {
-  (first, last) = (max(1, 2 * spread), min(2 * spread + 1, book.page_count()))
+  (first, last) = (max(book.first_page(), 2 * spread), min(2 * spread + 1, book.last_page()))
   if first == last { "Page {first}" } else { "Pages {first}–{last}" }
 }
 
 fn describe(book: Book, spread: Int) -> Text {
   match book.spreads[spread] {
-    :front_matter if spread == 0 => "Cover"
+    :front_matter if spread == book.first_spread() => "Cover"
     :front_matter => "Instructions and contents"
     :part(puzzle, number) => {
       listing = book.listings[puzzle]

@@ -1,6 +1,6 @@
 // The choices that apply to the whole book.
 import ../desk
-import ../layout/format { Format, PageMillimeters, Paper }
+import ../layout/format { Format, Paper }
 import ../layout/furniture
 
 pub view Settings() {
@@ -35,6 +35,13 @@ pub view Settings() {
       on.slide={desk.set_format(Format { ..desk.format, margin: value })}
     />
     <Options format={format}/>
+    <WholeNumber
+      label="Pages in front"
+      least={0}
+      most={999}
+      amount={desk.pages_in_front}
+      on.enter={desk.set_pages_in_front(value)}
+    />
   </aside>
 }
 
@@ -50,13 +57,17 @@ view PageSize(format: Format) {
   </label>
   if format.paper == :custom {
     <div class="pair">
-      <PageLength
+      <WholeNumber
         label="Width in mm"
+        least={100}
+        most={600}
         amount={format.custom_width}
         on.enter={desk.set_format(Format { ..desk.format, custom_width: value })}
       />
-      <PageLength
+      <WholeNumber
         label="Height in mm"
+        least={100}
+        most={600}
         amount={format.custom_height}
         on.enter={desk.set_format(Format { ..desk.format, custom_height: value })}
       />
@@ -64,19 +75,22 @@ view PageSize(format: Format) {
   }
 }
 
-view PageLength(label: Str, amount: Int, on.enter: PageMillimeters) {
+view WholeNumber(label: Str, least: Int, most: Int, amount: Int, on.enter: Int) {
   var is_refused = false
 
   fn enter(text: Str) {
-    length = PageMillimeters.of(text.trim().to_int() else 0)
-    @is_refused = length is none
-    if length is some(valid) { on.enter(valid) }
+    if text.trim().to_int() is some(number) and least <= number <= most {
+      @is_refused = false
+      on.enter(number)
+    } else {
+      @is_refused = true
+    }
   }
 
   <div>
     <label>{label} <input inputmode="numeric" value="{amount}" on.change={enter(value)}/></label>
     if @is_refused {
-      <small class="danger" role="alert">"Use a whole number from 100 to 600."</small>
+      <small class="danger" role="alert">"Use a whole number from {least} to {most}."</small>
     }
   </div>
 }
