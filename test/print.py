@@ -102,7 +102,7 @@ def measure(content):
     return type_sizes, squares
 
 
-def check(name, project, pages, paper_mm, type_points, square_mm):
+def check(name, project, pages, paper_mm, type_points, square_mm, blank=()):
     pdf = print_to_pdf(project)
     boxes = re.findall(rb"/MediaBox \[0 0 ([\d.]+) ([\d.]+)\]", pdf)
     assert len(boxes) == pages, f"{name}: {len(boxes)} pages"
@@ -111,7 +111,8 @@ def check(name, project, pages, paper_mm, type_points, square_mm):
             assert abs(float(printed) - wanted * POINTS_PER_MM) < 1, f"{name}: a page is {box}"
 
     measured = [measure(content) for content in page_contents(pdf)]
-    assert all(sizes for sizes, _ in measured), f"{name}: a page is blank"
+    found = tuple(at for at, (sizes, _) in enumerate(measured) if not sizes)
+    assert found == blank, f"{name}: the blank pages are {found}"
     smallest_type = min(size for sizes, _ in measured for size in sizes)
     # The only square shapes that aren't a grid's are the guides' maps, which are larger here.
     smallest_square = min(side for _, sides in measured for side in sides) / POINTS_PER_MM
@@ -135,5 +136,7 @@ check_button()
 check("the samples", None, 23, (210, 297), 18, 12)
 check("US Letter", project_of(1, paper="letter", smallest_type=20, smallest_square=15), 8, (215.9, 279.4), 20, 15)
 check("landscape", project_of(1, paper="custom", custom_width=333, custom_height=201), 8, (333, 201), 18, 12)
+check("10 in front", {**project_of(1), "pages_in_front": 10}, 8, (210, 297), 18, 12)
+check("999 in front", {**project_of(1), "pages_in_front": 999}, 9, (210, 297), 18, 12, blank=(0,))
 # That's 11 pages at the front, with 12 puzzles to a page of contents. Then there are# of puzzles, 2 of divider, and 25 with four solutions each.
 check("a long book", project_of(100), 238, (210, 297), 18, 12)

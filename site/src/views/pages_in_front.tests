@@ -92,6 +92,28 @@ test "after an odd number, a blank page faces the cover, and clues still face th
   expect tab.count(css(".clue")) == 8 and tab.count(css(".tile")) == 49
 }
 
+test "before printing, the page says how many go in front, if any, and counts only ours" {
+  blank = "The first is blank, since it's the back of page 1. If you print ours on sheets of their own, leave it out, or the grids won't face their clues."
+  (in_front, count, said) = each(
+    (0, 23, ""),
+    (10, 23, "10 pages go in front, from the publisher. Ours are pages 11 to 33."),
+    (1, 24, "1 page goes in front, from the publisher. Ours are pages 2 to 25. {blank}"),
+  )
+  tab = open_with(in_front)
+  tab.click("Print the book")
+  expect tab.texts(css(".checklist li"))[2..].join("") == said
+  expect tab.is_visible("Print {count} pages")
+}
+
+test "only our own pages are printed, in order" {
+  (in_front, last) = each((10, 33), (3, 27))
+  tab = open_with(in_front)
+  tab.set_printing(true)
+  expect becomes_true(5s, () => tab.count(css(".printout .sheet")) == last - in_front)
+  expect tab.attribute(css(".printed-page:first-child .sheet"), "data-page") == "{in_front + 1}"
+  expect tab.texts(css(".printed-page:last-child .matter text"))[0] == "{last}"
+}
+
 test "anything but a whole number from 0 to 999 is refused, and the book stays as it was" {
   tab = open_with(10)
   expect not tab.is_visible(refusal)

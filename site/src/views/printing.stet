@@ -3,6 +3,7 @@ import browser
 import icons { Icon }
 import widgets/dialog
 import ../book/book { Book }
+import ../book/page { side_of }
 import ../desk
 import ../layout/length { millimeter }
 import ./sheet { Sheet }
@@ -88,6 +89,15 @@ view Checklist(book: Book) {
       <strong>"Print on both sides"</strong>
       ", and bind at the left, so that each grid faces its clues. For a file, choose “Save as PDF”."
     </li>
+    if book.pages_in_front > 0 {
+      <li>
+        <strong>"{book.pages_in_front.with_noun("page goes", "pages go")} in front"</strong>
+        ", from the publisher. Ours are pages {book.first_page()} to {book.last_page()}."
+        if side_of(book.first_page()) == :left {
+          " The first is blank, since it's the back of page {book.pages_in_front}. If you print ours on sheets of their own, leave it out, or the grids won't face their clues."
+        }
+      </li>
+    }
   </ul>
   if not desk.left_out.is_empty() {
     <p class="verdict unfit">"Left out: {desk.left_out.map(desk.name_of).join(", ")}."</p>
