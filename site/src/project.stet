@@ -10,7 +10,13 @@ pub data Item { key id: Int, draft: Draft }
 pub Item is Json
 
 // The pages in front are kept out of the format, so that they can't change how a puzzle is fitted.
-pub data Project { title: Text, format: Format, pages_in_front: PagesInFront = 0, items: List<Item>, next_id: Int }
+pub data Project {
+  title: Text,
+  format: Format,
+  pages_in_front: PagesInFront = 0,
+  items: List<Item>,
+  next_id: Int,
+}
 
 pub Project is Json
 

@@ -112,8 +112,8 @@ fn begins_list(direction: Direction, earlier: Direction?, above: Listed, below: 
 // Whether a line is such as "SOLUTION" or "Answers: 1 CAT". In small letters, it's a clue's words.
 pub fn announces_answers(line: Str) -> Bool {
   word = label_of(line)
-  word.lower_ascii()
-    is "answer" | "answers" | "solution" | "solutions" | "explanation" | "explanations"
+  word.lower_ascii() is "answer" | "answers" | "solution" | "solutions" | "explanation"
+      | "explanations"
     and word[0] is 'A' | 'S' | 'E'
 }
 

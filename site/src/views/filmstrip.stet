@@ -65,8 +65,8 @@ fn words_on(book: Book, number: Int) -> Text {
 
   pieces = book.solutions_on(number)
     .map(piece => (piece.y, piece.heading.height + piece.answers.height + piece.explanation.height))
-  front = book.front_pages.get(number - book.first_page())
-  lines = front?.lines.map(line => (line.y, format.em(line.style) * 2 / 3))
+  index = number - book.first_page()
+  lines = book.front_pages.get(index)?.lines.map(line => (line.y, format.em(line.style) * 2 / 3))
   (lines else pieces).map(((y, height)) => box(0, y, format.body_width(), height)).join("")
 }
 
