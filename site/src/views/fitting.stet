@@ -44,12 +44,12 @@ fn column(field: Str, label: Str, width: data_table.Width = 96) -> data_table.Co
 
 pub view Fitting(edition: Edition) {
   live columns = [
-    column("title", "Puzzle", width: 240),
+    column("title", "Puzzle", width: 216),
     column("result", "Result", width: 180),
     column("grid", "Grid"),
     column("clues", "Clue type"),
     column("squares", "Squares"),
-    column("pages", "Pages"),
+    column("pages", "Pages", width: 120),
     column("solution", "Solution"),
   ]
   live rows = desk.items.map(item => row_for(edition, item.id))

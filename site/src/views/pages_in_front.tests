@@ -65,6 +65,14 @@ test "page numbers can run to four figures" {
   expect words_on(tab, 1021).starts_with("1021|Solutions|") and tab.is_disabled("Next spread")
 }
 
+test "Fitting doesn't cut them short" {
+  tab = open_with(998)
+  tab.resize(1280, 720)
+  tab.click("Fitting")
+  expect tab.texts(css("tbody td"))[5] == "1002–1003"
+  expect not tab.overflows_horizontally(css(".results, th, td, .parts b"))
+}
+
 test "the book is leafed through from our own first page, and stays open at the same place" {
   tab = open_with(10)
   expect place(tab) == "Pages 22–23 Sunday Jumbo, part 1 of 2"
