@@ -8,6 +8,13 @@ pub view Settings() {
 
   <aside class="settings" aria-label="Settings">
     <label>"Book title" <input value={desk.title} on.input={desk.set_title(value)}/></label>
+    <WholeNumber
+      label="Pages in front"
+      least={0}
+      most={999}
+      amount={desk.pages_in_front}
+      on.enter={desk.set_pages_in_front(value)}
+    />
     <PageSize format={format}/>
     <Slider
       label="Smallest type"
@@ -35,13 +42,6 @@ pub view Settings() {
       on.slide={desk.set_format(Format { ..desk.format, margin: value })}
     />
     <Options format={format}/>
-    <WholeNumber
-      label="Pages in front"
-      least={0}
-      most={999}
-      amount={desk.pages_in_front}
-      on.enter={desk.set_pages_in_front(value)}
-    />
   </aside>
 }
 
