@@ -4,7 +4,7 @@ import ../layout/arrange { SetClue }
 import ../layout/format { Format }
 import ../layout/marks { Pane }
 import ../layout/plan { Plan }
-import ./front { Front, Listing, PagesInFront, is_in_contents }
+import ./front { Front, Listing, PagesInFront, carry_on, is_in_contents }
 import ./page { Page, side_of }
 import ./solutions { Piece, give_explanation, give_solution, is_headed, run_between }
 import ./stack { Stack }
@@ -46,6 +46,11 @@ pub type Book {
   claim every listing in @listings { is_in_contents(@front_pages, listing) }
   claim every page in 1..=@pages_in_front + @front_pages.size {
     @spreads.get(page / 2) == Spread.front_matter
+  }
+  // Ours follow the publisher's, and the puzzles follow ours, with no page missing in between.
+  claim carry_on(@front_pages, @pages_in_front)
+  claim every at, spread in @spreads {
+    if spread == :front_matter { 2 * at + 1 <= @pages_in_front + @front_pages.size }
   }
   // A listing has the page where its puzzle begins, and the parts follow on from there.
   claim every puzzle, listing in @listings {
@@ -129,6 +134,7 @@ fn add_puzzles(edit spreads: List<Spread>, edit listings: List<Listing>) {
   }
 
   claim every spread in spreads { is_listed(spread, old listings) }
+  claim every at in old spreads.size..spreads.size { spreads[at] is :part(_, _) }
 
   for puzzle in 0..listings.size {
     listings[puzzle].page = 2 * spreads.size

@@ -61,7 +61,7 @@ pub fn draw(book: Book, number: Int) -> Page {
     :front_matter => book.front_pages.get(number - book.first_page()) == result
     :part(puzzle, part) =>
       has_part(result, book, number, puzzle, part) and is_unsolved(result, book, puzzle)
-    :divider => true
+    :divider => if side_of(number) == :left { result.is_numbered(number) }
     :solutions => result.is_numbered(number) and has_pieces(result, book, number)
   }
 

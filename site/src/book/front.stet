@@ -16,15 +16,23 @@ pub data Listing { title: Text, setter: Text = "", parts: Int, page: Int, soluti
 // Where room was left for one listing. `page` is a position among the pages.
 data Place { page: Int, y: Int }
 
+// Whether each page after the cover, which is our first on the right, has its number in the volume.
+pub spec fn carry_on(pages: [Page], pages_in_front: Int) -> Bool {
+  pages.size > pages_in_front % 2 and every at, page in pages {
+    if at > pages_in_front % 2 { page.is_numbered(pages_in_front + 1 + at) }
+  }
+}
+
 // The pages with their contents still blank, since the page numbers depend on how many these are.
 pub type Front {
   format: Format,
-  pages_in_front: PagesInFront,
+  pub readonly pages_in_front: PagesInFront,
   pub readonly pages: List<Page>,
   places: List<Place>,
 }
   // The first puzzle has to begin on a left-hand page.
   claim (@pages_in_front + @pages.size) % 2 == 1
+  claim carry_on(@pages, @pages_in_front)
 
 // The listings don't need their page numbers yet.
 pub fn Front.new(
@@ -33,6 +41,8 @@ pub fn Front.new(
   listings: [Listing],
   pages_in_front: PagesInFront,
 ) -> Front {
+  claim result.pages_in_front == pages_in_front
+
   // The cover is a right-hand page, so the back of the publisher's last page may be left blank.
   var pages: List<Page> = [title_pages.cover(format, title)]
   if side_of(pages_in_front + 1) == :left { pages.insert(0, Page {}) }
@@ -48,7 +58,7 @@ pub fn Front.new(
 }
 
 pub fn Front.with_contents(self, listings: [Listing]) -> List<Page> {
-  claim result.size == @pages.size
+  claim result.size == @pages.size and carry_on(result, @pages_in_front)
   claim every listing in listings { is_in_contents(result, listing) }
 
   var pages = @pages
@@ -111,6 +121,7 @@ type Writer {
   pages: List<Page>,
   heading: Text = "",
 }
+  claim carry_on(@pages, @pages_in_front)
 
 fn Writer.next_number(self) -> Int { @pages_in_front + @pages.size + 1 }
 
@@ -217,6 +228,7 @@ fn title_lines(format: Format, title: Text) -> List<Text> {
 
 fn add_to(edit pages: List<Page>, place: Place, format: Format, listing: Listing) {
   claim pages.size == old pages.size and is_in_contents(pages, listing)
+  claim every at, page in old pages { page.lines.is_prefix_of(pages[at].lines) }
   claim every other: Listing {
     if is_in_contents(old pages, other) { is_in_contents(pages, other) }
   }
@@ -225,7 +237,7 @@ fn add_to(edit pages: List<Page>, place: Place, format: Format, listing: Listing
 }
 
 fn add_entry(edit page: Page, format: Format, listing: Listing, top: Int) {
-  claim lists(page.lines, listing)
+  claim lists(page.lines, listing) and (old page.lines).is_prefix_of(page.lines)
   claim every other: Listing {
     if lists(old page.lines, other) { lists(page.lines, other) }
   }

@@ -140,6 +140,27 @@ pub proof fn note_is_beside_every_clue(book: Book, page: Int, puzzle: Int) {
   }
 }
 
+// Put after the publisher's pages, each of ours shows the number that it has in the volume. Only
+// the cover, a blank page before it and the solutions' title page show none.
+pub proof fn page_has_its_number_in_the_volume(book: Book, printed_before: Int) {
+  require 0 <= printed_before < book.page_count()
+
+  spec number = book.pages_in_front + printed_before + 1
+  spec is_after_cover = printed_before > book.pages_in_front % 2
+  spec is_title_page = book.spreads.get(number / 2) == Spread.divider and number % 2 == 1
+  claim number == book.first_page() + printed_before and number <= book.last_page()
+  claim if is_after_cover and not is_title_page and draw(book, number) returns drawn {
+    drawn.is_numbered(number)
+  }
+}
+
+// No puzzle, solution or explanation is put on a page of the publisher's, or left off the end.
+pub proof fn nothing_is_outside_our_pages(book: Book, page: Int) {
+  require has_page(book, page)
+  require book.puzzle_on(page) is not none or not book.solutions_on(page).is_empty()
+  claim book.pages_in_front < page <= book.pages_in_front + book.page_count()
+}
+
 // The contents have every puzzle, and the page that they give is where its first part is drawn.
 pub proof fn contents_lead_to_the_puzzle(book: Book, puzzle: Int) {
   require 0 <= puzzle < book.plans.size
