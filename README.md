@@ -8,10 +8,10 @@ written in Stet, whose pages are experimental, and it has only been tried in Chr
 
 ## Open questions
 
-- Is a blank page right after an odd number of pages in front? Without one more page, every puzzle
-  would begin on a right-hand page, and a solver would turn a page between its clues and its squares.
-  So ours then begin with a blank one, which also keeps the cover on the right. With 3 in front, the
-  samples are 24 pages, 4 to 27.
+- Should an odd number of pages in front be followed by a blank page? Without one more page, every
+  puzzle would begin on a right-hand page, and a solver would turn a page between its clues and its
+  squares. So ours then begin with a blank one, which also keeps the cover on the right. With 3 in
+  front, the samples are 24 pages, 4 to 27.
 
 ## Using it
 
@@ -249,6 +249,11 @@ stops. `site/src/book/promises.stet` joins them up, page by page.
 
 **Page numbers and solutions**
 
+- Each of our pages is headed with the number that it has when ours follow the pages in front. The
+  exceptions are the cover, a blank page before it, and the solutions' title page, which have none. No
+  puzzle, solution or explanation is put among the publisher's pages, or after the last that's
+  counted. Everything else here holds for any number of pages in front. Reading the box, the numbers on
+  the screens, and that just our pages are printed, are only tested.
 - The contents list every puzzle. After its title comes the number that's printed on its first page,
   any setter, and then the page where its solution begins. The proof allows a title, a setter or that
   last line to end in an ellipsis, and that the last line never does is only tested.
@@ -293,10 +298,11 @@ Besides what's named above:
 - The page numbers as they're worded, and the dots in shared squares. Tests follow them through
   generated books, and through one of over a thousand of the narrowest pages. A heading leaves room
   for a number of five figures.
+- That pages in front don't change the fitting, which is never given their number.
 - That each screen fits a phone, and a window that's 1280 pixels wide. In narrower ones, the table on
   Fitting scrolls sideways.
 - Saving. The tests ask for the storage that outlasts a crash, and killing Chromium was tried by hand.
-- Printing. `test/print.py` prints four books to PDF in Chromium, one of 238 pages, and measures
+- Printing. `test/print.py` prints six books to PDF in Chromium, one of 238 pages, and measures
   their type and squares. They're right to within Chromium's rounding, under 0.005 pt or mm. The page
   can't stop a printer that's told to scale, so the book has a square to check with a ruler.
 
