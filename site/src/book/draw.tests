@@ -369,6 +369,15 @@ test "an explanation's headings give its puzzle's page in the volume" {
   expect pages_with(made, "Explanation, from page 8") == [15, 16, 17]
 }
 
+test "on a narrow page, a long number takes an explanation's heading on to another line" {
+  format = Format { paper: :b5, margin: 10, smallest_type: 34, smallest_square: 6, enlarges: false }
+  made =
+    book_of([puzzle.read(Draft { ..farm, explanation: "why\n".repeat(20) })], format, in_front: 995)
+  expect blemishes(made) == []
+  expect words_on(draw(made, made.last_page()))
+    .contains("On the Farm | Explanation, from page | {made.listings[0].page} | why")
+}
+
 test "with no solution, an explanation is nowhere in the book" {
   unsolved = Draft { ..farm, grid: "(..).#\n.#.(.)\n...#", explanation: "All are short." }
   made = book_of([unsolved, farm].map(puzzle.read), Format {})
@@ -412,8 +421,11 @@ test "any explanation is whole and clean, straight after its solution and far fr
 
   first = lines.find_where(it => it.1.starts_with("why")) else return
   next = lines.find_where(it => it.1 == farm.title) else panic("the farm has a solution")
-  expect lines[first..next].all(
-    it => it.1 != "square" and it.1 != it.1.upper_ascii() or it.1 == "{it.0}"
-  )
+  for at in first..next {
+    (number, text) = lines[at]
+    ends_heading = "{lines[at - 1].1} {text}" == "Explanation, from page {made.listings[0].page}"
+    expect text != "square" and text != text.upper_ascii() or text == "{number}" or ends_heading
+  }
+
   expect not lines[next..].any(it => it.1.starts_with("why"))
 }
