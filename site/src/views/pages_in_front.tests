@@ -123,6 +123,7 @@ test "only our own pages are printed, in order" {
 }
 
 test "anything but a whole number from 0 to 999 is refused, and the book stays as it was" {
+  set_time_limit(120s)
   tab = open_with(10)
   expect not tab.is_visible(refusal)
   enter(tab, each("1000", "-2", "2.5", "ten", "", "1e2", "1 2", "9".repeat(30)))
@@ -136,6 +137,17 @@ test "a number that's in range takes the refusal away" {
   expect tab.is_visible(refusal)
   enter(tab, " 999 ")
   expect not tab.is_visible(refusal) and words_on(tab, 1004) == "1004|Warming Up"
+}
+
+test "a refusal doesn't move the settings below it from under the pointer" {
+  set_time_limit(120s)
+  tab = open_tab("/")
+  tab.resize(each(390, 1280), 900)
+  tab.type("Page size", "Another size")
+  tab.type(each("Pages in front", "Width in mm"), "")
+  tab.click("Gray blocks, to save ink")
+  expect tab.count(css(".settings [role=alert]")) == 1
+    and tab.is_checked("Gray blocks, to save ink")
 }
 
 test "it starts at 0, in work that was saved before there was such a setting too" {

@@ -12,6 +12,11 @@
 .pair { display: grid; grid-template-columns: 1fr 1fr; gap: 0.6rem }
 .pair input { min-width: 0; width: 100% }
 
+/* A refusal can appear in the middle of a click on another setting, so its room is kept for it. */
+.refusal { display: grid; min-height: 1.2rem; margin: 0.15rem 0 -0.7rem }
+.refusal small { font-size: 0.82rem; line-height: 1.2rem }
+.pair .refusal { min-height: 2.4rem }
+
 .slider { display: grid; grid-template-columns: 1fr auto; gap: 0 }
 .slider > * { grid-column: auto }
 .slider b { color: var(--primary-text); font-variant-numeric: tabular-nums }

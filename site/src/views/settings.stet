@@ -89,9 +89,11 @@ view WholeNumber(label: Str, least: Int, most: Int, amount: Int, on.enter: Int) 
 
   <div>
     <label>{label} <input inputmode="numeric" value="{amount}" on.change={enter(value)}/></label>
-    if @is_refused {
-      <small class="danger" role="alert">"Use a whole number from {least} to {most}."</small>
-    }
+    <div class="refusal">
+      if @is_refused {
+        <small class="danger" role="alert">"Use a whole number from {least} to {most}."</small>
+      }
+    </div>
   </div>
 }
 
