@@ -204,80 +204,80 @@ Where the brief is silent, it does this:
 
 ## What's proved
 
-These hold for every input, whenever the layout and the drawing finish. Each says where its proof
-stops. `site/src/book/promises.stet` joins them up, page by page.
+These hold for every input and any number of pages in front, whenever the layout and the drawing
+finish. `site/src/book/promises.stet` joins them up, page by page. They all stop at the same places:
+
+- **They begin once the text has been read.** Reading collections, grids, brackets, clues, links and the
+  other boxes is only tested, and so is numbering the grid.
+- **They end at the list of what to draw on each page.** That the screen and the printout show just
+  that, unscaled, is only tested. So are the figures and the messages on the screens.
+- **"Has every character" means in a list of lines, in order.** That each line goes below the one before
+  it, with the right spaces and line breaks, and that nothing overlaps, is only tested.
+- **"Inside the margins" trusts the sizes** of the paper, its margins and the letters, which are only
+  tested.
 
 **Clues and their squares**
 
 - A puzzle's entries are the grid's runs of two or more white squares: all of them, and each whole.
-  Every entry is in the answer to some clue. Numbering the entries is only tested.
-- Every clue that's read from the text is kept, with all the squares of its own entry and of an entry
-  for each number that it links to, before its words or after `With`. Reading those numbers from the
-  text is only tested.
-- Every pointer in a puzzle ends with the words of a clue that has some and is no pointer. It has all
-  the entries that this clue names, and an entry for each of its own numbers after the first. Telling
-  a pointer from other words, and choosing which entry a bare number means or which clue a pointer
-  leads to, are only tested.
-- Every clue of a puzzle that's in the book is drawn on one of its pages. Each square of its entries
-  is drawn on that page or the one facing it, white and inside the margins.
-- Each square on a puzzle's page has the number that the grid gives it, if any, and never a letter.
-- Each clue is given its direction's heading, or else follows a clue of that direction in the same
-  column. That the heading is drawn just above its clue is only tested.
-- A drawn clue has every character of its numbers and words, in order, and each of its lines is
-  inside the margins. That goes by the table of letters' widths, which is only tested, as are the
-  spaces between words and keeping a length with its word.
+  Every entry is in the answer to some clue.
+- Every clue is kept. Its answer has all the squares of its own entry, and of an entry for each number
+  that it links to. Choosing which entry a bare number means is only tested.
+- Every pointer ends with the words of a clue that's no pointer, and has all of that clue's entries. It
+  also has an entry for each of its own numbers after the first. Recognizing a pointer, and choosing the
+  clue that it leads to, are only tested.
+- Every clue of a puzzle that's in the book is drawn on one of its pages. Each square of its answer is
+  drawn on that page or the one facing it, white and inside the margins.
+- A drawn clue has every character of the numbers and words that the puzzle holds for it, inside the
+  margins. That those are the ones that were pasted is only tested, as is keeping a length with its word.
+- Each square on a puzzle's page has its number, if any, and never a letter.
+- Each clue is given ACROSS or DOWN, or else follows a clue of its direction in the same column. That
+  the heading is drawn just above the clue is only tested.
 
 **Themed puzzles**
 
-- The left-hand page of each of a puzzle's spreads has every character of its By line and its note,
-  in order, in lines that fit inside the margins. Reading the boxes, the line breaks, the type and
-  where the lines go across the page are only tested.
-- Each square on a puzzle's page or in a solution's grid is handed to the SVG with a circle just if
-  the grid has one there. Reading the brackets, the preview, the maps on Fitting, and that a circle
-  is clear of the number, the dot and the letter, are only tested.
-- A puzzle that has a solution has every character of its explanation drawn among the solutions, in
-  order. One that has none has nothing there. That the explanation comes straight after the solution,
-  keeps its line breaks and is on no other page is only tested.
+- The left-hand page of each of a puzzle's spreads has every character of its By line and its note, in
+  lines that fit inside the margins. Their type, and where they go across the page, are only tested.
+- A square on a puzzle's page or in a solution's grid has a circle if the editor's grid has one there,
+  and never otherwise. The preview, the maps on Fitting, and that a circle is clear of the number, the
+  dot and the letter, are only tested.
+- If a puzzle has a solution, every character of its explanation is drawn among the solutions. If not,
+  none is. That it comes straight after the solution, and is on no other page, is only tested.
 
 **Sizes**
 
-- Every font size and square that's handed to the page's SVG is at least the chosen minimum, after
-  rounding, and the SVG's box is no larger than the paper. Each square and line is handed over where
-  the layout put it, to a thousandth of a point, though that's only tested of ACROSS and DOWN. So is
-  that the view copies those figures and sets them inside the margins, and that the styles and the
-  printout don't scale them.
+- All type and every square is at least the chosen minimum, even after rounding, and a page's drawing is
+  no larger than the paper.
+- Each square and line of type is where the layout put it, to a thousandth of a point. For ACROSS and
+  DOWN, that's only tested.
 
 **Page numbers and solutions**
 
-- Each of our pages is headed with the number that it has when ours follow the pages in front. The
-  exceptions are the cover, a blank page before it, and the solutions' title page, which have none. No
-  puzzle, solution or explanation is put among the publisher's pages, or after the last that's
-  counted. Everything else here holds for any number of pages in front. Reading the box, the numbers on
-  the screens, and that just our pages are printed, are only tested.
-- The contents list every puzzle. After its title comes the number that's printed on its first page,
-  any setter, and then the page where its solution begins. The proof allows a title, a setter or that
-  last line to end in an ellipsis, and that the last line never does is only tested.
-- A guide is given just the parts that share a square with its own, each with the page that it's on.
-  Putting those into words is only tested, as is the heading that says "Solution on page 18".
+- Each of our pages is headed with its number in the volume, except the cover, a blank page before it,
+  and the solutions' title page.
+- No puzzle, solution or explanation is put among the publisher's pages, or after our last.
+- The contents have an entry for every puzzle, with the number of its first page. Below that come any
+  setter and the page where its solution begins, though the proof lets those two lines be cut short with
+  an ellipsis. That the solution's page never is cut off is only tested. So is that a puzzle's title is
+  printed, here or anywhere else.
+- The parts that are found for a guide are just those that share a square with its own, each with the
+  right page. Wording and printing the guide are only tested, as is "Solution on page 18" in a heading.
 - Every puzzle in the book whose grid is filled in has its solution drawn, under a heading that gives
   the puzzle's page. That's each letter in its square, or else each entry's number and letters, with
-  each run of circled ones in brackets.
-- No solution or explanation is placed on a puzzle's spread, or on the next one, and the code that
-  draws a solution's grid never runs for a puzzle's page. Refusing a grid or answers that were pasted
-  among the clues or in a note is only tested.
+  each run of circled ones in brackets. That such a list says Across and Down rightly is only tested.
+- No solution or explanation is on any puzzle's spread, or on the next one. Refusing answers that were
+  pasted among the clues or in a note is only tested.
 
 **Puzzles that are left out**
 
-- Each pasted puzzle is in the book, or is unfit, or couldn't be read. A layout that's reused is
-  always one of that same puzzle, for the same settings. That a sound puzzle can be read is only
-  tested.
-- A puzzle is only called unfit for clues that a spread has no room for, even alone. "Room" is a few
-  sums in `site/src/layout/room.stet` that don't call the arranging stage. They do take the size of
-  the page's body, the lines that the title, By, Note and the clue were wrapped to, and how far the
-  squares were raised for their numbers. That those are right, and no more than is needed, is only
-  tested.
-- With any change that's offered, the puzzle is no longer unfit. The reasons are only tested,
-  including "It would fit without the note."
+- Each puzzle is in the book, or is unfit, or couldn't be read. A layout that's reused is always one of
+  that same puzzle, for the same settings. That a sound puzzle can be read, and that the editor is told
+  of those that are left out, are only tested.
+- A puzzle is only called unfit if it has a clue that a spread has no room for, even alone. That's room
+  for the clue and one rectangle around its answer, beside the headings, By, Note and a guide, by the
+  sums in `site/src/layout/room.stet`. That text is wrapped, and squares are raised for their numbers, no
+  more than they need to be is only tested.
+- With any change that's offered for a puzzle, that puzzle is no longer unfit. Finding a change when
+  there is one is only tested, as are the reasons, including "It would fit without the note."
 
 ## What's only tested
 
