@@ -1,0 +1,42 @@
+// The screens with many puzzles, in windows of every size.
+import json
+import test_tabs { BrowserTab, css, open_blank_tab }
+import ../project { Project, with_samples }
+import ../puzzles/collection { Draft }
+
+with test_tabs
+
+const windows: List<(Int, Int)> = [(1280, 720), (1366, 650), (1920, 1080), (1024, 768), (390, 800)]
+
+fn open_with(count: Int, screen: Str) -> BrowserTab {
+  var saved = Project { ..with_samples(), items: [] }
+  for _ in 0..count { saved.add(Draft { grid: "OX", clues: "1a Beast" }) }
+
+  tab = open_blank_tab()
+  tab.store(:local, "large-print", json.encode(saved))
+  tab.visit("/")
+  tab.click(screen)
+  tab
+}
+
+test "under a list of any length, the three buttons can be pressed, and so can the last puzzle" {
+  set_time_limit(120s)
+  count = each(5, 20, 300)
+  tab = open_with(count, "Puzzles")
+  last = "Edit Puzzle {count}"
+  for index, (width, height) in windows {
+    tab.resize(width, height)
+    expect not tab.bounding_box(last).overlaps(tab.bounding_box("Paste or open many"))
+    tab.click("Save as a text file")
+    expect tab.downloads().size == index + 1
+    tab.click("Paste or open many")
+    expect tab.is_visible("Add a collection")
+    tab.click("Cancel")
+    tab.click("Remove all")
+    expect tab.is_visible("Remove {count} puzzles?")
+    tab.click("Cancel")
+    tab.click(last)
+    expect tab.attribute("Title", "placeholder") == "Puzzle {count}"
+    tab.click("Edit Puzzle 1")
+  }
+}
