@@ -40,3 +40,21 @@ test "under a list of any length, the three buttons can be pressed, and so can t
     tab.click("Edit Puzzle 1")
   }
 }
+
+// A part that scrolls by itself hides what's past its edge, so each is looked at alone.
+test "with few puzzles or many, in any window, no control lies over another" {
+  set_time_limit(120s)
+  (screen, parts) = each(
+    ("Puzzles", ".masthead, .settings, .shelf, .puzzle-form"),
+    ("Fitting", ".results, .stages"),
+    ("Book", ".reader"),
+  )
+  tab = open_with(each(1, 10, 40), screen)
+  for (width, height) in windows {
+    tab.resize(width, height)
+    for part in parts.split(',') {
+      boxes = tab.bounding_boxes(css("{part} :is(button, input, select, textarea)"))
+      for index, box in boxes { expect boxes[..index].filter(it => it.overlaps(box)) == [] }
+    }
+  }
+}
