@@ -9,7 +9,7 @@
   border-right: 1px solid var(--border);
 }
 
-.shelf > * { flex: none }
+.shelf > :global(*) { flex: none }
 .shelf :global(li:has([aria-current])) { border-color: var(--primary); background: var(--selected) }
 
 .pick { flex: 1; display: grid; grid-template-columns: minmax(0, 1fr); gap: 0; min-width: 0; text-align: start }
