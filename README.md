@@ -172,6 +172,7 @@ Across
 - **Every spread that has one of a puzzle's clues has the whole of its note.**
 - **A square is circled wherever it's drawn if the editor circled it,** and never otherwise.
 - **Every column of clues begins with ACROSS or DOWN.**
+- **No line ends inside a word without a hyphen,** and breaking a word loses no letter.
 - **A length stays with the word before it,** whenever the two fit on one line.
 - **No pointer is printed without the words of the clue that it leads to.**
 - **No heading takes a word away from a printed clue,** unless the word stands just where a missing
@@ -194,6 +195,11 @@ Where the brief is silent, it does this:
 - A grid crosses the fold only for an answer that's wider than a page. That can be turned off.
 - Squares are raised above the minimum if their numbers would leave no room to write. With room to
   spare, squares grow up to double and clues by up to half, unless that's turned off.
+- Enlarging stops before it would break a word, or cut a piece of one, that's whole at the smallest type.
+  A word that's too wide for its line even then breaks after its own hyphens, and an en dash counts as
+  one. Only a piece that's still too wide is cut, wherever the line is full, and a hyphen is added.
+- A title that needs more than two lines over a puzzle or a solution, or four on the cover or in the
+  contents, ends with an ellipsis. That comes after a whole word, or else after a hyphen.
 - A circle breaks off around its square's number, and a shared square's dot moves inside it. A
   solution's squares are raised if a circle would touch a letter.
 - A solution that's too large for a page is printed as a list of answers. A grid with any empty
@@ -211,8 +217,10 @@ finish. `site/src/book/promises.stet` joins them up, page by page. They all stop
   other boxes is only tested, and so is numbering the grid.
 - **They end at the list of what to draw on each page.** That the screen and the printout show just
   that, unscaled, is only tested. So are the figures and the messages on the screens.
-- **"Has every character" means in a list of lines, in order.** That each line goes below the one before
-  it, with the right spaces and line breaks, and that nothing overlaps, is only tested.
+- **"Has every character" means in a list of lines, in order,** with nothing added but a hyphen at the
+  end of a line. That each line goes below the one before it, with the right spaces and line breaks,
+  and that nothing overlaps, is only tested. So is where words are broken, and that each cut, and
+  nothing else, gets a hyphen.
 - **"Inside the margins" trusts the sizes** of the paper, its margins and the letters, which are only
   tested.
 
@@ -263,7 +271,8 @@ finish. `site/src/book/promises.stet` joins them up, page by page. They all stop
   right page. Wording and printing the guide are only tested, as is "Solution on page 18" in a heading.
 - Every puzzle in the book whose grid is filled in has its solution drawn, under a heading that gives
   the puzzle's page. That's each letter in its square, or else each entry's number and letters, with
-  each run of circled ones in brackets. That such a list says Across and Down rightly is only tested.
+  each run of circled ones in brackets. That such a list says Across and Down rightly, and has a
+  hyphen only where an answer is cut, is only tested.
 - No solution or explanation is on any puzzle's spread, or on the next one. Refusing answers that were
   pasted among the clues or in a note is only tested.
 

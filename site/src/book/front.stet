@@ -2,7 +2,8 @@
 import ../layout/format { Format, bold, plain }
 import ../layout/furniture
 import ../layout/marks { Block, Line }
-import ../layout/measure { is_cut_short, unspaced }
+import ../layout/measure { is_cut_short }
+import ../layout/spelling { unspaced }
 import ./page { Fill, Page, Stroke, Tile, side_of }
 import ./stack { Stack }
 import ./title_pages
@@ -222,7 +223,6 @@ fn title_lines(format: Format, title: Text) -> List<Text> {
   claim result.last() is some(line) and ends_title(line, title)
 
   lines = measure.abridge(format, bold, title, furniture.heading_width(format), 4)
-  prove lines == lines[..lines.size - 1] + [lines[lines.size - 1]]
   lines
 }
 

@@ -30,7 +30,7 @@ test "the contents give a setter under the title, cut to one line" {
   (setter, credit) = each(
     ("Tabby, Rex", "By Tabby, Rex"),
     ("Tabby ".repeat(20), "By {"Tabby ".repeat(7)}Tabby…"),
-    ("W".repeat(40), "By {"W".repeat(27)}…"),
+    ("W".repeat(40), "By {"W".repeat(27)}-…"),
   )
   contents = pages(Format {}, "A", [Listing { ..listings[0], setter }, listings[1]])[2]
   expect words_on(contents)[2..7] == ["Mini", "4", credit, "No solution given", "Jumbo"]

@@ -2,7 +2,7 @@
 import ../layout/arrange { SetClue, is_legible, is_on_page, shows }
 import ../layout/format { Format }
 import ../layout/length { millimeter }
-import ../layout/measure { spell_all }
+import ../layout/spelling { spell_all }
 import ../puzzles/area { Square }
 import ./book { Book, Spread, pieces_of }
 import ./draw { draw, has_part, has_piece }

@@ -4,7 +4,8 @@ import ../layout/format { Format, bold, plain }
 import ../layout/furniture
 import ../layout/galley
 import ../layout/marks { Block, Line }
-import ../layout/measure { unspaced }
+import ../layout/measure
+import ../layout/spelling { bare, spell_all }
 import ../puzzles/grid { Direction, Entry }
 import ../puzzles/puzzle { Puzzle }
 import ./stack { Stack }
@@ -36,11 +37,11 @@ pub spec fn give_solution(pieces: [Piece], puzzle: Puzzle) -> Bool {
 
 // Whether these pieces have all of the explanation, in order.
 pub spec fn give_explanation(pieces: [Piece], puzzle: Puzzle) -> Bool {
-  explanation_in(pieces) == puzzle.theme.explanation.flat_map(line => unspaced(line))
+  spell_all(explanation_in(pieces), puzzle.theme.explanation)
 }
 
-spec fn explanation_in(pieces: [Piece]) -> [u8] {
-  pieces.flat_map(piece => letters_of(piece.explanation))
+spec fn explanation_in(pieces: [Piece]) -> [Text] {
+  pieces.flat_map(piece => piece.explanation.texts())
 }
 
 spec fn answer_list(puzzle: Puzzle, direction: Direction) -> [u8] {
@@ -50,20 +51,20 @@ spec fn answer_list(puzzle: Puzzle, direction: Direction) -> [u8] {
 }
 
 spec fn answer_text(puzzle: Puzzle, entry: Entry) -> [u8] {
-  unspaced("{entry.number}") + unspaced(puzzle.grid.bracketed_letters(entry.squares))
+  bare("{entry.number}") + bare(puzzle.grid.bracketed_letters(entry.squares))
 }
 
-spec fn letters_of(block: Block) -> [u8] { block.texts().flat_map(line => unspaced(line)) }
+spec fn letters_of(block: Block) -> [u8] { block.texts().flat_map(line => bare(line)) }
 spec fn answers_in(pieces: [Piece]) -> [u8] { pieces.flat_map(piece => letters_of(piece.answers)) }
 
 spec fn letters_in(rows: [Row]) -> [u8] {
-  rows.flat_map(row => unspaced(row.number) + unspaced(row.letters))
+  rows.flat_map(row => bare(row.number) + bare(row.letters))
 }
 
 pub spec fn names_page(heading: Block, page: Int) -> Bool {
   opaque
 
-  letters_of(heading).ends_with(unspaced("page {page}"))
+  letters_of(heading).ends_with(bare("page {page}"))
 }
 
 // Whether any grid or answers are under a heading that gives the puzzle's page.
@@ -139,7 +140,7 @@ fn explain(
   position: Int,
 ) -> List<Piece> {
   claim stack.page >= old stack.page and run_between(result, old stack.page, stack.page)
-  claim explanation_in(result) == lines.flat_map(line => unspaced(line))
+  claim explanation_in(result) == lines
   claim every piece in result {
     piece.puzzle == position and not piece.has_grid and piece.answers.lines.is_empty()
   }
@@ -174,6 +175,7 @@ fn heading_for(format: Format, title: Str, lead: Str, page: Int) -> Block {
 
   reference = "page {page}"
   detail = measure.wrap(format, plain, lead + reference, format.body_width())
+  prove detail.flat_map(line => bare(line)) == bare(lead) + bare(reference)
   var block = Block {}
   block.add(format, bold, measure.abridge(format, bold, title, format.body_width(), 2))
   block.add(format, plain, detail)
@@ -277,7 +279,7 @@ fn rows_for(answer: Row, format: Format, room: Int) -> List<Row> {
 
   lines = measure.wrap(format, plain, answer.letters, room)
   rest = lines[1..].map(letters => Row { number: "", letters })
-  prove letters_in(rest) == lines[1..].flat_map(line => unspaced(line))
+  prove letters_in(rest) == lines[1..].flat_map(line => bare(line))
   prove lines == [lines[0]] + lines[1..]
   [Row { ..answer, letters: lines[0] }] + rest
 }

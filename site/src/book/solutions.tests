@@ -28,6 +28,6 @@ test "an answer that's longer than a line goes on to the next" {
   pieces =
     pieces_for([clued(open_grid(1, 26), 1)], format: Format { paper: :a5, smallest_type: 24 })
   expect pieces.size == 1
-  expect pieces[0].answers.lines.map(line => line.text).join("") == "1ABCDEFGHIJKLMNOPQRSTUVWXYZ"
-  expect pieces[0].answers.lines.size > 2
+  expect pieces[0].answers.lines.map(line => line.text)
+    == ["1", "ABCDEFGHIJKLMNOPQRS-", "", "TUVWXYZ"]
 }

@@ -3,7 +3,8 @@ import ../puzzles/clue_list { lengths_in }
 import ../puzzles/puzzle { Clue, Puzzle }
 import ./format { Format, Style, plain }
 import ./marks { Block, Line }
-import ./measure { fits, fits_any_letter, spell, spell_all }
+import ./measure { fits, fits_any_letter }
+import ./spelling { spell, spell_all, unspaced }
 
 // Narrower columns than this, in ems, break almost every clue after each word or two.
 const narrowest_column = 13
@@ -89,7 +90,7 @@ fn clue_style(format: Format, extra: Size) -> Style {
 
 fn widest_number(clues: [Clue], format: Format, style: Style) -> Int {
   claim every clue in clues { fits(format, style, "{clue.number}", result) }
-  claim 0 <= result <= format.em(style) * 23 / 4
+  claim 0 <= result <= format.em(style) * 45 / 8
 
   var widest = 0
   for clue in clues {
@@ -102,7 +103,7 @@ fn widest_number(clues: [Clue], format: Format, style: Style) -> Int {
 }
 
 spec fn has_room_for_words(format: Format, extra: Size, number_width: Int, width: Int) -> Bool {
-  0 <= number_width <= width - 2 * format.em(Style { extra })
+  0 <= number_width <= width - format.em(Style { extra }) * 47 / 20
 }
 
 // The number hangs to the left of the words, so that the eye can run down a column of numbers.
@@ -119,12 +120,14 @@ fn set_clue(clue: Clue, format: Format, extra: Size, number_width: Int, width: I
   var block = Block {}
   if clue.label == "{clue.number}" {
     block.lines.push(Line { x: number_width, style: number_style, text: clue.label, anchor: :end })
+    proof spelling.plain_lines_carry([clue.label])
   } else {
     block.add(format, number_style, measure.wrap(format, number_style, clue.label, width))
   }
 
   indent = number_width + format.em(style) * 3 / 5
   lines = measure.wrap(format, style, clue.text, width - indent, ties: lengths_in(clue.text))
+  proof spelling.joined_lines_carry(block.texts(), unspaced(clue.label), lines, unspaced(clue.text))
   block.add(format, style, lines, x: indent)
   block
 }

@@ -35,7 +35,7 @@ pub spec fn Line.is_within(
 // Lines that stay together, each placed from the block's top left corner.
 pub data Block { lines: List<Line> = [], height: Int = 0 }
 
-pub spec fn Block.texts(self) -> [Text] { @lines.map(line => line.text) }
+pub fn Block.texts(self) -> List<Text> { @lines.map(line => line.text) }
 
 pub spec fn Block.is_within(self, format: Format, width: Int) -> Bool {
   every line in @lines { line.is_within(format, 0, 0, width, @height) }

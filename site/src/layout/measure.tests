@@ -16,8 +16,28 @@ test "a line takes as many words as fit" {
   expect wrap(ten_point, plain, "", 25 * point) == [""]
 }
 
-test "a word that's longer than a line is broken" {
-  expect wrap(ten_point, plain, "1 234567890 1", 23 * point) == ["1", "2345", "6789", "0 1"]
+test "a word that's longer than a line is cut, with a hyphen, until the rest fits" {
+  expect wrap(ten_point, plain, "1 234567890 1", 23 * point) == ["1", "234-", "567-", "890", "1"]
+  expect wrap(ten_point, plain, "2345678", 23 * point) == ["234-", "5678"]
+}
+
+test "such a word breaks after its own hyphens first, and one that fits a line doesn't" {
+  hyphen = each("-", "–")
+  expect wrap(ten_point, plain, "1 2{hyphen}345{hyphen}67", 26 * point)
+    == ["1 2{hyphen}", "345{hyphen}", "67"]
+  expect wrap(ten_point, plain, "11 2{hyphen}34", 26 * point) == ["11", "2{hyphen}34"]
+}
+
+test "no hyphen, stop or accent is parted from the letter before it" {
+  expect wrap(ten_point, plain, "12--345", 23 * point) == ["12--", "345"]
+  expect wrap(ten_point, plain, "1234–5", 26 * point) == ["123-", "4–5"]
+  expect wrap(ten_point, plain, "1234?", 26 * point) == ["123-", "4?"]
+  expect wrap(ten_point, plain, "1234\u{20dd}", 26 * point) == ["123-", "4\u{20dd}"]
+  expect wrap(ten_point, plain, "-1234", 23 * point) == ["-12-", "34"]
+}
+
+test "a row of hyphens gains none" {
+  expect wrap(ten_point, plain, "-".repeat(11), 23 * point) == ["-----", "------"]
 }
 
 test "tied words go on to the next line together, unless they're too long for it" {
@@ -31,8 +51,20 @@ test "a heading that's too long is cut short" {
   expect abridge(ten_point, plain, "11 22 33 44", 26 * point, 2) == ["11 22", "33 44"]
 }
 
+test "an ellipsis comes after a whole word, or else after a hyphen" {
+  expect abridge(ten_point, plain, "1 2345 6789", 32 * point, 1) == ["1…"]
+  expect abridge(ten_point, plain, "12345 6789", 32 * point, 1) == ["123-…"]
+}
+
 test "the longest wording that fits is chosen" {
   expect first_to_fit(ten_point, plain, ["11 22 33", "44 55", "6"], 26 * point, 1) == ["44 55"]
+}
+
+// Whether the lines make up the text, if a hyphen may be taken off the end of any but the last.
+fn can_spell(lines: [Text], text: Str) -> Bool {
+  if lines.size == 1 or lines.sum(line => line.size) <= text.size { return lines.join("") == text }
+  starts = [some(lines[0][..]), lines[0].strip_suffix("-")].filter_map(start => start)
+  starts.any(start => text.strip_prefix(start) is some(rest) and can_spell(lines[1..], rest))
 }
 
 test "wrapping loses no letter, and no line runs over" (
@@ -42,9 +74,9 @@ test "wrapping loses no letter, and no line runs over" (
 ) {
   style = Style { is_bold }
   text = words.join(" ")
-  room = 15 * point + Int(extra) * 100
+  room = 18 * point + Int(extra) * 100
   lines = wrap(ten_point, style, text, room)
-  expect lines.join("").replace(" ", "") == text.words().list().join("")
+  expect can_spell(lines.map(line => line.replace(" ", "")), text.words().list().join(""))
   expect lines.all(line => width(ten_point, style, line) <= room)
 }
 

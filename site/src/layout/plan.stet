@@ -4,6 +4,7 @@ import ./arrange { Cut, Job, Part, Scale, are_headed, is_legible, is_on_page, is
 import ./divide { divide }
 import ./format { Format }
 import ./furniture
+import ./measure { break_no_more }
 
 pub type Plan {
   pub readonly job: Job,
@@ -103,8 +104,9 @@ fn fits_one_page(job: Job) -> Bool {
   job.puzzle.grid.area().rows() <= rows and job.puzzle.grid.area().columns() <= columns
 }
 
-// Grows the squares and the type by turns, for as long as every spread keeps its arrangement.
-// Squares can double, and type can grow by half, so that the puzzles still look like one book.
+// Grows the squares and the type by turns, for as long as every spread keeps its arrangement and
+// its whole words. Squares can double, and type can grow by half, so that the puzzles still look
+// like one book.
 fn enlarged(smallest: Plan) -> Plan {
   claim result.job.puzzle == smallest.job.puzzle and result.job.format == smallest.job.format
 
@@ -122,15 +124,33 @@ fn enlarged(smallest: Plan) -> Plan {
   best
 }
 
-// Sets the same parts again for another job. Returns false if any would have to be rearranged.
+// Sets the same parts again for another job. Returns false if any would have to be rearranged, or
+// if a word would be broken.
 fn Plan.try_job(edit self, job: Job) -> Bool {
   other = set_parts(job, @part_of) else return false
   if other.parts.map(part => part.arrangement) != @parts.map(part => part.arrangement) {
     return false
   }
 
+  if job.scale.type_extra != @job.scale.type_extra and not other.keeps_words_of(self) {
+    return false
+  }
+
   self = other
   true
+}
+
+// Whether every word that's whole in another plan of the same parts is whole in this one.
+fn Plan.keeps_words_of(self, other: Plan) -> Bool {
+  puzzle = @job.puzzle
+  others = other.parts.flat_map(part => part.clues)
+  for index, set in @parts.flat_map(part => part.clues) {
+    text = puzzle.clues[set.clue].text
+    if not break_no_more(set.block.texts(), others[index].block.texts(), text) { return false }
+  }
+
+  preamble = puzzle.theme.preamble().join(" ")
+  break_no_more(@job.preamble.texts(), other.job.preamble.texts(), preamble)
 }
 
 // The only place where a plan is made. Whatever was proposed, it keeps the rules or gives none.

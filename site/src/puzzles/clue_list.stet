@@ -43,7 +43,7 @@ const letters = ascii_set_where(symbol => symbol is 'a'..='z' | 'A'..='Z')
 const conjunctions: List<Text> = ["&", "and", "AND"]
 
 // Word processors and web pages use all of these for a hyphen.
-const hyphens: List<Text> = ["-", "‐", "‑", "–"]
+pub const hyphens: List<Text> = ["-", "‐", "‑", "–"]
 
 // These can follow any number. " Down" can't, since a clue with one number may begin with that
 // word.
