@@ -204,10 +204,10 @@ test "any puzzle is printed cleanly in any format" (
 }
 
 // Sunday Jumbo alone in a book, with other numbers for 33 Across and another line for 52.
-fn jumbo_with(numbers: Str, pointer: Str) -> Book {
+fn jumbo_with(numbers: Str, pointer: Str, format: Format = Format {}) -> Book {
   draft = sample.drafts()[3]
   clues = draft.clues.replace("33,52", numbers).replace("52 See 33\n", pointer)
-  book_of([puzzle.read(Draft { ..draft, clues })], Format {})
+  book_of([puzzle.read(Draft { ..draft, clues })], format)
 }
 
 fn night_watch_in(made: Book) -> List<Text> { beside(made, [33, 52], [33, 52]) }
@@ -249,6 +249,12 @@ test "a pointer is beside the whole answer, however its length and its direction
   pointer = each("See 33 (2 words)", "See 33 [5]", "(See 33)", "See 33–Across", "See 33 ac.")
   found = night_watch_in(jumbo_with("33", "52 {pointer}\n"))
   expect found.size == 2 and found.all(clue => clue.ends_with("{rembrandt} | NIGHTWATCH"))
+}
+
+test "a pointer's length can be one word" {
+  made = jumbo_with("33", "52 See 33 (one word)\n", format: Format { paper: :b5 })
+  expect night_watch_in(made)
+    == ["33 | {rembrandt} | NIGHTWATCH", "52 | See 33 (one word): {rembrandt} | NIGHTWATCH"]
 }
 
 test "a pointer with several numbers has the words and the whole answer of the first" {
