@@ -164,6 +164,10 @@ test "only a clue that says nothing else is a pointer" {
   }
 }
 
+test "brackets that only mention a word aren't a length" {
+  expect pointer_in("See 5 {each("(first word)", "(one wordsmith)", "(one)", "(word)")}") is none
+}
+
 test "each length is found, with the word before it" {
   expect lengths_in("See 33 (two words): A will [4, 5].") == [(1, 3), (5, 7)]
   expect lengths_in("Will (9) (Two Words)") == [(0, 1), (0, 3)]

@@ -208,6 +208,29 @@ test "however a link is written, each of its clues has its words and the whole a
     == clues.sorted_by(it => Int(it.word)).map(it => summary(it.label, it.printed, it.letters))
 }
 
+const counts: List<Text> = ["one", "single", "two", "three", "six", "ten", "1", "2", "11"]
+const units: List<Text> = [" word", " words", "-word", " wd", " wds", " wd.", " wds."]
+
+// Each has a % where the count goes.
+const framings: List<Text> = ["(%)", "[%]", "(%).", "(%, hyphenated)", "(hyphenated, %)"]
+
+test "however a length counts its words, a pointer has its words and the whole answer" (
+  count: u8,
+  unit: u8,
+  framing: u8,
+  capitals: u8,
+  pointing: u8,
+) {
+  length = pick(framings, framing)
+    .replace("%", in_capitals(pick(counts, count) + pick(units, unit), capitals))
+  text = "{pick(pointings, pointing).replace("%", "3")} {length}"
+  clues = "1a Mouser\n3a Calf\n4a {text}\n1d Beast\n2d Toddler"
+  made = puzzle.read(Draft { grid: farm, clues })
+  expect made.clues[2].text == "{text.trim_suffix(".")}: Calf"
+  expect made.grid.spell(made.clues[2].squares) == "OXWET"
+  expect clue_list.lengths_in("Calf {length}") == [(0, length.words().list().size)]
+}
+
 // A word of the answer that's named after "With". If it has a `hyphen`, it leaves its direction to
 // a later number where it can.
 data Partner { word: Word, joiner: u8, marking: Marking, hyphen: u8?, is_pointer: Bool }
