@@ -143,12 +143,12 @@ Across
   entries can be wrapped, though `3a: With` is a whole clue above a line such as `4a: Soaked`.
 - **A pointer** is a clue that says only `See 33`, `See clue 33` or `(See 33)`, perhaps with a
   direction, a full stop or a length. A length is in round or square brackets, and begins with a
-  figure or counts words, as in `(2,3)`, `[5]` or `(two words)`. A pointer's entry is part of 33's
-  answer, even if 33 doesn't say so. It's printed as `See 33 (5):` and then the words of clue 33. It
-  may point to any entry of the answer. If it gives a direction, the grid has to have that entry.
-  It may give several numbers, written as a With clue's are, as in `See 33, 52`. It's then followed by
-  the first, and it's a mistake if another isn't in that answer. So is a pointer that leads to no
-  words, whether its entry is missing or it goes round in a circle. That goes for `See 1984` too.
+  figure or counts words, as in `(2,3)`, `[5]`, `(one word)` or `(two wds.)`. A pointer's entry is part
+  of 33's answer, even if 33 doesn't say so. It's printed as `See 33 (5):` and then the words of
+  clue 33. It may point to any entry of the answer. If it gives a direction, the grid has to have that
+  entry. It may give several numbers, written as a With clue's are, as in `See 33, 52`. It's then
+  followed by the first, and it's a mistake if another isn't in that answer. So is a pointer that leads
+  to no words, whether its entry is missing or it goes round in a circle. That goes for `See 1984` too.
 - **A bare number that the grid has both ways** means the entry that runs the same way as the clue
   that names it, unless that one is already in the answer. So under Across, `4, 1` means 1 Across,
   and `1, 1` goes on into 1 Down. After `See`, a clue that links to the pointer's entry comes first.

@@ -45,6 +45,11 @@ const conjunctions: List<Text> = ["&", "and", "AND"]
 // Word processors and web pages use all of these for a hyphen.
 pub const hyphens: List<Text> = ["-", "‐", "‑", "–"]
 
+// "Word" needs one of these before it to be a length, since "(first word)" counts nothing.
+const counts: List<Text> = [
+  "single", "one", "two", "three", "four", "five", "six", "seven", "eight", "nine", "ten",
+]
+
 // These can follow any number. " Down" can't, since a clue with one number may begin with that
 // word.
 const direction_suffixes: List<(Text, Direction)> = [
@@ -336,7 +341,14 @@ fn without_length(text: Str) -> Str {
 
 // Whether the text after an opening bracket is a length.
 fn is_length(text: Str) -> Bool {
-  text.skip(0, digits) > 0 or text.lower_ascii().contains(" words")
+  if text.skip(0, digits) > 0 { return true }
+  words = unicode.split_where(text, it => not unicode.is_word_char(it)).map(it => it.lower_ascii())
+  for at in 1..words.size {
+    is_count = counts.has(words[at - 1]) or words[at - 1].to_int() is not none
+    if words[at] == "words" or (is_count and words[at] is "word" | "wd" | "wds") { return true }
+  }
+
+  false
 }
 
 // For each length among a clue's words, the positions of the word before it and of its own last.
