@@ -151,6 +151,18 @@ test "an answer that runs on too far is unfit, however its link is written" {
     == ["1, 53 Across spans 21 rows. With 12 mm squares, a spread has room for 19."]
 }
 
+test "an answer that a pointer makes too tall has one reason, which names both of its entries" {
+  tab = open_editor()
+  tab.click("Edit Sunday Jumbo")
+  leader = each("53 Neon or nickel (7)", "53, 1 Down Test clue (7,7)")
+  clues = tab.value("Clues").replace("1 Make certain (7)", "1 See 53")
+  tab.type("Clues", "")
+  tab.paste("Clues", clues.replace("53 Neon or nickel (7)", leader))
+  expect tab.texts(css(".pick .status"))[3] == "Unfit"
+  expect tab.texts(css(".verdict li"))
+    == ["53 Across, 1 Down spans 21 rows. With 12 mm squares, a spread has room for 19."]
+}
+
 test "a note of 40 lines is unfit on A4, and all on the left-hand page on A3" {
   set_time_limit(120s)
   tab = open_editor()
