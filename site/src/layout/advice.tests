@@ -128,6 +128,35 @@ test "a puzzle that's unfit anyway doesn't blame its setter or its note" {
     == ["There's no room on the page for the 41 lines of the By line.", spans]
 }
 
+// How an entry is made part of the first one's answer, if it is.
+type Joining = apart | linked | pointing | both
+
+test "however an answer is joined up, one reason is about its size, and names all of its entries" {
+  // 1 Across is at the top, and 2, 3 and 4 Across are at the foot.
+  rows = each(21, 23)
+  grid = grid_text(rows, 2, (row, _) => not [0, rows - 5, rows - 3, rows - 1].has(row))
+  joinings = [Joining.all[each(0..4)], Joining.all[each(0..4)], Joining.all[each(1..4)]]
+  var numbers = "1", others = "", answer: List<Text> = ["1"]
+  for at, joining in joinings {
+    number = "{at + 2}"
+    if joining != :apart { answer.push(number) }
+    if joining is :linked | :both { numbers.add(", {number}") }
+    if joining == :apart { others.add("{number} Other\n") }
+    if joining is :pointing | :both { others.add("{number} See 1\n") }
+  }
+
+  // A page has room for 21 rows, but then a note of 27 lines leaves none for their clue.
+  note = note_of(if rows == 21 { 27 } else { each(0, 1) })
+  found =
+    all_reasons(Draft { grid, clues: "Across\n{numbers}{" long".repeat(50)}\n{others}", note })
+  about_entries = found.filter(it => it.contains("Across"))
+  expect about_entries.size == 1
+  reason = about_entries[0]
+  names = reason.cut_text(" Across").0.trim_prefix("With the note, there's no room for ")
+  expect names.split_text(", ").list().sorted() == answer.map(it => it[..])
+  expect reason.contains(if rows == 21 { "its squares" } else { "spans 23 rows" })
+}
+
 type Side = Int where 2 <= it <= 10
 type Lines = Int where 1 <= it <= 45
 
