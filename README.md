@@ -190,6 +190,8 @@ Where the brief is silent, it does this:
   rectangle of the grid. A puzzle is unfit if a clue and its rectangle don't fit on a spread beside
   the headings and a guide. So joining the first and last Across entries of Sunday Jumbo makes it
   unfit on A4, though each would fit.
+- A reason about an answer's size names all of its entries, with those that only point to it, and is
+  given once.
 - A pointer may be on another spread than its clue. Each has all the squares and words, but only the
   clue lists the answer's entries, and it doesn't name one that only points to it.
 - A grid crosses the fold only for an answer that's wider than a page. That can be turned off.

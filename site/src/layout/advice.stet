@@ -4,7 +4,8 @@ import ./arrange { Job }
 import ./format { Format, MarginMillimeters, Paper, SquareMillimeters, TypePoints }
 import ./plan { can_fit, misfits, plan, smallest_job }
 
-// Why each of these clues can't share a spread with its answer.
+// Why these clues can't share a spread with their answers. Clues that have one answer may have one
+// reason, which is given once.
 pub fn reasons(puzzle: Puzzle, format: Format, clues: [Int]) -> List<Text> {
   preamble = preamble_name(puzzle) else return plain_reasons(puzzle, format, clues)
 
@@ -21,10 +22,9 @@ pub fn reasons(puzzle: Puzzle, format: Format, clues: [Int]) -> List<Text> {
   // Only the first few reasons are shown, so these come last.
   crowded = clues
     .filter(index => not hopeless.has(index))
-    .map(
-      index => "With {preamble}, there's no room for {puzzle.clues[index].name} and its squares."
-    )
-  verdict + others + crowded
+    .map(index => puzzle.answer_name(puzzle.clues[index]))
+    .map(name => "With {preamble}, there's no room for {name} and its squares.")
+  verdict + others + Set.of(crowded).keys()
 }
 
 fn preamble_name(puzzle: Puzzle) -> Str? {
@@ -38,16 +38,16 @@ fn preamble_name(puzzle: Puzzle) -> Str? {
 
 fn plain_reasons(puzzle: Puzzle, format: Format, clues: [Int]) -> List<Text> {
   job = smallest_job(puzzle, format, :sections)
-  clues.map(index => reason(job, index))
+  Set.of(clues.map(index => reason(job, index))).keys()
 }
 
 fn reason(job: Job, index: Int) -> Text {
   clue = job.puzzle.clues[index]
-  name = clue.name
   if not job.trials([index]).is_empty() {
-    return "The clue for {name} is too long for a spread with its answer."
+    return "The clue for {clue.name} is too long for a spread with its answer."
   }
 
+  name = job.puzzle.answer_name(clue)
   crosses_fold = job.needs_fold([index])
   (rows, columns) = job.reach(crosses_fold)
   squares = "With {job.format.square_millimeters(job.scale.square_extra)} mm squares"

@@ -128,6 +128,12 @@ test "a puzzle that's unfit anyway doesn't blame its setter or its note" {
     == ["There's no room on the page for the 41 lines of the By line.", spans]
 }
 
+test "two clues that name the same entries in another order have one reason" {
+  grid = grid_text(23, 2, (row, _) => 0 < row < 22)
+  expect all_reasons(Draft { grid, clues: "Across\n1, 2 One way\n2, 1 The other" })
+    == ["1, 2 Across spans 23 rows. With 12 mm squares, a page has room for 21."]
+}
+
 // How an entry is made part of the first one's answer, if it is.
 type Joining = apart | linked | pointing | both
 

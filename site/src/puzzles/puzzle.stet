@@ -49,6 +49,15 @@ pub fn Puzzle.without_preamble(self) -> Puzzle {
   Puzzle { ..self, theme: Theme { ..@theme, setter: "", note: [] } }
 }
 
+// What a clue's whole answer is called, with the entries that only point to it. The first clue that
+// has those entries gives their order, so that an answer has one name.
+pub fn Puzzle.answer_name(self, clue: Clue) -> Text {
+  answer = Set.of(clue.entries)
+  first = @clues.first_where(it => it.area == clue.area and Set.of(it.entries) == answer) else clue
+  entries = first.entries.map(position => @entries[position])
+  full_name(entries, entries[0].direction)
+}
+
 // Whether a clue's answer has the entry that it's numbered for, and its squares are those of its
 // entries and no others.
 pub spec fn has_whole_answer(clue: Clue, entries: [Entry]) -> Bool {
