@@ -224,6 +224,24 @@ test "two tabs can fill in By, Note and Explanation, and they outlast a reload" 
     == ["Tabby", "Mind\nthe gap", "There's no gap."]
 }
 
+test "By is printed once, on the puzzle's page and in the contents, and the box keeps what was typed" {
+  (typed, printed) = each(
+    ("By Tabby", "By Tabby"),
+    ("by Tabby", "By Tabby"),
+    ("Tabby", "By Tabby"),
+    ("Byron", "By Byron"),
+  )
+  tab = open_editor()
+  tab.type("By", typed)
+  tab.click("See it in the book")
+  expect tab.texts(css("[data-page='4'] .matter text"))[2..] == [printed]
+  tab.click("Open at page 2")
+  expect tab.texts(css("[data-page='3'] text"))[2..5] == ["Warming Up", "4", printed]
+  tab.reload()
+  tab.click("Puzzles")
+  expect tab.value("By") == typed
+}
+
 test "a removed puzzle can be put back where it was" {
   tab = open_editor()
   tab.click("Edit Tea Break")
