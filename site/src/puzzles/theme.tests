@@ -19,6 +19,13 @@ test "a box that looks empty is empty" {
     == Theme { setter: "", note: [], explanation: [] }
 }
 
+test "a setter is the same with or without By before it, in any capitals and spacing" {
+  name = each("Tabby", "Byron", "By-the-by", "Stand by Me", "By", "")
+  lead = each("", "\u{200b} ") + each("By", "by", "BY", "bY") + each(" ", "\u{a0}", " \t ")
+  expect read(Draft { setter: name }).setter == name
+  expect read(Draft { setter: lead + name }).setter == name
+}
+
 test "a line of answers or an explanation is a mistake in a note" {
   expect faults_in(Draft { ..farm, note: "Answers: CAT, OX" })
     == ["“Answers: CAT, OX” would be printed as part of the note. Answers go in the Grid box."]
