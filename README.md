@@ -107,6 +107,8 @@ Across
   each of the puzzle's spreads. They count in the fitting. If they don't fit on the page, or leave a
   clue and its squares no room, the puzzle is unfit, and the reason says if it would fit without
   them. The contents give the setter too, cut to one line.
+- **"By" is printed once.** If the By box begins with that word, in any capitals, and a space, ours takes
+  its place. The box keeps what was typed. With no name after it, there's no By line.
 - **A note can't give the answers.** The first two mistakes in the list above are mistakes in a note
   too, even with blank lines among the grid's rows. So three lines of one four-letter word each are
   refused for the farm. Any other words in a note are printed, even `Start with CAT`, since a setter

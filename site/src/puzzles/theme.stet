@@ -1,4 +1,5 @@
 // Reads the By, Note and Explanation boxes.
+import unicode
 import ./clue_list { announces_answers, where_it_goes }
 import ./collection { Draft }
 import ./grid { Grid }
@@ -9,10 +10,16 @@ pub data Theme { setter: Text, note: List<Text>, explanation: List<Text> }
 
 pub fn read(draft: Draft) -> Theme {
   Theme {
-    setter: tidy(draft.setter),
+    setter: setter_in(draft.setter),
     note: lines_of(draft.note),
     explanation: lines_of(draft.explanation),
   }
+}
+
+// The book prints its own "By", so one that was typed before the name is left out.
+fn setter_in(text: Str) -> Text {
+  (word, rest) = unicode.split_prefix_where(unseen.skip(text), it => not it.is_space())
+  tidy(if word.equals_no_case_ascii("by") and not rest.is_empty() { rest } else { text })
 }
 
 // Blank lines are kept, except at either end.
