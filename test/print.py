@@ -49,12 +49,23 @@ def run_chromium(first_page, *flags):
     return ran.stdout.decode()
 
 
-def print_to_pdf(project):
-    """Prints as the browser's own menu does, with this project saved, or on a first visit if it's None."""
+def page_with(script):
+    """The site's own page, with a script that runs before it."""
+    with open(f"{os.environ['SITE']}/index.html") as page:
+        return page.read().replace("<head>", f"<head><script>{script}</script>", 1)
+
+
+def opening(project):
+    """HTML that opens the site with this project saved, or for a first visit if it's None."""
     save = f"localStorage['large-print'] = {json.dumps(json.dumps(project))};" if project else ""
+    return f"<script>{save} location = '/'</script>"
+
+
+def print_to_pdf(first_page):
+    """Prints as the browser's own menu does."""
     with tempfile.TemporaryDirectory() as folder:
         path = f"{folder}/book.pdf"
-        run_chromium(f"<script>{save} location = '/'</script>", "--no-pdf-header-footer", f"--print-to-pdf={path}")
+        run_chromium(first_page, "--no-pdf-header-footer", f"--print-to-pdf={path}")
         with open(path, "rb") as pdf:
             return pdf.read()
 
@@ -103,7 +114,7 @@ def measure(content):
 
 
 def check(name, project, pages, paper_mm, type_points, square_mm, blank=()):
-    pdf = print_to_pdf(project)
+    pdf = print_to_pdf(opening(project))
     boxes = re.findall(rb"/MediaBox \[0 0 ([\d.]+) ([\d.]+)\]", pdf)
     assert len(boxes) == pages, f"{name}: {len(boxes)} pages"
     for box in boxes:
@@ -120,6 +131,25 @@ def check(name, project, pages, paper_mm, type_points, square_mm, blank=()):
     assert abs(smallest_type - type_points) < ROUNDING and abs(smallest_square - square_mm) < ROUNDING
 
 
+# The page's title goes in the PDF, and shows that the notice was up.
+FAIL_TO_SAVE = """
+  Storage.prototype.setItem = () => { throw new DOMException("", "QuotaExceededError") }
+  setTimeout(() => {
+    const title = document.querySelector(".settings input")
+    title.value = "Mine"
+    title.dispatchEvent(new Event("input", { bubbles: true }))
+  }, 1000)
+  setTimeout(() => document.title = document.body.innerText.includes("Dismiss") ? "Noticed" : "", 2000)
+"""
+
+
+def check_notice():
+    pdf = print_to_pdf(page_with(FAIL_TO_SAVE))
+    assert b"(Noticed)" in pdf, "there was no notice to leave out"
+    sizes = [min(measure(content)[0]) for content in page_contents(pdf)]
+    assert len(sizes) == 23 and min(sizes) > 18 - ROUNDING, f"with a notice, the smallest type is {sizes}"
+
+
 def project_of(copies, **book_format):
     """A project of one small puzzle, many times over."""
     draft = {"title": "Farm", "grid": "CAT#\nO#OX\nWET#", "clues": "1a A\n3a B\n4a C\n1d D\n2d E"}
@@ -133,10 +163,12 @@ if not chromium():
     sys.exit()
 
 check_button()
+check_notice()
 check("the samples", None, 23, (210, 297), 18, 12)
 check("US Letter", project_of(1, paper="letter", smallest_type=20, smallest_square=15), 8, (215.9, 279.4), 20, 15)
 check("landscape", project_of(1, paper="custom", custom_width=333, custom_height=201), 8, (333, 201), 18, 12)
 check("10 in front", {**project_of(1), "pages_in_front": 10}, 8, (210, 297), 18, 12)
 check("999 in front", {**project_of(1), "pages_in_front": 999}, 9, (210, 297), 18, 12, blank=(0,))
-# That's 11 pages at the front, with 12 puzzles to a page of contents. Then there are# of puzzles, 2 of divider, and 25 with four solutions each.
+# That's 11 pages at the front, with 12 puzzles to a page of contents. Then there are 200 of
+# puzzles, 2 of divider, and 25 with four solutions each.
 check("a long book", project_of(100), 238, (210, 297), 18, 12)

@@ -61,3 +61,16 @@ test "the checklist goes once the book is sent to print" {
   tab.click("Print 23 pages")
   expect not tab.is_visible("Before you print")
 }
+
+test "the notice that work couldn't be saved isn't printed, and is still there afterward" {
+  tab = open_tab("/")
+  tab.set_storage_full(true)
+  tab.type("Book title", "Mine")
+  notice = "Your changes couldn't be saved on this device."
+  expect tab.is_visible(notice) and tab.is_visible("Dismiss")
+  tab.set_printing(true)
+  expect becomes_true(5s, () => tab.count(css(".printout .sheet")) == 23)
+  expect not tab.is_visible(notice) and not tab.is_visible("Dismiss")
+  tab.set_printing(false)
+  expect tab.is_visible(notice)
+}
