@@ -42,13 +42,20 @@ test "there's nothing to print without a puzzle that fits" {
 }
 
 test "what's printed is the whole book and nothing else, whatever is open on the screen" {
+  set_time_limit(120s)
   tab = open_tab("/")
+  tab.set_storage_full(each(false, true))
   tab.click("Puzzles")
+
+  // This leaves a notice with Undo, and another if it can't be saved.
+  tab.click("Add a puzzle")
+  tab.click("Remove")
   tab.click(each("Add a puzzle", "Paste or open many", "Remove all", "Print the book"))
   tab.set_printing(true)
   expect becomes_true(5s, () => tab.count(css(".printout .sheet")) == 23)
   expect tab.screen().contains("(Page 23)")
     and not tab.screen().contains("Puzzles into Large Print")
+  expect tab.texts(css("body :not(.printout, .printout *)")) == []
   expect tab.bounding_box(css("[data-page='1']")).y == 0.0
   tab.set_printing(false)
   expect becomes_true(5s, () => tab.count(css(".sheet")) == 0)
