@@ -176,6 +176,7 @@ Across
 - **Every column of clues begins with ACROSS or DOWN.**
 - **No line ends inside a word without a hyphen,** and breaking a word loses no letter.
 - **A length stays with the word before it,** whenever the two fit on one line.
+- **A printout has the book's pages, and nothing else,** whatever is on the screen.
 - **No pointer is printed without the words of the clue that it leads to.**
 - **No heading takes a word away from a printed clue,** unless the word stands just where a missing
   heading would be, and so can't be told from it.
@@ -316,8 +317,9 @@ Besides what's named above:
   Fitting scrolls sideways.
 - Saving. The tests ask for the storage that outlasts a crash, and killing Chromium was tried by hand.
 - Printing. `test/print.py` prints six books to PDF in Chromium, one of 238 pages, and measures
-  their type and squares. They're right to within Chromium's rounding, under 0.005 pt or mm. The page
-  can't stop a printer that's told to scale, so the book has a square to check with a ruler.
+  their type and squares. They're right to within Chromium's rounding, under 0.005 pt or mm. Other
+  tests print with each dialog and notice up. The page can't stop a printer that's told to scale, so
+  the book has a square to check with a ruler.
 
 To run it all: `stet prove --thorough && stet test --thorough --scripts`.
 

@@ -71,7 +71,7 @@
    them all to fit. */
 @media print {
   html, body { margin: 0; padding: 0; overflow: visible; background: none }
-  .app { display: none }
+  body > :not(.printout) { display: none !important }
   .printed-page { overflow: hidden; break-inside: avoid }
   .printed-page + .printed-page { break-before: page }
 }
