@@ -23,4 +23,4 @@ def check(name):
 
 
 skip_without_chromium()
-sys.exit(not all([check("addWaitsForAllOfThem"), check("cancelDropsThemAll")]))
+sys.exit(not all([check(name) for name in ["addWaitsForAllOfThem", "cancelDropsThemAll", "agreesWithAList"]]))
