@@ -30,6 +30,10 @@ It opens on five sample puzzles. The last is themed.
 
 Your work outlasts a reload or a crash of the browser, and the page says if it can't be saved or read.
 A collection that's pasted but not yet added stays with its tab until you add it or cancel.
+While files are being read, the dialog says so, and Add can't be pressed. Escape lets the reading go on,
+and Cancel drops them all, read or not. A reload drops those that were chosen together, unless all of
+them had been read.
+
 "Remove all" asks first, and removes just the puzzles that it counted. A removal can be undone for ten
 seconds, but not past a reload.
 
@@ -177,6 +181,7 @@ Across
 - **No line ends inside a word without a hyphen,** and breaking a word loses no letter.
 - **A length stays with the word before it,** whenever the two fit on one line.
 - **A printout has the book's pages, and nothing else,** whatever is on the screen.
+- **Add brings in the puzzles of every chosen file that can be read,** and Cancel leaves none.
 - **No pointer is printed without the words of the clue that it leads to.**
 - **No heading takes a word away from a printed clue,** unless the word stands just where a missing
   heading would be, and so can't be told from it.
@@ -303,6 +308,8 @@ Besides what's named above:
   word, and that answers among the clues are refused just as above. Made-up collections have to come
   back from a saved file as they were typed.
 - That "Remove all" asks first, and that no other button among the puzzles removes more than one.
+- Opening files. `test/open_files.py` holds each file back, and presses the dialog's buttons at random
+  meanwhile.
 - That the layout finishes. Whatever the dividing stage proposes is checked on every call, and if it
   found no division for a puzzle that has room, the layout would stop with a panic.
 - Measuring text. It goes by Arial's widths, which Helvetica and Liberation Sans share, and gives

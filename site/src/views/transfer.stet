@@ -6,7 +6,7 @@ import uploads
 import widgets/dialog
 import ../desk
 import ../navigation
-import ../puzzles/collection
+import ../puzzles/collection { Draft }
 
 const example = """
   Title: On the Farm
@@ -24,6 +24,29 @@ const example = """
 
 // What's in the dialog stays with this tab until it's added or canceled.
 live pasted = storage.slot("pasted-collection", "", area: :session)
+var unreadable: List<Text> = []
+
+fn open(files: List<File>) {
+  if not read.running { @unreadable = [] }
+  read(files)
+}
+
+// This isn't the dialog's own, since Escape closes that and the reading goes on.
+action read(files: List<File>) {
+  queue if running
+
+  var drafts = List<Draft>()
+  for file in files {
+    match await Files.read_text(file) {
+      some(contents) => drafts.append(collection.read(contents))
+      none => @unreadable.push(file.name)
+    }
+  }
+
+  if not drafts.is_empty() {
+    @pasted.set(collection.write(collection.read(@pasted.value) + drafts))
+  }
+}
 
 pub view CollectionButtons() {
   var is_importing = false
@@ -48,20 +71,7 @@ pub view CollectionButtons() {
 }
 
 view Import(on.close) {
-  var unreadable: List<Text> = []
   live drafts = collection.read(@pasted.value)
-
-  action open(files: List<File>) {
-    queue if running
-
-    @unreadable = []
-    for file in files {
-      match await Files.read_text(file) {
-        some(contents) => @pasted.set(collection.write(@drafts + collection.read(contents)))
-        none => @unreadable.push(file.name)
-      }
-    }
-  }
 
   fn add() {
     navigation.choose(desk.add_all(@drafts) else return)
@@ -69,6 +79,8 @@ view Import(on.close) {
   }
 
   fn finish() {
+    read.stop()
+    @unreadable = []
     @pasted.set("")
     on.close()
   }
@@ -93,12 +105,15 @@ view Import(on.close) {
       for index, name in @unreadable key index {
         <p class="danger" role="alert">"{name} isn't a text file in UTF-8."</p>
       }
+      <p class="reading" role="status">
+        if read.running { "Reading the files…" }
+      </p>
       <footer>
         <uploads.FileButton accept=".txt,text/plain" on.files={open(value)}>
           "Open text files"
         </uploads.FileButton>
         <button type="button" class="end" on.click={finish()}>"Cancel"</button>
-        <button class="primary" disabled={@drafts.is_empty()}>
+        <button class="primary" disabled={read.running or @drafts.is_empty()}>
           "Add {@drafts.size.with_noun("puzzle", "puzzles")}"
         </button>
       </footer>
