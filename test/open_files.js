@@ -39,13 +39,15 @@ async function choose(files) {
 const hundred = () => Array.from({ length: 100 }, (_, at) => slowFile(`Day ${100 - at}`, longWayRound))
 
 async function addWaitsForAllOfThem() {
-  const files = await choose(hundred())
+  const files = await choose(hundred()), height = () => document.querySelector(".import").offsetHeight
+  const whileReading = height()
   for (const file of files) {
     expect(`before ${file.name}, [reading, disabled]`, [isReading(), addButton().disabled], [true, true])
     await file.finish()
   }
 
   expect("reading at the end", isReading(), false)
+  expect("the dialog's height at the end", height(), whileReading)
   await press("Add 100 puzzles")
   expect("the puzzles", titles(), files.map(file => file.title))
 }

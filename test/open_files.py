@@ -16,7 +16,8 @@ def source(path):
 def check(name):
     """Runs one of the checks in open_files.js, on a first visit."""
     script = f"const samples = {json.dumps(source('site/src/puzzles/sample.txt'))}\n{source('test/open_files.js')}"
-    page = run_chromium(page_with(f"{script}\nrun({name})"), "--dump-dom", "--virtual-time-budget=600000")
+    flags = ["--dump-dom", "--virtual-time-budget=600000", "--window-size=1280,1000"]
+    page = run_chromium(page_with(f"{script}\nrun({name})"), *flags)
     outcome = re.search("<title>(.*)</title>", page)[1]
     print(f"{name}: {outcome}")
     return outcome == "passed"

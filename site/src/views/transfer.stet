@@ -105,9 +105,11 @@ view Import(on.close) {
       for index, name in @unreadable key index {
         <p class="danger" role="alert">"{name} isn't a text file in UTF-8."</p>
       }
-      <p class="reading" role="status">
-        if read.running { "Reading the files…" }
-      </p>
+      <div class="reading">
+        <p role="status">
+          if read.running { "Reading the files…" }
+        </p>
+      </div>
       <footer>
         <uploads.FileButton accept=".txt,text/plain" on.files={open(value)}>
           "Open text files"
