@@ -52,6 +52,24 @@ test "links that are written as newspapers print them are shown in the book" {
     == "1|Mouser|3, 2 Down|Calf (2,3)|4, 1 Down|Damp beast|2|See 3 (3): Calf (2,3)"
 }
 
+test "the page shows a long word whole if it can, and otherwise with hyphens" {
+  tab = open_editor()
+  tab.type("Page size", "A5 (148 × 210 mm)")
+  tab.type("Smallest type", "24")
+  tab.type("Grid", farm_grid)
+  village = "Llanfairpwllgwyngyllgogerychwyrndrobwllllantysiliogogogoch"
+  tab.type("Clues", "")
+  tab.paste(
+    "Clues",
+    farm_clues.replace("Mouser", "Telecommunications pet").replace("Soaked", village),
+  )
+  tab.click("See it in the book")
+  lines = tab.texts(css(".clue text"))
+  expect lines[..3] == ["1", "Telecommunications", "pet"]
+  expect lines.join("|")
+    .contains("|4|Llanfairpwllgwyngyllg-|ogerychwyrndrobwllll-|antysiliogogogoch|1|")
+}
+
 test "a solution below the clues is a mistake, whether it's typed or in a collection" {
   tab = open_editor()
   (empty_grid, clues) = ("...#\n.#..\n...#", "{farm_clues}\n\nSolution\n{farm_grid}")
