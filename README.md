@@ -8,10 +8,10 @@ written in Stet, whose pages are experimental, and it has only been tried in Chr
 
 ## Open questions
 
-- Should an odd number of pages in front be followed by a blank page? Without one more page, every
-  puzzle would begin on a right-hand page, and a solver would turn a page between its clues and its
-  squares. So ours then begin with a blank one, which also keeps the cover on the right. With 3 in
-  front, the samples are 24 pages, 4 to 27.
+- Does "no letter is lost" mean that a long title should be printed whole everywhere? It's taken to be
+  about breaking words. So a title that needs more than two lines over a puzzle still ends with an
+  ellipsis, as a long setter does in the contents. Printing it whole would take room from the clues on
+  every spread, and could make a puzzle unfit.
 
 ## Using it
 
@@ -87,8 +87,8 @@ own. A blank line above it mends that.
 - **It's taken on Enter, or on leaving the box.** Anything else, or an empty box, is refused, and the
   book stays as it was.
 - **After an odd number, our first page is blank,** since it's the back of the publisher's last. It's
-  printed and counted. Leave it out if ours are printed on sheets of their own, as "Before you print"
-  says.
+  printed and counted, and keeps each grid facing its clues. Leave it out if ours are printed on sheets
+  of their own, as "Before you print" says.
 - **It doesn't change which puzzles fit, or how they're divided.** Longer page numbers may give a
   guide or a heading a shorter wording, or a solution's heading another line.
 
@@ -321,7 +321,8 @@ Besides what's named above:
   for a number of five figures.
 - That pages in front don't change the fitting, which is never given their number.
 - That each screen fits a phone, and a window that's 1280 pixels wide. In narrower ones, the table on
-  Fitting scrolls sideways.
+  Fitting scrolls sideways. That no control lies over another is tried with up to 40 puzzles, and the
+  buttons under the list with 300.
 - Saving. The tests ask for the storage that outlasts a crash, and killing Chromium was tried by hand.
 - Printing. `test/print.py` prints six books to PDF in Chromium, one of 238 pages, and measures
   their type and squares. They're right to within Chromium's rounding, under 0.005 pt or mm. Other
