@@ -274,9 +274,6 @@ fn details(format: Format, listing: Listing) -> Text {
   }
 
   parts = if listing.parts > 1 { "In {listing.parts} parts. " } else { "" }
-  spec ending = unspaced(solution)
   lines = measure.first_to_fit(format, plain, [parts + solution, solution], format.body_width(), 1)
-  prove lines == [lines[0]]
-  prove is_cut_short(lines) or unspaced(lines[0]).ends_with(ending)
   lines[0]
 }

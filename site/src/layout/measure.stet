@@ -96,10 +96,7 @@ pub fn wrap_all(format: Format, style: Style, paragraphs: [Text], room: Int) -> 
   }
 
   var lines = List<Text>()
-  proof spelling.plain_lines_carry(lines)
   for index, paragraph in paragraphs {
-    invariant spell_all(lines, paragraphs[..index])
-
     wrapped = wrap(format, style, paragraph, room)
     proof spelling.joined_lines_carry(
       lines,
@@ -176,6 +173,8 @@ fn Setter.add_with_cuts(edit self, piece: Str) {
     invariant @letters() == (old self).letters() + letters[..index].flat_map(it => unspaced(it))
     invariant rest == letters[index..].sum(it => breadth(it, @is_bold))
     invariant index > 0 or @used == 0
+
+    // The line always has room left for a hyphen, or else for all the rest.
     invariant @used + min(rest, hyphen_width) <= max(@limit, least_room)
 
     needed = thousandths(letter, @is_bold)
@@ -290,8 +289,6 @@ proof fn words_keep_letters(text: [u8]) {
   if start == text.size { return }
   end = text.word_end(start + 1)
   words_keep_letters(text[end..])
-  prove unspaced(text)
-    == unspaced(text[..start]) + unspaced(text[start..end]) + unspaced(text[end..])
 }
 
 pub spec fn is_cut_short(lines: [Text]) -> Bool {

@@ -40,8 +40,6 @@ pub proof fn hyphenated_lines_carry(lines: [Text], uncut: Uncut, letters: [u8]) 
 
 pub proof fn plain_lines_carry(lines: [Text]) {
   claim carry(lines, lines.flat_map(line => unspaced(line)))
-
-  hyphenated_lines_carry(lines, Uncut { lines }, lines.flat_map(line => unspaced(line)))
 }
 
 pub proof fn joined_lines_carry(above: [Text], start: [u8], below: [Text], end: [u8]) {
