@@ -6,13 +6,6 @@ written in Stet, whose pages are experimental, and it has only been tried in Chr
 
     stet run    # serves it at http://127.0.0.1:8080
 
-## Open questions
-
-- Does "no letter is lost" mean that a long title should be printed whole everywhere? It's taken to be
-  about breaking words. So a title that needs more than two lines over a puzzle still ends with an
-  ellipsis, as a long setter does in the contents. Printing it whole would take room from the clues on
-  every spread, and could make a puzzle unfit.
-
 ## Using it
 
 It opens on five sample puzzles. The last is themed.
