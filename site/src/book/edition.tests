@@ -1,4 +1,4 @@
-import ../puzzles/made_up { clue_text, open_grid }
+import ../puzzles/made_up { clue_text, farm, open_grid, pick }
 import ../puzzles/sample
 
 fn draft_of(grid: Str) -> Draft { Draft { grid, clues: clue_text(grid, 1) } }
@@ -62,12 +62,12 @@ const spaces: List<Text> = [
 ]
 
 test "what can't be seen at the start of a line makes no difference to the book" (drawn: List<u8>) {
-  farm =
-    "CAT#\nO#OX\nWET#\n\nAcross\n\n1 Mouser\n3\n& 2 Calf\n4 Soaked\nDown\n1 Dairy\nanimal\n2 See 3"
-  clean = "\nTitle: Farm\n{farm}\n\nTitle:\n{farm}"
+  linked =
+    "{farm.grid}\n\nAcross\n\n1 Mouser\n3\n& 2 Calf\n4 Soaked\nDown\n1 Dairy\nanimal\n2 See 3"
+  clean = "\nTitle: Farm\n{linked}\n\nTitle:\n{linked}"
   var lines = clean.lines().map(line => "{line}")
   for at, choice in drawn {
-    lines[at % lines.size] = spaces[Int(choice) % spaces.size] + lines[at % lines.size]
+    lines[at % lines.size] = pick(spaces, choice) + lines[at % lines.size]
   }
 
   blank = spaces[drawn.size % spaces.size]

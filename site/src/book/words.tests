@@ -6,7 +6,7 @@ import ../layout/marks { Line }
 import ../layout/measure
 import ../layout/plan { plan }
 import ../puzzles/collection { Draft }
-import ../puzzles/made_up { farm }
+import ../puzzles/made_up { farm, farm_with }
 import ../puzzles/puzzle
 import ../puzzles/sample
 import ./book { Book }
@@ -19,8 +19,6 @@ fn book_of(drafts: [Draft], format: Format, title: Str = "Tests") -> Book {
   book.bind(format, title, drafts.map(draft => plan(puzzle.read(draft), format)), 0)
 }
 
-fn farm_with(clue: Str) -> Draft { Draft { ..farm, clues: farm.clues.replace("Mouser", clue) } }
-
 fn texts(lines: [Line]) -> List<Text> { lines.map(line => line.text) }
 
 // The lines of a clue of the book's first puzzle, without its number.
@@ -30,7 +28,7 @@ fn clue_lines(made: Book, clue: Int = 0) -> List<Line> {
 }
 
 test "enlarging stops before it would break a word in a clue or a note" {
-  made = book_of([farm_with("Telecommunications pet")], a5)
+  made = book_of([farm_with("Mouser", "Telecommunications pet")], a5)
   expect texts(clue_lines(made)) == ["Telecommunications", "pet"]
 
   // With its number, the word takes 10.34 ems, and a line has 340 points.
@@ -52,7 +50,7 @@ test "a word that's too wide breaks after its own hyphens" {
 }
 
 test "a piece that's still too wide is cut, with a hyphen" {
-  lines = texts(clue_lines(book_of([farm_with("{village} pet")], a5)))
+  lines = texts(clue_lines(book_of([farm_with("Mouser", "{village} pet")], a5)))
   expect lines.size > 2 and lines[..lines.size - 1].all(line => line.ends_with("-"))
   expect lines.map(line => line.trim_suffix("-")).join("") == "{village} pet"
 }
@@ -130,7 +128,7 @@ test "in any box, a word is only broken if the smallest type has no room for it,
   text = [some(first), second, third].filter_map(word => word?.text()).join(" ")
   for box in Box.all {
     draft = match box {
-      :clue => farm_with(text)
+      :clue => farm_with("Mouser", text)
       :setter => Draft { ..farm, setter: text }
       :note => Draft { ..farm, note: text }
       :explanation => Draft { ..farm, explanation: text }

@@ -1,24 +1,23 @@
 import ../puzzles/collection { Draft }
+import ../puzzles/made_up { farm, farm_clued, pick }
 import ../puzzles/puzzle
 import ../puzzles/sample
 import ./length { millimeter }
 
-fn farm() -> Puzzle {
-  puzzle.read(Draft {
-    title: "Farm",
-    grid: "CAT#\nO#OX\nWET#",
-    clues: "Across\n1 Pet that keeps the mice out of the barn\n3,2 Calf\n4 Damp\nDown\n1 Heifer",
-  })
+// The farm, with a long clue and then a linked one.
+fn wordy_farm() -> Puzzle {
+  clues = farm.clues.replace("Mouser", "Pet that keeps the mice out of the barn")
+  puzzle.read(farm_clued(clues.replace("3 Beast", "3,2 Calf")))
 }
 
 test "larger type leaves room for fewer columns" {
-  expect measure_clues(farm(), Format { smallest_type: 12 }, 0).size == 3
-  expect measure_clues(farm(), Format { smallest_type: 18 }, 0).size == 2
-  expect measure_clues(farm(), Format { smallest_type: 18 }, 2).size == 1
+  expect measure_clues(wordy_farm(), Format { smallest_type: 12 }, 0).size == 3
+  expect measure_clues(wordy_farm(), Format { smallest_type: 18 }, 0).size == 2
+  expect measure_clues(wordy_farm(), Format { smallest_type: 18 }, 2).size == 1
 }
 
 test "a clue takes more lines in a narrower column" {
-  galleys = measure_clues(farm(), Format {}, 0)
+  galleys = measure_clues(wordy_farm(), Format {}, 0)
   expect galleys[0].width == 182 * millimeter
   expect galleys[0].clues[0].lines.map(line => line.text)
     == ["1", "Pet that keeps the mice out of the barn"]
@@ -28,7 +27,7 @@ test "a clue takes more lines in a narrower column" {
 }
 
 test "a linked clue's numbers have a line to themselves" {
-  block = measure_clues(farm(), Format {}, 0)[0].clues[1]
+  block = measure_clues(wordy_farm(), Format {}, 0)[0].clues[1]
   expect block.lines.map(line => (line.text, line.y > 0)) == [("3, 2 Down", false), ("Calf", true)]
 }
 
@@ -53,7 +52,7 @@ test "a length is with the word before it whenever the two fit on a line, in a p
   format: Format,
 ) {
   if not format.is_usable() { return }
-  length = lengths[Int(drawn) % lengths.size]
+  length = pick(lengths, drawn)
   phrase = "{"x".repeat(words.last() else 1)} {length}"
   text = words.map(letters => "{"o".repeat(letters)} ").join("") + phrase
   made = puzzle.read(Draft {

@@ -1,3 +1,5 @@
+import ./made_up { pick }
+
 fn summary(text: Str) -> List<Text> {
   read(text).clues.map(clue => "{clue.number} {clue.direction.label}: {clue.text}")
 }
@@ -32,12 +34,11 @@ test "the marks that a clue's words begin with are all kept, however its numbers
   stop: u8,
   drawn: List<u8>,
 ) {
-  ending = number_stops[Int(stop) % number_stops.size]
-  words = drawn.map(it => marks[Int(it) % marks.size]).join("") + "and cart"
+  ending = pick(number_stops, stop)
+  words = drawn.map(it => pick(marks, it)).join("") + "and cart"
   dots = words.skip(0, ascii_set("."))
   if (ending == "" and dots != 3) or (ending == "." and dots == 2) { return }
-  expect summary("Across\n{numberings[Int(numbering) % numberings.size]}{ending}{words}")
-    == ["3 Across: {words}"]
+  expect summary("Across\n{pick(numberings, numbering)}{ending}{words}") == ["3 Across: {words}"]
 }
 
 test "a clue that's broken over lines is joined" {
@@ -71,14 +72,14 @@ test "a clue has just the lines of its own paragraph, and all other text is repo
 ) {
   var text = "Down\n", clues = List<Text>(), strays = List<Text>()
   for number, paragraph in paragraphs {
-    more = paragraph.more.map(drawn => prose[Int(drawn) % prose.size])
+    more = paragraph.more.map(drawn => pick(prose, drawn))
     lines = match paragraph.opening {
       :heading => ["Down"] + more
       :clue => ["{number} Words"] + more
       :prose => ["Notes"] + more
     }
 
-    text.add("{lines.join("\n")}\n{gaps[Int(paragraph.gap) % gaps.size]}\n")
+    text.add("{lines.join("\n")}\n{pick(gaps, paragraph.gap)}\n")
     match paragraph.opening {
       :heading => strays.append(more)
       :clue => clues.push(lines.join(" "))

@@ -1,3 +1,5 @@
+import ./made_up { pick }
+
 test "each title begins a puzzle, whose grid ends where its clues begin" {
   text =
     "\u{feff}\nTitle: One: a start\r\nAB\r\nACROSS\r\n1 First\r\n\r\ntitle:Two\n\nC\nD\n1d Second\n"
@@ -54,9 +56,7 @@ const typed_lines: List<Text> = [
   "title:", "Grid: AB", "Clues: 1 Pet", "(CA)T#", "By: Ada", "note: Mind", "Explanation:",
 ]
 
-fn untrimmed(drawn: [u8]) -> Text {
-  drawn.map(it => typed_lines[Int(it) % typed_lines.size]).join("\n")
-}
+fn untrimmed(drawn: [u8]) -> Text { drawn.map(it => pick(typed_lines, it)).join("\n") }
 
 fn typed(drawn: [u8]) -> Text { untrimmed(drawn).trim() }
 

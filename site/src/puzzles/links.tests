@@ -1,12 +1,10 @@
 // Makes up an answer that runs on, writes it in any of the forms that README.md gives, and expects
 // to read back the answer that was meant.
 import ./clue_list
-import ./collection { Draft }
 import ./grid { Direction }
+import ./made_up { farm_clued, pick }
 import ./puzzle
 import ./unseen
-
-const farm = "CAT#\nO#OX\nWET#"
 
 table Word | number: Int | direction: Direction | letters: Str {
   cat      | 1           | :across              | "CAT"
@@ -68,8 +66,6 @@ data Entered {
   letters: Text,
 }
 
-fn pick(choices: [Text], drawn: u8) -> Text { choices[Int(drawn) % choices.size] }
-
 fn in_capitals(word: Str, bits: u8) -> Text {
   var mixed = ""
   for at in 0..word.size {
@@ -130,7 +126,7 @@ fn Entered.numbers(self, wrap: u8) -> Text {
 }
 
 fn pointer_to(leader: Entered, step: Step, earlier: [Word], has_rivals: Bool) -> Entered {
-  target = earlier[Int(step.pointer.target) % earlier.size]
+  target = pick(earlier, step.pointer.target)
   may_be_bare =
     not has_rivals and (target.direction == step.word.direction or step.word.number == 1)
   number = written(target, step.pointer.marking, may_be_bare)
@@ -203,7 +199,7 @@ test "however a link is written, each of its clues has its words and the whole a
 
   clues.append(chain)
   list = clues.map(it => (it.word, "{it.numbers(wrap)}{pick(stops, stop)}{it.text}"))
-  made = puzzle.read(Draft { title: "Farm", grid: farm, clues: listing(list, first: top_list) })
+  made = puzzle.read(farm_clued(listing(list, first: top_list)))
   expect made.clues.map(it => summary(it.label, it.text, made.grid.spell(it.squares)))
     == clues.sorted_by(it => Int(it.word)).map(it => summary(it.label, it.printed, it.letters))
 }
@@ -225,7 +221,7 @@ test "however a length counts its words, a pointer has its words and the whole a
     .replace("%", in_capitals(pick(counts, count) + pick(units, unit), capitals))
   text = "{pick(pointings, pointing).replace("%", "3")} {length}"
   clues = "1a Mouser\n3a Calf\n4a {text}\n1d Beast\n2d Toddler"
-  made = puzzle.read(Draft { grid: farm, clues })
+  made = puzzle.read(farm_clued(clues))
   expect made.clues[2].text == "{text.trim_suffix(".")}: Calf"
   expect made.grid.spell(made.clues[2].squares) == "OXWET"
   expect clue_list.lengths_in("Calf {length}") == [(0, length.words().list().size)]
@@ -270,7 +266,7 @@ fn wrapped(numbers: Str, rest: Str, wraps: [u8]) -> Text {
   for drawn in wraps {
     spaces = List.filled_by(numbers.size, at => at).filter(at => text[at] == ' ')
     if spaces.is_empty() { break }
-    at = spaces[Int(drawn) % spaces.size]
+    at = pick(spaces, drawn)
     broken = "{text[..at]}\n{text[at + 1..]}"
     if broken.lines()
         .all(line => clue_list.heading_of(line) is none and unseen.skip(line) == line) {
@@ -327,7 +323,7 @@ test "however a With clue is written and wrapped, it has its words and the whole
     }
   }
 
-  made = puzzle.read(Draft { title: "Farm", grid: farm, clues: listing(clues) })
+  made = puzzle.read(farm_clued(listing(clues)))
   expect made.clues.map(it => summary(it.label, it.text, made.grid.spell(it.squares))) == expected
 }
 
@@ -376,7 +372,7 @@ test "wherever pointers lead, each is printed with its words and whole answer, o
     }
   }
 
-  made = puzzle.read(Draft { title: "Farm", grid: farm, clues: listing(clues) }) catch faults {
+  made = puzzle.read(farm_clued(listing(clues))) catch faults {
     expect Set.of(faults.messages.map(it => "{it.cut_text(" points to ").0}")) == to_mend
     return
   }

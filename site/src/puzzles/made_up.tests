@@ -1,4 +1,4 @@
-// Makes up puzzles of any size for tests.
+// The puzzles that tests share: the farm, and made-up ones of any size.
 import ./collection { Draft }
 import ./grid { Direction }
 import ./puzzle { Puzzle }
@@ -8,6 +8,23 @@ pub const farm = Draft {
   grid: "CAT#\nO#OX\nWET#",
   clues: "Across\n1 Mouser\n3 Beast\n4 Soaked\nDown\n1 Dairy animal\n2 Toddler",
 }
+
+// The farm's grid, with another list of clues.
+pub fn farm_clued(clues: Str) -> Draft { Draft { ..farm, clues } }
+
+// The farm, with other words in place of some of its clues' own.
+pub fn farm_with(words: Str, replacement: Str) -> Draft {
+  farm_clued(farm.clues.replace(words, replacement))
+}
+
+// The mistakes that the editor would be told to mend.
+pub fn faults_in(draft: Draft) -> List<Text> {
+  _ = puzzle.read(draft) catch faults { return faults.messages }
+  []
+}
+
+// The choice that a generated number stands for.
+pub fn pick<T: Copy>(choices: [T], drawn: u8) -> T { choices[Int(drawn) % choices.size] }
 
 // A grid of letters, with a black square wherever `is_block` says.
 pub fn grid_text(rows: Int, columns: Int, is_block: fn(Int, Int) -> Bool) -> Text {

@@ -1,18 +1,11 @@
-import ./made_up { clue_text, grid_text }
+import ./made_up { clue_text, farm, farm_clued, farm_with, faults_in, grid_text, pick }
 
-const small_grid = "CAT#\nO#OX\nWET#"
 const empty_grid = "...#\n.#..\n...#"
-const farm_clues = "Across\n1 Mouser\n3 Beast\n4 Soaked\nDown\n1 Dairy animal\n2 Toddler"
 
 // Each clue as it's printed, with the letters in its answer's squares.
 fn answers(clues: Str) -> List<Text> {
-  puzzle = read(Draft { title: "Farm", grid: small_grid, clues })
+  puzzle = read(farm_clued(clues))
   puzzle.clues.map(clue => "{clue.label} {clue.text} = {puzzle.grid.spell(clue.squares)}")
-}
-
-fn faults_in(squares: Str, clues: Str) -> List<Text> {
-  _ = read(Draft { title: "Farm", grid: squares, clues }) catch faults { return faults.messages }
-  []
 }
 
 test "clues are put in order, and each knows its squares" {
@@ -49,7 +42,7 @@ test "a direction can be cut short after a space, but capitals there begin the c
 
 test "a linked clue's own words can only begin with Down after a colon or a full stop" {
   others = "1 Mouser\nDown\n1 Dairy animal\n2 Toddler"
-  expect faults_in(small_grid, "Across\n4, 3 Down and out\n{others}") == [
+  expect faults_in(farm_clued("Across\n4, 3 Down and out\n{others}")) == [
     "4 Across goes on into 3 Down, but the grid has no such answer.",
     "There's no clue for 3 Across.",
   ]
@@ -58,12 +51,7 @@ test "a linked clue's own words can only begin with Down after a colon or a full
 }
 
 test "a direction that's written as a word is printed, even in the list that runs that way" {
-  found = read(Draft {
-    title: "Farm",
-    grid: small_grid,
-    clues: "Across\n1 Mouser\n3 Beast\n4 Soaked\nDown\n1, 2 Down Young heifer",
-  })
-
+  found = read(farm_with("1 Dairy animal\n2 Toddler", "1, 2 Down Young heifer"))
   expect (found.clues[3].label, found.clues[3].text) == ("1, 2 Down", "Young heifer")
 }
 
@@ -74,16 +62,16 @@ test "a link can be wrapped among its numbers" {
 }
 
 test "a With clue is a link, and is printed as it was written" {
-  clues = farm_clues.replace("Dairy animal", "With 4-Across, damp beast").replace("Soaked", "See 1")
+  clues = farm.clues.replace("Dairy animal", "With 4-Across, damp beast").replace("Soaked", "See 1")
   expect answers(clues)[2..4]
     == ["4 See 1: With 4-Across, damp beast = COWWET", "1 With 4-Across, damp beast = COWWET"]
 
-  calf = farm_clues.replace("Beast", "With 2-Down, a calf").replace("\n2 Toddler", "")
+  calf = farm.clues.replace("Beast", "With 2-Down, a calf").replace("\n2 Toddler", "")
   expect answers(calf)[1] == "3 With 2-Down, a calf = OXTOT"
 }
 
 test "a With clue that names an entry that the grid doesn't have is a mistake" {
-  expect faults_in(small_grid, farm_clues.replace("Beast", "With 4-Down, a calf"))
+  expect faults_in(farm_with("Beast", "With 4-Down, a calf"))
     == ["3 Across goes on into 4 Down, but the grid has no such answer."]
 }
 
@@ -98,7 +86,7 @@ test "any other mention of an entry isn't part of the answer" {
     "Mate of 1-Down",
     "Seen with 1-Down, a beast",
   )
-  expect answers(farm_clues.replace("Beast", words))[1] == "3 {words} = OX"
+  expect answers(farm.clues.replace("Beast", words))[1] == "3 {words} = OX"
 }
 
 test "a pointer repeats the clue that it points to, and both have the whole answer" {
@@ -111,7 +99,7 @@ test "a pointer repeats the clue that it points to, and both have the whole answ
 }
 
 test "a pointer keeps three dots at its end" {
-  expect answers(farm_clues.replace("Toddler", "See 3..."))[4] == "2 See 3...: Beast = OXTOT"
+  expect answers(farm.clues.replace("Toddler", "See 3..."))[4] == "2 See 3...: Beast = OXTOT"
 }
 
 test "a pointer can lead to its clue by way of another entry of the answer" {
@@ -137,11 +125,11 @@ test "a bare pointer means the clue that links to it, or else the one that runs 
 }
 
 test "a pointer that leads to no words is a mistake" {
-  expect faults_in(small_grid, farm_clues.replace("Beast", "See 9"))
+  expect faults_in(farm_with("Beast", "See 9"))
     == ["3 Across points to 9, but the grid has no such answer."]
-  expect faults_in(small_grid, farm_clues.replace("Beast", "See 3"))
+  expect faults_in(farm_with("Beast", "See 3"))
     == ["3 Across points to 3, which leads to no words."]
-  expect faults_in(small_grid, farm_clues.replace("Beast", "See 2").replace("Toddler", "See 3"))
+  expect faults_in(farm_clued(farm.clues.replace("Beast", "See 2").replace("Toddler", "See 3")))
     == [
       "3 Across points to 2, which leads to no words.",
       "2 Down points to 3, which leads to no words.",
@@ -149,30 +137,30 @@ test "a pointer that leads to no words is a mistake" {
 }
 
 test "each number that a pointer gives has to be in the answer" {
-  expect faults_in(small_grid, farm_clues.replace("Toddler", "See 3, 4"))
+  expect faults_in(farm_with("Toddler", "See 3, 4"))
     == ["2 Down points to 4, which isn't part of the answer to 3 Across."]
-  expect faults_in(small_grid, farm_clues.replace("Toddler", "See 3 & 2 Across"))
+  expect faults_in(farm_with("Toddler", "See 3 & 2 Across"))
     == ["2 Down points to 2 Across, which isn't part of the answer to 3 Across."]
-  expect faults_in(small_grid, farm_clues.replace("Beast", "See 1, 1"))
+  expect faults_in(farm_with("Beast", "See 1, 1"))
     == ["3 Across points to 1, which isn't part of the answer to 1 Across."]
 
-  both = farm_clues.replace("1 Mouser", "1, 1 Yoga pose").replace("Beast", "See 1, 1, 3")
+  both = farm.clues.replace("1 Mouser", "1, 1 Yoga pose").replace("Beast", "See 1, 1, 3")
   expect answers(both)[1] == "3 See 1, 1, 3: Yoga pose = CATCOWOX"
 }
 
 test "a pointer's numbers can be written as a With clue's are, and wrapped" {
   pointer = each("See 1- and 3-Across", "See clues 1 and 3", "See 1,\n3 (3,2)", "[See 1a/3a]")
-  expect answers(farm_clues.replace("Beast", pointer))[1]
+  expect answers(farm.clues.replace("Beast", pointer))[1]
     == "3 {pointer.replace("\n", " ")}: Mouser = CATOX"
 }
 
 test "“See” can be a whole clue, above a number on a line by itself" {
-  expect answers(farm_clues.replace("Beast\n4 ", "See\n4\n"))[1..3]
+  expect answers(farm.clues.replace("Beast\n4 ", "See\n4\n"))[1..3]
     == ["3 See = OX", "4 Soaked = WET"]
 }
 
 test "a pointer with a direction that the grid doesn't have is a mistake" {
-  expect faults_in(small_grid, "Across\n1 Pet\n3,2 Calf\n4 Damp\nDown\n1 Heifer\n2 See 3 Down")
+  expect faults_in(farm_clued("Across\n1 Pet\n3,2 Calf\n4 Damp\nDown\n1 Heifer\n2 See 3 Down"))
     == ["2 Down points to 3 Down, but the grid has no such answer."]
 }
 
@@ -182,33 +170,32 @@ test "blank lines can part the clues, and a wrapped one is still joined" {
 }
 
 test "a solution straight under the last clue is a mistake, and isn't printed as its words" {
-  clues = "Across\n1 Mouser\n3 Beast\n4 Soaked\nDown\n1 Heifer\n2 Toddler\nSolution\n{small_grid}"
-  expect faults_in(empty_grid, clues) == [
+  clues = "{farm.clues}\nSolution\n{farm.grid}"
+  expect faults_in(Draft { grid: empty_grid, clues }) == [
     "The clues have a grid among them, from “CAT#” on. A solution goes in the Grid box.",
     "“Solution” would be printed as part of the clue for 2 Down. Answers go in the Grid box.",
   ]
 }
 
 test "a solution under a clue is a mistake with brackets too" {
-  expect faults_in(empty_grid, "{farm_clues}\n(CA)T#\nO#O(X)\nWET#")
+  expect faults_in(Draft { grid: empty_grid, clues: "{farm.clues}\n(CA)T#\nO#O(X)\nWET#" })
     == ["The clues have a grid among them, from “(CA)T#” on. A solution goes in the Grid box."]
 }
 
 test "a line of answers straight under a clue is a mistake, even if the grid has no letters" {
   line = each("Answers: 1 CAT, 3 OX", "SOLUTION")
-  expect faults_in(each(small_grid, empty_grid), "{farm_clues}\n{line}")
+  expect faults_in(Draft { grid: each(farm.grid, empty_grid), clues: "{farm.clues}\n{line}" })
     == ["“{line}” would be printed as part of the clue for 2 Down. Answers go in the Grid box."]
 }
 
 test "a clue that has its own answer in capitals is a mistake" {
-  expect faults_in(small_grid, farm_clues.replace("Mouser", "Mouser : CAT"))
+  expect faults_in(farm_with("Mouser", "Mouser : CAT"))
     == ["The clue for 1 Across would be printed with its answer, CAT."]
 }
 
 test "a pointer can't be given its own answer among the words that it repeats" {
   expect faults_in(
-    small_grid,
-    farm_clues.replace("Beast", "Calf : TOT").replace("Toddler", "See 3"),
+    farm_clued(farm.clues.replace("Beast", "Calf : TOT").replace("Toddler", "See 3"))
   ) == ["The clue for 2 Down would be printed with its answer, TOT."]
 }
 
@@ -221,14 +208,14 @@ test "words that only look like answers are printed whole" {
     ("Mouser", "Mouser that never\nAnswers to its name"),
     ("Mouser", "Cat, or a cat"),
   )
-  made = read(Draft { title: "Farm", grid: small_grid, clues: farm_clues.replace(clue, words) })
+  made = read(farm_with(clue, words))
   expect made.clues.any(it => it.text == words.replace("\n", " "))
 }
 
 test "an entry that lacks a letter has no answer to give away" {
-  clues = farm_clues.replace("Mouser", "CA mouser")
-  expect faults_in("CA.#\nO#OX\nWET#", clues) == []
-  expect faults_in("CA.#\nO#OX\nWET#", clues.replace("Beast", "Beast (OX)"))
+  clues = farm.clues.replace("Mouser", "CA mouser")
+  expect faults_in(Draft { grid: "CA.#\nO#OX\nWET#", clues }) == []
+  expect faults_in(Draft { grid: "CA.#\nO#OX\nWET#", clues: clues.replace("Beast", "Beast (OX)") })
     == ["The clue for 3 Across would be printed with its answer, OX."]
 }
 
@@ -249,15 +236,15 @@ test "a puzzle is never accepted with its solution among the clues, wherever tha
   }
 
   var lines = clue_text(given, 2).lines().map(line => "{line}")
-  expect faults_in(given, lines.join("\n")) == []
+  expect faults_in(Draft { grid: given, clues: lines.join("\n") }) == []
 
-  var pasted = solution.replace("#", ["#", ".", "■", "x"][Int(paste.block) % 4])
+  var pasted = solution.replace("#", pick(["#", ".", "■", "x"], paste.block))
   if paste.is_small { pasted = pasted.lower_ascii() }
   if paste.is_spaced { pasted = pasted.char_list().map(it => "{it}").join(" ") }
   around: List<Text> = ["", "\n", "Solution\n", "Set by Ada\n"]
-  pasted = around[Int(paste.above) % 4] + pasted + around[Int(paste.below) % 4]
+  pasted = pick(around, paste.above) + pasted + pick(around, paste.below)
   lines.insert(Int(paste.line) % (lines.size + 1), pasted.trim_suffix("\n"))
-  expect faults_in(given, lines.join("\n")) != []
+  expect faults_in(Draft { grid: given, clues: lines.join("\n") }) != []
 }
 
 test "wrapped lines are only taken for a grid if they have its size" {
@@ -303,20 +290,19 @@ test "a clue is refused just if its own answer is among its words, in capitals" 
   mentions: List<Mention>,
   is_filled: Bool,
 ) {
-  (words, name, own) = farm_answers[Int(clue) % 5]
-  var text = words, is_given = false
+  (words, name, own) = pick(farm_answers, clue)
+  var text = copy words, is_given = false
   for it in mentions {
-    answer = farm_answers[Int(it.entry) % 5].2
-    (before, starts_word) = neighbors[Int(it.before) % neighbors.size]
-    (after, ends_word) = neighbors[Int(it.after) % neighbors.size]
+    answer = pick(farm_answers, it.entry).2
+    (before, starts_word) = pick(neighbors, it.before)
+    (after, ends_word) = pick(neighbors, it.after)
     text.add(" or {before}{if it.is_small { answer.lower_ascii() } else { answer }}{after}")
     text.add(if ends_word { "and so on" } else { "" })
     if answer == own and starts_word and ends_word and not it.is_small { is_given = true }
   }
 
-  faults =
-    faults_in(if is_filled { small_grid } else { empty_grid }, farm_clues.replace(words, text))
-  expect faults
+  grid = if is_filled { farm.grid } else { empty_grid }
+  expect faults_in(Draft { ..farm_with(words, text), grid })
     == if is_given and is_filled {
       ["The clue for {name} would be printed with its answer, {own}."]
     } else {
@@ -348,16 +334,16 @@ test "a line under any clue is refused just if it announces answers" (
   is_wrapped: Bool,
   is_filled: Bool,
 ) {
-  (words, name, _) = farm_answers[Int(clue) % 5]
+  (words, name, _) = pick(farm_answers, clue)
   spelling =
-    ["Answer", "Answers", "Solution", "Solutions", "Explanation", "Explanations"][Int(word) % 6]
+    pick(["Answer", "Answers", "Solution", "Solutions", "Explanation", "Explanations"], word)
   advice = if spelling.starts_with("Explanation") {
     "That goes in the Explanation box."
   } else {
     "Answers go in the Grid box."
   }
 
-  (rest, announces) = sequels[Int(sequel) % sequels.size]
+  (rest, announces) = pick(sequels, sequel)
   opening = match capitals {
     :small => spelling.lower_ascii()
     :first => spelling
@@ -366,11 +352,8 @@ test "a line under any clue is refused just if it announces answers" (
 
   line = opening + rest
   above = if is_wrapped { "{words}, and\nso on" } else { words }
-  faults = faults_in(
-    if is_filled { small_grid } else { empty_grid },
-    farm_clues.replace(words, "{above}\n{line}"),
-  )
-  expect faults
+  grid = if is_filled { farm.grid } else { empty_grid }
+  expect faults_in(Draft { ..farm_with(words, "{above}\n{line}"), grid })
     == if announces and capitals != :small {
       ["“{line}” would be printed as part of the clue for {name}. {advice}"]
     } else {
@@ -383,23 +366,23 @@ test "a heading that comes twice is a mistake" {
     ("Toddler", "Young reader of Watership\nDown"),
     ("Soaked", "Like the weather on Watership\nDown"),
   )
-  expect faults_in(small_grid, farm_clues.replace(clue, words))
+  expect faults_in(farm_with(clue, words))
     == ["The heading Down comes twice. One of them may belong to the clue above it."]
-  expect answers(farm_clues.replace("Toddler", "Young reader of Watership Down"))[4]
+  expect answers(farm.clues.replace("Toddler", "Young reader of Watership Down"))[4]
     == "2 Young reader of Watership Down = TOT"
 }
 
 test "a heading that no clue needs is a mistake straight under a clue, even if it comes once" {
-  expect faults_in("OX", "Across\n1 Beast of Watership\nDown") == [
+  expect faults_in(Draft { grid: "OX", clues: "Across\n1 Beast of Watership\nDown" }) == [
     "“Down” may belong to the clue for 1 Across. Put it on that clue's line, or leave a blank line above it.",
   ]
-  expect faults_in("OX", "Across\n1 Beast\n\nDown") == []
+  expect faults_in(Draft { grid: "OX", clues: "Across\n1 Beast\n\nDown" }) == []
 }
 
 test "headings are accepted if they begin their lists, whichever clues give their own directions" {
   across = each("Across\n1 Pet\n3 Steer\n4 Damp", "Across\n1a Pet\n3a Steer\n4a Damp")
-  expect faults_in(small_grid, "{across}\nDown\n1d Heifer\n2d Toddler") == []
-  expect faults_in(small_grid, "1a Pet\n3a Steer\n4a Damp\nDown\n1 Heifer\n2 Toddler") == []
+  expect faults_in(farm_clued("{across}\nDown\n1d Heifer\n2d Toddler")) == []
+  expect faults_in(farm_clued("1a Pet\n3a Steer\n4a Damp\nDown\n1 Heifer\n2 Toddler")) == []
 }
 
 const wrapped_words: List<Text> = ["it", "down", "across", "down.", "across?", "(down)", "clues"]
@@ -413,7 +396,7 @@ test "however its clues are wrapped, a puzzle that's accepted has all of their w
   var clues: List<Text> = ["1 Pet", "3 Damp", "1 Heifer", "2 Toddler"]
   for it in drawn {
     space = if it.starts_line { "\n" } else { " " }
-    clues[Int(clue) % 4].add(space + wrapped_words[Int(it.word) % wrapped_words.size])
+    clues[Int(clue) % 4].add(space + pick(wrapped_words, it.word))
   }
 
   text = "Across\n{clues[..2].join("\n")}\nDown\n{clues[2..].join("\n")}"
@@ -440,7 +423,7 @@ test "however a list gives its directions, no heading takes a word from an accep
 ) {
   var clues: List<Text> = ["1a Pet", "3a Damp", "1d Heifer", "2d Toddler"]
   for (clue, word) in wraps[..min(wraps.size, 1 + order.size % 3)] {
-    clues[Int(clue) % 4].add("\n{last_words[Int(word) % last_words.size]}")
+    clues[Int(clue) % 4].add("\n{pick(last_words, word)}")
   }
 
   expected = clues.map(it => it[3..].replace("\n", " "))
@@ -463,7 +446,7 @@ test "however a list gives its directions, no heading takes a word from an accep
 }
 
 test "every mistake in the clues is reported at once" {
-  expect faults_in(small_grid, "Farm\nAcross\n1 Pet\n1 Tom\n2 Oops\nDown\n1,9 Heifer\n2") == [
+  expect faults_in(farm_clued("Farm\nAcross\n1 Pet\n1 Tom\n2 Oops\nDown\n1,9 Heifer\n2")) == [
     "“Farm” isn't a numbered clue under Across or Down.",
     "1 Across has two clues.",
     "There's a clue for 2 Across, but the grid has no such answer.",
@@ -474,6 +457,6 @@ test "every mistake in the clues is reported at once" {
 }
 
 test "a grid needs at least one answer" {
-  expect faults_in("", "") == ["The grid is empty."]
-  expect faults_in("A#\n#B", "") == ["The grid has no room for an answer."]
+  expect faults_in(Draft { grid: "", clues: "" }) == ["The grid is empty."]
+  expect faults_in(Draft { grid: "A#\n#B", clues: "" }) == ["The grid has no room for an answer."]
 }

@@ -1,10 +1,5 @@
-import ./made_up { farm }
+import ./made_up { farm, farm_clued, faults_in }
 import ./puzzle
-
-fn faults_in(draft: Draft) -> List<Text> {
-  _ = puzzle.read(draft) catch faults { return faults.messages }
-  []
-}
 
 test "line breaks are kept, and so are blank lines except at either end" {
   text = "\n Read  the\tcircles. \r\n\u{a0}\ne\u{301}\n\n"
@@ -41,7 +36,7 @@ test "a grid is a mistake in a note, with or without brackets and blank lines" {
 }
 
 test "an explanation is a mistake straight under a clue" {
-  expect faults_in(Draft { ..farm, clues: "{farm.clues}\nExplanation: all are short" }) == [
+  expect faults_in(farm_clued("{farm.clues}\nExplanation: all are short")) == [
     "“Explanation: all are short” would be printed as part of the clue for 2 Down. That goes in the Explanation box.",
   ]
 }
@@ -50,7 +45,7 @@ test "“Explanations” is a mistake too, as the note and straight under a clue
   line = "Explanations: all are short"
   expect faults_in(Draft { ..farm, note: line })
     == ["“{line}” would be printed as part of the note. That goes in the Explanation box."]
-  expect faults_in(Draft { ..farm, clues: "{farm.clues}\n{line}" }) == [
+  expect faults_in(farm_clued("{farm.clues}\n{line}")) == [
     "“{line}” would be printed as part of the clue for 2 Down. That goes in the Explanation box.",
   ]
 }
@@ -81,5 +76,5 @@ test "a line is refused in a note just if it would be under a clue" {
   )
   line = each("", "\u{200b} ") + word + each("", ":", " : all short", " follows", "\u{ad}")
   expect faults_in(Draft { ..farm, note: line }).size
-    == faults_in(Draft { ..farm, clues: "{farm.clues}\n{line}" }).size
+    == faults_in(farm_clued("{farm.clues}\n{line}")).size
 }

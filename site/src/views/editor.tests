@@ -1,9 +1,7 @@
 import test_tabs { BrowserTab, css, open_tab, wait }
+import ../puzzles/made_up { farm }
 
 with test_tabs
-
-const farm_grid = "CAT#\nO#OX\nWET#"
-const farm_clues = "Across\n1 Mouser\n3 Beast in a yoke\n4 Soaked\nDown\n1 Dairy animal\n2 Toddler"
 
 const samples: List<Text> = [
   "Warming Up", "Tea Break", "The Long Way Round", "Sunday Jumbo", "Running Rings",
@@ -28,21 +26,21 @@ test "a pasted puzzle is mended, and then it's in the book" {
   expect tab.is_focused("Title") and tab.is_visible("Paste a grid and its clues below.")
   tab.type("Grid", "CAT#\nO#O\nWET#")
   expect tab.texts(css(".verdict li")) == ["Row 2 of the grid has 3 squares, but row 1 has 4."]
-  tab.type("Grid", farm_grid)
+  tab.type("Grid", farm.grid)
   expect tab.texts(css(".grid-preview .numeral")) == ["1", "2", "3", "4"]
   expect tab.texts(css(".verdict li"))
     == ["There's no clue for 1, 3, 4 Across.", "There's no clue for 1, 2 Down."]
-  tab.type("Clues", farm_clues)
+  tab.type("Clues", farm.clues)
   expect tab.texts(css(".verdict p")) == ["One spread, from page 18. The solution is on page 25."]
   tab.click("See it in the book")
   expect tab.texts(css(".place")) == ["Pages 18–19 Puzzle 6"]
   expect tab.texts(css(".clue text")).join(" ")
-    == "1 Mouser 3 Beast in a yoke 4 Soaked 1 Dairy animal 2 Toddler"
+    == "1 Mouser 3 Beast 4 Soaked 1 Dairy animal 2 Toddler"
 }
 
 test "links that are written as newspapers print them are shown in the book" {
   tab = open_editor()
-  tab.type("Grid", farm_grid)
+  tab.type("Grid", farm.grid)
   tab.type(
     "Clues",
     "Across\n1 Mouser\n3 & 2 DOWN Calf (2,3)\n4, 1 Down Damp beast\nDown\n2 See 3 (3)",
@@ -56,12 +54,12 @@ test "the page shows a long word whole if it can, and otherwise with hyphens" {
   tab = open_editor()
   tab.type("Page size", "A5 (148 × 210 mm)")
   tab.type("Smallest type", "24")
-  tab.type("Grid", farm_grid)
+  tab.type("Grid", farm.grid)
   village = "Llanfairpwllgwyngyllgogerychwyrndrobwllllantysiliogogogoch"
   tab.type("Clues", "")
   tab.paste(
     "Clues",
-    farm_clues.replace("Mouser", "Telecommunications pet").replace("Soaked", village),
+    farm.clues.replace("Mouser", "Telecommunications pet").replace("Soaked", village),
   )
   tab.click("See it in the book")
   lines = tab.texts(css(".clue text"))
@@ -72,7 +70,7 @@ test "the page shows a long word whole if it can, and otherwise with hyphens" {
 
 test "a solution below the clues is a mistake, whether it's typed or in a collection" {
   tab = open_editor()
-  (empty_grid, clues) = ("...#\n.#..\n...#", "{farm_clues}\n\nSolution\n{farm_grid}")
+  (empty_grid, clues) = ("...#\n.#..\n...#", "{farm.clues}\n\nSolution\n{farm.grid}")
   if each(true, false) {
     tab.click("Add a puzzle")
     tab.type("Grid", empty_grid)
@@ -95,7 +93,7 @@ test "a solution below the clues is a mistake, whether it's typed or in a collec
 
 test "a grid that lacks letters has no solution, and the page says why" {
   tab = open_editor()
-  tab.type("Clues", farm_clues)
+  tab.type("Clues", farm.clues)
   tab.type("Grid", "CA.#\nO#OX\nWET#")
   expect tab.has_text(css(".verdict"), "Some squares have no letter, so no solution is printed.")
   tab.type("Grid", "...#\n.#..\n...#")
@@ -105,19 +103,19 @@ test "a grid that lacks letters has no solution, and the page says why" {
 test "the page says if an explanation isn't printed, and only then" {
   tab = open_editor()
   notice = "The explanation isn't printed either."
-  tab.type("Clues", farm_clues)
+  tab.type("Clues", farm.clues)
   tab.type("Grid", each("(..).#\n.#.(.)\n...#", "CA.#\nO#OX\nWET#"))
   expect not tab.has_text(css(".verdict"), notice)
   tab.type("Explanation", "All are short.")
   expect tab.has_text(css(".verdict"), "so no solution is printed. {notice}")
-  tab.type("Grid", farm_grid)
+  tab.type("Grid", farm.grid)
   expect not tab.has_text(css(".verdict"), notice)
 }
 
 test "the page says how to circle a square, and the preview shows the circles" {
   tab = open_editor()
   expect tab.has_text(css(".fields"), "To circle squares, put round brackets around them")
-  tab.type("Clues", farm_clues)
+  tab.type("Clues", farm.clues)
   tab.type("Grid", "(CAT#\nO#OX\nWET#")
   expect tab.texts(css(".verdict li")) == ["Row 1 of the grid has a bracket with no partner."]
   tab.type("Grid", "(..).#\n.#.(.)\n...#")
@@ -131,7 +129,7 @@ test "the page says how to circle a square, and the preview shows the circles" {
 test "circles are drawn on the puzzle's page, in its solution and on Fitting" {
   set_time_limit(120s)
   tab = open_editor()
-  tab.type("Clues", farm_clues)
+  tab.type("Clues", farm.clues)
   tab.type("Grid", "CAT#\n(O)#O(X)\n(W)ET#")
   tab.click("See it in the book")
   expect tab.count(css(".tile .ring")) == 3 and tab.texts(css(".tile:has(.ring) text")) == ["4"]
@@ -185,8 +183,8 @@ test "a note of 40 lines is unfit on A4, and all on the left-hand page on A3" {
   set_time_limit(120s)
   tab = open_editor()
   lines = List.filled_by(40, at => "Hint{at}")
-  tab.type("Grid", farm_grid)
-  tab.type("Clues", farm_clues)
+  tab.type("Grid", farm.grid)
+  tab.type("Clues", farm.clues)
   tab.paste("Note", lines.join("\n"))
   expect tab.texts(css(".verdict li")) == [
     "There's no room on the page for the 40 lines of the note.",
@@ -297,11 +295,11 @@ test "putting the puzzles in another order changes the contents" {
 test "two tabs can work on the same book without losing each other's changes" {
   (first, second) = (open_editor(), open_editor())
   first.type("Title", "Renamed")
-  second.type("Clues", farm_clues)
+  second.type("Clues", farm.clues)
   first.click("Add a puzzle")
   second.click("Add a puzzle")
   second.type("Title", "Second's")
   expect first.texts(css(".pick b")) == ["Renamed"] + samples[1..] + ["Puzzle 6", "Second's"]
   first.click("Edit Renamed")
-  expect first.value("Clues") == farm_clues
+  expect first.value("Clues") == farm.clues
 }
