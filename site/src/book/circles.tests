@@ -4,12 +4,12 @@ import ../layout/length { point }
 import ../layout/measure
 import ../puzzles/area { Square }
 import ../puzzles/collection { Draft }
-import ../puzzles/made_up { clue_text, grid_text }
+import ../puzzles/made_up { clued_draft, grid_text }
 import ../puzzles/sample
 import ./book { Book }
+import ./bound { book_of }
 import ./draw { draw }
 import ./drawing { Drawing, DrawnTile, Points }
-import ./edition { publish }
 
 fn tiles_in(book: Book) -> List<DrawnTile> {
   List
@@ -17,14 +17,15 @@ fn tiles_in(book: Book) -> List<DrawnTile> {
     .flat_map(drawn => drawn.tiles)
 }
 
-fn jumbo_with(first_row: Str, format: Format) -> Book {
+// Sunday Jumbo alone in a book, with circles in its first row.
+fn circled_jumbo(first_row: Str) -> Book {
   jumbo = sample.drafts()[3]
   grid = jumbo.grid.replace("CHEETAH#OASIS#PANTHER", first_row)
-  publish(format, "", [Draft { ..jumbo, grid }]).book
+  book_of([Draft { ..jumbo, grid }])
 }
 
 test "squares are circled in every part that shows them, white or shaded, and no others are" {
-  tiles = tiles_in(jumbo_with("CHEETAH#(OAS)IS#PANTHER", Format {}))
+  tiles = tiles_in(circled_jumbo("CHEETAH#(OAS)IS#PANTHER"))
   circled = [8, 9, 10].map(column => some(Square { row: 0, column }))
   for drawn in tiles {
     expect (drawn.ring is not none) == circled.has(drawn.tile.square)
@@ -39,7 +40,7 @@ test "a solution that's a list has each run of circled letters in brackets" {
     ("CHEETAH#(OAS)IS#PANTHER", "5 (OAS)IS", "7 STORM"),
     ("CHEETAH#(O)(AS)I(S)#PANTHER", "5 (OAS)I(S)", "7 (S)TORM"),
   )
-  lines = jumbo_with(row, Format {}).pieces.flat_map(piece => piece.answers.lines)
+  lines = circled_jumbo(row).pieces.flat_map(piece => piece.answers.lines)
   answers = lines.map(line => line.text).chunks(2).map(pair => pair.join(" "))
   expect answers.filter(it => it.contains("(") or it.starts_with("7 "))
     == [oasis, "5 (O)TTER", "6 (S)COOTER", storm]
@@ -93,7 +94,7 @@ test "in any format, just the chosen squares are circled, and what's in them sta
   letters = List.filled_by(16, bit => u8(65 + bit)).filter(it => (chosen >> (it - 65)) & 1 == 1)
   for letter in letters { grid = grid.replace("{Char(letter)}", "(W)") }
 
-  book = publish(format, "", [Draft { grid, clues: clue_text(grid, 2) }]).book
+  book = book_of([clued_draft(grid, 2)], format: format)
   tiles = tiles_in(book)
   for drawn in tiles {
     check_ring(drawn, format)

@@ -1,33 +1,26 @@
 import ../layout/format { Format }
 import ../layout/marks { Line }
-import ../layout/plan { plan }
 import ../puzzles/area { Square }
 import ../puzzles/collection { Draft }
-import ../puzzles/made_up { clue_text, clued, farm, grid_text, striped_grid }
+import ../puzzles/made_up { clue_text, clued_draft, farm, grid_text, striped_grid }
 import ../puzzles/puzzle { Puzzle }
 import ../puzzles/sample
+import ./bound { book_of, words_on }
 import ./front { PagesInFront }
 
 const exact = Format { enlarges: false }
 
-fn book_of(puzzles: [Puzzle], format: Format, in_front: PagesInFront = 0) -> Book {
-  plans = puzzles.filter_map(puzzle => some(plan(puzzle, format)) catch _ { none })
-  book.bind(format, "A book of tests", plans, in_front)
-}
-
-fn words_on(page: Page) -> Text { page.lines.map(line => line.text).join(" | ") }
-
 // A step, 23 columns wide, whose two long answers are joined by a short one.
-fn bridge() -> Puzzle {
-  clued("ABCDEFGHIJKL###########\n###########M###########\n###########NOPQRSTUVWXY", 2)
+fn bridge() -> Draft {
+  clued_draft("ABCDEFGHIJKL###########\n###########M###########\n###########NOPQRSTUVWXY", 2)
 }
 
 test "each section's guide says where its answers are, and which page shares its squares" {
-  made = book_of([bridge()], exact)
-  expect words_on(draw(made, 4))
+  made = book_of([bridge()], format: exact)
+  expect words_on(draw(made, 4)).join(" | ")
     == "4 | Made up | Answers in rows 1–3, columns 1–12 | Marked squares are also in part 2 (page 6)."
-  expect words_on(draw(made, 5)) == "5 | Part 1 of 2 · Solution on page 10"
-  expect words_on(draw(made, 6))
+  expect words_on(draw(made, 5)).join(" | ") == "5 | Part 1 of 2 · Solution on page 10"
+  expect words_on(draw(made, 6)).join(" | ")
     == "6 | Made up | Answers in row 3, columns 12–23 | Marked squares are also in part 1 (page 4)."
   for number in [5, 7] {
     expect draw(made, number).tiles.filter(tile => tile.is_shared).map(tile => tile.square)
@@ -36,7 +29,8 @@ test "each section's guide says where its answers are, and which page shares its
 }
 
 test "a guide's map is in proportion to the grid" {
-  [whole, part] = draw(book_of([bridge()], exact), 6).patches else panic("a map has two patches")
+  [whole, part] =
+    draw(book_of([bridge()], format: exact), 6).patches else panic("a map has two patches")
   unit = whole.height / 3
   expect whole.width == 23 * unit and part.is_this_part and not whole.is_this_part
   expect (part.x, part.y - whole.y, part.width, part.height)
@@ -44,15 +38,15 @@ test "a guide's map is in proportion to the grid" {
 }
 
 test "an edge is dashed only where the grid carries on" {
-  edges = draw(book_of([bridge()], exact), 7).strokes.filter(it => it.weight != :thin)
+  edges = draw(book_of([bridge()], format: exact), 7).strokes.filter(it => it.weight != :thin)
 
   // These are the top, the bottom, the left and the right.
   expect edges.map(edge => edge.weight) == [:dashed, :heavy, :dashed, :heavy]
 }
 
 test "in a repeated grid, just the squares that this spread's clues don't use are shaded" {
-  puzzle = clued(striped_grid(15), 3)
-  made = book_of([puzzle], exact)
+  made = book_of([clued_draft(striped_grid(15), 3)], format: exact)
+  puzzle = made.plans[0].job.puzzle
   used =
     Set.of((made.clues_on(4) + made.clues_on(5)).flat_map(set => puzzle.clues[set.clue].squares))
   tiles = draw(made, 5).tiles
@@ -170,13 +164,12 @@ fn blemishes(made: Book) -> List<Text> {
 
 test "the samples are printed cleanly on every paper, in small type and large" {
   format = Format { paper: each(:a5, :a4, :letter, :a3), smallest_type: each(12, 18, 28) }
-  puzzles = sample.drafts().map(puzzle.read)
-  expect blemishes(book_of(puzzles, format)) == []
+  expect blemishes(book_of(sample.drafts(), format: format)) == []
 }
 
 test "they're printed cleanly where page numbers run to four figures" {
   format = each(Format {}, Format { paper: :a5, smallest_type: 28 })
-  made = book_of(sample.drafts().map(puzzle.read), format, in_front: each(998, 999))
+  made = book_of(sample.drafts(), format: format, in_front: each(998, 999))
   expect blemishes(made) == []
 }
 
@@ -194,20 +187,15 @@ test "any puzzle is printed cleanly in any format" (
   set_time_limit(120s)
   if not format.is_usable() { return }
   text = grid_text(rows, columns, (row, column) => row > 0 and (row * row + 3 * column) % 5 == 0)
-  made_up = puzzle.read(Draft {
-    title: "Wordsworth ".repeat(title),
-    grid: text,
-    clues: clue_text(text, words),
-  })
-
-  expect blemishes(book_of([made_up], format, in_front: in_front)) == []
+  made_up = Draft { ..clued_draft(text, words), title: "Wordsworth ".repeat(title) }
+  expect blemishes(book_of([made_up], format: format, in_front: in_front)) == []
 }
 
 // Sunday Jumbo alone in a book, with other numbers for 33 Across and another line for 52.
-fn jumbo_with(numbers: Str, pointer: Str, format: Format = Format {}) -> Book {
+fn relinked_jumbo(numbers: Str, pointer: Str, format: Format = Format {}) -> Book {
   draft = sample.drafts()[3]
   clues = draft.clues.replace("33,52", numbers).replace("52 See 33\n", pointer)
-  book_of([puzzle.read(Draft { ..draft, clues })], format)
+  book_of([Draft { ..draft, clues }], format: format)
 }
 
 fn night_watch_in(made: Book) -> List<Text> { beside(made, [33, 52], [33, 52]) }
@@ -237,31 +225,31 @@ const rembrandt = "Rembrandt's best-known painting, after “The” (5,5)"
 
 test "a linked clue and a pointer with a length are both beside the whole answer" {
   (numbers, label) = each(("33 & 52", "33, 52"), ("33", "33"))
-  expect night_watch_in(jumbo_with(numbers, "52 See 33 (5)\n"))
+  expect night_watch_in(relinked_jumbo(numbers, "52 See 33 (5)\n"))
     == ["{label} | {rembrandt} | NIGHTWATCH", "52 | See 33 (5): {rembrandt} | NIGHTWATCH"]
 }
 
 test "an entry that's joined by “and” needs no clue of its own" {
-  expect night_watch_in(jumbo_with("33 and 52", "")) == ["33, 52 | {rembrandt} | NIGHTWATCH"]
+  expect night_watch_in(relinked_jumbo("33 and 52", "")) == ["33, 52 | {rembrandt} | NIGHTWATCH"]
 }
 
 test "a pointer is beside the whole answer, however its length and its direction are written" {
   pointer = each("See 33 (2 words)", "See 33 [5]", "(See 33)", "See 33–Across", "See 33 ac.")
-  found = night_watch_in(jumbo_with("33", "52 {pointer}\n"))
+  found = night_watch_in(relinked_jumbo("33", "52 {pointer}\n"))
   expect found.size == 2 and found.all(clue => clue.ends_with("{rembrandt} | NIGHTWATCH"))
 }
 
 test "a pointer's length can be one word" {
-  made = jumbo_with("33", "52 See 33 (one word)\n", format: Format { paper: :b5 })
+  made = relinked_jumbo("33", "52 See 33 (one word)\n", format: Format { paper: :b5 })
   expect night_watch_in(made)
     == ["33 | {rembrandt} | NIGHTWATCH", "52 | See 33 (one word): {rembrandt} | NIGHTWATCH"]
 }
 
 test "a pointer with several numbers has the words and the whole answer of the first" {
   pointer = each("See 33, 52", "See 33 & 52 (5)")
-  expect night_watch_in(jumbo_with("33,52", "52 {pointer}\n"))
+  expect night_watch_in(relinked_jumbo("33,52", "52 {pointer}\n"))
     == ["33, 52 | {rembrandt} | NIGHTWATCH", "52 | {pointer}: {rembrandt} | NIGHTWATCH"]
-  expect jumbo_with("33,52", "52 See 33, 53\n") fails puzzle.Faults {
+  expect relinked_jumbo("33,52", "52 See 33, 53\n") fails puzzle.Faults {
     messages: ["52 Across points to 53, which isn't part of the answer to 33 Across."],
   }
 }
@@ -269,7 +257,7 @@ test "a pointer with several numbers has the words and the whole answer of the f
 test "a With clue is beside every entry that it names, and they keep their own clues" {
   draft = sample.drafts()[3]
   clues = draft.clues.replace("Fine china (9)", "With 29- and 37-Across, a motto")
-  made = book_of([puzzle.read(Draft { ..draft, clues })], Format {})
+  made = book_of([Draft { ..draft, clues }])
   expect beside(made, [49], [29, 37, 49])
     == ["49 | With 29- and 37-Across, a motto | SWALLOWSCARLETPORCELAIN"]
   expect beside(made, [29], [29]) == ["29 | One doesn't make a summer (7) | SWALLOW"]
@@ -281,8 +269,8 @@ const traveller =
 
 test "every spread has the setter and the whole note, above the clues and any grid" {
   (position, format) = each((3, Format {}), (2, Format { smallest_square: 14 }))
-  themed = puzzle.read(Draft { ..sample.drafts()[position], setter: "Tabby", note: traveller })
-  made = book_of([themed], format)
+  themed = Draft { ..sample.drafts()[position], setter: "Tabby", note: traveller }
+  made = book_of([themed], format: format)
   parts = made.plans[0].parts
   expect parts.size > 1 and parts.any(part => part.panes.size == 2) == (position == 2)
   expect blemishes(made) == []
@@ -296,20 +284,20 @@ test "every spread has the setter and the whole note, above the clues and any gr
 
 test "the note is in the clues' type and keeps its line breaks, and an empty box takes no room" {
   format = Format { has_bold_clues: each(false, true) }
-  page = draw(book_of([puzzle.read(Draft { ..farm, note: "One\n\nTwo" })], format), 4)
-  expect words_on(page) == "4 | On the Farm | One |  | Two"
+  page = draw(book_of([Draft { ..farm, note: "One\n\nTwo" }], format: format), 4)
+  expect words_on(page).join(" | ") == "4 | On the Farm | One |  | Two"
   style = page.clues[0].block.lines[1].style
   expect style.extra > 0 and page.lines[2..].all(line => line.style == style)
   expect page.lines[2].y == furniture.below_heading(format)
 
-  blank = puzzle.read(Draft { ..farm, setter: " ", note: "\n\n" })
-  expect book_of([blank], format) == book_of([puzzle.read(farm)], format)
+  blank = Draft { ..farm, setter: " ", note: "\n\n" }
+  expect book_of([blank], format: format) == book_of([farm], format: format)
 }
 
 test "a note that only mentions explanations, or that gives a start, is printed" {
   note = each("Explanations are at the back.", "Start with CAT")
-  page = draw(book_of([puzzle.read(Draft { ..farm, note })], Format {}), 4)
-  expect words_on(page) == "4 | On the Farm | {note}"
+  page = draw(book_of([Draft { ..farm, note }]), 4)
+  expect words_on(page).join(" | ") == "4 | On the Farm | {note}"
 }
 
 test "any puzzle with a setter and a note is printed cleanly, with both on each of its spreads" (
@@ -329,12 +317,12 @@ test "any puzzle with a setter and a note is printed cleanly, with both on each 
     note: paragraphs.map(words => "{"Mind ".repeat(words)}out!").join("\n"),
   }
 
-  made = book_of([puzzle.read(draft)], format)
+  made = book_of([draft], format: format)
   expect blemishes(made) == []
   expected = (if setter > 1 { "By {draft.setter}\n" } else { "" }) + draft.note
   for number in made.first_page()..=made.last_page() {
     if made.clues_on(number).is_empty() { continue }
-    lines = draw(made, number / 2 * 2).lines.map(line => line.text)
+    lines = words_on(draw(made, number / 2 * 2))
     expect lines.join(" ").contains(expected.replace("\n", " ").trim())
     expect lines.count(line => line.ends_with("out!")) == paragraphs.size
   }
@@ -344,18 +332,18 @@ test "any puzzle with a setter and a note is printed cleanly, with both on each 
 fn pages_with(made: Book, text: Str) -> List<Int> {
   List
     .filled_by(made.page_count(), at => made.first_page() + at)
-    .filter(number => draw(made, number).lines.any(line => line.text == text))
+    .filter(number => words_on(draw(made, number)).has(text))
 }
 
 test "a long explanation runs on between its own solution and the next" {
   lines = List.filled_by(100, at => "Reason {at}")
   drafts = [Draft { ..farm, explanation: lines.join("\n") }, sample.drafts()[0]]
-  made = book_of(drafts.map(puzzle.read), Format {})
+  made = book_of(drafts)
   expect blemishes(made) == []
 
   // There's room for 25 lines under the farm's grid, and then for 30 under each heading.
   runs_on = "Solutions | On the Farm | Explanation, from page 4"
-  expect [10, 11, 12, 13].map(number => words_on(draw(made, number))) == [
+  expect [10, 11, 12, 13].map(number => words_on(draw(made, number)).join(" | ")) == [
     "10 | Solutions | On the Farm | Puzzle on page 4 | {lines[..25].join(" | ")}",
     "11 | {runs_on} | {lines[25..55].join(" | ")}",
     "12 | {runs_on} | {lines[55..85].join(" | ")}",
@@ -368,8 +356,8 @@ test "a long explanation runs on between its own solution and the next" {
 test "an explanation's headings give its puzzle's page in the volume" {
   explanation = List.filled_by(100, at => "Reason {at}").join("\n")
   drafts = [Draft { ..farm, explanation }, sample.drafts()[0]]
-  made = book_of(drafts.map(puzzle.read), Format {}, in_front: 4)
-  expect words_on(draw(made, 8)) == "8 | On the Farm"
+  made = book_of(drafts, in_front: 4)
+  expect words_on(draw(made, 8)).join(" | ") == "8 | On the Farm"
   expect pages_with(made, "Puzzle on page 8") == [14]
   expect pages_with(made, "Solution on page 14") == [7, 9]
   expect pages_with(made, "Explanation, from page 8") == [15, 16, 17]
@@ -377,16 +365,16 @@ test "an explanation's headings give its puzzle's page in the volume" {
 
 test "on a narrow page, a long number takes an explanation's heading on to another line" {
   format = Format { paper: :b5, margin: 10, smallest_type: 34, smallest_square: 6, enlarges: false }
-  made =
-    book_of([puzzle.read(Draft { ..farm, explanation: "why\n".repeat(20) })], format, in_front: 995)
+  made = book_of([Draft { ..farm, explanation: "why\n".repeat(20) }], format: format, in_front: 995)
   expect blemishes(made) == []
   expect words_on(draw(made, made.last_page()))
+    .join(" | ")
     .contains("On the Farm | Explanation, from page | {made.listings[0].page} | why")
 }
 
 test "with no solution, an explanation is nowhere in the book" {
   unsolved = Draft { ..farm, grid: "(..).#\n.#.(.)\n...#", explanation: "All are short." }
-  made = book_of([unsolved, farm].map(puzzle.read), Format {})
+  made = book_of([unsolved, farm])
   expect pages_with(made, "All are short.") == []
     and draw(made, 5).tiles.count(it => it.is_circled) == 3
 }
@@ -402,8 +390,8 @@ test "any explanation is whole and clean, straight after its solution and far fr
   grid = grid_text(3, columns, (row, column) => (row + 2 * column) % 5 == 4)
   explanation = paragraphs.map(words => "{"why ".repeat(3 * words)}why!").join("\n\n")
   made = book_of(
-    [Draft { title: "Ash", grid, clues: clue_text(grid, 1), explanation }, farm].map(puzzle.read),
-    format,
+    [Draft { title: "Ash", grid, clues: clue_text(grid, 1), explanation }, farm],
+    format: format,
     in_front: in_front,
   )
   if made.plans.size < 2 { return }

@@ -1,4 +1,4 @@
-fn words_on(page: Page) -> List<Text> { page.lines.map(line => line.text) }
+import ./bound { words_on }
 
 fn pages(format: Format, title: Str, entries: [Listing], in_front: PagesInFront = 0) -> List<Page> {
   Front(format, title, entries, in_front).with_contents(entries)

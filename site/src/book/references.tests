@@ -5,6 +5,7 @@ import ../layout/format { Format }
 import ../puzzles/area { Square }
 import ../puzzles/collection { Draft }
 import ../puzzles/made_up { clue_text, grid_text }
+import ./bound { words_on }
 import ./draw { draw }
 import ./edition { publish }
 import ./front { PagesInFront }
@@ -19,8 +20,6 @@ fn draft_for(title: Str, sketch: Sketch) -> Draft {
   grid = if sketch.is_solved { letters } else { letters.replace("A", "_") }
   Draft { title, grid, clues: clue_text(grid, sketch.words) }
 }
-
-fn texts_on(page: Page) -> List<Text> { page.lines.map(line => line.text) }
 
 fn numbers_in(text: Str) -> List<Int> {
   text.bytes.split_where(byte => not byte.is_digit()).filter_map(digits => digits.to_int())
@@ -44,15 +43,15 @@ fn check_book(format: Format, drafts: [Draft], in_front: PagesInFront = 0) -> In
   // This is the finished volume, with a page 0 so that each page's position is its number.
   pages = List.filled(1 + in_front, Page {}) + ours
   for number, page in pages {
-    if texts_on(page).first()?.to_int() is some(printed) { expect printed == number }
+    if words_on(page).first()?.to_int() is some(printed) { expect printed == number }
   }
 
-  expect pages.flat_map(texts_on).filter(text => text.contains("…")) == []
+  expect pages.flat_map(words_on).filter(text => text.contains("…")) == []
   var checked = 0
   for at, draft in drafts {
     lefts = List
       .filled_by(pages.size, number => number)
-      .filter(number => texts_on(pages[number]).starts_with(["{number}", draft.title]))
+      .filter(number => words_on(pages[number]).starts_with(["{number}", draft.title]))
     expect lefts.is_empty() == (edition.verdicts[at] is :unfit(_, _))
     if lefts.is_empty() { continue }
     expect lefts.all(number => number % 2 == 0)
@@ -66,20 +65,20 @@ fn check_book(format: Format, drafts: [Draft], in_front: PagesInFront = 0) -> In
 // `lefts` are the pages that have the puzzle's title at the top.
 fn check_puzzle(pages: [Page], draft: Draft, lefts: [Int]) {
   solution = pages.find_where(
-    page => texts_on(page).get(1) == "Solutions" and texts_on(page).has(draft.title)
+    page => words_on(page).get(1) == "Solutions" and words_on(page).has(draft.title)
   )
   expect (solution is none) == draft.grid.contains("_")
   if solution is some(number) {
-    expect numbers_in(after(draft.title, texts_on(pages[number])).join(" "))[0] == lefts[0]
+    expect numbers_in(after(draft.title, words_on(pages[number])).join(" "))[0] == lefts[0]
   }
 
-  entry = after(draft.title, pages.flat_map(texts_on))
+  entry = after(draft.title, pages.flat_map(words_on))
   parts = if lefts.size > 1 { "In {lefts.size} parts. " } else { "" }
   note = if solution is some(number) { "Solution on page {number}" } else { "No solution given" }
   expect entry[0] == "{lefts[0]}" and entry[1].trim_prefix(parts) == note
 
   for part, left in lefts {
-    heading = texts_on(pages[left + 1])[1].replace(": p.", " on page")
+    heading = words_on(pages[left + 1])[1].replace(": p.", " on page")
     if lefts.size == 1 {
       expect heading == if solution is none { "" } else { note }
     } else {
@@ -101,7 +100,7 @@ fn check_guide(pages: [Page], left: Int, lefts: [Int]) {
   dotted = (pages[left].tiles + pages[left + 1].tiles).filter(tile => tile.is_shared)
   expect dotted.filter_map(tile => tile.square) == own.filter(it => elsewhere.has(it))
 
-  guide = texts_on(pages[left])[3..].join(" ")
+  guide = words_on(pages[left])[3..].join(" ")
   if guide.contains("(page") {
     expect numbers_in(guide).chunks(2).map(it => (lefts[it[0] - 1], it[1]))
       == others.map(it => (it, it))

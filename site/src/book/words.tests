@@ -4,20 +4,15 @@ import ../layout/furniture
 import ../layout/galley
 import ../layout/marks { Line }
 import ../layout/measure
-import ../layout/plan { plan }
 import ../puzzles/collection { Draft }
 import ../puzzles/made_up { farm, farm_with }
-import ../puzzles/puzzle
 import ../puzzles/sample
 import ./book { Book }
+import ./bound { book_of, words_on }
 import ./draw { draw }
 
 const a5 = Format { paper: :a5, smallest_type: 24 }
 const village = "Llanfairpwllgwyngyllgogerychwyrndrobwllllantysiliogogogoch"
-
-fn book_of(drafts: [Draft], format: Format, title: Str = "Tests") -> Book {
-  book.bind(format, title, drafts.map(draft => plan(puzzle.read(draft), format)), 0)
-}
 
 fn texts(lines: [Line]) -> List<Text> { lines.map(line => line.text) }
 
@@ -28,35 +23,36 @@ fn clue_lines(made: Book, clue: Int = 0) -> List<Line> {
 }
 
 test "enlarging stops before it would break a word in a clue or a note" {
-  made = book_of([farm_with("Mouser", "Telecommunications pet")], a5)
+  made = book_of([farm_with("Mouser", "Telecommunications pet")], format: a5)
   expect texts(clue_lines(made)) == ["Telecommunications", "pet"]
 
   // With its number, the word takes 10.34 ems, and a line has 340 points.
   expect made.format.points(clue_lines(made)[0].style) == 32
 
-  noted = book_of([Draft { ..farm, note: "Telecommunications’ pets" }], a5)
-  expect texts(draw(noted, noted.listings[0].page).lines[2..]) == ["Telecommunications’", "pets"]
+  noted = book_of([Draft { ..farm, note: "Telecommunications’ pets" }], format: a5)
+  expect words_on(draw(noted, noted.listings[0].page))[2..] == ["Telecommunications’", "pets"]
 }
 
 test "a word that's too wide breaks after its own hyphens" {
-  made = book_of([Draft { ..farm, explanation: "Saturday-morning-television-programmes" }], a5)
+  made =
+    book_of([Draft { ..farm, explanation: "Saturday-morning-television-programmes" }], format: a5)
   expect made.pieces.flat_map(piece => texts(piece.explanation.lines))
     == ["Saturday-morning-television-", "programmes"]
 
   jumbo = sample.drafts()[3]
   clues = jumbo.clues.replace("Pink cartoon", "Saturday-morning-television")
-  expect texts(clue_lines(book_of([Draft { ..jumbo, clues }], Format {}), clue: 2))
+  expect texts(clue_lines(book_of([Draft { ..jumbo, clues }]), clue: 2))
     == ["Saturday-morning-", "television cat (7)"]
 }
 
 test "a piece that's still too wide is cut, with a hyphen" {
-  lines = texts(clue_lines(book_of([farm_with("Mouser", "{village} pet")], a5)))
+  lines = texts(clue_lines(book_of([farm_with("Mouser", "{village} pet")], format: a5)))
   expect lines.size > 2 and lines[..lines.size - 1].all(line => line.ends_with("-"))
   expect lines.map(line => line.trim_suffix("-")).join("") == "{village} pet"
 }
 
 test "the samples keep their pages" {
-  made = book_of(sample.drafts(), Format {})
+  made = book_of(sample.drafts())
   expect made.page_count() == 23 and made.listings.map(it => it.page) == [4, 6, 8, 12, 16]
 }
 
@@ -136,12 +132,13 @@ test "in any box, a word is only broken if the smallest type has no room for it,
       :book_title => farm
     }
 
-    made = book_of([draft], format, title: text) catch _ { continue }
+    made = book_of([draft], format: format, title: text)
+    if made.plans.is_empty() { continue }
     page = draw(made, made.listings[0].page).lines[1..]
     width = format.body_width()
     expect [] == match box {
       :clue => {
-        smallest = book_of([draft], Format { ..format, enlarges: false })
+        smallest = book_of([draft], format: Format { ..format, enlarges: false })
         part = smallest.plans[0].parts[smallest.plans[0].part_of[0]]
         column = galley.column_width(format, part.arrangement.columns)
         bad_breaks(clue_lines(made), text, format, column - clue_lines(smallest)[0].x)
@@ -166,7 +163,7 @@ test "in any box, a word is only broken if the smallest type has no room for it,
 
 test "a long answer in a list of solutions is only broken at a hyphen" {
   answer = "WOW".repeat(6)[..each(13..=16)]
-  made = book_of([Draft { grid: answer, clues: "1a Village" }], a5)
+  made = book_of([Draft { grid: answer, clues: "1a Village" }], format: a5)
   rows = made.pieces.flat_map(piece => piece.answers.lines).filter(line => not line.style.is_bold)
   expect bad_breaks(rows, answer, a5, a5.body_width() - rows[0].x) == []
 }

@@ -54,9 +54,11 @@ pub fn clue_text(grid_text: Str, words: Int) -> Text {
   text
 }
 
-pub fn clued(grid_text: Str, words: Int) -> Puzzle {
-  puzzle.read(Draft { title: "Made up", grid: grid_text, clues: clue_text(grid_text, words) })
+pub fn clued_draft(grid_text: Str, words: Int) -> Draft {
+  Draft { title: "Made up", grid: grid_text, clues: clue_text(grid_text, words) }
 }
+
+pub fn clued(grid_text: Str, words: Int) -> Puzzle { puzzle.read(clued_draft(grid_text, words)) }
 
 // No black squares, so every answer runs from edge to edge.
 pub fn open_grid(rows: Int, columns: Int) -> Text { grid_text(rows, columns, (_, _) => false) }

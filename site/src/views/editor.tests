@@ -1,5 +1,6 @@
-import test_tabs { BrowserTab, css, open_tab, wait }
+import test_tabs { css, open_tab, wait }
 import ../puzzles/made_up { farm }
+import ./screens { open_screen }
 
 with test_tabs
 
@@ -7,21 +8,15 @@ const samples: List<Text> = [
   "Warming Up", "Tea Break", "The Long Way Round", "Sunday Jumbo", "Running Rings",
 ]
 
-fn open_editor() -> BrowserTab {
-  tab = open_tab("/")
-  tab.click("Puzzles")
-  tab
-}
-
 test "the list says what became of each puzzle" {
-  tab = open_editor()
+  tab = open_screen("Puzzles")
   expect tab.texts(css(".pick b")) == samples
   expect tab.texts(css(".pick .status"))
     == ["One spread", "One spread", "Grid on 2 spreads", "2 sections", "One spread"]
 }
 
 test "a pasted puzzle is mended, and then it's in the book" {
-  tab = open_editor()
+  tab = open_screen("Puzzles")
   tab.click("Add a puzzle")
   expect tab.is_focused("Title") and tab.is_visible("Paste a grid and its clues below.")
   tab.type("Grid", "CAT#\nO#O\nWET#")
@@ -39,7 +34,7 @@ test "a pasted puzzle is mended, and then it's in the book" {
 }
 
 test "links that are written as newspapers print them are shown in the book" {
-  tab = open_editor()
+  tab = open_screen("Puzzles")
   tab.type("Grid", farm.grid)
   tab.type(
     "Clues",
@@ -51,7 +46,7 @@ test "links that are written as newspapers print them are shown in the book" {
 }
 
 test "the page shows a long word whole if it can, and otherwise with hyphens" {
-  tab = open_editor()
+  tab = open_screen("Puzzles")
   tab.type("Page size", "A5 (148 × 210 mm)")
   tab.type("Smallest type", "24")
   tab.type("Grid", farm.grid)
@@ -69,7 +64,7 @@ test "the page shows a long word whole if it can, and otherwise with hyphens" {
 }
 
 test "a solution below the clues is a mistake, whether it's typed or in a collection" {
-  tab = open_editor()
+  tab = open_screen("Puzzles")
   (empty_grid, clues) = ("...#\n.#..\n...#", "{farm.clues}\n\nSolution\n{farm.grid}")
   if each(true, false) {
     tab.click("Add a puzzle")
@@ -92,7 +87,7 @@ test "a solution below the clues is a mistake, whether it's typed or in a collec
 }
 
 test "a grid that lacks letters has no solution, and the page says why" {
-  tab = open_editor()
+  tab = open_screen("Puzzles")
   tab.type("Clues", farm.clues)
   tab.type("Grid", "CA.#\nO#OX\nWET#")
   expect tab.has_text(css(".verdict"), "Some squares have no letter, so no solution is printed.")
@@ -101,7 +96,7 @@ test "a grid that lacks letters has no solution, and the page says why" {
 }
 
 test "the page says if an explanation isn't printed, and only then" {
-  tab = open_editor()
+  tab = open_screen("Puzzles")
   notice = "The explanation isn't printed either."
   tab.type("Clues", farm.clues)
   tab.type("Grid", each("(..).#\n.#.(.)\n...#", "CA.#\nO#OX\nWET#"))
@@ -113,7 +108,7 @@ test "the page says if an explanation isn't printed, and only then" {
 }
 
 test "the page says how to circle a square, and the preview shows the circles" {
-  tab = open_editor()
+  tab = open_screen("Puzzles")
   expect tab.has_text(css(".fields"), "To circle squares, put round brackets around them")
   tab.type("Clues", farm.clues)
   tab.type("Grid", "(CAT#\nO#OX\nWET#")
@@ -128,7 +123,7 @@ test "the page says how to circle a square, and the preview shows the circles" {
 
 test "circles are drawn on the puzzle's page, in its solution and on Fitting" {
   set_time_limit(120s)
-  tab = open_editor()
+  tab = open_screen("Puzzles")
   tab.type("Clues", farm.clues)
   tab.type("Grid", "CAT#\n(O)#O(X)\n(W)ET#")
   tab.click("See it in the book")
@@ -142,7 +137,7 @@ test "circles are drawn on the puzzle's page, in its solution and on Fitting" {
 }
 
 test "an unfit puzzle says why, and a remedy brings it back" {
-  tab = open_editor()
+  tab = open_screen("Puzzles")
   tab.click("Edit The Long Way Round")
   tab.click("Long answers may cross the fold")
   tab.type("Smallest square", "14")
@@ -156,7 +151,7 @@ test "an unfit puzzle says why, and a remedy brings it back" {
 }
 
 test "an answer that runs on too far is unfit, however its link is written" {
-  tab = open_editor()
+  tab = open_screen("Puzzles")
   tab.click("Edit Sunday Jumbo")
   clue = each("1, 53 a motto", "1 With 53-Across, a motto", "1, 53 With 53-Across, a motto")
   clues = tab.value("Clues").replace("1 Fastest land animal (7)", clue)
@@ -168,7 +163,7 @@ test "an answer that runs on too far is unfit, however its link is written" {
 }
 
 test "an answer that a pointer makes too tall has one reason, which names both of its entries" {
-  tab = open_editor()
+  tab = open_screen("Puzzles")
   tab.click("Edit Sunday Jumbo")
   leader = each("53 Neon or nickel (7)", "53, 1 Down Test clue (7,7)")
   clues = tab.value("Clues").replace("1 Make certain (7)", "1 See 53")
@@ -181,7 +176,7 @@ test "an answer that a pointer makes too tall has one reason, which names both o
 
 test "a note of 40 lines is unfit on A4, and all on the left-hand page on A3" {
   set_time_limit(120s)
-  tab = open_editor()
+  tab = open_screen("Puzzles")
   lines = List.filled_by(40, at => "Hint{at}")
   tab.type("Grid", farm.grid)
   tab.type("Clues", farm.clues)
@@ -199,7 +194,7 @@ test "a note of 40 lines is unfit on A4, and all on the left-hand page on A3" {
 }
 
 test "with no remedy to offer, the page doesn't say that there's none" {
-  tab = open_editor()
+  tab = open_screen("Puzzles")
   tab.type("Grid", "A\n".repeat(50))
   tab.type("Clues", "Down\n1 Long scream")
   tab.type("Smallest square", "11")
@@ -219,7 +214,7 @@ test "every screen says why there's no book when the page is too small" {
 }
 
 test "each puzzle keeps its own text, even after a reload" {
-  tab = open_editor()
+  tab = open_screen("Puzzles")
   tab.type("Title", "First")
   tab.click("Edit Tea Break")
   expect tab.value("Grid").starts_with("AISLE#CLANG")
@@ -230,7 +225,7 @@ test "each puzzle keeps its own text, even after a reload" {
 }
 
 test "two tabs can fill in By, Note and Explanation, and they outlast a reload" {
-  (first, second) = (open_editor(), open_editor())
+  (first, second) = (open_screen("Puzzles"), open_screen("Puzzles"))
   first.type("By", "Tabby")
   second.type("Note", "Mind\nthe gap")
   first.type("Explanation", "There's no gap.")
@@ -247,7 +242,7 @@ test "By is printed once, on the puzzle's page and in the contents, and the box 
     ("Tabby", "By Tabby"),
     ("Byron", "By Byron"),
   )
-  tab = open_editor()
+  tab = open_screen("Puzzles")
   tab.type("By", typed)
   tab.click("See it in the book")
   expect tab.texts(css("[data-page='4'] .matter text"))[2..] == [printed]
@@ -259,7 +254,7 @@ test "By is printed once, on the puzzle's page and in the contents, and the box 
 }
 
 test "a removed puzzle can be put back where it was" {
-  tab = open_editor()
+  tab = open_screen("Puzzles")
   tab.click("Edit Tea Break")
   tab.click("Remove")
   expect tab.texts(css(".pick b"))
@@ -269,7 +264,7 @@ test "a removed puzzle can be put back where it was" {
 }
 
 test "with no puzzles, each screen says what to do" {
-  tab = open_editor()
+  tab = open_screen("Puzzles")
   for _ in samples { tab.click("Remove") }
 
   expect tab.is_visible("There are no puzzles yet")
@@ -282,7 +277,7 @@ test "with no puzzles, each screen says what to do" {
 }
 
 test "putting the puzzles in another order changes the contents" {
-  tab = open_editor()
+  tab = open_screen("Puzzles")
   tab.press_in(css("li:first-child > button:not(.pick)"), "space")
   tab.press("down")
   tab.press("space")
@@ -293,7 +288,7 @@ test "putting the puzzles in another order changes the contents" {
 }
 
 test "two tabs can work on the same book without losing each other's changes" {
-  (first, second) = (open_editor(), open_editor())
+  (first, second) = (open_screen("Puzzles"), open_screen("Puzzles"))
   first.type("Title", "Renamed")
   second.type("Clues", farm.clues)
   first.click("Add a puzzle")

@@ -1,25 +1,20 @@
-import test_tabs { BrowserTab, css, open_tab }
+import test_tabs { BrowserTab, css }
+import ./screens { open_screen }
 
 with test_tabs
-
-fn open_fitting() -> BrowserTab {
-  tab = open_tab("/")
-  tab.click("Fitting")
-  tab
-}
 
 fn row_of(tab: BrowserTab, number: Int) -> Text {
   tab.texts(css("tbody td"))[7 * (number - 1)..7 * number].join(" | ")
 }
 
 test "the table has each puzzle's sizes and pages" {
-  tab = open_fitting()
+  tab = open_screen("Fitting")
   expect row_of(tab, 1) == "Warming Up | One spread | 7 × 7 | 27 pt | 24 mm | 4–5 | 20"
   expect row_of(tab, 4) == "Sunday Jumbo | 2 sections | 21 × 21 | 18 pt | 12 mm | 12–15 | 22"
 }
 
 test "all of the table shows in a window that's 1280 pixels wide" {
-  tab = open_fitting()
+  tab = open_screen("Fitting")
   tab.resize(1280, 800)
   (table, last) = (tab.bounding_box(css(".results")), tab.bounding_box(css("th:last-child")))
   expect tab.texts(css("th:last-child")) == ["Solution"]
@@ -28,7 +23,7 @@ test "all of the table shows in a window that's 1280 pixels wide" {
 }
 
 test "a puzzle that fits whole stops at the first arrangement with room" {
-  tab = open_fitting()
+  tab = open_screen("Fitting")
   expect tab.is_visible("At 18 pt, the 8 clues take:")
   expect tab.texts(css("[aria-label=Measure] li"))[0] == "8 lines in 1 column of 182 mm"
   expect tab.texts(css(".trials b")) == ["8 of 8 fit"]
@@ -36,7 +31,7 @@ test "a puzzle that fits whole stops at the first arrangement with room" {
 }
 
 test "a repeated grid was tried every way first, and its parts lead to their pages" {
-  tab = open_fitting()
+  tab = open_screen("Fitting")
   tab.click("The Long Way Round")
   expect tab.count(css(".trials li")) == 4 and tab.count(css(".trials .fits")) == 0
   expect tab.texts(css(".parts b")) == ["Pages 8–9", "Pages 10–11"]
@@ -52,7 +47,7 @@ test "a repeated grid was tried every way first, and its parts lead to their pag
 }
 
 test "a grid that's too large says how much a page holds" {
-  tab = open_fitting()
+  tab = open_screen("Fitting")
   tab.click("Sunday Jumbo")
 
   // Each of its 62 clues takes one line, and the linked one has another for its numbers.
@@ -64,7 +59,7 @@ test "a grid that's too large says how much a page holds" {
 }
 
 test "a setter and a note are measured too" {
-  tab = open_fitting()
+  tab = open_screen("Fitting")
   expect not tab.has_text(css("[aria-label=Measure]"), "Note")
   tab.click("Puzzles")
   tab.type("By", "Tabby")
@@ -74,7 +69,7 @@ test "a setter and a note are measured too" {
 }
 
 test "an unfit puzzle has a reason in place of its stages" {
-  tab = open_fitting()
+  tab = open_screen("Fitting")
   tab.click("Tea Break")
   tab.type("Smallest square", "25")
   expect row_of(tab, 2) == "Tea Break | Unfit |  |  |  |  | " and tab.count(css(".stages")) == 0

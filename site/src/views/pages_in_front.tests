@@ -1,5 +1,6 @@
 // Follows the "Pages in front" setting to every screen that gives a page's number.
 import test_tabs { BrowserTab, becomes_true, css, open_tab }
+import ./screens { place, read_page }
 
 with test_tabs
 
@@ -16,17 +17,9 @@ fn open_with(in_front: Int) -> BrowserTab {
   tab
 }
 
-fn place(tab: BrowserTab) -> Text { tab.texts(css(".place")).join("") }
-
-// Turns to a page, and reads all but its clues and its squares.
-fn words_on(tab: BrowserTab, page: Int) -> Text {
-  tab.click("Open at page {page / 2 * 2}")
-  tab.texts(css("[data-page='{page}'] .matter text")).join("|")
-}
-
 test "the contents, the guides, the headings and the solutions carry on from the pages in front" {
   tab = open_with(10)
-  expect words_on(tab, 13)
+  expect read_page(tab, 13)
     == [
       "13|Contents",
       "Warming Up|14|Solution on page 30",
@@ -35,11 +28,11 @@ test "the contents, the guides, the headings and the solutions carry on from the
       "Sunday Jumbo|22|In 2 parts. Solution on page 32",
       "Running Rings|26|By Cassini|Solution on page 33",
     ].join("|")
-  expect words_on(tab, 22).ends_with("part 2 (page 24).")
-  expect words_on(tab, 23) == "23|Part 1 of 2 · Solution on page 32"
-  expect words_on(tab, 28) == "28|Notes"
-  expect words_on(tab, 30).starts_with("30|Solutions|Warming Up|Puzzle on page 14|")
-  expect words_on(tab, 32).starts_with("32|Solutions|Sunday Jumbo|Across, from page 22|")
+  expect read_page(tab, 22).ends_with("part 2 (page 24).")
+  expect read_page(tab, 23) == "23|Part 1 of 2 · Solution on page 32"
+  expect read_page(tab, 28) == "28|Notes"
+  expect read_page(tab, 30).starts_with("30|Solutions|Warming Up|Puzzle on page 14|")
+  expect read_page(tab, 32).starts_with("32|Solutions|Sunday Jumbo|Across, from page 22|")
 }
 
 test "Puzzles and Fitting give the volume's pages, and lead to them" {
@@ -59,10 +52,10 @@ test "Puzzles and Fitting give the volume's pages, and lead to them" {
 
 test "page numbers can run to four figures" {
   tab = open_with(998)
-  contents = words_on(tab, 1001)
+  contents = read_page(tab, 1001)
   expect contents.starts_with("1001|Contents|Warming Up|1002|")
     and contents.ends_with("Running Rings|1014|By Cassini|Solution on page 1021")
-  expect words_on(tab, 1021).starts_with("1021|Solutions|") and tab.is_disabled("Next spread")
+  expect read_page(tab, 1021).starts_with("1021|Solutions|") and tab.is_disabled("Next spread")
 }
 
 test "Fitting doesn't cut them short" {
@@ -93,10 +86,10 @@ test "the book is leafed through from our own first page, and stays open at the 
 
 test "after an odd number, a blank page faces the cover, and clues still face their squares" {
   tab = open_with(3)
-  expect words_on(tab, 4) == "" and words_on(tab, 5).starts_with("Crosswords in Large Print")
+  expect read_page(tab, 4) == "" and read_page(tab, 5).starts_with("Crosswords in Large Print")
   expect place(tab) == "Pages 4–5 Cover" and tab.is_disabled("Previous spread")
-  expect words_on(tab, 7).starts_with("7|Contents|Warming Up|8|Solution on page 24|")
-  expect words_on(tab, 8) == "8|Warming Up" and place(tab) == "Pages 8–9 Warming Up"
+  expect read_page(tab, 7).starts_with("7|Contents|Warming Up|8|Solution on page 24|")
+  expect read_page(tab, 8) == "8|Warming Up" and place(tab) == "Pages 8–9 Warming Up"
   expect tab.count(css(".clue")) == 8 and tab.count(css(".tile")) == 49
 }
 
@@ -127,16 +120,16 @@ test "anything but a whole number from 0 to 999 is refused, and the book stays a
   tab = open_with(10)
   expect not tab.is_visible(refusal)
   enter(tab, each("1000", "-2", "2.5", "ten", "", "1e2", "1 2", "9".repeat(30)))
-  expect tab.is_visible(refusal) and words_on(tab, 14) == "14|Warming Up"
+  expect tab.is_visible(refusal) and read_page(tab, 14) == "14|Warming Up"
   tab.reload()
-  expect tab.value("Pages in front") == "10" and words_on(tab, 14) == "14|Warming Up"
+  expect tab.value("Pages in front") == "10" and read_page(tab, 14) == "14|Warming Up"
 }
 
 test "a number that's in range takes the refusal away" {
   tab = open_with(-1)
   expect tab.is_visible(refusal)
   enter(tab, " 999 ")
-  expect not tab.is_visible(refusal) and words_on(tab, 1004) == "1004|Warming Up"
+  expect not tab.is_visible(refusal) and read_page(tab, 1004) == "1004|Warming Up"
 }
 
 test "a refusal doesn't move the settings below it from under the pointer" {

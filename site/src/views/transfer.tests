@@ -1,17 +1,12 @@
 import test_tabs { BrowserTab, css, open_tab }
+import ./screens { open_screen }
 
 with test_tabs
 
 const two_puzzles = "Title: Hi\nHI\nAcross\n1 Hello\n\nTitle: Half done\nON\nAcross\n2 Not off"
 
-fn open_editor() -> BrowserTab {
-  tab = open_tab("/")
-  tab.click("Puzzles")
-  tab
-}
-
 test "a pasted collection is added at the end, mistakes and all" {
-  tab = open_editor()
+  tab = open_screen("Puzzles")
   tab.click("Paste or open many")
   expect tab.is_disabled("Add 0 puzzles")
   tab.type("Collection", two_puzzles)
@@ -22,7 +17,7 @@ test "a pasted collection is added at the end, mistakes and all" {
 }
 
 test "canceling adds nothing" {
-  tab = open_editor()
+  tab = open_screen("Puzzles")
   tab.click("Paste or open many")
   tab.type("Collection", two_puzzles)
   tab.click("Cancel")
@@ -30,7 +25,7 @@ test "canceling adds nothing" {
 }
 
 test "Escape doesn't throw away what was pasted" {
-  tab = open_editor()
+  tab = open_screen("Puzzles")
   tab.click("Paste or open many")
   tab.type("Collection", two_puzzles)
   tab.press("escape")
@@ -42,7 +37,7 @@ test "Escape doesn't throw away what was pasted" {
 type Leaving = escape | other_screen | reload | cancel | add
 
 test "what was pasted is kept until it's added or canceled, however the dialog is left" {
-  tab = open_editor()
+  tab = open_screen("Puzzles")
   tab.click("Paste or open many")
   tab.type("Collection", two_puzzles)
   leaving = Leaving.all[each(0..5)]
@@ -63,7 +58,7 @@ test "what was pasted is kept until it's added or canceled, however the dialog i
 }
 
 test "a saved file brings back the same book" {
-  tab = open_editor()
+  tab = open_screen("Puzzles")
   before = tab.texts(css(".pick"))
   tab.click("Save as a text file")
   tab.click("Remove all")
@@ -98,7 +93,7 @@ const themed_farm = """
   """
 
 fn open_with_themed_farm() -> BrowserTab {
-  tab = open_editor()
+  tab = open_screen("Puzzles")
   for _ in tab.texts(css(".pick")) { tab.click("Remove") }
 
   tab.click("Paste or open many")
@@ -156,7 +151,7 @@ test "a themed puzzle's boxes are the same after a reload, and after it's saved 
 }
 
 test "files without titles stay separate puzzles, and one that isn't text is named" {
-  tab = open_editor()
+  tab = open_screen("Puzzles")
   tab.add_file("a.txt", "text/plain", "HI\nAcross\n1 Hello".bytes)
   tab.add_file("b.puz", "application/octet-stream", [0xff, 0xfe, 0xc0])
   tab.add_file("c.txt", "text/plain", "ON\nAcross\n1 Not off".bytes)
@@ -166,7 +161,7 @@ test "files without titles stay separate puzzles, and one that isn't text is nam
 }
 
 test "Remove all asks first, and Cancel and Escape keep every puzzle" {
-  tab = open_editor()
+  tab = open_screen("Puzzles")
   tab.click("Remove all")
   expect tab.is_visible("Remove 5 puzzles?")
   if each(true, false) { tab.press("escape") } else { tab.click("Cancel") }
@@ -178,7 +173,7 @@ test "Remove all asks first, and Cancel and Escape keep every puzzle" {
 }
 
 test "after agreeing there are no puzzles, and Undo brings them all back" {
-  tab = open_editor()
+  tab = open_screen("Puzzles")
   before = tab.texts(css(".pick"))
   tab.click("Remove all")
   tab.click("Remove 5 puzzles")
@@ -188,7 +183,7 @@ test "after agreeing there are no puzzles, and Undo brings them all back" {
 }
 
 test "a puzzle that another tab adds while the question is open isn't removed" {
-  (first, second) = (open_editor(), open_editor())
+  (first, second) = (open_screen("Puzzles"), open_screen("Puzzles"))
   first.click("Remove all")
   second.click("Add a puzzle")
   second.type("Title", "New")
@@ -198,7 +193,8 @@ test "a puzzle that another tab adds while the question is open isn't removed" {
 
 test "no one press of any button among the puzzles loses more than one of them" {
   set_time_limit(120s)
-  labels = open_editor().texts(css(".editor button:not(.pick)")).filter(it => not it.is_blank())
+  labels =
+    open_screen("Puzzles").texts(css(".editor button:not(.pick)")).filter(it => not it.is_blank())
   expect labels.has("Remove all")
   var harmful = List<Text>()
   for label in labels {
@@ -215,7 +211,7 @@ test "no one press of any button among the puzzles loses more than one of them" 
 }
 
 test "undoing the removal of all keeps a puzzle that was added since" {
-  tab = open_editor()
+  tab = open_screen("Puzzles")
   tab.click("Remove all")
   tab.click("Remove 5 puzzles")
   tab.click("Add a puzzle")
@@ -230,7 +226,7 @@ test "a saved file brings back a puzzle whose own lines look like a title or a h
     ("EMMA", "Across\n1 Novel with a name for its\ntitle: by Austen"),
     ("SEED\n####\nDOWN", "1a Pip\n2a Fluff"),
   )
-  tab = open_editor()
+  tab = open_screen("Puzzles")
   tab.type("Grid", grid)
   tab.type("Clues", clues)
   tab.click("Save as a text file")
@@ -246,7 +242,7 @@ test "a saved file brings back a puzzle whose own lines look like a title or a h
 }
 
 test "a collection can be indented with no-break spaces, and a title of them is no title" {
-  tab = open_editor()
+  tab = open_screen("Puzzles")
   tab.click("Paste or open many")
   tab.type(
     "Collection",

@@ -1,0 +1,17 @@
+// Finds a test's way about the page.
+import test_tabs { BrowserTab, css, open_tab }
+
+pub fn open_screen(name: Str) -> BrowserTab {
+  tab = open_tab("/")
+  tab.click(name)
+  tab
+}
+
+// Which spread is open on Book, such as "Pages 4–5 Warming Up".
+pub fn place(tab: BrowserTab) -> Text { tab.texts(css(".place")).join("") }
+
+// Turns to a page, and reads all but its clues and its squares.
+pub fn read_page(tab: BrowserTab, page: Int) -> Text {
+  tab.click("Open at page {page / 2 * 2}")
+  tab.texts(css("[data-page='{page}'] .matter text")).join("|")
+}
