@@ -1,6 +1,7 @@
 import test_tabs { css, open_tab, wait }
-import ../puzzles/made_up { farm }
-import ./screens { open_screen }
+import ../puzzles/collection { Draft }
+import ../puzzles/made_up { farm, farm_clued }
+import ./screens { open_screen, open_screen_with }
 
 with test_tabs
 
@@ -31,6 +32,23 @@ test "a pasted puzzle is mended, and then it's in the book" {
   expect tab.texts(css(".place")) == ["Pages 18–19 Puzzle 6"]
   expect tab.texts(css(".clue text")).join(" ")
     == "1 Mouser 3 Beast 4 Soaked 1 Dairy animal 2 Toddler"
+}
+
+test "the first five mistakes are listed, and a book of just that puzzle can't be printed" {
+  strays = "ABCDEFG".char_list().map(letter => "Stray {letter}")
+  tab = open_screen_with("Puzzles", [farm_clued("{farm.clues}\n\n{strays.join("\n")}")])
+  listed = strays[..5].map(line => "“{line}” isn't a numbered clue under Across or Down.")
+  expect tab.texts(css(".verdict li")) == listed + ["And 2 more."]
+  tab.click("Book")
+  expect tab.is_visible("Each one is unfit or needs mending.") and tab.is_disabled("Print the book")
+}
+
+test "a row can have 50 squares, and no more" {
+  widest = "AB{"#".repeat(48)}"
+  tab = open_screen_with("Puzzles", [Draft { grid: widest, clues: "Across\n1 West" }])
+  expect tab.texts(css(".verdict p")) == ["1 section, from page 4. The solution is on page 8."]
+  tab.type("Grid", "{widest}#")
+  expect tab.texts(css(".verdict li")) == ["A grid can have at most 50 rows and 50 columns."]
 }
 
 test "links that are written as newspapers print them are shown in the book" {
@@ -191,6 +209,16 @@ test "a note of 40 lines is unfit on A4, and all on the left-hand page on A3" {
 
   tab.click("See it in the book")
   expect tab.texts(css("[data-page='4'] .matter text"))[2..] == lines
+}
+
+test "a By line that's longer than the page is named, with the changes that would make room" {
+  tab = open_screen_with("Puzzles", [Draft { ..farm, setter: "Tabby ".repeat(360) }])
+  expect tab.texts(css(".pick .status")) == ["Unfit"]
+  expect tab.texts(css(".verdict li")) == [
+    "There's no room on the page for the 41 lines of the By line.",
+    "It would fit without the By line.",
+  ]
+  expect tab.texts(css(".verdict button")) == ["Use Tabloid (11 × 17 in)", "Allow 16 pt type"]
 }
 
 test "with no remedy to offer, the page doesn't say that there's none" {

@@ -1,22 +1,14 @@
 // The screens with many puzzles, in windows of every size.
-import json
-import test_tabs { BrowserTab, css, open_blank_tab }
-import ../project { Project, with_samples }
+import test_tabs { BrowserTab, css }
 import ../puzzles/collection { Draft }
+import ./screens { open_screen_with }
 
 with test_tabs
 
 const windows: List<(Int, Int)> = [(1280, 720), (1366, 650), (1920, 1080), (1024, 768), (390, 800)]
 
 fn open_with(count: Int, screen: Str) -> BrowserTab {
-  var saved = Project { ..with_samples(), items: [] }
-  for _ in 0..count { saved.add(Draft { grid: "OX", clues: "1a Beast" }) }
-
-  tab = open_blank_tab()
-  tab.store(:local, "large-print", json.encode(saved))
-  tab.visit("/")
-  tab.click(screen)
-  tab
+  open_screen_with(screen, List.filled(count, Draft { grid: "OX", clues: "1a Beast" }))
 }
 
 test "under a list of any length, the three buttons can be pressed, and so can the last puzzle" {

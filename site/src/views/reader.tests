@@ -1,4 +1,7 @@
 import test_tabs { css, open_tab }
+import ../puzzles/collection { Draft }
+import ../puzzles/made_up { farm }
+import ./screens { open_screen_with, place, read_page }
 
 with test_tabs
 
@@ -87,4 +90,72 @@ test "the keyboard can light a clue's squares too" {
   expect tab.texts(css(".lit text")) == ["5"]
   tab.focus("Next spread")
   expect tab.count(css(".lit")) == 0
+}
+
+test "the book goes to its first puzzle when the open one is removed, and back again on Undo" {
+  tab = open_tab("/")
+  expect place(tab) == "Pages 12–13 Sunday Jumbo, part 1 of 2"
+  tab.click("Puzzles")
+  tab.click("Edit Sunday Jumbo")
+  tab.click("Remove")
+  tab.click("Book")
+  expect place(tab) == "Pages 4–5 Warming Up"
+  tab.click("Undo")
+  expect place(tab) == "Pages 12–13 Sunday Jumbo, part 1 of 2"
+}
+
+test "parts that share no square say so, and a direction with no answers has no list" {
+  islands = Draft {
+    title: "Islands",
+    grid: "AB{"#".repeat(16)}CD",
+    clues: "Across\n1 West\n2 East",
+  }
+
+  tab = open_screen_with("Book", [islands])
+  unshared = "No squares are shared with other parts."
+  expect read_page(tab, 4) == "4|Islands|Answers in row 1, columns 1–2|{unshared}"
+  expect read_page(tab, 6) == "6|Islands|Answers in row 1, columns 19–20|{unshared}"
+  expect place(tab) == "Pages 6–7 Islands, part 2 of 2"
+  expect read_page(tab, 10) == "10|Solutions|Islands|Across, from page 4|1|AB|2|CD"
+}
+
+const wide = Draft {
+  title: "Wide",
+  grid: "ABCDEFGHIJKLMNOP\nQ###############",
+  clues: "Across\n1 Long\nDown\n1 Short",
+  explanation: "In order.",
+}
+
+test "a grid that crosses the fold has its answers listed, and then its explanation" {
+  tab = open_screen_with("Book", [wide])
+  expect [4, 5].map(page => tab.count(css("[data-page='{page}'] .tile"))) == [16, 16]
+  expect read_page(tab, 8)
+    == "8|Solutions|Wide|Across, from page 4|1|ABCDEFGHIJKLMNOP|Wide|Down, from page 4|1|AQ|In order."
+  expect tab.count(css("[data-page='8'] .tile")) == 0
+}
+
+test "a long title is whole in the contents, and ends with an ellipsis over its puzzle and solution" {
+  title = "The Sunday General Knowledge Crossword, Number 1234"
+  tab = open_screen_with("Book", [Draft { ..farm, title }])
+  tab.type("Page size", "A5 (148 × 210 mm)")
+  tab.type("Smallest type", "24")
+  expect read_page(tab, 3)
+    == "3|Contents|The Sunday General|Knowledge|Crossword, Number|1234|4|Solution on page 8"
+  expect read_page(tab, 4) == "4|The Sunday General|Knowledge…"
+  expect read_page(tab, 8)
+    == "8|Solutions|The Sunday General|Knowledge Crossword,…|Puzzle on page 4"
+}
+
+test "the filmstrip outlines each solution's grid at its size, and each list and explanation" {
+  tab = open_screen_with("Book", [Draft { ..farm, grid: farm.grid.replace("C", "(C)") }, wide])
+
+  // A circle around a letter of 24 points raises the farm's squares to 15 mm.
+  tab.type("Smallest type", "24")
+  outline = "[aria-label='Open at page 10'] g:first-of-type"
+  expect tab.attribute(css("{outline} .squares"), "d") == "M0 40h60v45h-60z"
+
+  // A line takes 10.6 mm, and a heading takes two and a little more. The farm's is followed by two
+  // lists that have headings, and by one line of explanation that has none.
+  boxes = tab.attribute(css("{outline} .words"), "d") else ""
+  expect boxes.split('v').list()[1..].map(rest => rest.cut('h').0) == ["23", "34", "34", "10"]
 }

@@ -1,8 +1,23 @@
 // Finds a test's way about the page.
-import test_tabs { BrowserTab, css, open_tab }
+import json
+import test_tabs { BrowserTab, css, open_blank_tab, open_tab }
+import ../project { Project, with_samples }
+import ../puzzles/collection { Draft }
 
 pub fn open_screen(name: Str) -> BrowserTab {
   tab = open_tab("/")
+  tab.click(name)
+  tab
+}
+
+// The same, with these puzzles in place of the samples.
+pub fn open_screen_with(name: Str, drafts: [Draft]) -> BrowserTab {
+  var saved = Project { ..with_samples(), items: [] }
+  for draft in drafts { saved.add(draft) }
+
+  tab = open_blank_tab()
+  tab.store(:local, "large-print", json.encode(saved))
+  tab.visit("/")
   tab.click(name)
   tab
 }

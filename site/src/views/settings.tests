@@ -44,6 +44,13 @@ test "the page's size and margins are the ones that were chosen" {
   expect tab.attribute(css(".sheet > g"), "transform") == "translate(39.685 28.346)"
 }
 
+test "each slider covers its setting's range" {
+  tab = open_tab("/")
+  (label, least, most) =
+    each(("Smallest type", "10", "48"), ("Smallest square", "6", "30"), ("Margins", "5", "30"))
+  expect tab.attribute(label, "min") == least and tab.attribute(label, "max") == most
+}
+
 test "a page size that's out of range is turned down" {
   tab = open_tab("/")
   tab.click("Open at page 1")
