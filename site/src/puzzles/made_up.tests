@@ -17,6 +17,12 @@ pub fn farm_with(words: Str, replacement: Str) -> Draft {
   farm_clued(farm.clues.replace(words, replacement))
 }
 
+// Each of these clues for the farm as it's printed, with the letters in its answer's squares.
+pub fn answers(clues: Str) -> List<Text> {
+  read = puzzle.read(farm_clued(clues))
+  read.clues.map(clue => "{clue.label} {clue.text} = {read.grid.spell(clue.squares)}")
+}
+
 // The mistakes that the editor would be told to mend.
 pub fn faults_in(draft: Draft) -> List<Text> {
   _ = puzzle.read(draft) catch faults { return faults.messages }

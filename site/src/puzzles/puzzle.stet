@@ -1,9 +1,11 @@
 // Matches a list of clues with a grid, so that each clue knows the squares of its answer.
 import unicode
 import ./area { Area, Square, touches_each_side }
-import ./clue_list { Listed, Reference, where_it_goes }
+import ./clue_list { Listed, where_it_goes }
 import ./collection { Draft }
 import ./grid { Direction, Entry, Grid, longest_side }
+import ./matching { Matched, answers_to, are_positions, covers_all, includes }
+import ./pointers { has_all, has_later_numbers, is_linked }
 import ./theme { Theme }
 import ./unseen
 
@@ -66,28 +68,6 @@ pub spec fn has_whole_answer(clue: Clue, entries: [Entry]) -> Bool {
     and clue.squares == clue.entries.flat_map(position => entries[position].squares)
 }
 
-spec fn are_positions(answer: [Int], entries: [Entry]) -> Bool {
-  every position in answer { 0 <= position < entries.size }
-}
-
-// Whether an answer has an entry with this number, and with this direction if there is one.
-spec fn includes(answer: [Int], entries: [Entry], number: Int, direction: Direction?) -> Bool {
-  any position in answer { is_named(position, entries, number, direction) }
-}
-
-spec fn is_named(position: Int, entries: [Entry], number: Int, direction: Direction?) -> Bool {
-  entries.get(position) is some(entry)
-    and entry.number == number
-    and (direction is none or direction == entry.direction)
-}
-
-// Whether an answer has every entry that a pasted clue names.
-spec fn answers_to(answer: [Int], entries: [Entry], listed: Listed) -> Bool {
-  are_positions(answer, entries)
-    and includes(answer, entries, listed.number, listed.direction)
-    and every link in listed.links { includes(answer, entries, link.number, link.direction) }
-}
-
 spec fn stands_for(clue: Clue, entries: [Entry], listed: Listed) -> Bool {
   clue.number == listed.number
     and clue.direction == listed.direction
@@ -108,18 +88,8 @@ spec fn has_own_words(listed: Listed) -> Bool {
   not listed.text.is_empty() and clue_list.pointer_in(listed.text) is none
 }
 
-spec fn has_later_numbers(answer: [Int], entries: [Entry], pointer: Listed) -> Bool {
-  every at, given in clue_list.pointer_numbers(pointer.text) {
-    at == 0 or includes(answer, entries, given.number, given.direction)
-  }
-}
-
 // What the editor has to mend before a puzzle can be laid out.
 pub data Faults { messages: List<Text> }
-
-// A listed clue, with the positions of its answer's entries among the grid's. Its own comes first.
-// A pointer's `leader` is the position of the clue that has its words.
-data Matched { listed: Listed, entries: List<Int>, leader: Int? = none }
 
 pub fn read(draft: Draft) -> Puzzle {
   // Every clue that was read from the text is kept, with each entry that it names.
@@ -158,10 +128,10 @@ pub fn read(draft: Draft) -> Puzzle {
   }
 
   faults.append(repeated_headings(list.headings))
-  matches = link_pointers(match_all(list.clues, entries, edit faults), entries)
-  faults.append(matches.filter_map(matched => pointer_fault(matched, matches, entries)))
+  matches = pointers.follow(matching.match_all(list.clues, entries, edit faults), entries)
+  faults.append(matches.filter_map(matched => pointers.fault_in(matched, matches, entries)))
   faults.append(matches.flat_map(matched => spoilers(matched, matches, cells, entries)))
-  faults.append(missing_clues(matches, entries))
+  faults.append(matching.missing_clues(matches, entries))
   themed = theme.read(draft)
   faults.append(themed.spoilers(cells))
 
@@ -190,180 +160,6 @@ fn heading_fault(listed: Listed) -> Text? {
   "“{line}” may belong to the clue for {listed.name()}. Put it on that clue's line, or leave a blank line above it."
 }
 
-spec fn are_unlinked(matches: [Matched], entries: [Entry]) -> Bool {
-  every matched in matches {
-    matched.leader is none and are_positions(matched.entries, entries)
-  }
-}
-
-spec fn are_matches_of(matches: [Matched], clues: [Listed], entries: [Entry]) -> Bool {
-  matches.size == clues.size and every index, matched in matches {
-    matched.listed == clues[index]
-      and not matched.listed.text.is_empty()
-      and answers_to(matched.entries, entries, matched.listed)
-  }
-}
-
-fn match_all(clues: [Listed], entries: [Entry], edit faults: List<Text>) -> List<Matched> {
-  claim are_unlinked(result, entries)
-  claim if faults.is_empty() { are_matches_of(result, clues, entries) }
-
-  var matches = List<Matched>()
-  for listed in clues {
-    name = listed.name()
-    own = position_of(entries, listed.number, listed.direction) else {
-      faults.push("There's a clue for {name}, but the grid has no such answer.")
-      continue
-    }
-
-    if matches.any(other => other.entries[0] == own) { faults.push("{name} has two clues.") }
-    if listed.text.is_empty() { faults.push("The clue for {name} has no words.") }
-    var answer: List<Int> = [own]
-    for at, link in listed.links {
-      invariant are_positions(answer, entries) and answer.has(own)
-      invariant if faults.is_empty() {
-        every done in listed.links[..at] { includes(answer, entries, done.number, done.direction) }
-      }
-
-      match resolve(entries, link, listed.direction, besides: answer) {
-        some(position) => answer.push(position)
-        none => faults.push("{name} goes on into {link.name()}, but the grid has no such answer.")
-      }
-    }
-
-    matches.push(Matched { listed, entries: answer })
-  }
-
-  matches
-}
-
-fn position_of(entries: [Entry], number: Int, direction: Direction) -> Int? {
-  entries.find_where(entry => entry.number == number and entry.direction == direction)
-}
-
-// By custom, a bare number runs the same way as the clue that names it, if there's such an entry.
-fn resolve(entries: [Entry], reference: Reference, usual: Direction, besides: [Int]) -> Int? {
-  claim if result is some(position) {
-    is_named(position, entries, reference.number, reference.direction)
-  }
-
-  if reference.direction is some(given) { return position_of(entries, reference.number, given) }
-  Direction.all
-    .sorted_by(direction => direction != usual)
-    .filter_map(direction => position_of(entries, reference.number, direction))
-    .first_where(position => not besides.has(position))
-}
-
-spec fn covers_all(matches: [Matched], entries: [Entry]) -> Bool {
-  every position in 0..entries.size {
-    any matched in matches { matched.entries.has(position) }
-  }
-}
-
-fn missing_clues(matches: [Matched], entries: [Entry]) -> List<Text> {
-  claim if result.is_empty() { covers_all(matches, entries) }
-
-  clued = Set.of(matches.flat_map(matched => matched.entries))
-  missing_in(:across, clued, entries) + missing_in(:down, clued, entries)
-}
-
-fn missing_in(direction: Direction, clued: Set<Int>, entries: [Entry]) -> List<Text> {
-  claim if result.is_empty() {
-    every position, entry in entries { entry.direction != direction or clued.has(position) }
-  }
-
-  var numbers = List<Text>()
-  for position, entry in entries {
-    if entry.direction == direction and not clued.has(position) { numbers.push("{entry.number}") }
-  }
-
-  if numbers.is_empty() { return [] }
-  ["There's no clue for {numbers.join(", ")} {direction.label}."]
-}
-
-// The position of the clue that `matched` sends the solver to, if all that it says is "See 5".
-fn target_of(matched: Matched, matches: [Matched], entries: [Entry]) -> Int? {
-  pointer = try clue_list.pointer_in(matched.listed.text)
-  own = matched.entries[0]
-  claimant = matches.find_where(other => {
-    other.listed.number == pointer.number
-      and (pointer.direction is none or pointer.direction == other.listed.direction)
-      and other.entries[1..].has(own)
-  })
-
-  if claimant is not none { return claimant }
-
-  // An entry that has no clue of its own is in the middle of another clue's answer.
-  target = try resolve(entries, pointer, matched.listed.direction, besides: [own])
-  own_clue = matches.find_where(other => other.entries[0] == target)
-  if own_clue is not none {
-    own_clue
-  } else {
-    matches.find_where(other => other.entries.has(target))
-  }
-}
-
-// Follows the pointer at `start`, and any that it leads to, as far as a clue that has words.
-fn leader_of(start: Int, targets: [Int?], matches: [Matched]) -> Int? {
-  claim if result is some(leader) {
-    0 <= leader < matches.size
-      and targets.get(leader) is some(none)
-      and targets.get(start) is some(some(_))
-      and clue_list.pointer_in(matches[leader].listed.text) is none
-  }
-
-  var at = try targets[start]
-
-  // With any more steps than this, the pointers go round in a circle.
-  for _ in matches { at = targets[at] else break }
-
-  if targets[at] is none and clue_list.pointer_in(matches[at].listed.text) is none {
-    at
-  } else {
-    none
-  }
-}
-
-// What's wrong with a clue, if it's a pointer with no words to repeat, or a number from elsewhere.
-fn pointer_fault(matched: Matched, matches: [Matched], entries: [Entry]) -> Text? {
-  claim if result is none and clue_list.pointer_in(matched.listed.text) is not none {
-    matched.leader is some(leader)
-      and has_later_numbers(matches[leader].entries, entries, matched.listed)
-  }
-
-  numbers = clue_list.pointer_numbers(matched.listed.text)
-  first = try numbers.first()
-  opening = "{matched.listed.name()} points to"
-  if meanings(first, entries).is_empty() {
-    return "{opening} {first.name()}, but the grid has no such answer."
-  }
-
-  leader = matches[matched.leader else return "{opening} {first.name()}, which leads to no words."]
-  for at in 1..numbers.size {
-    possible = meanings(numbers[at], entries)
-    found = possible.count(position => leader.entries.has(position))
-
-    // As in a link, "1, 1" means both of the entries that have that number.
-    is_repeat = numbers[..at].any(earlier => earlier.number == numbers[at].number)
-    if found == 0 or (is_repeat and found < possible.size) {
-      return "{opening} {numbers[at].name()}, which isn't part of the answer to {leader.listed.name()}."
-    }
-  }
-
-  none
-}
-
-// The positions of the entries that a reference could mean.
-fn meanings(reference: Reference, entries: [Entry]) -> List<Int> {
-  claim every position in result {
-    is_named(position, entries, reference.number, reference.direction)
-  }
-
-  Direction.all
-    .filter(direction => reference.direction is none or reference.direction == direction)
-    .filter_map(direction => position_of(entries, reference.number, direction))
-}
-
 // The signs that a clue would be printed with some of the solution, facing the grid.
 fn spoilers(matched: Matched, matches: [Matched], cells: Grid, entries: [Entry]) -> List<Text> {
   name = matched.listed.name()
@@ -373,7 +169,8 @@ fn spoilers(matched: Matched, matches: [Matched], cells: Grid, entries: [Entry])
 
   squares = entries[matched.entries[0]].squares
   letters = cells.spell(squares)
-  if letters.char_count() == squares.size and has_word(printed_words(matched, matches), letters) {
+  if letters.char_count() == squares.size
+      and has_word(pointers.printed_words(matched, matches), letters) {
     faults.push("The clue for {name} would be printed with its answer, {letters}.")
   }
 
@@ -382,14 +179,6 @@ fn spoilers(matched: Matched, matches: [Matched], cells: Grid, entries: [Entry])
 
 fn has_word(text: Str, word: Str) -> Bool {
   unicode.split_where(unseen.strip(text), it => not unicode.is_word_char(it)).has(word)
-}
-
-// A pointer is followed by the words of the clue that it points to, which may be on another spread.
-fn printed_words(matched: Matched, matches: [Matched]) -> Text {
-  own = matched.listed.text
-  leader = matched.leader else return own
-  pointing = if own.ends_with("...") { own[..] } else { own.trim_suffix(".") }
-  "{pointing}: {matches[leader].listed.text}"
 }
 
 fn clues_for(matches: [Matched], entries: [Entry]) -> List<Clue> {
@@ -416,61 +205,6 @@ spec fn repeats_leader(clue: Clue, matched: Matched, matches: [Matched]) -> Bool
   if matched.leader is some(leader) {
     clue.entries == matches[leader].entries and clue.text.ends_with(matches[leader].listed.text)
   }
-}
-
-spec fn has_all(answer: [Int], positions: [Int]) -> Bool {
-  every position in positions { answer.has(position) }
-}
-
-// Whether any clue that this one points to is no pointer, and has all of this one's entries.
-spec fn is_linked(matched: Matched, matches: [Matched], entries: [Entry]) -> Bool {
-  if matched.leader is some(leader) {
-    0 <= leader < matches.size
-      and clue_list.pointer_in(matches[leader].listed.text) is none
-      and are_positions(matches[leader].entries, entries)
-      and has_all(matches[leader].entries, matched.entries)
-  }
-}
-
-// An entry whose clue is "See 5" holds part of the answer to 5, even if 5 doesn't say so.
-fn link_pointers(matches: [Matched], entries: [Entry]) -> List<Matched> {
-  proved require are_unlinked(matches, entries)
-  claim keeps_entries(result, matches)
-  claim every matched in result { are_positions(matched.entries, entries) }
-  claim every matched in result { is_linked(matched, result, entries) }
-
-  targets = matches.map(matched => target_of(matched, matches, entries))
-  var linked: List<Matched> = matches
-  for index in 0..matches.size {
-    // A leader is never a pointer, so a pointer's entries don't grow once it has been linked.
-    invariant every at, matched in linked {
-      if matched.leader is some(leader) {
-        targets[at] is not none
-          and 0 <= leader < linked.size
-          and clue_list.pointer_in(matches[leader].listed.text) is none
-          and has_all(linked[leader].entries, matched.entries)
-      }
-    }
-
-    leader = leader_of(index, targets, matches) else continue
-    linked[leader].entries = joined(linked[leader].entries, linked[index].entries)
-    linked[index].leader = leader
-  }
-
-  linked
-}
-
-spec fn keeps_entries(linked: [Matched], matches: [Matched]) -> Bool {
-  linked.size == matches.size and every index, matched in matches {
-    linked[index].listed == matched.listed and has_all(linked[index].entries, matched.entries)
-  }
-}
-
-fn joined(answer: [Int], more: [Int]) -> List<Int> {
-  claim has_all(result, answer) and has_all(result, more)
-  claim every position in result { answer.has(position) or more.has(position) }
-
-  answer + more.filter(position => not answer.has(position))
 }
 
 fn clue_for(matched: Matched, matches: [Matched], entries: [Entry]) -> Clue {
@@ -500,7 +234,7 @@ fn clue_for(matched: Matched, matches: [Matched], entries: [Entry]) -> Clue {
     number: ClueNumber(listed.number),
     label,
     name: full_name(named, listed.direction),
-    text: printed_words(matched, matches),
+    text: pointers.printed_words(matched, matches),
     entries: answer,
     area: area.around(squares),
     squares,
