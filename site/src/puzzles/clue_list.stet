@@ -26,8 +26,8 @@ pub data Listed {
   links: List<Reference>,
   has_colon: Bool,
   text: Text,
-  // Those of its wrapped lines that look like the start of a solution.
-  answer_lines: List<Text> = [],
+  // The lines under its first that were joined to its text.
+  wrapped_lines: List<Text> = [],
   // The line straight under it, if that was read as a heading but doesn't seem to begin a list.
   doubtful_heading: Text? = none,
 }
@@ -87,7 +87,7 @@ pub fn read(text: Str) -> ClueList {
       edit last = list.clues[list.clues.size - 1]
       if not last.text.is_empty() { last.text.add(" ") }
       last.text.add(line)
-      if announces_answers(line) { last.answer_lines.push(line) }
+      last.wrapped_lines.push(line)
     } else {
       list.stray_lines.push(line)
     }
@@ -113,25 +113,6 @@ fn begins_list(direction: Direction, earlier: Direction?, above: Listed, below: 
   read_clue(next, earlier)?.direction != direction
     or (earlier is not none and above.direction != direction)
 }
-
-// Whether a line is such as "SOLUTION" or "Answers: 1 CAT". In small letters, it's a clue's words.
-pub fn announces_answers(line: Str) -> Bool {
-  word = label_of(line)
-  word.lower_ascii() is "answer" | "answers" | "solution" | "solutions" | "explanation"
-      | "explanations"
-    and word[0] is 'A' | 'S' | 'E'
-}
-
-// What to tell the editor about such a line.
-pub fn where_it_goes(line: Str) -> Str {
-  if label_of(line).lower_ascii() is "explanation" | "explanations" {
-    "That goes in the Explanation box."
-  } else {
-    "Answers go in the Grid box."
-  }
-}
-
-fn label_of(line: Str) -> Text { unseen.strip(line.cut(':').0).trim() }
 
 // Whether these lines begin with more of the entries that a clue's words name, as "37-Across, a
 // motto" does under "With 29- and", or "52" under "See 33,".

@@ -170,23 +170,12 @@ fn cell_for(symbol: Char, dot: Cell) -> Cell? {
   none
 }
 
-// The first of any lines of the text that would make a grid of this one's size, with or without
-// brackets. One line alone may be just a word.
-pub fn Grid.find_lookalike(self, text: Str) -> Text? {
-  if @cells.size < 2 { return none }
-  lines = unicode.nfc(text).lines().map(symbols_of)
-  var rows = 0
-  for index, line in lines {
-    squares = without_brackets(line)
-    is_row =
-      squares.size == @cells[0].size and squares.all(symbol => cell_for(symbol, :blank) is not none)
-    rows = if is_row { rows + 1 } else { 0 }
-    if rows == @cells.size {
-      return lines[index + 1 - rows].map(symbol => "{symbol}").join("")
-    }
-  }
-
-  none
+// The line without its spaces, if it would make a row of this width, with or without brackets.
+pub fn as_row(line: Str, width: Int) -> Text? {
+  symbols = symbols_of(line)
+  squares = without_brackets(symbols)
+  if squares.size != width or squares.any(it => cell_for(it, :blank) is none) { return none }
+  symbols.map(symbol => "{symbol}").join("")
 }
 
 pub fn Grid.area(self) -> Area {

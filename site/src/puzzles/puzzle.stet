@@ -1,13 +1,13 @@
 // Matches a list of clues with a grid, so that each clue knows the squares of its answer.
 import unicode
 import ./area { Area, Square, touches_each_side }
-import ./clue_list { Listed, where_it_goes }
+import ./clue_list { Listed }
 import ./collection { Draft }
 import ./grid { Direction, Entry, Grid, longest_side }
 import ./matching { Matched, answers_to, are_positions, covers_all, includes }
 import ./pointers { has_all, has_later_numbers, is_linked }
+import ./spoilers
 import ./theme { Theme }
-import ./unseen
 
 // A square has at most one number.
 pub type ClueNumber = Int where 1 <= it <= longest_side * longest_side
@@ -119,21 +119,14 @@ pub fn read(draft: Draft) -> Puzzle {
 
   list = clue_list.read(draft.clues)
   var faults = list.stray_lines.map(line => "“{line}” isn't a numbered clue under Across or Down.")
-
-  // Straight under a clue, a solution would be printed as its words, facing the puzzle.
-  if faults.is_empty() and cells.find_lookalike(draft.clues) is some(row) {
-    faults.push(
-      "The clues have a grid among them, from “{row}” on. A solution goes in the Grid box."
-    )
-  }
-
+  faults.append(spoilers.grid_among_clues(draft.clues, list, cells))
   faults.append(repeated_headings(list.headings))
   matches = pointers.follow(matching.match_all(list.clues, entries, edit faults), entries)
   faults.append(matches.filter_map(matched => pointers.fault_in(matched, matches, entries)))
-  faults.append(matches.flat_map(matched => spoilers(matched, matches, cells, entries)))
+  faults.append(matches.flat_map(matched => spoilers.in_clue(matched, matches, cells, entries)))
   faults.append(matching.missing_clues(matches, entries))
   themed = theme.read(draft)
-  faults.append(themed.spoilers(cells))
+  faults.append(spoilers.in_note(themed.note, cells))
 
   // A list that's only half typed has such headings too, so these come after all else is mended.
   if faults.is_empty() { faults.append(list.clues.filter_map(heading_fault)) }
@@ -158,27 +151,6 @@ fn repeated_headings(headings: [Direction]) -> List<Text> {
 fn heading_fault(listed: Listed) -> Text? {
   line = try listed.doubtful_heading
   "“{line}” may belong to the clue for {listed.name()}. Put it on that clue's line, or leave a blank line above it."
-}
-
-// The signs that a clue would be printed with some of the solution, facing the grid.
-fn spoilers(matched: Matched, matches: [Matched], cells: Grid, entries: [Entry]) -> List<Text> {
-  name = matched.listed.name()
-  var faults = matched.listed.answer_lines.map(
-    line => "“{line}” would be printed as part of the clue for {name}. {where_it_goes(line)}"
-  )
-
-  squares = entries[matched.entries[0]].squares
-  letters = cells.spell(squares)
-  if letters.char_count() == squares.size
-      and has_word(pointers.printed_words(matched, matches), letters) {
-    faults.push("The clue for {name} would be printed with its answer, {letters}.")
-  }
-
-  faults
-}
-
-fn has_word(text: Str, word: Str) -> Bool {
-  unicode.split_where(unseen.strip(text), it => not unicode.is_word_char(it)).has(word)
 }
 
 fn clues_for(matches: [Matched], entries: [Entry]) -> List<Clue> {

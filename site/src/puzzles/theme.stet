@@ -1,8 +1,6 @@
 // Reads the By, Note and Explanation boxes.
 import unicode
-import ./clue_list { announces_answers, where_it_goes }
 import ./collection { Draft }
-import ./grid { Grid }
 import ./unseen { tidy }
 
 // The note and the explanation are lines, and have none if their boxes look empty.
@@ -37,18 +35,4 @@ pub fn Theme.preamble(self) -> List<Text> {
   claim @setter.is_empty() or result[0].ends_with(@setter)
 
   if @setter.is_empty() { @note } else { ["By {@setter}"] + @note }
-}
-
-// The signs that the note would put some of the solution in front of the solver.
-pub fn Theme.spoilers(self, cells: Grid) -> List<Text> {
-  var faults = @note
-    .filter(line => announces_answers(line))
-    .map(line => "“{line}” would be printed as part of the note. {where_it_goes(line)}")
-
-  // A blank line doesn't end a note, so it wouldn't keep a grid's rows from being printed.
-  if cells.find_lookalike(@note.filter(line => not line.is_empty()).join("\n")) is some(row) {
-    faults.push("The note has a grid in it, from “{row}” on. A solution goes in the Grid box.")
-  }
-
-  faults
 }
