@@ -1,4 +1,5 @@
 // Says why a puzzle is unfit, and finds changes that would make it fit.
+import ../puzzles/names { answer_name }
 import ../puzzles/puzzle { Puzzle }
 import ./arrange { Job }
 import ./format { Format, MarginMillimeters, Paper, SquareMillimeters, TypePoints }
@@ -22,7 +23,7 @@ pub fn reasons(puzzle: Puzzle, format: Format, clues: [Int]) -> List<Text> {
   // Only the first few reasons are shown, so these come last.
   crowded = clues
     .filter(index => not hopeless.has(index))
-    .map(index => puzzle.answer_name(puzzle.clues[index]))
+    .map(index => answer_name(puzzle, puzzle.clues[index]))
     .map(name => "With {preamble}, there's no room for {name} and its squares.")
   verdict + others + Set.of(crowded).keys()
 }
@@ -47,7 +48,7 @@ fn reason(job: Job, index: Int) -> Text {
     return "The clue for {clue.name} is too long for a spread with its answer."
   }
 
-  name = job.puzzle.answer_name(clue)
+  name = answer_name(job.puzzle, clue)
   crosses_fold = job.needs_fold([index])
   (rows, columns) = job.reach(crosses_fold)
   squares = "With {job.format.square_millimeters(job.scale.square_extra)} mm squares"

@@ -36,6 +36,30 @@ pub fn Listed.name(self) -> Text { "{@number} {@direction.label}" }
 
 pub data ClueList { clues: List<Listed>, headings: List<Direction>, stray_lines: List<Text> }
 
+pub fn ClueList.stray_faults(self) -> List<Text> {
+  @stray_lines.map(line => "“{line}” isn't a numbered clue under Across or Down.")
+}
+
+pub fn ClueList.repeated_heading_faults(self) -> List<Text> {
+  Direction.all.filter_map(direction => {
+    count = @headings.count(it => it == direction)
+    if count < 2 { return none }
+    times = if count == 2 { "twice" } else { "{count} times" }
+    some(
+      "The heading {direction.label} comes {times}. One of them may belong to the clue above it."
+    )
+  })
+}
+
+pub fn ClueList.doubtful_heading_faults(self) -> List<Text> {
+  @clues.filter_map(clue => {
+    line = try clue.doubtful_heading
+    some(
+      "“{line}” may belong to the clue for {clue.name()}. Put it on that clue's line, or leave a blank line above it."
+    )
+  })
+}
+
 const digits = ascii_set("0123456789")
 const letters = ascii_set_where(symbol => symbol is 'a'..='z' | 'A'..='Z')
 

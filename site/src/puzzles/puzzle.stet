@@ -1,10 +1,11 @@
-// Matches a list of clues with a grid, so that each clue knows the squares of its answer.
+// A puzzle that has been read and found sound, in which each clue knows the squares of its answer.
 import unicode
 import ./area { Area, Square, touches_each_side }
 import ./clue_list { Listed }
 import ./collection { Draft }
 import ./grid { Direction, Entry, Grid, longest_side }
 import ./matching { Matched, answers_to, are_positions, covers_all, includes }
+import ./names
 import ./pointers { has_all, has_later_numbers, is_linked }
 import ./spoilers
 import ./theme { Theme }
@@ -49,15 +50,6 @@ pub type Puzzle {
 
 pub fn Puzzle.without_preamble(self) -> Puzzle {
   Puzzle { ..self, theme: Theme { ..@theme, setter: "", note: [] } }
-}
-
-// What a clue's whole answer is called, with the entries that only point to it. The first clue that
-// has those entries gives their order, so that an answer has one name.
-pub fn Puzzle.answer_name(self, clue: Clue) -> Text {
-  answer = Set.of(clue.entries)
-  first = @clues.first_where(it => it.area == clue.area and Set.of(it.entries) == answer) else clue
-  entries = first.entries.map(position => @entries[position])
-  full_name(entries, entries[0].direction)
 }
 
 // Whether a clue's answer has the entry that it's numbered for, and its squares are those of its
@@ -117,40 +109,29 @@ pub fn read(draft: Draft) -> Puzzle {
     fail Faults { messages: ["The grid has no room for an answer."] }
   }
 
-  list = clue_list.read(draft.clues)
-  var faults = list.stray_lines.map(line => "“{line}” isn't a numbered clue under Across or Down.")
-  faults.append(spoilers.grid_among_clues(draft.clues, list, cells))
-  faults.append(repeated_headings(list.headings))
-  matches = pointers.follow(matching.match_all(list.clues, entries, edit faults), entries)
-  faults.append(matches.filter_map(matched => pointers.fault_in(matched, matches, entries)))
-  faults.append(matches.flat_map(matched => spoilers.in_clue(matched, matches, cells, entries)))
-  faults.append(matching.missing_clues(matches, entries))
   themed = theme.read(draft)
-  faults.append(spoilers.in_note(themed.note, cells))
-
-  // A list that's only half typed has such headings too, so these come after all else is mended.
-  if faults.is_empty() { faults.append(list.clues.filter_map(heading_fault)) }
-  if not faults.is_empty() { fail Faults { messages: faults } }
-
-  clues = clues_for(matches, entries)
+  clues = clues_for(sound_matches(draft.clues, themed.note, cells, entries), entries)
   title = unicode.words(unicode.nfc(draft.title)).join(" ")
   Puzzle { title, theme: themed, grid: cells, entries, clues }
 }
 
-fn repeated_headings(headings: [Direction]) -> List<Text> {
-  Direction.all.filter_map(direction => {
-    count = headings.count(it => it == direction)
-    if count < 2 { return none }
-    times = if count == 2 { "twice" } else { "{count} times" }
-    some(
-      "The heading {direction.label} comes {times}. One of them may belong to the clue above it."
-    )
-  })
-}
+// Matches the clues with the grid, or fails with every mistake, in the order that they're shown.
+fn sound_matches(text: Str, note: [Text], cells: Grid, entries: [Entry]) -> List<Matched> {
+  list = clue_list.read(text)
+  var faults = list.stray_faults()
+  faults.append(spoilers.grid_among_clues(text, list, cells))
+  faults.append(list.repeated_heading_faults())
+  matches = pointers.follow(matching.match_all(list.clues, entries, edit faults), entries)
+  faults.append(matches.filter_map(matched => pointers.fault_in(matched, matches, entries)))
+  faults.append(matches.flat_map(matched => spoilers.in_clue(matched, matches, cells, entries)))
+  faults.append(matching.missing_clues(matches, entries))
+  faults.append(spoilers.in_note(note, cells))
 
-fn heading_fault(listed: Listed) -> Text? {
-  line = try listed.doubtful_heading
-  "“{line}” may belong to the clue for {listed.name()}. Put it on that clue's line, or leave a blank line above it."
+  // A list that's only half typed has such headings too, so these come after all else is mended.
+  if faults.is_empty() { faults.append(list.doubtful_heading_faults()) }
+  if not faults.is_empty() { fail Faults { messages: faults } }
+
+  matches
 }
 
 fn clues_for(matches: [Matched], entries: [Entry]) -> List<Clue> {
@@ -194,41 +175,15 @@ fn clue_for(matched: Matched, matches: [Matched], entries: [Entry]) -> Clue {
   listed = matched.listed
   answer = if matched.leader is some(leader) { matches[leader].entries } else { matched.entries }
   named = matched.entries[..=listed.links.size].map(position => entries[position])
-  var label = name_among(named[0], listed.direction, listed.is_spelled)
-  for index, link in listed.links {
-    if link.is_in_words { continue }
-    label.add(", {name_among(named[index + 1], listed.direction, link.is_spelled)}")
-  }
-
   squares = answer.flat_map(position => entries[position].squares)
   Clue {
     direction: listed.direction,
     number: ClueNumber(listed.number),
-    label,
-    name: full_name(named, listed.direction),
+    label: names.label_of(listed, named),
+    name: names.full_name(named, listed.direction),
     text: pointers.printed_words(matched, matches),
     entries: answer,
     area: area.around(squares),
     squares,
-  }
-}
-
-// What an entry is called in the list of clues that run in `direction`. A direction that was
-// spelled out is always kept.
-fn name_among(entry: Entry, direction: Direction, is_spelled: Bool) -> Text {
-  if entry.direction == direction and not is_spelled {
-    "{entry.number}"
-  } else {
-    "{entry.number} {entry.direction.label}"
-  }
-}
-
-// An entry can be named twice, as in "1, 53 With 53-Across, a motto".
-fn full_name(with_repeats: [Entry], direction: Direction) -> Text {
-  named = Set.of(with_repeats).keys()
-  if named.all(entry => entry.direction == direction) {
-    "{named.map(entry => "{entry.number}").join(", ")} {direction.label}"
-  } else {
-    named.map(entry => "{entry.number} {entry.direction.label}").join(", ")
   }
 }
