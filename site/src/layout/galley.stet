@@ -1,5 +1,5 @@
 // The measuring stage. A galley is all of a puzzle's clues, set to the width of one column.
-import ../puzzles/clue_list { lengths_in }
+import ../puzzles/lengths { lengths_in }
 import ../puzzles/puzzle { Clue, Puzzle }
 import ./format { Format, Style, plain }
 import ./marks { Block, Line }

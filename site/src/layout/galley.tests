@@ -42,7 +42,7 @@ test "no sample clue has its length alone on a line" {
     == ["15", "One who gains from a", "will (9)"]
 }
 
-const lengths: List<Text> = ["(9)", "(2,3)", "(4, 5)", "[5]", "(two words)", "(3-4)."]
+const written_lengths: List<Text> = ["(9)", "(2,3)", "(4, 5)", "[5]", "(two words)", "(3-4)."]
 
 type Letters = Int where 1 <= it <= 40
 
@@ -52,7 +52,7 @@ test "a length is with the word before it whenever the two fit on a line, in a p
   format: Format,
 ) {
   if not format.is_usable() { return }
-  length = pick(lengths, drawn)
+  length = pick(written_lengths, drawn)
   phrase = "{"x".repeat(words.last() else 1)} {length}"
   text = words.map(letters => "{"o".repeat(letters)} ").join("") + phrase
   made = puzzle.read(Draft {

@@ -1,6 +1,6 @@
 // Measures text, and breaks it into lines.
 import unicode
-import ../puzzles/clue_list { hyphens }
+import ../puzzles/hyphens { is_hyphen }
 import ./format { Format, Style }
 import ./letter_widths { widest, width_of }
 import ./spelling { Uncut, carry, spell, spell_all, unspaced }
@@ -237,8 +237,6 @@ fn pieces_of(word: Str) -> List<Text> {
   pieces.push(piece)
   pieces
 }
-
-fn is_hyphen(symbol: Char) -> Bool { hyphens.has("{symbol}") }
 
 // Splits a piece into its letters and figures. Each keeps the accents, stops and hyphens that
 // follow it, as far as `limit` allows, so that none of those begins a line.

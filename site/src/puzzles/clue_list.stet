@@ -1,6 +1,8 @@
 // Reads a pasted list of clues, before it's matched with a grid.
 import unicode
 import ./grid { Direction }
+import ./hyphens { after_hyphen }
+import ./lengths { without_length }
 import ./unseen
 
 // An entry's number as a clue gives it. Only the first of a clue's is sure to have a direction.
@@ -65,14 +67,6 @@ const letters = ascii_set_where(symbol => symbol is 'a'..='z' | 'A'..='Z')
 
 // "And" is left out, since that's how a clue's own words would begin.
 const conjunctions: List<Text> = ["&", "and", "AND"]
-
-// Word processors and web pages use all of these for a hyphen.
-pub const hyphens: List<Text> = ["-", "‐", "‑", "–"]
-
-// "Word" needs one of these before it to be a length, since "(first word)" counts nothing.
-const counts: List<Text> = [
-  "single", "one", "two", "three", "four", "five", "six", "seven", "eight", "nine", "ten",
-]
 
 // These can follow any number. " Down" can't, since a clue with one number may begin with that
 // word.
@@ -263,11 +257,6 @@ fn read_linked(text: Str) -> (Reference, Str)? {
   read_reference(text, allows_space: false)
 }
 
-fn after_hyphen(text: Str) -> Str? {
-  first = text.first_chars(1)
-  if hyphens.has(first) { text[first.size..] } else { none }
-}
-
 // "Down's" and "Down-to-earth" are other words than "Down".
 fn ends_word(rest: Str) -> Bool {
   next = rest.first_chars(1).char_list().first() else return true
@@ -333,47 +322,4 @@ pub fn pointer_numbers(text: Str) -> List<Reference> {
     without_length(visible).trim_prefix("(").trim_prefix("[").strip_prefix("see ") else return []
   (numbers, _) = unicode.split_suffix_where(words, symbol => symbol is '.' | ')' | ']')
   read_series(numbers.trim_prefix("clue ").trim_prefix("clues "), (_, after) => after.is_empty())
-}
-
-// Takes a length such as "(2,3)", "[5]" or "(two words)" off the end of a clue.
-fn without_length(text: Str) -> Str {
-  bare = text.trim_suffix(".")
-  (words, some(length)) =
-    bare.cut_last(if bare.ends_with("]") { '[' } else { '(' }) else return text
-  is_closed = length.ends_with(")") or length.ends_with("]")
-  if is_closed and is_length(length) { words.trim() } else { text }
-}
-
-// Whether the text after an opening bracket is a length.
-fn is_length(text: Str) -> Bool {
-  if text.skip(0, digits) > 0 { return true }
-  words = unicode.split_where(text, it => not unicode.is_word_char(it)).map(it => it.lower_ascii())
-  for at in 1..words.size {
-    is_count = counts.has(words[at - 1]) or words[at - 1].to_int() is not none
-    if words[at] == "words" or (is_count and words[at] is "word" | "wd" | "wds") { return true }
-  }
-
-  false
-}
-
-// For each length among a clue's words, the positions of the word before it and of its own last.
-// Two lengths in a row both go with the word before the first.
-pub fn lengths_in(text: Str) -> List<(Int, Int)> {
-  words = text.words().list()
-  var spans = List<(Int, Int)>(), opening: Int? = none
-  for index, word in words {
-    if index > 0 and word[0] is '(' | '[' { opening = index }
-    if not word.has(')') and not word.has(']') { continue }
-    start = opening.take() else continue
-    if not is_length(words[start..=index].join(" ")[1..]) { continue }
-    before = if spans.last() is some((first, last)) and last == start - 1 {
-      first
-    } else {
-      start - 1
-    }
-
-    spans.push((before, index))
-  }
-
-  spans
 }

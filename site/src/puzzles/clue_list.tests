@@ -169,12 +169,6 @@ test "brackets that only mention a word aren't a length" {
   expect pointer_in("See 5 {each("(first word)", "(one wordsmith)", "(one)", "(word)")}") is none
 }
 
-test "each length is found, with the word before it" {
-  expect lengths_in("See 33 (two words): A will [4, 5].") == [(1, 3), (5, 7)]
-  expect lengths_in("Will (9) (Two Words)") == [(0, 1), (0, 3)]
-  expect lengths_in(each("(9)", "Will (abbr.)", "Will (9", "Will 9)", "Will ()", "")) == []
-}
-
 test "any text can be read" (text: Text) {
   expect read("Across\n{text}").clues.all(clue => clue.number >= 0)
 }

@@ -2,6 +2,7 @@
 // to read back the answer that was meant.
 import ./clue_list
 import ./grid { Direction }
+import ./lengths { lengths_in }
 import ./made_up { farm_clued, pick }
 import ./puzzle
 import ./unseen
@@ -224,7 +225,7 @@ test "however a length counts its words, a pointer has its words and the whole a
   made = puzzle.read(farm_clued(clues))
   expect made.clues[2].text == "{text.trim_suffix(".")}: Calf"
   expect made.grid.spell(made.clues[2].squares) == "OXWET"
-  expect clue_list.lengths_in("Calf {length}") == [(0, length.words().list().size)]
+  expect lengths_in("Calf {length}") == [(0, length.words().list().size)]
 }
 
 // A word of the answer that's named after "With". If it has a `hyphen`, it leaves its direction to
