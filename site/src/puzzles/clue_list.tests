@@ -107,6 +107,31 @@ test "a clue with one number keeps a direction's name among its words" {
   }
 }
 
+// The three places are in a link, alone under Across, and alone with no heading.
+test "each way to write a direction counts just where it's allowed to" {
+  (written, counts) = each(
+    ("d", (true, true, true)),
+    ("D", (true, true, true)),
+    ("dn", (true, true, true)),
+    ("-Down", (true, true, true)),
+    ("-down", (true, true, true)),
+    (" down", (true, false, true)),
+    (" Down", (true, false, false)),
+    ("-DOWN", (true, false, false)),
+    ("–Down", (true, false, false)),
+    ("- down", (true, false, false)),
+    ("down", (true, false, false)),
+    (" dn", (true, false, false)),
+    ("-dn", (true, false, false)),
+    ("DN", (false, false, false)),
+    (" d", (false, false, false)),
+    ("-D", (false, false, false)),
+  )
+  lists = ["Across\n2{written}, 3 Calf", "Across\n2{written} Calf", "2{written} Calf"]
+  found = lists.map(list => summary(list) == ["2 Down: Calf"])
+  expect (found[0], found[1], found[2]) == counts
+}
+
 test "only the whole word is a linked number's direction" {
   for words in ["Downton", "Down's end", "Down’s end", "Down-to-earth", "Downé"] {
     expect summary("Across\n4, 3 {words}") == ["4 Across: {words}"]
