@@ -179,21 +179,6 @@ test "a clue that's only “With”, or only its entries, doesn't run on into th
   expect summary("Across\n1 With 2-Down,\n3 Steer") == ["1 Across: With 2-Down,", "3 Across: Steer"]
 }
 
-test "only a clue that says nothing else is a pointer" {
-  expect pointer_in("See 5") == Reference { number: 5, direction: none }
-  expect pointer_in("See 17-Across.")
-    == Reference { number: 17, direction: :across, is_spelled: true }
-  expect pointer_in("see 2 Down") == Reference { number: 2, direction: :down, is_spelled: true }
-  expect pointer_in("See 5 (4-5)") == Reference { number: 5, direction: none }
-  for rest in ["ships sail by", "ships (4)", "(or 6)", "(4) again", "(4", "()", "(4) (5)"] {
-    expect pointer_in("See 5 {rest}") is none
-  }
-}
-
-test "brackets that only mention a word aren't a length" {
-  expect pointer_in("See 5 {each("(first word)", "(one wordsmith)", "(one)", "(word)")}") is none
-}
-
 test "any text can be read" (text: Text) {
   expect read("Across\n{text}").clues.all(clue => clue.number >= 0)
 }

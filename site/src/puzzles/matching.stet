@@ -1,6 +1,7 @@
 // Matches each pasted clue with the grid's entries that its numbers name.
-import ./clue_list { Listed, Reference }
+import ./clue_list { Listed }
 import ./grid { Direction, Entry }
+import ./references { Reference }
 
 // A listed clue, with the positions of its answer's entries among the grid's. Its own comes first.
 // A pointer's `leader` is the position of the clue that has its words.

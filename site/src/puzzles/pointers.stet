@@ -1,7 +1,8 @@
 // Follows each clue that says only "See 5" to the clue that has its words.
-import ./clue_list { Listed, Reference }
+import ./clue_list { Listed }
 import ./grid { Direction, Entry }
 import ./matching { Matched, are_positions, are_unlinked, includes, is_named }
+import ./references { Reference, pointer_in, pointer_numbers }
 
 pub spec fn has_all(answer: [Int], positions: [Int]) -> Bool {
   every position in positions { answer.has(position) }
@@ -11,7 +12,7 @@ pub spec fn has_all(answer: [Int], positions: [Int]) -> Bool {
 pub spec fn is_linked(matched: Matched, matches: [Matched], entries: [Entry]) -> Bool {
   if matched.leader is some(leader) {
     0 <= leader < matches.size
-      and clue_list.pointer_in(matches[leader].listed.text) is none
+      and pointer_in(matches[leader].listed.text) is none
       and are_positions(matches[leader].entries, entries)
       and has_all(matches[leader].entries, matched.entries)
   }
@@ -32,7 +33,7 @@ pub fn follow(matches: [Matched], entries: [Entry]) -> List<Matched> {
       if matched.leader is some(leader) {
         targets[at] is not none
           and 0 <= leader < linked.size
-          and clue_list.pointer_in(matches[leader].listed.text) is none
+          and pointer_in(matches[leader].listed.text) is none
           and has_all(linked[leader].entries, matched.entries)
       }
     }
@@ -60,7 +61,7 @@ fn joined(answer: [Int], more: [Int]) -> List<Int> {
 
 // The position of the clue that `matched` sends the solver to, if all that it says is "See 5".
 fn target_of(matched: Matched, matches: [Matched], entries: [Entry]) -> Int? {
-  pointer = try clue_list.pointer_in(matched.listed.text)
+  pointer = try pointer_in(matched.listed.text)
   own = matched.entries[0]
   claimant = matches.find_where(other => {
     other.listed.number == pointer.number
@@ -86,7 +87,7 @@ fn leader_of(start: Int, targets: [Int?], matches: [Matched]) -> Int? {
     0 <= leader < matches.size
       and targets.get(leader) is some(none)
       and targets.get(start) is some(some(_))
-      and clue_list.pointer_in(matches[leader].listed.text) is none
+      and pointer_in(matches[leader].listed.text) is none
   }
 
   var at = try targets[start]
@@ -94,27 +95,23 @@ fn leader_of(start: Int, targets: [Int?], matches: [Matched]) -> Int? {
   // With any more steps than this, the pointers go round in a circle.
   for _ in matches { at = targets[at] else break }
 
-  if targets[at] is none and clue_list.pointer_in(matches[at].listed.text) is none {
-    at
-  } else {
-    none
-  }
+  if targets[at] is none and pointer_in(matches[at].listed.text) is none { at } else { none }
 }
 
 pub spec fn has_later_numbers(answer: [Int], entries: [Entry], pointer: Listed) -> Bool {
-  every at, given in clue_list.pointer_numbers(pointer.text) {
+  every at, given in pointer_numbers(pointer.text) {
     at == 0 or includes(answer, entries, given.number, given.direction)
   }
 }
 
 // What's wrong with a clue, if it's a pointer with no words to repeat, or a number from elsewhere.
 pub fn fault_in(matched: Matched, matches: [Matched], entries: [Entry]) -> Text? {
-  claim if result is none and clue_list.pointer_in(matched.listed.text) is not none {
+  claim if result is none and pointer_in(matched.listed.text) is not none {
     matched.leader is some(leader)
       and has_later_numbers(matches[leader].entries, entries, matched.listed)
   }
 
-  numbers = clue_list.pointer_numbers(matched.listed.text)
+  numbers = pointer_numbers(matched.listed.text)
   first = try numbers.first()
   opening = "{matched.listed.name()} points to"
   if meanings(first, entries).is_empty() {

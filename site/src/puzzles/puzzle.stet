@@ -7,6 +7,7 @@ import ./grid { Direction, Entry, Grid, longest_side }
 import ./matching { Matched, answers_to, are_positions, covers_all, includes }
 import ./names
 import ./pointers { has_all, has_later_numbers, is_linked }
+import ./references { pointer_in }
 import ./spoilers
 import ./theme { Theme }
 
@@ -77,7 +78,7 @@ spec fn is_followed(clue: Clue, entries: [Entry], pointer: Listed, clues: [Liste
 }
 
 spec fn has_own_words(listed: Listed) -> Bool {
-  not listed.text.is_empty() and clue_list.pointer_in(listed.text) is none
+  not listed.text.is_empty() and pointer_in(listed.text) is none
 }
 
 // What the editor has to mend before a puzzle can be laid out.
