@@ -1,10 +1,7 @@
 // Reads a pasted list of clues, before it's matched with a grid.
 import unicode
 import ./grid { Direction }
-import ./references {
-  Reference, after_joiner, conjunctions, ends_number, links_after_with, links_in, pointer_numbers,
-  read_linked, read_links, read_reference,
-}
+import ./references { Reference, links_after_with, pointer_numbers }
 import ./unseen
 
 // A clue as it was pasted. It has `links` if its answer goes on into other entries, as in "5, 12"
@@ -138,11 +135,14 @@ fn lines_of(text: Str) -> List<Text> {
 
 fn continues_link(above: Str, line: Str) -> Bool {
   // A line such as "4 &" is a whole clue, whose answer might be AMPERSAND.
-  if above.cut(' ').1 is some(words) and (words is "," | "/" or conjunctions.has(words)) {
-    return false
-  }
-
+  if above.cut(' ').1 is some(words) and references.is_joiner(words) { return false }
   links_in("{above} {line}") != links_in(above) and heading_of(line) is none
+}
+
+// The numbers after a line's first.
+fn links_in(line: Str) -> List<Reference> {
+  (numbers, _) = references.read_link(line) else return []
+  numbers[1..]
 }
 
 // Reads "Across", "DOWN:", "<ACROSS>", "Clues down" and the like.
@@ -153,21 +153,9 @@ pub fn heading_of(line: Str) -> Direction? {
 }
 
 fn read_clue(line: Str, heading: Direction?) -> Listed? {
-  var (first, after_first) = try read_linked(line)
-  var (links, rest) = read_links(after_first)
-
-  // A clue with one number may begin with a direction's name, as in "4 Down in the dumps".
-  if links.is_empty() {
-    (first, rest) = try read_reference(line, allows_space: heading is none)
-  }
-
+  (numbers, rest) = try references.read_opening(line, has_heading: heading is not none)
+  first = numbers[0]
   direction = try (if first.direction is none { heading } else { first.direction })
-
-  // A line that continues a clue may begin with a word such as "1920s" or "3,000s".
-  is_clue = (links.last() else first).is_spelled
-    or rest.starts_with(" ")
-    or (ends_number(rest) and after_joiner(rest) is none)
-  if not is_clue { return none }
 
   // Exactly three dots are the clue's own, and not a full stop.
   is_ellipsis = rest.starts_with("...") and not rest.starts_with("....")
@@ -176,7 +164,7 @@ fn read_clue(line: Str, heading: Direction?) -> Listed? {
     number: first.number,
     direction,
     is_spelled: first.is_spelled,
-    links,
+    links: numbers[1..],
     has_colon: rest.starts_with(":"),
     text: text.trim(),
   }

@@ -24,35 +24,103 @@ const digits = ascii_set("0123456789")
 const letters = ascii_set_where(symbol => symbol is 'a'..='z' | 'A'..='Z')
 
 // "And" is left out, since that's how a clue's own words would begin.
-pub const conjunctions: List<Text> = ["&", "and", "AND"]
+const conjunctions: List<Text> = ["&", "and", "AND"]
 
-// These can follow any number. " Down" can't, since a clue with one number may begin with that
-// word.
-const direction_suffixes: List<(Text, Direction)> = [
-  ("-Across", :across), ("-across", :across), (" across", :across), ("ac", :across), ("a", :across),
-  ("A", :across), ("-Down", :down), ("-down", :down), (" down", :down), ("dn", :down), ("d", :down),
-  ("D", :down),
-]
+// How a direction follows its number. One that's `spelled` or `apart` is the next word, after any
+// hyphen and any space, and only a `spelled` one can be in any capitals. The others are exact.
+type Manner = spelled | apart | attached | spaced
 
-pub fn links_in(line: Str) -> List<Reference> {
-  (_, rest) = read_linked(line) else return []
-  read_links(rest).0
+// Every way to write a direction. The first that matches is taken.
+table Suffix       | across: Str | down: Str | manner: Manner {
+  word             | "across"    | "down"    | :spelled
+  // In capitals, these may begin the clue's words, as in "AC/DC hit".
+  short_word       | "ac"        | "dn"      | :apart
+  two_letters      | "ac"        | "dn"      | :attached
+  small_letter     | "a"         | "d"       | :attached
+  capital          | "A"         | "D"       | :attached
+  hyphenated       | "-Across"   | "-Down"   | :attached
+  small_hyphenated | "-across"   | "-down"   | :attached
+  small_word       | " across"   | " down"   | :spaced
 }
 
-// Reads the numbers that follow a clue's first. Returns them with the rest of the text.
-pub fn read_links(text: Str) -> (List<Reference>, Str) {
-  var links = List<Reference>(), rest = text
-  while after_joiner(rest) is some(next) and read_linked(next) is some((link, after_link)) {
-    if not link.is_spelled and not ends_number(after_link) { break }
-    links.push(link)
-    rest = after_link
+// Where a number stands. Those after "With" and "See" are read as a link's are.
+type Place = in_link | alone | alone_with_no_heading
+
+// A clue with one number may begin with a direction's name, as in "4 Down in the dumps".
+table counts(manner: Manner, place: Place) -> Bool {
+  :attached          | _                      => true
+  :spelled or :apart | :in_link               => true
+  :spaced            | :alone_with_no_heading => true
+  _                  | _                      => false
+}
+
+// Reads a number, and its direction if one follows. Returns them with the rest of the text.
+fn read_reference(text: Str, place: Place) -> (Reference, Str)? {
+  end = text.skip(0, digits)
+  number = try text[..end].to_int()
+  rest = text[end..]
+  (word, after_word) = next_word(rest)
+  for suffix in Suffix.all {
+    if not counts(suffix.manner, place) { continue }
+    for direction in Direction.all {
+      written = if direction == :across { suffix.across } else { suffix.down }
+      after = match suffix.manner {
+        :spelled if word.equals_no_case_ascii(written) and ends_word(after_word) => after_word
+        :apart if word == written and ends_number(after_word) => after_word
+        :attached | :spaced if rest.starts_with(written) and ends_number(rest[written.size..]) =>
+          rest[written.size..]
+        else => continue
+      }
+
+      return (Reference { number, direction, is_spelled: suffix.manner == :spelled }, after)
+    }
   }
 
-  (links, rest)
+  (Reference { number, direction: none }, rest)
 }
 
+// The letters after any hyphen, and the text after them. A line that's wrapped after a hyphen
+// leaves a space there.
+fn next_word(text: Str) -> (Str, Str) {
+  rest = (after_hyphen(text) else text).trim_prefix(" ")
+  end = rest.skip(0, letters)
+  (rest[..end], rest[end..])
+}
+
+// Reads the numbers that a line begins with, if there are two or more. Returns them with the rest.
+pub fn read_link(line: Str) -> (List<Reference>, Str)? {
+  var (first, rest) = try read_reference(line, :in_link)
+  var numbers: List<Reference> = [first]
+  while after_joiner(rest) is some(next) and read_reference(next, :in_link) is some((link, after)) {
+    if not link.is_spelled and not ends_number(after) { break }
+    numbers.push(link)
+    rest = after
+  }
+
+  if numbers.size > 1 { (numbers, rest) } else { none }
+}
+
+// Reads the link or the one number that a clue begins with. Returns them with the rest of the line.
+pub fn read_opening(line: Str, has_heading: Bool) -> (List<Reference>, Str)? {
+  (numbers, rest) = read_link(line) else try read_alone(line, has_heading)
+
+  // A line that continues a clue may begin with a word such as "1920s" or "3,000s".
+  is_whole = numbers[numbers.size - 1].is_spelled
+    or rest.starts_with(" ")
+    or (ends_number(rest) and after_joiner(rest) is none)
+  if is_whole { (numbers, rest) } else { none }
+}
+
+fn read_alone(line: Str, has_heading: Bool) -> (List<Reference>, Str)? {
+  (number, rest) =
+    try read_reference(line, if has_heading { :alone } else { :alone_with_no_heading })
+  ([number], rest)
+}
+
+pub fn is_joiner(text: Str) -> Bool { text is "," | "/" or conjunctions.has(text) }
+
 // The text from the next number on, if what comes first joins two numbers, as "&" or ", and" does.
-pub fn after_joiner(text: Str) -> Str? {
+fn after_joiner(text: Str) -> Str? {
   start = text.trim()
   var rest = (start.strip_prefix(",") else start.trim_prefix("/")).trim()
   if conjunctions.first_where(word => rest.starts_with(word)) is some(conjunction) {
@@ -62,49 +130,13 @@ pub fn after_joiner(text: Str) -> Str? {
   if rest.size < start.size and rest.skip(0, digits) > 0 { rest } else { none }
 }
 
-// Reads a number of a link. The word Across or Down after it, in any capitals, is its direction.
-pub fn read_linked(text: Str) -> (Reference, Str)? {
-  end = text.skip(0, digits)
-  number = try text[..end].to_int()
-
-  // A line that's wrapped after a hyphen leaves a space there.
-  rest = (after_hyphen(text[end..]) else text[end..]).trim_prefix(" ")
-  word_end = rest.skip(0, letters)
-  (word, after) = (rest[..word_end], rest[word_end..])
-  if Direction.from_name(word.lower_ascii()) is some(direction) and ends_word(after) {
-    return (Reference { number, direction, is_spelled: true }, after)
-  }
-
-  // In capitals, these may begin the clue's words, as in "AC/DC hit".
-  if word is "ac" | "dn" and ends_number(after) {
-    return (Reference { number, direction: if word == "ac" { :across } else { :down } }, after)
-  }
-
-  read_reference(text, allows_space: false)
-}
-
 // "Down's" and "Down-to-earth" are other words than "Down".
 fn ends_word(rest: Str) -> Bool {
   next = rest.first_chars(1).char_list().first() else return true
   not (unicode.is_letter(next) or next.is_digit() or next is '-' | '\'' | '’')
 }
 
-// Reads a number, and its direction if one follows. Returns them with the rest of the text.
-pub fn read_reference(text: Str, allows_space: Bool) -> (Reference, Str)? {
-  end = text.skip(0, digits)
-  number = try text[..end].to_int()
-  rest = text[end..]
-  for (suffix, direction) in direction_suffixes {
-    if suffix.starts_with(" ") and not allows_space { continue }
-    if rest.strip_prefix(suffix) is some(after) and ends_number(after) {
-      return (Reference { number, direction }, after)
-    }
-  }
-
-  (Reference { number, direction: none }, rest)
-}
-
-pub fn ends_number(rest: Str) -> Bool {
+fn ends_number(rest: Str) -> Bool {
   rest.is_empty() or rest[0] is ' ' | '.' | ')' | ':' | ',' | '/' or after_joiner(rest) is not none
 }
 
@@ -112,7 +144,7 @@ pub fn ends_number(rest: Str) -> Bool {
 // One that ends in a hyphen shares the next direction, as in "29- and 37-Across".
 fn read_series(text: Str, can_end: fn(Reference, Str) -> Bool) -> List<Reference> {
   var series = List<Reference>(), sharers = List<Int>(), size = 0, next = text
-  while read_linked(next) is some((reference, rest)) {
+  while read_reference(next, :in_link) is some((reference, rest)) {
     if reference.direction is not none {
       while sharers.pop() is some(at) { series[at].direction = reference.direction }
     } else if after_hyphen(rest) is not none {
