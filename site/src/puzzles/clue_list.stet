@@ -1,7 +1,7 @@
 // Reads a pasted list of clues, before it's matched with a grid.
 import unicode
 import ./grid { Direction }
-import ./references { Reference, links_after_with, pointer_numbers }
+import ./references { Reference, links_after_with }
 import ./unseen
 
 // A clue as it was pasted. It has `links` if its answer goes on into other entries, as in "5, 12"
@@ -47,44 +47,68 @@ pub fn ClueList.doubtful_heading_faults(self) -> List<Text> {
   })
 }
 
+// What a line is. A long clue often arrives broken over several, and all but its first are
+// `wrapped`.
+type Role = blank | heading(Direction) | clue(Listed) | wrapped | stray
+
 pub fn read(text: Str) -> ClueList {
   var list = ClueList { clues: [], headings: [], stray_lines: [] }
-  var heading: Direction? = none
-  var can_continue = false
+  var is_under_clue = false
   lines = lines_of(text)
   for index, line in lines {
-    if line.is_empty() {
-      can_continue = false
-    } else if heading_of(line) is some(direction)
-        and not (can_continue and is_wrapped_word(line, heading, lines[index + 1..])) {
-      if can_continue {
-        edit last = list.clues[list.clues.size - 1]
-        if not begins_list(direction, heading, last, lines[index + 1..]) {
-          last.doubtful_heading = line
-        }
-      }
-
-      list.headings.push(direction)
-      (heading, can_continue) = (direction, false)
-    } else if read_clue(line, heading) is some(clue)
-        and not (can_continue
-          and continues_words(list.clues[list.clues.size - 1], lines[index..])) {
-      list.clues.push(clue)
-      can_continue = true
-    } else if can_continue {
-      // A long clue often arrives broken over several lines.
-      edit last = list.clues[list.clues.size - 1]
-      if not last.text.is_empty() { last.text.add(" ") }
-      last.text.add(line)
-      last.wrapped_lines.push(line)
+    heading = list.headings.last()
+    role = if is_under_clue {
+      role_under(list.last_clue(), lines[index..], heading)
     } else {
-      list.stray_lines.push(line)
+      role_alone(line, heading)
     }
+
+    match role {
+      :blank => {}
+      :heading(direction) => {
+        if is_under_clue
+            and not begins_list(direction, heading, list.last_clue(), lines[index + 1..]) {
+          list.last_clue().doubtful_heading = line
+        }
+
+        list.headings.push(direction)
+      }
+      :clue(clue) => list.clues.push(clue)
+      :wrapped => list.last_clue().add_line(line)
+      :stray => list.stray_lines.push(line)
+    }
+
+    is_under_clue = role is :clue(_) | :wrapped
   }
 
   for edit clue in list.clues { clue.links.append(links_after_with(clue.text)) }
 
   list
+}
+
+fn ClueList.last_clue(self) -> edit Listed { @clues[@clues.size - 1] }
+
+fn Listed.add_line(edit self, line: Str) {
+  if not @text.is_empty() { @text.add(" ") }
+  @text.add(line)
+  @wrapped_lines.push(line)
+}
+
+// What a line looks like, with no clue straight above it.
+fn role_alone(line: Str, heading: Direction?) -> Role {
+  if line.is_empty() { return :blank }
+  if heading_of(line) is some(direction) { return :heading(direction) }
+  :clue(read_clue(line, heading) else return :stray)
+}
+
+// What the first of these lines is, straight under a clue that it may be more of.
+fn role_under(above: Listed, lines: [Text], heading: Direction?) -> Role {
+  match role_alone(lines[0], heading) {
+    :heading(_) if is_wrapped_word(lines[0], heading, lines[1..]) => :wrapped
+    :clue(_) if continues_words(above, lines) => :wrapped
+    :stray => :wrapped
+    role => role
+  }
 }
 
 // Under a clue, "down" in small letters is one of its words, unless it begins the other list.
@@ -106,16 +130,16 @@ fn begins_list(direction: Direction, earlier: Direction?, above: Listed, below: 
 // Whether these lines begin with more of the entries that a clue's words name, as "37-Across, a
 // motto" does under "With 29- and", or "52" under "See 33,".
 fn continues_words(clue: Listed, lines: [Text]) -> Bool {
-  if pointer_numbers("{clue.text} 1").size > 1 { return true }
+  if references.awaits_pointer_number(clue.text) { return true }
 
   // "3a: With" is a whole clue above "4a: Soaked".
   if clue.has_colon and clue.text.equals_no_case_ascii("with") and lines[0].has(':') {
     return false
   }
 
-  linked = links_after_with(clue.text).size
-  awaits_entry = links_after_with("{clue.text} 1a,").size > linked
-  awaits_entry and links_after_with("{clue.text} {lines.join(" ")}").size > linked
+  // The lines have to finish what was begun, or else the first of them is the next clue.
+  references.awaits_with_entry(clue.text)
+    and links_after_with("{clue.text} {lines.join(" ")}").size > links_after_with(clue.text).size
 }
 
 // The lines with their spaces tidied, and with all the numbers of each link on one of them.

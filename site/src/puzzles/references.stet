@@ -170,6 +170,12 @@ pub fn links_after_with(words: Str) -> List<Reference> {
   series.map(reference => Reference { ..reference, is_in_words: true })
 }
 
+// Whether the words stop where a With clue would name an entry, as "With" and "With 29- and" do. To
+// find out, it reads them with a made-up last entry, which needs a direction and a comma.
+pub fn awaits_with_entry(words: Str) -> Bool {
+  links_after_with("{words} 1a,").size > links_after_with(words).size
+}
+
 // The entry that a clue points to, if all that it says is "See 5" or "(See 17-Across) (4)".
 pub fn pointer_in(text: Str) -> Reference? { pointer_numbers(text).first() }
 
@@ -181,3 +187,7 @@ pub fn pointer_numbers(text: Str) -> List<Reference> {
   (numbers, _) = unicode.split_suffix_where(words, symbol => symbol is '.' | ')' | ']')
   read_series(numbers.trim_prefix("clue ").trim_prefix("clues "), (_, after) => after.is_empty())
 }
+
+// Whether the words are a pointer that stops after a joiner, as "See 33," does. To find out, it
+// reads them with a made-up number, which mustn't be the only one, since "See" can be a whole clue.
+pub fn awaits_pointer_number(words: Str) -> Bool { pointer_numbers("{words} 1").size > 1 }
