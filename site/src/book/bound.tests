@@ -1,11 +1,13 @@
 // Binds books for tests, and reads their pages.
 import ../layout/format { Format }
+import ../layout/marks { Line }
 import ../layout/plan { plan }
 import ../puzzles/collection { Draft }
 import ../puzzles/puzzle
 import ./book { Book, bind }
 import ./front { PagesInFront }
 import ./page { Page }
+import ./solutions { Piece }
 
 // An unfit puzzle is left out, as it is for the editor, but one that needs mending fails the test.
 pub fn book_of(
@@ -20,3 +22,8 @@ pub fn book_of(
 
 // A page's lines, apart from its clues and what's in its squares.
 pub fn words_on(page: Page) -> List<Text> { page.lines.map(line => line.text) }
+
+// The numbers and the letters of every list of answers.
+pub fn answer_lines(pieces: [Piece]) -> List<Line> {
+  pieces.flat_map(piece => if piece.content is :answers(block) { block.lines } else { [] })
+}

@@ -7,7 +7,7 @@ import ../puzzles/collection { Draft }
 import ../puzzles/made_up { clued_draft, grid_text }
 import ../puzzles/sample
 import ./book { Book }
-import ./bound { book_of }
+import ./bound { answer_lines, book_of }
 import ./draw { draw }
 import ./drawing { Drawing, DrawnTile, Points }
 
@@ -40,7 +40,7 @@ test "a solution that's a list has each run of circled letters in brackets" {
     ("CHEETAH#(OAS)IS#PANTHER", "5 (OAS)IS", "7 STORM"),
     ("CHEETAH#(O)(AS)I(S)#PANTHER", "5 (OAS)I(S)", "7 (S)TORM"),
   )
-  lines = circled_jumbo(row).pieces.flat_map(piece => piece.answers.lines)
+  lines = answer_lines(circled_jumbo(row).pieces)
   answers = lines.map(line => line.text).chunks(2).map(pair => pair.join(" "))
   expect answers.filter(it => it.contains("(") or it.starts_with("7 "))
     == [oasis, "5 (O)TTER", "6 (S)COOTER", storm]
@@ -104,7 +104,7 @@ test "in any format, just the chosen squares are circled, and what's in them sta
 
   // Apart from the puzzle's own squares, only its solution has circles.
   solved = tiles.filter(drawn => drawn.tile.square is none and drawn.ring is not none)
-  has_grid = book.pieces.any(piece => piece.has_grid)
+  has_grid = book.pieces.any(piece => piece.content is :grid(_))
   expect solved.map(drawn => drawn.label?.text else "").join("")
     == "W".repeat(if has_grid { grid.bytes.count(it => it == '(') } else { 0 })
 }

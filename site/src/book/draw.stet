@@ -32,17 +32,15 @@ spec fn is_unsolved(page: Page, book: Book, puzzle: Int) -> Bool {
 
 pub spec fn has_piece(page: Page, book: Book, piece: Piece) -> Bool {
   top = piece.y + piece.heading.height
-  page.has_block(piece.heading, piece.y)
-    and page.has_block(piece.answers, top)
-    and page.has_block(piece.explanation, top)
-    and if piece.has_grid {
-      book.plans.get(piece.puzzle) is some(plan)
-        and has_solution(page.tiles, book.format, plan.job.puzzle.grid, top)
-    }
+  page.has_block(piece.heading, piece.y) and match piece.content {
+    :grid(_) => book.plans.get(piece.puzzle) is some(plan)
+      and has_solution(page.tiles, book.format, plan.job.puzzle.grid, top)
+    :answers(block) | :explanation(block) => page.has_block(block, top)
+  }
 }
 
 spec fn is_in_piece(tile: Tile, book: Book, piece: Piece) -> Bool {
-  piece.has_grid
+  piece.content is :grid(_)
     and book.plans.get(piece.puzzle) is some(plan)
     and is_in_solution(tile, book.format, plan.job.puzzle.grid, piece.y + piece.heading.height)
 }
@@ -127,9 +125,11 @@ fn add_piece(edit page: Page, book: Book, piece: Piece) {
 
   top = piece.y + piece.heading.height
   page.add_block(piece.heading, piece.y)
-  page.add_block(piece.answers, top)
-  page.add_block(piece.explanation, top)
-  if piece.has_grid {
-    grids.add_solution(edit page, book.format, book.plans[piece.puzzle].job.puzzle.grid, top)
+  match piece.content {
+    :grid(extra) => {
+      grid = book.plans[piece.puzzle].job.puzzle.grid
+      grids.add_solution(edit page, book.format, grid, top, extra)
+    }
+    :answers(block) | :explanation(block) => page.add_block(block, top)
   }
 }

@@ -126,13 +126,12 @@ pub spec fn is_in_solution(tile: Tile, format: Format, grid: Grid, top: Int) -> 
   }
 }
 
-pub fn add_solution(edit page: Page, format: Format, grid: Grid, top: Int) {
+pub fn add_solution(edit page: Page, format: Format, grid: Grid, top: Int, extra: Size) {
   claim page.keeps(old page) and has_solution(page.tiles, format, grid, top)
   claim every tile in page.tiles {
     (old page.tiles).has(tile) or is_in_solution(tile, format, grid, top)
   }
 
-  extra = furniture.growth_for_letters(format, grid.has_circles())
   tiles = grid.area().squares().map(square => solved_tile(square, format, grid, top, extra))
   page.tiles.append(tiles)
   add_edges(edit page.strokes, grid.area(), grid.area(), 0, top, format.square(extra))

@@ -10,18 +10,12 @@ import ../puzzles/grid { Direction, Entry }
 import ../puzzles/puzzle { Puzzle }
 import ./stack { Stack }
 
+// What goes just below a piece's heading. The filled grid's squares are `extra` millimeters larger
+// than the smallest.
+pub type Content = grid(extra: Size) | answers(Block) | explanation(Block)
+
 // A solution, or as much of one as goes under one heading. `puzzle` is a position among the book's.
-// Just below the heading goes the filled grid if it `has_grid`, and otherwise the answers or some
-// of the explanation.
-pub data Piece {
-  puzzle: Int,
-  page: Int,
-  y: Int,
-  heading: Block,
-  answers: Block = Block {},
-  explanation: Block = Block {},
-  has_grid: Bool,
-}
+pub data Piece { puzzle: Int, page: Int, y: Int, heading: Block, content: Content }
 
 // One line of a list of answers. A line that carries on a long answer has no number.
 data Row { number: Text, letters: Text }
@@ -31,7 +25,7 @@ const most_columns = 4
 // Whether these pieces have the filled grid, or else every entry's number and letters, in order.
 pub spec fn give_solution(pieces: [Piece], puzzle: Puzzle) -> Bool {
   not pieces.is_empty()
-    and (pieces[0].has_grid
+    and (pieces[0].content is :grid(_)
       or answers_in(pieces) == answer_list(puzzle, :across) + answer_list(puzzle, :down))
 }
 
@@ -41,7 +35,7 @@ pub spec fn give_explanation(pieces: [Piece], puzzle: Puzzle) -> Bool {
 }
 
 spec fn explanation_in(pieces: [Piece]) -> [Text] {
-  pieces.flat_map(piece => piece.explanation.texts())
+  pieces.flat_map(piece => if piece.content is :explanation(block) { block.texts() } else { [] })
 }
 
 spec fn answer_list(puzzle: Puzzle, direction: Direction) -> [u8] {
@@ -55,7 +49,10 @@ spec fn answer_text(puzzle: Puzzle, entry: Entry) -> [u8] {
 }
 
 spec fn letters_of(block: Block) -> [u8] { block.texts().flat_map(line => bare(line)) }
-spec fn answers_in(pieces: [Piece]) -> [u8] { pieces.flat_map(piece => letters_of(piece.answers)) }
+
+spec fn answers_in(pieces: [Piece]) -> [u8] {
+  pieces.flat_map(piece => if piece.content is :answers(block) { letters_of(block) } else { [] })
+}
 
 spec fn letters_in(rows: [Row]) -> [u8] {
   rows.flat_map(row => bare(row.number) + bare(row.letters))
@@ -69,7 +66,7 @@ pub spec fn names_page(heading: Block, page: Int) -> Bool {
 
 // Whether any grid or answers are under a heading that gives the puzzle's page.
 pub spec fn is_headed(piece: Piece, page: Int) -> Bool {
-  names_page(piece.heading, page) or (not piece.has_grid and piece.answers.lines.is_empty())
+  if piece.content is :grid(_) | :answers(_) { names_page(piece.heading, page) }
 }
 
 // Whether the pieces are all on pages `first` to `last`, with the earliest first and the latest
@@ -112,11 +109,12 @@ fn solve(
   claim every piece in result {
     piece.puzzle == position
       and names_page(piece.heading, puzzle_page)
-      and piece.explanation.lines.is_empty()
+      and piece.content is :grid(_) | :answers(_)
   }
 
   block = heading_for(format, puzzle.title, "Puzzle on ", puzzle_page)
-  side = format.square(furniture.growth_for_letters(format, puzzle.grid.has_circles()))
+  extra = furniture.growth_for_letters(format, puzzle.grid.has_circles())
+  side = format.square(extra)
   height = block.height + puzzle.grid.area().rows() * side
   if height > stack.page_height() or puzzle.grid.area().columns() * side > format.body_width() {
     across = heading_for(format, puzzle.title, "Across, from ", puzzle_page)
@@ -126,7 +124,14 @@ fn solve(
   }
 
   stack.make_room(height)
-  piece = Piece { puzzle: position, page: stack.page, y: stack.y, heading: block, has_grid: true }
+  piece = Piece {
+    puzzle: position,
+    page: stack.page,
+    y: stack.y,
+    heading: block,
+    content: :grid(extra),
+  }
+
   stack.advance(height + format.line_height(plain))
   [piece]
 }
@@ -142,7 +147,7 @@ fn explain(
   claim stack.page >= old stack.page and run_between(result, old stack.page, stack.page)
   claim explanation_in(result) == lines
   claim every piece in result {
-    piece.puzzle == position and not piece.has_grid and piece.answers.lines.is_empty()
+    piece.puzzle == position and piece.content is :explanation(_)
   }
 
   leading = format.line_height(plain)
@@ -159,8 +164,7 @@ fn explain(
       page: stack.page,
       y: stack.y,
       heading,
-      explanation: block,
-      has_grid: false,
+      content: :explanation(block),
     })
 
     stack.advance(heading.height + block.height + leading)
@@ -202,7 +206,7 @@ fn answers_of(puzzle: Puzzle, direction: Direction) -> List<Row> {
 }
 
 spec fn is_list(piece: Piece, position: Int, title: Block) -> Bool {
-  piece.puzzle == position and piece.heading == title and piece.explanation.lines.is_empty()
+  piece.puzzle == position and piece.heading == title and piece.content is :answers(_)
 }
 
 // Runs the answers down as many columns as they leave room for. A list is only split if it's longer
@@ -254,8 +258,7 @@ fn list_answers(
       page: stack.page,
       y: stack.y,
       heading: title,
-      answers: block,
-      has_grid: false,
+      content: :answers(block),
     })
 
     stack.advance(title.height + block.height + leading)

@@ -8,7 +8,7 @@ import ../puzzles/collection { Draft }
 import ../puzzles/made_up { farm, farm_with }
 import ../puzzles/sample
 import ./book { Book }
-import ./bound { book_of, words_on }
+import ./bound { answer_lines, book_of, words_on }
 import ./draw { draw }
 
 const a5 = Format { paper: :a5, smallest_type: 24 }
@@ -20,6 +20,10 @@ fn texts(lines: [Line]) -> List<Text> { lines.map(line => line.text) }
 fn clue_lines(made: Book, clue: Int = 0) -> List<Line> {
   set = made.plans[0].parts.flat_map(part => part.clues).first_where(it => it.clue == clue)
   (set else panic("every clue is set")).block.lines[1..]
+}
+
+fn explanation_lines(made: Book) -> List<Line> {
+  made.pieces.flat_map(piece => if piece.content is :explanation(block) { block.lines } else { [] })
 }
 
 test "enlarging stops before it would break a word in a clue or a note" {
@@ -36,8 +40,7 @@ test "enlarging stops before it would break a word in a clue or a note" {
 test "a word that's too wide breaks after its own hyphens" {
   made =
     book_of([Draft { ..farm, explanation: "Saturday-morning-television-programmes" }], format: a5)
-  expect made.pieces.flat_map(piece => texts(piece.explanation.lines))
-    == ["Saturday-morning-television-", "programmes"]
+  expect texts(explanation_lines(made)) == ["Saturday-morning-television-", "programmes"]
 
   jumbo = sample.drafts()[3]
   clues = jumbo.clues.replace("Pink cartoon", "Saturday-morning-television")
@@ -145,8 +148,7 @@ test "in any box, a word is only broken if the smallest type has no room for it,
       }
       :setter => bad_breaks(made.plans[0].job.preamble.lines, "By {text}", format, width)
       :note => bad_breaks(made.plans[0].job.preamble.lines, text, format, width)
-      :explanation =>
-        bad_breaks(made.pieces.flat_map(piece => piece.explanation.lines), text, format, width)
+      :explanation => bad_breaks(explanation_lines(made), text, format, width)
       :title => {
         heading = page.filter(line => line.anchor == :end)
         over_solution = made.pieces[0].heading.lines.filter(line => line.style.is_bold)
@@ -164,6 +166,6 @@ test "in any box, a word is only broken if the smallest type has no room for it,
 test "a long answer in a list of solutions is only broken at a hyphen" {
   answer = "WOW".repeat(6)[..each(13..=16)]
   made = book_of([Draft { grid: answer, clues: "1a Village" }], format: a5)
-  rows = made.pieces.flat_map(piece => piece.answers.lines).filter(line => not line.style.is_bold)
+  rows = answer_lines(made.pieces).filter(line => not line.style.is_bold)
   expect bad_breaks(rows, answer, a5, a5.body_width() - rows[0].x) == []
 }

@@ -1,7 +1,7 @@
 // A small outline of every spread, to see the whole book at a glance and to jump about in it.
 import ../book/book { Book }
 import ../book/page { side_of }
-import ../layout/furniture
+import ../book/solutions { Piece }
 import ../layout/galley
 import ../layout/length { millimeter }
 import ../navigation
@@ -63,11 +63,17 @@ fn words_on(book: Book, number: Int) -> Text {
     return box(0, job.preamble_top(), format.body_width(), job.preamble.height) + clues
   }
 
-  pieces = book.solutions_on(number)
-    .map(piece => (piece.y, piece.heading.height + piece.answers.height + piece.explanation.height))
+  pieces = book.solutions_on(number).map(piece => (piece.y, height_of_words(piece)))
   index = number - book.first_page()
   lines = book.front_pages.get(index)?.lines.map(line => (line.y, format.em(line.style) * 2 / 3))
   (lines else pieces).map(((y, height)) => box(0, y, format.body_width(), height)).join("")
+}
+
+fn height_of_words(piece: Piece) -> Int {
+  match piece.content {
+    :grid(_) => piece.heading.height
+    :answers(block) | :explanation(block) => piece.heading.height + block.height
+  }
 }
 
 fn squares_on(book: Book, number: Int) -> Text {
@@ -79,12 +85,10 @@ fn squares_on(book: Book, number: Int) -> Text {
   }
 
   book.solutions_on(number)
-    .filter(piece => piece.has_grid)
-    .map(piece => {
-      grid = book.plans[piece.puzzle].job.puzzle.grid
-      side = book.format.square(furniture.growth_for_letters(book.format, grid.has_circles()))
-      area = grid.area()
-      box(0, piece.y + piece.heading.height, area.columns() * side, area.rows() * side)
+    .filter_map(piece => {
+      :grid(extra) = piece.content else return none
+      (area, side) = (book.plans[piece.puzzle].job.puzzle.grid.area(), book.format.square(extra))
+      some(box(0, piece.y + piece.heading.height, area.columns() * side, area.rows() * side))
     })
     .join("")
 }
