@@ -1,8 +1,8 @@
 // Works out what's printed on any page of a book.
 import ../layout/format { bold }
 import ../layout/furniture
-import ../layout/measure
 import ../layout/plan { Plan }
+import ../layout/shortening
 import ./book { Book }
 import ./grids { has_just_its_marks, has_pane, has_solution, is_in_solution }
 import ./guide
@@ -88,7 +88,7 @@ fn puzzle_page(book: Book, number: Int, puzzle: Int, part: Int) -> Page {
   } else {
     wordings = right_headings(part, listing.parts, listing.solution_page)
     room = furniture.heading_width(format)
-    page.add_heading(format, number, measure.first_to_fit(format, bold, wordings, room, 1))
+    page.add_heading(format, number, shortening.first_to_fit(format, bold, wordings, room, 1))
   }
 
   for pane in book.panes_on(number) {

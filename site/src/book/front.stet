@@ -2,8 +2,10 @@
 import ../layout/format { Format, bold, plain }
 import ../layout/furniture
 import ../layout/marks { Block, Line }
-import ../layout/measure { is_cut_short }
+import ../layout/measure
+import ../layout/shortening { is_cut_short }
 import ../layout/spelling { unspaced }
+import ../layout/wrapping
 import ./page { Fill, Page, Stroke, Tile, side_of }
 import ./stack { Stack }
 import ./title_pages
@@ -168,7 +170,7 @@ fn Writer.explain(edit self, has_parts: Bool) {
 
 fn Writer.paragraph(edit self, text: Str, indent: Int = 0) {
   leading = @format.line_height(plain)
-  for line in measure.wrap(@format, plain, text, @format.body_width() - indent) {
+  for line in wrapping.wrap(@format, plain, text, @format.body_width() - indent) {
     @make_room(leading)
     @page().lines.push(Line { x: indent, y: @stack.y, style: plain, text: line })
     @stack.advance(leading)
@@ -222,7 +224,7 @@ fn entry_for(format: Format, listing: Listing) -> Block {
 fn title_lines(format: Format, title: Text) -> List<Text> {
   claim result.last() is some(line) and ends_title(line, title)
 
-  lines = measure.abridge(format, bold, title, furniture.heading_width(format), 4)
+  lines = shortening.abridge(format, bold, title, furniture.heading_width(format), 4)
   lines
 }
 
@@ -260,7 +262,7 @@ fn credit(format: Format, setter: Text) -> Text {
   claim names_setter(result, setter)
 
   room = format.body_width() - measure.width(format, plain, "By ")
-  lines = measure.abridge(format, plain, setter, room, 1)
+  lines = shortening.abridge(format, plain, setter, room, 1)
   "By {lines[0]}"
 }
 
@@ -274,6 +276,7 @@ fn details(format: Format, listing: Listing) -> Text {
   }
 
   parts = if listing.parts > 1 { "In {listing.parts} parts. " } else { "" }
-  lines = measure.first_to_fit(format, plain, [parts + solution, solution], format.body_width(), 1)
+  lines =
+    shortening.first_to_fit(format, plain, [parts + solution, solution], format.body_width(), 1)
   lines[0]
 }

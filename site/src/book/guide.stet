@@ -3,8 +3,8 @@
 import ../layout/format { bold, plain }
 import ../layout/furniture
 import ../layout/marks { Block }
-import ../layout/measure
 import ../layout/plan { Plan }
+import ../layout/shortening
 import ../puzzles/area { Area, Square }
 import ./book { Book, Spread }
 import ./page { Page, Patch }
@@ -53,11 +53,11 @@ pub fn add_guide(edit page: Page, book: Book, puzzle: Int, part: Int) {
   room = format.body_width() - left
   neighbors = sharing_wordings(neighbors_of(book, puzzle, part))
   var block = Block {}
-  block.add(format, bold, measure.first_to_fit(format, bold, place_wordings(area), room, 1))
+  block.add(format, bold, shortening.first_to_fit(format, bold, place_wordings(area), room, 1))
   block.add(
     format,
     plain,
-    measure.first_to_fit(format, plain, neighbors, room, furniture.guide_lines - 1),
+    shortening.first_to_fit(format, plain, neighbors, room, furniture.guide_lines - 1),
   )
   page.add_block(block, top, x: left)
 }

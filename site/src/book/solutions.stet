@@ -5,7 +5,9 @@ import ../layout/furniture
 import ../layout/galley
 import ../layout/marks { Block, Line }
 import ../layout/measure
+import ../layout/shortening
 import ../layout/spelling { bare, spell_all }
+import ../layout/wrapping
 import ../puzzles/grid { Direction, Entry }
 import ../puzzles/puzzle { Puzzle }
 import ./stack { Stack }
@@ -91,7 +93,7 @@ pub fn lay_out(
   claim every piece in result { piece.puzzle == position and is_headed(piece, puzzle_page) }
 
   solution = solve(edit stack, format, puzzle, position, puzzle_page)
-  lines = measure.wrap_all(format, plain, puzzle.theme.explanation, format.body_width())
+  lines = wrapping.wrap_all(format, plain, puzzle.theme.explanation, format.body_width())
   heading = heading_for(format, puzzle.title, "Explanation, from ", puzzle_page)
   solution + explain(edit stack, format, lines, heading, position)
 }
@@ -178,10 +180,10 @@ fn heading_for(format: Format, title: Str, lead: Str, page: Int) -> Block {
   claim names_page(result, page)
 
   reference = "page {page}"
-  detail = measure.wrap(format, plain, lead + reference, format.body_width())
+  detail = wrapping.wrap(format, plain, lead + reference, format.body_width())
   prove detail.flat_map(line => bare(line)) == bare(lead) + bare(reference)
   var block = Block {}
-  block.add(format, bold, measure.abridge(format, bold, title, format.body_width(), 2))
+  block.add(format, bold, shortening.abridge(format, bold, title, format.body_width(), 2))
   block.add(format, plain, detail)
   block.height += furniture.gap(format) / 2
   block
@@ -280,7 +282,7 @@ fn broken(answers: [Row], format: Format, room: Int) -> List<Row> {
 fn rows_for(answer: Row, format: Format, room: Int) -> List<Row> {
   claim letters_in(result) == letters_in([answer]) and not result.is_empty()
 
-  lines = measure.wrap(format, plain, answer.letters, room)
+  lines = wrapping.wrap(format, plain, answer.letters, room)
   rest = lines[1..].map(letters => Row { number: "", letters })
   prove letters_in(rest) == lines[1..].flat_map(line => bare(line))
   prove lines == [lines[0]] + lines[1..]

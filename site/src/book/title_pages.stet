@@ -3,6 +3,8 @@ import ../layout/format { Format, Style, plain }
 import ../layout/furniture
 import ../layout/marks { Block }
 import ../layout/measure
+import ../layout/shortening
+import ../layout/wrapping
 import ./page { Page, lettered_tile }
 
 pub fn cover(format: Format, title: Str) -> Page {
@@ -38,14 +40,14 @@ fn title_block(format: Format, title: Str, subtitle: Str) -> Block {
     [2, 1, 0].map(halves => Style { extra: Size(format.smallest_type * halves / 2), is_bold: true })
   style = styles.first_where(it => {
     title.words().list().all(word => measure.width(format, it, word) <= room)
-      and measure.wrap(format, it, title, room).size <= 4
+      and wrapping.wrap(format, it, title, room).size <= 4
   }) else styles[2]
 
   var block = Block {}
   block.add(
     format,
     style,
-    measure.abridge(format, style, title, room, 4),
+    shortening.abridge(format, style, title, room, 4),
     x: room / 2,
     anchor: :middle,
   )
@@ -53,7 +55,7 @@ fn title_block(format: Format, title: Str, subtitle: Str) -> Block {
   block.add(
     format,
     plain,
-    measure.wrap(format, plain, subtitle, room),
+    wrapping.wrap(format, plain, subtitle, room),
     x: room / 2,
     anchor: :middle,
   )

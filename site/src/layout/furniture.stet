@@ -2,6 +2,7 @@
 import ./format { Format, bold, plain }
 import ./length { millimeter }
 import ./measure
+import ./shortening
 
 pub const guide_lines = 3
 
@@ -14,7 +15,7 @@ pub fn heading_width(format: Format) -> Int {
 }
 
 pub fn title_lines(format: Format, title: Str) -> List<Text> {
-  measure.abridge(format, bold, title, heading_width(format), 2)
+  shortening.abridge(format, bold, title, heading_width(format), 2)
 }
 
 // Where a page's contents begin, below a heading of this many lines.

@@ -3,8 +3,9 @@ import ../puzzles/lengths { lengths_in }
 import ../puzzles/puzzle { Clue, Puzzle }
 import ./format { Format, Style, plain }
 import ./marks { Block, Line }
-import ./measure { fits, fits_any_letter }
+import ./measure { fits }
 import ./spelling { spell, spell_all, unspaced }
+import ./wrapping
 
 // Narrower columns than this, in ems, break almost every clue after each word or two.
 const narrowest_column = 13
@@ -79,7 +80,7 @@ pub fn measure_preamble(puzzle: Puzzle, format: Format, extra: Size) -> Block {
   block.add(
     format,
     style,
-    measure.wrap_all(format, style, puzzle.theme.preamble(), format.body_width()),
+    wrapping.wrap_all(format, style, puzzle.theme.preamble(), format.body_width()),
   )
   block
 }
@@ -122,11 +123,11 @@ fn set_clue(clue: Clue, format: Format, extra: Size, number_width: Int, width: I
     block.lines.push(Line { x: number_width, style: number_style, text: clue.label, anchor: :end })
     proof spelling.plain_lines_carry([clue.label])
   } else {
-    block.add(format, number_style, measure.wrap(format, number_style, clue.label, width))
+    block.add(format, number_style, wrapping.wrap(format, number_style, clue.label, width))
   }
 
   indent = number_width + format.em(style) * 3 / 5
-  lines = measure.wrap(format, style, clue.text, width - indent, ties: lengths_in(clue.text))
+  lines = wrapping.wrap(format, style, clue.text, width - indent, ties: lengths_in(clue.text))
   proof spelling.joined_lines_carry(block.texts(), unspaced(clue.label), lines, unspaced(clue.text))
   block.add(format, style, lines, x: indent)
   block

@@ -4,7 +4,7 @@ import ./arrange { Cut, Job, Part, Scale, are_headed, is_legible, is_on_page, is
 import ./divide { divide }
 import ./format { Format }
 import ./furniture
-import ./measure { break_no_more }
+import ./wrapping { break_no_more }
 
 pub type Plan {
   pub readonly job: Job,
