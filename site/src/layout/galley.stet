@@ -89,9 +89,17 @@ fn clue_style(format: Format, extra: Size) -> Style {
   Style { extra, is_bold: format.has_bold_clues }
 }
 
+// A number has at most four figures, and no character is wider than 1.4 ems. That makes 5.6 ems,
+// and this is a little more, since a width is rounded up.
+spec fn most_for_number(em: Int) -> Int { em * 45 / 8 }
+
+// The words begin 0.6 em after their number, and a line needs 1.734 ems for the widest letter and a
+// hyphen. That makes 2.334 ems, and this is a little more, since it's rounded down.
+spec fn least_for_words(em: Int) -> Int { em * 47 / 20 }
+
 fn widest_number(clues: [Clue], format: Format, style: Style) -> Int {
   claim every clue in clues { fits(format, style, "{clue.number}", result) }
-  claim 0 <= result <= format.em(style) * 45 / 8
+  claim 0 <= result <= most_for_number(format.em(style))
 
   var widest = 0
   for clue in clues {
@@ -104,7 +112,7 @@ fn widest_number(clues: [Clue], format: Format, style: Style) -> Int {
 }
 
 spec fn has_room_for_words(format: Format, extra: Size, number_width: Int, width: Int) -> Bool {
-  0 <= number_width <= width - format.em(Style { extra }) * 47 / 20
+  0 <= number_width <= width - least_for_words(format.em(Style { extra }))
 }
 
 // The number hangs to the left of the words, so that the eye can run down a column of numbers.

@@ -4,7 +4,7 @@ import ./arrange { Cut, Job, Part, Scale, are_headed, is_legible, is_on_page, is
 import ./divide { divide }
 import ./format { Format }
 import ./furniture
-import ./wrapping { break_no_more }
+import ./wrapping { keeps_words_whole }
 
 pub type Plan {
   pub readonly job: Job,
@@ -146,11 +146,11 @@ fn Plan.keeps_words_of(self, other: Plan) -> Bool {
   others = other.parts.flat_map(part => part.clues)
   for index, set in @parts.flat_map(part => part.clues) {
     text = puzzle.clues[set.clue].text
-    if not break_no_more(set.block.texts(), others[index].block.texts(), text) { return false }
+    if not keeps_words_whole(set.block.texts(), others[index].block.texts(), text) { return false }
   }
 
   preamble = puzzle.theme.preamble().join(" ")
-  break_no_more(@job.preamble.texts(), other.job.preamble.texts(), preamble)
+  keeps_words_whole(@job.preamble.texts(), other.job.preamble.texts(), preamble)
 }
 
 // The only place where a plan is made. Whatever was proposed, it keeps the rules or gives none.

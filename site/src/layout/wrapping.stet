@@ -31,19 +31,19 @@ pub fn wrap(
 
   limit = room * 1000 / format.em(style)
   words = text.words().list()
-  var setter = Setter { is_bold: style.is_bold, limit }
+  var filler = LineFiller { is_bold: style.is_bold, limit }
   for index, word in words {
-    invariant setter.letters() == words[..index].flat_map(it => unspaced(it))
+    invariant filler.letters() == words[..index].flat_map(it => unspaced(it))
 
     for (first, last) in ties {
-      if first == index { setter.make_room(words[first..=last].join(" ")) }
+      if first == index { filler.make_room(words[first..=last].join(" ")) }
     }
 
-    setter.add_word(word)
+    filler.add_word(word)
   }
 
   proof words_keep_letters(text)
-  setter.finish()
+  filler.finish()
 }
 
 // Wraps each paragraph from the start of a line. An empty one leaves a blank line.
@@ -76,22 +76,28 @@ fn Filled.printed(self) -> Text {
 }
 
 // Fills one line after another. `used` is how wide the unfinished one is.
-type Setter { is_bold: Bool, limit: Int, lines: List<Filled> = [], line: Text = "", used: Int = 0 }
+type LineFiller {
+  is_bold: Bool,
+  limit: Int,
+  lines: List<Filled> = [],
+  line: Text = "",
+  used: Int = 0,
+}
   claim @used == breadth(@line, @is_bold) and @used <= max(@limit, least_room)
   claim every line in @lines { breadth(line.printed(), @is_bold) <= max(@limit, least_room) }
 
-spec fn Setter.letters(self) -> [u8] {
+spec fn LineFiller.letters(self) -> [u8] {
   @lines.flat_map(line => unspaced(line.text)) + unspaced(@line)
 }
 
-spec fn Setter.has_added(self, before: Setter, text: [u8]) -> Bool {
+spec fn LineFiller.has_added(self, before: LineFiller, text: [u8]) -> Bool {
   @is_bold == before.is_bold
     and @limit == before.limit
     and @letters() == before.letters() + unspaced(text)
 }
 
 // Ends the line, if this phrase is too long for the rest of it but not for the next.
-fn Setter.make_room(edit self, phrase: Str) {
+fn LineFiller.make_room(edit self, phrase: Str) {
   claim @has_added(old self, "")
 
   needed = thousandths(phrase, @is_bold)
@@ -99,34 +105,39 @@ fn Setter.make_room(edit self, phrase: Str) {
 }
 
 // A word stays whole, unless it's too long for any line.
-fn Setter.add_word(edit self, word: Str) {
+fn LineFiller.add_word(edit self, word: Str) {
   claim @has_added(old self, word)
 
-  pieces: List<Text> = if thousandths(word, @is_bold) <= @limit { [word] } else { pieces_of(word) }
-  for index, piece in pieces {
-    invariant @letters() == (old self).letters() + pieces[..index].flat_map(it => unspaced(it))
+  fragments: List<Text> = if thousandths(word, @is_bold) <= @limit {
+    [word]
+  } else {
+    split_at_hyphens(word)
+  }
 
-    @add_piece(piece, if index == 0 and not @line.is_empty() { " " } else { "" })
+  for index, fragment in fragments {
+    invariant @letters() == (old self).letters() + fragments[..index].flat_map(it => unspaced(it))
+
+    @add_fragment(fragment, if index == 0 and not @line.is_empty() { " " } else { "" })
   }
 }
 
-fn Setter.add_piece(edit self, piece: Str, space: Str) {
+fn LineFiller.add_fragment(edit self, fragment: Str, space: Str) {
   proved require unspaced(space).is_empty()
-  claim @has_added(old self, piece)
+  claim @has_added(old self, fragment)
 
-  (before, needed) = (thousandths(space, @is_bold), thousandths(piece, @is_bold))
+  (before, needed) = (thousandths(space, @is_bold), thousandths(fragment, @is_bold))
   if @used + before + needed <= @limit { @add(space, before) } else if @used > 0 { @end_line() }
 
-  if needed <= @limit { @add(piece, needed) } else { @add_with_cuts(piece) }
+  if needed <= @limit { @add(fragment, needed) } else { @add_with_cuts(fragment) }
 }
 
-// Cuts a piece as late on each line as leaves room for a hyphen, until the rest of it fits.
-fn Setter.add_with_cuts(edit self, piece: Str) {
+// Cuts a fragment as late on each line as leaves room for a hyphen, until the rest of it fits.
+fn LineFiller.add_with_cuts(edit self, fragment: Str) {
   proved require @used == 0
-  claim @has_added(old self, piece)
+  claim @has_added(old self, fragment)
 
-  letters = letters_of(piece, @is_bold, @limit - hyphen_width)
-  var rest = thousandths(piece, @is_bold)
+  letters = split_into_letters(fragment, @is_bold, @limit - hyphen_width)
+  var rest = thousandths(fragment, @is_bold)
   for index, letter in letters {
     invariant @letters() == (old self).letters() + letters[..index].flat_map(it => unspaced(it))
     invariant rest == letters[index..].sum(it => breadth(it, @is_bold))
@@ -145,15 +156,15 @@ fn Setter.add_with_cuts(edit self, piece: Str) {
   }
 }
 
-fn Setter.add(edit self, piece: Str, needed: Int) {
-  proved require needed == breadth(piece, @is_bold) and @used + needed <= max(@limit, least_room)
-  claim @has_added(old self, piece) and @used == old @used + needed
+fn LineFiller.add(edit self, fragment: Str, needed: Int) {
+  proved require needed == breadth(fragment, @is_bold) and @used + needed <= max(@limit, least_room)
+  claim @has_added(old self, fragment) and @used == old @used + needed
 
-  @line.add(piece)
+  @line.add(fragment)
   @used += needed
 }
 
-fn Setter.end_line(edit self, is_cut: Bool = false) {
+fn LineFiller.end_line(edit self, is_cut: Bool = false) {
   proved require not is_cut or @used + hyphen_width <= max(@limit, least_room)
   claim @has_added(old self, "") and @used == 0
 
@@ -161,7 +172,7 @@ fn Setter.end_line(edit self, is_cut: Bool = false) {
   @used = 0
 }
 
-fn Setter.finish(take self) -> List<Text> {
+fn LineFiller.finish(take self) -> List<Text> {
   claim not result.is_empty() and carry(result, (old self).letters())
   claim every line in result { breadth(line, old @is_bold) <= max(old @limit, least_room) }
 
@@ -173,44 +184,45 @@ fn Setter.finish(take self) -> List<Text> {
   lines
 }
 
-// Splits a word after its own hyphens, but not between two, or after one that it begins with.
-fn pieces_of(word: Str) -> List<Text> {
-  claim result.flat_map(piece => unspaced(piece)) == unspaced(word)
+// Splits a word into fragments after its own hyphens, but not between two, or after one that it
+// begins with.
+fn split_at_hyphens(word: Str) -> List<Text> {
+  claim result.flat_map(fragment => unspaced(fragment)) == unspaced(word)
 
-  var pieces = List<Text>(), piece = "", has_letter = false, may_end = false
+  var fragments = List<Text>(), fragment = "", has_letter = false, may_end = false
   for symbol in word.chars {
-    invariant pieces.flat_map(it => unspaced(it)) + unspaced(piece) + unspaced(_rest)
+    invariant fragments.flat_map(it => unspaced(it)) + unspaced(fragment) + unspaced(_rest)
       == unspaced(word)
 
     if is_hyphen(symbol) {
       may_end = has_letter
     } else {
-      if may_end { pieces.push(replace(edit piece, "")) }
+      if may_end { fragments.push(replace(edit fragment, "")) }
       (has_letter, may_end) = (true, false)
     }
 
-    piece.add("{symbol}")
+    fragment.add("{symbol}")
   }
 
-  pieces.push(piece)
-  pieces
+  fragments.push(fragment)
+  fragments
 }
 
-// Splits a piece into its letters and figures. Each keeps the accents, stops and hyphens that
+// Splits a fragment into its letters and figures. Each keeps the accents, stops and hyphens that
 // follow it, as far as `limit` allows, so that none of those begins a line.
-fn letters_of(piece: Str, is_bold: Bool, limit: Int) -> List<Text> {
-  claim result.flat_map(letter => unspaced(letter)) == unspaced(piece)
-  claim result.sum(letter => breadth(letter, is_bold)) == breadth(piece, is_bold)
+fn split_into_letters(fragment: Str, is_bold: Bool, limit: Int) -> List<Text> {
+  claim result.flat_map(letter => unspaced(letter)) == unspaced(fragment)
+  claim result.sum(letter => breadth(letter, is_bold)) == breadth(fragment, is_bold)
   claim every letter in result { breadth(letter, is_bold) <= max(limit, widest) }
 
   var letters = List<Text>(), letter = ""
-  for symbol in piece.chars {
+  for symbol in fragment.chars {
     invariant letters.flat_map(it => unspaced(it)) + unspaced(letter) + unspaced(_rest)
-      == unspaced(piece)
+      == unspaced(fragment)
     invariant letters.sum(it => breadth(it, is_bold))
         + breadth(letter, is_bold)
         + breadth(_rest, is_bold)
-      == breadth(piece, is_bold)
+      == breadth(fragment, is_bold)
 
     is_new = unicode.is_letter(symbol) or unicode.is_digit(symbol)
     if not letter.is_empty() and (is_new or thousandths("{letter}{symbol}", is_bold) > limit) {
@@ -224,13 +236,14 @@ fn letters_of(piece: Str, is_bold: Bool, limit: Int) -> List<Text> {
   letters
 }
 
-// Whether each word of the text, and each piece of one, is whole in these lines if it is in
-// `others`.
-pub fn break_no_more(lines: [Text], others: [Text], text: Str) -> Bool {
+// Whether each word of the text, and each fragment of one, that's whole in `others` is whole in
+// these lines too.
+pub fn keeps_words_whole(lines: [Text], others: [Text], text: Str) -> Bool {
   broken = text.words().list().filter(word => not is_whole_in(lines, word))
   broken.all(word => {
     not is_whole_in(others, word)
-      and pieces_of(word).all(piece => is_whole_in(lines, piece) or not is_whole_in(others, piece))
+      and split_at_hyphens(word)
+        .all(fragment => is_whole_in(lines, fragment) or not is_whole_in(others, fragment))
   })
 }
 
