@@ -1,5 +1,5 @@
 // The pages before the first puzzle: the cover, how to use the book, and the contents.
-import ../layout/format { Format, bold, plain }
+import ../layout/format { Format, Limits, bold, plain }
 import ../layout/furniture
 import ../layout/marks { Block, Line }
 import ../layout/measure
@@ -10,8 +10,10 @@ import ./page { Fill, Page, Stroke, Tile, side_of }
 import ./stack { Stack }
 import ./title_pages
 
+pub const in_front_limits = Limits { least: 0, most: 999 }
+
 // How many pages of its own a publisher puts before ours.
-pub type PagesInFront = Int where 0 <= it <= 999, "There can be from 0 to 999 pages in front."
+pub type PagesInFront = Int where in_front_limits.least <= it <= in_front_limits.most
 
 // What the contents say about one puzzle.
 pub data Listing { title: Text, setter: Text = "", parts: Int, page: Int, solution_page: Int? }

@@ -6,10 +6,18 @@
 import json { Json }
 import ./length { inch, millimeter, point }
 
-pub type TypePoints = Int where 10 <= it <= 48, "Choose type from 10 to 48 points."
-pub type SquareMillimeters = Int where 6 <= it <= 30, "Choose squares from 6 to 30 mm."
-pub type MarginMillimeters = Int where 5 <= it <= 30, "Choose a margin from 5 to 30 mm."
-pub type PageMillimeters = Int where 100 <= it <= 600, "A page can be from 100 to 600 mm each way."
+// The whole numbers that a setting can have. Its type and its control both go by this.
+pub data Limits { least: Int, most: Int }
+
+pub const type_limits = Limits { least: 10, most: 48 }
+pub const square_limits = Limits { least: 6, most: 30 }
+pub const margin_limits = Limits { least: 5, most: 30 }
+pub const page_limits = Limits { least: 100, most: 600 }
+
+pub type TypePoints = Int where type_limits.least <= it <= type_limits.most
+pub type SquareMillimeters = Int where square_limits.least <= it <= square_limits.most
+pub type MarginMillimeters = Int where margin_limits.least <= it <= margin_limits.most
+pub type PageMillimeters = Int where page_limits.least <= it <= page_limits.most
 
 pub table Paper | label: Str {
   a5            | "A5 (148 × 210 mm)"

@@ -1,6 +1,9 @@
 // The choices that apply to the whole book.
+import ../book/front { in_front_limits }
 import ../desk
-import ../layout/format { Format, Paper }
+import ../layout/format {
+  Format, Limits, Paper, margin_limits, page_limits, square_limits, type_limits,
+}
 import ../layout/furniture
 
 pub view Settings() {
@@ -10,8 +13,7 @@ pub view Settings() {
     <label>"Book title" <input value={desk.title} on.input={desk.set_title(value)}/></label>
     <WholeNumber
       label="Pages in front"
-      least={0}
-      most={999}
+      limits={in_front_limits}
       amount={desk.pages_in_front}
       on.enter={desk.set_pages_in_front(value)}
     />
@@ -19,16 +21,14 @@ pub view Settings() {
     <Slider
       label="Smallest type"
       unit="pt"
-      least={10}
-      most={48}
+      limits={type_limits}
       amount={format.smallest_type}
       on.slide={desk.set_format(Format { ..desk.format, smallest_type: value })}
     />
     <Slider
       label="Smallest square"
       unit="mm"
-      least={6}
-      most={30}
+      limits={square_limits}
       amount={format.smallest_square}
       on.slide={desk.set_format(Format { ..desk.format, smallest_square: value })}
     />
@@ -36,8 +36,7 @@ pub view Settings() {
     <Slider
       label="Margins"
       unit="mm"
-      least={5}
-      most={30}
+      limits={margin_limits}
       amount={format.margin}
       on.slide={desk.set_format(Format { ..desk.format, margin: value })}
     />
@@ -59,15 +58,13 @@ view PageSize(format: Format) {
     <div class="pair">
       <WholeNumber
         label="Width in mm"
-        least={100}
-        most={600}
+        limits={page_limits}
         amount={format.custom_width}
         on.enter={desk.set_format(Format { ..desk.format, custom_width: value })}
       />
       <WholeNumber
         label="Height in mm"
-        least={100}
-        most={600}
+        limits={page_limits}
         amount={format.custom_height}
         on.enter={desk.set_format(Format { ..desk.format, custom_height: value })}
       />
@@ -75,11 +72,11 @@ view PageSize(format: Format) {
   }
 }
 
-view WholeNumber(label: Str, least: Int, most: Int, amount: Int, on.enter: Int) {
+view WholeNumber(label: Str, limits: Limits, amount: Int, on.enter: Int) {
   var is_refused = false
 
   fn enter(text: Str) {
-    if text.trim().to_int() is some(number) and least <= number <= most {
+    if text.trim().to_int() is some(number) and limits.least <= number <= limits.most {
       @is_refused = false
       on.enter(number)
     } else {
@@ -91,13 +88,15 @@ view WholeNumber(label: Str, least: Int, most: Int, amount: Int, on.enter: Int) 
     <label>{label} <input inputmode="numeric" value="{amount}" on.change={enter(value)}/></label>
     <div class="refusal">
       if @is_refused {
-        <small class="danger" role="alert">"Use a whole number from {least} to {most}."</small>
+        <small class="danger" role="alert">
+          "Use a whole number from {limits.least} to {limits.most}."
+        </small>
       }
     </div>
   </div>
 }
 
-view Slider(label: Str, unit: Str, least: Int, most: Int, amount: Int, on.slide: Int) {
+view Slider(label: Str, unit: Str, limits: Limits, amount: Int, on.slide: Int) {
   <label class="slider">
     <span>{label}</span>
     <b>"{amount} {unit}"</b>
@@ -105,8 +104,8 @@ view Slider(label: Str, unit: Str, least: Int, most: Int, amount: Int, on.slide:
       type="range"
       aria-label={label}
       aria-valuetext="{amount} {unit}"
-      min={least}
-      max={most}
+      min={limits.least}
+      max={limits.most}
       value={amount}
       on.input={on.slide(value)}
     />
