@@ -36,6 +36,9 @@ pub data SetClue { clue: Int, spot: Spot, heading: Line?, block: Block }
 // Where a clue goes, and whether there's a heading above it.
 data Place { spot: Spot, is_headed: Bool }
 
+// The area of the grid that some clues need, and where it goes on their spread.
+data PlacedGrid { area: Area, crosses_fold: Bool, panes: List<Pane> }
+
 // One spread's worth of a puzzle.
 pub data Part { arrangement: Arrangement, area: Area, panes: List<Pane>, clues: List<SetClue> }
 
@@ -169,9 +172,7 @@ pub fn Job.set(self, chosen: [Int]) -> Part? {
   // It doesn't give up on a lone clue that there's room for.
   claim if @must_set(chosen) { result is not none }
 
-  area = @area_for(chosen)
-  crosses_fold = @needs_fold(chosen)
-  panes = try @panes_for(area, crosses_fold)
+  PlacedGrid { area, crosses_fold, panes } = try @place_grid(chosen)
   arrangement = try @first_arrangement(chosen, area, crosses_fold)
   places = @pour(chosen, area, arrangement)
   clues = List.filled_by(chosen.size, index => @set_clue(chosen[index], places[index], arrangement))
@@ -180,19 +181,22 @@ pub fn Job.set(self, chosen: [Int]) -> Part? {
 
 // The arrangement that `set` would use. This is quicker, for a search to ask.
 pub fn Job.arrangement_for(self, chosen: [Int]) -> Arrangement? {
-  area = @area_for(chosen)
-  crosses_fold = @needs_fold(chosen)
-  _ = try @panes_for(area, crosses_fold)
-  @first_arrangement(chosen, area, crosses_fold)
+  placed = try @place_grid(chosen)
+  @first_arrangement(chosen, placed.area, placed.crosses_fold)
 }
 
 // Every arrangement of these clues, or none at all if their squares alone are too many.
 pub fn Job.trials(self, chosen: [Int]) -> List<Trial> {
-  area = @area_for(chosen)
-  crosses_fold = @needs_fold(chosen)
-  if @panes_for(area, crosses_fold) is none { return [] }
+  PlacedGrid { area, crosses_fold, .. } = @place_grid(chosen) else return []
   @arrangements(crosses_fold)
     .map(arrangement => Trial { arrangement, placed: @pour(chosen, area, arrangement).size })
+}
+
+// There's none if the squares that these clues need are too many for a spread.
+fn Job.place_grid(self, chosen: [Int]) -> PlacedGrid? {
+  area = @area_for(chosen)
+  crosses_fold = @needs_fold(chosen)
+  PlacedGrid { area, crosses_fold, panes: try @panes_for(area, crosses_fold) }
 }
 
 pub fn Job.side(self) -> Int { @format.square(@scale.square_extra) }
@@ -356,7 +360,7 @@ fn Job.pour(self, chosen: [Int], area: Area, arrangement: Arrangement) -> List<P
 }
 
 fn Job.frames(self, area: Area, arrangement: Arrangement) -> List<Frame> {
-  proved require 1 <= arrangement.columns <= 3
+  proved require 1 <= arrangement.columns <= galley.most_columns
   claim every frame in result {
     frame.bottom <= @format.body_height() and if area.rows() >= 0 { frame.top >= 0 }
   }

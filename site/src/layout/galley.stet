@@ -9,7 +9,7 @@ import ./wrapping
 
 // Narrower columns than this, in ems, break almost every clue after each word or two.
 const narrowest_column = 13
-const most_columns = 3
+pub const most_columns = 3
 
 pub data Galley { columns: Int, width: Int, clues: List<Block> }
 
