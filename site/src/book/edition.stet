@@ -1,6 +1,6 @@
 // Takes the editor's drafts through every stage, to a book and a verdict on each draft.
 import ../layout/format { Format }
-import ../layout/plan { Plan, have_no_room, misfits, plan }
+import ../layout/plan { Plan, can_fit, have_no_room, plan }
 import ../puzzles/collection { Draft }
 import ../puzzles/puzzle { Puzzle }
 import ../puzzles/unseen { looks_blank }
@@ -98,9 +98,8 @@ fn Edition.plan_for(self, draft: Draft, format: Format) -> Plan? {
 spec fn is_accounted_for(verdict: Verdict, plans: [Plan], format: Format) -> Bool {
   match verdict {
     :printed(position) => 0 <= position < plans.size
-    :unfit(puzzle, clues) => not misfits(puzzle, format).is_empty()
-      and not clues.is_empty()
-      and have_no_room(puzzle, format, clues)
+    :unfit(puzzle, clues) =>
+      not can_fit(puzzle, format) and not clues.is_empty() and have_no_room(puzzle, format, clues)
     :faulty(_) => true
   }
 }

@@ -37,7 +37,11 @@ pub spec fn give_explanation(pieces: [Piece], puzzle: Puzzle) -> Bool {
 }
 
 spec fn explanation_in(pieces: [Piece]) -> [Text] {
-  pieces.flat_map(piece => if piece.content is :explanation(block) { block.texts() } else { [] })
+  pieces.flat_map(piece => explanation_lines(piece))
+}
+
+spec fn explanation_lines(piece: Piece) -> [Text] {
+  if piece.content is :explanation(block) { block.texts() } else { [] }
 }
 
 spec fn answer_list(puzzle: Puzzle, direction: Direction) -> [u8] {
@@ -87,7 +91,6 @@ pub fn lay_out(
   position: Int,
   puzzle_page: Int,
 ) -> List<Piece> {
-  claim stack.page >= old stack.page and every piece in result { piece.page >= old stack.page }
   claim run_between(result, old stack.page, stack.page)
   claim give_solution(result, puzzle) and give_explanation(result, puzzle)
   claim every piece in result { piece.puzzle == position and is_headed(piece, puzzle_page) }
@@ -106,7 +109,6 @@ fn solve(
   position: Int,
   puzzle_page: Int,
 ) -> List<Piece> {
-  claim stack.page >= old stack.page and every piece in result { piece.page >= old stack.page }
   claim run_between(result, old stack.page, stack.page) and give_solution(result, puzzle)
   claim every piece in result {
     piece.puzzle == position
@@ -146,7 +148,7 @@ fn explain(
   title: Block,
   position: Int,
 ) -> List<Piece> {
-  claim stack.page >= old stack.page and run_between(result, old stack.page, stack.page)
+  claim run_between(result, old stack.page, stack.page)
   claim explanation_in(result) == lines
   claim every piece in result {
     piece.puzzle == position and piece.content is :explanation(_)
@@ -220,7 +222,6 @@ fn list_answers(
   title: Block,
   position: Int,
 ) -> List<Piece> {
-  claim stack.page >= old stack.page and every piece in result { piece.page >= old stack.page }
   claim run_between(result, old stack.page, stack.page)
   claim answers_in(result) == letters_in(answers) and result.is_empty() == answers.is_empty()
   claim every piece in result { is_list(piece, position, title) }

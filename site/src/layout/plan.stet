@@ -38,15 +38,15 @@ pub data Unfit { clues: List<Int> }
 
 // Whether these are all clues of the puzzle that a spread has no room for, by room.stet's sums.
 pub spec fn have_no_room(puzzle: Puzzle, format: Format, clues: [Int]) -> Bool {
-  job = smallest_job(puzzle, format, :sections)
-  every clue in clues { 0 <= clue < puzzle.clues.size and not job.has_room_for(clue) }
+  if smallest_job(puzzle, format, :sections) returns job {
+    every clue in clues { 0 <= clue < puzzle.clues.size and not job.has_room_for(clue) }
+  }
 }
 
 pub fn plan(puzzle: Puzzle, format: Format) -> Plan {
   claim if succeeds { result.job.puzzle == puzzle and result.job.format == format }
 
   // A puzzle is only given up for a clue that doesn't fit on a spread by itself.
-  claim if fails { not misfits(puzzle, format).is_empty() }
   claim if fails { not can_fit(puzzle, format) }
   claim if fails unfit {
     not unfit.clues.is_empty() and have_no_room(puzzle, format, unfit.clues)

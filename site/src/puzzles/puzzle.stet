@@ -116,8 +116,26 @@ pub fn read(draft: Draft) -> Puzzle {
   Puzzle { title, theme: themed, grid: cells, entries, clues }
 }
 
+// Whether each clue has words and the entries that it names, and each pointer leads to such a clue.
+spec fn are_sound(matches: [Matched], entries: [Entry]) -> Bool {
+  every matched in matches {
+    not matched.listed.text.is_empty()
+      and answers_to(matched.entries, entries, matched.listed)
+      and is_linked(matched, matches, entries)
+      and if pointer_in(matched.listed.text) is not none {
+        matched.leader is some(leader)
+          and has_later_numbers(matches[leader].entries, entries, matched.listed)
+      }
+  }
+}
+
 // Matches the clues with the grid, or fails with every mistake, in the order that they're shown.
 fn sound_matches(text: Str, note: [Text], cells: Grid, entries: [Entry]) -> List<Matched> {
+  claim if succeeds { covers_all(result, entries) and are_sound(result, entries) }
+  claim if succeeds {
+    result.map(matched => matched.listed) == clue_list.read(text).clues
+  }
+
   list = clue_list.read(text)
   var faults = list.stray_faults()
   faults.append(spoilers.grid_among_clues(text, list, cells))
