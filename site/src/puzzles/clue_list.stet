@@ -48,8 +48,14 @@ pub fn ClueList.doubtful_heading_faults(self) -> List<Text> {
 }
 
 // What a line is. A long clue often arrives broken over several, and all but its first are
-// `wrapped`.
-type Role = blank | heading(Direction) | clue(Listed) | wrapped | stray
+// `wrapped`. A `doubtful_heading` may be the last word of the clue above it.
+type Role =
+  | blank
+  | heading(Direction)
+  | doubtful_heading(Direction)
+  | clue(Listed)
+  | wrapped
+  | stray
 
 pub fn read(text: Str) -> ClueList {
   var list = ClueList { clues: [], headings: [], stray_lines: [] }
@@ -63,22 +69,18 @@ pub fn read(text: Str) -> ClueList {
       role_alone(line, heading)
     }
 
-    match role {
+    is_under_clue = role is :clue(_) | :wrapped
+    match take role {
       :blank => {}
-      :heading(direction) => {
-        if is_under_clue
-            and not begins_list(direction, heading, list.last_clue(), lines[index + 1..]) {
-          list.last_clue().doubtful_heading = line
-        }
-
+      :heading(direction) => list.headings.push(direction)
+      :doubtful_heading(direction) => {
         list.headings.push(direction)
+        list.last_clue().doubtful_heading = line
       }
       :clue(clue) => list.clues.push(clue)
       :wrapped => list.last_clue().add_line(line)
       :stray => list.stray_lines.push(line)
     }
-
-    is_under_clue = role is :clue(_) | :wrapped
   }
 
   for edit clue in list.clues { clue.links.append(links_after_with(clue.text)) }
@@ -103,11 +105,15 @@ fn role_alone(line: Str, heading: Direction?) -> Role {
 
 // What the first of these lines is, straight under a clue that it may be more of.
 fn role_under(above: Listed, lines: [Text], heading: Direction?) -> Role {
-  match role_alone(lines[0], heading) {
-    :heading(_) if is_wrapped_word(lines[0], heading, lines[1..]) => :wrapped
+  (line, below) = (lines[0], lines[1..])
+  role = role_alone(line, heading)
+  match role {
+    :heading(_) if is_wrapped_word(line, heading, below) => :wrapped
+    :heading(direction) if not begins_list(direction, heading, above, below) =>
+      :doubtful_heading(direction)
     :clue(_) if continues_words(above, lines) => :wrapped
     :stray => :wrapped
-    role => role
+    else => role
   }
 }
 

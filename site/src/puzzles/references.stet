@@ -58,25 +58,37 @@ table counts(manner: Manner, place: Place) -> Bool {
 fn read_reference(text: Str, place: Place) -> (Reference, Str)? {
   end = text.skip(0, digits)
   number = try text[..end].to_int()
-  rest = text[end..]
-  (word, after_word) = next_word(rest)
-  for suffix in Suffix.all {
-    if not counts(suffix.manner, place) { continue }
-    for direction in Direction.all {
-      written = if direction == :across { suffix.across } else { suffix.down }
-      after = match suffix.manner {
-        :spelled if word.equals_no_case_ascii(written) and ends_word(after_word) => after_word
-        :apart if word == written and ends_number(after_word) => after_word
-        :attached | :spaced if rest.starts_with(written) and ends_number(rest[written.size..]) =>
-          rest[written.size..]
-        else => continue
-      }
+  (direction, suffix, rest) = read_direction(text[end..], place)
+    else return (Reference { number, direction: none }, text[end..])
+  (Reference { number, direction, is_spelled: suffix.manner == :spelled }, rest)
+}
 
-      return (Reference { number, direction, is_spelled: suffix.manner == :spelled }, after)
-    }
+// Reads the direction at the start of the text. Returns it with how it's written, and the rest.
+fn read_direction(text: Str, place: Place) -> (Direction, Suffix, Str)? {
+  (word, after_word) = next_word(text)
+
+  // However a direction is written, it begins with its own initial, which most words don't.
+  direction: Direction = match try word.bytes.first() {
+    'a' | 'A' => :across
+    'd' | 'D' => :down
+    else => return none
   }
 
-  (Reference { number, direction: none }, rest)
+  for suffix in Suffix.all {
+    if not counts(suffix.manner, place) { continue }
+    written = if direction == :across { suffix.across } else { suffix.down }
+    rest = match suffix.manner {
+      :spelled if word.equals_no_case_ascii(written) and ends_word(after_word) => after_word
+      :apart if word == written and ends_number(after_word) => after_word
+      :attached | :spaced if text.strip_prefix(written) is some(after) and ends_number(after) =>
+        after
+      else => continue
+    }
+
+    return (direction, suffix, rest)
+  }
+
+  none
 }
 
 // The letters after any hyphen, and the text after them. A line that's wrapped after a hyphen
@@ -90,14 +102,14 @@ fn next_word(text: Str) -> (Str, Str) {
 // Reads the numbers that a line begins with, if there are two or more. Returns them with the rest.
 pub fn read_link(line: Str) -> (List<Reference>, Str)? {
   var (first, rest) = try read_reference(line, :in_link)
-  var numbers: List<Reference> = [first]
+  var links = List<Reference>()
   while after_joiner(rest) is some(next) and read_reference(next, :in_link) is some((link, after)) {
     if not link.is_spelled and not ends_number(after) { break }
-    numbers.push(link)
+    links.push(link)
     rest = after
   }
 
-  if numbers.size > 1 { (numbers, rest) } else { none }
+  if links.is_empty() { none } else { ([first] + links, rest) }
 }
 
 // Reads the link or the one number that a clue begins with. Returns them with the rest of the line.
