@@ -92,6 +92,7 @@ fn puzzle_page(book: Book, number: Int, puzzle: Int, part: Int) -> Page {
   }
 
   for pane in book.panes_on(number) {
+    // A pane only adds unsolved squares, so the page keeps its number, its clues and its note.
     invariant page.is_numbered(number) and page.clues == book.clues_on(number)
     invariant is_unsolved(page, book, puzzle) and has_preamble(page, plan, number)
 
